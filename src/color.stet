@@ -1,0 +1,70 @@
+// Colors and pixels, and how different two of them look.
+
+// An opaque color, as 0xRRGGBB.
+pub type Color = u32 where it <= 0xff_ffff
+
+// A Color, or `transparent`. It's one number so that rows of pixels fit in vector lanes.
+pub type Pixel = u32 where it <= transparent
+
+pub const transparent = 0x100_0000
+
+// The eye is most sensitive to green, and least to blue.
+pub const red_weight = 3
+pub const green_weight = 4
+pub const blue_weight = 2
+
+pub fn rgb(r: u8, g: u8, b: u8) -> Color {
+  claim red(result) == r and green(result) == g and blue(result) == b
+
+  (u32(r) << 16) | (u32(g) << 8) | u32(b)
+}
+
+pub fn red(pixel: Pixel) -> u8 { u8.wrap(pixel >> 16) }
+pub fn green(pixel: Pixel) -> u8 { u8.wrap(pixel >> 8) }
+pub fn blue(pixel: Pixel) -> u8 { u8.wrap(pixel) }
+
+// A palette has no partial alpha, so a pixel goes to whichever of the two ends is nearer.
+pub fn with_alpha(color: Color, alpha: u8) -> Pixel {
+  if alpha < 128 { transparent } else { color }
+}
+
+// Returns a pixel's red, green, blue and alpha. A transparent one is all zeros.
+pub fn rgba(pixel: Pixel) -> [u8; 4] {
+  [red(pixel), green(pixel), blue(pixel), if pixel == transparent { 0 } else { 255 }]
+}
+
+// The difference between two colors, or between two such differences.
+pub data Shift { red: Int, green: Int, blue: Int }
+
+pub fn shift(from: Pixel, to: Pixel) -> Shift {
+  Shift {
+    red: Int(red(to)) - red(from),
+    green: Int(green(to)) - green(from),
+    blue: Int(blue(to)) - blue(from),
+  }
+}
+
+pub fn Shift.minus(self, other: Shift) -> Shift {
+  Shift { red: @red - other.red, green: @green - other.green, blue: @blue - other.blue }
+}
+
+// How visible the shift is: the weighted sum of its squares.
+pub fn Shift.strength(self) -> Int {
+  red_weight * @red * @red + green_weight * @green * @green + blue_weight * @blue * @blue
+}
+
+pub fn distance(a: Color, b: Color) -> Int {
+  // A color is nearer to itself than to any other.
+  claim result >= 0 and (result == 0) == (a == b)
+
+  shift(a, b).strength()
+}
+
+// Reads a color such as ff8800 or #FF8800.
+pub fn parse(text: Str) -> Color? {
+  digits = text.trim_prefix("#")
+  if digits.size != 6 { return none }
+  Color.of(try digits.parse_digits(16))
+}
+
+pub fn hex(color: Color) -> Text { Int(color).hex(6) }
