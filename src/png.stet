@@ -16,6 +16,7 @@ pub table Problem | message: Str {
   bad_header      | "the PNG file's header is invalid"
   unsupported     | "the PNG file needs a feature that isn't supported"
   bad_pixels      | "the PNG file's pixel data is damaged"
+  bad_index       | "the PNG file has a pixel that isn't in its palette"
 }
 
 // Writes 8-bit RGBA, with no filters, since art with few colors compresses best without them.
@@ -48,40 +49,52 @@ fn put_chunk(edit file: List<u8>, name: [u8], body: [u8]) {
 
 fn checksum(name: [u8], body: [u8]) -> u32 { crc.crc32(crc.crc32(0, name), body) }
 
+// Reads every kind of PNG. 16-bit samples are rounded to 8 bits, and gamma and color profiles are
+// ignored, so that a color has the value that the artist's editor showed.
 pub fn decode(file: [u8]) -> Picture fails Problem {
   chunks = read_chunks(file) catch cursor.Error(_) { fail Problem.truncated }
   header = read_header(chunks.header)
-  stride = 1 + 4 * header.width
-  size = stride.checked_mul(header.height) else fail Problem.bad_pixels
-  var rows = inflate(chunks.compressed, size)
+  passes = header.passes()
+  var size = 0
+  for pass in passes {
+    pass_size = (1 + header.row_size(pass)).checked_mul(pass.rows) else fail Problem.bad_pixels
+    size = size.checked_add(pass_size) else fail Problem.bad_pixels
+  }
 
-  var pixels = List<Pixel>(), above = List.filled(stride - 1, u8(0))
-  for y in 0..header.height {
-    filter = rows[y * stride]
-    edit row = rows[y * stride + 1..(y + 1) * stride]
-    unfilter(filter, edit row, above, 4)
-    for at in 0..row.size by 4 {
-      pixels.push(color.with_alpha(color.rgb(row[at], row[at + 1], row[at + 2]), row[at + 3]))
+  var rows = inflate(chunks.compressed, size), at = 0
+  var pixels: List<Pixel> = List.filled(header.width * header.height, color.transparent)
+  for pass in passes {
+    var above = List.filled(header.row_size(pass), u8(0))
+    for y in pass.top..header.height by pass.y_step {
+      filter = rows[at]
+      edit row = rows[at + 1..at + 1 + above.size]
+      unfilter(filter, edit row, above, header.pixel_bits().ceil_div(8))
+      for i in 0..pass.columns {
+        pixels[y * header.width + pass.left + i * pass.x_step] = read_pixel(row, i, header, chunks)
+      }
+
+      above.copy_from(row)
+      at += 1 + above.size
     }
-
-    above.copy_from(row)
   }
 
   Picture { width: header.width, height: header.height, pixels }
 }
 
 // The bodies of the chunks that decide the pixels.
-data Chunks { header: [u8], compressed: List<u8> = [] }
+data Chunks { header: [u8], palette: [u8], transparency: [u8], compressed: List<u8> = [] }
 
 fn read_chunks(file: [u8]) -> Chunks {
   var input = cursor.new(file.strip_prefix(signature) else fail Problem.not_png)
   (first_name, header) = read_chunk(edit input)
   if first_name != "IHDR" { fail Problem.bad_header }
 
-  var chunks = Chunks { header }
+  var chunks = Chunks { header, palette: [], transparency: [] }
   loop {
     (name, body) = read_chunk(edit input)
     match name {
+      "PLTE" => chunks.palette = body
+      "tRNS" => chunks.transparency = body
       "IDAT" => chunks.compressed.extend(body)
       "IEND" => return chunks
       // A chunk can be skipped only if its name starts in lower case.
@@ -98,14 +111,108 @@ fn read_chunk(edit input: cursor.Cursor) -> ([u8], [u8]) {
   (name, body)
 }
 
-data Header { width: Side, height: Side }
+table Kind   | code: u8 | channels: Int | min_depth: Int | max_depth: Int {
+  gray       | 0        | 1             | 1              | 16
+  rgb        | 2        | 3             | 8              | 16
+  indexed    | 3        | 1             | 1              | 8
+  gray_alpha | 4        | 2             | 8              | 16
+  rgb_alpha  | 6        | 4             | 8              | 16
+}
+
+// The bits in one sample, which is one channel of one pixel.
+type Depth = Int where it == 1 or it == 2 or it == 4 or it == 8 or it == 16
+
+data Header { width: Side, height: Side, kind: Kind, depth: Depth, is_interlaced: Bool }
 
 fn read_header(body: [u8]) -> Header {
   if body.size != 13 { fail Problem.bad_header }
   width = Side.of(body.load_be32(0)) else fail Problem.bad_header
   height = Side.of(body.load_be32(4)) else fail Problem.bad_header
-  if body[8..] != [8, 6, 0, 0, 0] { fail Problem.unsupported }
-  Header { width, height }
+  depth = Depth.of(body[8]) else fail Problem.bad_header
+  kind = Kind.all.first_where(kind => kind.code == body[9]) else fail Problem.bad_header
+  if not (kind.min_depth <= depth <= kind.max_depth) { fail Problem.bad_header }
+  if body[10] != 0 or body[11] != 0 or body[12] > 1 { fail Problem.unsupported }
+  Header { width, height, kind, depth, is_interlaced: body[12] == 1 }
+}
+
+// A grid of pixels that are stored together. An interlaced picture has up to seven.
+data Pass { left: Int, top: Int, x_step: Int, y_step: Int, columns: Int, rows: Int }
+
+// Each is a pass's left, top, x_step and y_step.
+const plain_grids = [(0, 0, 1, 1)]
+
+const interlaced_grids = [
+  (0, 0, 8, 8),
+  (4, 0, 8, 8),
+  (0, 4, 4, 8),
+  (2, 0, 4, 4),
+  (0, 2, 2, 4),
+  (1, 0, 2, 2),
+  (0, 1, 1, 2),
+]
+
+fn Header.passes(self) -> List<Pass> {
+  grids = if @is_interlaced { interlaced_grids[..] } else { plain_grids[..] }
+  var passes = List<Pass>()
+  for (left, top, x_step, y_step) in grids {
+    if left >= @width or top >= @height { continue }
+    (columns, rows) = ((@width - left).ceil_div(x_step), (@height - top).ceil_div(y_step))
+    passes.push(Pass { left, top, x_step, y_step, columns, rows })
+  }
+
+  passes
+}
+
+fn Header.pixel_bits(self) -> Int { @kind.channels * @depth }
+fn Header.row_size(self, pass: Pass) -> Size { (pass.columns * @pixel_bits()).ceil_div(8) }
+
+inline fn read_pixel(row: [u8], position: Size, header: Header, chunks: Chunks) -> Pixel {
+  depth = header.depth
+  var samples = [0; 4], bytes = [u8(0); 4]
+  for channel in 0..header.kind.channels {
+    samples[channel] = read_sample(row, position * header.kind.channels + channel, depth)
+    bytes[channel] = to_byte(samples[channel], depth)
+  }
+
+  [a, b, c, d] = bytes
+  key = chunks.transparency
+  match header.kind {
+    :gray => if is_key(samples[..1], key) { color.transparent } else { color.rgb(a, a, a) }
+    :rgb => if is_key(samples[..3], key) { color.transparent } else { color.rgb(a, b, c) }
+    :gray_alpha => color.with_alpha(color.rgb(a, a, a), b)
+    :rgb_alpha => color.with_alpha(color.rgb(a, b, c), d)
+    :indexed => {
+      index = samples[0]
+      [red, green, blue] =
+        chunks.palette.slice(3 * index, 3 * index + 3) else fail Problem.bad_index
+
+      // The entries that the list of alphas doesn't reach are opaque.
+      color.with_alpha(color.rgb(red, green, blue), chunks.transparency.get(index) else 255)
+    }
+  }
+}
+
+// Whether these are the samples that the file marks as transparent.
+fn is_key(samples: [Int], key: [u8]) -> Bool {
+  if key.size != 2 * samples.size { return false }
+  for i, sample in samples {
+    if key.load_be16(2 * i) != sample { return false }
+  }
+
+  true
+}
+
+inline fn read_sample(row: [u8], position: Size, depth: Depth) -> Int {
+  if depth == 8 { return row[position] }
+  if depth == 16 { return row.load_be16(2 * position) }
+  first_bit = position * depth
+  (Int(row[first_bit / 8]) >> (8 - depth - first_bit % 8)) & ((1 << depth) - 1)
+}
+
+inline fn to_byte(sample: Int, depth: Depth) -> u8 {
+  if depth == 8 { return u8(sample) }
+  largest = (1 << depth) - 1
+  u8((sample * 255 + largest / 2) / largest)
 }
 
 // Memory grows with what's really there, so a header that lies about the size can't use it up.

@@ -70,3 +70,104 @@ test "an unknown chunk is skipped, unless it's critical" {
   expect decode(file_of(header, [0, 0, 0, 9, 255], [("noTe", [1])])).pixels == [9]
   expect decode(file_of(header, [0, 0, 0, 9, 255], [("NoTe", [1])])) fails :unsupported
 }
+
+fn one_row(
+  width: u32,
+  depth: u8,
+  kind: Kind,
+  row: [u8],
+  extra: [(Text, List<u8>)] = [],
+) -> List<Pixel> {
+  decode(
+    file_of(header_body(width, 1, [depth, kind.code, 0, 0, 0]), concat([[0], row]), extra)
+  ).pixels
+}
+
+test "gray is stretched or rounded to 8 bits" {
+  expect one_row(3, 1, :gray, [0b1010_0000]) == [0xffffff, 0, 0xffffff]
+  expect one_row(3, 2, :gray, [0b01_10_11_00]) == [0x555555, 0xaaaaaa, 0xffffff]
+  expect one_row(3, 4, :gray, [0x1e, 0x30]) == [0x111111, 0xeeeeee, 0x333333]
+  expect one_row(1, 8, :gray, [0x42]) == [0x424242]
+  expect one_row(3, 16, :gray, [0x42, 0x42, 0, 0x81, 0xff, 0xff]) == [0x424242, 0x010101, 0xffffff]
+}
+
+test "each way of marking a pixel as transparent" {
+  clear = u32(color.transparent)
+  expect one_row(2, 8, :gray_alpha, [7, 127, 7, 128]) == [clear, 0x070707]
+  expect one_row(1, 16, :rgb_alpha, [1, 1, 2, 2, 3, 3, 0x80, 0]) == [0x010203]
+  expect one_row(2, 4, :gray, [0x12], [("tRNS", [0, 2])]) == [0x111111, clear]
+  expect one_row(2, 8, :rgb, [1, 2, 3, 1, 2, 4], [("tRNS", [0, 1, 0, 2, 0, 3])])
+    == [clear, 0x010204]
+  expect one_row(2, 1, :indexed, [0x40], [("PLTE", [1, 2, 3, 4, 5, 6]), ("tRNS", [0])])
+    == [clear, 0x040506]
+
+  // The key is compared before the samples are rounded.
+  expect one_row(2, 16, :gray, [1, 1, 1, 2], [("tRNS", [1, 1])]) == [clear, 0x010101]
+}
+
+test "an index has to be in the palette" {
+  expect one_row(1, 8, :indexed, [1], [("PLTE", [1, 2, 3])]) fails :bad_index
+  expect one_row(1, 8, :indexed, [0]) fails :bad_index
+}
+
+test "a depth has to suit the kind of picture" {
+  (depth, kind) = each((u8(4), Kind.rgb), (16, :indexed), (3, :gray), (0, :gray))
+  expect one_row(1, depth, kind, [0]) fails :bad_header
+}
+
+// Which pass has each pixel, as the PNG standard draws it.
+const pass_pattern: List<Text> = [
+  "16462646", "77777777", "56565656", "77777777", "36463646", "77777777", "56565656", "77777777",
+]
+
+test "an interlaced picture of any size is put back together" {
+  (width, height) = (each(1..11), each(1..11))
+  var rows = List<u8>()
+  for pass in "1234567".bytes {
+    for y in 0..height {
+      var row = List<u8>()
+      for x in 0..width {
+        if pass_pattern[y % 8][x % 8] == pass { row.extend([0, u8(x), u8(y)]) }
+      }
+
+      if not row.is_empty() { rows.extend(concat([[0], row])) }
+    }
+  }
+
+  file = file_of(header_body(u32(width), u32(height), [8, 2, 0, 0, 1]), rows)
+  expect decode(file) == Picture.drawn(width, height, (x, y) => color.rgb(0, u8(x), u8(y)))
+}
+
+// Damage to a file seldom gets past its checksums, so this builds valid chunks around odd contents.
+test "odd contents are read or refused, with no panic" (
+  width: SmallSide,
+  height: SmallSide,
+  kind: Kind,
+  depth: Depth,
+  is_interlaced: Bool,
+  noise: [u8; 13],
+  palette: List<u8>,
+  transparency: List<u8>,
+) {
+  header = Header { width, height, kind, depth, is_interlaced }
+  var rows = List<u8>()
+  for pass in header.passes() {
+    for y in 0..pass.rows {
+      rows.push(noise[y] % 5)
+      rows.append(List.filled_by(header.row_size(pass), i => noise[(i + y) % 13]))
+    }
+  }
+
+  body = header_body(u32(width), u32(height), [u8(depth), kind.code, 0, 0, u8(Int(is_interlaced))])
+  picture = decode(file_of(body, rows, [("PLTE", palette), ("tRNS", transparency)])) catch problem {
+    expect if kind.min_depth <= depth <= kind.max_depth {
+      problem is :bad_index
+    } else {
+      problem is :bad_header
+    }
+
+    return
+  }
+
+  expect picture.width == width and picture.height == height
+}
