@@ -1,0 +1,56 @@
+// A palette of opaque colors, and how a tile looks in it.
+import ./color { Color, Pixel }
+
+// An index has to fit in a byte.
+pub type ColorCount = Int where 1 <= it <= 256
+pub type Palette = List<Color> where 1 <= it.size <= 256
+
+// Returns the first slot whose color is nearest.
+pub fn nearest(palette: Palette, wanted: Color) -> u8 {
+  claim result < palette.size
+  claim every other in palette {
+    color.distance(wanted, palette[result]) <= color.distance(wanted, other)
+  }
+
+  // A color that the palette has is never changed.
+  claim if palette.has(wanted) { palette[result] == wanted }
+
+  var best: u8 = 0, best_distance = color.distance(wanted, palette[0])
+  for slot, candidate in palette {
+    invariant best < palette.size and best_distance == color.distance(wanted, palette[best])
+    invariant every other in palette[..slot] { best_distance <= color.distance(wanted, other) }
+
+    distance = color.distance(wanted, candidate)
+    if distance < best_distance { (best, best_distance) = (u8(slot), distance) }
+  }
+
+  best
+}
+
+// Gives each opaque pixel its nearest slot, and each transparent one slot 0. Returns the color
+// error, which is the sum of the distances from the opaque pixels to their slots' colors.
+pub fn paint(pixels: [Pixel], palette: Palette, edit slots: [u8]) -> Int {
+  require slots.size == pixels.size
+
+  var error = 0
+  for i, pixel in pixels {
+    slots[i] = 0
+    if pixel == color.transparent { continue }
+    slots[i] = nearest(palette, pixel)
+    error += color.distance(pixel, palette[slots[i]])
+  }
+
+  error
+}
+
+// Sorts the colors from dark to light, and drops repeats.
+pub fn tidied(take colors: Palette) -> Palette {
+  var sorted: List<Color> = colors
+  sorted.sort_by(shade => (brightness(shade), shade))
+  sorted.dedup()
+  sorted
+}
+
+fn brightness(shade: Color) -> Int {
+  299 * Int(color.red(shade)) + 587 * Int(color.green(shade)) + 114 * Int(color.blue(shade))
+}
