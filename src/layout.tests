@@ -1,0 +1,71 @@
+import ./color { Color }
+import ./picture { Picture }
+import ./samples
+
+test "a step that the palettes make is penalized, and one that the artist drew isn't" {
+  sheet = samples.sheet_of(1, [samples.row_of([10, 10, 200])])
+  layout = Layout { palettes: [[8], [13], [203]], choices: [0, 1, 2] }
+  expect layout.score(sheet, 3)
+    == Score { color_error: 2 * (4 + 9 + 9), seam_error: 2 * 25, penalty: 194 }
+  expect layout.tile_scores(sheet, 3).map(score => score.penalty) == [158, 168, 18]
+}
+
+fn channels(shade: Pixel) -> List<Int> {
+  [Int(shade) / 65536, Int(shade) / 256 % 256, Int(shade) % 256]
+}
+
+fn weighed(difference: fn(Int) -> Int) -> Int {
+  3 * difference(0).pow(2) + 4 * difference(1).pow(2) + 2 * difference(2).pow(2)
+}
+
+// Works out the two errors on a whole picture, with no tiles but their choices.
+fn model_errors(picture: Picture, size: Int, palettes: [Palette], choices: [u8]) -> (Int, Int) {
+  var misses = Map<(Int, Int), List<Int>>(), color_error = 0, seams = 0
+  for i, pixel in picture.pixels {
+    if pixel == color.transparent { continue }
+    (x, y) = (i % picture.width, i / picture.width)
+    colors = palettes[choices[y / size * picture.width.ceil_div(size) + x / size]]
+    options = colors.map(shade => List.filled_by(3, c => channels(shade)[c] - channels(pixel)[c]))
+    miss = options.min_by(option => weighed(c => option[c])) else panic("a palette isn't empty")
+    color_error += weighed(c => miss[c])
+    if x % size == 0 and misses.get((x - 1, y)) is some(left) {
+      seams += weighed(c => miss[c] - left[c])
+    }
+
+    if y % size == 0 and misses.get((x, y - 1)) is some(above) {
+      seams += weighed(c => miss[c] - above[c])
+    }
+
+    misses[(x, y)] = miss
+  }
+
+  (color_error, seams)
+}
+
+type SmallTile = Int where 1 <= it <= 6
+
+test "the score matches a model" (
+  seed: u32,
+  size: SmallTile,
+  inks: [Color; 4],
+  colors: [[Color; 3]; 3],
+  picks: [u8; 7],
+  weight: SeamWeight,
+) {
+  pixels: List<Pixel> = [inks[0], inks[1], inks[2], inks[3], color.transparent]
+  pictures = [samples.speckled(seed, pixels), samples.speckled(u64(seed) + 1, pixels)]
+  sheet = samples.sheet_of(size, pictures)
+  layout = Layout {
+    palettes: colors.map(three => Palette(copy three[..])),
+    choices: List.filled_by(sheet.tiles.size, at => picks[at % 7] % 3),
+  }
+
+  first = model_errors(pictures[0], size, layout.palettes, layout.choices)
+  second =
+    model_errors(pictures[1], size, layout.palettes, layout.choices[sheet.frames[1].first_tile..])
+  (color_error, seams) = (first.0 + second.0, first.1 + second.1)
+  expect layout.score(sheet, weight)
+    == Score { color_error, seam_error: seams, penalty: color_error + weight * seams }
+  expect layout.tile_scores(sheet, weight).sum(score => score.penalty)
+    == color_error + 2 * weight * seams
+}
