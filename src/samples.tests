@@ -1,6 +1,9 @@
 // Pictures for other tests.
 import random
 import ./color { Pixel }
+import ./display { EntryCount, Format }
+import ./job { Job }
+import ./layout { PaletteCount, SeamWeight }
 import ./picture { Picture }
 import ./sheet { Sheet, TileSize }
 
@@ -8,6 +11,18 @@ pub fn sheet_of(tile_size: TileSize, pictures: [Picture]) -> Sheet {
   var sheet = Sheet(tile_size)
   for picture in pictures { sheet.add(picture) }
   sheet
+}
+
+pub fn job_of(
+  tile_size: TileSize,
+  pictures: [Picture],
+  palette_count: PaletteCount,
+  entries: EntryCount,
+  seam_weight: SeamWeight = 2,
+) -> Job {
+  sheet = sheet_of(tile_size, pictures)
+  format = Format { entries, has_clear_entry: sheet.has_transparency() }
+  Job { sheet, format, palette_count, seam_weight }
 }
 
 pub fn row_of(take pixels: List<Pixel>) -> Picture {

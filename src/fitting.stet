@@ -1,0 +1,40 @@
+// Chooses the colors of the palettes, given which tiles use each.
+import parallel
+import ./color { Pixel }
+import ./job { Job }
+import ./layout { Layout }
+import ./palette { Palette }
+import ./quantize { Total }
+
+// Sorts some tiles into at most `count` groups by their mean colors, and returns each one's group.
+pub fn group_by_color(job: Job, tiles: [Size], count: palette.ColorCount) -> List<u8> {
+  means: List<Pixel> =
+    tiles.map(at => Total.of(job.sheet.tiles[at].pixels).mean() else color.transparent)
+  var groups = List.filled(means.size, u8(0))
+  _ = palette.paint(means, quantize.fit(means, count), edit groups)
+  groups
+}
+
+// Returns the tiles that use each palette.
+pub fn members(job: Job, choices: [u8]) -> List<List<Size>> {
+  var groups = List.filled(job.palette_count, List<Size>())
+  for at, choice in choices { groups[choice].push(at) }
+  groups
+}
+
+// Makes a new palette for some tiles.
+pub fn fit_tiles(job: Job, tiles: [Size]) -> Palette {
+  var pixels = List<Pixel>()
+  for at in tiles { pixels.extend(job.sheet.tiles[at].pixels) }
+  quantize.fit(pixels, job.capacity())
+}
+
+pub fn fit_all(job: Job, take choices: List<u8>) -> Layout {
+  Layout { palettes: parallel.map(members(job, choices), tiles => fit_tiles(job, tiles)), choices }
+}
+
+// Tiles of about the same color share a palette.
+pub fn layout_by_color(job: Job) -> Layout {
+  tiles = List.filled_by(job.sheet.tiles.size, at => Size(at))
+  fit_all(job, group_by_color(job, tiles, job.palette_count))
+}

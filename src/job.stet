@@ -1,0 +1,8 @@
+// What the artist asked for.
+import ./display { Format }
+import ./layout { PaletteCount, SeamWeight }
+import ./sheet { Sheet }
+
+pub data Job { sheet: Sheet, format: Format, palette_count: PaletteCount, seam_weight: SeamWeight }
+
+pub fn Job.capacity(self) -> Int { @format.capacity() }
