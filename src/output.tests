@@ -1,0 +1,36 @@
+import ./samples
+
+const heading = "picture\tcolumn\trow\tpalette\tpenalty\tcolor_error\tseam_error\n"
+
+test "every file, worked by hand" {
+  clear = Pixel(color.transparent)
+  pictures = [
+    Picture { width: 3, height: 2, pixels: [10, 20, 90, 20, clear, 93] },
+    samples.row_of([20]),
+  ]
+  layout = Layout { palettes: [[10, 20], [90]], choices: [0, 1, 0] }
+  made = Map.of(
+    files(samples.job_of(2, pictures, 2, 3), layout, ["a", "b"], 9),
+    file => (file.name, file.bytes),
+  )
+
+  expect made.size == 9
+  expect made["palettes.bin"]
+    == concat([[0, 0, 0, 0, 0, 0, 10, 255, 0, 0, 20, 255], [0, 0, 0, 0, 0, 0, 90, 255, 0, 0, 0, 0]])
+  expect png.decode(made["palettes.png"])
+    == Picture.drawn(48, 32, (x, y) => [[clear, 10, 20], [clear, 90, clear]][y / 16][x / 16])
+  expect made["a.tiles"] == [0b00_10_10_01, 0b00_01_00_01] and made["a.map"] == [0, 1]
+  expect png.decode(made["a.preview.png"]).pixels == [10, 20, 90, 20, clear, 90]
+  expect made["b.tiles"] == [0b10] and made["b.map"] == [0]
+  expect png.decode(made["b.preview.png"]) == pictures[1]
+  expect made["worst.tsv"].utf8() == heading + "a\t1\t0\t1\t18\t18\t0\n"
+}
+
+test "the worst tiles come first, and a name can't break the table" {
+  job = samples.job_of(1, [samples.row_of([1, 0, 0, 3])], 1, 2)
+  layout = Layout { palettes: [[0]], choices: [0, 0, 0, 0] }
+  expect worst_tiles(job, layout, ["a\tb"], 3)
+    == heading
+      + "a\u{fffd}b\t3\t0\t0\t54\t18\t18\na\u{fffd}b\t2\t0\t0\t36\t0\t18\na\u{fffd}b\t0\t0\t0\t6\t2\t2\n"
+  expect worst_tiles(job, layout, ["a"], 0) == heading
+}
