@@ -1,0 +1,27 @@
+import ./color { Color, Pixel }
+import ./layout { SeamWeight }
+import ./samples
+
+fn choices_after(job: Job, layout: Layout) -> List<u8> {
+  reassign(job, layout).map(coat => coat.palette)
+}
+
+test "a tile takes a slightly worse color to hide a seam" {
+  layout = Layout { palettes: [[10], [17]], choices: [0, 1, 0] }
+  picture = samples.row_of([12, 14, 12])
+  expect choices_after(samples.job_of(1, [picture], 2, 2, seam_weight: 0), layout) == [0, 1, 0]
+  expect Set.of(choices_after(samples.job_of(1, [picture], 2, 2, seam_weight: 1), layout)).size == 1
+}
+
+test "reassigning never raises the penalty" (
+  seed: u32,
+  inks: [Pixel; 5],
+  colors: [[Color; 2]; 3],
+  weight: SeamWeight,
+) {
+  job = samples.job_of(2, [samples.speckled(seed, inks)], 3, 3, weight)
+  palettes = colors.map(two => Palette(copy two[..]))
+  before = Layout { palettes, choices: List.filled_by(job.sheet.tiles.size, at => u8(at % 3)) }
+  after = Layout { palettes, choices: choices_after(job, before) }
+  expect after.score(job.sheet, weight).penalty <= before.score(job.sheet, weight).penalty
+}
