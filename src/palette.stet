@@ -43,9 +43,12 @@ pub fn paint(pixels: [Pixel], palette: Palette, edit slots: [u8]) -> Int {
   error
 }
 
-// Sorts the colors from dark to light, and drops repeats.
-pub fn tidied(take colors: Palette) -> Palette {
-  var sorted: List<Color> = colors
+// Sorts the colors from dark to light, and drops repeats. With no colors, the palette is black.
+pub fn tidied(take colors: List<Color>) -> Palette {
+  require colors.size <= 256
+
+  if colors.is_empty() { return [0] }
+  var sorted = colors
   sorted.sort_by(shade => (brightness(shade), shade))
   sorted.dedup()
   sorted

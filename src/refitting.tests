@@ -1,0 +1,24 @@
+import ./samples
+
+fn refitted(job: Job, layout: Layout) -> List<Palette> {
+  refit(job, layout.palettes, layout.coats(job.sheet)).palettes
+}
+
+test "with no seams, each color moves to the mean of its pixels, and unused ones go" {
+  job = samples.job_of(4, [samples.row_of([10, 20, 100, 110])], 2, 4)
+  expect refitted(job, Layout { palettes: [[0, 90, 255], [7]], choices: [0] }) == [[15, 105], [0]]
+}
+
+test "a seam pulls the colors on its two sides together" {
+  // The ramp has no step to speak of where the two tiles meet.
+  picture = samples.row_of([0, 60, 60, 120])
+  layout = Layout { palettes: [[0], [0]], choices: [0, 1] }
+  expect refitted(samples.job_of(2, [picture], 2, 2, seam_weight: 0), layout) == [[30], [90]]
+  expect refitted(samples.job_of(2, [picture], 2, 2, seam_weight: 1), layout) == [[45], [75]]
+}
+
+test "a step that the artist drew stays" {
+  job = samples.job_of(1, [samples.row_of([0x102030, 0xf0a060])], 2, 2, seam_weight: 100)
+  layout = Layout { palettes: [[0x102030], [0xf0a060]], choices: [0, 1] }
+  expect refitted(job, layout) == layout.palettes
+}
