@@ -8,6 +8,7 @@ import ./job { Job }
 import ./layout { PaletteCount, SeamWeight }
 import ./output
 import ./png
+import ./refine { Refined }
 import ./sheet { Sheet, TileSize }
 
 // Reduces PNG pictures to a few shared palettes, with one palette for each tile.
@@ -19,6 +20,7 @@ data Options {
   colors: EntryCount = 16,      // the entries in each palette, counting a transparent one
   reserve_zero: Bool,           // keep index 0 for transparency even if no pixel needs it
   seam_weight: SeamWeight = 2,  // how much a step across a tile's edge counts
+  rounds: Size = 100,           // the most refinement rounds to try
   worst: Size = 20,             // how many tiles to list in worst.tsv
 }
 
@@ -30,6 +32,7 @@ Options is cli.Cli {
   tile as "-t --tile",
   palettes as "-p --palettes",
   colors as "-c --colors",
+  rounds as "-r --rounds",
   seam_weight as "-s --seam-weight"
 }
 
@@ -99,29 +102,33 @@ fn save(pictures: [cli.File], folder: Path, files: [output.File]) {
   for file in files { io.save("{folder}/{file.name}", file.bytes, durable: false) }
 }
 
-fn summary(job: Job) -> Text {
+fn summary(job: Job, refined: Refined) -> Text {
   size = job.sheet.tile_size
   var text = "{job.sheet.tiles.size.with_noun("tile", "tiles")} of {size}x{size}, "
   text.add("{job.palette_count.with_noun("palette", "palettes")} of {job.format.entries}, ")
   text.add("{job.format.index_bits()}-bit indices")
   if job.format.has_clear_entry { text.add(", index 0 is transparent") }
+
+  score = refined.layout.score(job.sheet, job.seam_weight)
+  text.add(
+    "\nkept {refined.penalties.size - 1} of {refined.rounds_tried.with_noun("round", "rounds")}, "
+  )
+  text.add("starting from penalty {refined.penalties[0]}\n")
+  text.add("penalty {score.penalty} = color error {score.color_error} ")
+  text.add("+ {job.seam_weight} x seam error {score.seam_error}")
   text
 }
 
 fn run(options: Options) {
   names = picture_names(options.pictures)
   job = read_job(options)
-  layout = fitting.layout_by_color(job)
-  files = output.files(job, layout, names, options.worst)
+  refined = refine.refine(job, fitting.layout_by_color(job), options.rounds)
+  files = output.files(job, refined.layout, names, options.worst)
   save(options.pictures, options.out.path(), files) catch io.Error(e) {
     fail Failure.write_failed("the output is incomplete: {e.unquoted()}")
   }
 
-  score = layout.score(job.sheet, job.seam_weight)
-  Console.print(summary(job))
-  Console.print(
-    "penalty {score.penalty} = color error {score.color_error} + {job.seam_weight} x seam error {score.seam_error}"
-  )
+  Console.print(summary(job, refined))
 }
 
 // Prints the message on standard error, with any control characters escaped, and returns the code.
