@@ -1,5 +1,6 @@
 // Chooses the colors of the palettes, given which tiles use each.
 import parallel
+import ./brush { Brush }
 import ./color { Pixel }
 import ./job { Job }
 import ./layout { Layout }
@@ -11,7 +12,7 @@ pub fn group_by_color(job: Job, tiles: [Size], count: palette.ColorCount) -> Lis
   means: List<Pixel> =
     tiles.map(at => Total.of(job.sheet.tiles[at].pixels).mean() else color.transparent)
   var groups = List.filled(means.size, u8(0))
-  _ = palette.paint(means, quantize.fit(means, count), edit groups)
+  _ = Brush(quantize.fit(means, count)).paint(means, edit groups)
   groups
 }
 

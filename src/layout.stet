@@ -5,6 +5,7 @@
 // tile's edge, of how far the step between them is from the original's step. So an edge that the
 // artist drew costs nothing. The penalty is the color error plus the seam error times its weight.
 import parallel
+import ./brush { Brush }
 import ./color { Pixel }
 import ./palette { Palette }
 import ./sheet { Edge, Sheet }
@@ -19,17 +20,17 @@ pub data Layout { palettes: List<Palette>, choices: List<u8> }
 // A tile as it looks in one palette.
 pub data Coat { palette: u8, slots: List<u8>, color_error: Int }
 
-pub fn Coat.of(pixels: [Pixel], palettes: [Palette], number: u8) -> Coat {
+pub fn Coat.of(pixels: [Pixel], brushes: [Brush], number: u8) -> Coat {
   var slots = List.filled(pixels.size, u8(0))
-  color_error = palette.paint(pixels, palettes[number], edit slots)
+  color_error = brushes[number].paint(pixels, edit slots)
   Coat { palette: number, slots, color_error }
 }
 
+pub fn Layout.brushes(self) -> List<Brush> { @palettes.map(colors => Brush(colors)) }
+
 pub fn Layout.coats(self, sheet: Sheet) -> List<Coat> {
-  parallel.filled_by(
-    sheet.tiles.size,
-    at => Coat.of(sheet.tiles[at].pixels, @palettes, @choices[at]),
-  )
+  brushes = @brushes()
+  parallel.filled_by(sheet.tiles.size, at => Coat.of(sheet.tiles[at].pixels, brushes, @choices[at]))
 }
 
 // Returns the seam error on some edges of the tile `at`, if it wears `coat` and its neighbors wear

@@ -1,5 +1,5 @@
-// A palette of opaque colors, and how a tile looks in it.
-import ./color { Color, Pixel }
+// A palette of opaque colors.
+import ./color { Color }
 
 // An index has to fit in a byte.
 pub type ColorCount = Int where 1 <= it <= 256
@@ -25,22 +25,6 @@ pub fn nearest(palette: Palette, wanted: Color) -> u8 {
   }
 
   best
-}
-
-// Gives each opaque pixel its nearest slot, and each transparent one slot 0. Returns the color
-// error, which is the sum of the distances from the opaque pixels to their slots' colors.
-pub fn paint(pixels: [Pixel], palette: Palette, edit slots: [u8]) -> Int {
-  require slots.size == pixels.size
-
-  var error = 0
-  for i, pixel in pixels {
-    slots[i] = 0
-    if pixel == color.transparent { continue }
-    slots[i] = nearest(palette, pixel)
-    error += color.distance(pixel, palette[slots[i]])
-  }
-
-  error
 }
 
 // Sorts the colors from dark to light, and drops repeats. With no colors, the palette is black.

@@ -1,4 +1,5 @@
 // Chooses a few colors to stand for many.
+import ./brush { Brush }
 import ./color { Color, Pixel }
 import ./palette { ColorCount, Palette }
 
@@ -120,7 +121,7 @@ pub fn fit(pixels: [Pixel], count: ColorCount) -> Palette {
   if colors.is_empty() { return [0] }
   var fitted: Palette = quantize(colors, count), slots = List.filled(pixels.size, u8(0))
   for _ in 0..polishing_passes {
-    _ = palette.paint(pixels, fitted, edit slots)
+    _ = Brush(fitted).paint(pixels, edit slots)
     var totals = [Total {}; 256]
     for i, pixel in pixels { totals[slots[i]].add(pixel) }
     for slot in 0..fitted.size {
