@@ -1,5 +1,4 @@
 import ./color { Color, Pixel }
-import ./layout { SeamWeight }
 import ./samples
 
 fn choices_after(job: Job, layout: Layout) -> List<u8> {

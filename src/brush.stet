@@ -110,8 +110,9 @@ pub simd fn Brush.paint(self, pixels: [Pixel], edit slots: [u8]) -> Int {
   error
 }
 
-// Whether `paint` would return less than `limit`. Most palettes fail this in their first block.
-pub simd fn Brush.has_error_below(self, pixels: [Pixel], limit: Int) -> Bool {
+// Returns what `paint` would, if that's less than `limit`. Otherwise it may stop early, with any
+// number that isn't. Most palettes are ruled out for a tile by their first block.
+pub simd fn Brush.error(self, pixels: [Pixel], limit: Int = Int.max_value()) -> Int {
   var error = 0
   for at in 0..pixels.size by lanes {
     if error >= limit { break }
@@ -127,5 +128,5 @@ pub simd fn Brush.has_error_below(self, pixels: [Pixel], limit: Int) -> Bool {
     error += block.error(lowest)
   }
 
-  error < limit
+  error
 }

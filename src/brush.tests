@@ -26,7 +26,8 @@ fn expect_plain_answers(pixels: [Pixel], colors: Palette) {
   brush = Brush(colors)
   expect brush.paint(pixels, edit slots) == error
   expect slots == plain_slots
-  expect brush.has_error_below(pixels, error + 1) and not brush.has_error_below(pixels, error)
+  expect brush.error(pixels) == error and brush.error(pixels, limit: error + 1) == error
+  for limit in [0, error / 2, error] { expect brush.error(pixels, limit) >= limit }
 }
 
 test "the vector code gives the plain version's answers" (pixels: List<Pixel>, colors: Palette) {

@@ -28,3 +28,9 @@ test "more rounds never give a worse result" (
   expect penalty_of(job, more.layout) <= penalty_of(job, fewer.layout)
   expect fewer.rounds_tried <= rounds % 8
 }
+
+test "rounds find a use for a palette that no tile has" {
+  job = samples.job_of(1, [samples.row_of([0, 50, 100, 150])], 2, 2)
+  refined = refine(job, Layout { palettes: [[25, 125], [0xffffff]], choices: [0, 0, 0, 0] }, 100)
+  expect refined.penalties.last() == 0
+}

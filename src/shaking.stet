@@ -1,0 +1,83 @@
+// Larger changes to the palettes, for when assigning and refitting have stopped helping.
+import parallel
+import ./assigning
+import ./brush { Brush }
+import ./fitting
+import ./job { Job }
+import ./layout { Layout }
+import ./palette { Palette }
+
+fn error_of(job: Job, tiles: [Size], colors: Palette) -> Int {
+  brush = Brush(colors)
+  tiles.sum(at => brush.error(job.sheet.tiles[at].pixels))
+}
+
+// Fits each palette to its tiles from scratch, and takes the new colors where they're closer.
+pub fn rebuild(job: Job, layout: Layout) -> Layout {
+  members = fitting.members(job, layout.choices)
+  palettes = parallel.filled_by(members.size, number => {
+    (tiles, current) = (members[number], layout.palettes[number])
+    fresh = fitting.fit_tiles(job, tiles)
+    if error_of(job, tiles, fresh) < error_of(job, tiles, current) { fresh } else { current }
+  })
+
+  Layout { palettes, choices: layout.choices }
+}
+
+// What a palette's tiles have in color error, and how much more they'd have without it.
+data Worth { error: Int = 0, loss: Int = 0 }
+
+fn worth_of_palettes(job: Job, layout: Layout) -> List<Worth> {
+  require layout.palettes.size >= 2
+
+  brushes = layout.brushes()
+  of_tiles = parallel.filled_by(layout.choices.size, at => {
+    (pixels, choice) = (job.sheet.tiles[at].pixels[..], layout.choices[at])
+    var runner_up = Int.max_value()
+    for number, brush in brushes {
+      if number != choice {
+        runner_up = min(runner_up, brush.error(pixels, limit: runner_up))
+      }
+    }
+
+    error = brushes[choice].error(pixels)
+    Worth { error, loss: runner_up - error }
+  })
+
+  var totals = List.filled(brushes.size, Worth {})
+  for at, worth in of_tiles {
+    totals[layout.choices[at]].error += worth.error
+    totals[layout.choices[at]].loss += worth.loss
+  }
+
+  totals
+}
+
+// Gives up one palette, so that the tiles of another can be split between two. The strained one is
+// ranked from the most error down, and the spare one from the least missed up.
+pub fn split(job: Job, layout: Layout, strained_rank: Size, spare_rank: Size) -> Layout {
+  require strained_rank < job.palette_count, spare_rank < job.palette_count - 1
+
+  worth = worth_of_palettes(job, layout)
+  numbers = List.filled_by(job.palette_count, number => number)
+  strained = numbers.sorted_by(number => -worth[number].error)[strained_rank]
+  spare =
+    numbers.filter(number => number != strained).sorted_by(number => worth[number].loss)[spare_rank]
+
+  tiles = fitting.members(job, layout.choices)[strained]
+  var halves = [List<Size>(), List<Size>()]
+  for i, half in fitting.group_by_color(job, tiles, 2) { halves[half].push(tiles[i]) }
+
+  var changed = layout
+  changed.palettes[strained] = fitting.fit_tiles(job, halves[0])
+  changed.palettes[spare] = fitting.fit_tiles(job, halves[1])
+  changed.choices = assigning.rehome(job, changed, [strained, spare])
+
+  // They've gained and lost tiles, so they may need other colors, or more of them.
+  members = fitting.members(job, changed.choices)
+  for number in [strained, spare] {
+    changed.palettes[number] = fitting.fit_tiles(job, members[number])
+  }
+
+  changed
+}
