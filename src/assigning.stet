@@ -1,6 +1,7 @@
 // Chooses a palette for each tile, given the palettes' colors.
 import parallel
 import ./brush { Brush }
+import ./fitting
 import ./job { Job }
 import ./layout { Coat, Layout, SeamWeight, seam_error }
 import ./palette { Palette }
@@ -9,11 +10,29 @@ import ./sheet { Sheet }
 // Moves each tile to the palette that has the lowest penalty, counting the seams with its
 // neighbors. The tiles go in two halves, like the squares of a chessboard, so that a tile's
 // neighbors stay as they are while it's judged, and all of a half can be judged at once.
+//
+// A tile only moves to a palette that already has its locked colors.
 pub fn reassign(job: Job, layout: Layout) -> List<Coat> {
+  brushes = layout.brushes()
   var coats = layout.coats(job.sheet)
   for half in 0..2 {
-    are_due = job.sheet.tiles.map(tile => (tile.column + tile.row) % 2 == half)
-    move_tiles(job, layout, edit coats, are_due, job.seam_weight)
+    scene = Scene {
+      sheet: job.sheet,
+      palettes: layout.palettes,
+      brushes,
+      coats,
+      seam_weight: job.seam_weight,
+    }
+
+    moves = parallel.filled_by(coats.size, at => {
+      (tile, needs) = (job.sheet.tiles[at], job.locks.needs[at][..])
+      if (tile.column + tile.row) % 2 != half { return none }
+      scene.better_coat(at, number => needs.all(shade => layout.palettes[number].has(shade)))
+    })
+
+    for at, move in take moves {
+      if take move is some(coat) { coats[at] = coat }
+    }
   }
 
   coats
@@ -21,26 +40,34 @@ pub fn reassign(job: Job, layout: Layout) -> List<Coat> {
 
 // Returns new choices for the tiles of palettes that have been replaced. They go by color alone,
 // since seams would hold each of them to neighbors that are about to move too.
+//
+// A tile may move to any palette that has room to pin its locked colors, so the caller has to fit
+// the palettes again.
 pub fn rehome(job: Job, layout: Layout, replaced: [Int]) -> List<u8> {
-  var coats = layout.coats(job.sheet)
-  move_tiles(job, layout, edit coats, layout.choices.map(choice => replaced.has(choice)), 0)
-  coats.map(coat => coat.palette)
-}
+  (brushes, coats) = (layout.brushes(), layout.coats(job.sheet))
+  scene = Scene { sheet: job.sheet, palettes: layout.palettes, brushes, coats, seam_weight: 0 }
+  var pins = fitting.members(job, layout.choices).map(tiles => job.locks.pins_of(tiles))
+  moves = parallel.filled_by(coats.size, at => {
+    if not replaced.has(layout.choices[at]) { return none }
+    scene.better_coat(
+      at,
+      number => pins[number].has_room(job.locks.needs[at], job.capacity()),
+    )?.palette
+  })
 
-fn move_tiles(
-  job: Job,
-  layout: Layout,
-  edit coats: [Coat],
-  are_due: [Bool],
-  seam_weight: SeamWeight,
-) {
-  brushes = layout.brushes()
-  scene = Scene { sheet: job.sheet, palettes: layout.palettes, brushes, coats, seam_weight }
-  moves =
-    parallel.filled_by(coats.size, at => if are_due[at] { scene.better_coat(at) } else { none })
-  for at, move in take moves {
-    if take move is some(coat) { coats[at] = coat }
+  var choices = layout.choices
+  for at, move in moves {
+    number = move else continue
+    needs = job.locks.needs[at]
+
+    // Tiles that moved before this one may have taken the room.
+    if not pins[number].has_room(needs, job.capacity()) { continue }
+    pins[choices[at]].remove(needs)
+    pins[number].add(needs)
+    choices[at] = number
   }
+
+  choices
 }
 
 // What a tile is judged against.
@@ -57,11 +84,12 @@ fn Scene.penalty(self, at: Size, coat: Coat) -> Int {
 }
 
 // Returns the tile's best coat, or none if the one that it has is as good.
-fn Scene.better_coat(self, at: Size) -> Coat? {
+fn Scene.better_coat(self, at: Size, is_allowed: fn(Int) -> Bool) -> Coat? {
   (pixels, current) = (@sheet.tiles[at].pixels[..], @coats[at])
   var best: Coat? = none, lowest = @penalty(at, current)
   for number, brush in @brushes {
     if number == current.palette or brush.error(pixels, limit: lowest) >= lowest { continue }
+    if not is_allowed(number) { continue }
     coat = Coat.of(pixels, @brushes, u8(number))
     penalty = @penalty(at, coat)
     if penalty < lowest { (best, lowest) = (coat, penalty) }

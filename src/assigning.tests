@@ -1,4 +1,5 @@
 import ./color { Color, Pixel }
+import ./display
 import ./samples
 
 fn choices_after(job: Job, layout: Layout) -> List<u8> {
@@ -23,4 +24,19 @@ test "reassigning never raises the penalty" (
   before = Layout { palettes, choices: List.filled_by(job.sheet.tiles.size, at => u8(at % 3)) }
   after = Layout { palettes, choices: choices_after(job, before) }
   expect after.score(job.sheet, weight).penalty <= before.score(job.sheet, weight).penalty
+}
+
+test "a tile doesn't leave for a palette that lacks its locked color" {
+  layout = Layout { palettes: [[10], [11, 200]], choices: [0] }
+  tile = samples.row_of([10, 200])
+  expect choices_after(samples.job_of(2, [tile], 2, 3), layout) == [1]
+  expect choices_after(samples.job_of(2, [tile], 2, 3, locked: [10]), layout) == [0]
+}
+
+test "two tiles can't both take a palette's last free slot" {
+  job = samples.job_of(1, [samples.row_of([10, 12])], 3, 2, locked: [10, 12])
+  one_slot = Job { ..job, format: display.Format { entries: 2, has_clear_entry: true } }
+  layout = Layout { palettes: [[200], [200], [11]], choices: [0, 1] }
+  expect rehome(job, layout, [0, 1]) == [2, 2]
+  expect rehome(one_slot, layout, [0, 1]) == [2, 1]
 }

@@ -23,11 +23,15 @@ pub fn members(job: Job, choices: [u8]) -> List<List<Size>> {
   groups
 }
 
-// Makes a new palette for some tiles.
-pub fn fit_tiles(job: Job, tiles: [Size]) -> Palette {
+pub fn pixels_of(job: Job, tiles: [Size]) -> List<Pixel> {
   var pixels = List<Pixel>()
   for at in tiles { pixels.extend(job.sheet.tiles[at].pixels) }
-  quantize.fit(pixels, job.capacity())
+  pixels
+}
+
+// Makes a new palette for some tiles, whose locked colors have to fit in one.
+pub fn fit_tiles(job: Job, tiles: [Size]) -> Palette {
+  quantize.fit(pixels_of(job, tiles), job.capacity(), job.locks.pins_of(tiles).colors())
 }
 
 pub fn fit_all(job: Job, take choices: List<u8>) -> Layout {

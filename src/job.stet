@@ -1,8 +1,15 @@
 // What the artist asked for.
 import ./display { Format }
 import ./layout { PaletteCount, SeamWeight }
+import ./locks { Locks }
 import ./sheet { Sheet }
 
-pub data Job { sheet: Sheet, format: Format, palette_count: PaletteCount, seam_weight: SeamWeight }
+pub data Job {
+  sheet: Sheet,
+  format: Format,
+  palette_count: PaletteCount,
+  seam_weight: SeamWeight,
+  locks: Locks,
+}
 
 pub fn Job.capacity(self) -> Int { @format.capacity() }

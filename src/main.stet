@@ -6,6 +6,7 @@ import ./display { EntryCount, Format }
 import ./fitting
 import ./job { Job }
 import ./layout { PaletteCount, SeamWeight }
+import ./locks { Locks }
 import ./output
 import ./png
 import ./refine { Refined }
@@ -75,7 +76,8 @@ fn read_job(options: Options) -> Job {
     has_clear_entry: options.reserve_zero or sheet.has_transparency(),
   }
 
-  Job { sheet, format, palette_count: options.palettes, seam_weight: options.seam_weight }
+  locks = Locks(sheet, Set())
+  Job { sheet, format, locks, palette_count: options.palettes, seam_weight: options.seam_weight }
 }
 
 // Compares files by their identity, since one file can go by many paths.

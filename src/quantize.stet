@@ -114,17 +114,25 @@ pub fn quantize(take colors: List<Color>, count: Size) -> List<Color> {
 // More passes than this gain little, since the refinement rounds go on with the same work.
 const polishing_passes = 3
 
-// Returns a palette for these pixels. It quantizes them, and then moves each of its colors to the
-// mean of those that are nearest to it, as in k-means.
-pub fn fit(pixels: [Pixel], count: ColorCount) -> Palette {
-  colors = pixels.filter_map(pixel => Color.of(pixel))
-  if colors.is_empty() { return [0] }
-  var fitted: Palette = quantize(colors, count), slots = List.filled(pixels.size, u8(0))
+// Returns a palette for these pixels that has all of the pins. It quantizes the other pixels, and
+// then moves each of their colors to the mean of those that are nearest to it, as in k-means.
+pub fn fit(pixels: [Pixel], count: ColorCount, pins: Set<Color> = Set()) -> Palette {
+  require pins.size <= count
+
+  others = pixels.filter_map(pixel => if pixel == color.transparent or pins.has(pixel) {
+    none
+  } else {
+    Color(pixel)
+  })
+
+  first_colors = pins.keys() + quantize(others, count - pins.size)
+  if first_colors.is_empty() { return [0] }
+  var fitted: Palette = first_colors, slots = List.filled(pixels.size, u8(0))
   for _ in 0..polishing_passes {
     _ = Brush(fitted).paint(pixels, edit slots)
     var totals = [Total {}; 256]
     for i, pixel in pixels { totals[slots[i]].add(pixel) }
-    for slot in 0..fitted.size {
+    for slot in pins.size..fitted.size {
       if totals[slot].mean() is some(mean) { fitted[slot] = mean }
     }
   }

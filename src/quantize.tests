@@ -22,3 +22,9 @@ test "a palette keeps to its size, and is exact if the colors fit" (
   expect fitted.size <= count
   if 1 <= Set.of(colors).size <= count { expect Set.of(fitted) == Set.of(colors) }
 }
+
+test "a pin stays, however rare its color is" (pixels: List<Pixel>, pins: [Color; 3], spare: u8) {
+  count = 3 + Int(spare) % 4
+  fitted = fit(pixels, count, Set.of(pins))
+  expect fitted.size <= count and pins.all(pin => fitted.has(pin))
+}

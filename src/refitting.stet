@@ -88,7 +88,7 @@ fn to_color(point: Point) -> Color {
   color.rgb(to_byte(point[0]), to_byte(point[1]), to_byte(point[2]))
 }
 
-// A color that no pixel uses is dropped.
+// A pinned color stays where it is, and a color that no pixel uses is dropped.
 pub fn refit(job: Job, palettes: [Palette], coats: [Coat]) -> Layout {
   choices = coats.map(coat => coat.palette)
   members = fitting.members(job, choices)
@@ -97,11 +97,13 @@ pub fn refit(job: Job, palettes: [Palette], coats: [Coat]) -> Layout {
     number => gather_pulls(job, coats, members[number], palettes[number].size),
   )
 
+  pins = parallel.map(members, tiles => job.locks.pins_of(tiles))
+
   var points = palettes.map(colors => colors.map(to_point))
   for _ in 0..sweeps {
     for number, slots in pulls {
       for slot, on_slot in slots {
-        if on_slot.pixels.count > 0 {
+        if on_slot.pixels.count > 0 and not pins[number].has(palettes[number][slot]) {
           points[number][slot] = balance(on_slot, points, job.seam_weight)
         }
       }

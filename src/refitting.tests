@@ -22,3 +22,8 @@ test "a step that the artist drew stays" {
   layout = Layout { palettes: [[0x102030], [0xf0a060]], choices: [0, 1] }
   expect refitted(job, layout) == layout.palettes
 }
+
+test "a locked color stays, and pulls the color across its seam" {
+  job = samples.job_of(2, [samples.row_of([0, 60, 60, 120])], 2, 2, seam_weight: 1, locked: [0])
+  expect refitted(job, Layout { palettes: [[0], [90]], choices: [0, 1] }) == [[0], [60]]
+}

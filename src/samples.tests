@@ -1,9 +1,10 @@
 // Pictures for other tests.
 import random
-import ./color { Pixel }
+import ./color { Color, Pixel }
 import ./display { EntryCount, Format }
 import ./job { Job }
 import ./layout { PaletteCount, SeamWeight }
+import ./locks { Locks }
 import ./picture { Picture }
 import ./sheet { Sheet, TileSize }
 
@@ -19,10 +20,11 @@ pub fn job_of(
   palette_count: PaletteCount,
   entries: EntryCount,
   seam_weight: SeamWeight = 2,
+  locked: [Color] = [],
 ) -> Job {
   sheet = sheet_of(tile_size, pictures)
   format = Format { entries, has_clear_entry: sheet.has_transparency() }
-  Job { sheet, format, palette_count, seam_weight }
+  Job { locks: Locks(sheet, Set.of(locked)), sheet, format, palette_count, seam_weight }
 }
 
 pub fn row_of(take pixels: List<Pixel>) -> Picture {

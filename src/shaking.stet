@@ -71,13 +71,19 @@ pub fn split(job: Job, layout: Layout, strained_rank: Size, spare_rank: Size) ->
   var changed = layout
   changed.palettes[strained] = fitting.fit_tiles(job, halves[0])
   changed.palettes[spare] = fitting.fit_tiles(job, halves[1])
-  changed.choices = assigning.rehome(job, changed, [strained, spare])
+  regroup(job, changed, [strained, spare])
+}
 
-  // They've gained and lost tiles, so they may need other colors, or more of them.
-  members = fitting.members(job, changed.choices)
-  for number in [strained, spare] {
-    changed.palettes[number] = fitting.fit_tiles(job, members[number])
-  }
+// Lets the tiles of the replaced palettes choose again. Those palettes are then fitted to the tiles
+// that they have, and so is any other that has gained a tile with a new locked color.
+pub fn regroup(job: Job, layout: Layout, replaced: [Int]) -> Layout {
+  choices = assigning.rehome(job, layout, replaced)
+  members = fitting.members(job, choices)
+  palettes = parallel.filled_by(members.size, number => {
+    (tiles, current) = (members[number], layout.palettes[number])
+    has_pins = job.locks.pins_of(tiles).colors().all(pin => current.has(pin))
+    if has_pins and not replaced.has(number) { current } else { fitting.fit_tiles(job, tiles) }
+  })
 
-  changed
+  Layout { palettes, choices }
 }

@@ -13,3 +13,9 @@ test "the palette that's least missed goes to the tiles with the most error" {
     == Layout { palettes: [[0], [200], [100]], choices: [0, 2, 1, 1, 1] }
   expect split(job, layout, 0, 1).palettes == [[0], [100], [203]]
 }
+
+test "a palette that gains a tile gains its locked color" {
+  job = samples.job_of(1, [samples.row_of([10, 12])], 2, 2, locked: [10])
+  layout = Layout { palettes: [[200], [12]], choices: [0, 1] }
+  expect regroup(job, layout, [0]) == Layout { palettes: [[0], [10, 12]], choices: [1, 1] }
+}

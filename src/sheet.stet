@@ -1,5 +1,5 @@
 // A set of pictures, cut into square tiles that know their neighbors.
-import ./color { Pixel }
+import ./color { Color, Pixel }
 import ./picture { Picture, Side }
 
 pub type TileSize = Int where 1 <= it <= 256
@@ -13,6 +13,18 @@ pub table Edge | x_step: Int | y_step: Int {
 
 // The pixels go row by row. Those that are past the picture's border are transparent.
 pub data Tile { picture: Size, column: Size, row: Size, pixels: List<Pixel> }
+
+// Returns some of a tile's colors, in order and with no repeats.
+pub fn Tile.colors_where(self, is_wanted: fn(Color) -> Bool) -> List<Color> {
+  var found = List<Color>()
+  for pixel in @pixels {
+    if pixel != color.transparent and is_wanted(pixel) { found.push(pixel) }
+  }
+
+  found.sort()
+  found.dedup()
+  found
+}
 
 // Where a picture's tiles are in the sheet. They go row by row, from `first_tile`.
 pub data Frame { width: Side, height: Side, columns: Side, rows: Side, first_tile: Size }
