@@ -1,9 +1,7 @@
 // Chooses the colors of the palettes, given which tiles use each.
-import parallel
 import ./brush { Brush }
 import ./color { Pixel }
 import ./job { Job }
-import ./layout { Layout }
 import ./palette { Palette }
 import ./quantize { Total }
 
@@ -32,14 +30,4 @@ pub fn pixels_of(job: Job, tiles: [Size]) -> List<Pixel> {
 // Makes a new palette for some tiles, whose locked colors have to fit in one.
 pub fn fit_tiles(job: Job, tiles: [Size]) -> Palette {
   quantize.fit(pixels_of(job, tiles), job.capacity(), job.locks.pins_of(tiles).colors())
-}
-
-pub fn fit_all(job: Job, take choices: List<u8>) -> Layout {
-  Layout { palettes: parallel.map(members(job, choices), tiles => fit_tiles(job, tiles)), choices }
-}
-
-// Tiles of about the same color share a palette.
-pub fn layout_by_color(job: Job) -> Layout {
-  tiles = List.filled_by(job.sheet.tiles.size, at => Size(at))
-  fit_all(job, group_by_color(job, tiles, job.palette_count))
 }

@@ -2,15 +2,17 @@
 import cli
 import io
 import system
+import ./color { Color }
 import ./display { EntryCount, Format }
-import ./fitting
 import ./job { Job }
 import ./layout { PaletteCount, SeamWeight }
 import ./locks { Locks }
 import ./output
+import ./packing { Unplaced }
 import ./png
 import ./refine { Refined }
 import ./sheet { Sheet, TileSize }
+import ./start
 
 // Reduces PNG pictures to a few shared palettes, with one palette for each tile.
 data Options {
@@ -19,6 +21,7 @@ data Options {
   tile: TileSize = 8,           // a tile's width and height, in pixels
   palettes: PaletteCount = 8,   // how many palettes there are
   colors: EntryCount = 16,      // the entries in each palette, counting a transparent one
+  lock: List<Text>,             // colors that must come back exactly, as in ff0044,000000
   reserve_zero: Bool,           // keep index 0 for transparency even if no pixel needs it
   seam_weight: SeamWeight = 2,  // how much a step across a tile's edge counts
   rounds: Size = 100,           // the most refinement rounds to try
@@ -33,12 +36,13 @@ Options is cli.Cli {
   tile as "-t --tile",
   palettes as "-p --palettes",
   colors as "-c --colors",
+  lock as "-l --lock COLORS",
   rounds as "-r --rounds",
   seam_weight as "-s --seam-weight"
 }
 
 // Each case holds the message for the user.
-type Failure = bad_input(Text) | write_failed(Text)
+type Failure = unsatisfied(Text) | bad_input(Text) | write_failed(Text)
 
 // Returns a file's name without its folder or its extension.
 fn stem(path: Str) -> Str {
@@ -63,7 +67,34 @@ fn picture_names(pictures: [cli.File]) -> List<Text> {
   names
 }
 
+fn parse_locks(lists: [Text]) -> Set<Color> {
+  var colors = Set<Color>()
+  for list in lists {
+    for word in list.split(',') {
+      shade = color.parse(word)
+        else fail Failure.bad_input("--lock: \"{word}\" isn't a color of six hex digits")
+      _ = colors.add(shade)
+    }
+  }
+
+  colors
+}
+
+fn explain(unplaced: Unplaced, job: Job, pictures: [cli.File]) -> Text {
+  (tile, needs) = (job.sheet.tiles[unplaced.set], job.locks.needs[unplaced.set])
+  (x, y) = (tile.column * job.sheet.tile_size, tile.row * job.sheet.tile_size)
+  why = match unplaced.reason {
+    :too_many_colors => "a palette holds only {job.capacity().with_noun("color", "colors")}"
+    :no_room => "the palettes can't hold these as well as the other tiles' locked colors"
+    :gave_up => "the search gave up on fitting these beside the other tiles' locked colors"
+  }
+
+  "{pictures[tile.picture].text()}: can't satisfy the tile at column {tile.column}, row {tile.row} "
+    + "(pixel {x},{y}), which locks {needs.map(color.hex).join(",")}: {why}"
+}
+
 fn read_job(options: Options) -> Job {
+  locked = parse_locks(options.lock)
   var sheet = Sheet(options.tile)
   for file in options.pictures {
     bytes = io.read(file.path()) catch e { fail Failure.bad_input("{e.unquoted()}") }
@@ -76,7 +107,7 @@ fn read_job(options: Options) -> Job {
     has_clear_entry: options.reserve_zero or sheet.has_transparency(),
   }
 
-  locks = Locks(sheet, Set())
+  locks = Locks(sheet, locked)
   Job { sheet, format, locks, palette_count: options.palettes, seam_weight: options.seam_weight }
 }
 
@@ -124,7 +155,15 @@ fn summary(job: Job, refined: Refined) -> Text {
 fn run(options: Options) {
   names = picture_names(options.pictures)
   job = read_job(options)
-  refined = refine.refine(job, fitting.layout_by_color(job), options.rounds)
+  for shade in job.locks.unused() {
+    io.print_error("tilepal: warning: no pixel has the locked color {color.hex(shade)}")
+  }
+
+  first = start.first_layout(job) catch unplaced {
+    fail Failure.unsatisfied(explain(unplaced, job, options.pictures))
+  }
+
+  refined = refine.refine(job, first, options.rounds)
   files = output.files(job, refined.layout, names, options.worst)
   save(options.pictures, options.out.path(), files) catch io.Error(e) {
     fail Failure.write_failed("the output is incomplete: {e.unquoted()}")
@@ -142,6 +181,7 @@ fn main() -> u8 {
   options = cli.read<Options>("tilepal") catch e { return cli.report(e) }
   run(options) catch failure {
     return match failure {
+      :unsatisfied(message) => report_error(1, message)
       :bad_input(message) => report_error(2, message)
       :write_failed(message) => report_error(3, message)
     }

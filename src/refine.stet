@@ -45,12 +45,12 @@ pub fn refine(job: Job, start: Layout, max_rounds: Size) -> Refined {
 }
 
 // What a round does before it alternates between assigning and refitting.
-type Tactic = nothing | rebuild | split(strained_rank: Size, spare_rank: Size)
+type Tactic = nothing | rebuild | regroup | split(strained_rank: Size, spare_rank: Size)
 
 const split_ranks = [(0, 0), (1, 0), (0, 1), (2, 0), (1, 1), (3, 0), (2, 1), (0, 2)]
 
 fn tactics_for(job: Job) -> List<Tactic> {
-  var tactics: List<Tactic> = [:nothing, :rebuild]
+  var tactics: List<Tactic> = [:nothing, :rebuild, :regroup]
   for (strained, spare) in split_ranks {
     if strained < job.palette_count and spare < job.palette_count - 1 {
       tactics.push(:split(strained, spare))
@@ -67,6 +67,7 @@ fn propose(job: Job, layout: Layout, tactic: Tactic) -> Layout {
   var shaken = match tactic {
     :nothing => return alternate(job, layout)
     :rebuild => shaking.rebuild(job, layout)
+    :regroup => shaking.regroup_all(job, layout)
     :split(strained_rank, spare_rank) => shaking.split(job, layout, strained_rank, spare_rank)
   }
 

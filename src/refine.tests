@@ -1,11 +1,11 @@
-import ./color { Pixel }
-import ./fitting
+import ./color { Color, Pixel }
 import ./layout { SeamWeight }
 import ./samples
+import ./start { first_layout }
 
 fn refined_gradient(seam_weight: SeamWeight) -> Refined {
   job = samples.job_of(4, [samples.gradient(24, 24)], 4, 4, seam_weight)
-  refine(job, fitting.layout_by_color(job), 20)
+  refine(job, first_layout(job), 20)
 }
 
 test "weighing the seams makes them smaller" {
@@ -22,7 +22,7 @@ test "more rounds never give a worse result" (
   rounds: u8,
 ) {
   job = samples.job_of(2, [samples.speckled(seed, inks)], 3, 3, weight)
-  start = fitting.layout_by_color(job)
+  start = first_layout(job)
   (fewer, more) = (refine(job, start, rounds % 8), refine(job, start, rounds % 8 + 1))
   expect more.penalties.first_items(fewer.penalties.size) == fewer.penalties
   expect penalty_of(job, more.layout) <= penalty_of(job, fewer.layout)
@@ -33,4 +33,36 @@ test "rounds find a use for a palette that no tile has" {
   job = samples.job_of(1, [samples.row_of([0, 50, 100, 150])], 2, 2)
   refined = refine(job, Layout { palettes: [[25, 125], [0xffffff]], choices: [0, 0, 0, 0] }, 100)
   expect refined.penalties.last() == 0
+}
+
+type Few = Int where 1 <= it <= 4
+
+// Rejected rounds are covered too, since any of them might have been kept on another picture.
+test "after any tactics, each tile's palette has its locked colors" (
+  seed: u32,
+  inks: [Color; 8],
+  locked_count: Few,
+  palette_count: Few,
+  capacity: Few,
+  picks: [u8; 4],
+) {
+  picture = samples.speckled(seed, inks.map(ink => Pixel(ink)) + [color.transparent])
+  locked = inks[..locked_count]
+  job = samples.job_of(2, [picture], palette_count, capacity + 1, locked: locked)
+  tactics = tactics_for(job)
+  var layout = first_layout(job) catch unplaced {
+    expect unplaced.reason is not :gave_up and Set.of(locked).size > job.capacity()
+    return
+  }
+
+  for pick in picks {
+    expect layout.palettes.size == palette_count
+    expect layout.palettes.all(colors => colors.size <= job.capacity())
+    for at, tile in job.sheet.tiles {
+      colors = layout.palettes[layout.choices[at]]
+      expect locked.all(shade => colors.has(shade) or not tile.pixels.has(shade))
+    }
+
+    layout = propose(job, layout, tactics[Int(pick) % tactics.size])
+  }
 }

@@ -87,3 +87,7 @@ pub fn regroup(job: Job, layout: Layout, replaced: [Int]) -> Layout {
 
   Layout { palettes, choices }
 }
+
+pub fn regroup_all(job: Job, layout: Layout) -> Layout {
+  regroup(job, layout, List.filled_by(job.palette_count, number => number))
+}

@@ -1,14 +1,0 @@
-import ./samples
-
-test "tiles of about the same color share a palette" {
-  (dark, light) = (Pixel(0x101010), Pixel(0xe0e0e0))
-  picture = samples.row_of([dark, dark + 1, light, light + 1, dark + 2, dark, color.transparent])
-  layout = layout_by_color(samples.job_of(2, [picture], palette_count: 2, entries: 4))
-  expect layout.choices == [0, 1, 0, 0]
-  expect layout.palettes == [[0x101010, 0x101011, 0x101012], [0xe0e0e0, 0xe0e0e1]]
-}
-
-test "a picture with nothing in it still gets palettes" {
-  layout = layout_by_color(samples.job_of(2, [samples.row_of([color.transparent])], 2, 2))
-  expect layout == Layout { palettes: [[0], [0]], choices: [0] }
-}
