@@ -47,7 +47,7 @@ test "a sprite is reduced, and its files are saved" with scenarios {
     }
 
     expect png.decode(saved("out/sprite.preview.png")) == sprite()
-    expect saved("out/sprite.map") == [1, 0]
+    expect saved("out/sprite.map") == [0, 1]
     expect saved("out/sprite.tiles") == [0b10_00_01_10, 0b10_10_01_10]
   })
 }

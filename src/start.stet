@@ -4,15 +4,18 @@ import ./fitting
 import ./job { Job }
 import ./layout { Layout }
 import ./packing { Unplaced }
+import ./palette
 import ./quantize
 import ./shaking
 
-// This takes a second or two. It's a count and not a time, so that every machine gets the same
-// answer.
+// These limits are counts and not times, so that every machine gets the same answer. The search for
+// locks gets a second or two, since the run fails without it.
 const lock_search_work = 1_000_000_000
+const exact_search_work = 100_000_000
 
 // If it fails, the failure's `set` is the number of a tile.
 pub fn first_layout(job: Job) -> Layout fails Unplaced {
+  if exact_layout(job) is some(exact) { return exact }
   safe_choices = packing.pack(job.locks.needs, job.palette_count, job.capacity(), lock_search_work)
 
   // The packing knows nothing of how the tiles look. So draft a palette for each group of similar
@@ -22,4 +25,16 @@ pub fn first_layout(job: Job) -> Layout fails Unplaced {
   drafts =
     parallel.map(groups, group => quantize.fit(fitting.pixels_of(job, group), job.capacity()))
   shaking.regroup_all(job, Layout { palettes: drafts, choices: safe_choices })
+}
+
+// Art that was drawn with a few palettes can often be kept exactly, which is to lock every color.
+fn exact_layout(job: Job) -> Layout? {
+  colors = parallel.map(job.sheet.tiles, tile => tile.colors_where(_ => true))
+  choices = packing.pack(colors, job.palette_count, job.capacity(), exact_search_work) catch _ {
+    return none
+  }
+
+  palettes = fitting.members(job, choices)
+    .map(tiles => palette.tidied(Set.of(tiles.flat_map(at => colors[at])).keys()))
+  Layout { palettes, choices }
 }

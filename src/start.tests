@@ -19,3 +19,9 @@ test "a locked outline doesn't force its tiles into one palette" {
   layout = first_layout(samples.job_of(2, [picture], 3, 3, locked: [0]))
   expect layout.palettes.sorted() == [[0, 0x0000ff], [0, 0x00ff00], [0, 0xff0000]]
 }
+
+test "art that fits is kept exactly, even if its tiles all have the same mean" {
+  picture = samples.row_of([0, 100, 40, 60, 100, 0, 60, 40, 50, 50])
+  job = samples.job_of(2, [picture], 3, 3)
+  expect first_layout(job).score(job.sheet, 1).penalty == 0
+}
