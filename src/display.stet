@@ -1,11 +1,10 @@
 // A tile as a display stores it: a table of colors, and a packed index into it for each pixel.
-import cursor/low_bits
 import ./color { Pixel }
+import ./fields
 import ./palette { ColorCount, Palette }
 
 // The entries in each palette, counting the one for transparent pixels.
 pub type EntryCount = Int where 2 <= it <= 256
-pub type IndexBits = Int where 1 <= it <= 8
 
 // If `has_clear_entry`, index 0 of every palette is transparent.
 pub data Format { entries: EntryCount, has_clear_entry: Bool }
@@ -13,7 +12,7 @@ pub data Format { entries: EntryCount, has_clear_entry: Bool }
 // How many opaque colors a palette can hold.
 pub fn Format.capacity(self) -> ColorCount { @entries - Int(@has_clear_entry) }
 
-pub fn Format.index_bits(self) -> IndexBits {
+pub fn Format.index_bits(self) -> fields.Width {
   claim 1 << (result - 1) < @entries <= 1 << result
 
   (@entries - 1).bit_width()
@@ -58,19 +57,44 @@ pub fn Format.index_of(self, colors: Palette, pixel: Pixel) -> u8 {
   }
 }
 
-// Packs a tile's indices, starting from the lowest bit of each byte, and pads the last with zeros.
 pub fn Format.pack_tile(self, colors: Palette, pixels: [Pixel]) -> List<u8> {
-  bits = @index_bits()
-  var writer = low_bits.Writer.new()
-  for pixel in pixels { writer.put(@index_of(colors, pixel), bits) }
-  writer.finish()
+  require colors.size <= @capacity(), @has_clear_entry or not pixels.has(color.transparent)
+  claim result.size == @packed_size(pixels.size)
+  claim every i in 0..pixels.size {
+    fields.get(result, i * @index_bits(), @index_bits()) == @index_of(colors, pixels[i])
+  }
+
+  fields.pack(pixels.map(pixel => @index_of(colors, pixel)), @index_bits())
 }
 
 // Draws a packed tile, as a display would.
 pub fn Format.draw_tile(self, entries: [Pixel], packed: [u8], pixel_count: Size) -> List<Pixel> {
+  require packed.size == @packed_size(pixel_count)
+  claim result.size == pixel_count
+  claim every i in 0..pixel_count {
+    result[i] == entries[fields.get(packed, i * @index_bits(), @index_bits())]
+  }
+
   bits = @index_bits()
-  List.filled_by(
-    pixel_count,
-    i => entries[Int(low_bits.peek_at(packed, i * bits) & ((u64(1) << bits) - 1))],
-  )
+  List.filled_by(pixel_count, i => entries[fields.get(packed, i * bits, bits)])
+}
+
+// What `index_of` promises for a pixel still holds once its tile has been packed and drawn.
+pub proof fn drawn_tile_is_faithful(format: Format, colors: Palette, pixels: [Pixel], i: Size) {
+  require colors.size <= format.capacity(),
+    format.has_clear_entry or not pixels.has(color.transparent)
+  require i < pixels.size
+  claim if format.draw_tile(
+    format.entries_of(colors),
+    format.pack_tile(colors, pixels),
+    pixels.size,
+  ) returns drawn {
+    if pixels[i] == color.transparent {
+      drawn[i] == color.transparent
+    } else {
+      drawn[i] != color.transparent
+        and colors.has(drawn[i])
+        and (drawn[i] == pixels[i] or not colors.has(pixels[i]))
+    }
+  }
 }
