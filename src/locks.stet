@@ -1,6 +1,6 @@
 // Locked colors. A tile needs its palette to have each locked color that's among its pixels. The
 // colors that a palette's tiles need are its pins.
-import ./color { Color }
+import ./color { Color, Pixel }
 import ./palette { ColorCount }
 import ./sheet { Sheet }
 
@@ -13,6 +13,20 @@ pub fn Locks.new(sheet: Sheet, take colors: Set<Color>) -> Locks {
 
 // Returns the locked colors that no pixel has, which are probably typos.
 pub fn Locks.unused(self) -> List<Color> { @colors.difference(Set.of(@needs.join([]))).keys() }
+
+// Whether every pixel that had a locked color still has it.
+pub fn Locks.are_kept(self, original: [Pixel], drawn: [Pixel]) -> Bool {
+  require drawn.size == original.size
+  claim result == every i, pixel in original {
+    if pixel != color.transparent and @colors.has(pixel) { drawn[i] == pixel }
+  }
+
+  for i, pixel in original {
+    if drawn[i] != pixel and pixel != color.transparent and @colors.has(pixel) { return false }
+  }
+
+  true
+}
 
 // The pins of one palette, each with how many of its tiles need it.
 pub type Pins { users: Map<Color, Int> = Map() }

@@ -50,7 +50,11 @@ fn picture_files(
   pixel_count = job.sheet.tile_size * job.sheet.tile_size
   size = job.format.packed_size(pixel_count)
   drawn = parallel.filled_by(tiles.size, i => {
-    job.format.draw_tile(tables[choices[i]], packed[i * size..(i + 1) * size], pixel_count)
+    pixels = job.format.draw_tile(tables[choices[i]], packed[i * size..(i + 1) * size], pixel_count)
+
+    // The search isn't proved to keep the locks, so a bug in it has to stop here.
+    if not job.locks.are_kept(tiles[i].pixels, pixels) { panic("a locked color was lost") }
+    pixels
   })
 
   [

@@ -1,3 +1,5 @@
+import sim
+import tasks
 import ./samples
 
 const heading = "picture\tcolumn\trow\tpalette\tpenalty\tcolor_error\tseam_error\n"
@@ -33,4 +35,12 @@ test "the worst tiles come first, and a name can't break the table" {
     == heading
       + "a\u{fffd}b\t3\t0\t0\t54\t18\t18\na\u{fffd}b\t2\t0\t0\t36\t0\t18\na\u{fffd}b\t0\t0\t0\t6\t2\t2\n"
   expect worst_tiles(job, layout, ["a"], 0) == heading
+}
+
+test "a layout that loses a locked color gives no files" {
+  job = samples.job_of(1, [samples.row_of([7])], 1, 2, locked: [7])
+  expect files(job, Layout { palettes: [[7]], choices: [0] }, ["a"], 0).size == 6
+  sim.allow_panics(1)
+  wrong = Layout { palettes: [[8]], choices: [0] }
+  expect tasks.isolated(() => files(job, wrong, ["a"], 0).size) fails tasks.StopReport { .. }
 }
