@@ -1,0 +1,154 @@
+#!/usr/bin/env python3
+"""Runs the built program, $PROGRAM, on thousands of tiles. It then reads the files as README.md
+describes them, with none of the program's code, and checks each rule in NOTES.md."""
+import math
+import os
+import random
+import re
+import struct
+import subprocess
+import time
+import zlib
+from pathlib import Path
+
+TILE = 8
+LOCKS = [(0, 0, 0), (255, 0, 68), (255, 245, 200)]
+
+
+# A picture is a list of rows, and a pixel is (red, green, blue), or None if it's transparent.
+def rgba(pixel):
+    return bytes(4) if pixel is None else bytes(pixel) + b"\xff"
+
+
+def scanlines(picture):
+    return b"".join(b"\0" + b"".join(map(rgba, row)) for row in picture)
+
+
+def write_png(name, picture):
+    header = struct.pack(">IIBBBBB", len(picture[0]), len(picture), 8, 6, 0, 0, 0)
+    file = b"\x89PNG\r\n\x1a\n"
+    for kind, body in [(b"IHDR", header), (b"IDAT", zlib.compress(scanlines(picture))), (b"IEND", b"")]:
+        file += struct.pack(">I", len(body)) + kind + body + struct.pack(">I", zlib.crc32(kind + body))
+    Path(f"{name}.png").write_bytes(file)
+
+
+def read_scanlines(path):
+    file, at, compressed = path.read_bytes(), 8, b""
+    while at < len(file):
+        size, kind = struct.unpack_from(">I4s", file, at)
+        if kind == b"IDAT":
+            compressed += file[at + 8 : at + 8 + size]
+        at += size + 12
+    return zlib.decompress(compressed)
+
+
+def landscape(size):
+    def pixel(u, v):
+        from_sun = math.hypot(u - 0.7, v - 0.3)
+        glow = math.exp(-40 * from_sun**2)
+        color = (40 + 330 * v + 200 * glow, 70 + 130 * v + 160 * glow, 190 - 150 * v + 40 * u)
+        if from_sun < 0.06:
+            color = LOCKS[2]
+        for i, hill in enumerate([(110, 90, 150), (60, 140, 50), (130, 90, 40)]):
+            depth = v - 0.5 - 0.15 * i - 0.05 * math.sin(u * (7 + 3 * i))
+            if depth > 0:
+                color = [channel * (1.15 - 2.2 * depth) for channel in hill]
+        return tuple(max(0, min(255, int(channel))) for channel in color)
+
+    return [[pixel(x / size, y / size) for x in range(size)] for y in range(size)]
+
+
+def ball(width, height):
+    """A sprite with a black outline, and one pixel of a locked color."""
+
+    def pixel(x, y):
+        radius = math.hypot(x - width / 2, y - height / 2)
+        if radius > 25:
+            return None
+        return LOCKS[0] if radius > 23.5 else LOCKS[1] if (x, y) == (20, 20) else (4 * x, 4 * y, 220)
+
+    return [[pixel(x, y) for x in range(width)] for y in range(height)]
+
+
+def palette_art(size):
+    """Each tile uses a few colors from one of 8 hidden palettes, which overlap."""
+    rng = random.Random(1)
+    inks = [tuple(rng.randbytes(3)) for _ in range(64)]
+    palettes = [rng.sample(inks, 16) for _ in range(8)]
+    across = range(size // TILE)
+    tiles = [[rng.sample(rng.choice(palettes), rng.randint(1, 8)) for _ in across] for _ in across]
+    return [[rng.choice(tiles[y // TILE][x // TILE]) for x in range(size)] for y in range(size)]
+
+
+def run(*arguments):
+    start = time.monotonic()
+    printed = subprocess.check_output([os.environ["PROGRAM"], *arguments], text=True)
+    assert time.monotonic() - start < 20, "thousands of tiles should take seconds"
+    return printed
+
+
+def draw(out, name, width, height, entries):
+    """Draws a picture from its packed files, as a display would."""
+    bits = (entries - 1).bit_length()
+    table, packed = (out / "palettes.bin").read_bytes(), (out / f"{name}.tiles").read_bytes()
+    choices, columns = (out / f"{name}.map").read_bytes(), -(-width // TILE)
+    size = TILE * TILE * bits // 8
+    assert len(choices) == columns * -(-height // TILE) and len(packed) == len(choices) * size
+    tiles = [int.from_bytes(packed[at : at + size], "little") for at in range(0, len(packed), size)]
+
+    def pixel(x, y):
+        tile = y // TILE * columns + x // TILE
+        index = tiles[tile] >> (y % TILE * TILE + x % TILE) * bits & (1 << bits) - 1
+        assert index < entries
+        at = 4 * (choices[tile] * entries + index)
+        return tuple(table[at : at + 3]) if table[at + 3] else None
+
+    return [[pixel(x, y) for x in range(width)] for y in range(height)]
+
+
+def strength(a, b):
+    return sum(weight * (one - other) ** 2 for weight, one, other in zip((3, 4, 2), a, b))
+
+
+def checked_penalty(out, name, picture, entries, locks):
+    drawn = draw(out, name, len(picture[0]), len(picture), entries)
+    assert scanlines(drawn) == read_scanlines(out / f"{name}.preview.png")
+    penalty, misses = 0, {}
+    for y, row in enumerate(picture):
+        for x, original in enumerate(row):
+            shown = drawn[y][x]
+            assert (shown is None) == (original is None)
+            assert shown == original or original not in locks
+            if original is None:
+                continue
+            penalty += strength(shown, original)
+            misses[x, y] = [a - b for a, b in zip(shown, original)]
+            for is_edge, other in [(x % TILE == 0, (x - 1, y)), (y % TILE == 0, (x, y - 1))]:
+                if is_edge and other in misses:
+                    penalty += 2 * strength(misses[x, y], misses[other])
+    return penalty
+
+
+def contents(folder):
+    return {path.name: path.read_bytes() for path in Path(folder).iterdir()}
+
+
+pictures = {"land": landscape(512), "ball": ball(61, 59)}
+for name, picture in pictures.items():
+    write_png(name, picture)
+arguments = ["land.png", "ball.png", "-c", "8", "-l", ",".join(bytes(lock).hex() for lock in LOCKS)]
+printed = run(*arguments, "-o", "first")
+start, end = map(int, re.findall(r"penalty (\d+)", printed))
+assert end < start * 0.9, printed
+assert end == sum(checked_penalty(Path("first"), *named, 8, LOCKS) for named in pictures.items())
+assert run(*arguments, "-o", "second") == printed and contents("first") == contents("second")
+
+art = palette_art(512)
+write_png("art", art)
+run("art.png", "-o", "exact")
+assert checked_penalty(Path("exact"), "art", art, 16, []) == 0
+
+# With all of its colors locked, the same art leaves no slot free for a gradient.
+inks = {pixel for row in art for pixel in row}
+printed = run("art.png", "land.png", "-o", "full", "-l", ",".join(bytes(ink).hex() for ink in sorted(inks)))
+assert checked_penalty(Path("full"), "art", art, 16, inks) == 0
