@@ -21,3 +21,17 @@ SPEC.md is a brief, so these were decided without the owner.
 5. The preview shows just what a display would draw from the packed files.
 6. My pictures are never overwritten.
 7. The same pictures and options always give the same files.
+
+## Other rules
+- A locked color that no pixel has gets a warning, and takes no slot.
+- If the tiles' own colors can be fitted into the palettes by a short search, the art is kept exactly.
+- A palette's colors go from dark to light. One that no tile uses holds only black.
+- Seams are counted within a picture, and never between pictures or around a picture's border.
+- Every kind of PNG is read. 16-bit samples are rounded to 8 bits, and gamma and profiles are ignored.
+- Two pictures whose names differ only in folder, extension or ASCII case are refused, and so is a
+  run whose output would replace one of its pictures.
+- Rounds stop early when the penalty is 0, or when every kind of round has failed in a row.
+- A tile with no penalty is never listed in worst.tsv.
+- Each file is replaced whole, but a run that fails or is killed while saving can leave old files
+  beside new ones, and files aren't synced. Files of other runs are never removed. Two runs with the
+  same folder take turns.
