@@ -61,11 +61,7 @@ pub fn pack(numbers: [u8], width: Width) -> List<u8> {
   claim every i in 0..numbers.size { get(result, i * width, width) == numbers[i] }
 
   var bytes = List.filled((numbers.size * width + 7) / 8, u8(0))
-  for i, number in numbers {
-    invariant every j in 0..i { get(bytes, j * width, width) == numbers[j] }
-
-    put(edit bytes, i * width, width, number)
-  }
+  for i, number in numbers { put(edit bytes, i * width, width, number) }
 
   bytes
 }

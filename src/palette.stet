@@ -17,6 +17,7 @@ pub fn nearest(palette: Palette, wanted: Color) -> u8 {
 
   var best: u8 = 0, best_distance = color.distance(wanted, palette[0])
   for slot, candidate in palette {
+    // `best` is the nearest of the slots so far.
     invariant best < palette.size and best_distance == color.distance(wanted, palette[best])
     invariant every other in palette[..slot] { best_distance <= color.distance(wanted, other) }
 

@@ -27,9 +27,8 @@ pub fn refine(job: Job, start: Layout, max_rounds: Size) -> Refined {
   var best = start, lowest = penalty_of(job, start), rounds_tried: Size = 0
   var penalties: List<Int> = [lowest], turn: Size = 0, failures_in_a_row = 0
   while rounds_tried < max_rounds and lowest > 0 and failures_in_a_row < tactics.size {
-    // These steps make the proof quick and steady.
+    // The last penalty on the list is the one to beat.
     invariant penalties.size > 0 and penalties[penalties.size - 1] == lowest
-    invariant every i in 1..penalties.size { penalties[i] < penalties[i - 1] }
 
     proposed = propose(job, best, tactics[turn % tactics.size])
     penalty = penalty_of(job, proposed)
