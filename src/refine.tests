@@ -1,7 +1,9 @@
 import ./color { Color, Pixel }
 import ./layout { SeamWeight }
+import ./plain
 import ./samples
 import ./start { first_layout }
+import ./packing
 
 fn refined_gradient(seam_weight: SeamWeight) -> Refined {
   job = samples.job_of(4, [samples.gradient(24, 24)], 4, 4, seam_weight)
@@ -65,4 +67,17 @@ test "after any tactics, each tile's palette has its locked colors" (
 
     layout = propose(job, layout, tactics[Int(pick) % tactics.size])
   }
+}
+
+test "the whole search gives the plain version's answers" (seed: u64) {
+  set_time_limit(120s)
+  job = samples.any_job(seed)
+  start = first_layout(job) catch unplaced {
+    expect plain.first_layout(job) fails packing.Unplaced { .. }
+    _ = plain.first_layout(job) catch expected { expect unplaced == expected }
+    return
+  }
+
+  expect start == plain.first_layout(job)
+  expect refine(job, start, 9) == plain.refine(job, start, 9)
 }

@@ -46,3 +46,54 @@ pub fn speckled(seed: u64, inks: [Pixel]) -> Picture {
   for _ in 0..width * height { pixels.push(inks[rng.below(inks.size)]) }
   Picture { width, height, pixels }
 }
+
+// Paints blotches of flat, shaded, grainy and transparent pixels, with some specks of the inks.
+// Colors reach both ends of each channel.
+pub fn painting(seed: u64, width: Int, height: Int, inks: [Color]) -> Picture {
+  var rng = random.new(seed), blotches = List<(Int, Int, Int, List<Int>)>(), pixels = List<Pixel>()
+  for _ in 0..2 + rng.below(5) {
+    var base = List<Int>()
+    for _ in 0..3 { base.push(rng.below(336) - 40) }
+    blotches.push((rng.below(width), rng.below(height), rng.below(7), base))
+  }
+
+  for i in 0..width * height {
+    (x, y) = (i % width, i / width)
+    (_, _, kind, base) = blotches.min_by(blotch => (blotch.0 - x).abs() + (blotch.1 - y).abs())
+      else panic("there are blotches")
+    var channels = [u8(0); 3]
+    for c in 0..3 {
+      shading = if kind < 2 { 0 } else { (x * c + y * (2 - c)) / 2 }
+      grain = rng.below([1, 1, 1, 1, 3, 12, 90][kind])
+      channels[c] = u8((base[c] + shading + grain).clamp(0, 255))
+    }
+
+    speck = rng.below(150)
+    pixels.push(
+      if speck < inks.size {
+        inks[speck]
+      } else if kind == 0 {
+        color.transparent
+      } else {
+        color.rgb(channels[0], channels[1], channels[2])
+      }
+    )
+  }
+
+  Picture { width, height, pixels }
+}
+
+// A small job on two paintings. Its shape is often the usual one, and otherwise on either side of a
+// size at which the vector code needs another row.
+pub fn any_job(seed: u64) -> Job {
+  var rng = random.new(seed)
+  tile_size = [8, 8, 8, 8, 1, 2, 3, 4, 7, 9, 16, 17][rng.below(12)]
+  palette_count = [1, 2, 3, 3, 4, 5, 16, 17][rng.below(8)]
+  entries = [2, 3, 3, 4, 4, 6, 16, 18, 35][rng.below(9)]
+  weight = [0, 1, 2, 2, 100][rng.below(5)]
+  inks: List<Color> = [0, 0xff0044, 0xffffff]
+  reach = min(5 * tile_size, 28)
+  first = painting(seed, tile_size + rng.below(reach), tile_size + rng.below(reach), inks)
+  second = painting(seed +% 1, 1 + rng.below(reach), 1 + rng.below(reach), inks)
+  job_of(tile_size, [first, second], palette_count, entries, weight, inks[..rng.below(4)])
+}
