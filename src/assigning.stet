@@ -1,7 +1,6 @@
 // Chooses a palette for each tile, given the palettes' colors.
 import parallel
 import ./brush { Brush }
-import ./fitting
 import ./job { Job }
 import ./layout { Coat, Layout, SeamWeight, seam_error }
 import ./palette { Palette }
@@ -25,7 +24,7 @@ pub fn reassign(job: Job, layout: Layout) -> List<Coat> {
     }
 
     moves = parallel.filled_by(coats.size, at => {
-      (tile, needs) = (job.sheet.tiles[at], job.locks.needs[at][..])
+      (tile, needs) = (job.sheet.tile(at), job.locks.needs(at))
       if (tile.column + tile.row) % 2 != half { return none }
       scene.better_coat(at, number => needs.all(shade => layout.palettes[number].has(shade)))
     })
@@ -46,19 +45,19 @@ pub fn reassign(job: Job, layout: Layout) -> List<Coat> {
 pub fn rehome(job: Job, layout: Layout, replaced: [Int]) -> List<u8> {
   (brushes, coats) = (layout.brushes(), layout.coats(job.sheet))
   scene = Scene { sheet: job.sheet, palettes: layout.palettes, brushes, coats, seam_weight: 0 }
-  var pins = fitting.members(job, layout.choices).map(tiles => job.locks.pins_of(tiles))
+  var pins = job.locks.all_pins(layout.choices, job.palette_count)
   moves = parallel.filled_by(coats.size, at => {
     if not replaced.has(layout.choices[at]) { return none }
     scene.better_coat(
       at,
-      number => pins[number].has_room(job.locks.needs[at], job.capacity()),
+      number => pins[number].has_room(job.locks.needs(at), job.capacity()),
     )?.palette
   })
 
   var choices = layout.choices
   for at, move in moves {
     number = move else continue
-    needs = job.locks.needs[at]
+    needs = job.locks.needs(at)
 
     // Tiles that moved before this one may have taken the room.
     if not pins[number].has_room(needs, job.capacity()) { continue }
@@ -85,7 +84,7 @@ fn Scene.penalty(self, at: Size, coat: Coat) -> Int {
 
 // Returns the tile's best coat, or none if the one that it has is as good.
 fn Scene.better_coat(self, at: Size, is_allowed: fn(Int) -> Bool) -> Coat? {
-  (pixels, current) = (@sheet.tiles[at].pixels[..], @coats[at])
+  (pixels, current) = (@sheet.pixels(at), @coats[at])
   var best: Coat? = none, lowest = @penalty(at, current)
   for number, brush in @brushes {
     if number == current.palette or brush.error(pixels, limit: lowest) >= lowest { continue }

@@ -21,7 +21,7 @@ test "reassigning never raises the penalty" (
 ) {
   job = samples.job_of(2, [samples.speckled(seed, inks)], 3, 3, weight)
   palettes = colors.map(two => Palette(copy two[..]))
-  before = Layout { palettes, choices: List.filled_by(job.sheet.tiles.size, at => u8(at % 3)) }
+  before = Layout { palettes, choices: List.filled_by(job.sheet.tile_count(), at => u8(at % 3)) }
   after = Layout { palettes, choices: choices_after(job, before) }
   expect after.score(job.sheet, weight).penalty <= before.score(job.sheet, weight).penalty
 }

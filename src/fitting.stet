@@ -7,8 +7,7 @@ import ./quantize { Total }
 
 // Sorts some tiles into at most `count` groups by their mean colors, and returns each one's group.
 pub fn group_by_color(job: Job, tiles: [Size], count: palette.ColorCount) -> List<u8> {
-  means: List<Pixel> =
-    tiles.map(at => Total.of(job.sheet.tiles[at].pixels).mean() else color.transparent)
+  means: List<Pixel> = tiles.map(at => Total.of(job.sheet.pixels(at)).mean() else color.transparent)
   var groups = List.filled(means.size, u8(0))
   _ = Brush(quantize.fit(means, count)).paint(means, edit groups)
   groups
@@ -23,7 +22,7 @@ pub fn members(job: Job, choices: [u8]) -> List<List<Size>> {
 
 pub fn pixels_of(job: Job, tiles: [Size]) -> List<Pixel> {
   var pixels = List<Pixel>()
-  for at in tiles { pixels.extend(job.sheet.tiles[at].pixels) }
+  for at in tiles { pixels.extend(job.sheet.pixels(at)) }
   pixels
 }
 

@@ -30,7 +30,7 @@ pub fn Layout.brushes(self) -> List<Brush> { @palettes.map(colors => Brush(color
 
 pub fn Layout.coats(self, sheet: Sheet) -> List<Coat> {
   brushes = @brushes()
-  parallel.filled_by(sheet.tiles.size, at => Coat.of(sheet.tiles[at].pixels, brushes, @choices[at]))
+  parallel.filled_by(sheet.tile_count(), at => Coat.of(sheet.pixels(at), brushes, @choices[at]))
 }
 
 // Returns the seam error on some edges of the tile `at`, if it wears `coat` and its neighbors wear
@@ -43,11 +43,11 @@ pub fn seam_error(
   coat: Coat,
   edges: [Edge] = Edge.all,
 ) -> Int {
-  (pixels, colors) = (sheet.tiles[at].pixels[..], palettes[coat.palette][..])
+  (pixels, colors) = (sheet.pixels(at), palettes[coat.palette][..])
   var error = 0
   for edge in edges {
     other = sheet.neighbor(at, edge) else continue
-    other_pixels = sheet.tiles[other].pixels[..]
+    other_pixels = sheet.pixels(other)
     (other_colors, other_slots) = (palettes[coats[other].palette][..], coats[other].slots[..])
     sheet.each_pair(edge, (here, there) => {
       if pixels[here] == color.transparent or other_pixels[there] == color.transparent { return }

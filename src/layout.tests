@@ -57,7 +57,7 @@ test "the score matches a model" (
   sheet = samples.sheet_of(size, pictures)
   layout = Layout {
     palettes: colors.map(three => Palette(copy three[..])),
-    choices: List.filled_by(sheet.tiles.size, at => picks[at % 7] % 3),
+    choices: List.filled_by(sheet.tile_count(), at => picks[at % 7] % 3),
   }
 
   first = model_errors(pictures[0], size, layout.palettes, layout.choices)

@@ -1,6 +1,7 @@
 // The command: reads the options and the pictures, and saves the results.
 import cli
 import io
+import parallel
 import system
 import ./color { Color }
 import ./display { EntryCount, Format }
@@ -81,7 +82,7 @@ fn parse_locks(lists: [Text]) -> Set<Color> {
 }
 
 fn explain(unplaced: Unplaced, job: Job, pictures: [cli.File]) -> Text {
-  (tile, needs) = (job.sheet.tiles[unplaced.set], job.locks.needs[unplaced.set])
+  (tile, needs) = (job.sheet.tile(unplaced.set), job.locks.needs(unplaced.set))
   (x, y) = (tile.column * job.sheet.tile_size, tile.row * job.sheet.tile_size)
   why = match unplaced.reason {
     :too_many_colors => "a palette holds only {job.capacity().with_noun("color", "colors")}"
@@ -93,15 +94,31 @@ fn explain(unplaced: Unplaced, job: Job, pictures: [cli.File]) -> Text {
     + "(pixel {x},{y}), which locks {needs.map(color.hex).join(",")}: {why}"
 }
 
-fn read_job(options: Options) -> Job {
-  locked = parse_locks(options.lock)
-  var sheet = Sheet(options.tile)
-  for file in options.pictures {
-    bytes = io.read(file.path()) catch e { fail Failure.bad_input("{e.unquoted()}") }
-    picture = png.decode(bytes) catch e { fail Failure.bad_input("{file.text()}: {e.message}") }
-    sheet.add(picture)
+// If several pictures are bad, it names the first.
+fn read_sheet(pictures: [cli.File], tile_size: TileSize) -> Sheet {
+  var contents = List<List<u8>>(), unread: Text? = none
+  for file in pictures {
+    contents.push(io.read(file.path()) catch e {
+      unread = "{e.unquoted()}"
+      break
+    })
   }
 
+  tiled = parallel.filled_by(contents.size, i => {
+    picture = png.decode(contents[i]) catch e {
+      fail Failure.bad_input("{pictures[i].text()}: {e.message}")
+    }
+
+    sheet.cut(picture, tile_size)
+  })
+
+  if unread is some(message) { fail Failure.bad_input(message) }
+  Sheet(tile_size, tiled)
+}
+
+fn read_job(options: Options) -> Job {
+  locked = parse_locks(options.lock)
+  sheet = read_sheet(options.pictures, options.tile)
   format = Format {
     entries: options.colors,
     has_clear_entry: options.reserve_zero or sheet.has_transparency(),
@@ -137,7 +154,7 @@ fn save(pictures: [cli.File], folder: Path, files: [output.File]) {
 
 fn summary(job: Job, refined: Refined) -> Text {
   size = job.sheet.tile_size
-  var text = "{job.sheet.tiles.size.with_noun("tile", "tiles")} of {size}x{size}, "
+  var text = "{job.sheet.tile_count().with_noun("tile", "tiles")} of {size}x{size}, "
   text.add("{job.palette_count.with_noun("palette", "palettes")} of {job.format.entries}, ")
   text.add("{job.format.index_bits()}-bit indices")
   if job.format.has_clear_entry { text.add(", index 0 is transparent") }

@@ -67,6 +67,8 @@ test "bad input is refused before anything is written" with scenarios {
     write_file("notes.png", "hello")
     expect run_command("sky.png x.png -o out") == refusal(2, "x.png: no such file or folder")
     expect run_command("sky.png notes.png -o out") == refusal(2, "notes.png: it isn't a PNG file")
+    expect run_command("notes.png x.png -o out") == refusal(2, "notes.png: it isn't a PNG file")
+    expect run_command("x.png notes.png -o out") == refusal(2, "x.png: no such file or folder")
     expect run_command("sky.png old/Sky.png -o out")
       == refusal(2, "sky.png and old/Sky.png would have the same output files")
     for options in ["-t 0", "-t 257", "-p 0", "-p 257", "-c 1", "-c 257", "-s -1", "-s 101"] {

@@ -40,20 +40,28 @@ fn picture_files(
   frame: Frame,
   name: Str,
 ) -> List<File> {
-  tiles = job.sheet.tiles[frame.first_tile..frame.end_tile()]
   choices = layout.choices[frame.first_tile..frame.end_tile()]
   packed = parallel
-    .filled_by(tiles.size, i => job.format.pack_tile(layout.palettes[choices[i]], tiles[i].pixels))
+    .filled_by(
+      choices.size,
+      i => job.format.pack_tile(
+        layout.palettes[choices[i]],
+        job.sheet.pixels(frame.first_tile + i),
+      ),
+    )
     .join([])
 
   // The preview is drawn from the very bytes that are saved.
   pixel_count = job.sheet.tile_size * job.sheet.tile_size
   size = job.format.packed_size(pixel_count)
-  drawn = parallel.filled_by(tiles.size, i => {
+  drawn = parallel.filled_by(choices.size, i => {
     pixels = job.format.draw_tile(tables[choices[i]], packed[i * size..(i + 1) * size], pixel_count)
 
     // The search isn't proved to keep the locks, so a bug in it has to stop here.
-    if not job.locks.are_kept(tiles[i].pixels, pixels) { panic("a locked color was lost") }
+    if not job.locks.are_kept(job.sheet.pixels(frame.first_tile + i), pixels) {
+      panic("a locked color was lost")
+    }
+
     pixels
   })
 
@@ -81,7 +89,7 @@ fn worst_tiles(job: Job, layout: Layout, names: [Text], count: Size) -> Text {
 
   var text = "picture\tcolumn\trow\tpalette\tpenalty\tcolor_error\tseam_error\n"
   for at in flawed.first_items(count) {
-    (tile, score) = (job.sheet.tiles[at], scores[at])
+    (tile, score) = (job.sheet.tile(at), scores[at])
     text.add("{printf.replace_control_chars(names[tile.picture])}\t{tile.column}\t{tile.row}\t")
     text.add("{layout.choices[at]}\t{score.penalty}\t{score.color_error}\t{score.seam_error}\n")
   }

@@ -8,7 +8,7 @@ import ./palette { Palette }
 import ./refine { Refined }
 import ./sheet { Edge }
 
-fn pixels(job: Job, at: Size) -> [Pixel] { job.sheet.tiles[at].pixels }
+fn pixels(job: Job, at: Size) -> [Pixel] { job.sheet.pixels(at) }
 fn upto(count: Size) -> List<Size> { List.filled_by(count, at => Size(at)) }
 
 fn opaque(all: [Pixel]) -> List<Color> {
@@ -180,7 +180,8 @@ pub fn penalty_of(job: Job, layout: Layout) -> Int {
 pub fn reassign(job: Job, layout: Layout) -> List<u8> {
   var coats = coats_of(job, layout), choices = layout.choices
   for half in 0..2 {
-    for at, tile in job.sheet.tiles {
+    for at in 0..coats.size {
+      tile = job.sheet.tile(at)
       if (tile.column + tile.row) % 2 != half { continue }
       var lowest = tile_score(job, coats, at, coats[at]).penalty
       needs = pins_of(job, [at])
@@ -316,7 +317,7 @@ pub fn split(job: Job, layout: Layout, strained_rank: Size, spare_rank: Size) ->
 }
 
 pub fn first_layout(job: Job) -> Layout fails Unplaced {
-  (tiles, numbers) = (upto(job.sheet.tiles.size), upto(job.palette_count))
+  (tiles, numbers) = (upto(job.sheet.tile_count()), upto(job.palette_count))
   if exact_choices(job) is some(choices) {
     palettes = numbers.map(n => palette.tidied(Set.of(colors_of(job, members(choices, n))).keys()))
     return Layout { palettes, choices }
@@ -330,7 +331,7 @@ pub fn first_layout(job: Job) -> Layout fails Unplaced {
 }
 
 fn exact_choices(job: Job) -> List<u8>? {
-  colors = upto(job.sheet.tiles.size).map(at => Set.of(colors_of(job, [at])).keys().sorted())
+  colors = upto(job.sheet.tile_count()).map(at => Set.of(colors_of(job, [at])).keys().sorted())
   packing.pack(colors, job.palette_count, job.capacity(), 100_000_000) catch _ { return none }
 }
 

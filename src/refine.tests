@@ -60,9 +60,9 @@ test "after any tactics, each tile's palette has its locked colors" (
   for pick in picks {
     expect layout.palettes.size == palette_count
     expect layout.palettes.all(colors => colors.size <= job.capacity())
-    for at, tile in job.sheet.tiles {
+    for at in 0..job.sheet.tile_count() {
       colors = layout.palettes[layout.choices[at]]
-      expect locked.all(shade => colors.has(shade) or not tile.pixels.has(shade))
+      expect locked.all(shade => colors.has(shade) or not job.sheet.pixels(at).has(shade))
     }
 
     layout = propose(job, layout, tactics[Int(pick) % tactics.size])

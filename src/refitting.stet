@@ -27,12 +27,12 @@ data Pulls { pixels: Total = Total {}, steps: [Int; 3] = [0; 3], links: List<Lin
 fn gather_pulls(job: Job, coats: [Coat], tiles: [Size], slot_count: Size) -> List<Pulls> {
   var pulls = List.filled(slot_count, Pulls {}), pairs = Map<u32, Int>()
   for at in tiles {
-    (pixels, coat) = (job.sheet.tiles[at].pixels[..], coats[at])
+    (pixels, coat) = (job.sheet.pixels(at), coats[at])
     for i, pixel in pixels { pulls[coat.slots[i]].pixels.add(pixel) }
 
     for edge in Edge.all {
       other = job.sheet.neighbor(at, edge) else continue
-      (other_pixels, other_coat) = (job.sheet.tiles[other].pixels[..], coats[other])
+      (other_pixels, other_coat) = (job.sheet.pixels(other), coats[other])
       job.sheet.each_pair(edge, (here, there) => {
         if pixels[here] == color.transparent or other_pixels[there] == color.transparent { return }
         (slot, other_slot) = (coat.slots[here], other_coat.slots[there])
@@ -97,7 +97,7 @@ pub fn refit(job: Job, palettes: [Palette], coats: [Coat]) -> Layout {
     number => gather_pulls(job, coats, members[number], palettes[number].size),
   )
 
-  pins = parallel.map(members, tiles => job.locks.pins_of(tiles))
+  pins = job.locks.all_pins(choices, job.palette_count)
 
   var points = palettes.map(colors => colors.map(to_point))
   for _ in 0..sweeps {

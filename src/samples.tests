@@ -9,9 +9,7 @@ import ./picture { Picture }
 import ./sheet { Sheet, TileSize }
 
 pub fn sheet_of(tile_size: TileSize, pictures: [Picture]) -> Sheet {
-  var sheet = Sheet(tile_size)
-  for picture in pictures { sheet.add(picture) }
-  sheet
+  Sheet(tile_size, pictures.map(picture => sheet.cut(picture, tile_size)))
 }
 
 pub fn job_of(

@@ -9,7 +9,7 @@ import ./palette { Palette }
 
 fn error_of(job: Job, tiles: [Size], colors: Palette) -> Int {
   brush = Brush(colors)
-  tiles.sum(at => brush.error(job.sheet.tiles[at].pixels))
+  tiles.sum(at => brush.error(job.sheet.pixels(at)))
 }
 
 // Fits each palette to its tiles from scratch, and takes the new colors where they're closer.
@@ -32,7 +32,7 @@ fn worth_of_palettes(job: Job, layout: Layout) -> List<Worth> {
 
   brushes = layout.brushes()
   of_tiles = parallel.filled_by(layout.choices.size, at => {
-    (pixels, choice) = (job.sheet.tiles[at].pixels[..], layout.choices[at])
+    (pixels, choice) = (job.sheet.pixels(at), layout.choices[at])
     var runner_up = Int.max_value()
     for number, brush in brushes {
       if number != choice {

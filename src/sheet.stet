@@ -1,4 +1,5 @@
 // A set of pictures, cut into square tiles that know their neighbors.
+import parallel
 import ./color { Color, Pixel }
 import ./picture { Picture, Side }
 
@@ -11,20 +12,26 @@ pub table Edge | x_step: Int | y_step: Int {
   bottom       | 0           | 1
 }
 
-// The pixels go row by row. Those that are past the picture's border are transparent.
-pub data Tile { picture: Size, column: Size, row: Size, pixels: List<Pixel> }
+// A picture whose pixels go tile by tile, and row by row in each tile. Those that are past the
+// picture's border are transparent.
+pub data Tiled { width: Side, height: Side, pixels: List<Pixel> }
 
-// Returns some of a tile's colors, in order and with no repeats.
-pub fn Tile.colors_where(self, is_wanted: fn(Color) -> Bool) -> List<Color> {
-  var found = List<Color>()
-  for pixel in @pixels {
-    if pixel != color.transparent and is_wanted(pixel) { found.push(pixel) }
+pub fn cut(picture: Picture, size: TileSize) -> Tiled {
+  (columns, rows) = (picture.width.ceil_div(size), picture.height.ceil_div(size))
+  var pixels: List<Pixel> = List.filled(columns * rows * size * size, color.transparent)
+  for y in 0..picture.height {
+    var at = (y / size * columns * size + y % size) * size
+    for piece in picture.row(y).chunks(size) {
+      pixels[at..at + piece.size].copy_from(piece)
+      at += size * size
+    }
   }
 
-  found.sort()
-  found.dedup()
-  found
+  Tiled { width: picture.width, height: picture.height, pixels }
 }
+
+// Where a tile is.
+pub data Tile { picture: Size, column: Size, row: Size }
 
 // Where a picture's tiles are in the sheet. They go row by row, from `first_tile`.
 pub data Frame { width: Side, height: Side, columns: Side, rows: Side, first_tile: Size }
@@ -34,45 +41,56 @@ pub fn Frame.end_tile(self) -> Int { @first_tile + @columns * @rows }
 pub type Sheet {
   pub readonly tile_size: TileSize,
   pub readonly frames: List<Frame> = [],
-  pub readonly tiles: List<Tile> = [],
+  pictures: List<List<Pixel>> = [],
+  picture_of_tile: List<u32> = [],
 }
 
-pub fn Sheet.new(tile_size: TileSize) -> Sheet { Sheet { tile_size } }
-
-pub fn Sheet.add(edit self, picture: Picture) {
-  size = @tile_size
-  (columns, rows) = (picture.width.ceil_div(size), picture.height.ceil_div(size))
-  frame = Frame {
-    width: picture.width,
-    height: picture.height,
-    columns,
-    rows,
-    first_tile: @tiles.size,
+pub fn Sheet.new(tile_size: TileSize, take pictures: List<Tiled>) -> Sheet {
+  var sheet = Sheet { tile_size }
+  for picture in take pictures {
+    (width, height) = (picture.width, picture.height)
+    (columns, rows) = (width.ceil_div(tile_size), height.ceil_div(tile_size))
+    sheet.frames.push(Frame { width, height, columns, rows, first_tile: sheet.tile_count() })
+    sheet.picture_of_tile.grow_by(columns * rows, u32(sheet.pictures.size))
+    sheet.pictures.push(take picture.pixels)
   }
 
-  for row in 0..rows {
-    for column in 0..columns {
-      var pixels: List<Pixel> = List.filled(size * size, color.transparent)
-      (left, top) = (column * size, row * size)
-      width = min(size, picture.width - left)
-      for y in 0..min(size, picture.height - top) {
-        pixels[y * size..y * size + width].copy_from(picture.row(top + y)[left..left + width])
-      }
+  sheet
+}
 
-      @tiles.push(Tile { picture: @frames.size, column, row, pixels })
-    }
+pub fn Sheet.tile_count(self) -> Size { @picture_of_tile.size }
+
+pub fn Sheet.tile(self, at: Size) -> Tile {
+  picture = @picture_of_tile[at]
+  (place, columns) = (at - @frames[picture].first_tile, @frames[picture].columns)
+  Tile { picture, column: place % columns, row: place / columns }
+}
+
+pub inline fn Sheet.pixels(self, at: Size) -> [Pixel] {
+  (picture, area) = (@picture_of_tile[at], @tile_size * @tile_size)
+  start = (at - @frames[picture].first_tile) * area
+  @pictures[picture][start..start + area]
+}
+
+// Returns some of a tile's colors, in order and with no repeats.
+pub fn Sheet.colors_where(self, at: Size, is_wanted: fn(Color) -> Bool) -> List<Color> {
+  var found = List<Color>()
+  for pixel in @pixels(at) {
+    if pixel != color.transparent and is_wanted(pixel) { found.push(pixel) }
   }
 
-  @frames.push(frame)
+  found.sort()
+  found.dedup()
+  found
 }
 
 pub fn Sheet.has_transparency(self) -> Bool {
-  @tiles.any(tile => tile.pixels.has(color.transparent))
+  parallel.find_where(@pictures, pixels => pixels.has(color.transparent)) is not none
 }
 
 // Returns the tile across an edge. Tiles of different pictures never touch.
 pub fn Sheet.neighbor(self, at: Size, edge: Edge) -> Size? {
-  tile = @tiles[at]
+  tile = @tile(at)
   frame = @frames[tile.picture]
   (column, row) = (tile.column + edge.x_step, tile.row + edge.y_step)
   if not (0 <= column < frame.columns and 0 <= row < frame.rows) { return none }

@@ -1,3 +1,5 @@
+import ./samples
+
 type Small = Int where 1 <= it <= 9
 
 // Each pixel's green is its x, and its blue is its y.
@@ -5,35 +7,35 @@ fn numbered(width: Side, height: Side) -> Picture {
   Picture.drawn(width, height, (x, y) => color.rgb(0, u8(x), u8(y)))
 }
 
-test "a tile that hangs over the border is filled with transparent pixels" {
-  var sheet = Sheet(2)
-  sheet.add(numbered(2, 2))
-  expect not sheet.has_transparency()
+fn all_pixels(sheet: Sheet) -> List<List<Pixel>> {
+  List.filled_by(sheet.tile_count(), at => copy sheet.pixels(at))
+}
 
-  sheet.add(numbered(3, 1))
+test "a tile that hangs over the border is filled with transparent pixels" {
+  expect not samples.sheet_of(2, [numbered(2, 2)]).has_transparency()
+
+  sheet = samples.sheet_of(2, [numbered(2, 2), numbered(3, 1)])
   clear = u32(color.transparent)
-  expect sheet.tiles.map(tile => tile.pixels)
+  expect all_pixels(sheet)
     == [[0, 0x100, 1, 0x101], [0, 0x100, clear, clear], [0x200, clear, clear, clear]]
   expect sheet.has_transparency()
 }
 
 test "a picture's tiles go back together" (size: Small, width: Small, height: Small) {
-  var sheet = Sheet(size)
-  sheet.add(numbered(3, 3))
-  sheet.add(numbered(width, height))
+  sheet = samples.sheet_of(size, [numbered(3, 3), numbered(width, height)])
   frame = sheet.frames[1]
-  tiles = sheet.tiles[frame.first_tile..frame.end_tile()].map(tile => tile.pixels)
+  tiles = all_pixels(sheet)[frame.first_tile..frame.end_tile()]
   expect sheet.assemble(frame, tiles) == numbered(width, height)
 }
 
 test "each pair across an edge touches in the picture" (size: Small, columns: Small, edge: Edge) {
-  var sheet = Sheet(size), pairs = Set<(Int, Int)>()
-  sheet.add(numbered(size * columns, size * 2))
-  sheet.add(numbered(size, size))  // This has no neighbors.
-  for at, tile in sheet.tiles {
+  // The second picture's tile has no neighbors.
+  sheet = samples.sheet_of(size, [numbered(size * columns, size * 2), numbered(size, size)])
+  var pairs = Set<(Int, Int)>()
+  for at in 0..sheet.tile_count() {
     other = sheet.neighbor(at, edge) else continue
     sheet.each_pair(edge, (here, there) => {
-      step = color.shift(tile.pixels[here], sheet.tiles[other].pixels[there])
+      step = color.shift(sheet.pixels(at)[here], sheet.pixels(other)[there])
       expect (step.green, step.blue) == (edge.x_step, edge.y_step)
       _ = pairs.add((at, here))
     })

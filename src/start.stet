@@ -16,11 +16,16 @@ const exact_search_work = 100_000_000
 // If it fails, the failure's `set` is the number of a tile.
 pub fn first_layout(job: Job) -> Layout fails Unplaced {
   if exact_layout(job) is some(exact) { return exact }
-  safe_choices = packing.pack(job.locks.needs, job.palette_count, job.capacity(), lock_search_work)
+  locks = job.locks
+  bins = packing.pack(locks.sets, job.palette_count, job.capacity(), lock_search_work) catch e {
+    fail Unplaced { ..e, set: locks.set_of_tile.find(u32(e.set)) else panic("a set has a tile") }
+  }
+
+  safe_choices = locks.set_of_tile.map(set => bins[set])
 
   // The packing knows nothing of how the tiles look. So draft a palette for each group of similar
   // tiles, and let the tiles move to those as far as their locks allow.
-  tiles = List.filled_by(job.sheet.tiles.size, at => Size(at))
+  tiles = List.filled_by(job.sheet.tile_count(), at => Size(at))
   groups = fitting.members(job, fitting.group_by_color(job, tiles, job.palette_count))
   drafts =
     parallel.map(groups, group => quantize.fit(fitting.pixels_of(job, group), job.capacity()))
@@ -29,7 +34,16 @@ pub fn first_layout(job: Job) -> Layout fails Unplaced {
 
 // Art that was drawn with a few palettes can often be kept exactly, which is to lock every color.
 fn exact_layout(job: Job) -> Layout? {
-  colors = parallel.map(job.sheet.tiles, tile => tile.colors_where(_ => true))
+  colors = parallel.filled_by(job.sheet.tile_count(), at => {
+    found = job.sheet.colors_where(at, _ => true)
+
+    // Painted art is ruled out by one of its first tiles.
+    if found.size > job.capacity() { fail Unplaced { set: at, reason: :too_many_colors } }
+    found
+  }) catch _ {
+    return none
+  }
+
   choices = packing.pack(colors, job.palette_count, job.capacity(), exact_search_work) catch _ {
     return none
   }
