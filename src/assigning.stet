@@ -87,9 +87,9 @@ fn Scene.better_coat(self, at: Size, is_allowed: fn(Int) -> Bool) -> Coat? {
   (pixels, current) = (@sheet.pixels(at), @coats[at])
   var best: Coat? = none, lowest = @penalty(at, current)
   for number, brush in @brushes {
-    if number == current.palette or brush.error(pixels, limit: lowest) >= lowest { continue }
+    if number == current.palette or brush.error(pixels, @sheet.outlines[at]) >= lowest { continue }
     if not is_allowed(number) { continue }
-    coat = Coat.of(pixels, @brushes, u8(number))
+    coat = Coat.of(@sheet, at, @brushes, u8(number))
     penalty = @penalty(at, coat)
     if penalty < lowest { (best, lowest) = (coat, penalty) }
   }

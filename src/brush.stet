@@ -1,132 +1,213 @@
-// Finds the nearest colors for many pixels at once. Nearly all of the search's time is spent here.
+// Finds the nearest colors for many pixels at once, with the answers of `palette.nearest`.
 //
 // With the channels' weights left out, the distance from a pixel p to a color c is
-// p.p + (c.c - 2 c.p). Only the second part depends on the color, and it takes three multiply-adds.
-// Every value on the way is a whole number below 2^24, so F32 arithmetic is exact, and the answers
-// are those of `palette.nearest`.
-import ./color { Pixel }
+// p.p + (c.c - 2 c.p). Only the second part depends on the color, and it's linear in p. So it takes
+// two multiply-adds of pairs, and a color that loses to another at every corner of a tile's box
+// loses for all of the tile's pixels. That usually leaves just one to four *contenders*.
+import masks
+import ./color { Color, Pixel }
+import ./rows { Patch, Row, dot, lanes, pair, patch_size }
+import ./outline { Outline }
 import ./palette { Palette }
 
-const lanes = 16
-type Row = [F32; lanes]
+// A color's part of a distance.
+type Part = i32 where -(1 << 22) <= it < 1 << 22
 
-// A color's part of the distance is base + red * p.red + green * p.green + blue * p.blue.
-data Terms { base: F32, red: F32, green: F32, blue: F32 }
+// A color's part times 16, plus its lane. So the lowest key is that of the first nearest color.
+type Key = i32 where -(1 << 26) <= it < 1 << 26
 
-// A palette that's been prepared for painting.
-pub type Brush { terms: List<Terms> }
+// A color's key for a black pixel.
+type Base = i32 where 0 <= it < 1 << 24
 
-pub fn Brush.new(colors: Palette) -> Brush {
-  terms = colors.map(shade => Terms {
-    base: F32(color.distance(0, shade)),
-    red: F32(-2 * color.red_weight * Int(color.red(shade))),
-    green: F32(-2 * color.green_weight * Int(color.green(shade))),
-    blue: F32(-2 * color.blue_weight * Int(color.blue(shade))),
-  })
-
-  Brush { terms }
+// Up to 16 of a palette's colors, with one in each lane.
+pub data Well {
+  colors: Row,
+  // A color's key is its base plus the dot products of these with a pixel's pairs.
+  base: [Base; lanes],
+  by_blue_red: Row,
+  by_green: Row,
+  // Twice its part is `at_black` plus the dot product of `slopes` with a box's doubled center.
+  // These stay whole and below 2^24, so F32 arithmetic is exact. A lane with no color is infinitely
+  // far.
+  at_black: [F32; lanes],
+  slopes: [[F32; lanes]; 3],
 }
 
-// A row of pixels, with a vector for each channel.
-data Block { pixels: [Pixel; lanes], red: Row, green: Row, blue: Row }
+// A bit for each of a well's colors that may be the nearest to some pixel.
+pub type Contenders = u16
 
-// The lanes that are past the end of the pixels are transparent.
-inline fn Block.load(source: [Pixel], at: Size) -> Block {
-  require at <= source.size
+fn Well.of(colors: [Color]) -> Well {
+  require 1 <= colors.size <= lanes
 
-  var pixels = [Pixel(color.transparent); lanes]
-  if at + lanes <= source.size {
-    for k in 0..lanes { pixels[k] = source[at + k] }
-  } else {
-    pixels[..source.size - at].copy_from(source[at..])
+  var well = Well {
+    colors: [0; lanes],
+    base: [0; lanes],
+    by_blue_red: [0; lanes],
+    by_green: [0; lanes],
+    at_black: [F32.infinity(); lanes],
+    slopes: [[0.0; lanes]; 3],
   }
 
-  var red = [F32(0); lanes], green = [F32(0); lanes], blue = [F32(0); lanes]
-  for k in 0..lanes {
-    red[k] = F32(i32((pixels[k] >> 16) & 255))
-    green[k] = F32(i32((pixels[k] >> 8) & 255))
-    blue[k] = F32(i32(pixels[k] & 255))
+  for k, shade in colors {
+    red = -2 * color.red_weight * Int(color.red(shade))
+    green = -2 * color.green_weight * Int(color.green(shade))
+    blue = -2 * color.blue_weight * Int(color.blue(shade))
+    well.colors[k] = shade
+    well.base[k] = i32(lanes * color.distance(0, shade) + k)
+    well.by_blue_red[k] = pair(lanes * blue, lanes * red)
+    well.by_green[k] = pair(lanes * green, 0)
+    well.at_black[k] = F32(2 * color.distance(0, shade))
+    for axis, slope in [red + green + blue, red, blue] { well.slopes[axis][k] = F32(slope) }
   }
 
-  Block { pixels, red, green, blue }
+  well
 }
 
-inline fn Block.part(self, k: Size, terms: Terms) -> F32 {
-  require k < lanes
-
-  @red[k].mul_add(
-    terms.red,
-    @green[k].mul_add(terms.green, @blue[k].mul_add(terms.blue, terms.base)),
-  )
-}
-
-// Adds each opaque pixel's own part to its nearest color's, and sums those distances.
-inline fn Block.error(self, lowest: Row) -> Int {
-  var distances = [F32(0); lanes]
-  for k in 0..lanes {
-    own = F32(color.red_weight) * @red[k] * @red[k]
-      + F32(color.green_weight) * @green[k] * @green[k]
-      + F32(color.blue_weight) * @blue[k] * @blue[k]
-    distances[k] = if @pixels[k] == color.transparent { 0.0 } else { own + lowest[k] }
+// Rules out the colors that lose everywhere in the box to the one that's nearest to its center.
+pub inline fn Well.contenders(self, outline: Outline) -> Contenders {
+  var parts = [F32(0); lanes]
+  for k in 0..lanes { parts[k] = @at_black[k] }
+  for axis in 0..3 {
+    for k in 0..lanes {
+      parts[k] = @slopes[axis][k].mul_add(outline.center[axis], parts[k])
+    }
   }
 
-  var half = [F32(0); lanes / 2]
-  for k in 0..lanes / 2 { half[k] = distances[k] + distances[k + lanes / 2] }
-  sum = ((half[0] + half[4]) + (half[1] + half[5])) + ((half[2] + half[6]) + (half[3] + half[7]))
-  sum.to_int() else panic("a distance is a whole number")
+  lowest = rows.spread_min(parts)
+  nearest = masks.first_set_bit(masks.bitmask_x16(k => parts[k] == lowest[k])) % lanes
+  var reach = copy lowest
+  for axis in 0..3 {
+    own = @slopes[axis][nearest]
+    for k in 0..lanes {
+      reach[k] = (@slopes[axis][k] - own).abs().mul_add(outline.width[axis], reach[k])
+    }
+  }
+
+  masks.bitmask_x16(k => parts[k] <= reach[k])
 }
 
-// Gives each opaque pixel its nearest slot, and each transparent one slot 0. Returns the color
-// error, which is the sum of the distances from the opaque pixels to their slots' colors.
-pub simd fn Brush.paint(self, pixels: [Pixel], edit slots: [u8]) -> Int {
-  require slots.size == pixels.size
+// Each pixel's nearest slot, and that color's part of the distance.
+pub data Nearest<n> { slots: [Row; n], parts: [[Part; lanes]; n] }
 
-  var error = 0
-  for at in 0..pixels.size by lanes {
-    block = Block.load(pixels, at)
-    var lowest = [F32.infinity(); lanes], best = [u32(0); lanes]
-    for slot, terms in @terms {
+inline fn Well.nearest<n>(self, pixels: [Row; n], contenders: Contenders) -> Nearest<n> {
+  var keys = [[Key((1 << 26) - 1); lanes]; n], left = u64(contenders)
+  var greens = [[u32(0); lanes]; n]
+  for j in 0..n {
+    for k in 0..lanes { greens[j][k] = pixels[j][k] >> 8 }
+  }
+
+  while left != 0 {
+    slot = masks.first_set_bit(left) % lanes
+    (base, by_blue_red, by_green) = (@base[slot], @by_blue_red[slot], @by_green[slot])
+    for j in 0..n {
       for k in 0..lanes {
-        part = block.part(k, terms)
-        best[k] = if part < lowest[k] { u32.wrap(slot) } else { best[k] }
-        lowest[k] = if part < lowest[k] { part } else { lowest[k] }
+        key = base + dot(pixels[j][k], by_blue_red) + dot(greens[j][k], by_green)
+        keys[j][k] = min(keys[j][k], key)
       }
     }
 
-    var found = [u8(0); lanes]
+    left = masks.clear_first_set_bit(left)
+  }
+
+  var slots = [[u32(0); lanes]; n], parts = [[Part(0); lanes]; n]
+  for j in 0..n {
     for k in 0..lanes {
-      found[k] = if block.pixels[k] == color.transparent { 0 } else { u8.wrap(best[k]) }
+      (slots[j][k], parts[j][k]) = (u32(keys[j][k] & 15), keys[j][k] >> 4)
+    }
+  }
+
+  Nearest { slots, parts }
+}
+
+// A palette that's been prepared for painting. Most have just the one well.
+pub data Brush { first: Well, others: List<Well> }
+
+pub fn Brush.new(colors: Palette) -> Brush {
+  first = colors.first_items(lanes)
+  Brush { first: Well.of(first), others: colors[first.size..].chunks(lanes).map(Well.of) }
+}
+
+// The pixels have to be within the outline, and `contenders` has to be the first well's for it.
+pub inline fn Brush.nearest<n>(
+  self,
+  pixels: [Row; n],
+  outline: Outline,
+  contenders: Contenders,
+) -> Nearest<n> {
+  var best = @first.nearest(pixels, contenders)
+  for number, well in @others {
+    rival = well.nearest(pixels, well.contenders(outline))
+    first_slot = u32(u8(lanes * (number + 1)))
+    for j in 0..n {
+      for k in 0..lanes {
+        is_nearer = rival.parts[j][k] < best.parts[j][k]
+        best.slots[j][k] = if is_nearer { first_slot | rival.slots[j][k] } else { best.slots[j][k] }
+        best.parts[j][k] = min(best.parts[j][k], rival.parts[j][k])
+      }
+    }
+  }
+
+  best
+}
+
+// Returns the slot that's nearest to every pixel of a tile, if the contenders show that there is
+// one.
+pub inline fn Brush.only_slot(self, contenders: Contenders) -> masks.Lane16? {
+  if masks.clear_first_set_bit(contenders) != 0 or not @others.is_empty() { return none }
+  masks.first_set_bit(contenders) % lanes
+}
+
+// Adds up the opaque pixels' parts.
+pub inline fn sum_of_parts(patch: Patch, nearest: Nearest<4>) -> Int {
+  var sum: i32 = 0
+  for k in 0..lanes {
+    a = if patch[0][k] == color.transparent { 0 } else { nearest.parts[0][k] }
+    b = if patch[1][k] == color.transparent { 0 } else { nearest.parts[1][k] }
+    c = if patch[2][k] == color.transparent { 0 } else { nearest.parts[2][k] }
+    d = if patch[3][k] == color.transparent { 0 } else { nearest.parts[3][k] }
+    sum += a + b + c + d
+  }
+
+  sum
+}
+
+// Returns a tile's color error, which is the sum of the distances from its opaque pixels to their
+// nearest colors.
+pub simd fn Brush.error(self, pixels: [Pixel], outline: Outline) -> Int {
+  contenders = @first.contenders(outline)
+  if @only_slot(contenders) is some(slot) { return outline.error_in(@first.colors[slot]) }
+  var error = outline.squares
+  for at in 0..pixels.size by patch_size {
+    patch = rows.load_patch(pixels, at)
+    error += sum_of_parts(patch, @nearest(patch, outline, contenders))
+  }
+
+  error
+}
+
+// Gives each opaque pixel its nearest slot, and each transparent one slot 0.
+pub simd fn Brush.paint(self, pixels: [Pixel], outline: Outline, edit slots: [u8]) {
+  require slots.size == pixels.size
+
+  contenders = @first.contenders(outline)
+  for at in 0..pixels.size by patch_size {
+    patch = rows.load_patch(pixels, at)
+    nearest = @nearest(patch, outline, contenders)
+    var found = [u8(0); patch_size]
+    for j in 0..4 {
+      for k in 0..lanes {
+        found[j * lanes + k] = if patch[j][k] == color.transparent {
+          0
+        } else {
+          u8.wrap(nearest.slots[j][k])
+        }
+      }
     }
 
-    if at + lanes <= slots.size {
-      for k in 0..lanes { slots[at + k] = found[k] }
+    if at + patch_size <= slots.size {
+      for k in 0..patch_size { slots[at + k] = found[k] }
     } else {
       slots[at..].copy_from(found[..pixels.size - at])
     }
-
-    error += block.error(lowest)
   }
-
-  error
-}
-
-// Returns what `paint` would, if that's less than `limit`. Otherwise it may stop early, with any
-// number that isn't. Most palettes are ruled out for a tile by their first block.
-pub simd fn Brush.error(self, pixels: [Pixel], limit: Int = Int.max_value()) -> Int {
-  var error = 0
-  for at in 0..pixels.size by lanes {
-    if error >= limit { break }
-    block = Block.load(pixels, at)
-    var lowest = [F32.infinity(); lanes]
-    for terms in @terms {
-      for k in 0..lanes {
-        part = block.part(k, terms)
-        lowest[k] = if part < lowest[k] { part } else { lowest[k] }
-      }
-    }
-
-    error += block.error(lowest)
-  }
-
-  error
 }

@@ -2,6 +2,7 @@
 import ./brush { Brush }
 import ./color { Pixel }
 import ./job { Job }
+import ./outline
 import ./palette { Palette }
 import ./quantize { Total }
 
@@ -9,7 +10,7 @@ import ./quantize { Total }
 pub fn group_by_color(job: Job, tiles: [Size], count: palette.ColorCount) -> List<u8> {
   means: List<Pixel> = tiles.map(at => Total.of(job.sheet.pixels(at)).mean() else color.transparent)
   var groups = List.filled(means.size, u8(0))
-  _ = Brush(quantize.fit(means, count)).paint(means, edit groups)
+  Brush(quantize.fit(means, count)).paint(means, outline.anything, edit groups)
   groups
 }
 

@@ -6,7 +6,7 @@
 // artist drew costs nothing. The penalty is the color error plus the seam error times its weight.
 import parallel
 import ./brush { Brush }
-import ./color { Pixel }
+import ./color
 import ./palette { Palette }
 import ./sheet { Edge, Sheet }
 
@@ -20,17 +20,18 @@ pub data Layout { palettes: List<Palette>, choices: List<u8> }
 // A tile as it looks in one palette.
 pub data Coat { palette: u8, slots: List<u8>, color_error: Int }
 
-pub fn Coat.of(pixels: [Pixel], brushes: [Brush], number: u8) -> Coat {
+pub fn Coat.of(sheet: Sheet, at: Size, brushes: [Brush], number: u8) -> Coat {
+  (pixels, outline) = (sheet.pixels(at), sheet.outlines[at])
   var slots = List.filled(pixels.size, u8(0))
-  color_error = brushes[number].paint(pixels, edit slots)
-  Coat { palette: number, slots, color_error }
+  brushes[number].paint(pixels, outline, edit slots)
+  Coat { palette: number, slots, color_error: brushes[number].error(pixels, outline) }
 }
 
 pub fn Layout.brushes(self) -> List<Brush> { @palettes.map(colors => Brush(colors)) }
 
 pub fn Layout.coats(self, sheet: Sheet) -> List<Coat> {
   brushes = @brushes()
-  parallel.filled_by(sheet.tile_count(), at => Coat.of(sheet.pixels(at), brushes, @choices[at]))
+  parallel.filled_by(sheet.tile_count(), at => Coat.of(sheet, at, brushes, @choices[at]))
 }
 
 // Returns the seam error on some edges of the tile `at`, if it wears `coat` and its neighbors wear

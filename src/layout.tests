@@ -1,4 +1,4 @@
-import ./color { Color }
+import ./color { Color, Pixel }
 import ./picture { Picture }
 import ./samples
 

@@ -1,6 +1,7 @@
 // Chooses a few colors to stand for many.
 import ./brush { Brush }
 import ./color { Color, Pixel }
+import ./outline
 import ./palette { ColorCount, Palette }
 
 // Adds up colors, to find their mean.
@@ -129,7 +130,7 @@ pub fn fit(pixels: [Pixel], count: ColorCount, pins: Set<Color> = Set()) -> Pale
   if first_colors.is_empty() { return [0] }
   var fitted: Palette = first_colors, slots = List.filled(pixels.size, u8(0))
   for _ in 0..polishing_passes {
-    _ = Brush(fitted).paint(pixels, edit slots)
+    Brush(fitted).paint(pixels, outline.anything, edit slots)
     var totals = [Total {}; 256]
     for i, pixel in pixels { totals[slots[i]].add(pixel) }
     for slot in pins.size..fitted.size {

@@ -9,7 +9,7 @@ import ./palette { Palette }
 
 fn error_of(job: Job, tiles: [Size], colors: Palette) -> Int {
   brush = Brush(colors)
-  tiles.sum(at => brush.error(job.sheet.pixels(at)))
+  tiles.sum(at => brush.error(job.sheet.pixels(at), job.sheet.outlines[at]))
 }
 
 // Fits each palette to its tiles from scratch, and takes the new colors where they're closer.
@@ -36,11 +36,11 @@ fn worth_of_palettes(job: Job, layout: Layout) -> List<Worth> {
     var runner_up = Int.max_value()
     for number, brush in brushes {
       if number != choice {
-        runner_up = min(runner_up, brush.error(pixels, limit: runner_up))
+        runner_up = min(runner_up, brush.error(pixels, job.sheet.outlines[at]))
       }
     }
 
-    error = brushes[choice].error(pixels)
+    error = brushes[choice].error(pixels, job.sheet.outlines[at])
     Worth { error, loss: runner_up - error }
   })
 

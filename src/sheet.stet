@@ -1,6 +1,7 @@
 // A set of pictures, cut into square tiles that know their neighbors.
 import parallel
 import ./color { Color, Pixel }
+import ./outline { Outline }
 import ./picture { Picture, Side }
 
 pub type TileSize = Int where 1 <= it <= 256
@@ -41,6 +42,7 @@ pub fn Frame.end_tile(self) -> Int { @first_tile + @columns * @rows }
 pub type Sheet {
   pub readonly tile_size: TileSize,
   pub readonly frames: List<Frame> = [],
+  pub readonly outlines: List<Outline> = [],
   pictures: List<List<Pixel>> = [],
   picture_of_tile: List<u32> = [],
 }
@@ -55,6 +57,7 @@ pub fn Sheet.new(tile_size: TileSize, take pictures: List<Tiled>) -> Sheet {
     sheet.pictures.push(take picture.pixels)
   }
 
+  sheet.outlines = parallel.filled_by(sheet.tile_count(), at => Outline.of(sheet.pixels(at)))
   sheet
 }
 
