@@ -2,6 +2,7 @@
 import parallel
 import ./brush { Brush }
 import ./job { Job }
+import ./judge { Judge }
 import ./layout { Coat, Layout, SeamWeight, seam_error }
 import ./palette { Palette }
 import ./sheet { Sheet }
@@ -43,20 +44,29 @@ pub fn reassign(job: Job, layout: Layout) -> List<Coat> {
 // A tile may move to any palette that has room to pin its locked colors, so the caller has to fit
 // the palettes again.
 pub fn rehome(job: Job, layout: Layout, replaced: [Int]) -> List<u8> {
-  (brushes, coats) = (layout.brushes(), layout.coats(job.sheet))
-  scene = Scene { sheet: job.sheet, palettes: layout.palettes, brushes, coats, seam_weight: 0 }
+  (sheet, paints) = (job.sheet, layout.paints())
   var pins = job.locks.all_pins(layout.choices, job.palette_count)
-  moves = parallel.filled_by(coats.size, at => {
-    if not replaced.has(layout.choices[at]) { return none }
-    scene.better_coat(
-      at,
-      number => pins[number].has_room(job.locks.needs(at), job.capacity()),
-    )?.palette
+  is_replaced = List.filled_by(job.palette_count, number => replaced.has(number))
+  moves = parallel.map(sheet.bands, band => {
+    (first, end) = sheet.span(band)
+    var found = List<(u32, u8)>()
+    if not layout.choices[first..end].any(choice => is_replaced[choice]) { return found }
+    judge = Judge(sheet, band, paints)
+    for at in first..end {
+      (choice, needs) = (layout.choices[at], job.locks.needs(at))
+      if not is_replaced[choice] or sheet.outlines[at].count == 0 { continue }
+      rival = judge.best_rival(at, choice, judge.error(at, choice), number => {
+        needs.is_empty() or pins[number].has_room(needs, job.capacity())
+      })
+
+      if rival.number != choice { found.push((u32(at), rival.number)) }
+    }
+
+    found
   })
 
   var choices = layout.choices
-  for at, move in moves {
-    number = move else continue
+  for (at, number) in moves.join([]) {
     needs = job.locks.needs(at)
 
     // Tiles that moved before this one may have taken the room.

@@ -7,6 +7,7 @@
 import parallel
 import ./brush { Brush }
 import ./color
+import ./floors { Racks }
 import ./palette { Palette }
 import ./sheet { Edge, Sheet }
 
@@ -28,6 +29,11 @@ pub fn Coat.of(sheet: Sheet, at: Size, brushes: [Brush], number: u8) -> Coat {
 }
 
 pub fn Layout.brushes(self) -> List<Brush> { @palettes.map(colors => Brush(colors)) }
+
+// The palettes, prepared for painting and for finding floors.
+pub data Paints { brushes: List<Brush>, racks: Racks }
+
+pub fn Layout.paints(self) -> Paints { Paints { brushes: @brushes(), racks: Racks(@palettes) } }
 
 pub fn Layout.coats(self, sheet: Sheet) -> List<Coat> {
   brushes = @brushes()

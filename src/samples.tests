@@ -5,11 +5,11 @@ import ./display { EntryCount, Format }
 import ./job { Job }
 import ./layout { PaletteCount, SeamWeight }
 import ./locks { Locks }
-import ./picture { Picture }
+import ./picture { Picture, Side }
 import ./sheet { Sheet, TileSize }
 
-pub fn sheet_of(tile_size: TileSize, pictures: [Picture]) -> Sheet {
-  Sheet(tile_size, pictures.map(picture => sheet.cut(picture, tile_size)))
+pub fn sheet_of(tile_size: TileSize, pictures: [Picture], band_rows: Side? = none) -> Sheet {
+  Sheet(tile_size, pictures.map(picture => sheet.cut(picture, tile_size)), band_rows)
 }
 
 pub fn job_of(
@@ -19,8 +19,9 @@ pub fn job_of(
   entries: EntryCount,
   seam_weight: SeamWeight = 2,
   locked: [Color] = [],
+  band_rows: Side? = none,
 ) -> Job {
-  sheet = sheet_of(tile_size, pictures)
+  sheet = sheet_of(tile_size, pictures, band_rows)
   format = Format { entries, has_clear_entry: sheet.has_transparency() }
   Job { locks: Locks(sheet, Set.of(locked)), sheet, format, palette_count, seam_weight }
 }
@@ -90,8 +91,9 @@ pub fn any_job(seed: u64) -> Job {
   entries = [2, 3, 3, 4, 4, 6, 16, 18, 35][rng.below(9)]
   weight = [0, 1, 2, 2, 100][rng.below(5)]
   inks: List<Color> = [0, 0xff0044, 0xffffff]
+  locked = inks[..rng.below(4)]
   reach = min(5 * tile_size, 28)
   first = painting(seed, tile_size + rng.below(reach), tile_size + rng.below(reach), inks)
   second = painting(seed +% 1, 1 + rng.below(reach), 1 + rng.below(reach), inks)
-  job_of(tile_size, [first, second], palette_count, entries, weight, inks[..rng.below(4)])
+  job_of(tile_size, [first, second], palette_count, entries, weight, locked, 1 + rng.below(4))
 }

@@ -4,6 +4,7 @@ import ./assigning
 import ./brush { Brush }
 import ./fitting
 import ./job { Job }
+import ./judge { Judge }
 import ./layout { Layout }
 import ./palette { Palette }
 
@@ -30,27 +31,25 @@ data Worth { error: Int = 0, loss: Int = 0 }
 fn worth_of_palettes(job: Job, layout: Layout) -> List<Worth> {
   require layout.palettes.size >= 2
 
-  brushes = layout.brushes()
-  of_tiles = parallel.filled_by(layout.choices.size, at => {
-    (pixels, choice) = (job.sheet.pixels(at), layout.choices[at])
-    var runner_up = Int.max_value()
-    for number, brush in brushes {
-      if number != choice {
-        runner_up = min(runner_up, brush.error(pixels, job.sheet.outlines[at]))
-      }
+  paints = layout.paints()
+  of_bands = parallel.map(job.sheet.bands, band => {
+    (judge, (first, end)) = (Judge(job.sheet, band, paints), job.sheet.span(band))
+    var totals = List.filled(job.palette_count, Worth {})
+    for at in first..end {
+      if job.sheet.outlines[at].count == 0 { continue }
+      choice = layout.choices[at]
+      error = judge.error(at, choice)
+      totals[choice].error += error
+      totals[choice].loss += judge.best_rival(at, choice, Int.max_value(), _ => true).error - error
     }
 
-    error = brushes[choice].error(pixels, job.sheet.outlines[at])
-    Worth { error, loss: runner_up - error }
+    totals
   })
 
-  var totals = List.filled(brushes.size, Worth {})
-  for at, worth in of_tiles {
-    totals[layout.choices[at]].error += worth.error
-    totals[layout.choices[at]].loss += worth.loss
-  }
-
-  totals
+  List.filled_by(job.palette_count, number => Worth {
+    error: of_bands.sum(totals => totals[number].error),
+    loss: of_bands.sum(totals => totals[number].loss),
+  })
 }
 
 // Gives up one palette, so that the tiles of another can be split between two. The strained one is

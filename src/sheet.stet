@@ -1,6 +1,7 @@
 // A set of pictures, cut into square tiles that know their neighbors.
 import parallel
 import ./color { Color, Pixel }
+import ./floors { Stencils }
 import ./outline { Outline }
 import ./picture { Picture, Side }
 
@@ -39,15 +40,28 @@ pub data Frame { width: Side, height: Side, columns: Side, rows: Side, first_til
 
 pub fn Frame.end_tile(self) -> Int { @first_tile + @columns * @rows }
 
+// Some whole rows of a picture's tiles, which one core works through. It's from row `top` up to row
+// `bottom`. A tile's choice depends on its neighbors', so the stencils reach a little further.
+pub data Band { picture: Size, top: Size, bottom: Size, first_stencil: Size, stencils: Stencils }
+
+pub const stencils_above = 2
+pub const stencils_below = 1
+
 pub type Sheet {
   pub readonly tile_size: TileSize,
   pub readonly frames: List<Frame> = [],
   pub readonly outlines: List<Outline> = [],
+  pub readonly bands: List<Band> = [],
   pictures: List<List<Pixel>> = [],
   picture_of_tile: List<u32> = [],
 }
 
-pub fn Sheet.new(tile_size: TileSize, take pictures: List<Tiled>) -> Sheet {
+// No result depends on the bands. Tests pass `band_rows` to have several in a small picture.
+pub fn Sheet.new(
+  tile_size: TileSize,
+  take pictures: List<Tiled>,
+  band_rows: Side? = none,
+) -> Sheet {
   var sheet = Sheet { tile_size }
   for picture in take pictures {
     (width, height) = (picture.width, picture.height)
@@ -58,7 +72,39 @@ pub fn Sheet.new(tile_size: TileSize, take pictures: List<Tiled>) -> Sheet {
   }
 
   sheet.outlines = parallel.filled_by(sheet.tile_count(), at => Outline.of(sheet.pixels(at)))
+  var spans = List<(Size, Size, Size)>()
+  for picture, frame in sheet.frames {
+    count = frame.rows.ceil_div(band_rows else sheet.rows_for_a_band(frame))
+    for i in 0..count {
+      spans.push((picture, frame.rows * i / count, frame.rows * (i + 1) / count))
+    }
+  }
+
+  sheet.bands = parallel.map(spans, ((picture, top, bottom)) => sheet.band(picture, top, bottom))
   sheet
+}
+
+// There should be enough bands to keep the cores busy, but each repeats a few of its neighbors'
+// rows.
+fn Sheet.rows_for_a_band(self, frame: Frame) -> Side {
+  area = @tile_size * @tile_size
+  pixels = (@tile_count() * area / 32).clamp(16_384, 131_072)
+  max(pixels / (frame.columns * area), 8)
+}
+
+fn Sheet.band(self, picture: Size, top: Size, bottom: Size) -> Band {
+  (frame, area) = (@frames[picture], @tile_size * @tile_size)
+  start = max(top - stencils_above, 0) * frame.columns
+  end = min(bottom + stencils_below, frame.rows) * frame.columns
+  outlines = @outlines[frame.first_tile + start..frame.first_tile + end]
+  stencils = Stencils.of(@pictures[picture][start * area..end * area], area, outlines)
+  Band { picture, top, bottom, first_stencil: frame.first_tile + start, stencils }
+}
+
+// Returns the band's first tile, and the one after its last.
+pub fn Sheet.span(self, band: Band) -> (Size, Size) {
+  frame = @frames[band.picture]
+  (frame.first_tile + band.top * frame.columns, frame.first_tile + band.bottom * frame.columns)
 }
 
 pub fn Sheet.tile_count(self) -> Size { @picture_of_tile.size }

@@ -1,0 +1,216 @@
+// Finds a floor under a tile's color error in every palette at once, without reading its pixels.
+//
+// A pixel's distance from a palette is p.p plus the lowest of some linear functions of p (see
+// brush.stet), and such a minimum is concave. So if p is written as a weighted mean of a few
+// points, its minimum is at least the same mean of theirs. The points are the corners of a coarse
+// lattice over all colors, so a tile's pixels come down to weights on about a dozen corners:
+// its *stencil*. The floor is exact where a pixel's corners all have the same nearest color, and
+// close elsewhere.
+import ./color { Pixel }
+import ./outline { Outline }
+import ./palette { Palette }
+import ./rows { lanes, patch_size }
+
+const spacing = 16
+const side = 256 / spacing + 1
+const corner_count = side * side * side
+
+// A corner's number and its weight, as the bits of an F32. The number takes the place of the
+// weight's last bits, so that the term can be multiplied just as it is.
+type Term = u32
+
+const corner_mask = (1 << 13) - 1
+
+// Those bits can add 2^-10 to a weight, and rounding can add 2^-11 to a sum of all the corners.
+// This takes off more than both, so a floor stays a floor even when it's compared with a rounded
+// error.
+const safe_scale: F32 = (1.0 - 1.0 / 512.0) / F32(spacing)
+
+// `slack` is how much further the corners are from black than the pixels are.
+data Stencil { start: u32, end: u32, slack: F32 }
+
+// The stencils of a run of tiles. The terms go in fours, which are padded with weights of 0.
+pub type Stencils {
+  corners: List<[F32; 3]> = [],
+  terms: List<[Term; 4]> = [],
+  of_tiles: List<Stencil> = [],
+}
+
+// A tile's weight on each corner, and the corners that have any.
+data Scratch { weights: List<u32>, touched: List<u16>, touched_count: Size = 0 }
+
+// Splits each pixel among the corners of the tetrahedron that it's in. Those follow the cube's
+// edges from its darkest corner to its lightest, starting with the channel that's furthest along.
+simd fn Scratch.weigh(edit self, pixels: [Pixel]) {
+  (red_step, green_step, blue_step) = (u32(side * side), u32(side), u32(1))
+  var count = 0, corners = [[u32(0); patch_size]; 4], shares = [[u32(0); patch_size]; 4]
+  edit weights = @weights[..corner_count]
+  edit touched = @touched[..]
+  for at in 0..pixels.size by patch_size {
+    patch = rows.load_patch(pixels, at)
+    for j in 0..4 {
+      for k in 0..lanes {
+        (pixel, i) = (patch[j][k], j * lanes + k)
+        (red, green, blue) = ((pixel >> 16) & 255, (pixel >> 8) & 255, pixel & 255)
+        (r, g, b) = (red % spacing, green % spacing, blue % spacing)
+        (most, least) = (max(r, max(g, b)), min(r, min(g, b)))
+        middle = max(min(r, g), min(max(r, g), b))
+        darkest = red / spacing * red_step + green / spacing * green_step + blue / spacing
+        lightest = darkest + red_step + green_step + blue_step
+        corners[0][i] = darkest
+        corners[1][i] = darkest
+          + if r == most { red_step } else if g == most { green_step } else { blue_step }
+        corners[2][i] = lightest
+          - if b == least { blue_step } else if g == least { green_step } else { red_step }
+        corners[3][i] = lightest
+        shares[0][i] = if pixel == color.transparent { 0 } else { spacing - most }
+        (shares[1][i], shares[2][i], shares[3][i]) = (most - middle, middle - least, least)
+      }
+    }
+
+    for i in 0..min(patch_size, pixels.size - at) {
+      for n in 0..4 {
+        (corner, share) = (corners[n][i], shares[n][i])
+        touched[count] = u16(corner)
+        count += Int((weights[corner] == 0) & (share != 0))
+        weights[corner] += share
+      }
+    }
+  }
+
+  @touched_count = count
+}
+
+// `pixels` has each tile's in turn.
+pub fn Stencils.of(pixels: [Pixel], area: Size, outlines: [Outline]) -> Stencils {
+  require pixels.size == area * outlines.size
+
+  var stencils = Stencils {}, numbers = List.filled(corner_count, u16(0))
+  var scratch = Scratch {
+    weights: List.filled(corner_count, 0),
+    touched: List.filled(corner_count + 1, 0),
+  }
+
+  for at, outline in outlines {
+    scratch.touched_count = 0
+    if outline.count > 0 { scratch.weigh(pixels[at * area..(at + 1) * area]) }
+
+    // Noise is all over the lattice, and no palette is far from it, so its floors are left at 0.
+    is_noise = scratch.touched_count > max(area, patch_size)
+    var start = stencils.terms.size, squares = 0
+    if not is_noise {
+      stencils.terms.grow_by(scratch.touched_count.ceil_div(4), [0; 4])
+    }
+
+    for i, corner in scratch.touched[..scratch.touched_count] {
+      weight = replace(edit scratch.weights[corner], 0)
+      if is_noise { continue }
+      place = color.Shift {
+        red: Int(corner) / (side * side) * spacing,
+        green: Int(corner) / side % side * spacing,
+        blue: Int(corner) % side * spacing,
+      }
+
+      // The numbers are kept from 1, so that 0 can mean that a corner has none yet.
+      if numbers[corner] == 0 {
+        stencils.corners.push([F32(place.red), F32(place.green), F32(place.blue)])
+        numbers[corner] = u16(stencils.corners.size)
+      }
+
+      squares += weight * place.strength()
+      term = (F32(weight).bits() & ~u32(corner_mask)) | u32(numbers[corner] - 1)
+      stencils.terms[start + i / 4][i % 4] = term
+    }
+
+    slack = if is_noise { 0 } else { squares.ceil_div(spacing) - outline.squares }
+    stencils.of_tiles.push(Stencil {
+      start: u32(start),
+      end: u32(stencils.terms.size),
+      slack: F32(slack),
+    })
+  }
+
+  stencils.terms.shrink_to_fit()
+  stencils.of_tiles.shrink_to_fit()
+  stencils
+}
+
+// One slot of up to 16 palettes. Its color's part of a distance is `base` plus `slopes` times the
+// point's red, green and blue.
+data Slot { base: [F32; lanes], slopes: [[F32; lanes]; 3] }
+
+// The palettes in groups of 16, with one in each lane.
+pub type Racks { groups: List<List<Slot>> }
+
+pub fn Racks.new(palettes: [Palette]) -> Racks {
+  groups = palettes.chunks(lanes).map(group => {
+    var slots = List<Slot>()
+    for k, colors in group {
+      slots.grow_to(colors.size, Slot { base: [1e20; lanes], slopes: [[0.0; lanes]; 3] })
+      for slot, shade in colors {
+        slots[slot].base[k] = F32(color.distance(0, shade))
+        slots[slot].slopes[0][k] = F32(-2 * color.red_weight * Int(color.red(shade)))
+        slots[slot].slopes[1][k] = F32(-2 * color.green_weight * Int(color.green(shade)))
+        slots[slot].slopes[2][k] = F32(-2 * color.blue_weight * Int(color.blue(shade)))
+      }
+    }
+
+    slots
+  })
+
+  Racks { groups }
+}
+
+// `distances` has each corner's distance from the first group of palettes, then from the second,
+// and so on.
+pub type Floors { stencils: read Stencils, distances: List<[F32; lanes]> }
+
+pub simd fn Floors.new(stencils: Stencils, racks: Racks) -> Floors {
+  var distances = List<[F32; lanes]>()
+  distances.reserve(racks.groups.size * stencils.corners.size)
+  for slots in racks.groups {
+    for corner in stencils.corners {
+      [r, g, b] = corner
+      var lowest = [F32.infinity(); lanes]
+      for slot in slots {
+        for k in 0..lanes {
+          part = slot.slopes[0][k].mul_add(
+            r,
+            slot.slopes[1][k].mul_add(g, slot.slopes[2][k].mul_add(b, slot.base[k])),
+          )
+          lowest[k] = if part < lowest[k] { part } else { lowest[k] }
+        }
+      }
+
+      own = F32(color.red_weight) * r * r
+        + F32(color.green_weight) * g * g
+        + F32(color.blue_weight) * b * b
+      for k in 0..lanes { lowest[k] += own }
+      distances.push(lowest)
+    }
+  }
+
+  Floors { stencils, distances }
+}
+
+// Returns a tile's floors in a group of palettes. Those past the last palette mean nothing.
+pub inline fn Floors.of(self, tile: Size, group: Size) -> [F32; lanes] {
+  (stencil, count) = (@stencils.of_tiles[tile], @stencils.corners.size)
+  distances = @distances[group * count..(group + 1) * count]
+  var sums = [[F32(0); lanes]; 2]
+  for terms in @stencils.terms[stencil.start..stencil.end] {
+    for n in 0..4 {
+      (weight, corner) = (F32.from_bits(terms[n]), terms[n] & corner_mask)
+      for k in 0..lanes {
+        sums[n % 2][k] = distances[corner][k].mul_add(weight, sums[n % 2][k])
+      }
+    }
+  }
+
+  var floors = [F32(0); lanes]
+  for k in 0..lanes {
+    floors[k] = (sums[0][k] + sums[1][k]).mul_add(safe_scale, -stencil.slack)
+  }
+
+  floors
+}
