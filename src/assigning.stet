@@ -1,41 +1,114 @@
 // Chooses a palette for each tile, given the palettes' colors.
+import masks
 import parallel
-import ./brush { Brush }
+import ./floors { Floors }
 import ./job { Job }
 import ./judge { Judge }
-import ./layout { Coat, Layout, SeamWeight, seam_error }
-import ./palette { Palette }
-import ./sheet { Sheet }
+import ./layout { Layout, Paints }
+import ./rows { lanes }
+import ./sheet { Band }
+import ./window { Line, Window }
 
 // Moves each tile to the palette that has the lowest penalty, counting the seams with its
 // neighbors. The tiles go in two halves, like the squares of a chessboard, so that a tile's
-// neighbors stay as they are while it's judged, and all of a half can be judged at once.
+// neighbors stay as they are while it's judged.
 //
 // A tile only moves to a palette that already has its locked colors.
-pub fn reassign(job: Job, layout: Layout) -> List<Coat> {
-  brushes = layout.brushes()
-  var coats = layout.coats(job.sheet)
-  for half in 0..2 {
-    scene = Scene {
-      sheet: job.sheet,
-      palettes: layout.palettes,
-      brushes,
-      coats,
-      seam_weight: job.seam_weight,
+pub fn reassign(job: Job, layout: Layout) -> List<u8> {
+  paints = layout.paints()
+  parallel.map(job.sheet.bands, band => reassign_band(job, layout, paints, band)).join([])
+}
+
+// One pass down a band. `choices` is for the picture's tiles from `first_choice` on.
+data Sweep {
+  job: read Job,
+  layout: read Layout,
+  paints: read Paints,
+  floors: Floors,
+  first_stencil: Size,
+  window: Window,
+  first_choice: Size,
+  choices: List<u8>,
+}
+
+// Each half trails the one before by a row, so all of the work is done in one pass. The rows just
+// outside the band are worked out again here, to the same result, so that bands needn't wait for
+// each other.
+fn reassign_band(job: Job, layout: Layout, paints: Paints, band: Band) -> List<u8> {
+  window = Window(job.sheet.tiles_of(band.picture), paints.brushes)
+  (columns, first_tile) = (window.tiles.columns, window.tiles.first)
+  (top, bottom) = (max(band.top - 3, 0), min(band.bottom + 2, window.tiles.rows))
+  var sweep = Sweep {
+    job,
+    layout,
+    paints,
+    floors: Floors(band.stencils, paints.racks),
+    first_stencil: band.first_stencil,
+    window,
+    first_choice: top * columns,
+    choices: copy layout.choices[first_tile + top * columns..first_tile + bottom * columns],
+  }
+
+  for row in top..band.bottom + 2 {
+    if row < bottom {
+      sweep.window.paint_row(row, layout.choices[first_tile + row * columns..][..columns])
     }
 
-    moves = parallel.filled_by(coats.size, at => {
-      (tile, needs) = (job.sheet.tile(at), job.locks.needs(at))
-      if (tile.column + tile.row) % 2 != half { return none }
-      scene.better_coat(at, number => needs.all(shade => layout.palettes[number].has(shade)))
-    })
+    if max(band.top - 2, 0) <= row - 1 < bottom { sweep.improve_half(row - 1, 0) }
+    if max(band.top - 1, 0) <= row - 2 { sweep.improve_half(row - 2, 1) }
+  }
 
-    for at, move in take moves {
-      if take move is some(coat) { coats[at] = coat }
+  copy sweep.choices[(band.top - top) * columns..(band.bottom - top) * columns]
+}
+
+simd fn Sweep.improve_half(edit self, row: Size, half: Size) {
+  line = @window.line(row)
+  for column in (row + half) % 2..@window.tiles.columns by 2 {
+    if @window.tiles.outlines[line.tile + column].count == 0 { continue }
+    own = @choices[line.tile + column - @first_choice]
+    best = @best_palette(line, column, own)
+    if best != own { @move(line, column, best) }
+  }
+}
+
+simd fn Sweep.move(edit self, line: Line, column: Size, number: u8) {
+  @choices[line.tile + column - @first_choice] = number
+  @window.paint(line, column, number)
+}
+
+// Returns the first palette with the lowest penalty, or the tile's own if that's as good.
+inline fn Sweep.best_palette(self, line: Line, column: Size, own: u8) -> u8 {
+  (at, weight) = (@window.tiles.first + line.tile + column, @job.seam_weight)
+  var best = own
+  var lowest = @window.color_error(line, column) + weight * @window.seam_error(line, column)
+  for first in 0..@layout.palettes.size by lanes {
+    (floors, limit) = (@floors.of(at - @first_stencil, first / lanes), F32(lowest))
+    var rivals = u64(masks.bitmask_x16(k => floors[k] < limit))
+    rivals &= (u64(1) << min(@layout.palettes.size - first, lanes)) - 1
+    if own / lanes == first / lanes { rivals &= ~(u64(1) << (own % lanes)) }
+    while rivals != 0 {
+      lane = masks.first_set_bit(rivals) % lanes
+      rivals = masks.clear_first_set_bit(rivals)
+
+      // The edges are quicker to paint than the whole tile, and they nearly always settle it.
+      number = u8(first + lane)
+      seams = weight * @window.seam_error_in(line, column, number)
+      if floors[lane] >= F32(lowest - seams) { continue }
+      error = @paints.brushes[number].error(
+        @window.tiles.pixels(line.tile + column),
+        @window.tiles.outlines[line.tile + column],
+      )
+      if error + seams < lowest and @has_locks(at, number) {
+        (best, lowest) = (number, error + seams)
+      }
     }
   }
 
-  coats
+  best
+}
+
+fn Sweep.has_locks(self, at: Size, number: u8) -> Bool {
+  @job.locks.needs(at).all(shade => @layout.palettes[number].has(shade))
 }
 
 // Returns new choices for the tiles of palettes that have been replaced. They go by color alone,
@@ -77,32 +150,4 @@ pub fn rehome(job: Job, layout: Layout, replaced: [Int]) -> List<u8> {
   }
 
   choices
-}
-
-// What a tile is judged against.
-data Scene {
-  sheet: read Sheet,
-  palettes: [Palette],
-  brushes: [Brush],
-  coats: [Coat],
-  seam_weight: SeamWeight,
-}
-
-fn Scene.penalty(self, at: Size, coat: Coat) -> Int {
-  coat.color_error + @seam_weight * seam_error(@sheet, @palettes, @coats, at, coat)
-}
-
-// Returns the tile's best coat, or none if the one that it has is as good.
-fn Scene.better_coat(self, at: Size, is_allowed: fn(Int) -> Bool) -> Coat? {
-  (pixels, current) = (@sheet.pixels(at), @coats[at])
-  var best: Coat? = none, lowest = @penalty(at, current)
-  for number, brush in @brushes {
-    if number == current.palette or brush.error(pixels, @sheet.outlines[at]) >= lowest { continue }
-    if not is_allowed(number) { continue }
-    coat = Coat.of(@sheet, at, @brushes, u8(number))
-    penalty = @penalty(at, coat)
-    if penalty < lowest { (best, lowest) = (coat, penalty) }
-  }
-
-  best
 }

@@ -150,6 +150,25 @@ pub inline fn Brush.nearest<n>(
   best
 }
 
+pub inline fn Brush.colors_in(self, slots: [Row; 2]) -> [Row; 2] {
+  var shown = [[u32(0); lanes]; 2]
+  for j in 0..2 {
+    for k in 0..lanes { shown[j][k] = @first.colors[slots[j][k] % lanes] }
+  }
+
+  for number, well in @others {
+    first_slot = u32(u8(lanes * (number + 1)))
+    for j in 0..2 {
+      for k in 0..lanes {
+        shade = well.colors[slots[j][k] % lanes]
+        shown[j][k] = if slots[j][k] >= first_slot { shade } else { shown[j][k] }
+      }
+    }
+  }
+
+  shown
+}
+
 // Returns the slot that's nearest to every pixel of a tile, if the contenders show that there is
 // one.
 pub inline fn Brush.only_slot(self, contenders: Contenders) -> masks.Lane16? {
@@ -174,7 +193,15 @@ pub inline fn sum_of_parts(patch: Patch, nearest: Nearest<4>) -> Int {
 // Returns a tile's color error, which is the sum of the distances from its opaque pixels to their
 // nearest colors.
 pub simd fn Brush.error(self, pixels: [Pixel], outline: Outline) -> Int {
-  contenders = @first.contenders(outline)
+  @error_among(pixels, outline, @first.contenders(outline))
+}
+
+pub inline fn Brush.error_among(
+  self,
+  pixels: [Pixel],
+  outline: Outline,
+  contenders: Contenders,
+) -> Int {
   if @only_slot(contenders) is some(slot) { return outline.error_in(@first.colors[slot]) }
   var error = outline.squares
   for at in 0..pixels.size by patch_size {

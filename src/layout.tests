@@ -1,5 +1,6 @@
 import ./color { Color, Pixel }
 import ./picture { Picture }
+import ./plain
 import ./samples
 
 test "a step that the palettes make is penalized, and one that the artist drew isn't" {
@@ -68,4 +69,24 @@ test "the score matches a model" (
     == Score { color_error, seam_error: seams, penalty: color_error + weight * seams }
   expect layout.tile_scores(sheet, weight).sum(score => score.penalty)
     == color_error + 2 * weight * seams
+}
+
+test "each tile has the plain version's score" (seed: u64) {
+  job = samples.any_job(seed)
+  layout = samples.any_layout(job, seed)
+  expect layout.tile_scores(job.sheet, job.seam_weight) == plain.tile_scores(job, layout)
+}
+
+test "the largest steps are exact, at each size of tile" {
+  size = each(1, 7, 8, 9, 16)
+  squares = Picture.drawn(3 * size, 3 * size, (x, y) => if (x / size + y / size) % 2 == 0 {
+    0
+  } else {
+    0xffffff
+  })
+
+  layout = Layout { palettes: [[0xffffff], [0]], choices: List.filled_by(9, at => u8(at % 2)) }
+  score = layout.score(samples.sheet_of(size, [squares]), 100)
+  expect score.color_error == 9 * size * size * 9 * 255 * 255
+  expect score.seam_error == 12 * size * 9 * 510 * 510
 }

@@ -80,5 +80,6 @@ fn propose(job: Job, layout: Layout, tactic: Tactic) -> Layout {
 
 // Assigns the tiles to the palettes, and then refits the palettes to their tiles.
 fn alternate(job: Job, layout: Layout) -> Layout {
-  refitting.refit(job, layout.palettes, assigning.reassign(job, layout))
+  moved = Layout { palettes: layout.palettes, choices: assigning.reassign(job, layout) }
+  refitting.refit(job, layout.palettes, moved.coats(job.sheet))
 }

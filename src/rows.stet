@@ -16,6 +16,14 @@ pub inline fn dot(bytes: u32, by: u32) -> i32 {
   i32(bytes & 255) * low(by) + i32((bytes >> 16) & 255) * high(by)
 }
 
+// Subtracts each half by itself.
+pub inline fn minus(a: u32, b: u32) -> u32 {
+  u32(u16.wrap(a) -% u16.wrap(b)) | (u32(u16.wrap(a >> 16) -% u16.wrap(b >> 16)) << 16)
+}
+
+// Adds the squares of the two halves. That only wraps if both are -32,768.
+pub inline fn squares(both: u32) -> i32 { low(both) * low(both) +% high(both) * high(both) }
+
 // A pixel as two pairs. The last half is 1 if the pixel is opaque, so a sum of them is a count.
 pub inline fn blue_red(pixel: u32) -> u32 { pixel & 0x00ff_00ff }
 pub inline fn green_opaque(pixel: u32) -> u32 { ((pixel >> 8) & 0x0001_00ff) ^ 0x0001_0000 }

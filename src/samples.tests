@@ -3,7 +3,7 @@ import random
 import ./color { Color, Pixel }
 import ./display { EntryCount, Format }
 import ./job { Job }
-import ./layout { PaletteCount, SeamWeight }
+import ./layout { Layout, PaletteCount, SeamWeight }
 import ./locks { Locks }
 import ./picture { Picture, Side }
 import ./sheet { Sheet, TileSize }
@@ -96,4 +96,21 @@ pub fn any_job(seed: u64) -> Job {
   first = painting(seed, tile_size + rng.below(reach), tile_size + rng.below(reach), inks)
   second = painting(seed +% 1, 1 + rng.below(reach), 1 + rng.below(reach), inks)
   job_of(tile_size, [first, second], palette_count, entries, weight, locked, 1 + rng.below(4))
+}
+
+// Palettes of colors from the job's own pixels, so that they're close rivals, and random choices.
+pub fn any_layout(job: Job, seed: u64) -> Layout {
+  var rng = random.new(seed +% 2), layout = Layout { palettes: [], choices: [] }
+  for _ in 0..job.palette_count {
+    var colors = List<Color>()
+    for _ in 0..1 + rng.below(job.capacity()) {
+      pixels = job.sheet.pixels(rng.below(job.sheet.tile_count()))
+      colors.push(pixels[rng.below(pixels.size)] & 0xff_ffff)
+    }
+
+    layout.palettes.push(colors)
+  }
+
+  for _ in 0..job.sheet.tile_count() { layout.choices.push(u8(rng.below(job.palette_count))) }
+  layout
 }

@@ -121,6 +121,32 @@ pub inline fn Sheet.pixels(self, at: Size) -> [Pixel] {
   @pictures[picture][start..start + area]
 }
 
+// One picture's tiles, which are numbered from 0 here. `first` is the sheet's number for tile 0.
+pub data Tiles {
+  size: TileSize,
+  columns: Side,
+  rows: Side,
+  first: Size,
+  all_pixels: [Pixel],
+  outlines: [Outline],
+}
+
+pub fn Sheet.tiles_of(self, picture: Size) -> Tiles {
+  frame = @frames[picture]
+  Tiles {
+    size: @tile_size,
+    columns: frame.columns,
+    rows: frame.rows,
+    first: frame.first_tile,
+    all_pixels: @pictures[picture],
+    outlines: @outlines[frame.first_tile..frame.end_tile()],
+  }
+}
+
+pub inline fn Tiles.pixels(self, tile: Size) -> [Pixel] {
+  @all_pixels[tile * @size * @size..][..@size * @size]
+}
+
 // Returns some of a tile's colors, in order and with no repeats.
 pub fn Sheet.colors_where(self, at: Size, is_wanted: fn(Color) -> Bool) -> List<Color> {
   var found = List<Color>()

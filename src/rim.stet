@@ -1,0 +1,113 @@
+// The pixels along a tile's edges, as they look in some palette.
+//
+// A pixel's *miss* is the color that's shown minus the original. A seam's error is then the
+// strength of the difference between the misses on its two sides.
+import hint
+import ./brush { Brush, Contenders }
+import ./color { Pixel }
+import ./outline { Outline }
+import ./rows { Row, blue_red, lanes, minus }
+import ./sheet { TileSize }
+
+const run = lanes / 2
+
+// A strip holds 8 pixels of each edge. Its first row has the left and top edges, and its second the
+// right and bottom, so that the lanes line up with the other row of the neighbors' strips.
+//
+// `green_place` pairs twice the green miss with the palette and slot. It's odd for a transparent
+// pixel, and for a lane that's past the end of its edge.
+pub data Strip { blue_red: [Row; 2], green_place: [Row; 2] }
+
+pub const blank = Strip { blue_red: [[0; lanes]; 2], green_place: [[1; lanes]; 2] }
+
+pub inline fn strip_count(size: TileSize) -> Size { size.ceil_div(run) }
+
+inline fn edge_pixels(pixels: [Pixel], size: TileSize, strip: Size) -> [Row; 2] {
+  require pixels.size == size * size
+
+  var edges = [[u32(0); lanes]; 2]
+  if size == run {
+    patch = rows.load_patch(pixels, 0)
+    for k in 0..lanes {
+      (near, far) = if k < run { (k * run, k * run + run - 1) } else { (k - run, 48 + k) }
+      edges[0][k] = patch[near / lanes][near % lanes]
+      edges[1][k] = patch[far / lanes][far % lanes]
+    }
+  } else {
+    gathered = gather_edges(pixels, size, strip)
+    for j in 0..2 {
+      for k in 0..lanes { edges[j][k] = gathered[j][k] }
+    }
+  }
+
+  edges
+}
+
+fn gather_edges(pixels: [Pixel], size: TileSize, strip: Size) -> [Row; 2] {
+  hint.no_inline()
+  var edges = [[u32(color.transparent); lanes]; 2]
+  for k in 0..min(run, size - strip * run) {
+    i = strip * run + k
+    (edges[0][k], edges[0][run + k]) = (pixels[i * size], pixels[i])
+    (edges[1][k], edges[1][run + k]) = (pixels[i * size + size - 1], pixels[(size - 1) * size + i])
+  }
+
+  edges
+}
+
+// Paints one of a tile's strips with the brush of palette `number`.
+pub inline fn Strip.of(
+  pixels: [Pixel],
+  size: TileSize,
+  strip: Size,
+  outline: Outline,
+  brush: Brush,
+  number: u8,
+  contenders: Contenders,
+) -> Strip {
+  edges = edge_pixels(pixels, size, strip)
+  slots = brush.nearest(edges, outline, contenders).slots
+  shown = brush.colors_in(slots)
+  var reds = [[u32(0); lanes]; 2], greens = [[u32(0); lanes]; 2]
+  for j in 0..2 {
+    for k in 0..lanes {
+      (pixel, place) = (edges[j][k], ((u32(number) << 8) | slots[j][k]) <<% 16)
+      reds[j][k] = minus(blue_red(shown[j][k]), blue_red(pixel))
+      greens[j][k] =
+        minus(((shown[j][k] >> 7) & 0x1fe) | place, (pixel >> 7) & 0x1fe) | (pixel >> 24)
+    }
+  }
+
+  Strip { blue_red: reds, green_place: greens }
+}
+
+// Row `j` meets the neighbor `beside` it on the left or right, and the one `stacked` above or
+// below.
+pub inline fn Strip.across(beside: Strip, stacked: Strip, j: Size) -> (Row, Row) {
+  var reds = [u32(0); lanes], greens = [u32(0); lanes]
+  for k in 0..lanes {
+    reds[k] = if k < run { beside.blue_red[1 - j][k] } else { stacked.blue_red[1 - j][k] }
+    greens[k] = if k < run { beside.green_place[1 - j][k] } else { stacked.green_place[1 - j][k] }
+  }
+
+  (reds, greens)
+}
+
+// Returns each lane's seam error, for row `j` of a strip.
+pub inline fn Strip.errors(self, j: Size, beside: Strip, stacked: Strip) -> [i32; lanes] {
+  (reds, greens) = Strip.across(beside, stacked, j)
+  var gaps = [u32(0); lanes], others = [u32(0); lanes], errors = [i32(0); lanes]
+  for k in 0..lanes { gaps[k] = minus(@blue_red[j][k], reds[k]) }
+  for k in 0..lanes {
+    others[k] = (minus(@green_place[j][k], greens[k]) & 0xffff) | (gaps[k] & 0xffff_0000)
+  }
+
+  // 2 (blue² + red²) + ((2 green)² + red²) has the weights of `color.distance`. No half is beyond
+  // 1,020, so nothing here wraps.
+  for k in 0..lanes {
+    error = 2 *% rows.squares(gaps[k]) +% rows.squares(others[k])
+    errors[k] = if (@green_place[j][k] | greens[k]) & 1 == 0 { error } else { 0 }
+  }
+
+  errors
+}

@@ -1,0 +1,97 @@
+// The last few rows of a band's tiles, as they look in their palettes. Nothing else is kept of how
+// a tile was painted, so the search stays in the processor's cache, and needs little memory.
+import ./brush { Brush }
+import ./rim { Strip }
+import ./rows { lanes }
+import ./sheet { Tiles }
+
+// Row y is kept at y % depth. After those comes a blank row, which stands for any that's outside
+// the picture, and each row has a blank tile at both ends.
+const depth = 4
+
+pub type Window {
+  pub readonly tiles: Tiles,
+  brushes: [Brush],
+  strips: List<Strip>,
+  errors: List<Int>,
+}
+
+pub fn Window.new(tiles: Tiles, brushes: [Brush]) -> Window {
+  cell_count = (depth + 1) * (tiles.columns + 2)
+  strips = List.filled(cell_count * rim.strip_count(tiles.size), rim.blank)
+  Window { tiles, brushes, strips, errors: List.filled(cell_count, 0) }
+}
+
+// A row of tiles: the picture's number for its first, and where the window keeps that tile and the
+// ones above and below it.
+pub data Line { tile: Size, cell: Size, above: Size, below: Size }
+
+pub inline fn Window.line(self, row: Size) -> Line {
+  Line {
+    tile: row * @tiles.columns,
+    cell: @cell(row),
+    above: @cell(row - 1),
+    below: @cell(row + 1),
+  }
+}
+
+inline fn Window.cell(self, row: Int) -> Size {
+  1 + (@tiles.columns + 2) * if 0 <= row < @tiles.rows { row % depth } else { depth }
+}
+
+pub inline fn Window.color_error(self, line: Line, column: Size) -> Int {
+  @errors[line.cell + column]
+}
+
+// Paints a tile in the palette `number`.
+pub inline fn Window.paint(edit self, line: Line, column: Size, number: u8) {
+  (brush, cell, count) = (@brushes[number], line.cell + column, rim.strip_count(@tiles.size))
+  (pixels, outline) = (@tiles.pixels(line.tile + column), @tiles.outlines[line.tile + column])
+  contenders = brush.first.contenders(outline)
+  @errors[cell] = brush.error_among(pixels, outline, contenders)
+  for strip in 0..count {
+    @strips[cell * count + strip] =
+      Strip.of(pixels, @tiles.size, strip, outline, brush, number, contenders)
+  }
+}
+
+pub simd fn Window.paint_row(edit self, row: Size, choices: [u8]) {
+  line = @line(row)
+  for column, number in choices { @paint(line, column, number) }
+}
+
+// Returns the seam error on all four edges of a tile, if `own` were one of its strips.
+inline fn Window.error_around(self, line: Line, column: Size, strip: Size, own: Strip) -> Int {
+  count = rim.strip_count(@tiles.size)
+  at = column * count + strip
+  near = own.errors(0, @strips[(line.cell - 1) * count + at], @strips[line.above * count + at])
+  far = own.errors(1, @strips[(line.cell + 1) * count + at], @strips[line.below * count + at])
+
+  // That's at most 32 times 9 × 510², so it fits.
+  var sum: i32 = 0
+  for k in 0..lanes { sum = sum +% (near[k] +% far[k]) }
+  sum
+}
+
+// The rows above and below have to be in the window.
+pub inline fn Window.seam_error(self, line: Line, column: Size) -> Int {
+  var error = 0, count = rim.strip_count(@tiles.size)
+  for strip in 0..count {
+    error += @error_around(line, column, strip, @strips[(line.cell + column) * count + strip])
+  }
+
+  error
+}
+
+// Returns the seam error that a tile would have in another palette.
+pub inline fn Window.seam_error_in(self, line: Line, column: Size, number: u8) -> Int {
+  (brush, pixels, outline) =
+    (@brushes[number], @tiles.pixels(line.tile + column), @tiles.outlines[line.tile + column])
+  var error = 0, contenders = brush.first.contenders(outline)
+  for strip in 0..rim.strip_count(@tiles.size) {
+    own = Strip.of(pixels, @tiles.size, strip, outline, brush, number, contenders)
+    error += @error_around(line, column, strip, own)
+  }
+
+  error
+}
