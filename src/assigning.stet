@@ -5,6 +5,7 @@ import ./floors { Floors }
 import ./job { Job }
 import ./judge { Judge }
 import ./layout { Layout, Paints }
+import ./pulls { Pulls }
 import ./rows { lanes }
 import ./sheet { Band }
 import ./window { Line, Window }
@@ -14,10 +15,28 @@ import ./window { Line, Window }
 // neighbors stay as they are while it's judged.
 //
 // A tile only moves to a palette that already has its locked colors.
-pub fn reassign(job: Job, layout: Layout) -> List<u8> {
+pub fn reassign(job: Job, layout: Layout) -> Assigned {
   paints = layout.paints()
-  parallel.map(job.sheet.bands, band => reassign_band(job, layout, paints, band)).join([])
+  parts = parallel.map(job.sheet.shares, share => {
+    var part = Assigned { choices: [], pulls: Pulls(layout.palettes) }
+    for band in job.sheet.bands[share.0..share.1] {
+      reassign_band(job, layout, paints, band, edit part)
+    }
+
+    part
+  })
+
+  var whole = Assigned { choices: [], pulls: Pulls(layout.palettes) }
+  for part in parts {
+    whole.choices.extend(part.choices)
+    whole.pulls.merge(part.pulls)
+  }
+
+  whole
 }
+
+// The tiles' new choices, and what pulls on the palettes' colors once they're made.
+pub data Assigned { choices: List<u8>, pulls: Pulls }
 
 // One pass down a band. `choices` is for the picture's tiles from `first_choice` on.
 data Sweep {
@@ -25,7 +44,7 @@ data Sweep {
   layout: read Layout,
   paints: read Paints,
   floors: Floors,
-  first_stencil: Size,
+  band: read Band,
   window: Window,
   first_choice: Size,
   choices: List<u8>,
@@ -34,7 +53,7 @@ data Sweep {
 // Each half trails the one before by a row, so all of the work is done in one pass. The rows just
 // outside the band are worked out again here, to the same result, so that bands needn't wait for
 // each other.
-fn reassign_band(job: Job, layout: Layout, paints: Paints, band: Band) -> List<u8> {
+fn reassign_band(job: Job, layout: Layout, paints: Paints, band: Band, edit result: Assigned) {
   window = Window(job.sheet.tiles_of(band.picture), paints.brushes)
   (columns, first_tile) = (window.tiles.columns, window.tiles.first)
   (top, bottom) = (max(band.top - 3, 0), min(band.bottom + 2, window.tiles.rows))
@@ -43,7 +62,7 @@ fn reassign_band(job: Job, layout: Layout, paints: Paints, band: Band) -> List<u
     layout,
     paints,
     floors: Floors(band.stencils, paints.racks),
-    first_stencil: band.first_stencil,
+    band,
     window,
     first_choice: top * columns,
     choices: copy layout.choices[first_tile + top * columns..first_tile + bottom * columns],
@@ -51,29 +70,46 @@ fn reassign_band(job: Job, layout: Layout, paints: Paints, band: Band) -> List<u
 
   for row in top..band.bottom + 2 {
     if row < bottom {
-      sweep.window.paint_row(row, layout.choices[first_tile + row * columns..][..columns])
+      choices = layout.choices[first_tile + row * columns..][..columns]
+      if band.has_row(row) {
+        sweep.window.tally_row(row, choices, edit result.pulls)
+      } else {
+        sweep.window.paint_row(row, choices)
+      }
     }
 
-    if max(band.top - 2, 0) <= row - 1 < bottom { sweep.improve_half(row - 1, 0) }
-    if max(band.top - 1, 0) <= row - 2 { sweep.improve_half(row - 2, 1) }
+    if max(band.top - 2, 0) <= row - 1 < bottom {
+      sweep.improve_half(row - 1, 0, edit result.pulls)
+    }
+
+    if max(band.top - 1, 0) <= row - 2 { sweep.improve_half(row - 2, 1, edit result.pulls) }
+    if band.has_row(row - 2) and job.seam_weight > 0 {
+      sweep.window.link_row(row - 2, edit result.pulls.links)
+    }
   }
 
-  copy sweep.choices[(band.top - top) * columns..(band.bottom - top) * columns]
+  result.choices.extend(sweep.choices[(band.top - top) * columns..(band.bottom - top) * columns])
 }
 
-simd fn Sweep.improve_half(edit self, row: Size, half: Size) {
+simd fn Sweep.improve_half(edit self, row: Size, half: Size, edit pulls: Pulls) {
   line = @window.line(row)
   for column in (row + half) % 2..@window.tiles.columns by 2 {
-    if @window.tiles.outlines[line.tile + column].count == 0 { continue }
+    if @window.tiles.outlines[line.tile + column].is_clear() { continue }
     own = @choices[line.tile + column - @first_choice]
     best = @best_palette(line, column, own)
-    if best != own { @move(line, column, best) }
+    if best != own { @move(row, column, best, edit pulls) }
   }
 }
 
-simd fn Sweep.move(edit self, line: Line, column: Size, number: u8) {
-  @choices[line.tile + column - @first_choice] = number
-  @window.paint(line, column, number)
+fn Sweep.move(edit self, row: Size, column: Size, number: u8, edit pulls: Pulls) {
+  tile = row * @window.tiles.columns + column
+  before = replace(edit @choices[tile - @first_choice], number)
+  if @band.has_row(row) {
+    @window.untally(tile, before, edit pulls)
+    @window.tally_row(row, [number], edit pulls, first: column)
+  } else {
+    @window.paint_row(row, [number], first: column)
+  }
 }
 
 // Returns the first palette with the lowest penalty, or the tile's own if that's as good.
@@ -82,7 +118,7 @@ inline fn Sweep.best_palette(self, line: Line, column: Size, own: u8) -> u8 {
   var best = own
   var lowest = @window.color_error(line, column) + weight * @window.seam_error(line, column)
   for first in 0..@layout.palettes.size by lanes {
-    (floors, limit) = (@floors.of(at - @first_stencil, first / lanes), F32(lowest))
+    (floors, limit) = (@floors.of(at - @band.first_stencil, first / lanes), F32(lowest))
     var rivals = u64(masks.bitmask_x16(k => floors[k] < limit))
     rivals &= (u64(1) << min(@layout.palettes.size - first, lanes)) - 1
     if own / lanes == first / lanes { rivals &= ~(u64(1) << (own % lanes)) }
@@ -127,7 +163,7 @@ pub fn rehome(job: Job, layout: Layout, replaced: [Int]) -> List<u8> {
     judge = Judge(sheet, band, paints)
     for at in first..end {
       (choice, needs) = (layout.choices[at], job.locks.needs(at))
-      if not is_replaced[choice] or sheet.outlines[at].count == 0 { continue }
+      if not is_replaced[choice] or sheet.outlines[at].is_clear() { continue }
       rival = judge.best_rival(at, choice, judge.error(at, choice), number => {
         needs.is_empty() or pins[number].has_room(needs, job.capacity())
       })

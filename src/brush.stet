@@ -6,6 +6,7 @@
 // loses for all of the tile's pixels. That usually leaves just one to four *contenders*.
 import masks
 import ./color { Color, Pixel }
+import ./total { Total }
 import ./rows { Patch, Row, dot, lanes, pair, patch_size }
 import ./outline { Outline }
 import ./palette { Palette }
@@ -210,6 +211,92 @@ pub inline fn Brush.error_among(
   }
 
   error
+}
+
+// Adds up the pixels of a patch that are in one slot. No half of a pair goes above 64 × 255, so
+// none carries into the next.
+inline fn total_in(patch: Patch, slots: [Row; 4], slot: u32) -> Total {
+  var reds = [u32(0); lanes], greens = [u32(0); lanes]
+  for j in 0..4 {
+    for k in 0..lanes {
+      reds[k] = if slots[j][k] == slot { reds[k] +% rows.blue_red(patch[j][k]) } else { reds[k] }
+      greens[k] = if slots[j][k] == slot {
+        greens[k] +% rows.green_opaque(patch[j][k])
+      } else {
+        greens[k]
+      }
+    }
+  }
+
+  // Both rows are folded at once, with one in the even lanes and the other in the odd ones.
+  var both = [u32(0); lanes], half = [u32(0); 8], quarter = [u32(0); 4], eighth = [u32(0); 4]
+  var own = [u32(0); lanes], swapped = [u32(0); lanes], total = Total {}
+  for k in 0..lanes {
+    own[k] = if k % 2 == 0 { reds[k] } else { greens[k] }
+  }
+
+  for k in 0..lanes {
+    swapped[k] = if k % 2 == 0 { reds[k ^ 1] } else { greens[k ^ 1] }
+  }
+
+  for k in 0..lanes { both[k] = own[k] +% swapped[k] }
+  for k in 0..8 { half[k] = both[k] +% both[k + 8] }
+  for k in 0..4 { quarter[k] = half[k] +% half[k + 4] }
+  for k in 0..4 { eighth[k] = quarter[k] +% quarter[k ^ 2] }
+  for c in 0..4 { total.sums[c] = u16.wrap(eighth[c / 2] >> (c % 2 * 16)) }
+  total
+}
+
+// Does what `error_among` does, and also adds each of the tile's opaque pixels to its slot's total.
+pub inline fn Brush.tally(
+  self,
+  pixels: [Pixel],
+  outline: Outline,
+  contenders: Contenders,
+  edit totals: [Total],
+) -> Int {
+  if @only_slot(contenders) is some(slot) {
+    totals[slot].add(outline.total())
+    return outline.error_in(@first.colors[slot])
+  }
+
+  // The first contender gets whatever the other slots don't.
+  var error = outline.squares, rest = outline.total()
+  for at in 0..pixels.size by patch_size {
+    patch = rows.load_patch(pixels, at)
+    nearest = @nearest(patch, outline, contenders)
+    error += sum_of_parts(patch, nearest)
+    for number in 0..=@others.size {
+      var left = if number == 0 {
+        masks.clear_first_set_bit(contenders)
+      } else {
+        slots_used(nearest.slots, u32(number))
+      }
+
+      while left != 0 {
+        slot = number * lanes + masks.first_set_bit(left)
+        left = masks.clear_first_set_bit(left)
+        total = total_in(patch, nearest.slots, u32(slot))
+        totals[slot].add(total)
+        rest.remove(total)
+      }
+    }
+  }
+
+  totals[masks.first_set_bit(contenders)].add(rest)
+  error
+}
+
+// Returns a bit for each slot of one well that's among these.
+inline fn slots_used(slots: [Row; 4], well: u32) -> u64 {
+  var used: u32 = 0
+  for k in 0..lanes {
+    for j in 0..4 {
+      used |= if slots[j][k] / lanes == well { u32(1) << (slots[j][k] % lanes) } else { 0 }
+    }
+  }
+
+  used
 }
 
 // Gives each opaque pixel its nearest slot, and each transparent one slot 0.

@@ -93,7 +93,7 @@ pub fn Stencils.of(pixels: [Pixel], area: Size, outlines: [Outline]) -> Stencils
 
   for at, outline in outlines {
     scratch.touched_count = 0
-    if outline.count > 0 { scratch.weigh(pixels[at * area..(at + 1) * area]) }
+    if not outline.is_clear() { scratch.weigh(pixels[at * area..(at + 1) * area]) }
 
     // Noise is all over the lattice, and no palette is far from it, so its floors are left at 0.
     is_noise = scratch.touched_count > max(area, patch_size)

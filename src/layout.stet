@@ -18,16 +18,6 @@ pub type SeamWeight = Int where 0 <= it <= 100
 // `choices` has the number of each tile's palette.
 pub data Layout { palettes: List<Palette>, choices: List<u8> }
 
-// A tile as it looks in one palette.
-pub data Coat { palette: u8, slots: List<u8> }
-
-pub fn Coat.of(sheet: Sheet, at: Size, brushes: [Brush], number: u8) -> Coat {
-  (pixels, outline) = (sheet.pixels(at), sheet.outlines[at])
-  var slots = List.filled(pixels.size, u8(0))
-  brushes[number].paint(pixels, outline, edit slots)
-  Coat { palette: number, slots }
-}
-
 pub fn Layout.brushes(self) -> List<Brush> { @palettes.map(colors => Brush(colors)) }
 
 // The palettes, prepared for painting and for finding floors.
@@ -35,9 +25,16 @@ pub data Paints { brushes: List<Brush>, racks: Racks }
 
 pub fn Layout.paints(self) -> Paints { Paints { brushes: @brushes(), racks: Racks(@palettes) } }
 
-pub fn Layout.coats(self, sheet: Sheet) -> List<Coat> {
-  brushes = @brushes()
-  parallel.filled_by(sheet.tile_count(), at => Coat.of(sheet, at, brushes, @choices[at]))
+// Returns every pixel's slot, tile by tile.
+pub fn Layout.slots(self, sheet: Sheet) -> List<u8> {
+  (brushes, area) = (@brushes(), sheet.tile_size * sheet.tile_size)
+  var slots = List.filled(sheet.tile_count() * area, u8(0))
+  slots.parallel_chunks(area, (start, edit own) => {
+    at = start / area
+    brushes[@choices[at]].paint(sheet.pixels(at), sheet.outlines[at], edit own)
+  })
+
+  slots
 }
 
 pub data Score { color_error: Int, seam_error: Int, penalty: Int }

@@ -100,3 +100,14 @@ pub fn Pins.remove(edit self, needs: [Color]) {
     if @users[shade] == 0 { _ = @users.swap_remove(shade) }
   }
 }
+
+// Returns just the colors of each palette's pins, which is quicker than counting their tiles.
+pub fn Locks.all_pinned(self, choices: [u8], palette_count: Size) -> List<Set<Color>> {
+  var pinned = List.filled(palette_count, Set<Color>()), last_sets = List.filled(palette_count, -1)
+  for at in @needy_tiles {
+    (choice, set) = (choices[at], @set_of_tile[at])
+    if replace(edit last_sets[choice], set) != set { pinned[choice].extend(@sets[set]) }
+  }
+
+  pinned
+}

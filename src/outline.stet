@@ -1,6 +1,7 @@
 // What's known of a tile's colors without reading its pixels.
 import ./color { Pixel }
 import ./rows { lanes, patch_size }
+import ./total { Total }
 
 // The sums are of the opaque pixels, and `squares` adds up their distances from black.
 //
@@ -8,10 +9,7 @@ import ./rows { lanes, patch_size }
 // it whole. The box's axes are green, red minus green, and blue minus green. Shading and grain move
 // the three channels together, so that's a much smaller box than one around red, green and blue.
 pub data Outline {
-  count: u32,
-  red: u32,
-  green: u32,
-  blue: u32,
+  sums: [u32; 4],  // in the order of a Total's
   squares: Int,
   center: [F32; 3],
   width: [F32; 3],
@@ -53,20 +51,20 @@ pub simd fn Outline.of(pixels: [Pixel]) -> Outline {
     (center[axis], width[axis]) = (F32(low + high), F32(max(high - low, 0)))
   }
 
-  Outline {
-    count: u32(count),
-    red: u32(red),
-    green: u32(green),
-    blue: u32(blue),
-    squares,
-    center,
-    width,
-  }
+  Outline { sums: [u32(blue), u32(red), u32(green), u32(count)], squares, center, width }
 }
 
 inline fn from_black(pixel: u32) -> i32 {
   (r, g, b) = (i32((pixel >> 16) & 255), i32((pixel >> 8) & 255), i32(pixel & 255))
   color.red_weight * r * r + color.green_weight * g * g + color.blue_weight * b * b
+}
+
+pub inline fn Outline.is_clear(self) -> Bool { @sums[3] == 0 }
+
+pub inline fn Outline.total(self) -> Total {
+  var total = Total {}
+  for c in 0..4 { total.sums[c] = @sums[c] }
+  total
 }
 
 // An outline whose box holds every color, for pixels that aren't a tile.
@@ -76,7 +74,7 @@ pub const anything = Outline.of([0x000000, 0xffffff, 0xff00ff, 0x00ff00])
 pub inline fn Outline.error_in(self, shade: u32) -> Int {
   (r, g, b) = (Int(u8.wrap(shade >> 16)), Int(u8.wrap(shade >> 8)), Int(u8.wrap(shade)))
   @squares
-    + color.red_weight * r * (r * @count - 2 * Int(@red))
-    + color.green_weight * g * (g * @count - 2 * Int(@green))
-    + color.blue_weight * b * (b * @count - 2 * Int(@blue))
+    + color.red_weight * r * (r * @sums[3] - 2 * Int(@sums[1]))
+    + color.green_weight * g * (g * @sums[3] - 2 * Int(@sums[2]))
+    + color.blue_weight * b * (b * @sums[3] - 2 * Int(@sums[0]))
 }

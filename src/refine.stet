@@ -79,7 +79,10 @@ fn propose(job: Job, layout: Layout, tactic: Tactic) -> Layout {
 }
 
 // Assigns the tiles to the palettes, and then refits the palettes to their tiles.
-fn alternate(job: Job, layout: Layout) -> Layout {
-  moved = Layout { palettes: layout.palettes, choices: assigning.reassign(job, layout) }
-  refitting.refit(job, layout.palettes, moved.coats(job.sheet))
+fn alternate(job: Job, take layout: Layout) -> Layout {
+  assigned = assigning.reassign(job, layout)
+  var moved = layout
+  moved.choices = take assigned.choices
+  moved.palettes = refitting.refit(job, moved, assigned.pulls)
+  moved
 }

@@ -8,76 +8,153 @@ import parallel
 import ./color { Color }
 import ./fitting
 import ./job { Job }
-import ./layout { Coat, Layout }
+import ./layout { Layout }
 import ./palette { Palette }
-import ./quantize { Total }
+import ./pulls { Pulls }
 import ./sheet { Edge }
 
 const sweeps = 8
 
-// A color's red, green and blue, before they're rounded.
-type Point = [F64; 3]
+// A color's blue, red and green, before they're rounded. The last number only fills the vector.
+type Point = [F64; 4]
 
-// Some pairs of pixels across seams have this slot on their other side.
-data Link { palette: u8, slot: u8, pairs: Int }
+// Some pairs of pixels across seams have the slot `other` on their other side.
+data Spring { other: Size, pull: F64 }
 
-// What pulls on one slot. `steps` adds up the original's steps from the other side of its links.
-data Pulls { pixels: Total = Total {}, steps: [Int; 3] = [0; 3], links: List<Link> = [] }
+// A slot's best place is its `own` sum plus what its springs add, over its `weight`.
+data Slot { own: Point, weight: F64, first_spring: Size, end_spring: Size, is_free: Bool }
 
-fn gather_pulls(job: Job, coats: [Coat], tiles: [Size], slot_count: Size) -> List<Pulls> {
-  var pulls = List.filled(slot_count, Pulls {}), pairs = Map<u32, Int>()
-  for at in tiles {
-    (pixels, coat) = (job.sheet.pixels(at), coats[at])
-    for i, pixel in pixels { pulls[coat.slots[i]].pixels.add(pixel) }
+// The slots of all the palettes, numbered as in Pulls.
+data System { slots: List<Slot>, springs: List<Spring> }
 
-    for edge in Edge.all {
-      other = job.sheet.neighbor(at, edge) else continue
-      (other_pixels, other_coat) = (job.sheet.pixels(other), coats[other])
-      job.sheet.each_pair(edge, (here, there) => {
-        if pixels[here] == color.transparent or other_pixels[there] == color.transparent { return }
-        (slot, other_slot) = (coat.slots[here], other_coat.slots[there])
+fn System.of(job: Job, layout: Layout, colors: [Color], pulls: Pulls) -> System {
+  weight = job.seam_weight
+  links = if weight > 0 { pulls.links.all[..] } else { [] }
+  var ends = List.filled(colors.size, Size(0)), sums = copy pulls.totals
+  for link in links {
+    ends[pulls.slot_at(u16.wrap(link.key))] += 1
+    ends[pulls.slot_at(u16(link.key >> 16))] += 1
+  }
 
-        // Moving a color doesn't change a seam that has it on both sides.
-        if coat.palette == other_coat.palette and slot == other_slot { return }
-        step = color.shift(other_pixels[there], pixels[here])
-        edit steps = pulls[slot].steps
-        steps = [steps[0] + step.red, steps[1] + step.green, steps[2] + step.blue]
-        pairs.increment((u32(slot) << 16) | (u32(other_coat.palette) << 8) | u32(other_slot))
+  var count: Size = 0
+  for edit end in ends { (end, count) = (count, count + end) }
+
+  var springs = List.filled(count, Spring { other: 0, pull: 0.0 })
+  for link in links {
+    (a, b) = (pulls.slot_at(u16.wrap(link.key)), pulls.slot_at(u16(link.key >> 16)))
+
+    // The original's steps from b to a are the steps that are shown, less the gaps.
+    (shown, gaps, pairs) = (color.shift(colors[b], colors[a]), link.gaps, link.gaps.count())
+    steps = [
+      pairs * shown.blue - gaps.blue(),
+      pairs * shown.red - gaps.red(),
+      pairs * shown.green - gaps.green() / 2,
+    ]
+
+    for c in 0..3 {
+      sums[a].sums[c] += weight * steps[c]
+      sums[b].sums[c] -= weight * steps[c]
+    }
+
+    sums[a].sums[3] += weight * pairs
+    sums[b].sums[3] += weight * pairs
+    springs[ends[a]] = Spring { other: b, pull: F64(weight * pairs) }
+    springs[ends[b]] = Spring { other: a, pull: F64(weight * pairs) }
+    ends[a] += 1
+    ends[b] += 1
+  }
+
+  var slots = List<Slot>()
+  for number, pins in job.locks.all_pinned(layout.choices, layout.palettes.size) {
+    for shade in layout.palettes[number] {
+      (at, sum) = (slots.size, sums[slots.size])
+      slots.push(Slot {
+        own: [F64(sum.blue()), F64(sum.red()), F64(sum.green()), 0.0],
+        weight: F64(sum.count()),
+        first_spring: if at == 0 { 0 } else { ends[at - 1] },
+        end_spring: ends[at],
+        is_free: sum.count() > 0 and not pins.has(shade),
       })
     }
   }
 
-  for key, count in pairs {
-    pulls[key >> 16].links.push(Link {
-      palette: u8.wrap(key >> 8),
-      slot: u8.wrap(key),
-      pairs: count,
-    })
-  }
-
-  pulls
+  System { slots, springs }
 }
 
-// Returns the best place for one slot, if all the others stay where they are.
-fn balance(pulls: Pulls, points: [List<Point>], seam_weight: Int) -> Point {
-  require pulls.pixels.count > 0
+// Moves each slot to its best place, given where the others are.
+simd fn System.settle(self, colors: [Color]) -> List<Point> {
+  var points = colors.map(to_point)
+  for _ in 0..sweeps {
+    for at, slot in @slots {
+      if not slot.is_free { continue }
+      var sum = copy slot.own
+      for spring in @springs[slot.first_spring..slot.end_spring] {
+        for c in 0..4 { sum[c] += spring.pull * points[spring.other][c] }
+      }
 
-  own = [pulls.pixels.red, pulls.pixels.green, pulls.pixels.blue]
-  var sum = [0.0; 3], weight = F64(pulls.pixels.count)
-  for c in 0..3 { sum[c] = F64(own[c] + seam_weight * pulls.steps[c]) }
-  for link in pulls.links {
-    pull = F64(seam_weight * link.pairs)
-    for c in 0..3 { sum[c] += pull * points[link.palette][link.slot][c] }
-    weight += pull
+      // A color can't leave the range that a display shows.
+      for c in 0..4 { points[at][c] = (sum[c] / slot.weight).clamp(0.0, 255.0) }
+    }
   }
 
-  // A color can't leave the range that a display shows.
-  for edit channel in sum { channel = (channel / weight).clamp(0.0, 255.0) }
-  sum
+  points
+}
+
+// A sum of floats depends a little on its order, and the springs come in an order that depends on
+// the bands. That can only show where a channel is all but halfway between two whole numbers.
+//
+// Each addition is off by under 2^-42 of a level, since a sum is under 1,024 times its weight. A
+// move is a mean, so it doesn't enlarge the errors that came before it.
+fn System.could_depend_on_order(self, points: [Point]) -> Bool {
+  doubt = F64(sweeps * (@springs.size + @slots.size)) / F64(1 << 40)
+  for at, slot in @slots {
+    has_springs = slot.end_spring > slot.first_spring
+    if has_springs and points[at].any(c => (c - c.floor() - 0.5).abs() <= doubt) { return true }
+  }
+
+  false
+}
+
+// Puts each slot's springs in the order in which they're met, going tile by tile and edge by edge.
+fn System.put_in_order(edit self, job: Job, layout: Layout, pulls: Pulls) {
+  (sheet, choices, slots) = (job.sheet, layout.choices[..], layout.slots(job.sheet))
+  area = sheet.tile_size * sheet.tile_size
+  met = parallel.map(fitting.members(job, choices), tiles => {
+    var pairs = Set<(Size, Size)>()
+    for at in tiles {
+      for edge in Edge.all {
+        other = sheet.neighbor(at, edge) else continue
+        (pixels, other_pixels) = (sheet.pixels(at), sheet.pixels(other))
+        sheet.each_pair(edge, (here, there) => {
+          if pixels[here] == color.transparent or other_pixels[there] == color.transparent {
+            return
+          }
+
+          own = pulls.first_slots[choices[at]] + slots[at * area + here]
+          across = pulls.first_slots[choices[other]] + slots[other * area + there]
+          if own != across { _ = pairs.add((own, across)) }
+        })
+      }
+    }
+
+    pairs.keys().sorted_by(pair => pair.0)
+  })
+
+  var pull_of = List.filled(@slots.size, 0.0)
+  var others = met.flat_map(pairs => pairs.map(pair => pair.1))
+  for slot in @slots {
+    for spring in @springs[slot.first_spring..slot.end_spring] {
+      pull_of[spring.other] = spring.pull
+    }
+
+    for i in slot.first_spring..slot.end_spring {
+      @springs[i] = Spring { other: others[i], pull: pull_of[others[i]] }
+    }
+  }
 }
 
 fn to_point(shade: Color) -> Point {
-  [F64(color.red(shade)), F64(color.green(shade)), F64(color.blue(shade))]
+  [F64(color.blue(shade)), F64(color.red(shade)), F64(color.green(shade)), 0.0]
 }
 
 fn to_byte(channel: F64) -> u8 {
@@ -85,40 +162,25 @@ fn to_byte(channel: F64) -> u8 {
 }
 
 fn to_color(point: Point) -> Color {
-  color.rgb(to_byte(point[0]), to_byte(point[1]), to_byte(point[2]))
+  color.rgb(to_byte(point[1]), to_byte(point[2]), to_byte(point[0]))
 }
 
 // A pinned color stays where it is, and a color that no pixel uses is dropped.
-pub fn refit(job: Job, palettes: [Palette], coats: [Coat]) -> Layout {
-  choices = coats.map(coat => coat.palette)
-  members = fitting.members(job, choices)
-  pulls = parallel.filled_by(
-    palettes.size,
-    number => gather_pulls(job, coats, members[number], palettes[number].size),
-  )
-
-  pins = job.locks.all_pins(choices, job.palette_count)
-
-  var points = palettes.map(colors => colors.map(to_point))
-  for _ in 0..sweeps {
-    for number, slots in pulls {
-      for slot, on_slot in slots {
-        if on_slot.pixels.count > 0 and not pins[number].has(palettes[number][slot]) {
-          points[number][slot] = balance(on_slot, points, job.seam_weight)
-        }
-      }
-    }
+pub fn refit(job: Job, layout: Layout, pulls: Pulls) -> List<Palette> {
+  colors = layout.palettes.flat_map(own => copy own[..])
+  var system = System.of(job, layout, colors, pulls)
+  var points = system.settle(colors)
+  if system.could_depend_on_order(points) {
+    system.put_in_order(job, layout, pulls)
+    points = system.settle(colors)
   }
 
-  var refitted = List<Palette>()
-  for number, slots in pulls {
-    var colors = List<Color>()
-    for slot, on_slot in slots {
-      if on_slot.pixels.count > 0 { colors.push(to_color(points[number][slot])) }
+  List.filled_by(layout.palettes.size, number => {
+    var used = List<Color>()
+    for at in pulls.first_slots[number]..pulls.first_slots[number + 1] {
+      if pulls.totals[at].count() > 0 { used.push(to_color(points[at])) }
     }
 
-    refitted.push(palette.tidied(colors))
-  }
-
-  Layout { palettes: refitted, choices }
+    palette.tidied(used)
+  })
 }

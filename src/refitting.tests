@@ -1,7 +1,24 @@
+import ./assigning
+import ./plain
 import ./samples
+import ./window { Window }
 
 fn refitted(job: Job, layout: Layout) -> List<Palette> {
-  refit(job, layout.palettes, layout.coats(job.sheet)).palettes
+  var pulls = Pulls(layout.palettes), brushes = layout.brushes()
+  for picture in 0..job.sheet.frames.size {
+    tiles = job.sheet.tiles_of(picture)
+    var window = Window(tiles, brushes)
+    for row in 0..tiles.rows {
+      window.tally_row(
+        row,
+        layout.choices[tiles.first + row * tiles.columns..][..tiles.columns],
+        edit pulls,
+      )
+      window.link_row(row, edit pulls.links)
+    }
+  }
+
+  refit(job, layout, pulls)
 }
 
 test "with no seams, each color moves to the mean of its pixels, and unused ones go" {
@@ -26,4 +43,12 @@ test "a step that the artist drew stays" {
 test "a locked color stays, and pulls the color across its seam" {
   job = samples.job_of(2, [samples.row_of([0, 60, 60, 120])], 2, 2, seam_weight: 1, locked: [0])
   expect refitted(job, Layout { palettes: [[0], [90]], choices: [0, 1] }) == [[0], [60]]
+}
+
+test "the colors go where the plain version puts them, after tiles have moved" (seed: u64) {
+  job = samples.any_job(seed)
+  before = samples.any_layout(job, seed)
+  assigned = assigning.reassign(job, before)
+  after = Layout { palettes: before.palettes, choices: assigned.choices }
+  expect refit(job, after, assigned.pulls) == plain.refit(job, after).palettes
 }

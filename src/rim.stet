@@ -3,11 +3,14 @@
 // A pixel's *miss* is the color that's shown minus the original. A seam's error is then the
 // strength of the difference between the misses on its two sides.
 import hint
+import masks
 import ./brush { Brush, Contenders }
 import ./color { Pixel }
+import ./links { Links }
 import ./outline { Outline }
 import ./rows { Row, blue_red, lanes, minus }
 import ./sheet { TileSize }
+import ./total { Total }
 
 const run = lanes / 2
 
@@ -110,4 +113,43 @@ pub inline fn Strip.errors(self, j: Size, beside: Strip, stacked: Strip) -> [i32
   }
 
   errors
+}
+
+// Adds the pairs on a strip's left and top edges. Moving a color doesn't change a seam that has it
+// on both sides, so those pairs are left out.
+pub inline fn Strip.link(self, beside: Strip, stacked: Strip, edit links: Links) {
+  (reds, greens) = Strip.across(beside, stacked, 0)
+  var left = u64(masks.bitmask_x16(k => {
+    (own, other) = (@green_place[0][k], greens[k])
+    ((own | other) & 1 == 0) & ((own ^ other) > 0xffff)
+  }))
+
+  if left == 0 { return }
+  var keys = [u32(0); lanes], red_gaps = [u32(0); lanes], green_gaps = [u32(0); lanes]
+  for k in 0..lanes {
+    (own, other) = (@green_place[0][k], greens[k])
+    (lower, upper) = (min(own, other), max(own, other))
+    keys[k] = (lower >> 16) | (upper & 0xffff_0000)
+    red_gaps[k] = if own < other {
+      minus(@blue_red[0][k], reds[k])
+    } else {
+      minus(reds[k], @blue_red[0][k])
+    }
+
+    green_gaps[k] = (minus(lower, upper) & 0xffff) | 0x1_0000
+  }
+
+  var gaps = [i16(0); 4 * lanes]
+  for i in 0..4 * lanes {
+    gaps[i] =
+      i16.wrap((if i % 4 < 2 { red_gaps[i / 4] } else { green_gaps[i / 4] }) >> (i % 2 * 16))
+  }
+
+  while left != 0 {
+    lane = masks.first_set_bit(left) % lanes
+    left = masks.clear_first_set_bit(left)
+    var gap = Total {}
+    for c in 0..4 { gap.sums[c] = gaps[4 * lane + c] }
+    links.add(keys[lane], gap)
+  }
 }

@@ -36,7 +36,7 @@ fn worth_of_palettes(job: Job, layout: Layout) -> List<Worth> {
     (judge, (first, end)) = (Judge(job.sheet, band, paints), job.sheet.span(band))
     var totals = List.filled(job.palette_count, Worth {})
     for at in first..end {
-      if job.sheet.outlines[at].count == 0 { continue }
+      if job.sheet.outlines[at].is_clear() { continue }
       choice = layout.choices[at]
       error = judge.error(at, choice)
       totals[choice].error += error

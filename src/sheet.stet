@@ -44,14 +44,20 @@ pub fn Frame.end_tile(self) -> Int { @first_tile + @columns * @rows }
 // `bottom`. A tile's choice depends on its neighbors', so the stencils reach a little further.
 pub data Band { picture: Size, top: Size, bottom: Size, first_stencil: Size, stencils: Stencils }
 
+pub fn Band.has_row(self, row: Int) -> Bool { @top <= row < @bottom }
+
 pub const stencils_above = 2
 pub const stencils_below = 1
+
+const most_shares = 32
 
 pub type Sheet {
   pub readonly tile_size: TileSize,
   pub readonly frames: List<Frame> = [],
   pub readonly outlines: List<Outline> = [],
   pub readonly bands: List<Band> = [],
+  // ranges of bands, with about as many tiles in each
+  pub readonly shares: List<(Size, Size)> = [],
   pictures: List<List<Pixel>> = [],
   picture_of_tile: List<u32> = [],
 }
@@ -81,6 +87,17 @@ pub fn Sheet.new(
   }
 
   sheet.bands = parallel.map(spans, ((picture, top, bottom)) => sheet.band(picture, top, bottom))
+
+  // Each share has totals of its own, which take time to merge, so small bands go together.
+  var first: Size = 0
+  for i, band in sheet.bands {
+    tile_count = sheet.span(band).1 - sheet.span(sheet.bands[first]).0
+    if i + 1 == sheet.bands.size or tile_count * most_shares >= sheet.tile_count() {
+      sheet.shares.push((first, i + 1))
+      first = i + 1
+    }
+  }
+
   sheet
 }
 

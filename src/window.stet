@@ -1,6 +1,10 @@
 // The last few rows of a band's tiles, as they look in their palettes. Nothing else is kept of how
 // a tile was painted, so the search stays in the processor's cache, and needs little memory.
-import ./brush { Brush }
+import ./brush { Brush, Contenders }
+import ./color { Pixel }
+import ./links { Links }
+import ./outline { Outline }
+import ./pulls { Pulls }
 import ./rim { Strip }
 import ./rows { lanes }
 import ./sheet { Tiles }
@@ -44,20 +48,74 @@ pub inline fn Window.color_error(self, line: Line, column: Size) -> Int {
 }
 
 // Paints a tile in the palette `number`.
-pub inline fn Window.paint(edit self, line: Line, column: Size, number: u8) {
+inline fn Window.paint(
+  edit self,
+  line: Line,
+  column: Size,
+  number: u8,
+  color_error: fn(Brush, [Pixel], Outline, Contenders) -> Int,
+) {
   (brush, cell, count) = (@brushes[number], line.cell + column, rim.strip_count(@tiles.size))
   (pixels, outline) = (@tiles.pixels(line.tile + column), @tiles.outlines[line.tile + column])
   contenders = brush.first.contenders(outline)
-  @errors[cell] = brush.error_among(pixels, outline, contenders)
+  @errors[cell] = color_error(brush, pixels, outline, contenders)
   for strip in 0..count {
     @strips[cell * count + strip] =
       Strip.of(pixels, @tiles.size, strip, outline, brush, number, contenders)
   }
 }
 
-pub simd fn Window.paint_row(edit self, row: Size, choices: [u8]) {
+// Paints some of a row's tiles, starting from the column `first`.
+pub simd fn Window.paint_row(edit self, row: Size, choices: [u8], first: Size = 0) {
   line = @line(row)
-  for column, number in choices { @paint(line, column, number) }
+  for i, number in choices {
+    @paint(
+      line,
+      first + i,
+      number,
+      (brush, pixels, outline, contenders) => brush.error_among(pixels, outline, contenders),
+    )
+  }
+}
+
+// Paints the tiles, and also adds their pixels to their slots' totals.
+pub simd fn Window.tally_row(
+  edit self,
+  row: Size,
+  choices: [u8],
+  edit pulls: Pulls,
+  first: Size = 0,
+) {
+  line = @line(row)
+  for i, number in choices {
+    edit totals = pulls.totals_of(number)
+    @paint(
+      line,
+      first + i,
+      number,
+      (brush, pixels, outline, contenders) => brush.tally(pixels, outline, contenders, edit totals),
+    )
+  }
+}
+
+// Takes a tile's pixels back out of the totals of the palette that it's leaving.
+pub simd fn Window.untally(self, tile: Size, number: u8, edit pulls: Pulls) {
+  (brush, outline) = (@brushes[number], @tiles.outlines[tile])
+  edit totals = pulls.totals_of(number)
+
+  // Adding to the totals' negatives subtracts from them.
+  for edit total in totals { total.negate() }
+  _ = brush.tally(@tiles.pixels(tile), outline, brush.first.contenders(outline), edit totals)
+  for edit total in totals { total.negate() }
+}
+
+// Adds the seams on the left and top of a row's tiles. Every seam is there for just one tile.
+pub simd fn Window.link_row(self, row: Size, edit links: Links) {
+  (line, count) = (@line(row), rim.strip_count(@tiles.size))
+  size = @tiles.columns * count
+  (own, beside) = (@strips[line.cell * count..][..size], @strips[(line.cell - 1) * count..][..size])
+  above = @strips[line.above * count..][..size]
+  for i in 0..size { own[i].link(beside[i], above[i], edit links) }
 }
 
 // Returns the seam error on all four edges of a tile, if `own` were one of its strips.
