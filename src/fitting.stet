@@ -1,16 +1,18 @@
 // Chooses the colors of the palettes, given which tiles use each.
+import parallel
 import ./brush { Brush }
 import ./color { Pixel }
 import ./job { Job }
 import ./outline
 import ./palette { Palette }
-import ./quantize { Total }
+import ./quantize
+import ./swatches { Collector, Swatch }
 
 // Sorts some tiles into at most `count` groups by their mean colors, and returns each one's group.
 pub fn group_by_color(job: Job, tiles: [Size], count: palette.ColorCount) -> List<u8> {
-  means: List<Pixel> = tiles.map(at => Total.of(job.sheet.pixels(at)).mean() else color.transparent)
+  means: List<Pixel> = tiles.map(at => job.sheet.outlines[at].total().mean() else color.transparent)
   var groups = List.filled(means.size, u8(0))
-  Brush(quantize.fit(means, count)).paint(means, outline.anything, edit groups)
+  Brush(quantize.fit(swatches.of(means), count)).paint(means, outline.anything, edit groups)
   groups
 }
 
@@ -21,13 +23,24 @@ pub fn members(job: Job, choices: [u8]) -> List<List<Size>> {
   groups
 }
 
-pub fn pixels_of(job: Job, tiles: [Size]) -> List<Pixel> {
-  var pixels = List<Pixel>()
-  for at in tiles { pixels.extend(job.sheet.pixels(at)) }
-  pixels
+// Tiles that are near each other have most of the repeats, so little is lost by going in parts.
+const pixels_in_a_part = 32_768
+
+pub fn swatches_of(job: Job, tiles: [Size]) -> List<Swatch> {
+  area = job.sheet.tile_size * job.sheet.tile_size
+  parallel
+    .map(tiles.chunks(pixels_in_a_part.ceil_div(area)).list(), part => {
+      var collector = Collector(part.size * area)
+      for at in part {
+        if not job.sheet.outlines[at].is_clear() { collector.add(job.sheet.pixels(at)) }
+      }
+
+      collector.finish()
+    })
+    .join([])
 }
 
 // Makes a new palette for some tiles, whose locked colors have to fit in one.
 pub fn fit_tiles(job: Job, tiles: [Size]) -> Palette {
-  quantize.fit(pixels_of(job, tiles), job.capacity(), job.locks.pins_of(tiles).colors())
+  quantize.fit(swatches_of(job, tiles), job.capacity(), job.locks.pins_of(tiles).colors())
 }

@@ -1,92 +1,77 @@
 // Chooses a few colors to stand for many.
+import parallel
 import ./brush { Brush }
-import ./color { Color, Pixel }
+import ./color { Color }
 import ./outline
 import ./palette { ColorCount, Palette }
-
-// Adds up colors, to find their mean.
-pub data Total { count: Int = 0, red: Int = 0, green: Int = 0, blue: Int = 0 }
-
-pub fn Total.of(pixels: [Pixel]) -> Total {
-  var total = Total {}
-  for pixel in pixels { total.add(pixel) }
-  total
-}
-
-// A transparent pixel adds nothing.
-pub inline fn Total.add(edit self, pixel: Pixel) {
-  @count += Int(pixel != color.transparent)
-  @red += color.red(pixel)
-  @green += color.green(pixel)
-  @blue += color.blue(pixel)
-}
-
-pub fn Total.mean(self) -> Color? {
-  if @count == 0 { return none }
-  rounded = (@red + @count / 2, @green + @count / 2, @blue + @count / 2)
-  color.rgb(u8(rounded.0 / @count), u8(rounded.1 / @count), u8(rounded.2 / @count))
-}
-
-// Adds or, with a sign of -1, removes another total.
-fn Total.merge(edit self, other: Total, sign: Int = 1) {
-  @count += sign * other.count
-  @red += sign * other.red
-  @green += sign * other.green
-  @blue += sign * other.blue
-}
+import ./swatches { Swatch }
+import ./total { Total }
 
 // Returns how much less error there is if the two groups keep their own means than if they share
 // one.
 fn gain_apart(a: Total, b: Total) -> F64 {
-  (in_a, in_b) = (F64(a.count), F64(b.count))
-  red = F64(a.red) / in_a - F64(b.red) / in_b
-  green = F64(a.green) / in_a - F64(b.green) / in_b
-  blue = F64(a.blue) / in_a - F64(b.blue) / in_b
+  (in_a, in_b) = (F64(a.count()), F64(b.count()))
+  red = F64(a.red()) / in_a - F64(b.red()) / in_b
+  green = F64(a.green()) / in_a - F64(b.green()) / in_b
+  blue = F64(a.blue()) / in_a - F64(b.blue()) / in_b
   apart = F64(color.red_weight) * red * red
     + F64(color.green_weight) * green * green
     + F64(color.blue_weight) * blue * blue
   apart * in_a * in_b / (in_a + in_b)
 }
 
-// Parts the colors whose channel is at most `level` from the rest. The channel is given by how far
-// it's shifted in a Color.
-data Cut { channel: Int, level: u8, gain: F64 }
+// How far a channel is shifted in a Color.
+type Channel = Int where 0 <= it <= 16
+
+// Parts the colors whose channel is at most `level` from the rest.
+data Cut { channel: Channel, level: u8, gain: F64 }
+
+// The totals at each level of blue, then of green, and then of red.
+type Levels = List<Total> where it.size == 3 * 256
+
+simd fn levels_of(colors: [Swatch]) -> Levels {
+  var levels = List.filled(3 * 256, Total {})
+  edit totals = levels[..3 * 256]
+  swatches.each_total(
+    colors,
+    patch => patch,
+    (swatch, total) => {
+      totals[u8.wrap(swatch)].add(total)
+      totals[256 + Int(u8.wrap(swatch >> 8))].add(total)
+      totals[512 + Int(u8.wrap(swatch >> 16))].add(total)
+    },
+  )
+
+  levels
+}
 
 // A range of the colors, and the best way to cut it. It has no cut if its colors are all the same.
-data Group { start: Size, end: Size, total: Total, cut: Cut? }
+data Group { start: Size, end: Size, levels: Levels, total: Total, cut: Cut? }
 
-fn Group.of(colors: [Color], start: Size, end: Size) -> Group {
-  var levels = [[Total {}; 256]; 3]
-  for shade in colors[start..end] {
-    levels[0][color.blue(shade)].add(shade)
-    levels[1][color.green(shade)].add(shade)
-    levels[2][color.red(shade)].add(shade)
-  }
-
-  var total = Total {}, best: Cut? = none
-  for part in levels[0] { total.merge(part) }
+simd fn Group.of(start: Size, end: Size, take levels: Levels) -> Group {
+  var total = Total {}, best = Cut { channel: 0, level: 0, gain: 0.0 }
+  for part in levels[..256] { total.add(part) }
   for channel in 0..3 {
     var below = Total {}, above = copy total
-    for level, part in levels[channel] {
-      if part.count == 0 { continue }
-      below.merge(part)
-      above.merge(part, sign: -1)
-      if above.count == 0 { break }
+    for level, part in levels[256 * channel..][..256] {
+      if part.count() == 0 { continue }
+      below.add(part)
+      above.remove(part)
+      if above.count() == 0 { break }
       gain = gain_apart(below, above)
-      if gain > (best?.gain else 0.0) {
-        best = Cut { channel: 8 * channel, level: u8(level), gain }
-      }
+      if gain > best.gain { best = Cut { channel: 8 * channel, level: u8(level), gain } }
     }
   }
 
-  Group { start, end, total, cut: best }
+  Group { start, end, levels, total, cut: if best.gain > 0.0 { best } else { none } }
 }
 
 // Moves the colors that are below the cut to the front, and returns how many they are.
-fn partition(edit colors: [Color], cut: Cut) -> Size {
+fn partition(edit colors: [Swatch], cut: Cut) -> Size {
   var below: Size = 0
+  (mask, highest) = (u32(255) << cut.channel, u32(cut.level) << cut.channel)
   for i in 0..colors.size {
-    is_below = u8.wrap(colors[i] >> cut.channel) <= cut.level
+    is_below = colors[i] & mask <= highest
     colors.swap(i, below)
     below += Int(is_below)
   }
@@ -94,47 +79,85 @@ fn partition(edit colors: [Color], cut: Cut) -> Size {
   below
 }
 
+// Only the smaller part's colors are read again. The larger's levels are whatever is left.
+simd fn Group.halves(take self, edit colors: [Swatch], cut: Cut) -> (Group, Group) {
+  (start, end) = (@start, @end)
+  middle = start + partition(edit colors[start..end], cut)
+  is_first_smaller = middle - start <= end - middle
+  smaller = levels_of(if is_first_smaller { colors[start..middle] } else { colors[middle..end] })
+  var larger = take @levels
+  for i, part in smaller { larger[i].remove(part) }
+  if is_first_smaller {
+    (Group.of(start, middle, smaller), Group.of(middle, end, larger))
+  } else {
+    (Group.of(start, middle, larger), Group.of(middle, end, smaller))
+  }
+}
+
 // Returns at most `count` colors, by making whichever cut removes the most error until there are
 // enough groups. If there are no more than `count` different colors, it returns just those.
-pub fn quantize(take colors: List<Color>, count: Size) -> List<Color> {
+fn quantize(edit colors: [Swatch], count: Size) -> List<Color> {
   if colors.is_empty() or count == 0 { return [] }
-  var sorted = colors
-  var groups: List<Group> = [Group.of(sorted, 0, sorted.size)]
+  var groups: List<Group> = [Group.of(0, colors.size, levels_of(colors))]
   while groups.size < count {
     at = groups.find_max_by(group => group.cut?.gain else 0.0) else break
-    group = groups[at]
-    cut = group.cut else break
-    middle = group.start + partition(edit sorted[group.start..group.end], cut)
-    groups[at] = Group.of(sorted, group.start, middle)
-    groups.push(Group.of(sorted, middle, group.end))
+    cut = groups[at].cut else break
+    (below, above) = groups.remove(at).halves(edit colors, cut)
+    groups.insert(at, below)
+    groups.push(above)
   }
 
   groups.filter_map(group => group.total.mean())
 }
 
+// Adds each swatch to the total of its nearest slot.
+simd fn tally(colors: [Swatch], brush: Brush, edit totals: [Total]) {
+  contenders = brush.first.contenders(outline.anything)
+  swatches.each_total(
+    colors,
+    patch => brush.nearest(patch, outline.anything, contenders).slots,
+    (slot, total) => totals[slot].add(total),
+  )
+}
+
+fn remove_colors(edit colors: List<Swatch>, unwanted: Set<Color>) {
+  // One look at this table clears nearly every swatch.
+  var may_be_unwanted = [false; 1024]
+  for shade in unwanted { may_be_unwanted[shade % 1021] = true }
+  colors.retain(swatch => {
+    shade = swatch & 0xff_ffff
+    not (may_be_unwanted[shade % 1021] and unwanted.has(shade))
+  })
+}
+
 // More passes than this gain little, since the refinement rounds go on with the same work.
 const polishing_passes = 3
 
-// Returns a palette for these pixels that has all of the pins. It quantizes the other pixels, and
-// then moves each of their colors to the mean of those that are nearest to it, as in k-means.
-pub fn fit(pixels: [Pixel], count: ColorCount, pins: Set<Color> = Set()) -> Palette {
+// Enough work to be worth another core's while.
+const swatches_in_a_part = 8192
+
+// Returns a palette for these colors that has all of the pins. It quantizes the others, and then
+// moves each of the results to the mean of those that are nearest to it, as in k-means.
+pub fn fit(take colors: List<Swatch>, count: ColorCount, pins: Set<Color> = Set()) -> Palette {
   require pins.size <= count
 
-  others = pixels.filter_map(pixel => if pixel == color.transparent or pins.has(pixel) {
-    none
-  } else {
-    Color(pixel)
-  })
-
-  first_colors = pins.keys() + quantize(others, count - pins.size)
+  var others = colors
+  if not pins.is_empty() { remove_colors(edit others, pins) }
+  first_colors = pins.keys() + quantize(edit others, count - pins.size)
   if first_colors.is_empty() { return [0] }
-  var fitted: Palette = first_colors, slots = List.filled(pixels.size, u8(0))
+  var fitted: Palette = first_colors
   for _ in 0..polishing_passes {
-    Brush(fitted).paint(pixels, outline.anything, edit slots)
-    var totals = [Total {}; 256]
-    for i, pixel in pixels { totals[slots[i]].add(pixel) }
+    brush = Brush(fitted)
+    parts = parallel.map(others.chunks(swatches_in_a_part).list(), part => {
+      var totals = List.filled(fitted.size, Total {})
+      tally(part, brush, edit totals)
+      totals
+    })
+
     for slot in pins.size..fitted.size {
-      if totals[slot].mean() is some(mean) { fitted[slot] = mean }
+      var total = Total {}
+      for totals in parts { total.add(totals[slot]) }
+      if total.mean() is some(mean) { fitted[slot] = mean }
     }
   }
 

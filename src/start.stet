@@ -28,7 +28,7 @@ pub fn first_layout(job: Job) -> Layout fails Unplaced {
   tiles = List.filled_by(job.sheet.tile_count(), at => Size(at))
   groups = fitting.members(job, fitting.group_by_color(job, tiles, job.palette_count))
   drafts =
-    parallel.map(groups, group => quantize.fit(fitting.pixels_of(job, group), job.capacity()))
+    parallel.map(groups, group => quantize.fit(fitting.swatches_of(job, group), job.capacity()))
   shaking.regroup_all(job, Layout { palettes: drafts, choices: safe_choices })
 }
 
