@@ -8,7 +8,7 @@ import ./layout { Layout, Paints }
 import ./pulls { Pulls }
 import ./rows { lanes }
 import ./sheet { Band }
-import ./window { Line, Window }
+import ./window { Line, Window, is_usual, unusual, usual }
 
 // Moves each tile to the palette that has the lowest penalty, counting the seams with its
 // neighbors. The tiles go in two halves, like the squares of a chessboard, so that a tile's
@@ -20,7 +20,11 @@ pub fn reassign(job: Job, layout: Layout) -> Assigned {
   parts = parallel.map(job.sheet.shares, share => {
     var part = Assigned { choices: [], pulls: Pulls(layout.palettes) }
     for band in job.sheet.bands[share.0..share.1] {
-      reassign_band(job, layout, paints, band, edit part)
+      if is_usual(job.sheet.tile_size, paints.brushes) {
+        reassign_band<usual>(job, layout, paints, band, edit part)
+      } else {
+        reassign_band<unusual>(job, layout, paints, band, edit part)
+      }
     }
 
     part
@@ -39,13 +43,13 @@ pub fn reassign(job: Job, layout: Layout) -> Assigned {
 pub data Assigned { choices: List<u8>, pulls: Pulls }
 
 // One pass down a band. `choices` is for the picture's tiles from `first_choice` on.
-data Sweep {
+data Sweep<n> {
   job: read Job,
   layout: read Layout,
   paints: read Paints,
   floors: Floors,
   band: read Band,
-  window: Window,
+  window: Window<n>,
   first_choice: Size,
   choices: List<u8>,
 }
@@ -53,8 +57,8 @@ data Sweep {
 // Each half trails the one before by a row, so all of the work is done in one pass. The rows just
 // outside the band are worked out again here, to the same result, so that bands needn't wait for
 // each other.
-fn reassign_band(job: Job, layout: Layout, paints: Paints, band: Band, edit result: Assigned) {
-  window = Window(job.sheet.tiles_of(band.picture), paints.brushes)
+fn reassign_band<n>(job: Job, layout: Layout, paints: Paints, band: Band, edit result: Assigned) {
+  window = Window<n>(job.sheet.tiles_of(band.picture), paints.brushes)
   (columns, first_tile) = (window.tiles.columns, window.tiles.first)
   (top, bottom) = (max(band.top - 3, 0), min(band.bottom + 2, window.tiles.rows))
   var sweep = Sweep {
@@ -91,7 +95,7 @@ fn reassign_band(job: Job, layout: Layout, paints: Paints, band: Band, edit resu
   result.choices.extend(sweep.choices[(band.top - top) * columns..(band.bottom - top) * columns])
 }
 
-simd fn Sweep.improve_half(edit self, row: Size, half: Size, edit pulls: Pulls) {
+simd fn Sweep.improve_half<n>(edit self, row: Size, half: Size, edit pulls: Pulls) {
   line = @window.line(row)
   for column in (row + half) % 2..@window.tiles.columns by 2 {
     if @window.tiles.outlines[line.tile + column].is_clear() { continue }
@@ -101,7 +105,7 @@ simd fn Sweep.improve_half(edit self, row: Size, half: Size, edit pulls: Pulls) 
   }
 }
 
-fn Sweep.move(edit self, row: Size, column: Size, number: u8, edit pulls: Pulls) {
+fn Sweep.move<n>(edit self, row: Size, column: Size, number: u8, edit pulls: Pulls) {
   tile = row * @window.tiles.columns + column
   before = replace(edit @choices[tile - @first_choice], number)
   if @band.has_row(row) {
@@ -113,7 +117,7 @@ fn Sweep.move(edit self, row: Size, column: Size, number: u8, edit pulls: Pulls)
 }
 
 // Returns the first palette with the lowest penalty, or the tile's own if that's as good.
-inline fn Sweep.best_palette(self, line: Line, column: Size, own: u8) -> u8 {
+inline fn Sweep.best_palette<n>(self, line: Line, column: Size, own: u8) -> u8 {
   (at, weight) = (@window.tiles.first + line.tile + column, @job.seam_weight)
   var best = own
   var lowest = @window.color_error(line, column) + weight * @window.seam_error(line, column)
@@ -130,10 +134,8 @@ inline fn Sweep.best_palette(self, line: Line, column: Size, own: u8) -> u8 {
       number = u8(first + lane)
       seams = weight * @window.seam_error_in(line, column, number)
       if floors[lane] >= F32(lowest - seams) { continue }
-      error = @paints.brushes[number].error(
-        @window.tiles.pixels(line.tile + column),
-        @window.tiles.outlines[line.tile + column],
-      )
+      error = @paints.brushes.of(number)
+        .error(@job.sheet.pixels(at), @window.tiles.outlines[line.tile + column])
       if error + seams < lowest and @has_locks(at, number) {
         (best, lowest) = (number, error + seams)
       }
@@ -143,7 +145,7 @@ inline fn Sweep.best_palette(self, line: Line, column: Size, own: u8) -> u8 {
   best
 }
 
-fn Sweep.has_locks(self, at: Size, number: u8) -> Bool {
+fn Sweep.has_locks<n>(self, at: Size, number: u8) -> Bool {
   @job.locks.needs(at).all(shade => @layout.palettes[number].has(shade))
 }
 

@@ -6,10 +6,10 @@
 // loses for all of the tile's pixels. That usually leaves just one to four *contenders*.
 import masks
 import ./color { Color, Pixel }
-import ./total { Total }
-import ./rows { Patch, Row, dot, lanes, pair, patch_size }
 import ./outline { Outline }
 import ./palette { Palette }
+import ./rows { Patch, Row, dot, lanes, pair, patch_size }
+import ./total { Total }
 
 // A color's part of a distance.
 type Part = i32 where -(1 << 22) <= it < 1 << 22
@@ -22,7 +22,9 @@ type Base = i32 where 0 <= it < 1 << 24
 
 // Up to 16 of a palette's colors, with one in each lane.
 pub data Well {
-  colors: Row,
+  // The colors, as rim.stet wants them.
+  blue_red: Row,
+  green_place: Row,
   // A color's key is its base plus the dot products of these with a pixel's pairs.
   base: [Base; lanes],
   by_blue_red: Row,
@@ -37,11 +39,13 @@ pub data Well {
 // A bit for each of a well's colors that may be the nearest to some pixel.
 pub type Contenders = u16
 
-fn Well.of(colors: [Color]) -> Well {
+// A slot's place is its palette's number times 256, plus the slot.
+fn Well.of(colors: [Color], first_place: Int) -> Well {
   require 1 <= colors.size <= lanes
 
   var well = Well {
-    colors: [0; lanes],
+    blue_red: [0; lanes],
+    green_place: [0; lanes],
     base: [0; lanes],
     by_blue_red: [0; lanes],
     by_green: [0; lanes],
@@ -53,7 +57,8 @@ fn Well.of(colors: [Color]) -> Well {
     red = -2 * color.red_weight * Int(color.red(shade))
     green = -2 * color.green_weight * Int(color.green(shade))
     blue = -2 * color.blue_weight * Int(color.blue(shade))
-    well.colors[k] = shade
+    well.blue_red[k] = rows.blue_red(shade)
+    well.green_place[k] = pair(512 + 2 * Int(color.green(shade)), first_place + k)
     well.base[k] = i32(lanes * color.distance(0, shade) + k)
     well.by_blue_red[k] = pair(lanes * blue, lanes * red)
     well.by_green[k] = pair(lanes * green, 0)
@@ -85,6 +90,16 @@ pub inline fn Well.contenders(self, outline: Outline) -> Contenders {
   }
 
   masks.bitmask_x16(k => parts[k] <= reach[k])
+}
+
+// Returns a tile's color error if every opaque pixel is shown in one slot.
+pub inline fn Well.error_in(self, slot: masks.Lane16, outline: Outline) -> Int {
+  by_blue_red = @by_blue_red[slot]
+  [blue, red, green, count] = outline.sums
+  products = Int(blue) * rows.low(by_blue_red)
+    + Int(red) * rows.high(by_blue_red)
+    + Int(green) * rows.low(@by_green[slot])
+  outline.squares + Int(count) * (@base[slot] >> 4) + (products >> 4)
 }
 
 // Each pixel's nearest slot, and that color's part of the distance.
@@ -121,11 +136,32 @@ inline fn Well.nearest<n>(self, pixels: [Row; n], contenders: Contenders) -> Nea
 }
 
 // A palette that's been prepared for painting. Most have just the one well.
-pub data Brush { first: Well, others: List<Well> }
+pub data Brush { first: read Well, others: [Well] }
 
-pub fn Brush.new(colors: Palette) -> Brush {
-  first = colors.first_items(lanes)
-  Brush { first: Well.of(first), others: colors[first.size..].chunks(lanes).map(Well.of) }
+// The first wells are in a list of their own, which keeps their rows aligned.
+pub type Brushes { firsts: List<Well> = [], others: List<List<Well>> = [] }
+
+pub fn Brushes.new(palettes: [Palette]) -> Brushes {
+  var brushes = Brushes {}
+  for number, colors in palettes {
+    brushes.firsts.push(Well.of(colors.first_items(lanes), 256 * number))
+    var others = List<Well>()
+    for slot in lanes..colors.size by lanes {
+      others.push(Well.of(colors[slot..].first_items(lanes), 256 * number + slot))
+    }
+
+    brushes.others.push(others)
+  }
+
+  brushes
+}
+
+pub fn Brushes.count(self) -> Size { @firsts.size }
+pub fn Brushes.have_one_well_each(self) -> Bool { @others.all(wells => wells.is_empty()) }
+
+// A caller that knows there's only one well can say so with a constant, and gets shorter code.
+pub inline fn Brushes.of(self, number: Size, has_one_well: Bool = false) -> Brush {
+  Brush { first: @firsts[number], others: if has_one_well { [] } else { @others[number] } }
 }
 
 // The pixels have to be within the outline, and `contenders` has to be the first well's for it.
@@ -151,23 +187,19 @@ pub inline fn Brush.nearest<n>(
   best
 }
 
-pub inline fn Brush.colors_in(self, slots: [Row; 2]) -> [Row; 2] {
-  var shown = [[u32(0); lanes]; 2]
-  for j in 0..2 {
-    for k in 0..lanes { shown[j][k] = @first.colors[slots[j][k] % lanes] }
-  }
-
+// Looks each slot up in one of the wells' rows.
+pub inline fn Brush.look_up(self, slots: Row, row_of: fn(Well, masks.Lane16) -> u32) -> Row {
+  var found = [u32(0); lanes]
+  for k in 0..lanes { found[k] = row_of(@first, slots[k] % lanes) }
   for number, well in @others {
     first_slot = u32(u8(lanes * (number + 1)))
-    for j in 0..2 {
-      for k in 0..lanes {
-        shade = well.colors[slots[j][k] % lanes]
-        shown[j][k] = if slots[j][k] >= first_slot { shade } else { shown[j][k] }
-      }
+    for k in 0..lanes {
+      entry = row_of(well, slots[k] % lanes)
+      found[k] = if slots[k] >= first_slot { entry } else { found[k] }
     }
   }
 
-  shown
+  found
 }
 
 // Returns the slot that's nearest to every pixel of a tile, if the contenders show that there is
@@ -203,7 +235,7 @@ pub inline fn Brush.error_among(
   outline: Outline,
   contenders: Contenders,
 ) -> Int {
-  if @only_slot(contenders) is some(slot) { return outline.error_in(@first.colors[slot]) }
+  if @only_slot(contenders) is some(slot) { return @first.error_in(slot, outline) }
   var error = outline.squares
   for at in 0..pixels.size by patch_size {
     patch = rows.load_patch(pixels, at)
@@ -257,7 +289,7 @@ pub inline fn Brush.tally(
 ) -> Int {
   if @only_slot(contenders) is some(slot) {
     totals[slot].add(outline.total())
-    return outline.error_in(@first.colors[slot])
+    return @first.error_in(slot, outline)
   }
 
   // The first contender gets whatever the other slots don't.

@@ -18,7 +18,8 @@ fn plain_paint(pixels: [Pixel], colors: Palette, edit slots: [u8]) -> Int {
 test "transparent pixels add no error" {
   var slots = [u8(9); 3]
   pixels: List<Pixel> = [0xffffff, color.transparent, 0x000012]
-  brush = Brush([0x000010, 0xffffff])
+  brushes = Brushes([[0x000010, 0xffffff]])
+  brush = brushes.of(0)
   brush.paint(pixels, Outline.of(pixels), edit slots)
   expect brush.error(pixels, Outline.of(pixels)) == 8
   expect slots == [1, 0, 0]
@@ -27,7 +28,8 @@ test "transparent pixels add no error" {
 fn expect_plain_answers(pixels: [Pixel], colors: Palette) {
   var slots = List.filled(pixels.size, u8(9)), plain_slots = List.filled(pixels.size, u8(9))
   error = plain_paint(pixels, colors, edit plain_slots)
-  brush = Brush(colors)
+  brushes = Brushes([colors])
+  brush = brushes.of(0)
   expect brush.error(pixels, Outline.of(pixels)) == error
   for around in [Outline.of(pixels), outline.anything] {
     brush.paint(pixels, around, edit slots)
@@ -69,7 +71,7 @@ test "a painting's tiles get the plain version's answers" (seed: u64, colors: Pa
 }
 
 test "colors that are far from a tile aren't contenders" {
-  well = Brush([0x000000, 0x101010, 0x181818, 0x808080, 0xff0000]).first
+  well = Well.of([0x000000, 0x101010, 0x181818, 0x808080, 0xff0000], 0)
   expect well.contenders(Outline.of([0x111111, 0x171717])) == 0b00110
   expect well.contenders(Outline.of([0x707070, color.transparent, 0x909090])) == 0b01000
 }

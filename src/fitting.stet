@@ -1,6 +1,6 @@
 // Chooses the colors of the palettes, given which tiles use each.
 import parallel
-import ./brush { Brush }
+import ./brush { Brushes }
 import ./color { Pixel }
 import ./job { Job }
 import ./outline
@@ -12,7 +12,9 @@ import ./swatches { Collector, Swatch }
 pub fn group_by_color(job: Job, tiles: [Size], count: palette.ColorCount) -> List<u8> {
   means: List<Pixel> = tiles.map(at => job.sheet.outlines[at].total().mean() else color.transparent)
   var groups = List.filled(means.size, u8(0))
-  Brush(quantize.fit(swatches.of(means), count)).paint(means, outline.anything, edit groups)
+  Brushes([quantize.fit(swatches.of(means), count)])
+    .of(0)
+    .paint(means, outline.anything, edit groups)
   groups
 }
 

@@ -15,24 +15,20 @@ const spacing = 16
 const side = 256 / spacing + 1
 const corner_count = side * side * side
 
-// A corner's number and its weight, as the bits of an F32. The number takes the place of the
-// weight's last bits, so that the term can be multiplied just as it is.
-type Term = u32
+// Four corners, by their numbers, with a tile's weight on each. Any that are spare have no weight.
+data Terms { weights: [F32; 4] = [0.0; 4], corners: [u16; 4] = [0; 4] }
 
-const corner_mask = (1 << 13) - 1
-
-// Those bits can add 2^-10 to a weight, and rounding can add 2^-11 to a sum of all the corners.
-// This takes off more than both, so a floor stays a floor even when it's compared with a rounded
-// error.
-const safe_scale: F32 = (1.0 - 1.0 / 512.0) / F32(spacing)
+// Rounding can add 2^-11 to a sum over all the corners. This takes off more, so a floor stays a
+// floor even when it's compared with a rounded error.
+const safe_scale: F32 = (1.0 - 1.0 / 1024.0) / F32(spacing)
 
 // `slack` is how much further the corners are from black than the pixels are.
 data Stencil { start: u32, end: u32, slack: F32 }
 
-// The stencils of a run of tiles. The terms go in fours, which are padded with weights of 0.
+// The stencils of a run of tiles.
 pub type Stencils {
   corners: List<[F32; 3]> = [],
-  terms: List<[Term; 4]> = [],
+  terms: List<Terms> = [],
   of_tiles: List<Stencil> = [],
 }
 
@@ -99,7 +95,7 @@ pub fn Stencils.of(pixels: [Pixel], area: Size, outlines: [Outline]) -> Stencils
     is_noise = scratch.touched_count > max(area, patch_size)
     var start = stencils.terms.size, squares = 0
     if not is_noise {
-      stencils.terms.grow_by(scratch.touched_count.ceil_div(4), [0; 4])
+      stencils.terms.grow_by(scratch.touched_count.ceil_div(4), Terms {})
     }
 
     for i, corner in scratch.touched[..scratch.touched_count] {
@@ -118,8 +114,8 @@ pub fn Stencils.of(pixels: [Pixel], area: Size, outlines: [Outline]) -> Stencils
       }
 
       squares += weight * place.strength()
-      term = (F32(weight).bits() & ~u32(corner_mask)) | u32(numbers[corner] - 1)
-      stencils.terms[start + i / 4][i % 4] = term
+      edit terms = stencils.terms[start + i / 4]
+      (terms.weights[i % 4], terms.corners[i % 4]) = (F32(weight), numbers[corner] - 1)
     }
 
     slack = if is_noise { 0 } else { squares.ceil_div(spacing) - outline.squares }
@@ -197,20 +193,16 @@ pub simd fn Floors.new(stencils: Stencils, racks: Racks) -> Floors {
 pub inline fn Floors.of(self, tile: Size, group: Size) -> [F32; lanes] {
   (stencil, count) = (@stencils.of_tiles[tile], @stencils.corners.size)
   distances = @distances[group * count..(group + 1) * count]
-  var sums = [[F32(0); lanes]; 2]
+  var sums = [F32(0); lanes]
   for terms in @stencils.terms[stencil.start..stencil.end] {
-    for n in 0..4 {
-      (weight, corner) = (F32.from_bits(terms[n]), terms[n] & corner_mask)
-      for k in 0..lanes {
-        sums[n % 2][k] = distances[corner][k].mul_add(weight, sums[n % 2][k])
-      }
+    ([a, b, c, d], weights) = (terms.corners, terms.weights)
+    (at_a, at_b, at_c, at_d) = (distances[a], distances[b], distances[c], distances[d])
+    for k in 0..lanes {
+      first_two = at_b[k].mul_add(weights[1], at_a[k] * weights[0])
+      sums[k] += at_d[k].mul_add(weights[3], at_c[k].mul_add(weights[2], first_two))
     }
   }
 
-  var floors = [F32(0); lanes]
-  for k in 0..lanes {
-    floors[k] = (sums[0][k] + sums[1][k]).mul_add(safe_scale, -stencil.slack)
-  }
-
-  floors
+  for k in 0..lanes { sums[k] = sums[k].mul_add(safe_scale, -stencil.slack) }
+  sums
 }

@@ -17,7 +17,7 @@ pub fn Judge.new(sheet: Sheet, band: Band, paints: Paints) -> Judge {
 }
 
 pub inline fn Judge.error(self, at: Size, number: Size) -> Int {
-  @paints.brushes[number].error(@sheet.pixels(at), @sheet.outlines[at])
+  @paints.brushes.of(number).error(@sheet.pixels(at), @sheet.outlines[at])
 }
 
 pub data Rival { number: u8, error: Int }
@@ -32,10 +32,10 @@ pub simd fn Judge.best_rival(
   is_allowed: fn(Int) -> Bool,
 ) -> Rival {
   var best = Rival { number: own, error: limit }
-  for first in 0..@paints.brushes.size by lanes {
+  for first in 0..@paints.brushes.count() by lanes {
     var floors = @floors.of(at - @first_stencil, first / lanes)
     var tried = i32(u8.of(own - first) else lanes)
-    var count = i32(min(@paints.brushes.size - first, lanes))
+    var count = i32(min(@paints.brushes.count() - first, lanes))
 
     // The lowest floor is nearly always the best palette's, and its error rules out the rest.
     loop {

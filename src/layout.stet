@@ -5,11 +5,11 @@
 // tile's edge, of how far the step between them is from the original's step. So an edge that the
 // artist drew costs nothing. The penalty is the color error plus the seam error times its weight.
 import parallel
-import ./brush { Brush }
+import ./brush { Brushes }
 import ./floors { Racks }
 import ./palette { Palette }
 import ./sheet { Band, Sheet }
-import ./window { Window }
+import ./window { Window, is_usual, unusual, usual }
 
 // A palette's number has to fit in a byte.
 pub type PaletteCount = Int where 1 <= it <= 256
@@ -18,10 +18,10 @@ pub type SeamWeight = Int where 0 <= it <= 100
 // `choices` has the number of each tile's palette.
 pub data Layout { palettes: List<Palette>, choices: List<u8> }
 
-pub fn Layout.brushes(self) -> List<Brush> { @palettes.map(colors => Brush(colors)) }
+pub fn Layout.brushes(self) -> Brushes { Brushes(@palettes) }
 
 // The palettes, prepared for painting and for finding floors.
-pub data Paints { brushes: List<Brush>, racks: Racks }
+pub data Paints { brushes: Brushes, racks: Racks }
 
 pub fn Layout.paints(self) -> Paints { Paints { brushes: @brushes(), racks: Racks(@palettes) } }
 
@@ -31,7 +31,7 @@ pub fn Layout.slots(self, sheet: Sheet) -> List<u8> {
   var slots = List.filled(sheet.tile_count() * area, u8(0))
   slots.parallel_chunks(area, (start, edit own) => {
     at = start / area
-    brushes[@choices[at]].paint(sheet.pixels(at), sheet.outlines[at], edit own)
+    brushes.of(@choices[at]).paint(sheet.pixels(at), sheet.outlines[at], edit own)
   })
 
   slots
@@ -44,8 +44,22 @@ fn Score.of(color_error: Int, seam_error: Int, seam_weight: SeamWeight) -> Score
 }
 
 // Visits each of a band's tiles, with its color error and the seam error on all of its edges.
-simd fn Layout.each_error(self, sheet: Sheet, band: Band, brushes: [Brush], visit: fn(Int, Int)) {
-  var window = Window(sheet.tiles_of(band.picture), brushes)
+fn Layout.each_error(self, sheet: Sheet, band: Band, brushes: Brushes, visit: fn(Int, Int)) {
+  if is_usual(sheet.tile_size, brushes) {
+    @each_error_by<usual>(sheet, band, brushes, visit)
+  } else {
+    @each_error_by<unusual>(sheet, band, brushes, visit)
+  }
+}
+
+simd fn Layout.each_error_by<n>(
+  self,
+  sheet: Sheet,
+  band: Band,
+  brushes: Brushes,
+  visit: fn(Int, Int),
+) {
+  var window = Window<n>(sheet.tiles_of(band.picture), brushes)
   choices = @choices[window.tiles.first..]
   for row in max(band.top - 1, 0)..band.bottom + 1 {
     if row < window.tiles.rows {

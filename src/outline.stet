@@ -3,6 +3,8 @@ import ./color { Pixel }
 import ./rows { lanes, patch_size }
 import ./total { Total }
 
+type Squares = Int where 0 <= it < 1 << 36
+
 // The sums are of the opaque pixels, and `squares` adds up their distances from black.
 //
 // `center` and `width` give a box that holds all of their colors, and the center is doubled to keep
@@ -10,7 +12,7 @@ import ./total { Total }
 // the three channels together, so that's a much smaller box than one around red, green and blue.
 pub data Outline {
   sums: [u32; 4],  // in the order of a Total's
-  squares: Int,
+  squares: Squares,
   center: [F32; 3],
   width: [F32; 3],
 }
@@ -69,12 +71,3 @@ pub inline fn Outline.total(self) -> Total {
 
 // An outline whose box holds every color, for pixels that aren't a tile.
 pub const anything = Outline.of([0x000000, 0xffffff, 0xff00ff, 0x00ff00])
-
-// Returns the color error if every opaque pixel is shown in one color.
-pub inline fn Outline.error_in(self, shade: u32) -> Int {
-  (r, g, b) = (Int(u8.wrap(shade >> 16)), Int(u8.wrap(shade >> 8)), Int(u8.wrap(shade)))
-  @squares
-    + color.red_weight * r * (r * @sums[3] - 2 * Int(@sums[1]))
-    + color.green_weight * g * (g * @sums[3] - 2 * Int(@sums[2]))
-    + color.blue_weight * b * (b * @sums[3] - 2 * Int(@sums[0]))
-}

@@ -1,6 +1,6 @@
 // Chooses a few colors to stand for many.
 import parallel
-import ./brush { Brush }
+import ./brush { Brush, Brushes }
 import ./color { Color }
 import ./outline
 import ./palette { ColorCount, Palette }
@@ -147,10 +147,10 @@ pub fn fit(take colors: List<Swatch>, count: ColorCount, pins: Set<Color> = Set(
   if first_colors.is_empty() { return [0] }
   var fitted: Palette = first_colors
   for _ in 0..polishing_passes {
-    brush = Brush(fitted)
+    brushes = Brushes([copy fitted])
     parts = parallel.map(others.chunks(swatches_in_a_part).list(), part => {
       var totals = List.filled(fitted.size, Total {})
-      tally(part, brush, edit totals)
+      tally(part, brushes.of(0), edit totals)
       totals
     })
 

@@ -1,13 +1,13 @@
 import ./assigning
 import ./plain
 import ./samples
-import ./window { Window }
+import ./window { Window, unusual }
 
 fn refitted(job: Job, layout: Layout) -> List<Palette> {
   var pulls = Pulls(layout.palettes), brushes = layout.brushes()
   for picture in 0..job.sheet.frames.size {
     tiles = job.sheet.tiles_of(picture)
-    var window = Window(tiles, brushes)
+    var window = Window<unusual>(tiles, brushes)
     for row in 0..tiles.rows {
       window.tally_row(
         row,

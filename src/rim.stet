@@ -17,8 +17,8 @@ const run = lanes / 2
 // A strip holds 8 pixels of each edge. Its first row has the left and top edges, and its second the
 // right and bottom, so that the lanes line up with the other row of the neighbors' strips.
 //
-// `green_place` pairs twice the green miss with the palette and slot. It's odd for a transparent
-// pixel, and for a lane that's past the end of its edge.
+// `green_place` pairs twice the green miss with the slot's place. The miss has 512 added, so that
+// it never borrows from the place. It's odd for a transparent pixel, and past the end of an edge.
 pub data Strip { blue_red: [Row; 2], green_place: [Row; 2] }
 
 pub const blank = Strip { blue_red: [[0; lanes]; 2], green_place: [[1; lanes]; 2] }
@@ -58,30 +58,32 @@ fn gather_edges(pixels: [Pixel], size: TileSize, strip: Size) -> [Row; 2] {
   edges
 }
 
-// Paints one of a tile's strips with the brush of palette `number`.
-pub inline fn Strip.of(
+// `edges` has the original pixels, and `slots` says which of the brush's colors each is shown in.
+pub inline fn Strip.of(edges: [Row; 2], slots: [Row; 2], brush: Brush) -> Strip {
+  var reds = [[u32(0); lanes]; 2], greens = [[u32(0); lanes]; 2]
+  for j in 0..2 {
+    shown_reds = brush.look_up(slots[j], (well, slot) => well.blue_red[slot])
+    shown_greens = brush.look_up(slots[j], (well, slot) => well.green_place[slot])
+    for k in 0..lanes { reds[j][k] = minus(shown_reds[k], blue_red(edges[j][k])) }
+    for k in 0..lanes {
+      greens[j][k] = shown_greens[k] -% (((edges[j][k] >> 7) & 0x1fe) | (edges[j][k] >> 24))
+    }
+  }
+
+  Strip { blue_red: reds, green_place: greens }
+}
+
+// Paints one of a tile's strips.
+pub inline fn Strip.painted(
   pixels: [Pixel],
   size: TileSize,
   strip: Size,
   outline: Outline,
   brush: Brush,
-  number: u8,
   contenders: Contenders,
 ) -> Strip {
   edges = edge_pixels(pixels, size, strip)
-  slots = brush.nearest(edges, outline, contenders).slots
-  shown = brush.colors_in(slots)
-  var reds = [[u32(0); lanes]; 2], greens = [[u32(0); lanes]; 2]
-  for j in 0..2 {
-    for k in 0..lanes {
-      (pixel, place) = (edges[j][k], ((u32(number) << 8) | slots[j][k]) <<% 16)
-      reds[j][k] = minus(blue_red(shown[j][k]), blue_red(pixel))
-      greens[j][k] =
-        minus(((shown[j][k] >> 7) & 0x1fe) | place, (pixel >> 7) & 0x1fe) | (pixel >> 24)
-    }
-  }
-
-  Strip { blue_red: reds, green_place: greens }
+  Strip.of(edges, brush.nearest(edges, outline, contenders).slots, brush)
 }
 
 // Row `j` meets the neighbor `beside` it on the left or right, and the one `stacked` above or
@@ -102,7 +104,7 @@ pub inline fn Strip.errors(self, j: Size, beside: Strip, stacked: Strip) -> [i32
   var gaps = [u32(0); lanes], others = [u32(0); lanes], errors = [i32(0); lanes]
   for k in 0..lanes { gaps[k] = minus(@blue_red[j][k], reds[k]) }
   for k in 0..lanes {
-    others[k] = (minus(@green_place[j][k], greens[k]) & 0xffff) | (gaps[k] & 0xffff_0000)
+    others[k] = ((@green_place[j][k] -% greens[k]) & 0xffff) | (gaps[k] & 0xffff_0000)
   }
 
   // 2 (blue² + red²) + ((2 green)² + red²) has the weights of `color.distance`. No half is beyond
@@ -136,7 +138,7 @@ pub inline fn Strip.link(self, beside: Strip, stacked: Strip, edit links: Links)
       minus(reds[k], @blue_red[0][k])
     }
 
-    green_gaps[k] = (minus(lower, upper) & 0xffff) | 0x1_0000
+    green_gaps[k] = ((lower -% upper) & 0xffff) | 0x1_0000
   }
 
   var gaps = [i16(0); 4 * lanes]

@@ -1,7 +1,7 @@
 // Larger changes to the palettes, for when assigning and refitting have stopped helping.
 import parallel
 import ./assigning
-import ./brush { Brush }
+import ./brush { Brushes }
 import ./fitting
 import ./job { Job }
 import ./judge { Judge }
@@ -9,8 +9,8 @@ import ./layout { Layout }
 import ./palette { Palette }
 
 fn error_of(job: Job, tiles: [Size], colors: Palette) -> Int {
-  brush = Brush(colors)
-  tiles.sum(at => brush.error(job.sheet.pixels(at), job.sheet.outlines[at]))
+  brushes = Brushes([colors])
+  tiles.sum(at => brushes.of(0).error(job.sheet.pixels(at), job.sheet.outlines[at]))
 }
 
 // Fits each palette to its tiles from scratch, and takes the new colors where they're closer.

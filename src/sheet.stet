@@ -160,8 +160,9 @@ pub fn Sheet.tiles_of(self, picture: Size) -> Tiles {
   }
 }
 
-pub inline fn Tiles.pixels(self, tile: Size) -> [Pixel] {
-  @all_pixels[tile * @size * @size..][..@size * @size]
+// `size` is the tiles' own, for a caller that has it as a constant.
+pub inline fn Tiles.pixels(self, tile: Size, size: TileSize) -> [Pixel] {
+  @all_pixels[tile * size * size..][..size * size]
 }
 
 // Returns some of a tile's colors, in order and with no repeats.
