@@ -8,7 +8,7 @@ import ./layout { Layout, Paints }
 import ./pulls { Pulls }
 import ./rows { lanes }
 import ./sheet { Band }
-import ./window { Line, Window, is_usual, unusual, usual }
+import ./window { Trial, Window, is_usual, unusual, usual }
 
 // Moves each tile to the palette that has the lowest penalty, counting the seams with its
 // neighbors. The tiles go in two halves, like the squares of a chessboard, so that a tile's
@@ -52,7 +52,20 @@ data Sweep<n> {
   window: Window<n>,
   first_choice: Size,
   choices: List<u8>,
+
+  // These are about the half of a row that's being improved.
+  penalties: List<Int>,  // by column
+  doubts: List<Doubt>,
+  floors_of_doubts: List<[F32; lanes]>,
+  trials: List<Trial>,
+  finalists: List<Finalist>,
 }
+
+// A tile whose penalty is above its floors in some of a group's palettes, which are its `rivals`.
+data Doubt { column: u32, rivals: u16 }
+
+// A trial that has to be painted in full. `seams` is the part of the penalty that its seams add.
+data Finalist { column: u32, number: u8, seams: Int }
 
 // Each half trails the one before by a row, so all of the work is done in one pass. The rows just
 // outside the band are worked out again here, to the same result, so that bands needn't wait for
@@ -61,6 +74,7 @@ fn reassign_band<n>(job: Job, layout: Layout, paints: Paints, band: Band, edit r
   window = Window<n>(job.sheet.tiles_of(band.picture), paints.brushes)
   (columns, first_tile) = (window.tiles.columns, window.tiles.first)
   (top, bottom) = (max(band.top - 3, 0), min(band.bottom + 2, window.tiles.rows))
+  most_trials = columns.ceil_div(2) * min(layout.palettes.size, lanes)
   var sweep = Sweep {
     job,
     layout,
@@ -70,16 +84,18 @@ fn reassign_band<n>(job: Job, layout: Layout, paints: Paints, band: Band, edit r
     window,
     first_choice: top * columns,
     choices: copy layout.choices[first_tile + top * columns..first_tile + bottom * columns],
+    penalties: List.filled(columns, 0),
+    doubts: List.filled(columns, Doubt { column: 0, rivals: 0 }),
+    floors_of_doubts: List.filled(columns, [0.0; lanes]),
+    trials: List.filled(most_trials, Trial { column: 0, number: 0, contenders: 0, floor: 0.0 }),
+    finalists: List.filled(most_trials, Finalist { column: 0, number: 0, seams: 0 }),
   }
 
   for row in top..band.bottom + 2 {
     if row < bottom {
       choices = layout.choices[first_tile + row * columns..][..columns]
-      if band.has_row(row) {
-        sweep.window.tally_row(row, choices, edit result.pulls)
-      } else {
-        sweep.window.paint_row(row, choices)
-      }
+      sweep.window.paint(row, choices)
+      if band.has_row(row) { sweep.window.tally(row, choices, edit result.pulls) }
     }
 
     if max(band.top - 2, 0) <= row - 1 < bottom {
@@ -88,61 +104,112 @@ fn reassign_band<n>(job: Job, layout: Layout, paints: Paints, band: Band, edit r
 
     if max(band.top - 1, 0) <= row - 2 { sweep.improve_half(row - 2, 1, edit result.pulls) }
     if band.has_row(row - 2) and job.seam_weight > 0 {
-      sweep.window.link_row(row - 2, edit result.pulls.links)
+      sweep.window.link(row - 2, edit result.pulls.links)
     }
   }
 
   result.choices.extend(sweep.choices[(band.top - top) * columns..(band.bottom - top) * columns])
 }
 
-simd fn Sweep.improve_half<n>(edit self, row: Size, half: Size, edit pulls: Pulls) {
-  line = @window.line(row)
-  for column in (row + half) % 2..@window.tiles.columns by 2 {
-    if @window.tiles.outlines[line.tile + column].is_clear() { continue }
-    own = @choices[line.tile + column - @first_choice]
-    best = @best_palette(line, column, own)
-    if best != own { @move(row, column, best, edit pulls) }
-  }
-}
-
-fn Sweep.move<n>(edit self, row: Size, column: Size, number: u8, edit pulls: Pulls) {
-  tile = row * @window.tiles.columns + column
-  before = replace(edit @choices[tile - @first_choice], number)
-  if @band.has_row(row) {
-    @window.untally(tile, before, edit pulls)
-    @window.tally_row(row, [number], edit pulls, first: column)
-  } else {
-    @window.paint_row(row, [number], first: column)
-  }
-}
-
-// Returns the first palette with the lowest penalty, or the tile's own if that's as good.
-inline fn Sweep.best_palette<n>(self, line: Line, column: Size, own: u8) -> u8 {
-  (at, weight) = (@window.tiles.first + line.tile + column, @job.seam_weight)
-  var best = own
-  var lowest = @window.color_error(line, column) + weight * @window.seam_error(line, column)
-  for first in 0..@layout.palettes.size by lanes {
-    (floors, limit) = (@floors.of(at - @band.first_stencil, first / lanes), F32(lowest))
-    var rivals = u64(masks.bitmask_x16(k => floors[k] < limit))
-    rivals &= (u64(1) << min(@layout.palettes.size - first, lanes)) - 1
-    if own / lanes == first / lanes { rivals &= ~(u64(1) << (own % lanes)) }
-    while rivals != 0 {
-      lane = masks.first_set_bit(rivals) % lanes
-      rivals = masks.clear_first_set_bit(rivals)
-
-      // The edges are quicker to paint than the whole tile, and they nearly always settle it.
-      number = u8(first + lane)
-      seams = weight * @window.seam_error_in(line, column, number)
-      if floors[lane] >= F32(lowest - seams) { continue }
-      error = @paints.brushes.of(number)
-        .error(@job.sheet.pixels(at), @window.tiles.outlines[line.tile + column])
-      if error + seams < lowest and @has_locks(at, number) {
-        (best, lowest) = (number, error + seams)
+// Moves each tile to the first palette with the lowest penalty, unless its own is as good. Each
+// step leaves the next fewer palettes to look at.
+fn Sweep.improve_half<n>(edit self, row: Size, half: Size, edit pulls: Pulls) {
+  first = (row + half) % 2
+  @find_penalties(row, first)
+  for group in 0..@layout.palettes.size.ceil_div(lanes) {
+    doubt_count = @find_doubts(row, first, group)
+    trial_count = @list_trials(row, group, doubt_count)
+    for i in 0..@try_edges(row, trial_count) {
+      Finalist { column, number, seams } = @finalists[i]
+      at = @window.tiles.first + row * @window.tiles.columns + column
+      penalty =
+        seams + @paints.brushes.of(number).error(@job.sheet.pixels(at), @job.sheet.outlines[at])
+      if penalty < @penalties[column] and @has_locks(at, number) {
+        @penalties[column] = penalty
+        @move(row, column, number, edit pulls)
       }
     }
   }
+}
 
-  best
+simd fn Sweep.find_penalties<n>(edit self, row: Size, first: Size) {
+  weight = @job.seam_weight
+  edit penalties = @penalties[..@window.tiles.columns]
+  @window.each_error(row, first, 2, (column, color_error, seam_error) => {
+    penalties[column] = color_error + weight * seam_error
+  })
+}
+
+// Returns how many doubts there are.
+simd fn Sweep.find_doubts<n>(edit self, row: Size, first: Size, group: Size) -> Size {
+  (columns, tile) = (@window.tiles.columns, row * @window.tiles.columns)
+  (choices, penalties) = (@choices[tile - @first_choice..][..columns], @penalties[..columns])
+  floors = @floors.along(@window.tiles.first + tile - @band.first_stencil, columns, group)
+  palettes = u16((1 << min(@layout.palettes.size - group * lanes, lanes)) - 1)
+  edit doubts = @doubts[..]
+  edit floors_of_doubts = @floors_of_doubts[..doubts.size]
+  var count: Size = 0
+  for column in first..columns by 2 {
+    (own, limit) = (choices[column], F32(penalties[column]))
+    found = floors.of(column)
+    own_bit = u16(Int(own / lanes == group)) << (own % lanes)
+    rivals = masks.bitmask_x16(k => found[k] < limit) & palettes & ~own_bit
+    doubts[count] = Doubt { column: u32(column), rivals }
+    floors_of_doubts[count] = found
+    count += Int(rivals != 0)
+  }
+
+  count
+}
+
+// Returns how many trials there are.
+simd fn Sweep.list_trials<n>(edit self, row: Size, group: Size, doubt_count: Size) -> Size {
+  outlines = @window.tiles.outlines[row * @window.tiles.columns..]
+  edit trials = @trials[..]
+  var count: Size = 0
+  for i, doubt in @doubts[..doubt_count] {
+    var left = u64(doubt.rivals)
+    (outline, floors) = (outlines[doubt.column], @floors_of_doubts[i])
+    while left != 0 {
+      lane = masks.first_set_bit(left) % lanes
+      left = masks.clear_first_set_bit(left)
+      number = u8(group * lanes + lane)
+      contenders = @paints.brushes.of(number, true).first.contenders(outline)
+      trials[count] = Trial { column: doubt.column, number, contenders, floor: floors[lane] }
+      count += 1
+    }
+  }
+
+  count
+}
+
+// The edges are quicker to paint than the whole tile, and they settle nearly every trial. It
+// returns how many are left.
+simd fn Sweep.try_edges<n>(edit self, row: Size, trial_count: Size) -> Size {
+  (weight, penalties) = (@job.seam_weight, @penalties[..])
+  edit finalists = @finalists[..]
+  var count: Size = 0
+  @window.each_seam_error(row, @trials[..trial_count], (trial, seam_error) => {
+    seams = weight * seam_error
+    finalists[count] = Finalist { column: trial.column, number: trial.number, seams }
+    count += Int(trial.floor < F32(penalties[trial.column] - seams))
+  })
+
+  count
+}
+
+fn Sweep.move<n>(edit self, row: Size, column: Size, number: u8, edit pulls: Pulls) {
+  before = replace(edit @choices[row * @window.tiles.columns + column - @first_choice], number)
+  if @band.has_row(row) {
+    // Adding to the totals' negatives subtracts from them.
+    @window.paint(row, [before], first: column)
+    pulls.negate_totals(before)
+    @window.tally(row, [before], edit pulls, first: column)
+    pulls.negate_totals(before)
+  }
+
+  @window.paint(row, [number], first: column)
+  if @band.has_row(row) { @window.tally(row, [number], edit pulls, first: column) }
 }
 
 fn Sweep.has_locks<n>(self, at: Size, number: u8) -> Bool {

@@ -226,15 +226,7 @@ pub inline fn sum_of_parts(patch: Patch, nearest: Nearest<4>) -> Int {
 // Returns a tile's color error, which is the sum of the distances from its opaque pixels to their
 // nearest colors.
 pub simd fn Brush.error(self, pixels: [Pixel], outline: Outline) -> Int {
-  @error_among(pixels, outline, @first.contenders(outline))
-}
-
-pub inline fn Brush.error_among(
-  self,
-  pixels: [Pixel],
-  outline: Outline,
-  contenders: Contenders,
-) -> Int {
+  contenders = @first.contenders(outline)
   if @only_slot(contenders) is some(slot) { return @first.error_in(slot, outline) }
   var error = outline.squares
   for at in 0..pixels.size by patch_size {
@@ -247,7 +239,7 @@ pub inline fn Brush.error_among(
 
 // Adds up the pixels of a patch that are in one slot. No half of a pair goes above 64 × 255, so
 // none carries into the next.
-inline fn total_in(patch: Patch, slots: [Row; 4], slot: u32) -> Total {
+pub inline fn total_in(patch: Patch, slots: [Row; 4], slot: u32) -> Total {
   var reds = [u32(0); lanes], greens = [u32(0); lanes]
   for j in 0..4 {
     for k in 0..lanes {
@@ -279,56 +271,21 @@ inline fn total_in(patch: Patch, slots: [Row; 4], slot: u32) -> Total {
   total
 }
 
-// Does what `error_among` does, and also adds each of the tile's opaque pixels to its slot's total.
-pub inline fn Brush.tally(
-  self,
-  pixels: [Pixel],
-  outline: Outline,
-  contenders: Contenders,
-  edit totals: [Total],
-) -> Int {
-  if @only_slot(contenders) is some(slot) {
-    totals[slot].add(outline.total())
-    return @first.error_in(slot, outline)
-  }
-
-  // The first contender gets whatever the other slots don't.
-  var error = outline.squares, rest = outline.total()
-  for at in 0..pixels.size by patch_size {
-    patch = rows.load_patch(pixels, at)
-    nearest = @nearest(patch, outline, contenders)
-    error += sum_of_parts(patch, nearest)
-    for number in 0..=@others.size {
-      var left = if number == 0 {
-        masks.clear_first_set_bit(contenders)
-      } else {
-        slots_used(nearest.slots, u32(number))
-      }
-
-      while left != 0 {
-        slot = number * lanes + masks.first_set_bit(left)
-        left = masks.clear_first_set_bit(left)
-        total = total_in(patch, nearest.slots, u32(slot))
-        totals[slot].add(total)
-        rest.remove(total)
-      }
-    }
-  }
-
-  totals[masks.first_set_bit(contenders)].add(rest)
-  error
-}
-
 // Returns a bit for each slot of one well that's among these.
-inline fn slots_used(slots: [Row; 4], well: u32) -> u64 {
-  var used: u32 = 0
-  for k in 0..lanes {
-    for j in 0..4 {
-      used |= if slots[j][k] / lanes == well { u32(1) << (slots[j][k] % lanes) } else { 0 }
+pub inline fn slots_used(slots: [Row; 4], well: u32, is_only_well: Bool = false) -> u16 {
+  var bits = [u32(0); lanes], used: u32 = 0
+  for j in 0..4 {
+    for k in 0..lanes {
+      bits[k] |= if is_only_well | (slots[j][k] / lanes == well) {
+        u32(1) << (slots[j][k] % lanes)
+      } else {
+        0
+      }
     }
   }
 
-  used
+  for k in 0..lanes { used |= bits[k] }
+  u16.wrap(used)
 }
 
 // Gives each opaque pixel its nearest slot, and each transparent one slot 0.

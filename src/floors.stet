@@ -189,12 +189,27 @@ pub simd fn Floors.new(stencils: Stencils, racks: Racks) -> Floors {
   Floors { stencils, distances }
 }
 
-// Returns a tile's floors in a group of palettes. Those past the last palette mean nothing.
+// The floors of some tiles that follow each other, in one group of palettes.
+pub type Run { stencils: [Stencil], terms: [Terms], distances: [[F32; lanes]] }
+
+pub inline fn Floors.along(self, first_tile: Size, tile_count: Size, group: Size) -> Run {
+  count = @stencils.corners.size
+  Run {
+    stencils: @stencils.of_tiles[first_tile..][..tile_count],
+    terms: @stencils.terms,
+    distances: @distances[group * count..][..count],
+  }
+}
+
 pub inline fn Floors.of(self, tile: Size, group: Size) -> [F32; lanes] {
-  (stencil, count) = (@stencils.of_tiles[tile], @stencils.corners.size)
-  distances = @distances[group * count..(group + 1) * count]
+  @along(tile, 1, group).of(0)
+}
+
+// The lanes that are past the last palette mean nothing.
+pub inline fn Run.of(self, tile: Size) -> [F32; lanes] {
+  (stencil, distances) = (@stencils[tile], @distances)
   var sums = [F32(0); lanes]
-  for terms in @stencils.terms[stencil.start..stencil.end] {
+  for terms in @terms[stencil.start..stencil.end] {
     ([a, b, c, d], weights) = (terms.corners, terms.weights)
     (at_a, at_b, at_c, at_d) = (distances[a], distances[b], distances[c], distances[d])
     for k in 0..lanes {

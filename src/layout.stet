@@ -63,14 +63,11 @@ simd fn Layout.each_error_by<n>(
   choices = @choices[window.tiles.first..]
   for row in max(band.top - 1, 0)..band.bottom + 1 {
     if row < window.tiles.rows {
-      window.paint_row(row, choices[row * window.tiles.columns..][..window.tiles.columns])
+      window.paint(row, choices[row * window.tiles.columns..][..window.tiles.columns])
     }
 
     if row <= band.top { continue }
-    line = window.line(row - 1)
-    for column in 0..window.tiles.columns {
-      visit(window.color_error(line, column), window.seam_error(line, column))
-    }
+    window.each_error(row - 1, 0, 1, (_, color_error, seam_error) => visit(color_error, seam_error))
   }
 }
 

@@ -18,8 +18,8 @@ pub fn Pulls.new(palettes: [Palette]) -> Pulls {
 
 pub inline fn Pulls.slot_at(self, place: u16) -> Size { @first_slots[place >> 8] + (place & 255) }
 
-pub inline fn Pulls.totals_of(self, number: u8) -> edit [Total] {
-  @totals[@first_slots[number]..@first_slots[Int(number) + 1]]
+pub fn Pulls.negate_totals(edit self, number: u8) {
+  for edit total in @totals[@first_slots[number]..@first_slots[Int(number) + 1]] { total.negate() }
 }
 
 pub simd fn Pulls.merge(edit self, other: Pulls) {

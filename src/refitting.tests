@@ -9,12 +9,10 @@ fn refitted(job: Job, layout: Layout) -> List<Palette> {
     tiles = job.sheet.tiles_of(picture)
     var window = Window<unusual>(tiles, brushes)
     for row in 0..tiles.rows {
-      window.tally_row(
-        row,
-        layout.choices[tiles.first + row * tiles.columns..][..tiles.columns],
-        edit pulls,
-      )
-      window.link_row(row, edit pulls.links)
+      choices = layout.choices[tiles.first + row * tiles.columns..][..tiles.columns]
+      window.paint(row, choices)
+      window.tally(row, choices, edit pulls)
+      window.link(row, edit pulls.links)
     }
   }
 

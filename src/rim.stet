@@ -6,11 +6,9 @@ import hint
 import masks
 import ./brush { Brush, Contenders }
 import ./color { Pixel }
-import ./links { Links }
 import ./outline { Outline }
-import ./rows { Row, blue_red, lanes, minus }
+import ./rows { Patch, Row, blue_red, lanes, minus }
 import ./sheet { TileSize }
-import ./total { Total }
 
 const run = lanes / 2
 
@@ -25,25 +23,22 @@ pub const blank = Strip { blue_red: [[0; lanes]; 2], green_place: [[1; lanes]; 2
 
 pub inline fn strip_count(size: TileSize) -> Size { size.ceil_div(run) }
 
-inline fn edge_pixels(pixels: [Pixel], size: TileSize, strip: Size) -> [Row; 2] {
-  require pixels.size == size * size
-
+// Picks the edges out of a tile that's just one patch.
+pub inline fn edges_of(patch: Patch) -> [Row; 2] {
   var edges = [[u32(0); lanes]; 2]
-  if size == run {
-    patch = rows.load_patch(pixels, 0)
-    for k in 0..lanes {
-      (near, far) = if k < run { (k * run, k * run + run - 1) } else { (k - run, 48 + k) }
-      edges[0][k] = patch[near / lanes][near % lanes]
-      edges[1][k] = patch[far / lanes][far % lanes]
-    }
-  } else {
-    gathered = gather_edges(pixels, size, strip)
-    for j in 0..2 {
-      for k in 0..lanes { edges[j][k] = gathered[j][k] }
-    }
+  for k in 0..lanes {
+    (near, far) = if k < run { (k * run, k * run + run - 1) } else { (k - run, 48 + k) }
+    edges[0][k] = patch[near / lanes][near % lanes]
+    edges[1][k] = patch[far / lanes][far % lanes]
   }
 
   edges
+}
+
+pub inline fn edge_pixels(pixels: [Pixel], size: TileSize, strip: Size) -> [Row; 2] {
+  require pixels.size == size * size
+
+  if size == run { edges_of(rows.load_patch(pixels, 0)) } else { gather_edges(pixels, size, strip) }
 }
 
 fn gather_edges(pixels: [Pixel], size: TileSize, strip: Size) -> [Row; 2] {
@@ -117,16 +112,17 @@ pub inline fn Strip.errors(self, j: Size, beside: Strip, stacked: Strip) -> [i32
   errors
 }
 
-// Adds the pairs on a strip's left and top edges. Moving a color doesn't change a seam that has it
-// on both sides, so those pairs are left out.
-pub inline fn Strip.link(self, beside: Strip, stacked: Strip, edit links: Links) {
+// The pairs on a strip's left and top edges. Each has a key and four gaps, as a Link does.
+pub data Pairs { are_links: u16, keys: Row, gaps: [i16; 4 * lanes] }
+
+// Moving a color doesn't change a seam that has it on both sides, so such a pair isn't a link.
+pub inline fn Strip.pairs(self, beside: Strip, stacked: Strip) -> Pairs {
   (reds, greens) = Strip.across(beside, stacked, 0)
-  var left = u64(masks.bitmask_x16(k => {
+  are_links = masks.bitmask_x16(k => {
     (own, other) = (@green_place[0][k], greens[k])
     ((own | other) & 1 == 0) & ((own ^ other) > 0xffff)
-  }))
+  })
 
-  if left == 0 { return }
   var keys = [u32(0); lanes], red_gaps = [u32(0); lanes], green_gaps = [u32(0); lanes]
   for k in 0..lanes {
     (own, other) = (@green_place[0][k], greens[k])
@@ -147,11 +143,5 @@ pub inline fn Strip.link(self, beside: Strip, stacked: Strip, edit links: Links)
       i16.wrap((if i % 4 < 2 { red_gaps[i / 4] } else { green_gaps[i / 4] }) >> (i % 2 * 16))
   }
 
-  while left != 0 {
-    lane = masks.first_set_bit(left) % lanes
-    left = masks.clear_first_set_bit(left)
-    var gap = Total {}
-    for c in 0..4 { gap.sums[c] = gaps[4 * lane + c] }
-    links.add(keys[lane], gap)
-  }
+  Pairs { are_links, keys, gaps }
 }

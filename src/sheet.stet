@@ -160,11 +160,6 @@ pub fn Sheet.tiles_of(self, picture: Size) -> Tiles {
   }
 }
 
-// `size` is the tiles' own, for a caller that has it as a constant.
-pub inline fn Tiles.pixels(self, tile: Size, size: TileSize) -> [Pixel] {
-  @all_pixels[tile * size * size..][..size * size]
-}
-
 // Returns some of a tile's colors, in order and with no repeats.
 pub fn Sheet.colors_where(self, at: Size, is_wanted: fn(Color) -> Bool) -> List<Color> {
   var found = List<Color>()
