@@ -1,4 +1,5 @@
 // Chooses the colors of the palettes, given which tiles use each.
+import masks
 import parallel
 import ./brush { Brushes }
 import ./color { Pixel }
@@ -18,11 +19,23 @@ pub fn group_by_color(job: Job, tiles: [Size], count: palette.ColorCount) -> Lis
   groups
 }
 
-// Returns the tiles that use each palette.
-pub fn members(job: Job, choices: [u8]) -> List<List<Size>> {
-  var groups = List.filled(job.palette_count, List<Size>())
-  for at, choice in choices { groups[choice].push(at) }
-  groups
+// Returns the tiles that use one palette.
+pub simd fn members(choices: [u8], number: Int) -> List<Size> {
+  var tiles = List<Size>(), wanted = u8(number), whole = choices.size / 64 * 64
+  for first in 0..whole by 64 {
+    block = choices[first..][..64]
+    var left = masks.bitmask_x64(k => block[k] == wanted)
+    while left != 0 {
+      tiles.push(first + masks.first_set_bit(left))
+      left = masks.clear_first_set_bit(left)
+    }
+  }
+
+  for at in whole..choices.size {
+    if choices[at] == wanted { tiles.push(at) }
+  }
+
+  tiles
 }
 
 // Tiles that are near each other have most of the repeats, so little is lost by going in parts.

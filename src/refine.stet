@@ -3,7 +3,7 @@ import ./assigning
 import ./job { Job }
 import ./layout { Layout }
 import ./refitting
-import ./shaking
+import ./shaking { Study }
 
 // `penalties` has the penalty of the first layout, and then of each round that was kept.
 pub data Refined { layout: Layout, penalties: List<Int>, rounds_tried: Size }
@@ -25,12 +25,12 @@ pub fn refine(job: Job, start: Layout, max_rounds: Size) -> Refined {
 
   tactics = tactics_for(job)
   var best = start, lowest = penalty_of(job, start), rounds_tried: Size = 0
-  var penalties: List<Int> = [lowest], turn: Size = 0, failures_in_a_row = 0
+  var penalties: List<Int> = [lowest], turn: Size = 0, failures_in_a_row = 0, study = Study()
   while rounds_tried < max_rounds and lowest > 0 and failures_in_a_row < tactics.size {
     // The last penalty on the list is the one to beat.
     invariant penalties.size > 0 and penalties[penalties.size - 1] == lowest
 
-    proposed = propose(job, best, tactics[turn % tactics.size])
+    proposed = propose(job, best, tactics[turn % tactics.size], edit study)
     penalty = penalty_of(job, proposed)
     rounds_tried += 1
 
@@ -39,6 +39,7 @@ pub fn refine(job: Job, start: Layout, max_rounds: Size) -> Refined {
     if penalty < lowest {
       (best, lowest, failures_in_a_row) = (proposed, penalty, 0)
       penalties.push(penalty)
+      study = Study()
     } else {
       failures_in_a_row += 1
     }
@@ -66,12 +67,13 @@ fn tactics_for(job: Job) -> List<Tactic> {
 // A shake makes things worse at first, so it's given time to settle before it's judged.
 const steps_after_a_shake = 4
 
-fn propose(job: Job, layout: Layout, tactic: Tactic) -> Layout {
+fn propose(job: Job, layout: Layout, tactic: Tactic, edit study: Study) -> Layout {
   var shaken = match tactic {
     :nothing => return alternate(job, layout)
     :rebuild => shaking.rebuild(job, layout)
     :regroup => shaking.regroup_all(job, layout)
-    :split(strained_rank, spare_rank) => shaking.split(job, layout, strained_rank, spare_rank)
+    :split(strained_rank, spare_rank) =>
+      shaking.split(job, layout, strained_rank, spare_rank, edit study)
   }
 
   for _ in 0..steps_after_a_shake { shaken = alternate(job, shaken) }

@@ -65,7 +65,8 @@ test "after any tactics, each tile's palette has its locked colors" (
       expect locked.all(shade => colors.has(shade) or not job.sheet.pixels(at).has(shade))
     }
 
-    layout = propose(job, layout, tactics[Int(pick) % tactics.size])
+    var study = Study()
+    layout = propose(job, layout, tactics[Int(pick) % tactics.size], edit study)
   }
 }
 

@@ -119,9 +119,9 @@ fn System.could_depend_on_order(self, points: [Point]) -> Bool {
 fn System.put_in_order(edit self, job: Job, layout: Layout, pulls: Pulls) {
   (sheet, choices, slots) = (job.sheet, layout.choices[..], layout.slots(job.sheet))
   area = sheet.tile_size * sheet.tile_size
-  met = parallel.map(fitting.members(job, choices), tiles => {
+  met = parallel.filled_by(layout.palettes.size, number => {
     var pairs = Set<(Size, Size)>()
-    for at in tiles {
+    for at in fitting.members(choices, number) {
       for edge in Edge.all {
         other = sheet.neighbor(at, edge) else continue
         (pixels, other_pixels) = (sheet.pixels(at), sheet.pixels(other))

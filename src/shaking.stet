@@ -15,9 +15,8 @@ fn error_of(job: Job, tiles: [Size], colors: Palette) -> Int {
 
 // Fits each palette to its tiles from scratch, and takes the new colors where they're closer.
 pub fn rebuild(job: Job, layout: Layout) -> Layout {
-  members = fitting.members(job, layout.choices)
-  palettes = parallel.filled_by(members.size, number => {
-    (tiles, current) = (members[number], layout.palettes[number])
+  palettes = parallel.filled_by(job.palette_count, number => {
+    (tiles, current) = (fitting.members(layout.choices, number), layout.palettes[number])
     fresh = fitting.fit_tiles(job, tiles)
     if error_of(job, tiles, fresh) < error_of(job, tiles, current) { fresh } else { current }
   })
@@ -52,38 +51,56 @@ fn worth_of_palettes(job: Job, layout: Layout) -> List<Worth> {
   })
 }
 
+// What's been worked out about one layout. Most splits are rejected, so several start from the
+// same.
+pub type Study { worth: List<Worth> = [], halves: Map<Int, List<Palette>> = Map() }
+
+pub fn Study.new() -> Study { Study {} }
+
 // Gives up one palette, so that the tiles of another can be split between two. The strained one is
 // ranked from the most error down, and the spare one from the least missed up.
-pub fn split(job: Job, layout: Layout, strained_rank: Size, spare_rank: Size) -> Layout {
+pub fn split(
+  job: Job,
+  layout: Layout,
+  strained_rank: Size,
+  spare_rank: Size,
+  edit study: Study,
+) -> Layout {
   require strained_rank < job.palette_count, spare_rank < job.palette_count - 1
 
-  worth = worth_of_palettes(job, layout)
+  if study.worth.is_empty() { study.worth = worth_of_palettes(job, layout) }
+  worth = study.worth[..]
   numbers = List.filled_by(job.palette_count, number => number)
   strained = numbers.sorted_by(number => -worth[number].error)[strained_rank]
   spare =
     numbers.filter(number => number != strained).sorted_by(number => worth[number].loss)[spare_rank]
 
-  tiles = fitting.members(job, layout.choices)[strained]
-  var halves = [List<Size>(), List<Size>()]
-  for i, half in fitting.group_by_color(job, tiles, 2) { halves[half].push(tiles[i]) }
-
+  halves = study.halves.get_or_insert_by(strained, () => fit_halves(job, layout, strained))
   var changed = layout
-  changed.palettes[strained] = fitting.fit_tiles(job, halves[0])
-  changed.palettes[spare] = fitting.fit_tiles(job, halves[1])
+  (changed.palettes[strained], changed.palettes[spare]) = (halves[0], halves[1])
   regroup(job, changed, [strained, spare])
+}
+
+fn fit_halves(job: Job, layout: Layout, number: Int) -> List<Palette> {
+  tiles = fitting.members(layout.choices, number)
+  groups = fitting.group_by_color(job, tiles, 2)
+  parallel.filled_by(
+    2,
+    half => fitting.fit_tiles(job, fitting.members(groups, half).map(i => tiles[i])),
+  )
 }
 
 // Lets the tiles of the replaced palettes choose again. Those palettes are then fitted to the tiles
 // that they have, and so is any other that has gained a tile with a new locked color.
 pub fn regroup(job: Job, layout: Layout, replaced: [Int]) -> Layout {
   choices = assigning.rehome(job, layout, replaced)
-  members = fitting.members(job, choices)
-  palettes = parallel.filled_by(members.size, number => {
-    (tiles, current) = (members[number], layout.palettes[number])
-    has_pins = job.locks.pins_of(tiles).colors().all(pin => current.has(pin))
-    if has_pins and not replaced.has(number) { current } else { fitting.fit_tiles(job, tiles) }
-  })
+  var stale = List<Int>(), palettes = layout.palettes
+  for number, pins in job.locks.all_pinned(choices, job.palette_count) {
+    if replaced.has(number) or not pins.all(pin => palettes[number].has(pin)) { stale.push(number) }
+  }
 
+  fitted = parallel.map(stale, number => fitting.fit_tiles(job, fitting.members(choices, number)))
+  for i, colors in take fitted { palettes[stale[i]] = colors }
   Layout { palettes, choices }
 }
 

@@ -26,9 +26,11 @@ pub fn first_layout(job: Job) -> Layout fails Unplaced {
   // The packing knows nothing of how the tiles look. So draft a palette for each group of similar
   // tiles, and let the tiles move to those as far as their locks allow.
   tiles = List.filled_by(job.sheet.tile_count(), at => Size(at))
-  groups = fitting.members(job, fitting.group_by_color(job, tiles, job.palette_count))
-  drafts =
-    parallel.map(groups, group => quantize.fit(fitting.swatches_of(job, group), job.capacity()))
+  groups = fitting.group_by_color(job, tiles, job.palette_count)
+  drafts = parallel.filled_by(job.palette_count, number => {
+    quantize.fit(fitting.swatches_of(job, fitting.members(groups, number)), job.capacity())
+  })
+
   shaking.regroup_all(job, Layout { palettes: drafts, choices: safe_choices })
 }
 
@@ -48,7 +50,9 @@ fn exact_layout(job: Job) -> Layout? {
     return none
   }
 
-  palettes = fitting.members(job, choices)
-    .map(tiles => palette.tidied(Set.of(tiles.flat_map(at => colors[at])).keys()))
+  palettes = parallel.filled_by(job.palette_count, number => {
+    palette.tidied(Set.of(fitting.members(choices, number).flat_map(at => colors[at])).keys())
+  })
+
   Layout { palettes, choices }
 }
