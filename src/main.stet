@@ -104,12 +104,14 @@ fn read_sheet(pictures: [cli.File], tile_size: TileSize) -> Sheet {
     })
   }
 
-  tiled = parallel.filled_by(contents.size, i => {
-    picture = png.decode(contents[i]) catch e {
+  // Each file is dropped as soon as it has been decoded.
+  var tiled = List.filled(contents.size, sheet.Tiled { width: 1, height: 1, pixels: [] })
+  parallel.each_index(contents.size, i => {
+    picture = png.decode(replace(edit contents[i], [])) catch e {
       fail Failure.bad_input("{pictures[i].text()}: {e.message}")
     }
 
-    sheet.cut(picture, tile_size)
+    tiled[i] = sheet.cut(picture, tile_size)
   })
 
   if unread is some(message) { fail Failure.bad_input(message) }

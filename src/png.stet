@@ -69,8 +69,13 @@ pub fn decode(file: [u8]) -> Picture fails Problem {
       filter = rows[at]
       edit row = rows[at + 1..at + 1 + above.size]
       unfilter(filter, edit row, above, header.pixel_bits().ceil_div(8))
-      for i in 0..pass.columns {
-        pixels[y * header.width + pass.left + i * pass.x_step] = read_pixel(row, i, header, chunks)
+      if header.is_true_color() and chunks.transparency.is_empty() {
+        read_true_color(row, edit pixels[y * header.width..(y + 1) * header.width])
+      } else {
+        for i in 0..pass.columns {
+          x = pass.left + i * pass.x_step
+          pixels[y * header.width + x] = read_pixel(row, i, header, chunks)
+        }
       }
 
       above.copy_from(row)
@@ -166,6 +171,26 @@ fn Header.passes(self) -> List<Pass> {
 fn Header.pixel_bits(self) -> Int { @kind.channels * @depth }
 fn Header.row_size(self, pass: Pass) -> Size { (pass.columns * @pixel_bits()).ceil_div(8) }
 
+// Most files have whole rows of 8-bit red, green and blue, with or without alpha.
+fn Header.is_true_color(self) -> Bool {
+  @depth == 8 and not @is_interlaced and @kind is :rgb | :rgb_alpha
+}
+
+simd fn read_true_color(row: [u8], edit pixels: [Pixel]) {
+  require row.size == 3 * pixels.size or row.size == 4 * pixels.size
+
+  if row.size == 3 * pixels.size {
+    for i in 0..pixels.size {
+      pixels[i] = color.rgb(row[3 * i], row[3 * i + 1], row[3 * i + 2])
+    }
+  } else {
+    for i in 0..pixels.size {
+      shade = color.rgb(row[4 * i], row[4 * i + 1], row[4 * i + 2])
+      pixels[i] = color.with_alpha(shade, row[4 * i + 3])
+    }
+  }
+}
+
 inline fn read_pixel(row: [u8], position: Size, header: Header, chunks: Chunks) -> Pixel {
   depth = header.depth
   var samples = [0; 4], bytes = [u8(0); 4]
@@ -227,13 +252,13 @@ fn inflate(compressed: [u8], size: Int) -> List<u8> {
 
 // Each byte was stored as its difference from a prediction, which is made from the bytes to its
 // left and above. `step` is how many bytes back the pixel to the left is.
-fn unfilter(filter: u8, edit row: [u8], above: [u8], step: Size) {
+simd fn unfilter(filter: u8, edit row: [u8], above: [u8], step: Size) {
   require above.size == row.size
 
   match filter {
     0 => {}
     1 => add_predictions(edit row, above, step, (left, _, _) => left)
-    2 => add_predictions(edit row, above, step, (_, up, _) => up)
+    2 => for i in 0..row.size { row[i] = row[i] +% above[i] }
     3 => add_predictions(edit row, above, step, (left, up, _) => u8((Int(left) + up) / 2))
     4 => add_predictions(edit row, above, step, paeth)
     else => fail Problem.bad_pixels
@@ -249,14 +274,11 @@ inline fn add_predictions(edit row: [u8], above: [u8], step: Size, predict: fn(u
   }
 }
 
-fn paeth(left: u8, up: u8, corner: u8) -> u8 {
+// It has no branches, since grain would make them hard to predict.
+inline fn paeth(left: u8, up: u8, corner: u8) -> u8 {
   guess = Int(left) + up - corner
   (to_left, to_up, to_corner) = ((guess - left).abs(), (guess - up).abs(), (guess - corner).abs())
-  if to_left <= to_up and to_left <= to_corner {
-    left
-  } else if to_up <= to_corner {
-    up
-  } else {
-    corner
-  }
+
+  // The nearest has the lowest key, and its rank settles a tie.
+  u8.wrap(min(1024 * to_left + left, min(1024 * to_up + 256 + up, 1024 * to_corner + 512 + corner)))
 }

@@ -171,3 +171,21 @@ test "odd contents are read or refused, with no panic" (
 
   expect picture.width == width and picture.height == height
 }
+
+test "a row of true color is read as it would be a pixel at a time" (
+  width: u8,
+  has_alpha: Bool,
+  noise: [u8; 13],
+) {
+  kind: Kind = if has_alpha { :rgb_alpha } else { :rgb }
+  header = Header { width: 1 + Int(width), height: 1, kind, depth: 8, is_interlaced: false }
+  chunks = Chunks { header: [], palette: [], transparency: [] }
+  row = List.filled_by(header.width * kind.channels, i => noise[i % 13])
+  expect one_row(u32(header.width), 8, kind, row)
+    == List.filled_by(header.width, i => read_pixel(row, i, header, chunks))
+}
+
+test "Paeth's predictor is the standard's" (left: u8, up: u8, corner: u8) {
+  guess = Int(left) + up - corner
+  expect [left, up, corner].min_by(near => (guess - near).abs()) == paeth(left, up, corner)
+}

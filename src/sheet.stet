@@ -18,18 +18,28 @@ pub table Edge | x_step: Int | y_step: Int {
 // picture's border are transparent.
 pub data Tiled { width: Side, height: Side, pixels: List<Pixel> }
 
-pub fn cut(picture: Picture, size: TileSize) -> Tiled {
-  (columns, rows) = (picture.width.ceil_div(size), picture.height.ceil_div(size))
-  var pixels: List<Pixel> = List.filled(columns * rows * size * size, color.transparent)
-  for y in 0..picture.height {
-    var at = (y / size * columns * size + y % size) * size
-    for piece in picture.row(y).chunks(size) {
-      pixels[at..at + piece.size].copy_from(piece)
-      at += size * size
+// The pixels are moved within their own list, a row of tiles at a time. It starts from the bottom,
+// since padding moves them further down.
+pub simd fn cut(take picture: Picture, size: TileSize) -> Tiled {
+  Picture { width, height, pixels: untiled } = take picture
+  (columns, rows) = (width.ceil_div(size), height.ceil_div(size))
+  var pixels = untiled, lines = List<Pixel>()
+  pixels.grow_to(columns * rows * size * size, color.transparent)
+  for row in reverse 0..rows {
+    lines.clear()
+    lines.extend(pixels[row * size * width..min((row + 1) * size, height) * width])
+    edit tiles = pixels.chunk(row, columns * size * size)
+    if lines.size < tiles.size { tiles.fill(color.transparent) }
+    for y in 0..lines.size / width {
+      var at = y * size
+      for piece in lines.chunk(y, width).chunks(size) {
+        tiles[at..at + piece.size].copy_from(piece)
+        at += size * size
+      }
     }
   }
 
-  Tiled { width: picture.width, height: picture.height, pixels }
+  Tiled { width, height, pixels }
 }
 
 // Where a tile is.
