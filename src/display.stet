@@ -32,69 +32,70 @@ pub fn Format.entries_of(self, palette: Palette) -> List<Pixel> {
   })
 }
 
-// Returns the index in `entries_of(colors)` that a pixel is stored as.
-pub fn Format.index_of(self, colors: Palette, pixel: Pixel) -> u8 {
+// Returns the index in `entries_of(colors)` that a pixel is stored as, if it's shown in this slot.
+pub inline fn Format.index_of(self, colors: Palette, pixel: Pixel, slot: u8) -> u8 {
   require colors.size <= @capacity(), @has_clear_entry or pixel != color.transparent
+  require slot < colors.size
   claim result < @entries
 
-  // A transparent pixel stays transparent, and no other pixel becomes so.
-  claim (@entries_of(colors)[result] == color.transparent) == (pixel == color.transparent)
+  // A transparent pixel stays transparent, and any other is shown in that slot's color.
+  claim @entries_of(colors)[result] == if pixel == color.transparent { pixel } else { colors[slot] }
 
-  // An opaque pixel is shown in a color of the palette, and none of the others is nearer.
-  claim if pixel != color.transparent {
-    shown = @entries_of(colors)[result]
-    colors.has(shown)
-      and every other in colors { color.distance(pixel, shown) <= color.distance(pixel, other) }
-  }
-
-  // A pixel whose color is in the palette comes back exactly.
-  claim if pixel != color.transparent and colors.has(pixel) { @entries_of(colors)[result] == pixel }
-
-  if pixel == color.transparent {
-    0
-  } else {
-    palette.nearest(colors, pixel) + u8(Int(@has_clear_entry))
-  }
+  if pixel == color.transparent { 0 } else { slot + u8(Int(@has_clear_entry)) }
 }
 
-pub fn Format.pack_tile(self, colors: Palette, pixels: [Pixel]) -> List<u8> {
+// `slots` has the slot of the palette that was chosen for each pixel.
+pub simd fn Format.pack_tile(self, colors: Palette, pixels: [Pixel], slots: [u8]) -> List<u8> {
   require colors.size <= @capacity(), @has_clear_entry or not pixels.has(color.transparent)
+  require slots.size == pixels.size, every slot in slots { slot < colors.size }
   claim result.size == @packed_size(pixels.size)
   claim every i in 0..pixels.size {
-    fields.get(result, i * @index_bits(), @index_bits()) == @index_of(colors, pixels[i])
+    fields.get(result, i * @index_bits(), @index_bits()) == @index_of(colors, pixels[i], slots[i])
   }
 
-  fields.pack(pixels.map(pixel => @index_of(colors, pixel)), @index_bits())
+  fields.pack(
+    List.filled_by(pixels.size, i => @index_of(colors, pixels[i], slots[i])),
+    @index_bits(),
+  )
 }
 
 // Draws a packed tile, as a display would.
-pub fn Format.draw_tile(self, entries: [Pixel], packed: [u8], pixel_count: Size) -> List<Pixel> {
+pub simd fn Format.draw_tile(
+  self,
+  entries: [Pixel],
+  packed: [u8],
+  pixel_count: Size,
+) -> List<Pixel> {
   require packed.size == @packed_size(pixel_count)
   claim result.size == pixel_count
   claim every i in 0..pixel_count {
     result[i] == entries[fields.get(packed, i * @index_bits(), @index_bits())]
   }
 
-  bits = @index_bits()
-  List.filled_by(pixel_count, i => entries[fields.get(packed, i * bits, bits)])
+  fields.unpack(packed, pixel_count, @index_bits()).map(index => entries[index])
 }
 
 // What `index_of` promises for a pixel still holds once its tile has been packed and drawn.
-pub proof fn drawn_tile_is_faithful(format: Format, colors: Palette, pixels: [Pixel], i: Size) {
+pub proof fn drawn_tile_is_faithful(
+  format: Format,
+  colors: Palette,
+  pixels: [Pixel],
+  slots: [u8],
+  i: Size,
+) {
   require colors.size <= format.capacity(),
     format.has_clear_entry or not pixels.has(color.transparent)
+  require slots.size == pixels.size, every slot in slots { slot < colors.size }
   require i < pixels.size
   claim if format.draw_tile(
     format.entries_of(colors),
-    format.pack_tile(colors, pixels),
+    format.pack_tile(colors, pixels, slots),
     pixels.size,
   ) returns drawn {
     if pixels[i] == color.transparent {
       drawn[i] == color.transparent
     } else {
-      drawn[i] != color.transparent
-        and colors.has(drawn[i])
-        and (drawn[i] == pixels[i] or not colors.has(pixels[i]))
+      drawn[i] != color.transparent and drawn[i] == colors[slots[i]]
     }
   }
 }

@@ -55,13 +55,36 @@ fn put(edit bytes: [u8], at: Size, width: Width, number: u8) {
 }
 
 // The last byte is padded with zeros.
-pub fn pack(numbers: [u8], width: Width) -> List<u8> {
+pub simd fn pack(numbers: [u8], width: Width) -> List<u8> {
   require every number in numbers { Int(number) < 1 << width }
   claim result.size == (numbers.size * width + 7) / 8
   claim every i in 0..numbers.size { get(result, i * width, width) == numbers[i] }
 
   var bytes = List.filled((numbers.size * width + 7) / 8, u8(0))
+  if width == 4 and numbers.size == 2 * bytes.size {
+    for i in 0..bytes.size { bytes[i] = numbers[2 * i] + 16 * numbers[2 * i + 1] }
+    return bytes
+  }
+
   for i, number in numbers { put(edit bytes, i * width, width, number) }
 
   bytes
+}
+
+// Returns the first `count` numbers.
+pub simd fn unpack(bytes: [u8], count: Size, width: Width) -> List<u8> {
+  require count * width <= 8 * bytes.size
+  claim result.size == count
+  claim every i in 0..count { result[i] == get(bytes, i * width, width) }
+
+  if width != 4 or count != 2 * bytes.size {
+    return List.filled_by(count, i => get(bytes, i * width, width))
+  }
+
+  var numbers = List.filled(count, u8(0))
+  for i, byte in bytes {
+    (numbers[2 * i], numbers[2 * i + 1]) = (byte % 16, byte / 16)
+  }
+
+  numbers
 }

@@ -7,4 +7,5 @@ test "packing matches a version that goes a bit at a time" (bytes: List<u8>, wid
   }
 
   expect pack(numbers, width) == expected
+  expect unpack(expected, numbers.size, width) == numbers
 }

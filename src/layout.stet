@@ -6,6 +6,7 @@
 // artist drew costs nothing. The penalty is the color error plus the seam error times its weight.
 import parallel
 import ./brush { Brushes }
+import ./color
 import ./floors { Racks }
 import ./palette { Palette }
 import ./sheet { Band, Sheet }
@@ -25,15 +26,24 @@ pub data Paints { brushes: Brushes, racks: Racks }
 
 pub fn Layout.paints(self) -> Paints { Paints { brushes: @brushes(), racks: Racks(@palettes) } }
 
+// Finds the slot of each of a tile's pixels. `brushes` has to be this layout's.
+pub fn Layout.paint_tile(self, sheet: Sheet, brushes: Brushes, at: Size, edit slots: [u8]) {
+  // An opaque pixel is shown in the nearest color of its tile's palette.
+  tested claim every i, pixel in sheet.pixels(at) {
+    pixel == color.transparent or slots[i] == palette.nearest(@palettes[@choices[at]], pixel)
+  }
+
+  brushes.of(@choices[at]).paint(sheet.pixels(at), sheet.outlines[at], edit slots)
+}
+
 // Returns every pixel's slot, tile by tile.
 pub fn Layout.slots(self, sheet: Sheet) -> List<u8> {
   (brushes, area) = (@brushes(), sheet.tile_size * sheet.tile_size)
   var slots = List.filled(sheet.tile_count() * area, u8(0))
-  slots.parallel_chunks(area, (start, edit own) => {
-    at = start / area
-    brushes.of(@choices[at]).paint(sheet.pixels(at), sheet.outlines[at], edit own)
-  })
-
+  slots.parallel_chunks(
+    area,
+    (start, edit own) => @paint_tile(sheet, brushes, start / area, edit own),
+  )
   slots
 }
 

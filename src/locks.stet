@@ -54,10 +54,20 @@ pub fn Locks.needs(self, at: Size) -> [Color] { @sets[@set_of_tile[at]] }
 pub fn Locks.unused(self) -> List<Color> { @colors.difference(Set.of(@sets.join([]))).keys() }
 
 // Whether every pixel that had a locked color still has it.
-pub fn Locks.are_kept(self, original: [Pixel], drawn: [Pixel]) -> Bool {
+pub simd fn Locks.are_kept(self, original: [Pixel], drawn: [Pixel]) -> Bool {
   require drawn.size == original.size
   claim result == every i, pixel in original {
     if pixel != color.transparent and @colors.has(pixel) { drawn[i] == pixel }
+  }
+
+  if @colors.size <= few_locks {
+    for shade in @colors {
+      for i, pixel in original {
+        if (pixel == shade) & (drawn[i] != shade) { return false }
+      }
+    }
+
+    return true
   }
 
   for i, pixel in original {

@@ -8,6 +8,13 @@ test "a tile needs the locked colors that it has" {
   expect locks.unused() == absent + [0]
 }
 
+test "a locked color that's drawn as another is noticed, however many locks there are" {
+  absent = List.filled_by(each(0, few_locks), i => Color(u32(10 + i)))
+  locks = Locks(samples.sheet_of(1, [samples.row_of([1])]), Set.of(absent + [1]))
+  expect locks.are_kept([2, 1, color.transparent], [1, 1, color.transparent])
+  expect not locks.are_kept([2, 1, 1], [2, 1, 2])
+}
+
 test "a pin lasts until its last tile leaves" {
   sheet = samples.sheet_of(2, [samples.row_of([1, 2, 1])])
   var pins = Locks(sheet, Set.of([Color(1), 2])).pins_of([0, 1])

@@ -1,6 +1,7 @@
 // Turns a layout into the files that the command writes. README.md describes them.
 import parallel
 import printf
+import ./brush { Brushes }
 import ./color { Pixel }
 import ./job { Job }
 import ./layout { Layout }
@@ -26,9 +27,10 @@ pub fn files(job: Job, layout: Layout, names: [Text], worst_count: Size) -> List
     File { name: "worst.tsv", bytes: worst_tiles(job, layout, names, worst_count).into_bytes() },
   ]
 
+  brushes = layout.brushes()
   for_pictures = parallel.filled_by(
     names.size,
-    i => picture_files(job, layout, tables, job.sheet.frames[i], names[i]),
+    i => picture_files(job, layout, brushes, tables, job.sheet.frames[i], names[i]),
   )
   shared + for_pictures.join([])
 }
@@ -36,39 +38,46 @@ pub fn files(job: Job, layout: Layout, names: [Text], worst_count: Size) -> List
 fn picture_files(
   job: Job,
   layout: Layout,
+  brushes: Brushes,
   tables: [List<Pixel>],
   frame: Frame,
   name: Str,
 ) -> List<File> {
-  choices = layout.choices[frame.first_tile..frame.end_tile()]
-  packed = parallel
-    .filled_by(
-      choices.size,
-      i => job.format.pack_tile(
-        layout.palettes[choices[i]],
-        job.sheet.pixels(frame.first_tile + i),
-      ),
-    )
-    .join([])
+  (sheet, choices) = (job.sheet, layout.choices[frame.first_tile..frame.end_tile()])
+  pixel_count = sheet.tile_size * sheet.tile_size
+  size = job.format.packed_size(pixel_count)
+  var packed = List.filled(choices.size * size, u8(0))
+  packed.parallel_chunks(frame.columns * size, (start, edit row) => {
+    var slots = List.filled(pixel_count, u8(0))
+    for column in 0..frame.columns {
+      at = frame.first_tile + start / size + column
+      layout.paint_tile(sheet, brushes, at, edit slots)
+      tile = job.format.pack_tile(layout.palettes[layout.choices[at]], sheet.pixels(at), slots)
+      row.chunk(column, size).copy_from(tile)
+    }
+  })
 
   // The preview is drawn from the very bytes that are saved.
-  pixel_count = job.sheet.tile_size * job.sheet.tile_size
-  size = job.format.packed_size(pixel_count)
-  drawn = parallel.filled_by(choices.size, i => {
-    pixels = job.format.draw_tile(tables[choices[i]], packed[i * size..(i + 1) * size], pixel_count)
+  preview = png.encode_in_parts(frame.width, frame.height, sheet.tile_size, row => {
+    drawn = List.filled_by(frame.columns, column => {
+      i = row * frame.columns + column
+      pixels = job.format.draw_tile(tables[choices[i]], packed.chunk(i, size), pixel_count)
 
-    // The search isn't proved to keep the locks, so a bug in it has to stop here.
-    if not job.locks.are_kept(job.sheet.pixels(frame.first_tile + i), pixels) {
-      panic("a locked color was lost")
-    }
+      // The search isn't proved to keep the locks, so a bug in it has to stop here.
+      if not job.locks.are_kept(sheet.pixels(frame.first_tile + i), pixels) {
+        panic("a locked color was lost")
+      }
 
-    pixels
+      pixels
+    })
+
+    sheet.assemble(frame, row, drawn)
   })
 
   [
     File { name: "{name}.tiles", bytes: packed },
     File { name: "{name}.map", bytes: copy choices },
-    File { name: "{name}.preview.png", bytes: png.encode(job.sheet.assemble(frame, drawn)) },
+    File { name: "{name}.preview.png", bytes: preview },
   ]
 }
 

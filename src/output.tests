@@ -1,5 +1,7 @@
 import sim
 import tasks
+import ./locks { Locks }
+import ./palette
 import ./samples
 
 const heading = "picture\tcolumn\trow\tpalette\tpenalty\tcolor_error\tseam_error\n"
@@ -43,4 +45,20 @@ test "a layout that loses a locked color gives no files" {
   sim.allow_panics(1)
   wrong = Layout { palettes: [[8]], choices: [0] }
   expect tasks.isolated(() => files(job, wrong, ["a"], 0).size) fails tasks.StopReport { .. }
+}
+
+test "each preview shows the nearest colors of its tiles' palettes" (seed: u64) {
+  base = samples.any_job(seed)
+  job = Job { ..base, locks: Locks(base.sheet, Set()) }
+  (layout, size) = (samples.any_layout(job, seed), job.sheet.tile_size)
+  made = Map.of(files(job, layout, ["0", "1"], 0), file => (file.name, file.bytes))
+  for number, frame in job.sheet.frames {
+    expect png.decode(made["{number}.preview.png"])
+      == Picture.drawn(frame.width, frame.height, (x, y) => {
+        at = frame.first_tile + y / size * frame.columns + x / size
+        (pixel, colors) =
+          (job.sheet.pixels(at)[y % size * size + x % size], layout.palettes[layout.choices[at]])
+        if pixel == color.transparent { pixel } else { colors[palette.nearest(colors, pixel)] }
+      })
+  }
 }

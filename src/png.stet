@@ -19,15 +19,41 @@ pub table Problem | message: Str {
   bad_index       | "the PNG file has a pixel that isn't in its palette"
 }
 
-// Writes 8-bit RGBA, with no filters, since art with few colors compresses best without them.
 pub fn encode(picture: Picture) -> List<u8> {
-  var rows = List<u8>()
-  for y in 0..picture.height {
-    rows.push(0)
-    for pixel in picture.row(y) { rows.extend(color.rgba(pixel)) }
-  }
+  encode_in_parts(picture.width, picture.height, 1, y => copy picture.row(y))
+}
 
-  header = concat([u32(picture.width).be_bytes(), u32(picture.height).be_bytes(), [8, 6, 0, 0, 0]])
+// Writes 8-bit RGBA, with no filters, since art with few colors compresses best without them.
+// `draw` returns the pixels of one part, which is `part_height` rows, or fewer at the bottom.
+pub inline fn encode_in_parts(
+  width: Side,
+  height: Side,
+  part_height: Side,
+  draw: pure fn(Int) -> List<Pixel>,
+) -> List<u8> {
+  row_size = 1 + 4 * width
+  var rows = List.filled(height * row_size, u8(0))
+  rows.parallel_chunks(part_height * row_size, (start, edit part) => {
+    pixels = draw(start / row_size / part_height)
+    for y in 0..part.size / row_size {
+      write_rgba(pixels.chunk(y, width), edit part.chunk(y, row_size)[1..])
+    }
+  })
+
+  file_around(width, height, rows)
+}
+
+simd fn write_rgba(pixels: [Pixel], edit bytes: [u8]) {
+  require bytes.size == 4 * pixels.size
+
+  for i, pixel in pixels {
+    [red, green, blue, alpha] = color.rgba(pixel)
+    (bytes[4 * i], bytes[4 * i + 1], bytes[4 * i + 2], bytes[4 * i + 3]) = (red, green, blue, alpha)
+  }
+}
+
+fn file_around(width: Side, height: Side, rows: [u8]) -> List<u8> {
+  header = concat([u32(width).be_bytes(), u32(height).be_bytes(), [8, 6, 0, 0, 0]])
   var file = copy signature[..]
   put_chunk(edit file, "IHDR", header)
   for piece in gzip.compress(rows, :zlib).chunks(max_chunk_size) {

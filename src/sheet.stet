@@ -210,17 +210,16 @@ pub inline fn Sheet.each_pair(self, edge: Edge, visit: fn(Int, Int)) {
   for i in 0..size { visit(here + i * step, there + i * step) }
 }
 
-// Puts a picture back together from the pixels of its own tiles.
-pub fn Sheet.assemble(self, frame: Frame, tiles: [List<Pixel>]) -> Picture {
+// Puts some rows of a picture back together, from the pixels of one row of its tiles.
+pub simd fn Sheet.assemble(self, frame: Frame, row: Size, tiles: [List<Pixel>]) -> List<Pixel> {
   size = @tile_size
   var pixels = List<Pixel>()
-  for y in 0..frame.height {
-    start = y % size * size
-    for column in 0..frame.columns {
-      width = min(size, frame.width - column * size)
-      pixels.extend(tiles[y / size * frame.columns + column][start..start + width])
+  pixels.reserve(size * frame.width)
+  for y in 0..min(size, frame.height - row * size) {
+    for column, tile in tiles {
+      pixels.extend(tile[y * size..][..min(size, frame.width - column * size)])
     }
   }
 
-  Picture { width: frame.width, height: frame.height, pixels }
+  pixels
 }

@@ -25,7 +25,9 @@ test "a picture's tiles go back together" (size: Small, width: Small, height: Sm
   sheet = samples.sheet_of(size, [numbered(3, 3), numbered(width, height)])
   frame = sheet.frames[1]
   tiles = all_pixels(sheet)[frame.first_tile..frame.end_tile()]
-  expect sheet.assemble(frame, tiles) == numbered(width, height)
+  rows =
+    List.filled_by(frame.rows, row => sheet.assemble(frame, row, tiles.chunk(row, frame.columns)))
+  expect rows.join([]) == numbered(width, height).pixels
 }
 
 test "each pair across an edge touches in the picture" (size: Small, columns: Small, edge: Edge) {
