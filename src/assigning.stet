@@ -233,6 +233,7 @@ pub fn rehome(job: Job, layout: Layout, replaced: [Int]) -> List<u8> {
     for at in first..end {
       (choice, needs) = (layout.choices[at], job.locks.needs(at))
       if not is_replaced[choice] or sheet.outlines[at].is_clear() { continue }
+      sheet.prefetch(min(at + 4, end - 1))
       rival = judge.best_rival(at, choice, judge.error(at, choice), number => {
         needs.is_empty() or pins[number].has_room(needs, job.capacity())
       })

@@ -46,9 +46,9 @@ pub fn swatches_of(job: Job, tiles: [Size]) -> List<Swatch> {
   parallel
     .map(tiles.chunks(pixels_in_a_part.ceil_div(area)).list(), part => {
       var collector = Collector(part.size * area)
-      for at in part {
+      job.sheet.each_tile(part, at => {
         if not job.sheet.outlines[at].is_clear() { collector.add(job.sheet.pixels(at)) }
-      }
+      })
 
       collector.finish()
     })

@@ -1,10 +1,12 @@
 // Chooses a few colors to stand for many.
+import masks
 import parallel
 import ./brush { Brush, Brushes }
 import ./color { Color }
 import ./outline
 import ./palette { ColorCount, Palette }
-import ./swatches { Swatch }
+import ./rows { lanes, patch_size }
+import ./swatches { Sums, Swatch }
 import ./total { Total }
 
 // Returns how much less error there is if the two groups keep their own means than if they share
@@ -32,15 +34,15 @@ type Levels = List<Total> where it.size == 3 * 256
 simd fn levels_of(colors: [Swatch]) -> Levels {
   var levels = List.filled(3 * 256, Total {})
   edit totals = levels[..3 * 256]
-  swatches.each_total(
-    colors,
-    patch => patch,
-    (swatch, total) => {
+  for at in 0..colors.size by patch_size {
+    sums = Sums.of(rows.load_patch(colors, at, padding: 0))
+    for i, swatch in colors[at..].first_items(patch_size) {
+      total = sums.total(i)
       totals[u8.wrap(swatch)].add(total)
       totals[256 + Int(u8.wrap(swatch >> 8))].add(total)
       totals[512 + Int(u8.wrap(swatch >> 16))].add(total)
-    },
-  )
+    }
+  }
 
   levels
 }
@@ -66,17 +68,35 @@ simd fn Group.of(start: Size, end: Size, take levels: Levels) -> Group {
   Group { start, end, levels, total, cut: if best.gain > 0.0 { best } else { none } }
 }
 
-// Moves the colors that are below the cut to the front, and returns how many they are.
-fn partition(edit colors: [Swatch], cut: Cut) -> Size {
-  var below: Size = 0
+// Returns a bit for each of the first 64 colors that passes the test.
+inline fn those_where(colors: [Swatch], test: fn(Swatch) -> Bool) -> u64 {
+  if colors.size >= 64 { return masks.bitmask_x64(k => test(colors[k])) }
+  var found: u64 = 0
+  for k, swatch in colors { found |= u64(Int(test(swatch))) << k }
+  found
+}
+
+// Moves the colors that are below the cut to the front, and returns how many they are. Only those
+// that are on the wrong side are touched, and they're found 64 at a time.
+simd fn partition(edit colors: [Swatch], cut: Cut) -> Size {
   (mask, highest) = (u32(255) << cut.channel, u32(cut.level) << cut.channel)
-  for i in 0..colors.size {
-    is_below = colors[i] & mask <= highest
-    colors.swap(i, below)
-    below += Int(is_below)
+  middle = colors.count(swatch => swatch & mask <= highest)
+  var back = middle - 64, too_late: u64 = 0
+  for front in 0..middle by 64 {
+    var too_early = those_where(colors[front..middle], swatch => swatch & mask > highest)
+    while too_early != 0 {
+      while too_late == 0 {
+        back += 64
+        too_late = those_where(colors[back..], swatch => swatch & mask <= highest)
+      }
+
+      colors.swap(front + masks.first_set_bit(too_early), back + masks.first_set_bit(too_late))
+      too_early = masks.clear_first_set_bit(too_early)
+      too_late = masks.clear_first_set_bit(too_late)
+    }
   }
 
-  below
+  middle
 }
 
 // Only the smaller part's colors are read again. The larger's levels are whatever is left.
@@ -94,11 +114,16 @@ simd fn Group.halves(take self, edit colors: [Swatch], cut: Cut) -> (Group, Grou
   }
 }
 
-// Returns at most `count` colors, by making whichever cut removes the most error until there are
-// enough groups. If there are no more than `count` different colors, it returns just those.
-fn quantize(edit colors: [Swatch], count: Size) -> List<Color> {
-  if colors.is_empty() or count == 0 { return [] }
+// A range of the colors, with their total.
+data Cluster { start: Size, end: Size, total: Total }
+
+fn Cluster.mean(self) -> Color { @total.mean() else panic("a cluster has pixels") }
+
+// Sorts the colors into at most `count` clusters, by making whichever cut removes the most error
+// until there are enough. If there are no more than `count` different colors, each has its own.
+fn quantize(edit colors: [Swatch], count: Size) -> List<Cluster> {
   var groups: List<Group> = [Group.of(0, colors.size, levels_of(colors))]
+  if groups[0].total.count() == 0 or count == 0 { return [] }
   while groups.size < count {
     at = groups.find_max_by(group => group.cut?.gain else 0.0) else break
     cut = groups[at].cut else break
@@ -107,34 +132,47 @@ fn quantize(edit colors: [Swatch], count: Size) -> List<Color> {
     groups.push(above)
   }
 
-  groups.filter_map(group => group.total.mean())
+  groups.map(group => Cluster { start: group.start, end: group.end, total: group.total })
 }
 
-// Adds each swatch to the total of its nearest slot.
-simd fn tally(colors: [Swatch], brush: Brush, edit totals: [Total]) {
-  contenders = brush.first.contenders(outline.anything)
-  swatches.each_total(
-    colors,
-    patch => brush.nearest(patch, outline.anything, contenders).slots,
-    (slot, total) => totals[slot].add(total),
-  )
+// Adds each of a cluster's swatches to the total of its nearest slot. That's usually the slot
+// `home`, which came from this cluster, so it gets them all and then gives up the strays.
+simd fn tally(colors: [Swatch], cluster: Cluster, home: u8, brush: Brush, edit totals: [Total]) {
+  (own, contenders) = (colors[cluster.start..cluster.end], brush.first.contenders(outline.anything))
+  var kept = copy cluster.total, slots = [u32(0); patch_size]
+  for at in 0..own.size by patch_size {
+    patch = rows.load_patch(own, at, padding: 0)
+    nearest = brush.nearest(patch, outline.anything, contenders).slots
+    for j in 0..4 {
+      for k in 0..lanes { slots[j * lanes + k] = nearest[j][k] }
+    }
+
+    var strays = masks.bitmask_x64(i => slots[i] != home)
+    if strays == 0 { continue }
+    sums = Sums.of(patch)
+    while strays != 0 {
+      i = masks.first_set_bit(strays) % patch_size
+      strays = masks.clear_first_set_bit(strays)
+      totals[slots[i]].add(sums.total(i))
+      kept.remove(sums.total(i))
+    }
+  }
+
+  totals[home].add(kept)
 }
 
-fn remove_colors(edit colors: List<Swatch>, unwanted: Set<Color>) {
-  // One look at this table clears nearly every swatch.
-  var may_be_unwanted = [false; 1024]
-  for shade in unwanted { may_be_unwanted[shade % 1021] = true }
-  colors.retain(swatch => {
-    shade = swatch & 0xff_ffff
-    not (may_be_unwanted[shade % 1021] and unwanted.has(shade))
-  })
+// Leaves a color's swatches with a count of 0, which is quicker than removing them.
+simd fn discount(edit colors: [Swatch], unwanted: Color) {
+  for edit swatch in colors {
+    swatch = if swatch & 0xff_ffff == unwanted { 0 } else { swatch }
+  }
 }
 
 // More passes than this gain little, since the refinement rounds go on with the same work.
 const polishing_passes = 3
 
 // Enough work to be worth another core's while.
-const swatches_in_a_part = 8192
+const swatches_in_a_part = 16_384
 
 // Returns a palette for these colors that has all of the pins. It quantizes the others, and then
 // moves each of the results to the mean of those that are nearest to it, as in k-means.
@@ -142,23 +180,24 @@ pub fn fit(take colors: List<Swatch>, count: ColorCount, pins: Set<Color> = Set(
   require pins.size <= count
 
   var others = colors
-  if not pins.is_empty() { remove_colors(edit others, pins) }
-  first_colors = pins.keys() + quantize(edit others, count - pins.size)
+  for pin in pins { discount(edit others, pin) }
+  clusters = quantize(edit others, count - pins.size)
+  first_colors = pins.keys() + clusters.map(cluster => cluster.mean())
   if first_colors.is_empty() { return [0] }
   var fitted: Palette = first_colors
   for _ in 0..polishing_passes {
-    brushes = Brushes([copy fitted])
-    parts = parallel.map(others.chunks(swatches_in_a_part).list(), part => {
-      var totals = List.filled(fitted.size, Total {})
-      tally(part, brushes.of(0), edit totals)
-      totals
-    })
+    (brushes, blank) = (Brushes([copy fitted]), List.filled(fitted.size, Total {}))
+    totals = parallel.fold(
+      clusters.size,
+      1 + others.size / swatches_in_a_part,
+      blank,
+      (edit totals, i) => tally(others, clusters[i], u8(pins.size + i), brushes.of(0), edit totals),
+      (edit totals, take more) => {
+        for slot, total in more { totals[slot].add(total) }
+      },
+    )
 
-    for slot in pins.size..fitted.size {
-      var total = Total {}
-      for totals in parts { total.add(totals[slot]) }
-      if total.mean() is some(mean) { fitted[slot] = mean }
-    }
+    for slot in pins.size..fitted.size { fitted[slot] = totals[slot].mean() else fitted[slot] }
   }
 
   palette.tidied(fitted)

@@ -5,7 +5,7 @@ import ./samples
 
 fn quantized(pixels: [Pixel], count: Size) -> List<Color> {
   var colors = swatches.of(pixels)
-  quantize(edit colors, count)
+  quantize(edit colors, count).map(cluster => cluster.mean())
 }
 
 fn fit_pixels(pixels: [Pixel], count: ColorCount, pins: Set<Color> = Set()) -> Palette {
@@ -48,4 +48,16 @@ test "a painting gets the plain version's palette" (seed: u64, spare: u8, pin_co
   (pixels, pins) = (samples.painting(seed, 40, 30, inks).pixels, inks[..pin_count % 3])
   count = 2 + spare % 40
   expect fit_pixels(pixels, count, Set.of(pins)) == plain.fit(pixels, count, pins)
+}
+
+test "a partition keeps every color, and puts those below the cut first" (
+  seed: u64,
+  size: u8,
+  level: u8,
+) {
+  var colors = List.filled_by(2 * Int(size), i => u32.wrap((seed +% u64(i)) *% 0x9e37_79b9))
+  before = colors.sorted()
+  below = partition(edit colors, Cut { channel: 8, level, gain: 1.0 })
+  expect colors.sorted() == before
+  for i, swatch in colors { expect (u8.wrap(swatch >> 8) <= level) == (i < below) }
 }

@@ -1,6 +1,6 @@
 // Pixels as the vector code holds them. A row has 16 lanes of 32 bits, and a lane often holds a
 // pair of 16-bit numbers, since one instruction can multiply two such pairs and add the products.
-import ./color { Pixel }
+import ./color
 
 pub const lanes = 16
 pub type Row = [u32; lanes]
@@ -32,8 +32,8 @@ pub inline fn green_opaque(pixel: u32) -> u32 { ((pixel >> 8) & 0x0001_00ff) ^ 0
 pub const patch_size = 4 * lanes
 pub type Patch = [Row; 4]
 
-// The lanes that are past the end of the pixels are transparent.
-pub inline fn load_patch(pixels: [Pixel], at: Size) -> Patch {
+// The lanes that are past the end of the pixels get the padding.
+pub inline fn load_patch(pixels: [u32], at: Size, padding: u32 = color.transparent) -> Patch {
   require at <= pixels.size
 
   var patch = [[u32(0); lanes]; 4]
@@ -42,7 +42,7 @@ pub inline fn load_patch(pixels: [Pixel], at: Size) -> Patch {
       for k in 0..lanes { patch[j][k] = pixels[at + j * lanes + k] }
     }
   } else {
-    var padded = [Pixel(color.transparent); patch_size]
+    var padded = [padding; patch_size]
     padded[..pixels.size - at].copy_from(pixels[at..])
     for j in 0..4 {
       for k in 0..lanes { patch[j][k] = padded[j * lanes + k] }

@@ -8,9 +8,16 @@ import ./judge { Judge }
 import ./layout { Layout }
 import ./palette { Palette }
 
-fn error_of(job: Job, tiles: [Size], colors: Palette) -> Int {
-  brushes = Brushes([colors])
-  tiles.sum(at => brushes.of(0).error(job.sheet.pixels(at), job.sheet.outlines[at]))
+// Whether some tiles have less color error in one palette than in another.
+fn is_closer(job: Job, tiles: [Size], fresh: Palette, current: Palette) -> Bool {
+  brushes = Brushes([fresh, current])
+  var gain = 0
+  job.sheet.each_tile(tiles, at => {
+    (pixels, outline) = (job.sheet.pixels(at), job.sheet.outlines[at])
+    gain += brushes.of(1).error(pixels, outline) - brushes.of(0).error(pixels, outline)
+  })
+
+  gain > 0
 }
 
 // Fits each palette to its tiles from scratch, and takes the new colors where they're closer.
@@ -18,7 +25,7 @@ pub fn rebuild(job: Job, layout: Layout) -> Layout {
   palettes = parallel.filled_by(job.palette_count, number => {
     (tiles, current) = (fitting.members(layout.choices, number), layout.palettes[number])
     fresh = fitting.fit_tiles(job, tiles)
-    if error_of(job, tiles, fresh) < error_of(job, tiles, current) { fresh } else { current }
+    if is_closer(job, tiles, fresh, current) { fresh } else { current }
   })
 
   Layout { palettes, choices: layout.choices }
@@ -36,6 +43,7 @@ fn worth_of_palettes(job: Job, layout: Layout) -> List<Worth> {
     var totals = List.filled(job.palette_count, Worth {})
     for at in first..end {
       if job.sheet.outlines[at].is_clear() { continue }
+      job.sheet.prefetch(min(at + 4, end - 1))
       choice = layout.choices[at]
       error = judge.error(at, choice)
       totals[choice].error += error

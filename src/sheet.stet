@@ -148,6 +148,24 @@ pub inline fn Sheet.pixels(self, at: Size) -> [Pixel] {
   @pictures[picture][start..start + area]
 }
 
+// Asks for the start of a tile's pixels to be brought into the cache.
+pub inline fn Sheet.prefetch(self, at: Size) {
+  pixels = @pixels(at)
+  for i in 0..64 by 16 { pixels.prefetch(i) }
+}
+
+// Visits some tiles, and fetches each a few turns before it's needed.
+pub inline fn Sheet.each_tile(self, tiles: [Size], visit: fn(Size)) {
+  for i, at in tiles {
+    if tiles.get(i + 4) is some(later) {
+      @prefetch(later)
+      @outlines.prefetch(later)
+    }
+
+    visit(at)
+  }
+}
+
 // One picture's tiles, which are numbered from 0 here. `first` is the sheet's number for tile 0.
 pub data Tiles {
   size: TileSize,

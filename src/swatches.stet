@@ -34,26 +34,31 @@ pub simd fn Collector.add(edit self, pixels: [Pixel]) {
     var count: Size = 0
     edit recent = @recent[..]
     for i in 0..min(patch_size, pixels.size - at) {
-      (entry, key) = (recent[homes[i]], turned[i] & ~u32(255))
-      is_hit = (entry ^ key) < 255
-      out[count % patch_size] = entry.rotate_right(8)
-      count += Int((not is_hit) & (u8.wrap(entry) != 0))
-      recent[homes[i]] = turned[i] +% (entry & 255 & (0 -% u32(Int(is_hit))))
+      entry = recent[homes[i]]
+      had = entry & 255
+      kept = if (entry ^ turned[i]) < 254 { had } else { 0 }
+      out[count] = entry
+      count += Int(kept < had)
+      recent[homes[i]] = turned[i] +% kept  // The count is at most 254.
     }
 
-    @found.extend(out[..count])
+    // Copying all of them is quicker than copying a number that varies.
+    size = @found.size
+    for i in 0..patch_size { out[i] = out[i].rotate_right(8) }
+    @found.extend(out)
+    @found.truncate(size + count)
   }
 }
 
 pub fn Collector.finish(take self) -> List<Swatch> {
-  var found = take @found, count = found.size
-  found.grow_by(@recent.size, 0)
-  for entry in @recent {
-    found[count] = entry.rotate_right(8)
+  var found = take @found, recent = take @recent, count: Size = 0
+  for i in 0..recent.size {
+    entry = recent[i]
+    recent[count] = entry.rotate_right(8)
     count += Int(u8.wrap(entry) != 0)
   }
 
-  found.truncate(count)
+  found.extend(recent[..count])
   found
 }
 
@@ -63,38 +68,30 @@ pub fn of(pixels: [Pixel]) -> List<Swatch> {
   collector.finish()
 }
 
-// Visits the swatches a patch at a time. It passes the patch to `label`, which gives each swatch a
-// number, and then passes each of those to `visit`, with the total of the swatch's pixels.
-pub inline fn each_total(swatches: [Swatch], label: fn(Patch) -> Patch, visit: fn(u32, Total)) {
-  var padded = [u32(0); patch_size], labels = [u32(0); patch_size], sums = [u16(0); 4 * patch_size]
-  for at in 0..swatches.size by patch_size {
-    var patch = [[u32(0); lanes]; 4], count = min(patch_size, swatches.size - at)
-    if count < patch_size { padded[..count].copy_from(swatches[at..]) }
-    source = if count < patch_size { padded[..] } else { swatches[at..at + patch_size] }
-    for j in 0..4 {
-      for k in 0..lanes { patch[j][k] = source[j * lanes + k] }
+// What each of a patch's swatches adds to a Total.
+pub type Sums { halves: [u16; 4 * patch_size] }
+
+pub inline fn Sums.of(patch: Patch) -> Sums {
+  var halves = [u16(0); 4 * patch_size]
+  for j in 0..4 {
+    // No half goes above 255 × 255, so none carries into the next.
+    var reds = [u32(0); lanes], greens = [u32(0); lanes]
+    for k in 0..lanes {
+      reds[k] = rows.blue_red(patch[j][k]) *% (patch[j][k] >> 24)
+      greens[k] = (((patch[j][k] >> 8) & 255) | 0x1_0000) *% (patch[j][k] >> 24)
     }
 
-    numbers = label(patch)
-    for j in 0..4 {
-      // No half goes above 255 × 255, so none carries into the next.
-      var reds = [u32(0); lanes], greens = [u32(0); lanes]
-      for k in 0..lanes {
-        labels[j * lanes + k] = numbers[j][k]
-        reds[k] = rows.blue_red(patch[j][k]) *% (patch[j][k] >> 24)
-        greens[k] = (((patch[j][k] >> 8) & 255) | 0x1_0000) *% (patch[j][k] >> 24)
-      }
-
-      for i in 0..4 * lanes {
-        sums[4 * lanes * j + i] =
-          u16.wrap((if i % 4 < 2 { reds[i / 4] } else { greens[i / 4] }) >> (i % 2 * 16))
-      }
-    }
-
-    for i in 0..count {
-      var total = Total {}
-      for c in 0..4 { total.sums[c] = sums[4 * i + c] }
-      visit(labels[i], total)
+    for i in 0..4 * lanes {
+      both = if i % 4 < 2 { reds[i / 4] } else { greens[i / 4] }
+      halves[4 * lanes * j + i] = u16.wrap(both >> (i % 2 * 16))
     }
   }
+
+  Sums { halves }
+}
+
+pub inline fn Sums.total(self, i: Size) -> Total {
+  var total = Total {}
+  for c in 0..4 { total.sums[c] = @halves[4 * i + c] }
+  total
 }
