@@ -3,6 +3,7 @@ import masks
 import parallel
 import ./brush { Brush, Brushes }
 import ./color { Color }
+import ./levels { Levels }
 import ./outline
 import ./palette { ColorCount, Palette }
 import ./rows { lanes, patch_size }
@@ -28,34 +29,15 @@ type Channel = Int where 0 <= it <= 16
 // Parts the colors whose channel is at most `level` from the rest.
 data Cut { channel: Channel, level: u8, gain: F64 }
 
-// The totals at each level of blue, then of green, and then of red.
-type Levels = List<Total> where it.size == 3 * 256
-
-simd fn levels_of(colors: [Swatch]) -> Levels {
-  var levels = List.filled(3 * 256, Total {})
-  edit totals = levels[..3 * 256]
-  for at in 0..colors.size by patch_size {
-    sums = Sums.of(rows.load_patch(colors, at, padding: 0))
-    for i, swatch in colors[at..].first_items(patch_size) {
-      total = sums.total(i)
-      totals[u8.wrap(swatch)].add(total)
-      totals[256 + Int(u8.wrap(swatch >> 8))].add(total)
-      totals[512 + Int(u8.wrap(swatch >> 16))].add(total)
-    }
-  }
-
-  levels
-}
-
 // A range of the colors, and the best way to cut it. It has no cut if its colors are all the same.
-data Group { start: Size, end: Size, levels: Levels, total: Total, cut: Cut? }
+data Group { start: Size, end: Size, by_level: Levels, total: Total, cut: Cut? }
 
-simd fn Group.of(start: Size, end: Size, take levels: Levels) -> Group {
+simd fn Group.of(start: Size, end: Size, take by_level: Levels) -> Group {
   var total = Total {}, best = Cut { channel: 0, level: 0, gain: 0.0 }
-  for part in levels[..256] { total.add(part) }
+  for part in by_level[..256] { total.add(part) }
   for channel in 0..3 {
     var below = Total {}, above = copy total
-    for level, part in levels[256 * channel..][..256] {
+    for level, part in by_level[256 * channel..][..256] {
       if part.count() == 0 { continue }
       below.add(part)
       above.remove(part)
@@ -65,7 +47,7 @@ simd fn Group.of(start: Size, end: Size, take levels: Levels) -> Group {
     }
   }
 
-  Group { start, end, levels, total, cut: if best.gain > 0.0 { best } else { none } }
+  Group { start, end, by_level, total, cut: if best.gain > 0.0 { best } else { none } }
 }
 
 // Returns a bit for each of the first 64 colors that passes the test.
@@ -104,8 +86,8 @@ simd fn Group.halves(take self, edit colors: [Swatch], cut: Cut) -> (Group, Grou
   (start, end) = (@start, @end)
   middle = start + partition(edit colors[start..end], cut)
   is_first_smaller = middle - start <= end - middle
-  smaller = levels_of(if is_first_smaller { colors[start..middle] } else { colors[middle..end] })
-  var larger = take @levels
+  smaller = levels.of(if is_first_smaller { colors[start..middle] } else { colors[middle..end] })
+  var larger = take @by_level
   for i, part in smaller { larger[i].remove(part) }
   if is_first_smaller {
     (Group.of(start, middle, smaller), Group.of(middle, end, larger))
@@ -122,7 +104,7 @@ fn Cluster.mean(self) -> Color { @total.mean() else panic("a cluster has pixels"
 // Sorts the colors into at most `count` clusters, by making whichever cut removes the most error
 // until there are enough. If there are no more than `count` different colors, each has its own.
 fn quantize(edit colors: [Swatch], count: Size) -> List<Cluster> {
-  var groups: List<Group> = [Group.of(0, colors.size, levels_of(colors))]
+  var groups: List<Group> = [Group.of(0, colors.size, levels.of(colors))]
   if groups[0].total.count() == 0 or count == 0 { return [] }
   while groups.size < count {
     at = groups.find_max_by(group => group.cut?.gain else 0.0) else break
