@@ -1,4 +1,5 @@
 // Improves a layout in rounds, and keeps only the rounds that lower its penalty.
+import parallel
 import ./assigning
 import ./job { Job }
 import ./layout { Layout }
@@ -26,20 +27,33 @@ pub fn refine(job: Job, start: Layout, max_rounds: Size) -> Refined {
   tactics = tactics_for(job)
   var best = start, lowest = penalty_of(job, start), rounds_tried: Size = 0
   var penalties: List<Int> = [lowest], turn: Size = 0, failures_in_a_row = 0, study = Study()
+  var ahead = List<Round>(), gambles_lost: Size = 0
   while rounds_tried < max_rounds and lowest > 0 and failures_in_a_row < tactics.size {
     // The last penalty on the list is the one to beat.
     invariant penalties.size > 0 and penalties[penalties.size - 1] == lowest
+    invariant every round in ahead { round.penalty == penalty_of(job, round.layout) }
 
-    proposed = propose(job, best, tactics[turn % tactics.size], edit study)
-    penalty = penalty_of(job, proposed)
+    // A round that's rejected leaves the next to start from the same layout. So the more gambles
+    // have been lost, the more are tried side by side, which keeps every core busy.
+    coming = tactics[turn % tactics.size..]
+    if ahead.is_empty() {
+      rounds_left = min(max_rounds - rounds_tried, tactics.size - failures_in_a_row)
+      count = if coming[0].is_gamble() { min(1 + gambles_lost / 2, rounds_left) } else { 1 }
+      ahead = try_together(job, best, coming.first_items(count), edit study)
+    }
+
+    Round { layout: proposed, penalty } = ahead.remove(0)
     rounds_tried += 1
+    if coming[0].is_gamble() {
+      gambles_lost = if penalty < lowest { 0 } else { gambles_lost + 1 }
+    }
 
     // A tactic goes again for as long as it gains half a percent.
     if penalty >= lowest - lowest / 200 { turn += 1 }
     if penalty < lowest {
       (best, lowest, failures_in_a_row) = (proposed, penalty, 0)
       penalties.push(penalty)
-      study = Study()
+      (study, ahead) = (Study(), [])
     } else {
       failures_in_a_row += 1
     }
@@ -50,6 +64,9 @@ pub fn refine(job: Job, start: Layout, max_rounds: Size) -> Refined {
 
 // What a round does before it alternates between assigning and refitting.
 type Tactic = nothing | rebuild | regroup | split(strained_rank: Size, spare_rank: Size)
+
+// These are usually rejected. They come last in the list of tactics.
+fn Tactic.is_gamble(self) -> Bool { self is :regroup | :split(_, _) }
 
 const split_ranks = [(0, 0), (1, 0), (0, 1), (2, 0), (1, 1), (3, 0), (2, 1), (0, 2)]
 
@@ -64,16 +81,35 @@ fn tactics_for(job: Job) -> List<Tactic> {
   tactics
 }
 
+data Round { layout: Layout, penalty: Int }
+
+// Returns what each tactic makes of the same layout.
+fn try_together(job: Job, layout: Layout, tactics: [Tactic], edit study: Study) -> List<Round> {
+  claim result.size == tactics.size
+  claim every round in result { round.penalty == penalty_of(job, round.layout) }
+
+  study.prepare(job, layout, tactics.filter_map(tactic => if tactic is :split(rank, _) {
+    rank
+  } else {
+    none
+  }))
+
+  parallel.map(tactics, tactic => {
+    proposed = propose(job, layout, tactic, study)
+    Round { penalty: penalty_of(job, proposed), layout: proposed }
+  })
+}
+
 // A shake makes things worse at first, so it's given time to settle before it's judged.
 const steps_after_a_shake = 4
 
-fn propose(job: Job, layout: Layout, tactic: Tactic, edit study: Study) -> Layout {
+fn propose(job: Job, layout: Layout, tactic: Tactic, study: Study) -> Layout {
   var shaken = match tactic {
     :nothing => return alternate(job, layout)
     :rebuild => shaking.rebuild(job, layout)
     :regroup => shaking.regroup_all(job, layout)
     :split(strained_rank, spare_rank) =>
-      shaking.split(job, layout, strained_rank, spare_rank, edit study)
+      shaking.split(job, layout, strained_rank, spare_rank, study)
   }
 
   for _ in 0..steps_after_a_shake { shaken = alternate(job, shaken) }

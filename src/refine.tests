@@ -66,7 +66,7 @@ test "after any tactics, each tile's palette has its locked colors" (
     }
 
     var study = Study()
-    layout = propose(job, layout, tactics[Int(pick) % tactics.size], edit study)
+    layout = try_together(job, layout, [tactics[Int(pick) % tactics.size]], edit study)[0].layout
   }
 }
 
@@ -81,4 +81,11 @@ test "the whole search gives the plain version's answers" (seed: u64) {
 
   expect start == plain.first_layout(job)
   expect refine(job, start, 9) == plain.refine(job, start, 9)
+}
+
+test "rounds that are tried side by side are judged as if they came in turn" {
+  set_time_limit(120s)
+  job = samples.job_of(2, [samples.painting(each(u64(1), 2, 3), 12, 10, [])], 5, 3)
+  start = first_layout(job)
+  expect refine(job, start, 100) == plain.refine(job, start, 100)
 }

@@ -60,30 +60,39 @@ fn worth_of_palettes(job: Job, layout: Layout) -> List<Worth> {
 }
 
 // What's been worked out about one layout. Most splits are rejected, so several start from the
-// same.
-pub type Study { worth: List<Worth> = [], halves: Map<Int, List<Palette>> = Map() }
+// same. `halves` has two palettes for the tiles of each strained rank that's been prepared.
+pub type Study { worth: List<Worth> = [], halves: Map<Size, List<Palette>> = Map() }
 
 pub fn Study.new() -> Study { Study {} }
 
+pub fn Study.prepare(edit self, job: Job, layout: Layout, strained_ranks: [Size]) {
+  missing = Set.of(strained_ranks).keys().filter(rank => not @halves.has(rank))
+  if missing.is_empty() { return }
+  if @worth.is_empty() { @worth = worth_of_palettes(job, layout) }
+  fitted = parallel.map(missing, rank => fit_halves(job, layout, @strained(rank)))
+  for i, halves in take fitted { @halves[missing[i]] = halves }
+}
+
+fn Study.ranked(self, key: fn(Worth) -> Int) -> List<Int> {
+  List.filled_by(@worth.size, number => number).sorted_by(number => key(@worth[number]))
+}
+
+fn Study.strained(self, rank: Size) -> Int { @ranked(worth => -worth.error)[rank] }
+
 // Gives up one palette, so that the tiles of another can be split between two. The strained one is
-// ranked from the most error down, and the spare one from the least missed up.
+// ranked from the most error down, and the spare one from the least missed up. The study has to
+// have been prepared for that strained rank.
 pub fn split(
   job: Job,
   layout: Layout,
   strained_rank: Size,
   spare_rank: Size,
-  edit study: Study,
+  study: Study,
 ) -> Layout {
   require strained_rank < job.palette_count, spare_rank < job.palette_count - 1
 
-  if study.worth.is_empty() { study.worth = worth_of_palettes(job, layout) }
-  worth = study.worth[..]
-  numbers = List.filled_by(job.palette_count, number => number)
-  strained = numbers.sorted_by(number => -worth[number].error)[strained_rank]
-  spare =
-    numbers.filter(number => number != strained).sorted_by(number => worth[number].loss)[spare_rank]
-
-  halves = study.halves.get_or_insert_by(strained, () => fit_halves(job, layout, strained))
+  (strained, halves) = (study.strained(strained_rank), study.halves[strained_rank])
+  spare = study.ranked(worth => worth.loss).filter(number => number != strained)[spare_rank]
   var changed = layout
   (changed.palettes[strained], changed.palettes[spare]) = (halves[0], halves[1])
   regroup(job, changed, [strained, spare])

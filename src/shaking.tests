@@ -10,9 +10,10 @@ test "the palette that's least missed goes to the tiles with the most error" {
   job = samples.job_of(1, [samples.row_of([0, 100, 200, 201, 203])], 3, 2)
   layout = Layout { palettes: [[50], [200], [203]], choices: [0, 0, 1, 1, 2] }
   var study = Study()
-  expect split(job, layout, 0, 0, edit study)
+  study.prepare(job, layout, [0])
+  expect split(job, layout, 0, 0, study)
     == Layout { palettes: [[0], [200], [100]], choices: [0, 2, 1, 1, 1] }
-  expect split(job, layout, 0, 1, edit study).palettes == [[0], [100], [203]]
+  expect split(job, layout, 0, 1, study).palettes == [[0], [100], [203]]
 }
 
 test "a palette that gains a tile gains its locked color" {
