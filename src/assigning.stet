@@ -1,7 +1,6 @@
 // Chooses a palette for each tile, given the palettes' colors.
 import masks
 import parallel
-import ./floors { Floors }
 import ./job { Job }
 import ./judge { Judge }
 import ./layout { Layout, Paints }
@@ -16,7 +15,7 @@ import ./window { Trial, Window, is_usual, unusual, usual }
 //
 // A tile only moves to a palette that already has its locked colors.
 pub fn reassign(job: Job, layout: Layout) -> Assigned {
-  paints = layout.paints()
+  paints = layout.paints(job.sheet)
   parts = parallel.map(job.sheet.shares, share => {
     var part = Assigned { choices: [], pulls: Pulls(layout.palettes) }
     for band in job.sheet.bands[share.0..share.1] {
@@ -47,7 +46,6 @@ data Sweep<n> {
   job: read Job,
   layout: read Layout,
   paints: read Paints,
-  floors: Floors,
   band: read Band,
   window: Window<n>,
   first_choice: Size,
@@ -79,7 +77,6 @@ fn reassign_band<n>(job: Job, layout: Layout, paints: Paints, band: Band, edit r
     job,
     layout,
     paints,
-    floors: Floors(band.stencils, paints.racks),
     band,
     window,
     first_choice: top * columns,
@@ -144,7 +141,12 @@ simd fn Sweep.find_penalties<n>(edit self, row: Size, first: Size) {
 simd fn Sweep.find_doubts<n>(edit self, row: Size, first: Size, group: Size) -> Size {
   (columns, tile) = (@window.tiles.columns, row * @window.tiles.columns)
   (choices, penalties) = (@choices[tile - @first_choice..][..columns], @penalties[..columns])
-  floors = @floors.along(@window.tiles.first + tile - @band.first_stencil, columns, group)
+  floors = @paints.floors.along(
+    @band.stencils,
+    @window.tiles.first + tile - @band.first_stencil,
+    columns,
+    group,
+  )
   palettes = u16((1 << min(@layout.palettes.size - group * lanes, lanes)) - 1)
   edit doubts = @doubts[..]
   edit floors_of_doubts = @floors_of_doubts[..doubts.size]
@@ -222,7 +224,7 @@ fn Sweep.has_locks<n>(self, at: Size, number: u8) -> Bool {
 // A tile may move to any palette that has room to pin its locked colors, so the caller has to fit
 // the palettes again.
 pub fn rehome(job: Job, layout: Layout, replaced: [Int]) -> List<u8> {
-  (sheet, paints) = (job.sheet, layout.paints())
+  (sheet, paints) = (job.sheet, layout.paints(job.sheet))
   var pins = job.locks.all_pins(layout.choices, job.palette_count)
   is_replaced = List.filled_by(job.palette_count, number => replaced.has(number))
   moves = parallel.map(sheet.bands, band => {

@@ -6,6 +6,7 @@
 // lattice over all colors, so a tile's pixels come down to weights on about a dozen corners:
 // its *stencil*. The floor is exact where a pixel's corners all have the same nearest color, and
 // close elsewhere.
+import parallel
 import ./color { Pixel }
 import ./outline { Outline }
 import ./palette { Palette }
@@ -15,22 +16,21 @@ const spacing = 16
 const side = 256 / spacing + 1
 const corner_count = side * side * side
 
-// Four corners, by their numbers, with a tile's weight on each. Any that are spare have no weight.
-data Terms { weights: [F32; 4] = [0.0; 4], corners: [u16; 4] = [0; 4] }
+// A tile's weight on one corner, as the bits of an F32, with the corner's number in place of the
+// lowest 13. That changes the weight by under 2^-10 of itself. A spare term is all zeros.
+type Term = u32
 
-// Rounding can add 2^-11 to a sum over all the corners. This takes off more, so a floor stays a
-// floor even when it's compared with a rounded error.
-const safe_scale: F32 = (1.0 - 1.0 / 1024.0) / F32(spacing)
+const corner_bits: u32 = 0x1fff
+
+// That and rounding can add 3 × 2^-11 to a sum over all the corners. This takes off more, so a
+// floor stays a floor even when it's compared with a rounded error.
+const safe_scale: F32 = (1.0 - 1.0 / 512.0) / F32(spacing)
 
 // `slack` is how much further the corners are from black than the pixels are.
 data Stencil { start: u32, end: u32, slack: F32 }
 
-// The stencils of a run of tiles.
-pub type Stencils {
-  corners: List<[F32; 3]> = [],
-  terms: List<Terms> = [],
-  of_tiles: List<Stencil> = [],
-}
+// The stencils of a run of tiles. Their terms go in fours.
+pub type Stencils { terms: List<[Term; 4]> = [], of_tiles: List<Stencil> = [] }
 
 // A tile's weight on each corner, and the corners that have any.
 data Scratch { weights: List<u32>, touched: List<u16>, touched_count: Size = 0 }
@@ -81,7 +81,7 @@ simd fn Scratch.weigh(edit self, pixels: [Pixel]) {
 pub fn Stencils.of(pixels: [Pixel], area: Size, outlines: [Outline]) -> Stencils {
   require pixels.size == area * outlines.size
 
-  var stencils = Stencils {}, numbers = List.filled(corner_count, u16(0))
+  var stencils = Stencils {}
   var scratch = Scratch {
     weights: List.filled(corner_count, 0),
     touched: List.filled(corner_count + 1, 0),
@@ -95,27 +95,14 @@ pub fn Stencils.of(pixels: [Pixel], area: Size, outlines: [Outline]) -> Stencils
     is_noise = scratch.touched_count > max(area, patch_size)
     var start = stencils.terms.size, squares = 0
     if not is_noise {
-      stencils.terms.grow_by(scratch.touched_count.ceil_div(4), Terms {})
+      stencils.terms.grow_by(scratch.touched_count.ceil_div(4), [0; 4])
     }
 
     for i, corner in scratch.touched[..scratch.touched_count] {
       weight = replace(edit scratch.weights[corner], 0)
       if is_noise { continue }
-      place = color.Shift {
-        red: Int(corner) / (side * side) * spacing,
-        green: Int(corner) / side % side * spacing,
-        blue: Int(corner) % side * spacing,
-      }
-
-      // The numbers are kept from 1, so that 0 can mean that a corner has none yet.
-      if numbers[corner] == 0 {
-        stencils.corners.push([F32(place.red), F32(place.green), F32(place.blue)])
-        numbers[corner] = u16(stencils.corners.size)
-      }
-
-      squares += weight * place.strength()
-      edit terms = stencils.terms[start + i / 4]
-      (terms.weights[i % 4], terms.corners[i % 4]) = (F32(weight), numbers[corner] - 1)
+      squares += weight * place_of(corner).strength()
+      stencils.terms[start + i / 4][i % 4] = (F32(weight).bits() & ~corner_bits) | corner
     }
 
     slack = if is_noise { 0 } else { squares.ceil_div(spacing) - outline.squares }
@@ -131,93 +118,154 @@ pub fn Stencils.of(pixels: [Pixel], area: Size, outlines: [Outline]) -> Stencils
   stencils
 }
 
+inline fn place_of(corner: Size) -> color.Shift {
+  color.Shift {
+    red: corner / (side * side) * spacing,
+    green: corner / side % side * spacing,
+    blue: corner % side * spacing,
+  }
+}
+
+// The corners that some stencils use, which are often few of the lattice's.
+pub type Corners {
+  places: List<[F32; 3]> = [],
+  numbers: List<u16?> = List.filled(corner_count, none),
+}
+
+pub fn Corners.new() -> Corners { Corners {} }
+
+// Adds the corners of new stencils, and gives those their numbers in this list in place of the
+// lattice's.
+pub fn Corners.adopt(edit self, edit stencils: Stencils) {
+  for edit terms in stencils.terms {
+    for edit term in terms {
+      if term == 0 { break }
+      corner = term & corner_bits
+      number = @numbers[corner] else @add(corner)
+      term = (term & ~corner_bits) | number
+    }
+  }
+}
+
+fn Corners.add(edit self, corner: Size) -> u16 {
+  (number, place) = (u16(@places.size), place_of(corner))
+  @places.push([F32(place.red), F32(place.green), F32(place.blue)])
+  @numbers[corner] = number
+  number
+}
+
 // One slot of up to 16 palettes. Its color's part of a distance is `base` plus `slopes` times the
 // point's red, green and blue.
 data Slot { base: [F32; lanes], slopes: [[F32; lanes]; 3] }
 
-// The palettes in groups of 16, with one in each lane.
-pub type Racks { groups: List<List<Slot>> }
-
-pub fn Racks.new(palettes: [Palette]) -> Racks {
-  groups = palettes.chunks(lanes).map(group => {
-    var slots = List<Slot>()
-    for k, colors in group {
-      slots.grow_to(colors.size, Slot { base: [1e20; lanes], slopes: [[0.0; lanes]; 3] })
-      for slot, shade in colors {
-        slots[slot].base[k] = F32(color.distance(0, shade))
-        slots[slot].slopes[0][k] = F32(-2 * color.red_weight * Int(color.red(shade)))
-        slots[slot].slopes[1][k] = F32(-2 * color.green_weight * Int(color.green(shade)))
-        slots[slot].slopes[2][k] = F32(-2 * color.blue_weight * Int(color.blue(shade)))
-      }
+fn slots_of(group: [Palette]) -> List<Slot> {
+  var slots = List<Slot>()
+  for k, colors in group {
+    slots.grow_to(colors.size, Slot { base: [1e20; lanes], slopes: [[0.0; lanes]; 3] })
+    for slot, shade in colors {
+      slots[slot].base[k] = F32(color.distance(0, shade))
+      slots[slot].slopes[0][k] = F32(-2 * color.red_weight * Int(color.red(shade)))
+      slots[slot].slopes[1][k] = F32(-2 * color.green_weight * Int(color.green(shade)))
+      slots[slot].slopes[2][k] = F32(-2 * color.blue_weight * Int(color.blue(shade)))
     }
+  }
 
-    slots
-  })
-
-  Racks { groups }
+  slots
 }
 
-// `distances` has each corner's distance from the first group of palettes, then from the second,
-// and so on.
-pub type Floors { stencils: read Stencils, distances: List<[F32; lanes]> }
+// The palettes go in groups of 16, with one in each lane. For each group, `distances` has each
+// corner's distance from those.
+pub type Floors { distances: List<List<[F32; lanes]>> }
 
-pub simd fn Floors.new(stencils: Stencils, racks: Racks) -> Floors {
-  var distances = List<[F32; lanes]>()
-  distances.reserve(racks.groups.size * stencils.corners.size)
-  for slots in racks.groups {
-    for corner in stencils.corners {
-      [r, g, b] = corner
-      var lowest = [F32.infinity(); lanes]
-      for slot in slots {
+// Enough work to be worth another core's while.
+const corners_in_a_part = 512
+
+pub fn Floors.new(corners: Corners, palettes: [Palette]) -> Floors {
+  distances = parallel.map(palettes.chunks(lanes).list(), group => {
+    slots = slots_of(group)
+    var found = List.filled(corners.places.size, [F32(0); lanes])
+    found.parallel_chunks(corners_in_a_part, (start, edit part) => {
+      measure(corners.places[start..][..part.size], slots, edit part)
+    })
+
+    found
+  })
+
+  Floors { distances }
+}
+
+// It takes two corners at a time, so that neither waits for its own last minimum.
+simd fn measure(places: [[F32; 3]], slots: [Slot], edit distances: [[F32; lanes]]) {
+  require distances.size == places.size
+
+  for first in 0..places.size by 2 {
+    pair = [first, min(first + 1, places.size - 1)]
+    var lowest = [[F32.infinity(); lanes]; 2]
+    for slot in slots {
+      for j in 0..2 {
+        [r, g, b] = places[pair[j]]
         for k in 0..lanes {
           part = slot.slopes[0][k].mul_add(
             r,
             slot.slopes[1][k].mul_add(g, slot.slopes[2][k].mul_add(b, slot.base[k])),
           )
-          lowest[k] = if part < lowest[k] { part } else { lowest[k] }
+          lowest[j][k] = if part < lowest[j][k] { part } else { lowest[j][k] }
         }
       }
+    }
 
+    for j in 0..2 {
+      [r, g, b] = places[pair[j]]
       own = F32(color.red_weight) * r * r
         + F32(color.green_weight) * g * g
         + F32(color.blue_weight) * b * b
-      for k in 0..lanes { lowest[k] += own }
-      distances.push(lowest)
+      for k in 0..lanes { distances[pair[j]][k] = lowest[j][k] + own }
     }
   }
-
-  Floors { stencils, distances }
 }
 
 // The floors of some tiles that follow each other, in one group of palettes.
-pub type Run { stencils: [Stencil], terms: [Terms], distances: [[F32; lanes]] }
+pub type Run { stencils: [Stencil], terms: [[Term; 4]], distances: [[F32; lanes]] }
 
-pub inline fn Floors.along(self, first_tile: Size, tile_count: Size, group: Size) -> Run {
-  count = @stencils.corners.size
+// The stencils have to have been adopted by the corners that the floors were made for.
+pub inline fn Floors.along(
+  self,
+  stencils: Stencils,
+  first_tile: Size,
+  tile_count: Size,
+  group: Size,
+) -> Run {
   Run {
-    stencils: @stencils.of_tiles[first_tile..][..tile_count],
-    terms: @stencils.terms,
-    distances: @distances[group * count..][..count],
+    stencils: stencils.of_tiles[first_tile..][..tile_count],
+    terms: stencils.terms,
+    distances: @distances[group],
   }
 }
 
-pub inline fn Floors.of(self, tile: Size, group: Size) -> [F32; lanes] {
-  @along(tile, 1, group).of(0)
+pub inline fn Floors.of(self, stencils: Stencils, tile: Size, group: Size) -> [F32; lanes] {
+  @along(stencils, tile, 1, group).of(0)
 }
 
 // The lanes that are past the last palette mean nothing.
 pub inline fn Run.of(self, tile: Size) -> [F32; lanes] {
   (stencil, distances) = (@stencils[tile], @distances)
   var sums = [F32(0); lanes]
+  @terms.prefetch(Int(stencil.start) + 128)
   for terms in @terms[stencil.start..stencil.end] {
-    ([a, b, c, d], weights) = (terms.corners, terms.weights)
-    (at_a, at_b, at_c, at_d) = (distances[a], distances[b], distances[c], distances[d])
+    [a, b, c, d] = terms
+    (at_a, at_b) = (distances[a & corner_bits], distances[b & corner_bits])
+    (at_c, at_d) = (distances[c & corner_bits], distances[d & corner_bits])
     for k in 0..lanes {
-      first_two = at_b[k].mul_add(weights[1], at_a[k] * weights[0])
-      sums[k] += at_d[k].mul_add(weights[3], at_c[k].mul_add(weights[2], first_two))
+      first_two = at_b[k].mul_add(F32.from_bits(b), at_a[k] * F32.from_bits(a))
+      sums[k] += at_d[k].mul_add(F32.from_bits(d), at_c[k].mul_add(F32.from_bits(c), first_two))
     }
   }
 
-  for k in 0..lanes { sums[k] = sums[k].mul_add(safe_scale, -stencil.slack) }
+  // No error is below 0, so a perfect tile has no rivals.
+  for k in 0..lanes {
+    floor = sums[k].mul_add(safe_scale, -stencil.slack)
+    sums[k] = if floor > 0.0 { floor } else { 0.0 }
+  }
+
   sums
 }

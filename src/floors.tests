@@ -11,9 +11,13 @@ fn true_error(pixels: [Pixel], colors: Palette) -> Int {
 }
 
 fn floors_of(pixels: [Pixel], palettes: [Palette]) -> List<F64> {
-  stencils = Stencils.of(pixels, pixels.size, [Outline.of(pixels)])
-  floors = Floors(stencils, Racks(palettes))
-  List.filled_by(palettes.size, number => F64(floors.of(0, number / lanes)[number % lanes]))
+  var stencils = Stencils.of(pixels, pixels.size, [Outline.of(pixels)]), corners = Corners()
+  corners.adopt(edit stencils)
+  floors = Floors(corners, palettes)
+  List.filled_by(
+    palettes.size,
+    number => F64(floors.of(stencils, 0, number / lanes)[number % lanes]),
+  )
 }
 
 fn expect_floors(pixels: [Pixel], palettes: [Palette]) {

@@ -1,19 +1,13 @@
 // Compares the palettes for a band's tiles, by their color error alone.
 import masks
-import ./floors { Floors }
 import ./layout { Paints }
 import ./rows { lanes }
 import ./sheet { Band, Sheet }
 
-pub type Judge { sheet: read Sheet, paints: read Paints, first_stencil: Size, floors: Floors }
+pub type Judge { sheet: read Sheet, band: read Band, paints: read Paints }
 
 pub fn Judge.new(sheet: Sheet, band: Band, paints: Paints) -> Judge {
-  Judge {
-    sheet,
-    paints,
-    first_stencil: band.first_stencil,
-    floors: Floors(band.stencils, paints.racks),
-  }
+  Judge { sheet, band, paints }
 }
 
 pub inline fn Judge.error(self, at: Size, number: Size) -> Int {
@@ -33,7 +27,7 @@ pub simd fn Judge.best_rival(
 ) -> Rival {
   var best = Rival { number: own, error: limit }
   for first in 0..@paints.brushes.count() by lanes {
-    var floors = @floors.of(at - @first_stencil, first / lanes)
+    var floors = @paints.floors.of(@band.stencils, at - @band.first_stencil, first / lanes)
     var tried = i32(u8.of(own - first) else lanes)
     var count = i32(min(@paints.brushes.count() - first, lanes))
 

@@ -4,7 +4,7 @@ import ./samples
 
 fn best_for(palettes: [Palette], own: u8, limit: Int, barred: [Int] = []) -> Rival {
   sheet = samples.sheet_of(1, [samples.row_of([10])])
-  paints = Layout { palettes: copy palettes, choices: [own] }.paints()
+  paints = Layout { palettes: copy palettes, choices: [own] }.paints(sheet)
   Judge(sheet, sheet.bands[0], paints).best_rival(0, own, limit, number => not barred.has(number))
 }
 

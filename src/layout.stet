@@ -7,7 +7,7 @@
 import parallel
 import ./brush { Brushes }
 import ./color
-import ./floors { Racks }
+import ./floors { Floors }
 import ./palette { Palette }
 import ./sheet { Band, Sheet }
 import ./window { Window, is_usual, unusual, usual }
@@ -22,9 +22,11 @@ pub data Layout { palettes: List<Palette>, choices: List<u8> }
 pub fn Layout.brushes(self) -> Brushes { Brushes(@palettes) }
 
 // The palettes, prepared for painting and for finding floors.
-pub data Paints { brushes: Brushes, racks: Racks }
+pub data Paints { brushes: Brushes, floors: Floors }
 
-pub fn Layout.paints(self) -> Paints { Paints { brushes: @brushes(), racks: Racks(@palettes) } }
+pub fn Layout.paints(self, sheet: Sheet) -> Paints {
+  Paints { brushes: @brushes(), floors: Floors(sheet.corners, @palettes) }
+}
 
 // Finds the slot of each of a tile's pixels. `brushes` has to be this layout's.
 pub fn Layout.paint_tile(self, sheet: Sheet, brushes: Brushes, at: Size, edit slots: [u8]) {

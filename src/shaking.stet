@@ -37,7 +37,7 @@ data Worth { error: Int = 0, loss: Int = 0 }
 fn worth_of_palettes(job: Job, layout: Layout) -> List<Worth> {
   require layout.palettes.size >= 2
 
-  paints = layout.paints()
+  paints = layout.paints(job.sheet)
   of_bands = parallel.map(job.sheet.bands, band => {
     (judge, (first, end)) = (Judge(job.sheet, band, paints), job.sheet.span(band))
     var totals = List.filled(job.palette_count, Worth {})

@@ -1,7 +1,7 @@
 // A set of pictures, cut into square tiles that know their neighbors.
 import parallel
 import ./color { Color, Pixel }
-import ./floors { Stencils }
+import ./floors { Corners, Stencils }
 import ./outline { Outline }
 import ./picture { Picture, Side }
 
@@ -66,6 +66,7 @@ pub type Sheet {
   pub readonly frames: List<Frame> = [],
   pub readonly outlines: List<Outline> = [],
   pub readonly bands: List<Band> = [],
+  pub readonly corners: Corners = Corners(),
   // ranges of bands, with about as many tiles in each
   pub readonly shares: List<(Size, Size)> = [],
   pictures: List<List<Pixel>> = [],
@@ -97,6 +98,7 @@ pub fn Sheet.new(
   }
 
   sheet.bands = parallel.map(spans, ((picture, top, bottom)) => sheet.band(picture, top, bottom))
+  for edit band in sheet.bands { sheet.corners.adopt(edit band.stencils) }
 
   // Each share has totals of its own, which take time to merge, so small bands go together.
   var first: Size = 0
