@@ -38,21 +38,26 @@ pub simd fn members(choices: [u8], number: Int) -> List<Size> {
   tiles
 }
 
-// Tiles that are near each other have most of the repeats, so little is lost by going in parts.
-const pixels_in_a_part = 32_768
+// Joining parts takes a second copy of their swatches, so it's only worth it for a great many.
+const pixels_in_a_part = 1 << 20
 
 pub fn swatches_of(job: Job, tiles: [Size]) -> List<Swatch> {
   area = job.sheet.tile_size * job.sheet.tile_size
-  parallel
-    .map(tiles.chunks(pixels_in_a_part.ceil_div(area)).list(), part => {
-      var collector = Collector(part.size * area)
-      job.sheet.each_tile(part, at => {
-        if not job.sheet.outlines[at].is_clear() { collector.add(job.sheet.pixels(at)) }
-      })
+  if tiles.size * area > pixels_in_a_part {
+    parts = tiles.chunks(pixels_in_a_part / area).list()
+    return parallel.map(parts, part => collect(job, part)).join([])
+  }
 
-      collector.finish()
-    })
-    .join([])
+  collect(job, tiles)
+}
+
+fn collect(job: Job, tiles: [Size]) -> List<Swatch> {
+  var collector = Collector(tiles.size * job.sheet.tile_size * job.sheet.tile_size)
+  job.sheet.each_tile(tiles, at => {
+    if not job.sheet.outlines[at].is_clear() { collector.add(job.sheet.pixels(at)) }
+  })
+
+  collector.finish()
 }
 
 // Makes a new palette for some tiles, whose locked colors have to fit in one.
