@@ -98,17 +98,19 @@ pub fn Layout.score(self, sheet: Sheet, seam_weight: SeamWeight) -> Score {
   Score.of(errors.sum(both => both.0), errors.sum(both => both.1) / 2, seam_weight)
 }
 
-// Returns each tile's own score. A seam counts for the tiles on both of its sides.
-pub fn Layout.tile_scores(self, sheet: Sheet, seam_weight: SeamWeight) -> List<Score> {
-  brushes = @brushes()
-  parallel
-    .map(sheet.bands, band => {
-      var scores = List<Score>()
-      @each_error(sheet, band, brushes, (color_error, seam_error) => {
-        scores.push(Score.of(color_error, seam_error, seam_weight))
-      })
+// Returns the own score of each of a band's tiles. A seam counts for the tiles on both of its
+// sides.
+pub fn Layout.tile_scores(
+  self,
+  sheet: Sheet,
+  band: Band,
+  brushes: Brushes,
+  seam_weight: SeamWeight,
+) -> List<Score> {
+  var scores = List<Score>()
+  @each_error(sheet, band, brushes, (color_error, seam_error) => {
+    scores.push(Score.of(color_error, seam_error, seam_weight))
+  })
 
-      scores
-    })
-    .join([])
+  scores
 }

@@ -3,12 +3,16 @@ import ./picture { Picture }
 import ./plain
 import ./samples
 
+fn Layout.all_tile_scores(self, sheet: Sheet, seam_weight: SeamWeight) -> List<Score> {
+  sheet.bands.flat_map(band => @tile_scores(sheet, band, @brushes(), seam_weight))
+}
+
 test "a step that the palettes make is penalized, and one that the artist drew isn't" {
   sheet = samples.sheet_of(1, [samples.row_of([10, 10, 200])])
   layout = Layout { palettes: [[8], [13], [203]], choices: [0, 1, 2] }
   expect layout.score(sheet, 3)
     == Score { color_error: 2 * (4 + 9 + 9), seam_error: 2 * 25, penalty: 194 }
-  expect layout.tile_scores(sheet, 3).map(score => score.penalty) == [158, 168, 18]
+  expect layout.all_tile_scores(sheet, 3).map(score => score.penalty) == [158, 168, 18]
 }
 
 fn channels(shade: Pixel) -> List<Int> {
@@ -67,14 +71,14 @@ test "the score matches a model" (
   (color_error, seams) = (first.0 + second.0, first.1 + second.1)
   expect layout.score(sheet, weight)
     == Score { color_error, seam_error: seams, penalty: color_error + weight * seams }
-  expect layout.tile_scores(sheet, weight).sum(score => score.penalty)
+  expect layout.all_tile_scores(sheet, weight).sum(score => score.penalty)
     == color_error + 2 * weight * seams
 }
 
 test "each tile has the plain version's score" (seed: u64) {
   job = samples.any_job(seed)
   layout = samples.any_layout(job, seed)
-  expect layout.tile_scores(job.sheet, job.seam_weight) == plain.tile_scores(job, layout)
+  expect layout.all_tile_scores(job.sheet, job.seam_weight) == plain.tile_scores(job, layout)
 }
 
 test "the largest steps are exact, at each size of tile" {

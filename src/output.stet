@@ -4,8 +4,7 @@ import printf
 import ./brush { Brushes }
 import ./color { Pixel }
 import ./job { Job }
-import ./layout { Layout }
-import ./picture { Picture }
+import ./layout { Layout, Score }
 import ./png
 import ./sheet { Frame }
 
@@ -23,7 +22,7 @@ pub fn files(job: Job, layout: Layout, names: [Text], worst_count: Size) -> List
       name: "palettes.bin",
       bytes: tables.flat_map(entries => entries.flat_map(entry => copy color.rgba(entry)[..])),
     },
-    File { name: "palettes.png", bytes: png.encode(swatches(job, tables)) },
+    File { name: "palettes.png", bytes: swatches(job, tables) },
     File { name: "worst.tsv", bytes: worst_tiles(job, layout, names, worst_count).into_bytes() },
   ]
 
@@ -82,23 +81,35 @@ fn picture_files(
 }
 
 // Each palette is a row of squares.
-fn swatches(job: Job, tables: [List<Pixel>]) -> Picture {
-  Picture.drawn(
-    job.format.entries * swatch_size,
-    tables.size * swatch_size,
-    (x, y) => tables[y / swatch_size][x / swatch_size],
-  )
+fn swatches(job: Job, tables: [List<Pixel>]) -> List<u8> {
+  width = job.format.entries * swatch_size
+  png.encode_in_parts(width, tables.size * swatch_size, swatch_size, number => {
+    List.filled_by(width * swatch_size, i => tables[number][i % width / swatch_size])
+  })
+}
+
+// Keeps the tiles with the highest penalties, and the first of those that are tied.
+fn worst_of(take tiles: List<(Int, Score)>, count: Size) -> List<(Int, Score)> {
+  var sorted = tiles
+  sorted.sort_by_int(((_, score)) => -score.penalty)
+  copy sorted.first_items(count)
 }
 
 // Lists the tiles with the highest penalties. A perfect tile is never listed.
 fn worst_tiles(job: Job, layout: Layout, names: [Text], count: Size) -> Text {
-  scores = layout.tile_scores(job.sheet, job.seam_weight)
-  var flawed = List.filled_by(scores.size, at => at).filter(at => scores[at].penalty > 0)
-  flawed.sort_by_int(at => -scores[at].penalty)
+  brushes = layout.brushes()
+  of_bands = parallel.map(job.sheet.bands, band => {
+    var flawed = List<(Int, Score)>(), first = job.sheet.span(band).0
+    for i, score in layout.tile_scores(job.sheet, band, brushes, job.seam_weight) {
+      if score.penalty > 0 { flawed.push((first + i, score)) }
+    }
+
+    worst_of(flawed, count)
+  })
 
   var text = "picture\tcolumn\trow\tpalette\tpenalty\tcolor_error\tseam_error\n"
-  for at in flawed.first_items(count) {
-    (tile, score) = (job.sheet.tile(at), scores[at])
+  for (at, score) in worst_of(of_bands.join([]), count) {
+    tile = job.sheet.tile(at)
     text.add("{printf.replace_control_chars(names[tile.picture])}\t{tile.column}\t{tile.row}\t")
     text.add("{layout.choices[at]}\t{score.penalty}\t{score.color_error}\t{score.seam_error}\n")
   }

@@ -2,6 +2,8 @@ import sim
 import tasks
 import ./locks { Locks }
 import ./palette
+import ./picture { Picture }
+import ./plain
 import ./samples
 
 const heading = "picture\tcolumn\trow\tpalette\tpenalty\tcolor_error\tseam_error\n"
@@ -61,4 +63,19 @@ test "each preview shows the nearest colors of its tiles' palettes" (seed: u64) 
         if pixel == color.transparent { pixel } else { colors[palette.nearest(colors, pixel)] }
       })
   }
+}
+
+test "the worst tiles are those of the whole sheet, whatever its bands" (seed: u64, count: u8) {
+  job = samples.any_job(seed)
+  layout = samples.any_layout(job, seed)
+  scores = plain.tile_scores(job, layout)
+  flawed = List.filled_by(scores.size, at => at).filter(at => scores[at].penalty > 0)
+  expected = flawed.sorted_by(at => -scores[at].penalty).first_items(count % 20).map(at => {
+    tile = job.sheet.tile(at)
+    "{tile.picture}\t{tile.column}\t{tile.row}\t"
+  })
+
+  lines = worst_tiles(job, layout, ["0", "1"], count % 20).lines()[1..]
+  expect lines.size == expected.size
+  for i, line in lines { expect line.starts_with(expected[i]) }
 }
