@@ -60,18 +60,20 @@ pub simd fn Locks.are_kept(self, original: [Pixel], drawn: [Pixel]) -> Bool {
     if pixel != color.transparent and @colors.has(pixel) { drawn[i] == pixel }
   }
 
-  if @colors.size <= few_locks {
-    for shade in @colors {
-      for i, pixel in original {
-        if (pixel == shade) & (drawn[i] != shade) { return false }
-      }
-    }
-
-    return true
-  }
-
+  if @colors.size <= few_locks { return @colors.all(shade => is_kept(shade, original, drawn)) }
   for i, pixel in original {
     if drawn[i] != pixel and pixel != color.transparent and @colors.has(pixel) { return false }
+  }
+
+  true
+}
+
+inline fn is_kept(shade: Color, original: [Pixel], drawn: [Pixel]) -> Bool {
+  require drawn.size == original.size
+  claim result == every i, pixel in original { pixel != shade or drawn[i] == shade }
+
+  for i, pixel in original {
+    if (pixel == shade) & (drawn[i] != shade) { return false }
   }
 
   true
