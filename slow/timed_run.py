@@ -23,6 +23,7 @@ RUNS = [
     ("256 colors", "backdrop0[0-3]", ["-p", "3", "-c", "256", "-r", "20"], "2cbfbfdb51e5"),
     ("256 palettes", "backdrop0[0-3]", ["-p", "256", "-r", "20"], "d2b6dce641ba"),
     ("256 of each", "sprites", ["-p", "256", "-c", "256", "-r", "20", "-l", "000000"], "3f8c88198ef4"),
+    ("one palette", "*", ["-p", "1", "--worst", "100000"], "a5ec63dbf17b"),
     ("tight locks", "[ls]*", ["-c", "3", *game_art.OPTIONS[-2:]], "970dd463ffc4"),
 ]
 

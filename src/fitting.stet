@@ -38,17 +38,12 @@ pub simd fn members(choices: [u8], number: Int) -> List<Size> {
   tiles
 }
 
-// Joining parts takes a second copy of their swatches, so it's only worth it for a great many.
-const pixels_in_a_part = 1 << 20
-
-pub fn swatches_of(job: Job, tiles: [Size]) -> List<Swatch> {
-  area = job.sheet.tile_size * job.sheet.tile_size
-  if tiles.size * area > pixels_in_a_part {
-    parts = tiles.chunks(pixels_in_a_part / area).list()
-    return parallel.map(parts, part => collect(job, part)).join([])
-  }
-
-  collect(job, tiles)
+// Joining parts takes a second copy of their swatches, so it's only worth it for a great many
+// pixels.
+pub fn swatches_of(job: Job, tiles: [Size], pixels_in_a_part: Size = 1 << 20) -> List<Swatch> {
+  tiles_in_a_part = pixels_in_a_part.ceil_div(job.sheet.tile_size * job.sheet.tile_size)
+  if tiles.size <= tiles_in_a_part { return collect(job, tiles) }
+  parallel.map(tiles.chunks(tiles_in_a_part).list(), part => collect(job, part)).join([])
 }
 
 fn collect(job: Job, tiles: [Size]) -> List<Swatch> {
