@@ -23,7 +23,10 @@ penalty for steps across tile edges.
 It exits with 1 if it can't satisfy a tile's locked colors, and names that tile. It exits with 2 for
 a wrong option or picture, and with 3 if it couldn't write everything.
 
-On four cores, with the defaults, 4,096 tiles take under a second and 65,536 about 15 seconds.
+On four cores with AVX-512, a game's art of 54,000 tiles in 16 palettes takes one to two seconds,
+depending on how many rounds it needs, and about 40 MB. With only AVX2 it takes about a third longer.
+To time that and some unusual runs, run slow/timed_run.py in an empty folder, with `PROGRAM` set to
+the built program's path.
 
 ## What it writes
 Tiles go row by row from the top left, and so do the pixels in a tile.
@@ -49,9 +52,10 @@ plus the seam error times `--seam-weight`. The search lowers it, but may not fin
 
 ## How far it's checked
 **Proved**
-- When a tile is packed with a palette and drawn again, each opaque pixel gets a nearest color of
-  that palette, and keeps its own color if the palette has it. Transparent pixels stay transparent,
-  and no others become so. That each tile is packed with the palette that its map names is only tested.
+- When a tile is packed with a palette and drawn again, each opaque pixel gets the color of that
+  palette that was chosen for it. Transparent pixels stay transparent, and no others become so. That
+  the chosen color is the nearest, and that each tile is packed with the palette that its map names,
+  are only tested.
 - The penalties recorded for the kept rounds fall at every step, from the first layout's to the
   result's. So the result is better than the first layout, or is that layout. That the penalty
   follows the definition above is only tested.
@@ -62,7 +66,10 @@ plus the seam error times `--seam-weight`. The search lowers it, but may not fin
 
 **Only tested**
 - Reading and writing PNG, cutting pictures into tiles, the files' layout and the list of worst tiles.
-- That the vector code finds the same colors as the plain version.
+- That each pixel is stored as the nearest color of its palette, and so keeps its own color if the
+  palette has it.
+- That the fast search makes the same layouts as the plain one in src/plain.tests, on generated
+  pictures. slow/timed_run.py checks that large runs write the same files as the untuned program did.
 - The search for room for locked colors, which is compared with brute force on small cases. On a very
   tight large case it may give up, and then says so.
 - That no input is overwritten, that a lock that can't be met leaves nothing written, and that runs repeat exactly.
