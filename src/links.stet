@@ -1,5 +1,4 @@
 // Counts the pairs of pixels that touch across seams, by the slots that the two are shown in.
-import hint
 import ./total { Total }
 
 // `key` has the two slots' places, with the lower one in its low half. A place is a palette's
@@ -23,7 +22,6 @@ pub inline fn Links.add(edit self, key: u32, gaps: Total) {
 }
 
 fn Links.find_or_insert(edit self, key: u32) -> u32 {
-  hint.no_inline()
   at = @probe(key)
   if @index[at] != 0 { return @index[at] }
   @all.push(Link { key, gaps: Total {} })

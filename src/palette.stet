@@ -17,8 +17,10 @@ pub fn nearest(palette: Palette, wanted: Color) -> u8 {
 
   var best: u8 = 0, best_distance = color.distance(wanted, palette[0])
   for slot, candidate in palette {
-    // `best` is the nearest of the slots so far.
+    // `best_distance` belongs to `best`, which is the nearest of the slots so far.
     invariant best < palette.size and best_distance == color.distance(wanted, palette[best])
+
+    // So none of those slots is nearer.
     invariant every other in palette[..slot] { best_distance <= color.distance(wanted, other) }
 
     distance = color.distance(wanted, candidate)

@@ -2,7 +2,6 @@
 //
 // A pixel's *miss* is the color that's shown minus the original. A seam's error is then the
 // strength of the difference between the misses on its two sides.
-import hint
 import masks
 import ./brush { Brush, Contenders }
 import ./color { Pixel }
@@ -42,7 +41,6 @@ pub inline fn edge_pixels(pixels: [Pixel], size: TileSize, strip: Size) -> [Row;
 }
 
 fn gather_edges(pixels: [Pixel], size: TileSize, strip: Size) -> [Row; 2] {
-  hint.no_inline()
   var edges = [[u32(color.transparent); lanes]; 2]
   for k in 0..min(run, size - strip * run) {
     i = strip * run + k
