@@ -28,11 +28,14 @@ pub fn Layout.paints(self, sheet: Sheet) -> Paints {
   Paints { brushes: @brushes(), floors: Floors(sheet.corners, @palettes) }
 }
 
-// Finds the slot of each of a tile's pixels. `brushes` has to be this layout's.
+// Finds the slot of each of a tile's pixels.
 pub fn Layout.paint_tile(self, sheet: Sheet, brushes: Brushes, at: Size, edit slots: [u8]) {
-  // An opaque pixel is shown in the nearest color of its tile's palette.
-  tested claim every i, pixel in sheet.pixels(at) {
-    pixel == color.transparent or slots[i] == palette.nearest(@palettes[@choices[at]], pixel)
+  // With this layout's brushes, an opaque pixel is shown in the nearest color of its tile's
+  // palette.
+  tested claim if brushes == @brushes() {
+    every i, pixel in sheet.pixels(at) {
+      pixel == color.transparent or slots[i] == palette.nearest(@palettes[@choices[at]], pixel)
+    }
   }
 
   brushes.of(@choices[at]).paint(sheet.pixels(at), sheet.outlines[at], edit slots)

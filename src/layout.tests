@@ -94,3 +94,13 @@ test "the largest steps are exact, at each size of tile" {
   expect score.color_error == 9 * size * size * 9 * 255 * 255
   expect score.seam_error == 12 * size * 9 * 510 * 510
 }
+
+test "each pixel's slot is the nearest in its tile's palette" (seed: u64) {
+  job = samples.any_job(seed)
+  (layout, area) = (samples.any_layout(job, seed), job.sheet.tile_size * job.sheet.tile_size)
+  for i, slot in layout.slots(job.sheet) {
+    (pixel, colors) =
+      (job.sheet.pixels(i / area)[i % area], layout.palettes[layout.choices[i / area]])
+    expect slot == if pixel == color.transparent { 0 } else { palette.nearest(colors, pixel) }
+  }
+}
