@@ -53,7 +53,23 @@ pub fn Shift.strength(self) -> Int {
   red_weight * @red * @red + green_weight * @green * @green + blue_weight * @blue * @blue
 }
 
+// README.md's measure of a difference between two colors, or between two steps.
+pub spec fn weighed(reds: Int, greens: Int, blues: Int) -> Int {
+  3 * reds * reds + 4 * greens * greens + 2 * blues * blues
+}
+
+pub spec fn apart(a: Pixel, b: Pixel) -> Int {
+  opaque
+
+  claim result >= 0
+  claim (result == 0) == (red(a) == red(b) and green(a) == green(b) and blue(a) == blue(b))
+
+  weighed(red(b) - red(a), green(b) - green(a), blue(b) - blue(a))
+}
+
 pub fn distance(a: Color, b: Color) -> Int {
+  claim result == apart(a, b)
+
   // A color is nearer to itself than to any other.
   claim result >= 0 and (result == 0) == (a == b)
 

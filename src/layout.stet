@@ -6,8 +6,8 @@
 // artist drew costs nothing. The penalty is the color error plus the seam error times its weight.
 import parallel
 import ./brush { Brushes }
-import ./color
 import ./floors { Floors }
+import ./painter { Painter }
 import ./palette { Palette }
 import ./sheet { Band, Sheet }
 import ./window { Window, is_usual, unusual, usual }
@@ -28,26 +28,43 @@ pub fn Layout.paints(self, sheet: Sheet) -> Paints {
   Paints { brushes: @brushes(), floors: Floors(sheet.corners, @palettes) }
 }
 
-// Finds the slot of each of a tile's pixels.
-pub fn Layout.paint_tile(self, sheet: Sheet, brushes: Brushes, at: Size, edit slots: [u8]) {
-  // With this layout's brushes, an opaque pixel is shown in the nearest color of its tile's
-  // palette.
-  tested claim if brushes == @brushes() {
-    every i, pixel in sheet.pixels(at) {
-      pixel == color.transparent or slots[i] == palette.nearest(@palettes[@choices[at]], pixel)
-    }
-  }
+pub fn Layout.painters(self) -> List<Painter> {
+  claim are_for(result, @palettes)
 
-  brushes.of(@choices[at]).paint(sheet.pixels(at), sheet.outlines[at], edit slots)
+  @palettes.map(colors => Painter(colors))
+}
+
+pub spec fn are_for(painters: [Painter], palettes: [Palette]) -> Bool {
+  painters.size == palettes.size and every i, painter in painters { painter.colors == palettes[i] }
+}
+
+// Whether the tile has a choice, and that's one of the palettes.
+pub spec fn Layout.has_palette_for(self, at: Int) -> Bool {
+  0 <= at < @choices.size and @choices[at] < @palettes.size
+}
+
+pub spec fn Layout.palette_of(self, at: Int) -> Palette {
+  if @has_palette_for(at) { @palettes[@choices[at]] } else { [0] }
+}
+
+// Finds the slot of each of a tile's pixels.
+pub fn Layout.paint_tile(self, sheet: Sheet, painters: [Painter], at: Size, edit slots: [u8]) {
+  proved require are_for(painters, @palettes)
+  claim @has_palette_for(at) and slots.size == sheet.pixels(at).size
+
+  // An opaque pixel is shown in the nearest color of its tile's palette.
+  claim every i, pixel in sheet.pixels(at) { slots[i] == palette.slot_of(@palette_of(at), pixel) }
+
+  painters[@choices[at]].paint(sheet.pixels(at), edit slots)
 }
 
 // Returns every pixel's slot, tile by tile.
 pub fn Layout.slots(self, sheet: Sheet) -> List<u8> {
-  (brushes, area) = (@brushes(), sheet.tile_size * sheet.tile_size)
+  (painters, area) = (@painters(), sheet.tile_size * sheet.tile_size)
   var slots = List.filled(sheet.tile_count() * area, u8(0))
   slots.parallel_chunks(
     area,
-    (start, edit own) => @paint_tile(sheet, brushes, start / area, edit own),
+    (start, edit own) => @paint_tile(sheet, painters, start / area, edit own),
   )
   slots
 }

@@ -1,10 +1,10 @@
 // Turns a layout into the files that the command writes. README.md describes them.
 import parallel
 import printf
-import ./brush { Brushes }
 import ./color { Pixel }
 import ./job { Job }
-import ./layout { Layout, Score }
+import ./layout { Layout, Score, are_for }
+import ./painter { Painter }
 import ./png
 import ./sheet { Frame }
 
@@ -26,10 +26,10 @@ pub fn files(job: Job, layout: Layout, names: [Text], worst_count: Size) -> List
     File { name: "worst.tsv", bytes: worst_tiles(job, layout, names, worst_count).into_bytes() },
   ]
 
-  brushes = layout.brushes()
+  painters = layout.painters()
   for_pictures = parallel.filled_by(
     names.size,
-    i => picture_files(job, layout, brushes, tables, job.sheet.frames[i], names[i]),
+    i => picture_files(job, layout, painters, tables, job.sheet.frames[i], names[i]),
   )
   shared + for_pictures.join([])
 }
@@ -37,11 +37,13 @@ pub fn files(job: Job, layout: Layout, names: [Text], worst_count: Size) -> List
 fn picture_files(
   job: Job,
   layout: Layout,
-  brushes: Brushes,
+  painters: [Painter],
   tables: [List<Pixel>],
   frame: Frame,
   name: Str,
 ) -> List<File> {
+  proved require are_for(painters, layout.palettes)
+
   (sheet, choices) = (job.sheet, layout.choices[frame.first_tile..frame.end_tile()])
   pixel_count = sheet.tile_size * sheet.tile_size
   size = job.format.packed_size(pixel_count)
@@ -50,7 +52,7 @@ fn picture_files(
     var slots = List.filled(pixel_count, u8(0))
     for column in 0..frame.columns {
       at = frame.first_tile + start / size + column
-      layout.paint_tile(sheet, brushes, at, edit slots)
+      layout.paint_tile(sheet, painters, at, edit slots)
       tile = job.format.pack_tile(layout.palettes[layout.choices[at]], sheet.pixels(at), slots)
       row.chunk(column, size).copy_from(tile)
     }

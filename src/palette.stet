@@ -1,11 +1,54 @@
 // A palette of opaque colors.
-import ./color { Color }
+import ./color { Color, Pixel }
 
 // An index has to fit in a byte.
 pub type ColorCount = Int where 1 <= it <= 256
 pub type Palette = List<Color> where 1 <= it.size <= 256
 
-// Returns the first slot whose color is nearest.
+// Whether this is the first of the slots whose color is nearest.
+pub spec fn is_nearest(colors: [Color], wanted: Pixel, slot: Int) -> Bool {
+  0 <= slot < colors.size
+    and (every other in colors {
+      color.apart(wanted, colors[slot]) <= color.apart(wanted, other)
+    })
+    and every i in 0..slot {
+      color.apart(wanted, colors[slot]) < color.apart(wanted, colors[i])
+    }
+}
+
+// The one slot that `is_nearest` allows.
+pub spec fn nearest_slot(colors: [Color], wanted: Pixel) -> Int {
+  claim colors.is_empty() or is_nearest(colors, wanted, result)
+
+  if colors.size <= 1 { return 0 }
+  (last, best) = (colors.size - 1, nearest_slot(colors[..colors.size - 1], wanted))
+  if color.apart(wanted, colors[last]) < color.apart(wanted, colors[best]) { last } else { best }
+}
+
+// The slot that a pixel is painted in. A transparent one's is never shown.
+pub spec fn slot_of(colors: Palette, pixel: Pixel) -> Int {
+  claim 0 <= result < colors.size
+
+  if pixel == color.transparent { 0 } else { nearest_slot(colors, pixel) }
+}
+
+// How a pixel looks in a palette.
+pub spec fn shown(colors: Palette, pixel: Pixel) -> Pixel {
+  // A transparent pixel stays transparent, and no other becomes so.
+  claim (result == color.transparent) == (pixel == color.transparent)
+
+  // Any other gets a color of the palette, and none of those is nearer.
+  claim pixel == color.transparent or any own in colors { own == result }
+  claim pixel == color.transparent
+    or every other in colors { color.apart(pixel, result) <= color.apart(pixel, other) }
+
+  // A color that the palette has is never changed.
+  claim if any own in colors { own == pixel } { result == pixel }
+
+  if pixel == color.transparent { pixel } else { colors[slot_of(colors, pixel)] }
+}
+
+// Returns the first slot whose color is nearest. It's the plain version that tests compare with.
 pub fn nearest(palette: Palette, wanted: Color) -> u8 {
   claim result < palette.size
   claim every other in palette {
