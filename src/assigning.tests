@@ -3,6 +3,7 @@ import ./display
 import ./layout { SeamWeight }
 import ./plain
 import ./samples
+import ./scoring
 import ./palette { Palette }
 
 fn choices_after(job: Job, layout: Layout) -> List<u8> { reassign(job, layout).choices }
@@ -24,7 +25,8 @@ test "reassigning never raises the penalty" (
   palettes = colors.map(two => Palette(copy two[..]))
   before = Layout { palettes, choices: List.filled_by(job.sheet.tile_count(), at => u8(at % 3)) }
   after = Layout { palettes, choices: choices_after(job, before) }
-  expect after.score(job.sheet, weight).penalty <= before.score(job.sheet, weight).penalty
+  expect scoring.score(job.sheet, after, weight).penalty
+    <= scoring.score(job.sheet, before, weight).penalty
 }
 
 test "a tile doesn't leave for a palette that lacks its locked color" {

@@ -1,9 +1,4 @@
-// A set of palettes with a choice of one for each tile, and the penalty that it earns.
-//
-// The color error is the sum, over opaque pixels, of the distance from the original color to the
-// one that's shown. The seam error is the sum, over pairs of opaque pixels that touch across a
-// tile's edge, of how far the step between them is from the original's step. So an edge that the
-// artist drew costs nothing. The penalty is the color error plus the seam error times its weight.
+// A set of palettes with a choice of one for each tile.
 import parallel
 import ./brush { Brushes }
 import ./floors { Floors }
@@ -11,6 +6,7 @@ import ./painter { Painter }
 import ./palette { Palette }
 import ./sheet { Band, Sheet }
 import ./window { Window, is_usual, unusual, usual }
+import ./color
 
 // A palette's number has to fit in a byte.
 pub type PaletteCount = Int where 1 <= it <= 256
@@ -35,7 +31,7 @@ pub fn Layout.painters(self) -> List<Painter> {
 }
 
 pub spec fn are_for(painters: [Painter], palettes: [Palette]) -> Bool {
-  painters.size == palettes.size and every i, painter in painters { painter.colors == palettes[i] }
+  painters.size == palettes.size and every i, own in painters { own.colors == palettes[i] }
 }
 
 // Whether the tile has a choice, and that's one of the palettes.
@@ -47,31 +43,63 @@ pub spec fn Layout.palette_of(self, at: Int) -> Palette {
   if @has_palette_for(at) { @palettes[@choices[at]] } else { [0] }
 }
 
-// Finds the slot of each of a tile's pixels.
-pub fn Layout.paint_tile(self, sheet: Sheet, painters: [Painter], at: Size, edit slots: [u8]) {
+// How one of a tile's pixels looks.
+pub spec fn Layout.shown(self, sheet: Sheet, at: Int, i: Int) -> color.Pixel {
+  palette.shown(@palette_of(at), sheet.pixel(at, i))
+}
+
+// Adds up each of a tile's pixels' distance from its original. A transparent one's is 0.
+pub spec fn Layout.color_error(self, sheet: Sheet, at: Int) -> Int {
+  opaque
+
+  range_list(0, sheet.tile_size * sheet.tile_size)
+    .sum(i => color.apart(sheet.pixel(at, i), @shown(sheet, at, i)))
+}
+
+// Finds the slot of each of a tile's pixels, and returns its color error.
+pub fn Layout.paint_tile(
+  self,
+  sheet: Sheet,
+  painters: [Painter],
+  at: Size,
+  edit slots: [u8],
+) -> Int {
   proved require are_for(painters, @palettes)
-  claim @has_palette_for(at) and slots.size == sheet.pixels(at).size
+  claim @has_palette_for(at) and slots.size == sheet.tile_size * sheet.tile_size
 
   // An opaque pixel is shown in the nearest color of its tile's palette.
-  claim every i, pixel in sheet.pixels(at) { slots[i] == palette.slot_of(@palette_of(at), pixel) }
+  claim every i, slot in slots { slot == palette.slot_of(@palette_of(at), sheet.pixel(at, i)) }
+  claim result == @color_error(sheet, at)
 
-  painters[@choices[at]].paint(sheet.pixels(at), edit slots)
+  pixels = sheet.pixels(at)
+  prove every i in 0..pixels.size {
+    painter.miss(@palette_of(at), pixels[i])
+      == color.apart(sheet.pixel(at, i), @shown(sheet, at, i))
+  } by {
+    unfold painter.miss(@palette_of(at), pixels[i])
+  }
+
+  prove pixels.sum(pixel => painter.miss(@palette_of(at), pixel)) == @color_error(sheet, at) by {
+    unfold @color_error(sheet, at)
+  }
+
+  painters[@choices[at]].paint(pixels, edit slots)
 }
 
 // Returns every pixel's slot, tile by tile.
 pub fn Layout.slots(self, sheet: Sheet) -> List<u8> {
   (painters, area) = (@painters(), sheet.tile_size * sheet.tile_size)
   var slots = List.filled(sheet.tile_count() * area, u8(0))
-  slots.parallel_chunks(
-    area,
-    (start, edit own) => @paint_tile(sheet, painters, start / area, edit own),
-  )
+  slots.parallel_chunks(area, (start, edit own) => {
+    _ = @paint_tile(sheet, painters, start / area, edit own)
+  })
+
   slots
 }
 
 pub data Score { color_error: Int, seam_error: Int, penalty: Int }
 
-fn Score.of(color_error: Int, seam_error: Int, seam_weight: SeamWeight) -> Score {
+pub fn Score.of(color_error: Int, seam_error: Int, seam_weight: SeamWeight) -> Score {
   Score { color_error, seam_error, penalty: color_error + seam_weight * seam_error }
 }
 
@@ -103,23 +131,26 @@ simd fn Layout.each_error_by<n>(
   }
 }
 
-pub fn Layout.score(self, sheet: Sheet, seam_weight: SeamWeight) -> Score {
+// The search's own, quicker count of the penalty. It's only tested, so no round is kept on its
+// word.
+pub fn Layout.estimate(self, sheet: Sheet, seam_weight: SeamWeight) -> Int {
   brushes = @brushes()
-  errors = parallel.map(sheet.bands, band => {
-    var colors = 0, seams = 0
+  doubled = parallel.map(sheet.bands, band => {
+    var sum = 0
+
+    // Each seam is counted from both of its sides.
     @each_error(sheet, band, brushes, (color_error, seam_error) => {
-      (colors, seams) = (colors + color_error, seams + seam_error)
+      sum += 2 * color_error + seam_weight * seam_error
     })
 
-    (colors, seams)
+    sum
   })
 
-  // Each seam was counted from both of its sides.
-  Score.of(errors.sum(both => both.0), errors.sum(both => both.1) / 2, seam_weight)
+  doubled.sum() / 2
 }
 
-// Returns the own score of each of a band's tiles. A seam counts for the tiles on both of its
-// sides.
+// Returns the own score of each of a band's tiles, for worst.tsv. A seam counts for the tiles on
+// both of its sides.
 pub fn Layout.tile_scores(
   self,
   sheet: Sheet,

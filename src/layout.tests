@@ -2,6 +2,7 @@ import ./color { Color, Pixel }
 import ./picture { Picture }
 import ./plain
 import ./samples
+import ./scoring
 
 fn Layout.all_tile_scores(self, sheet: Sheet, seam_weight: SeamWeight) -> List<Score> {
   sheet.bands.flat_map(band => @tile_scores(sheet, band, @brushes(), seam_weight))
@@ -10,7 +11,7 @@ fn Layout.all_tile_scores(self, sheet: Sheet, seam_weight: SeamWeight) -> List<S
 test "a step that the palettes make is penalized, and one that the artist drew isn't" {
   sheet = samples.sheet_of(1, [samples.row_of([10, 10, 200])])
   layout = Layout { palettes: [[8], [13], [203]], choices: [0, 1, 2] }
-  expect layout.score(sheet, 3)
+  expect scoring.score(sheet, layout, 3)
     == Score { color_error: 2 * (4 + 9 + 9), seam_error: 2 * 25, penalty: 194 }
   expect layout.all_tile_scores(sheet, 3).map(score => score.penalty) == [158, 168, 18]
 }
@@ -69,8 +70,11 @@ test "the score matches a model" (
   second =
     model_errors(pictures[1], size, layout.palettes, layout.choices[sheet.frames[1].first_tile..])
   (color_error, seams) = (first.0 + second.0, first.1 + second.1)
-  expect layout.score(sheet, weight)
+  expect scoring.score(sheet, layout, weight)
     == Score { color_error, seam_error: seams, penalty: color_error + weight * seams }
+  expect scoring.score(sheet, layout, weight, 1 + picks[0] % 9)
+    == scoring.score(sheet, layout, weight)
+  expect layout.estimate(sheet, weight) == color_error + weight * seams
   expect layout.all_tile_scores(sheet, weight).sum(score => score.penalty)
     == color_error + 2 * weight * seams
 }
@@ -90,7 +94,7 @@ test "the largest steps are exact, at each size of tile" {
   })
 
   layout = Layout { palettes: [[0xffffff], [0]], choices: List.filled_by(9, at => u8(at % 2)) }
-  score = layout.score(samples.sheet_of(size, [squares]), 100)
+  score = scoring.score(samples.sheet_of(size, [squares]), layout, 100)
   expect score.color_error == 9 * size * size * 9 * 255 * 255
   expect score.seam_error == 12 * size * 9 * 510 * 510
 }

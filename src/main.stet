@@ -12,6 +12,7 @@ import ./output
 import ./packing { Unplaced }
 import ./png
 import ./refine { Refined }
+import ./scoring
 import ./sheet { Sheet, TileSize }
 import ./start
 
@@ -161,7 +162,7 @@ fn summary(job: Job, refined: Refined) -> Text {
   text.add("{job.format.index_bits()}-bit indices")
   if job.format.has_clear_entry { text.add(", index 0 is transparent") }
 
-  score = refined.layout.score(job.sheet, job.seam_weight)
+  score = scoring.score(job.sheet, refined.layout, job.seam_weight)
   text.add(
     "\nkept {refined.penalties.size - 1} of {refined.rounds_tried.with_noun("round", "rounds")}, "
   )

@@ -52,7 +52,7 @@ fn picture_files(
     var slots = List.filled(pixel_count, u8(0))
     for column in 0..frame.columns {
       at = frame.first_tile + start / size + column
-      layout.paint_tile(sheet, painters, at, edit slots)
+      _ = layout.paint_tile(sheet, painters, at, edit slots)
       tile = job.format.pack_tile(layout.palettes[layout.choices[at]], sheet.pixels(at), slots)
       row.chunk(column, size).copy_from(tile)
     }

@@ -1,6 +1,6 @@
 fn expect_plain_slots(pixels: [Pixel], colors: Palette) {
   var slots = List.filled(pixels.size, u8(9))
-  Painter(colors).paint(pixels, edit slots)
+  _ = Painter(colors).paint(pixels, edit slots)
   for i, pixel in pixels {
     expect slots[i] == if pixel == color.transparent { 0 } else { palette.nearest(colors, pixel) }
   }

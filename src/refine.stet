@@ -4,25 +4,35 @@ import ./assigning
 import ./job { Job }
 import ./layout { Layout }
 import ./refitting
+import ./scoring
 import ./shaking { Study }
 
 // `penalties` has the penalty of the first layout, and then of each round that was kept.
 pub data Refined { layout: Layout, penalties: List<Int>, rounds_tried: Size }
 
 pub fn penalty_of(job: Job, layout: Layout) -> Int {
-  layout.score(job.sheet, job.seam_weight).penalty
+  claim result == true_penalty(job, layout)
+
+  scoring.score(job.sheet, layout, job.seam_weight).penalty
+}
+
+// The penalty as README.md defines it.
+pub spec fn true_penalty(job: Job, layout: Layout) -> Int {
+  opaque
+
+  scoring.penalty(job.sheet, layout, job.seam_weight)
 }
 
 pub fn refine(job: Job, start: Layout, max_rounds: Size) -> Refined {
   // The list begins with the true penalty of the start, and ends with that of the result.
-  claim result.penalties.first() == penalty_of(job, start)
-  claim result.penalties.last() == penalty_of(job, result.layout)
+  claim result.penalties.size > 0 and result.penalties[0] == true_penalty(job, start)
+  claim result.penalties[result.penalties.size - 1] == true_penalty(job, result.layout)
 
   // Each round that was kept lowered it.
   claim every i in 1..result.penalties.size { result.penalties[i] < result.penalties[i - 1] }
 
   // So the result is better than the start, or else it's the start itself.
-  claim penalty_of(job, result.layout) < penalty_of(job, start) or result.layout == start
+  claim true_penalty(job, result.layout) < true_penalty(job, start) or result.layout == start
 
   tactics = tactics_for(job)
   var best = start, lowest = penalty_of(job, start), rounds_tried: Size = 0
@@ -31,7 +41,7 @@ pub fn refine(job: Job, start: Layout, max_rounds: Size) -> Refined {
   while rounds_tried < max_rounds and lowest > 0 and failures_in_a_row < tactics.size {
     // The last penalty on the list is the one to beat.
     invariant penalties.size > 0 and penalties[penalties.size - 1] == lowest
-    invariant every round in ahead { round.penalty == penalty_of(job, round.layout) }
+    invariant every round in ahead { round.is_judged(job, lowest) }
 
     // A round that's rejected leaves the next to start from the same layout. So the more gambles
     // have been lost, the more are tried side by side, which keeps every core busy.
@@ -39,7 +49,7 @@ pub fn refine(job: Job, start: Layout, max_rounds: Size) -> Refined {
     if ahead.is_empty() {
       rounds_left = min(max_rounds - rounds_tried, tactics.size - failures_in_a_row)
       count = if coming[0].is_gamble() { min(1 + gambles_lost / 2, rounds_left) } else { 1 }
-      ahead = try_together(job, best, coming.first_items(count), edit study)
+      ahead = try_together(job, best, coming.first_items(count), edit study, lowest)
     }
 
     Round { layout: proposed, penalty } = ahead.remove(0)
@@ -83,10 +93,21 @@ fn tactics_for(job: Job) -> List<Tactic> {
 
 data Round { layout: Layout, penalty: Int }
 
+// A round can only seem to win by its true penalty.
+spec fn Round.is_judged(self, job: Job, to_beat: Int) -> Bool {
+  @penalty >= to_beat or @penalty == true_penalty(job, @layout)
+}
+
 // Returns what each tactic makes of the same layout.
-fn try_together(job: Job, layout: Layout, tactics: [Tactic], edit study: Study) -> List<Round> {
+fn try_together(
+  job: Job,
+  layout: Layout,
+  tactics: [Tactic],
+  edit study: Study,
+  to_beat: Int = Int.max_value(),
+) -> List<Round> {
   claim result.size == tactics.size
-  claim every round in result { round.penalty == penalty_of(job, round.layout) }
+  claim every round in result { round.is_judged(job, to_beat) }
 
   study.prepare(job, layout, tactics.filter_map(tactic => if tactic is :split(rank, _) {
     rank
@@ -96,7 +117,10 @@ fn try_together(job: Job, layout: Layout, tactics: [Tactic], edit study: Study) 
 
   parallel.map(tactics, tactic => {
     proposed = propose(job, layout, tactic, study)
-    Round { penalty: penalty_of(job, proposed), layout: proposed }
+
+    // The estimate is quicker, and is enough to reject most gambles.
+    is_lost = tactic.is_gamble() and proposed.estimate(job.sheet, job.seam_weight) >= to_beat
+    Round { penalty: if is_lost { to_beat } else { penalty_of(job, proposed) }, layout: proposed }
   })
 }
 

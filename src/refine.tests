@@ -13,8 +13,8 @@ fn refined_gradient(seam_weight: SeamWeight) -> Refined {
 test "weighing the seams makes them smaller" {
   sheet = samples.sheet_of(4, [samples.gradient(24, 24)])
   (ignored, weighed) = (refined_gradient(0), refined_gradient(2))
-  expect weighed.layout.score(sheet, 2).seam_error
-    < ignored.layout.score(sheet, 2).seam_error * 3 / 4
+  expect scoring.score(sheet, weighed.layout, 2).seam_error
+    < scoring.score(sheet, ignored.layout, 2).seam_error * 3 / 4
 }
 
 test "more rounds never give a worse result" (

@@ -13,6 +13,8 @@ pub inline fn high(both: u32) -> i32 { i32.wrap(both) >> 16 }
 
 // Multiplies the first and third bytes of a lane by a pair, and adds the products.
 pub inline fn dot(bytes: u32, by: u32) -> i32 {
+  claim result == Int(u8.wrap(bytes)) * low(by) + Int(u8.wrap(bytes >> 16)) * high(by)
+
   i32(bytes & 255) * low(by) + i32((bytes >> 16) & 255) * high(by)
 }
 

@@ -144,7 +144,37 @@ pub fn Sheet.tile(self, at: Size) -> Tile {
   Tile { picture, column: place % columns, row: place / columns }
 }
 
+// Where the picture that a tile belongs to is.
+pub spec fn Sheet.frame_of(self, at: Int) -> Frame {
+  if @picture_of_tile.get(at) is some(picture) and @frames.get(picture) is some(frame) {
+    frame
+  } else {
+    Frame { width: 1, height: 1, columns: 1, rows: 1, first_tile: 0 }
+  }
+}
+
+// A tile's pixel. Those in a tile go row by row.
+pub spec fn Sheet.pixel(self, at: Int, i: Int) -> Pixel {
+  opaque
+
+  start = (at - @frame_of(at).first_tile) * (@tile_size * @tile_size)
+  if @picture_of_tile.get(at) is some(picture) and @pictures.get(picture) is some(pixels) {
+    pixels.get(start + i) else color.transparent
+  } else {
+    color.transparent
+  }
+}
+
+pub inline fn Sheet.frame(self, at: Size) -> Frame {
+  claim result == @frame_of(at)
+
+  @frames[@picture_of_tile[at]]
+}
+
 pub inline fn Sheet.pixels(self, at: Size) -> [Pixel] {
+  claim at < @tile_count() and result.size == @tile_size * @tile_size
+  claim every i in 0..result.size { result[i] == @pixel(at, i) }
+
   (picture, area) = (@picture_of_tile[at], @tile_size * @tile_size)
   start = (at - @frames[picture].first_tile) * area
   @pictures[picture][start..start + area]

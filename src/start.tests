@@ -1,5 +1,6 @@
 import ./color { Pixel }
 import ./samples
+import ./scoring
 
 test "tiles of about the same color share a palette" {
   (dark, light) = (Pixel(0x101010), Pixel(0xe0e0e0))
@@ -23,5 +24,5 @@ test "a locked outline doesn't force its tiles into one palette" {
 test "art that fits is kept exactly, even if its tiles all have the same mean" {
   picture = samples.row_of([0, 100, 40, 60, 100, 0, 60, 40, 50, 50])
   job = samples.job_of(2, [picture], 3, 3)
-  expect first_layout(job).score(job.sheet, 1).penalty == 0
+  expect scoring.score(job.sheet, first_layout(job), 1).penalty == 0
 }
