@@ -2,6 +2,7 @@
 import parallel
 import ./color { Color, Pixel }
 import ./floors { Corners, Stencils }
+import ./grid
 import ./outline { Outline }
 import ./picture { Picture, Side }
 
@@ -18,28 +19,105 @@ pub table Edge | x_step: Int | y_step: Int {
 // picture's border are transparent.
 pub data Tiled { width: Side, height: Side, pixels: List<Pixel> }
 
+// The pixel that belongs at `place`, once the picture has been cut.
+spec fn tiled_pixel(picture: Picture, size: TileSize, place: Int) -> Pixel {
+  opaque
+
+  (line, columns) = (place / size, picture.width.ceil_div(size))
+  tile = line / size
+  picture.at(tile % columns * size + place % size, tile / columns * size + line % size)
+}
+
+pub spec fn Tiled.is_cut_from(self, picture: Picture, size: TileSize) -> Bool {
+  (@width, @height) == (picture.width, picture.height)
+    and @pixels.size == @height.ceil_div(size) * (@width.ceil_div(size) * size * size)
+    and every place, pixel in @pixels { pixel == tiled_pixel(picture, size, place) }
+}
+
 // The pixels are moved within their own list, a row of tiles at a time. It starts from the bottom,
 // since padding moves them further down.
-pub simd fn cut(take picture: Picture, size: TileSize) -> Tiled {
+pub fn cut(take picture: Picture, size: TileSize) -> Tiled {
+  claim result.is_cut_from(picture, size)
+
+  spec original = picture
   Picture { width, height, pixels: untiled } = take picture
-  (columns, rows) = (width.ceil_div(size), height.ceil_div(size))
-  var pixels = untiled, lines = List<Pixel>()
-  pixels.grow_to(columns * rows * size * size, color.transparent)
+  (rows, stride) = (height.ceil_div(size), width.ceil_div(size) * size * size)
+  var pixels = untiled, tiles = List<Pixel>()
+  prove size * width <= stride and height * width <= rows * stride
+  pixels.grow_to(rows * stride, color.transparent)
   for row in reverse 0..rows {
-    lines.clear()
-    lines.extend(pixels[row * size * width..min((row + 1) * size, height) * width])
-    edit tiles = pixels.chunk(row, columns * size * size)
-    if lines.size < tiles.size { tiles.fill(color.transparent) }
-    for y in 0..lines.size / width {
-      var at = y * size
-      for piece in lines.chunk(y, width).chunks(size) {
-        tiles[at..at + piece.size].copy_from(piece)
-        at += size * size
-      }
-    }
+    invariant pixels.size == rows * stride
+
+    // The rows that are left haven't been written over.
+    invariant every i in 0..min(row * size, height) * width { pixels[i] == original.pixels[i] }
+    invariant every i in row * stride..rows * stride { pixels[i] == tiled_pixel(original, size, i) }
+
+    lines = pixels[..min((row + 1) * size, height) * width]
+    cut_row(lines, width, height, size, row, edit tiles, proof_only(original))
+    prove min(row * size, height) * width <= row * stride
+    pixels[row * stride..(row + 1) * stride].copy_from(tiles)
   }
 
   Tiled { width, height, pixels }
+}
+
+// Fills `tiles` with one row of them. `lines` has the picture's pixels, down to that row's bottom.
+simd fn cut_row(
+  lines: [Pixel],
+  width: Side,
+  height: Side,
+  size: TileSize,
+  row: Size,
+  edit tiles: List<Pixel>,
+  original: ProofOnly<Picture>,
+) {
+  spec stride = width.ceil_div(size) * size * size
+  proved require (width, height) == (original.width, original.height)
+  proved require every i, pixel in lines { original.pixels.get(i) == pixel }
+  claim tiles.size == stride
+  claim every i, pixel in tiles { pixel == tiled_pixel(original, size, row * stride + i) }
+
+  tiles.clear()
+  for column in 0..width.ceil_div(size) {
+    invariant tiles.size == column * size * size
+    invariant every i, pixel in tiles { pixel == tiled_pixel(original, size, row * stride + i) }
+
+    for y in 0..size {
+      invariant tiles.size == (column * size + y) * size
+      invariant every i, pixel in tiles { pixel == tiled_pixel(original, size, row * stride + i) }
+
+      spec before = tiles.size
+      if row * size + y < height {
+        start = (row * size + y) * width + column * size
+        tiles.extend(lines[start..start + min(size, width - column * size)])
+      }
+
+      tiles.grow_to((column * size + y + 1) * size, color.transparent)
+      prove every i in before..before + size {
+        tiles[i] == tiled_pixel(original, size, row * stride + i)
+      } by {
+        place_in_tile(original, size, row, column, y, i - before)
+        unfold original.at(column * size + (i - before), row * size + y)
+      }
+    }
+  }
+}
+
+proof fn place_in_tile(picture: Picture, size: TileSize, row: Int, column: Int, y: Int, x: Int) {
+  spec columns = picture.width.ceil_div(size)
+
+  require row >= 0, 0 <= column < columns, 0 <= y < size, 0 <= x < size
+
+  claim tiled_pixel(picture, size, row * (columns * size * size) + ((column * size + y) * size + x))
+    == picture.at(column * size + x, row * size + y)
+
+  tile = row * columns + column
+  place = (tile * size + y) * size + x
+  grid.row_and_column(row, columns, column)
+  grid.row_and_column(tile, size, y)
+  grid.row_and_column(tile * size + y, size, x)
+  prove place == row * (columns * size * size) + ((column * size + y) * size + x)
+  unfold tiled_pixel(picture, size, place)
 }
 
 // Where a tile is.
@@ -49,6 +127,14 @@ pub data Tile { picture: Size, column: Size, row: Size }
 pub data Frame { width: Side, height: Side, columns: Side, rows: Side, first_tile: Size }
 
 pub fn Frame.end_tile(self) -> Int { @first_tile + @columns * @rows }
+
+// The number, within its picture, of the tile that has a pixel.
+pub spec fn Frame.tile_at(self, size: TileSize, x: Int, y: Int) -> Int {
+  y / size * @columns + x / size
+}
+
+// Where that pixel is in its tile.
+pub spec fn place_at(size: TileSize, x: Int, y: Int) -> Int { y % size * size + x % size }
 
 // Some whole rows of a picture's tiles, which one core works through. It's from row `top` up to row
 // `bottom`. A tile's choice depends on its neighbors', so the stencils reach a little further.
@@ -73,14 +159,100 @@ pub type Sheet {
   picture_of_tile: List<u32> = [],
 }
 
+// Whether the picture with this number has these tiles.
+pub spec fn Sheet.has_tiles(self, number: Int, tiled: Tiled) -> Bool {
+  @frames.get(number) is some(frame)
+    and (frame.width, frame.height) == (tiled.width, tiled.height)
+    and frame.columns == tiled.width.ceil_div(@tile_size)
+    and frame.rows == tiled.height.ceil_div(@tile_size)
+    and @pictures.get(number) is some(pixels)
+    and pixels == tiled.pixels
+    and every at in frame.first_tile..frame.first_tile + frame.columns * frame.rows {
+      @picture_of_tile.get(at) is some(owner) and owner == number
+    }
+}
+
+// Whether the picture with this number is that one, with each pixel in its place in its tile.
+pub spec fn Sheet.has_picture(self, number: Int, picture: Picture) -> Bool {
+  opaque
+
+  @frames.get(number) is some(frame)
+    and (frame.width, frame.height) == (picture.width, picture.height)
+    and every y in 0..frame.height {
+      every x in 0..frame.width {
+        at = frame.first_tile + frame.tile_at(@tile_size, x, y)
+        @frame_of(at) == frame and @pixel(at, place_at(@tile_size, x, y)) == picture.at(x, y)
+      }
+    }
+}
+
+pub proof fn keeps_the_picture(sheet: Sheet, number: Int, tiled: Tiled, picture: Picture) {
+  require sheet.has_tiles(number, tiled), tiled.is_cut_from(picture, sheet.tile_size)
+  claim sheet.has_picture(number, picture)
+
+  (frame, size) = (sheet.frames[number], sheet.tile_size)
+  prove every y in 0..frame.height {
+    every x in 0..frame.width {
+      at = frame.first_tile + frame.tile_at(size, x, y)
+      sheet.frame_of(at) == frame and sheet.pixel(at, place_at(size, x, y)) == picture.at(x, y)
+    }
+  } by {
+    keeps_the_pixel(sheet, number, tiled, picture, x, y)
+  }
+
+  unfold sheet.has_picture(number, picture)
+}
+
+proof fn keeps_the_pixel(
+  sheet: Sheet,
+  number: Int,
+  tiled: Tiled,
+  picture: Picture,
+  x: Int,
+  y: Int,
+) {
+  spec (frame, size) = (sheet.frames[number], sheet.tile_size)
+  spec at = frame.first_tile + frame.tile_at(size, x, y)
+
+  require sheet.has_tiles(number, tiled), tiled.is_cut_from(picture, sheet.tile_size)
+  require 0 <= x < picture.width, 0 <= y < picture.height
+
+  claim sheet.frame_of(at) == frame and sheet.pixel(at, place_at(size, x, y)) == picture.at(x, y)
+
+  prove x / size < frame.columns and y / size < frame.rows
+  grid.is_inside(y / size, frame.rows, frame.columns, x / size)
+  grid.is_inside(y % size, size, size, x % size)
+  grid.is_inside(
+    frame.tile_at(size, x, y),
+    frame.rows * frame.columns,
+    size * size,
+    place_at(size, x, y),
+  )
+  place = frame.tile_at(size, x, y) * (size * size) + place_at(size, x, y)
+  prove place
+    == y / size * (frame.columns * size * size) + ((x / size * size + y % size) * size + x % size)
+  place_in_tile(picture, size, y / size, x / size, y % size, x % size)
+  prove sheet.frame_of(at) == frame
+  prove place < tiled.pixels.size and tiled.pixels[place] == picture.at(x, y)
+  unfold sheet.pixel(at, place_at(size, x, y))
+}
+
 // No result depends on the bands. Tests pass `band_rows` to have several in a small picture.
 pub fn Sheet.new(
   tile_size: TileSize,
   take pictures: List<Tiled>,
   band_rows: Side? = none,
 ) -> Sheet {
+  claim result.tile_size == tile_size and result.frames.size == pictures.size
+  claim every number, tiled in pictures { result.has_tiles(number, tiled) }
+
   var sheet = Sheet { tile_size }
-  for picture in take pictures {
+  spec given = pictures
+  for number, picture in take pictures {
+    invariant sheet.tile_size == tile_size
+    invariant sheet.frames.size == number and sheet.pictures.size == number
+    invariant every earlier in 0..number { sheet.has_tiles(earlier, given[earlier]) }
+
     (width, height) = (picture.width, picture.height)
     (columns, rows) = (width.ceil_div(tile_size), height.ceil_div(tile_size))
     sheet.frames.push(Frame { width, height, columns, rows, first_tile: sheet.tile_count() })
@@ -262,14 +434,42 @@ pub inline fn Sheet.each_pair(self, edge: Edge, visit: fn(Int, Int)) {
 
 // Puts some rows of a picture back together, from the pixels of one row of its tiles.
 pub simd fn Sheet.assemble(self, frame: Frame, row: Size, tiles: [List<Pixel>]) -> List<Pixel> {
-  size = @tile_size
+  require tiles.size == frame.width.ceil_div(@tile_size), row * @tile_size < frame.height
+  claim result.size == min(@tile_size, frame.height - row * @tile_size) * frame.width
+  claim every i, pixel in result {
+    is_from(tiles, @tile_size, i % frame.width, i / frame.width, pixel)
+  }
+
+  (size, width) = (@tile_size, frame.width)
   var pixels = List<Pixel>()
-  pixels.reserve(size * frame.width)
+  pixels.reserve(size * width)
   for y in 0..min(size, frame.height - row * size) {
+    invariant pixels.size == y * width
+    invariant every i, pixel in pixels { is_from(tiles, size, i % width, i / width, pixel) }
+
     for column, tile in tiles {
-      pixels.extend(tile[y * size..][..min(size, frame.width - column * size)])
+      invariant pixels.size == y * width + min(column * size, width)
+      invariant every i, pixel in pixels { is_from(tiles, size, i % width, i / width, pixel) }
+
+      prove column * size < width
+      spec before = pixels.size
+      pixels.extend(tile[y * size..][..min(size, width - column * size)])
+      prove every i in before..pixels.size {
+        is_from(tiles, size, i % width, i / width, pixels[i])
+      } by {
+        grid.row_and_column(y, width, i - y * width)
+        grid.row_and_column(column, size, i - before)
+        unfold is_from(tiles, size, i % width, i / width, pixels[i])
+      }
     }
   }
 
   pixels
+}
+
+// Whether a row of tiles has this pixel at x, y.
+pub spec fn is_from(tiles: [List<Pixel>], size: TileSize, x: Int, y: Int, pixel: Pixel) -> Bool {
+  opaque
+
+  tiles.get(x / size) is some(tile) and tile.get(y * size + x % size) == pixel
 }
