@@ -28,8 +28,17 @@ pub fn with_alpha(color: Color, alpha: u8) -> Pixel {
   if alpha < 128 { transparent } else { color }
 }
 
-// Returns a pixel's red, green, blue and alpha. A transparent one is all zeros.
+// A pixel's red, green, blue and alpha. A transparent one is all zeros.
+pub spec fn bytes_of(pixel: Pixel) -> [u8; 4] {
+  opaque
+
+  if pixel == transparent { return [0; 4] }
+  [u8(pixel / 65_536), u8(pixel / 256 % 256), u8(pixel % 256), 255]
+}
+
 pub fn rgba(pixel: Pixel) -> [u8; 4] {
+  claim result == bytes_of(pixel)
+
   [red(pixel), green(pixel), blue(pixel), if pixel == transparent { 0 } else { 255 }]
 }
 

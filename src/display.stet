@@ -21,10 +21,22 @@ pub fn Format.index_bits(self) -> fields.Width {
 // The bytes in one packed tile.
 pub fn Format.packed_size(self, pixel_count: Size) -> Size { (pixel_count * @index_bits() + 7) / 8 }
 
-// Returns the table of colors that the display holds. Entries that aren't needed are transparent.
+// Whether the entries are a palette's colors, after the clear one. Those that aren't needed are
+// transparent.
+pub spec fn Format.is_table_of(self, colors: Palette, entries: [Pixel]) -> Bool {
+  entries.size == @entries and every index, entry in entries {
+    if colors.get(index - Int(@has_clear_entry)) is some(shade) {
+      entry == shade
+    } else {
+      entry == color.transparent
+    }
+  }
+}
+
+// Returns the table of colors that the display holds.
 pub fn Format.entries_of(self, palette: Palette) -> List<Pixel> {
   require palette.size <= @capacity()
-  claim result.size == @entries
+  claim result.size == @entries and @is_table_of(palette, result)
 
   first = Int(@has_clear_entry)
   List.filled_by(@entries, index => {
@@ -73,6 +85,14 @@ pub simd fn Format.draw_tile(
   }
 
   fields.unpack(packed, pixel_count, @index_bits()).map(index => entries[index])
+}
+
+// The index that a packed tile has for a pixel.
+pub spec fn Format.index_in(self, packed: [u8], i: Size) -> u8? {
+  opaque
+
+  if packed.size > 1 << 32 or (i + 1) * @index_bits() > 8 * packed.size { return none }
+  fields.get(packed, i * @index_bits(), @index_bits())
 }
 
 // What `index_of` promises for a pixel still holds once its tile has been packed and drawn.

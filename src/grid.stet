@@ -1,4 +1,22 @@
-// Facts for proofs about items that are kept row by row.
+// Items that are kept row by row, and facts about them for proofs.
+
+pub fn joined(rows: [List<u8>], width: Size) -> List<u8> {
+  require every row in rows { row.size == width }
+  claim result.size == rows.size * width
+  claim every y in 0..rows.size { result[y * width..(y + 1) * width] == rows[y] }
+
+  var all = List<u8>()
+  all.reserve(rows.size * width)
+  for done, row in rows {
+    invariant all.size == done * width
+    invariant every y in 0..done { all[y * width..(y + 1) * width] == rows[y] }
+
+    prove every y in 0..done { (y + 1) * width <= done * width }
+    all.extend(row)
+  }
+
+  all
+}
 
 pub proof fn row_and_column(row: Int, width: Int, column: Int) {
   require row >= 0, 0 <= column < width

@@ -13,3 +13,6 @@ pub data Job {
 }
 
 pub fn Job.capacity(self) -> Int { @format.capacity() }
+
+// The pixels in a tile.
+pub fn Job.area(self) -> Size { @sheet.tile_size * @sheet.tile_size }

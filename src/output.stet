@@ -2,84 +2,449 @@
 import parallel
 import printf
 import ./color { Pixel }
+import ./grid
 import ./job { Job }
 import ./layout { Layout, Score, are_for }
 import ./painter { Painter }
 import ./png
-import ./sheet { Frame }
+import ./sheet { Frame, is_from, place_at }
 
 pub data File { name: Text, bytes: List<u8> }
 
 const swatch_size = 16
 
+// The red, green, blue and alpha that a display draws for pixel `i` of a picture's tile `tile`, by
+// README.md's account of the three files. It's empty if they lack something that it needs.
+pub spec fn drawn(job: Job, palettes: [u8], map: [u8], tiles: [u8], tile: Int, i: Int) -> [u8] {
+  opaque
+
+  size = packed_size(job)
+  if not (0 <= i < job.area() and 0 <= tile < map.size and (tile + 1) * size <= tiles.size) {
+    return []
+  }
+
+  index = job.format.index_in(tiles[tile * size..(tile + 1) * size], i) else return []
+  at = 4 * (map[tile] * job.format.entries + index)
+  if index >= job.format.entries or at + 4 > palettes.size { return [] }
+  palettes[at..at + 4]
+}
+
+spec fn packed_size(job: Job) -> Int {
+  claim result > 0
+
+  (job.area() * job.format.index_bits() + 7) / 8
+}
+
+// Whether the map names each tile's palette, and the files draw each pixel as it looks in that.
+pub spec fn draw_layout(
+  job: Job,
+  layout: Layout,
+  frame: Frame,
+  palettes: [u8],
+  map: [u8],
+  tiles: [u8],
+) -> Bool {
+  opaque
+
+  map.size == frame.columns * frame.rows
+    and tiles.size == map.size * packed_size(job)
+    and every tile, number in map {
+      layout.choices.get(frame.first_tile + tile) == number and every i in 0..job.area() {
+        drawn(job, palettes, map, tiles, tile, i)
+          == color.bytes_of(layout.shown(job.sheet, frame.first_tile + tile, i))
+      }
+    }
+}
+
+// How a picture looks, row by row.
+pub spec fn look(job: Job, layout: Layout, frame: Frame) -> [Pixel] {
+  opaque
+
+  claim result.size == frame.width * frame.height
+
+  range_list(0, frame.width * frame.height)
+    .map(i => look_at(job, layout, frame, i % frame.width, i / frame.width))
+}
+
+pub spec fn look_at(job: Job, layout: Layout, frame: Frame, x: Int, y: Int) -> Pixel {
+  size = job.sheet.tile_size
+  layout.shown(job.sheet, frame.first_tile + frame.tile_at(size, x, y), place_at(size, x, y))
+}
+
+// Whether these are a picture's three files.
+pub spec fn are_picture_files(
+  job: Job,
+  layout: Layout,
+  frame: Frame,
+  name: Str,
+  palettes: [u8],
+  tiles: File,
+  map: File,
+  preview: File,
+) -> Bool {
+  opaque
+
+  tiles.name == "{name}.tiles"
+    and map.name == "{name}.map"
+    and preview.name == "{name}.preview.png"
+    and draw_layout(job, layout, frame, palettes, map.bytes, tiles.bytes)
+    and png.holds(preview.bytes, frame.width, frame.height, look(job, layout, frame))
+}
+
+// The first three files are shared, and then each picture has three.
+pub spec fn are_files(job: Job, layout: Layout, names: [Text], made: [File]) -> Bool {
+  names.size == job.sheet.frames.size
+    and made.size == 3 + 3 * names.size
+    and made[0].name == "palettes.bin"
+    and every n, frame in job.sheet.frames {
+      are_picture_files(
+        job,
+        layout,
+        frame,
+        names[n],
+        made[0].bytes,
+        made[3 * n + 3],
+        made[3 * n + 4],
+        made[3 * n + 5],
+      )
+    }
+}
+
 // `names` has a name for each picture.
 pub fn files(job: Job, layout: Layout, names: [Text], worst_count: Size) -> List<File> {
   require names.size == job.sheet.frames.size
+  claim are_files(job, layout, names, result)
 
-  tables = layout.palettes.map(colors => job.format.entries_of(colors))
-  shared: List<File> = [
-    File {
-      name: "palettes.bin",
-      bytes: tables.flat_map(entries => entries.flat_map(entry => copy color.rgba(entry)[..])),
-    },
+  (tables, painters) = (tables_of(job, layout), layout.painters())
+  palettes = palette_bytes(job, tables)
+  var made: List<File> = [
+    File { name: "palettes.bin", bytes: copy palettes },
     File { name: "palettes.png", bytes: swatches(job, tables) },
     File { name: "worst.tsv", bytes: worst_tiles(job, layout, names, worst_count).into_bytes() },
   ]
 
-  painters = layout.painters()
-  for_pictures = parallel.filled_by(
-    names.size,
-    i => picture_files(job, layout, painters, tables, job.sheet.frames[i], names[i]),
-  )
-  shared + for_pictures.join([])
+  saved: ProofOnly<List<u8>> = proof_only(palettes)
+  for_pictures = parallel.filled_by(names.size, n => {
+    picture_files(job, layout, painters, tables, saved, job.sheet.frames[n], names[n])
+  })
+
+  for done, (tiles, map, preview) in take for_pictures {
+    invariant made.size == 3 + 3 * done
+      and made[0].name == "palettes.bin"
+      and made[0].bytes == palettes
+    invariant every n in 0..done {
+      are_picture_files(
+        job,
+        layout,
+        job.sheet.frames[n],
+        names[n],
+        palettes,
+        made[3 * n + 3],
+        made[3 * n + 4],
+        made[3 * n + 5],
+      )
+    }
+
+    made.append([tiles, map, preview])
+  }
+
+  made
 }
 
+spec fn are_tables(job: Job, layout: Layout, tables: [List<Pixel>]) -> Bool {
+  tables.size == layout.palettes.size
+    and every number, entries in tables { job.format.is_table_of(layout.palettes[number], entries) }
+}
+
+fn tables_of(job: Job, layout: Layout) -> List<List<Pixel>> {
+  claim are_tables(job, layout, result)
+
+  layout.palettes.map(colors => job.format.entries_of(colors))
+}
+
+// Whether the bytes have each table's entries in turn.
+spec fn has_tables(job: Job, bytes: [u8], tables: [List<Pixel>]) -> Bool {
+  bytes.size == 4 * (tables.size * job.format.entries) and every at, byte in bytes {
+    tables.get(at / 4 / job.format.entries) is some(entries)
+      and entries.get(at / 4 % job.format.entries) is some(entry)
+      and byte == color.bytes_of(entry)[at % 4]
+  }
+}
+
+fn palette_bytes(job: Job, tables: [List<Pixel>]) -> List<u8> {
+  claim has_tables(job, result, tables)
+
+  count = job.format.entries
+  List.filled_by(
+    4 * (tables.size * count),
+    at => color.rgba(tables[at / 4 / count][at / 4 % count])[at % 4],
+  )
+}
+
+// Whether each of a packed tile's indices picks, from its palette's table, how that pixel looks.
+spec fn is_packed(job: Job, layout: Layout, tables: [List<Pixel>], at: Int, packed: [u8]) -> Bool {
+  opaque
+
+  layout.has_palette_for(at)
+    and tables.get(layout.choices[at]) is some(entries)
+    and every i in 0..job.area() {
+      job.format.index_in(packed, i) is some(index)
+        and entries.get(index) == layout.shown(job.sheet, at, i)
+    }
+}
+
+fn pack_tile(
+  job: Job,
+  layout: Layout,
+  painters: [Painter],
+  tables: ProofOnly<List<List<Pixel>>>,
+  at: Size,
+) -> List<u8> {
+  proved require are_for(painters, layout.palettes), are_tables(job, layout, tables)
+  claim result.size == packed_size(job) and is_packed(job, layout, tables, at, result)
+
+  (pixels, colors) = (job.sheet.pixels(at), layout.palettes[layout.choices[at]])
+  var slots = List.filled(pixels.size, u8(0))
+  _ = layout.paint_tile(job.sheet, painters, at, edit slots)
+  packed = job.format.pack_tile(colors, pixels, slots)
+  prove every i in 0..job.area() {
+    job.format.index_in(packed, i) is some(index)
+      and tables[layout.choices[at]].get(index) == layout.shown(job.sheet, at, i)
+  } by {
+    prove (i + 1) * job.format.index_bits() <= job.area() * job.format.index_bits()
+    prove job.format.index_in(packed, i) == job.format.index_of(colors, pixels[i], slots[i]) by {
+      unfold job.format.index_in(packed, i)
+    }
+  }
+
+  proof unfold is_packed(job, layout, tables, at, packed)
+  packed
+}
+
+// Whether `packed` has each of a picture's tiles in turn.
+spec fn are_packed(
+  job: Job,
+  layout: Layout,
+  tables: [List<Pixel>],
+  frame: Frame,
+  packed: [u8],
+) -> Bool {
+  size = packed_size(job)
+  packed.size == frame.columns * frame.rows * size and every tile in 0..frame.columns * frame.rows {
+    (tile + 1) * size <= packed.size
+      and is_packed(
+        job,
+        layout,
+        tables,
+        frame.first_tile + tile,
+        packed[tile * size..(tile + 1) * size],
+      )
+  }
+}
+
+fn pack_tiles(
+  job: Job,
+  layout: Layout,
+  painters: [Painter],
+  tables: ProofOnly<List<List<Pixel>>>,
+  frame: Frame,
+) -> List<u8> {
+  proved require are_for(painters, layout.palettes), are_tables(job, layout, tables)
+  claim are_packed(job, layout, tables, frame, result)
+
+  tiles = parallel.filled_by(
+    frame.columns * frame.rows,
+    tile => pack_tile(job, layout, painters, tables, frame.first_tile + tile),
+  )
+  grid.joined(tiles, job.format.packed_size(job.area()))
+}
+
+// Returns the tiles, the map and the preview.
 fn picture_files(
   job: Job,
   layout: Layout,
   painters: [Painter],
   tables: [List<Pixel>],
+  palettes: ProofOnly<List<u8>>,
   frame: Frame,
   name: Str,
-) -> List<File> {
-  proved require are_for(painters, layout.palettes)
+) -> (File, File, File) {
+  proved require are_for(painters, layout.palettes), are_tables(job, layout, tables)
+  proved require has_tables(job, palettes, tables)
+  claim are_picture_files(job, layout, frame, name, palettes, result.0, result.1, result.2)
 
-  (sheet, choices) = (job.sheet, layout.choices[frame.first_tile..frame.end_tile()])
-  pixel_count = sheet.tile_size * sheet.tile_size
-  size = job.format.packed_size(pixel_count)
-  var packed = List.filled(choices.size * size, u8(0))
-  packed.parallel_chunks(frame.columns * size, (start, edit row) => {
-    var slots = List.filled(pixel_count, u8(0))
-    for column in 0..frame.columns {
-      at = frame.first_tile + start / size + column
-      _ = layout.paint_tile(sheet, painters, at, edit slots)
-      tile = job.format.pack_tile(layout.palettes[layout.choices[at]], sheet.pixels(at), slots)
-      row.chunk(column, size).copy_from(tile)
+  map = copy layout.choices[frame.first_tile..frame.end_tile()]
+  packed = pack_tiles(job, layout, painters, proof_only(tables), frame)
+  preview = preview_of(job, layout, tables, frame, packed)
+  prove every tile in 0..map.size {
+    every i in 0..job.area() {
+      drawn(job, palettes, map, packed, tile, i)
+        == color.bytes_of(layout.shown(job.sheet, frame.first_tile + tile, i))
+    }
+  } by {
+    pixel_is_drawn(job, layout, tables, frame, palettes, map, packed, tile, i)
+  }
+
+  prove draw_layout(job, layout, frame, palettes, map, packed) by {
+    unfold draw_layout(job, layout, frame, palettes, map, packed)
+  }
+
+  (
+    File { name: "{name}.tiles", bytes: packed },
+    File { name: "{name}.map", bytes: map },
+    File { name: "{name}.preview.png", bytes: preview },
+  )
+}
+
+proof fn pixel_is_drawn(
+  job: Job,
+  layout: Layout,
+  tables: [List<Pixel>],
+  frame: Frame,
+  palettes: [u8],
+  map: [u8],
+  packed: [u8],
+  tile: Int,
+  i: Int,
+) {
+  require are_tables(job, layout, tables),
+    has_tables(job, palettes, tables),
+    are_packed(job, layout, tables, frame, packed)
+  require 0 <= tile < map.size, map.size == frame.columns * frame.rows, 0 <= i < job.area()
+  require layout.choices.get(frame.first_tile + tile) == map[tile]
+  claim drawn(job, palettes, map, packed, tile, i)
+    == color.bytes_of(layout.shown(job.sheet, frame.first_tile + tile, i))
+
+  own = packed[tile * packed_size(job)..(tile + 1) * packed_size(job)]
+  prove is_packed(job, layout, tables, frame.first_tile + tile, own)
+  unfold is_packed(job, layout, tables, frame.first_tile + tile, own)
+  index = job.format.index_in(own, i) else 0
+  pixel = layout.shown(job.sheet, frame.first_tile + tile, i)
+  prove job.format.index_in(own, i) == index
+    and map[tile] < tables.size
+    and tables[map[tile]].get(index) == pixel
+  grid.row_and_column(map[tile], job.format.entries, index)
+  grid.is_inside(map[tile], tables.size, job.format.entries, index)
+  at = 4 * (map[tile] * job.format.entries + index)
+  prove every c in 0..4 { palettes[at + c] == color.bytes_of(pixel)[c] }
+  unfold drawn(job, palettes, map, packed, tile, i)
+}
+
+// The preview is drawn from the very bytes that are saved.
+fn preview_of(
+  job: Job,
+  layout: Layout,
+  tables: [List<Pixel>],
+  frame: Frame,
+  packed: [u8],
+) -> List<u8> {
+  proved require are_packed(job, layout, tables, frame, packed)
+  claim png.holds(result, frame.width, frame.height, look(job, layout, frame))
+
+  spec whole = look(job, layout, frame)
+  (width, size) = (frame.width, job.sheet.tile_size)
+  part_size = size * png.row_size(width)
+  var rows = List.filled(frame.height * png.row_size(width), u8(0))
+  rows.parallel_chunks(part_size, (start, edit part) => {
+    invariant every at in 0..min(start, rows.size) { rows[at] == png.row_byte(whole, width, at) }
+
+    row = start / part_size
+    pixels = draw_row(job, layout, tables, frame, packed, row)
+    png.write_rows(pixels, width, edit part)
+    prove start == row * size * (1 + 4 * width)
+    prove every at in 0..part.size { part[at] == png.row_byte(whole, width, start + at) } by {
+      png.rows_of_part(pixels, whole, width, row * size, part.size / (1 + 4 * width), at)
     }
   })
 
-  // The preview is drawn from the very bytes that are saved.
-  preview = png.encode_in_parts(frame.width, frame.height, sheet.tile_size, row => {
-    drawn = List.filled_by(frame.columns, column => {
-      i = row * frame.columns + column
-      pixels = job.format.draw_tile(tables[choices[i]], packed.chunk(i, size), pixel_count)
+  file = png.file_around(width, frame.height, rows)
+  prove png.are_rows(rows, width, frame.height, whole)
+    and png.is_around(file, width, frame.height, rows)
+  proof unfold png.holds(file, width, frame.height, whole)
+  file
+}
 
-      // The search isn't proved to keep the locks, so a bug in it has to stop here.
-      if not job.locks.are_kept(sheet.pixels(frame.first_tile + i), pixels) {
-        panic("a locked color was lost")
-      }
+// Returns the rows of a picture's pixels that one row of its tiles covers.
+fn draw_row(
+  job: Job,
+  layout: Layout,
+  tables: [List<Pixel>],
+  frame: Frame,
+  packed: [u8],
+  row: Size,
+) -> List<Pixel> {
+  require row < frame.rows
+  proved require are_packed(job, layout, tables, frame, packed)
+  claim every i, pixel in result {
+    look(job, layout, frame).get(row * job.sheet.tile_size * frame.width + i) == pixel
+  }
 
-      pixels
-    })
+  (width, size) = (frame.width, job.sheet.tile_size)
+  prove every column in 0..frame.columns {
+    row * frame.columns + column < frame.columns * frame.rows
+  }
 
-    sheet.assemble(frame, row, drawn)
-  })
+  tiles = List.filled_by(
+    frame.columns,
+    column => draw_tile(job, layout, tables, frame, packed, row * frame.columns + column),
+  )
+  pixels = job.sheet.assemble(frame, row, tiles)
+  prove every i, pixel in pixels {
+    look(job, layout, frame).get(row * size * width + i) == pixel
+  } by {
+    (x, y) = (i % width, i / width)
+    prove y < size and row * size + y < frame.height
+    unfold is_from(tiles, size, x, y, pixel)
+    grid.row_and_column(row, size, y)
+    grid.is_inside(y, size, size, x % size)
+    prove pixel == tiles[x / size][y * size + x % size]
+    prove pixel == layout.shown(
+      job.sheet,
+      frame.first_tile + (row * frame.columns + x / size),
+      y * size + x % size,
+    )
+    prove pixel == look_at(job, layout, frame, x, row * size + y)
+    looks_at(job, layout, frame, x, row * size + y)
+    prove row * size * width + i == (row * size + y) * width + x
+  }
 
-  [
-    File { name: "{name}.tiles", bytes: packed },
-    File { name: "{name}.map", bytes: copy choices },
-    File { name: "{name}.preview.png", bytes: preview },
-  ]
+  pixels
+}
+
+pub proof fn looks_at(job: Job, layout: Layout, frame: Frame, x: Int, y: Int) {
+  require 0 <= x < frame.width, 0 <= y < frame.height
+  claim look(job, layout, frame).get(y * frame.width + x) == look_at(job, layout, frame, x, y)
+
+  grid.row_and_column(y, frame.width, x)
+  grid.is_inside(y, frame.height, frame.width, x)
+  unfold look(job, layout, frame)
+}
+
+fn draw_tile(
+  job: Job,
+  layout: Layout,
+  tables: [List<Pixel>],
+  frame: Frame,
+  packed: [u8],
+  tile: Size,
+) -> List<Pixel> {
+  require tile < frame.columns * frame.rows
+  proved require are_packed(job, layout, tables, frame, packed)
+  claim result.size == job.area()
+  claim every i, pixel in result { pixel == layout.shown(job.sheet, frame.first_tile + tile, i) }
+
+  (at, size) = (frame.first_tile + tile, job.format.packed_size(job.area()))
+  own = packed[tile * size..(tile + 1) * size]
+  pixels = job.format.draw_tile(tables[layout.choices[at]], own, job.area())
+  prove is_packed(job, layout, tables, at, own)
+  prove every i, pixel in pixels { pixel == layout.shown(job.sheet, at, i) } by {
+    unfold is_packed(job, layout, tables, at, own)
+    unfold job.format.index_in(own, i)
+  }
+
+  // The search isn't proved to keep the locks, so a bug in it has to stop here.
+  if not job.locks.are_kept(job.sheet.pixels(at), pixels) { panic("a locked color was lost") }
+  pixels
 }
 
 // Each palette is a row of squares.

@@ -4,6 +4,7 @@ import crc
 import cursor
 import gzip
 import ./color { Pixel }
+import ./grid
 import ./picture { Picture, Side }
 
 const signature: [u8; 8] = [0x89, 'P', 'N', 'G', '\r', '\n', 0x1a, '\n']
@@ -31,28 +32,106 @@ pub inline fn encode_in_parts(
   part_height: Side,
   draw: pure fn(Int) -> List<Pixel>,
 ) -> List<u8> {
-  row_size = 1 + 4 * width
-  var rows = List.filled(height * row_size, u8(0))
-  rows.parallel_chunks(part_height * row_size, (start, edit part) => {
-    pixels = draw(start / row_size / part_height)
-    for y in 0..part.size / row_size {
-      write_rgba(pixels.chunk(y, width), edit part.chunk(y, row_size)[1..])
-    }
+  var rows = List.filled(height * row_size(width), u8(0))
+  rows.parallel_chunks(part_height * row_size(width), (start, edit part) => {
+    write_rows(draw(start / row_size(width) / part_height), width, edit part)
   })
 
   file_around(width, height, rows)
 }
 
+// The bytes that a row is written in, before it's compressed.
+pub inline fn row_size(width: Side) -> Size { 1 + 4 * width }
+
+// One of those bytes. Each row begins with a 0, for no filter.
+pub spec fn row_byte(pixels: [Pixel], width: Side, at: Int) -> u8 {
+  opaque
+
+  (y, k) = (at / (1 + 4 * width), at % (1 + 4 * width))
+  if k <= 0 { return 0 }
+  color.bytes_of(pixels.get(y * width + (k - 1) / 4) else color.transparent)[(k - 1) % 4]
+}
+
+// Whether the file is what `file_around` makes of these pixels' rows.
+pub spec fn holds(file: [u8], width: Side, height: Side, pixels: [Pixel]) -> Bool {
+  opaque
+
+  any rows: List<u8> {
+    are_rows(rows, width, height, pixels) and is_around(file, width, height, rows)
+  }
+}
+
+pub spec fn are_rows(rows: [u8], width: Side, height: Side, pixels: [Pixel]) -> Bool {
+  rows.size == height * (1 + 4 * width)
+    and every at, byte in rows { byte == row_byte(pixels, width, at) }
+}
+
+pub spec fn is_around(file: [u8], width: Side, height: Side, rows: [u8]) -> Bool {
+  known_file(width, height, rows) is some(made) and made == file
+}
+
+// To a proof, this is none if the call doesn't return.
+pub fn known_file(width: Side, height: Side, rows: [u8]) -> List<u8>? {
+  file_around(width, height, rows)
+}
+
+pub fn write_rows(pixels: [Pixel], width: Side, edit bytes: [u8]) {
+  require bytes.size % row_size(width) == 0, pixels.size == bytes.size / row_size(width) * width
+  claim every at, byte in bytes { byte == row_byte(pixels, width, at) }
+
+  size = row_size(width)
+  for y in 0..bytes.size / size {
+    invariant every at in 0..y * size { bytes[at] == row_byte(pixels, width, at) }
+
+    prove (y + 1) * size <= bytes.size
+    bytes[y * size] = 0
+    write_rgba(pixels[y * width..(y + 1) * width], edit bytes[y * size + 1..(y + 1) * size])
+    prove every at in y * size..(y + 1) * size { bytes[at] == row_byte(pixels, width, at) } by {
+      grid.row_and_column(y, size, at - y * size)
+      unfold row_byte(pixels, width, at)
+    }
+  }
+}
+
+// Some whole rows have the same bytes by themselves as in their picture, where they start at `top`.
+pub proof fn rows_of_part(
+  part: [Pixel],
+  whole: [Pixel],
+  width: Side,
+  top: Int,
+  count: Int,
+  at: Int,
+) {
+  require top >= 0, part.size == count * width, 0 <= at < count * (1 + 4 * width)
+  require every i, pixel in part { whole.get(top * width + i) == pixel }
+  claim row_byte(part, width, at) == row_byte(whole, width, top * (1 + 4 * width) + at)
+
+  size = 1 + 4 * width
+  (y, k) = (at / size, at % size)
+  prove y < count
+  grid.row_and_column(top + y, size, k)
+  if k > 0 {
+    grid.is_inside(y, count, width, (k - 1) / 4)
+    prove whole.get(top * width + (y * width + (k - 1) / 4)) == part[y * width + (k - 1) / 4]
+  }
+
+  unfold row_byte(part, width, at)
+  unfold row_byte(whole, width, top * (1 + 4 * width) + at)
+}
+
 simd fn write_rgba(pixels: [Pixel], edit bytes: [u8]) {
   require bytes.size == 4 * pixels.size
+  claim every at, byte in bytes { byte == color.bytes_of(pixels[at / 4])[at % 4] }
 
   for i, pixel in pixels {
+    invariant every at in 0..4 * i { bytes[at] == color.bytes_of(pixels[at / 4])[at % 4] }
+
     [red, green, blue, alpha] = color.rgba(pixel)
     (bytes[4 * i], bytes[4 * i + 1], bytes[4 * i + 2], bytes[4 * i + 3]) = (red, green, blue, alpha)
   }
 }
 
-fn file_around(width: Side, height: Side, rows: [u8]) -> List<u8> {
+pub fn file_around(width: Side, height: Side, rows: [u8]) -> List<u8> {
   header = concat([u32(width).be_bytes(), u32(height).be_bytes(), [8, 6, 0, 0, 0]])
   var file = copy signature[..]
   put_chunk(edit file, "IHDR", header)
