@@ -15,31 +15,65 @@ import ./window { Trial, Window, is_usual, unusual, usual }
 //
 // A tile only moves to a palette that already has its locked colors.
 pub fn reassign(job: Job, layout: Layout) -> Assigned {
+  claim result.choices.size == layout.choices.size and are_allowed(job, layout, 0, result.choices)
+
   paints = layout.paints(job.sheet)
-  parts = parallel.map(job.sheet.shares, share => {
-    var part = Assigned { choices: [], pulls: Pulls(layout.palettes) }
-    for band in job.sheet.bands[share.0..share.1] {
-      if is_usual(job.sheet.tile_size, paints.brushes) {
-        reassign_band<usual>(job, layout, paints, band, edit part)
-      } else {
-        reassign_band<unusual>(job, layout, paints, band, edit part)
-      }
+  parts = parallel.map(
+    job.sheet.shares,
+    share => reassign_share(job, layout, paints, job.sheet.bands[share.0..share.1]),
+  )
+
+  var choices = copy layout.choices, pulls = Pulls(layout.palettes)
+  for part in parts {
+    invariant choices.size == layout.choices.size and are_allowed(job, layout, 0, choices)
+
+    for run in part.runs {
+      invariant choices.size == layout.choices.size and are_allowed(job, layout, 0, choices)
+
+      choices[run.first..run.first + run.choices.size].copy_from(run.choices)
     }
 
-    part
-  })
-
-  var whole = Assigned { choices: [], pulls: Pulls(layout.palettes) }
-  for part in parts {
-    whole.choices.extend(part.choices)
-    whole.pulls.merge(part.pulls)
+    pulls.merge(part.pulls)
   }
 
-  whole
+  Assigned { choices, pulls }
+}
+
+// Whether each of the tiles from `first` on has stayed, or has moved to a palette with its locked
+// colors.
+pub spec fn are_allowed(job: Job, layout: Layout, first: Int, choices: [u8]) -> Bool {
+  every i, choice in choices { is_allowed(job, layout, first + i, choice) }
+}
+
+pub spec fn is_allowed(job: Job, layout: Layout, at: Int, choice: u8) -> Bool {
+  layout.choices.get(at) == choice or job.locks.allow(at, layout.palettes, choice)
 }
 
 // The tiles' new choices, and what pulls on the palettes' colors once they're made.
 pub data Assigned { choices: List<u8>, pulls: Pulls }
+
+// The same for some bands, with a run of choices for each.
+data Part { runs: List<Run>, pulls: Pulls }
+data Run { first: Size, choices: List<u8> }
+
+fn reassign_share(job: Job, layout: Layout, paints: Paints, bands: [Band]) -> Part {
+  claim every run in result.runs { are_allowed(job, layout, run.first, run.choices) }
+
+  var runs = List<Run>(), pulls = Pulls(layout.palettes)
+  for band in bands {
+    invariant every run in runs { are_allowed(job, layout, run.first, run.choices) }
+
+    runs.push(
+      if is_usual(job.sheet.tile_size, paints.brushes) {
+        reassign_band<usual>(job, layout, paints, band, edit pulls)
+      } else {
+        reassign_band<unusual>(job, layout, paints, band, edit pulls)
+      }
+    )
+  }
+
+  Part { runs, pulls }
+}
 
 // One pass down a band. `choices` is for the picture's tiles from `first_choice` on.
 data Sweep<n> {
@@ -68,7 +102,15 @@ data Finalist { column: u32, number: u8, seams: Int }
 // Each half trails the one before by a row, so all of the work is done in one pass. The rows just
 // outside the band are worked out again here, to the same result, so that bands needn't wait for
 // each other.
-fn reassign_band<n>(job: Job, layout: Layout, paints: Paints, band: Band, edit result: Assigned) {
+fn reassign_band<n>(
+  job: Job,
+  layout: Layout,
+  paints: Paints,
+  band: Band,
+  edit pulls: Pulls,
+) -> Run {
+  claim are_allowed(job, layout, result.first, result.choices)
+
   window = Window<n>(job.sheet.tiles_of(band.picture), paints.brushes)
   (columns, first_tile) = (window.tiles.columns, window.tiles.first)
   (top, bottom) = (max(band.top - 3, 0), min(band.bottom + 2, window.tiles.rows))
@@ -89,34 +131,51 @@ fn reassign_band<n>(job: Job, layout: Layout, paints: Paints, band: Band, edit r
   }
 
   for row in top..band.bottom + 2 {
+    invariant identical(sweep.job, job) and identical(sweep.layout, layout)
+    invariant sweep.first_tile() == first_tile + top * columns and sweep.is_allowed()
+
     if row < bottom {
       choices = layout.choices[first_tile + row * columns..][..columns]
       sweep.window.paint(row, choices)
-      if band.has_row(row) { sweep.window.tally(row, choices, edit result.pulls) }
+      if band.has_row(row) { sweep.window.tally(row, choices, edit pulls) }
     }
 
-    if max(band.top - 2, 0) <= row - 1 < bottom {
-      sweep.improve_half(row - 1, 0, edit result.pulls)
-    }
+    if max(band.top - 2, 0) <= row - 1 < bottom { sweep.improve_half(row - 1, 0, edit pulls) }
 
-    if max(band.top - 1, 0) <= row - 2 { sweep.improve_half(row - 2, 1, edit result.pulls) }
+    if max(band.top - 1, 0) <= row - 2 { sweep.improve_half(row - 2, 1, edit pulls) }
     if band.has_row(row - 2) and job.seam_weight > 0 {
-      sweep.window.link(row - 2, edit result.pulls.links)
+      sweep.window.link(row - 2, edit pulls.links)
     }
   }
 
-  result.choices.extend(sweep.choices[(band.top - top) * columns..(band.bottom - top) * columns])
+  start = (band.top - top) * columns
+  Run {
+    first: first_tile + top * columns + start,
+    choices: copy sweep.choices[start..(band.bottom - top) * columns],
+  }
 }
+
+// The sheet's number for the tile of the first choice.
+spec fn Sweep.first_tile<n>(self) -> Int { @window.tiles.first + @first_choice }
+
+spec fn Sweep.is_allowed<n>(self) -> Bool { are_allowed(@job, @layout, @first_tile(), @choices) }
 
 // Moves each tile to the first palette with the lowest penalty, unless its own is as good. Each
 // step leaves the next fewer palettes to look at.
 fn Sweep.improve_half<n>(edit self, row: Size, half: Size, edit pulls: Pulls) {
+  proved require @is_allowed()
+  claim @is_allowed() and @first_tile() == (old self).first_tile()
+
   first = (row + half) % 2
   @find_penalties(row, first)
   for group in 0..@layout.palettes.size.ceil_div(lanes) {
+    invariant @is_allowed() and @first_tile() == (old self).first_tile()
+
     doubt_count = @find_doubts(row, first, group)
     trial_count = @list_trials(row, group, doubt_count)
     for i in 0..@try_edges(row, trial_count) {
+      invariant @is_allowed() and @first_tile() == (old self).first_tile()
+
       Finalist { column, number, seams } = @finalists[i]
       at = @window.tiles.first + row * @window.tiles.columns + column
       penalty =
@@ -201,6 +260,15 @@ simd fn Sweep.try_edges<n>(edit self, row: Size, trial_count: Size) -> Size {
 }
 
 fn Sweep.move<n>(edit self, row: Size, column: Size, number: u8, edit pulls: Pulls) {
+  proved require @is_allowed()
+  proved require is_allowed(
+    @job,
+    @layout,
+    @window.tiles.first + row * @window.tiles.columns + column,
+    number,
+  )
+  claim @is_allowed() and @first_tile() == (old self).first_tile()
+
   before = replace(edit @choices[row * @window.tiles.columns + column - @first_choice], number)
   if @band.has_row(row) {
     // Adding to the totals' negatives subtracts from them.
@@ -215,6 +283,8 @@ fn Sweep.move<n>(edit self, row: Size, column: Size, number: u8, edit pulls: Pul
 }
 
 fn Sweep.has_locks<n>(self, at: Size, number: u8) -> Bool {
+  claim if result { @job.locks.allow(at, @layout.palettes, number) }
+
   @job.locks.needs(at).all(shade => @layout.palettes[number].has(shade))
 }
 
@@ -224,6 +294,8 @@ fn Sweep.has_locks<n>(self, at: Size, number: u8) -> Bool {
 // A tile may move to any palette that has room to pin its locked colors, so the caller has to fit
 // the palettes again.
 pub fn rehome(job: Job, layout: Layout, replaced: [Int]) -> List<u8> {
+  claim result.size == layout.choices.size
+
   (sheet, paints) = (job.sheet, layout.paints(job.sheet))
   var pins = job.locks.all_pins(layout.choices, job.palette_count)
   is_replaced = List.filled_by(job.palette_count, number => replaced.has(number))

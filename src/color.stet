@@ -85,6 +85,12 @@ pub fn distance(a: Color, b: Color) -> Int {
   shift(a, b).strength()
 }
 
+pub spec fn has_no_repeats(colors: [Color]) -> Bool {
+  every j in 0..colors.size {
+    every i in 0..j { colors[i] != colors[j] }
+  }
+}
+
 // Reads a color such as ff8800 or #FF8800.
 pub fn parse(text: Str) -> Color? {
   digits = text.trim_prefix("#")

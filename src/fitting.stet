@@ -21,17 +21,32 @@ pub fn group_by_color(job: Job, tiles: [Size], count: palette.ColorCount) -> Lis
 
 // Returns the tiles that use one palette.
 pub simd fn members(choices: [u8], number: Int) -> List<Size> {
+  claim every at, choice in choices { choice != number or result.has(at) }
+
   var tiles = List<Size>(), wanted = u8(number), whole = choices.size / 64 * 64
   for first in 0..whole by 64 {
+    invariant every at in 0..first { choices[at] != number or tiles.has(at) }
+
     block = choices[first..][..64]
     var left = masks.bitmask_x64(k => block[k] == wanted)
     while left != 0 {
+      invariant every at in 0..first { choices[at] != number or tiles.has(at) }
+      invariant every k in 0..64 {
+        block[k] != number or has_bit(left, k) or tiles.has(first + k)
+      }
+
       tiles.push(first + masks.first_set_bit(left))
       left = masks.clear_first_set_bit(left)
+    }
+
+    prove every at in first..first + 64 { choices[at] != number or tiles.has(at) } by {
+      prove block[at - first] == choices[at] and not has_bit(left, at - first)
     }
   }
 
   for at in whole..choices.size {
+    invariant every earlier in 0..at { choices[earlier] != number or tiles.has(earlier) }
+
     if choices[at] == wanted { tiles.push(at) }
   }
 
@@ -57,5 +72,12 @@ fn collect(job: Job, tiles: [Size]) -> List<Swatch> {
 
 // Makes a new palette for some tiles, whose locked colors have to fit in one.
 pub fn fit_tiles(job: Job, tiles: [Size]) -> Palette {
+  claim every at in tiles { job.locks.are_met(at, result) }
+
   quantize.fit(swatches_of(job, tiles), job.capacity(), job.locks.pins_of(tiles).colors())
+}
+
+// Whether these colors have the locked ones of each tile that chose the palette with this number.
+pub spec fn serves(job: Job, choices: [u8], number: Int, colors: Palette) -> Bool {
+  every at, choice in choices { choice != number or job.locks.are_met(at, colors) }
 }

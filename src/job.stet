@@ -1,6 +1,6 @@
 // What the artist asked for.
 import ./display { Format }
-import ./layout { PaletteCount, SeamWeight }
+import ./layout { Layout, PaletteCount, SeamWeight }
 import ./locks { Locks }
 import ./sheet { Sheet }
 
@@ -16,3 +16,13 @@ pub fn Job.capacity(self) -> Int { @format.capacity() }
 
 // The pixels in a tile.
 pub fn Job.area(self) -> Size { @sheet.tile_size * @sheet.tile_size }
+
+// Whether the layout has the job's count of palettes, and a choice for each tile.
+pub spec fn Job.is_shape_of(self, layout: Layout) -> Bool {
+  layout.palettes.size == @palette_count and layout.choices.size == @locks.set_of_tile.size
+}
+
+// Whether each tile's palette has that tile's locked colors.
+pub spec fn Job.is_met_by(self, layout: Layout) -> Bool {
+  @is_shape_of(layout) and @locks.are_held(layout.palettes, layout.choices)
+}

@@ -172,6 +172,8 @@ fn load(file: [u8], tile_size: TileSize) -> Loaded {
 }
 
 fn read_job(options: Options) -> Job {
+  claim if succeeds { result.locks.are_for(result.sheet) }
+
   locked = parse_locks(options.lock)
   sheet = read_sheet(options.pictures, options.tile)
   format = Format {

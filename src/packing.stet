@@ -19,6 +19,10 @@ pub fn pack(
   capacity: ColorCount,
   max_work: Int,
 ) -> List<u8> fails Unplaced {
+  claim if succeeds {
+    result.size == sets.size and every bin in result { bin < bin_count }
+  }
+
   if sets.find_where(set => set.size > capacity) is some(set) {
     fail Unplaced { set, reason: :too_many_colors }
   }
@@ -26,7 +30,7 @@ pub fn pack(
   var search = Search(sets, bin_count, capacity, max_work), patience = 1
   loop {
     match search.run(patience) {
-      :packed => return search.item_of_set.map(item => search.bin_of(item))
+      :packed => return search.item_of_set.map(item => search.bin_of(item, bin_count))
       :exhausted => fail Unplaced { set: search.hardest_set(), reason: :no_room }
       :out_of_work => fail Unplaced { set: search.hardest_set(), reason: :gave_up }
       // An early mistake takes too long to undo step by step, so start again with the hard sets
@@ -61,6 +65,8 @@ fn Search.new(
   capacity: ColorCount,
   max_work: Int,
 ) -> Search {
+  claim result.item_of_set.size == sets.size
+
   var search = Search { capacity, work_left: max_work, bins: List.filled(bin_count, Set<Size>()) }
   var item_numbers = Map<List<Color>, Size>(), color_numbers = Map<Color, Size>()
   for first_set, set in sets {
@@ -89,8 +95,10 @@ fn Search.new(
   search
 }
 
-fn Search.bin_of(self, item: Size) -> u8 {
-  u8(@items[item].missing.find(0) else panic("every item was placed"))
+fn Search.bin_of(self, item: Size, bin_count: PaletteCount) -> u8 {
+  claim result < bin_count
+
+  u8(@items[item].missing[..bin_count].find(0) else panic("every item was placed"))
 }
 
 fn Search.hardest_set(self) -> Size {

@@ -76,6 +76,7 @@ pub fn nearest(palette: Palette, wanted: Color) -> u8 {
 // Sorts the colors from dark to light, and drops repeats. With no colors, the palette is black.
 pub fn tidied(take colors: List<Color>) -> Palette {
   require colors.size <= 256
+  claim every shade in colors { result.has(shade) }
 
   if colors.is_empty() { return [0] }
   var sorted = colors

@@ -160,14 +160,19 @@ const swatches_in_a_part = 16_384
 // moves each of the results to the mean of those that are nearest to it, as in k-means.
 pub fn fit(take colors: List<Swatch>, count: ColorCount, pins: Set<Color> = Set()) -> Palette {
   require pins.size <= count
+  claim every pin in pins { result.has(pin) }
 
   var others = colors
   for pin in pins { discount(edit others, pin) }
   clusters = quantize(edit others, count - pins.size)
   first_colors = pins.keys() + clusters.map(cluster => cluster.mean())
   if first_colors.is_empty() { return [0] }
+  spec first = first_colors
   var fitted: Palette = first_colors
   for _ in 0..polishing_passes {
+    invariant fitted.size >= pins.size
+      and every slot in 0..pins.size { fitted[slot] == first[slot] }
+
     (brushes, blank) = (Brushes([copy fitted]), List.filled(fitted.size, Total {}))
     totals = parallel.fold(
       clusters.size,
@@ -182,5 +187,6 @@ pub fn fit(take colors: List<Swatch>, count: ColorCount, pins: Set<Color> = Set(
     for slot in pins.size..fitted.size { fitted[slot] = totals[slot].mean() else fitted[slot] }
   }
 
+  prove every pin in pins { fitted.has(pin) }
   palette.tidied(fitted)
 }

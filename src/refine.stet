@@ -34,6 +34,9 @@ pub fn refine(job: Job, start: Layout, max_rounds: Size) -> Refined {
   // So the result is better than the start, or else it's the start itself.
   claim true_penalty(job, result.layout) < true_penalty(job, start) or result.layout == start
 
+  // No round loses a locked color.
+  claim if job.is_met_by(start) { job.is_met_by(result.layout) }
+
   tactics = tactics_for(job)
   var best = start, lowest = penalty_of(job, start), rounds_tried: Size = 0
   var penalties: List<Int> = [lowest], turn: Size = 0, failures_in_a_row = 0, study = Study()
@@ -42,6 +45,9 @@ pub fn refine(job: Job, start: Layout, max_rounds: Size) -> Refined {
     // The last penalty on the list is the one to beat.
     invariant penalties.size > 0 and penalties[penalties.size - 1] == lowest
     invariant every round in ahead { round.is_judged(job, lowest) }
+    invariant if job.is_met_by(start) {
+      job.is_met_by(best) and every round in ahead { job.is_met_by(round.layout) }
+    }
 
     // A round that's rejected leaves the next to start from the same layout. So the more gambles
     // have been lost, the more are tried side by side, which keeps every core busy.
@@ -108,6 +114,9 @@ fn try_together(
 ) -> List<Round> {
   claim result.size == tactics.size
   claim every round in result { round.is_judged(job, to_beat) }
+  claim if job.is_met_by(layout) {
+    every round in result { job.is_met_by(round.layout) }
+  }
 
   study.prepare(job, layout, tactics.filter_map(tactic => if tactic is :split(rank, _) {
     rank
@@ -128,6 +137,8 @@ fn try_together(
 const steps_after_a_shake = 4
 
 fn propose(job: Job, layout: Layout, tactic: Tactic, study: Study) -> Layout {
+  claim if job.is_met_by(layout) { job.is_met_by(result) }
+
   var shaken = match tactic {
     :nothing => return alternate(job, layout)
     :rebuild => shaking.rebuild(job, layout)
@@ -142,6 +153,8 @@ fn propose(job: Job, layout: Layout, tactic: Tactic, study: Study) -> Layout {
 
 // Assigns the tiles to the palettes, and then refits the palettes to their tiles.
 fn alternate(job: Job, take layout: Layout) -> Layout {
+  claim if job.is_met_by(layout) { job.is_met_by(result) }
+
   assigned = assigning.reassign(job, layout)
   var moved = layout
   moved.choices = take assigned.choices

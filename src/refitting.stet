@@ -12,6 +12,7 @@ import ./layout { Layout }
 import ./palette { Palette }
 import ./pulls { Pulls }
 import ./sheet { Edge }
+import ./total { Total }
 
 const sweeps = 8
 
@@ -27,7 +28,13 @@ data Slot { own: Point, weight: F64, first_spring: Size, end_spring: Size, is_fr
 // The slots of all the palettes, numbered as in Pulls.
 data System { slots: List<Slot>, springs: List<Spring> }
 
-fn System.of(job: Job, layout: Layout, colors: [Color], pulls: Pulls) -> System {
+fn System.of(
+  job: Job,
+  layout: Layout,
+  colors: [Color],
+  pinned: [Set<Color>],
+  pulls: Pulls,
+) -> System {
   weight = job.seam_weight
   links = if weight > 0 { pulls.links.all[..] } else { [] }
   var ends = List.filled(colors.size, Size(0)), sums = copy pulls.totals
@@ -65,7 +72,7 @@ fn System.of(job: Job, layout: Layout, colors: [Color], pulls: Pulls) -> System 
   }
 
   var slots = List<Slot>()
-  for number, pins in job.locks.all_pinned(layout.choices, layout.palettes.size) {
+  for number, pins in pinned {
     for shade in layout.palettes[number] {
       (at, sum) = (slots.size, sums[slots.size])
       slots.push(Slot {
@@ -167,8 +174,13 @@ fn to_color(point: Point) -> Color {
 
 // A pinned color stays where it is, and a color that no pixel uses is dropped.
 pub fn refit(job: Job, layout: Layout, pulls: Pulls) -> List<Palette> {
+  claim if job.is_met_by(layout) {
+    job.is_met_by(Layout { palettes: result, choices: layout.choices })
+  }
+
+  pinned = job.locks.all_pinned(layout.choices, layout.palettes.size)
   colors = layout.palettes.flat_map(own => copy own[..])
-  var system = System.of(job, layout, colors, pulls)
+  var system = System.of(job, layout, colors, pinned, pulls)
   var points = system.settle(colors)
   if system.could_depend_on_order(points) {
     system.put_in_order(job, layout, pulls)
@@ -176,11 +188,25 @@ pub fn refit(job: Job, layout: Layout, pulls: Pulls) -> List<Palette> {
   }
 
   List.filled_by(layout.palettes.size, number => {
-    var used = List<Color>()
-    for at in pulls.first_slots[number]..pulls.first_slots[number + 1] {
-      if pulls.totals[at].count() > 0 { used.push(to_color(points[at])) }
-    }
-
-    palette.tidied(used)
+    first = pulls.first_slots[number]
+    moved(layout.palettes[number], pinned[number], points[first..], pulls.totals[first..])
   })
+}
+
+// `points` and `totals` begin with those of the palette's slots.
+fn moved(colors: Palette, pins: Set<Color>, points: [Point], totals: [Total]) -> Palette {
+  claim every shade in colors { not pins.has(shade) or result.has(shade) }
+
+  var used = List<Color>()
+  for slot, shade in colors {
+    invariant every earlier in colors[..slot] { not pins.has(earlier) or used.has(earlier) }
+
+    if pins.has(shade) {
+      used.push(shade)
+    } else if totals[slot].count() > 0 {
+      used.push(to_color(points[slot]))
+    }
+  }
+
+  palette.tidied(used)
 }

@@ -2,6 +2,7 @@
 import parallel
 import ./assigning
 import ./brush { Brushes }
+import ./color { Color }
 import ./fitting
 import ./job { Job }
 import ./judge { Judge }
@@ -22,13 +23,18 @@ fn is_closer(job: Job, tiles: [Size], fresh: Palette, current: Palette) -> Bool 
 
 // Fits each palette to its tiles from scratch, and takes the new colors where they're closer.
 pub fn rebuild(job: Job, layout: Layout) -> Layout {
-  palettes = parallel.filled_by(job.palette_count, number => {
-    (tiles, current) = (fitting.members(layout.choices, number), layout.palettes[number])
-    fresh = fitting.fit_tiles(job, tiles)
-    if is_closer(job, tiles, fresh, current) { fresh } else { current }
-  })
+  claim if job.is_met_by(layout) { job.is_met_by(result) }
 
+  palettes = parallel.filled_by(job.palette_count, number => rebuilt(job, layout, number))
   Layout { palettes, choices: layout.choices }
+}
+
+fn rebuilt(job: Job, layout: Layout, number: Size) -> Palette {
+  claim result == layout.palettes[number] or fitting.serves(job, layout.choices, number, result)
+
+  (tiles, current) = (fitting.members(layout.choices, number), layout.palettes[number])
+  fresh = fitting.fit_tiles(job, tiles)
+  if is_closer(job, tiles, fresh, current) { fresh } else { current }
 }
 
 // What a palette's tiles have in color error, and how much more they'd have without it.
@@ -90,6 +96,7 @@ pub fn split(
   study: Study,
 ) -> Layout {
   require strained_rank < job.palette_count, spare_rank < job.palette_count - 1
+  claim if job.is_shape_of(layout) { job.is_met_by(result) }
 
   (strained, halves) = (study.strained(strained_rank), study.halves[strained_rank])
   spare = study.ranked(worth => worth.loss).filter(number => number != strained)[spare_rank]
@@ -110,17 +117,34 @@ fn fit_halves(job: Job, layout: Layout, number: Int) -> List<Palette> {
 // Lets the tiles of the replaced palettes choose again. Those palettes are then fitted to the tiles
 // that they have, and so is any other that has gained a tile with a new locked color.
 pub fn regroup(job: Job, layout: Layout, replaced: [Int]) -> Layout {
-  choices = assigning.rehome(job, layout, replaced)
-  var stale = List<Int>(), palettes = layout.palettes
-  for number, pins in job.locks.all_pinned(choices, job.palette_count) {
-    if replaced.has(number) or not pins.all(pin => palettes[number].has(pin)) { stale.push(number) }
-  }
+  claim if job.is_shape_of(layout) { job.is_met_by(result) }
 
-  fitted = parallel.map(stale, number => fitting.fit_tiles(job, fitting.members(choices, number)))
-  for i, colors in take fitted { palettes[stale[i]] = colors }
+  choices = assigning.rehome(job, layout, replaced)
+  pinned = job.locks.all_pinned(choices, job.palette_count)
+  palettes = parallel.filled_by(job.palette_count, number => {
+    regrouped(job, choices, pinned, number, layout.palettes[number], replaced.has(number))
+  })
+
   Layout { palettes, choices }
 }
 
+fn regrouped(
+  job: Job,
+  choices: [u8],
+  pinned: [Set<Color>],
+  number: Size,
+  current: Palette,
+  is_replaced: Bool,
+) -> Palette {
+  proved require every at, choice in choices { job.locks.are_pinned(at, pinned, choice) }
+  claim fitting.serves(job, choices, number, result)
+
+  if not is_replaced and pinned[number].all(pin => current.has(pin)) { return current }
+  fitting.fit_tiles(job, fitting.members(choices, number))
+}
+
 pub fn regroup_all(job: Job, layout: Layout) -> Layout {
+  claim if job.is_shape_of(layout) { job.is_met_by(result) }
+
   regroup(job, layout, List.filled_by(job.palette_count, number => number))
 }

@@ -337,6 +337,10 @@ pub spec fn Sheet.pixel(self, at: Int, i: Int) -> Pixel {
   }
 }
 
+pub spec fn Sheet.has_color(self, at: Int, shade: Color) -> Bool {
+  any i in 0..@tile_size * @tile_size { @pixel(at, i) == shade }
+}
+
 pub inline fn Sheet.frame(self, at: Size) -> Frame {
   claim result == @frame_of(at)
 
@@ -346,6 +350,7 @@ pub inline fn Sheet.frame(self, at: Size) -> Frame {
 pub inline fn Sheet.pixels(self, at: Size) -> [Pixel] {
   claim at < @tile_count() and result.size == @tile_size * @tile_size
   claim every i in 0..result.size { result[i] == @pixel(at, i) }
+  claim every shade: Color { result.has(shade) == @has_color(at, shade) }
 
   (picture, area) = (@picture_of_tile[at], @tile_size * @tile_size)
   start = (at - @frames[picture].first_tile) * area
@@ -394,8 +399,18 @@ pub fn Sheet.tiles_of(self, picture: Size) -> Tiles {
 
 // Returns some of a tile's colors, in order and with no repeats.
 pub fn Sheet.colors_where(self, at: Size, is_wanted: fn(Color) -> Bool) -> List<Color> {
+  claim color.has_no_repeats(result)
+  claim every shade: Color {
+    result.has(shade) == (@has_color(at, shade) and is_wanted(shade))
+  }
+
   var found = List<Color>()
-  for pixel in @pixels(at) {
+  pixels = @pixels(at)
+  for done, pixel in pixels {
+    invariant every shade: Color {
+      found.has(shade) == (pixels[..done].has(shade) and is_wanted(shade))
+    }
+
     if pixel != color.transparent and is_wanted(pixel) { found.push(pixel) }
   }
 

@@ -1,10 +1,12 @@
 // Makes the first layout, in which every tile's palette already has its locked colors.
 import parallel
+import ./color { Color }
 import ./fitting
 import ./job { Job }
 import ./layout { Layout }
+import ./locks { are_needs }
 import ./packing { Unplaced }
-import ./palette
+import ./palette { Palette }
 import ./quantize
 import ./shaking
 
@@ -15,6 +17,9 @@ const exact_search_work = 100_000_000
 
 // If it fails, the failure's `set` is the number of a tile.
 pub fn first_layout(job: Job) -> Layout fails Unplaced {
+  proved require job.locks.are_for(job.sheet)
+  claim if succeeds { job.is_met_by(result) }
+
   if exact_layout(job) is some(exact) { return exact }
   locks = job.locks
   bins = packing.pack(locks.sets, job.palette_count, job.capacity(), lock_search_work) catch e {
@@ -36,13 +41,10 @@ pub fn first_layout(job: Job) -> Layout fails Unplaced {
 
 // Art that was drawn with a few palettes can often be kept exactly, which is to lock every color.
 fn exact_layout(job: Job) -> Layout? {
-  colors = parallel.filled_by(job.sheet.tile_count(), at => {
-    found = job.sheet.colors_where(at, _ => true)
+  proved require job.locks.are_for(job.sheet)
+  claim if result is some(layout) { job.is_met_by(layout) }
 
-    // Painted art is ruled out by one of its first tiles.
-    if found.size > job.capacity() { fail Unplaced { set: at, reason: :too_many_colors } }
-    found
-  }) catch _ {
+  colors = parallel.filled_by(job.sheet.tile_count(), at => few_colors(job, at)) catch _ {
     return none
   }
 
@@ -50,9 +52,38 @@ fn exact_layout(job: Job) -> Layout? {
     return none
   }
 
-  palettes = parallel.filled_by(job.palette_count, number => {
-    palette.tidied(Set.of(fitting.members(choices, number).flat_map(at => colors[at])).keys())
-  })
-
+  palettes = parallel.filled_by(
+    job.palette_count,
+    number => union_of(colors, fitting.members(choices, number)),
+  )
+  prove every at in 0..colors.size { job.locks.are_met(at, colors[at]) }
   Layout { palettes, choices }
+}
+
+// Returns a tile's colors. Painted art is ruled out by one of its first tiles, which has too many.
+fn few_colors(job: Job, at: Size) -> List<Color> fails Unplaced {
+  proved require job.locks.are_for(job.sheet)
+  claim if succeeds { job.locks.are_met(at, result) }
+
+  found = job.sheet.colors_where(at, _ => true)
+  if found.size > job.capacity() { fail Unplaced { set: at, reason: :too_many_colors } }
+  proof unfold are_needs(job.locks.needs_of(at), job.sheet, job.locks.colors, at)
+  found
+}
+
+fn union_of(colors: [List<Color>], tiles: [Size]) -> Palette {
+  claim every at in tiles {
+    at < colors.size and every shade in colors[at] { result.has(shade) }
+  }
+
+  var all = Set<Color>()
+  for done, at in tiles {
+    invariant every earlier in tiles[..done] {
+      earlier < colors.size and every shade in colors[earlier] { all.has(shade) }
+    }
+
+    all.extend(colors[at])
+  }
+
+  palette.tidied(all.keys())
 }
