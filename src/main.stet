@@ -43,6 +43,8 @@ Options is cli.Cli {
   seam_weight as "-s --seam-weight"
 }
 
+claim never uses files except [files.read, save]
+
 // Each case holds the message for the user.
 type Failure = unsatisfied(Text) | bad_input(Text) | write_failed(Text)
 
@@ -201,6 +203,9 @@ fn refuse_overwriting(pictures: [cli.File], folder: Path, files: [output.File]) 
 }
 
 fn save(pictures: [cli.File], folder: Path, files: [output.File]) {
+  // No file is written until all of them have been checked against the pictures.
+  claim before io.save(_, _, _) { refuse_overwriting(pictures, folder, files) returned _ }
+
   io.make_folders(folder)
 
   // Two runs take turns, or one's tiles could end up beside the other's palettes.
@@ -227,6 +232,18 @@ fn summary(job: Job, refined: Refined) -> Text {
 }
 
 fn run(options: Options) {
+  // What's saved is the files of the refined layout, for the job that was read.
+  claim before output.files(job, layout, _, _) {
+    (last read_job returned given and identical(given, job))
+      and (last refine.refine returned refined and refined.layout == layout)
+  }
+
+  claim before save(_, _, saved) { last output.files returned made and made == saved }
+
+  // Nothing is written if a tile's locks weren't met.
+  claim before save(_, _, _) { start.first_layout returned _ }
+  claim if succeeds { save returned _ }
+
   names = picture_names(options.pictures)
   job = read_job(options)
   for shade in job.locks.unused() {

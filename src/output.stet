@@ -5,7 +5,9 @@ import ./color { Pixel }
 import ./grid
 import ./job { Job }
 import ./layout { Layout, Score, are_for }
+import ./locks { are_needs }
 import ./painter { Painter }
+import ./picture { Picture }
 import ./png
 import ./sheet { Frame, is_from, place_at }
 
@@ -110,10 +112,122 @@ pub spec fn are_files(job: Job, layout: Layout, names: [Text], made: [File]) -> 
     }
 }
 
+// Whether the files draw a picture with just its own transparent pixels, and with its locked colors
+// unchanged.
+pub spec fn is_faithful(job: Job, made: [File], number: Int, picture: Picture) -> Bool {
+  opaque
+
+  every y in 0..picture.height {
+    every x in 0..picture.width { comes_back(job, made, number, picture, x, y) }
+  }
+}
+
+spec fn comes_back(job: Job, made: [File], number: Int, picture: Picture, x: Int, y: Int) -> Bool {
+  opaque
+
+  if not (0 <= number and 3 * number + 4 < made.size) { return false }
+  (size, original) = (job.sheet.tile_size, picture.at(x, y))
+  tile = y / size * picture.width.ceil_div(size) + x / size
+  (palettes, tiles, map) = (made[0].bytes, made[3 * number + 3].bytes, made[3 * number + 4].bytes)
+  bytes = drawn(job, palettes, map, tiles, tile, place_at(size, x, y))
+  if original == color.transparent { return bytes == [0, 0, 0, 0] }
+  bytes.size == 4
+    and bytes[3] == 255
+    and (not job.locks.colors.has(original) or bytes == color.bytes_of(original))
+}
+
+proof fn picture_is_faithful(
+  job: Job,
+  layout: Layout,
+  names: [Text],
+  made: [File],
+  number: Int,
+  picture: Picture,
+) {
+  require job.locks.are_for(job.sheet), job.is_met_by(layout), are_files(job, layout, names, made)
+  require job.sheet.has_picture(number, picture)
+  claim is_faithful(job, made, number, picture)
+
+  prove every y in 0..picture.height {
+    every x in 0..picture.width { comes_back(job, made, number, picture, x, y) }
+  } by {
+    pixel_comes_back(job, layout, names, made, number, picture, x, y)
+  }
+
+  unfold is_faithful(job, made, number, picture)
+}
+
+proof fn pixel_comes_back(
+  job: Job,
+  layout: Layout,
+  names: [Text],
+  made: [File],
+  number: Int,
+  picture: Picture,
+  x: Int,
+  y: Int,
+) {
+  require job.locks.are_for(job.sheet), job.is_met_by(layout), are_files(job, layout, names, made)
+  require job.sheet.has_picture(number, picture), 0 <= x < picture.width, 0 <= y < picture.height
+  claim comes_back(job, made, number, picture, x, y)
+
+  unfold job.sheet.has_picture(number, picture)
+  (frame, size) = (job.sheet.frames[number], job.sheet.tile_size)
+  (tile, i) = (frame.tile_at(size, x, y), place_at(size, x, y))
+  at = frame.first_tile + tile
+  (tiles, map, preview) = (made[3 * number + 3], made[3 * number + 4], made[3 * number + 5])
+  prove job.sheet.pixel(at, i) == picture.at(x, y)
+  prove x / size < frame.columns and y / size < frame.rows
+  grid.is_inside(y / size, frame.rows, frame.columns, x / size)
+  grid.is_inside(y % size, size, size, x % size)
+  prove draw_layout(job, layout, frame, made[0].bytes, map.bytes, tiles.bytes) by {
+    unfold are_picture_files(job, layout, frame, names[number], made[0].bytes, tiles, map, preview)
+  }
+
+  prove drawn(job, made[0].bytes, map.bytes, tiles.bytes, tile, i)
+      == color.bytes_of(layout.shown(job.sheet, at, i)) by {
+    unfold draw_layout(job, layout, frame, made[0].bytes, map.bytes, tiles.bytes)
+  }
+
+  lock_is_shown(job, layout, at, i)
+  unfold color.bytes_of(layout.shown(job.sheet, at, i))
+  unfold comes_back(job, made, number, picture, x, y)
+}
+
+proof fn lock_is_shown(job: Job, layout: Layout, at: Int, i: Int) {
+  spec pixel = job.sheet.pixel(at, i)
+
+  require job.locks.are_for(job.sheet), job.is_met_by(layout), 0 <= i < job.area()
+
+  claim if pixel != color.transparent and job.locks.colors.has(pixel) {
+    layout.shown(job.sheet, at, i) == pixel
+  }
+
+  if pixel != color.transparent and job.locks.colors.has(pixel) {
+    prove 0 <= at < job.sheet.tile_count() by { unfold job.sheet.pixel(at, i) }
+    prove job.sheet.has_color(at, pixel)
+    prove job.locks.needs_of(at).has(pixel) by {
+      unfold are_needs(job.locks.needs_of(at), job.sheet, job.locks.colors, at)
+    }
+
+    prove job.locks.allow(at, layout.palettes, layout.choices[at])
+    prove layout.palette_of(at).has(pixel)
+  }
+}
+
 // `names` has a name for each picture.
 pub fn files(job: Job, layout: Layout, names: [Text], worst_count: Size) -> List<File> {
   require names.size == job.sheet.frames.size
+  proved require job.locks.are_for(job.sheet), job.is_met_by(layout)
   claim are_files(job, layout, names, result)
+
+  // Whatever the layout, the artist's transparent pixels and locked colors come back in their
+  // places.
+  claim every number in 0..names.size {
+    every picture: Picture {
+      if job.sheet.has_picture(number, picture) { is_faithful(job, result, number, picture) }
+    }
+  }
 
   (tables, painters) = (tables_of(job, layout), layout.painters())
   palettes = palette_bytes(job, tables)
@@ -146,6 +260,16 @@ pub fn files(job: Job, layout: Layout, names: [Text], worst_count: Size) -> List
     }
 
     made.append([tiles, map, preview])
+  }
+
+  prove every number in 0..names.size {
+    every picture: Picture {
+      if job.sheet.has_picture(number, picture) { is_faithful(job, made, number, picture) }
+    }
+  } by {
+    if job.sheet.has_picture(number, picture) {
+      picture_is_faithful(job, layout, names, made, number, picture)
+    }
   }
 
   made
@@ -442,7 +566,7 @@ fn draw_tile(
     unfold job.format.index_in(own, i)
   }
 
-  // The search isn't proved to keep the locks, so a bug in it has to stop here.
+  // The claims on `files` don't rest on this check. It's for a build whose proofs haven't been run.
   if not job.locks.are_kept(job.sheet.pixels(at), pixels) { panic("a locked color was lost") }
   pixels
 }

@@ -178,6 +178,8 @@ pub spec fn Sheet.has_picture(self, number: Int, picture: Picture) -> Bool {
 
   @frames.get(number) is some(frame)
     and (frame.width, frame.height) == (picture.width, picture.height)
+    and frame.columns == picture.width.ceil_div(@tile_size)
+    and frame.rows == picture.height.ceil_div(@tile_size)
     and every y in 0..frame.height {
       every x in 0..frame.width {
         at = frame.first_tile + frame.tile_at(@tile_size, x, y)
