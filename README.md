@@ -51,26 +51,35 @@ the original's step. So an edge that the artist drew costs nothing. The penalty 
 plus the seam error times `--seam-weight`. The search lowers it, but may not find the lowest.
 
 ## How far it's checked
+The proofs start from the pixels that the PNG reader returns, and end at the bytes that are passed to
+be saved. They're about runs that finish, so they don't rule out a crash.
+
 **Proved**
-- When a tile is packed with a palette and drawn again, each opaque pixel gets the color of that
-  palette that was chosen for it. Transparent pixels stay transparent, and no others become so. That
-  the chosen color is the nearest, and that each tile is packed with the palette that its map names,
-  are only tested.
-- The penalties recorded for the kept rounds fall at every step, from the first layout's to the
-  result's. So the result is better than the first layout, or is that layout. That the penalty
-  follows the definition above is only tested.
+- Read as above, palettes.bin, NAME.map and NAME.tiles draw each opaque pixel of a picture, in its own
+  place, in the nearest color of the palette that the map names. So it keeps its own color if that
+  palette has it.
+- Transparent pixels stay transparent, and no others become so.
+- In the first layout, and after every round, each tile's palette has that tile's locked colors. So
+  they come back exactly. If no first layout is found, nothing is saved.
+- The preview's rows have just the pixels that those files draw. Compressing the rows and wrapping
+  them as a PNG are only tested.
+- A round is kept only if it lowers the penalty, as that's defined above. So the result is better than
+  the first layout, or is that layout. src/scoring.stet states the definition, tile by tile. That the
+  pairs it names are those that touch in the picture is only tested.
 
 **Checked on every run**
 - Before anything is saved, the tiles are drawn from their packed bytes, and every pixel with a locked
   color has to have come back exactly.
+- No palette has more colors than `--colors` allows.
+- No output is the same file as a picture. It's proved that this check comes before any file is
+  written. That it recognizes a picture is only tested.
 
 **Only tested**
-- Reading and writing PNG, cutting pictures into tiles, the files' layout and the list of worst tiles.
-- That each pixel is stored as the nearest color of its palette, and so keeps its own color if the
-  palette has it.
-- That the fast search makes the same layouts as the plain one in src/plain.tests, on generated
+- Reading the options and the PNG files, the messages, palettes.png and the list of worst tiles.
+- That the search finds good layouts. It's compared with the plain one in src/plain.tests, on generated
   pictures. slow/timed_run.py checks that large runs write the same files as the untuned program did.
+  Its own quick sums can pass over a good round, but can't keep a bad one.
 - The search for room for locked colors, which is compared with brute force on small cases. On a very
   tight large case it may give up, and then says so.
-- That no input is overwritten, that a lock that can't be met leaves nothing written, and that runs repeat exactly.
+- That runs repeat exactly.
 - test/real_size.py checks the built program's files with a separate reader, on over 4,000 tiles.
