@@ -15,14 +15,65 @@ import ./shaking
 const lock_search_work = 1_000_000_000
 const exact_search_work = 100_000_000
 
+spec fn fits(job: Job, layout: Layout) -> Bool {
+  every colors in layout.palettes { colors.size <= job.capacity() }
+}
+
+proof fn layout_is_a_packing(job: Job, layout: Layout) {
+  require job.is_met_by(layout), fits(job, layout)
+  claim packing.is_packing(layout.palettes, job.locks.sets, job.palette_count, job.capacity())
+  claim every set in job.locks.sets { set.size <= job.capacity() }
+
+  prove every at, number in job.locks.set_of_tile {
+    any colors in layout.palettes {
+      every shade in job.locks.sets[number] { colors.has(shade) }
+    }
+  } by {
+    prove job.locks.allow(at, layout.palettes, layout.choices[at])
+    prove layout.palettes.has(layout.palettes[0])
+  }
+
+  prove every set in job.locks.sets {
+    any colors in layout.palettes {
+      every shade in set { colors.has(shade) }
+    }
+  }
+
+  prove every set in job.locks.sets {
+    every colors in layout.palettes {
+      if every shade in set { colors.has(shade) } { set.size <= colors.size }
+    }
+  } by {
+    pigeonhole(set, shade => shade, colors)
+  }
+}
+
 // If it fails, the failure's `set` is the number of a tile.
 pub fn first_layout(job: Job) -> Layout fails Unplaced {
   proved require job.locks.are_for(job.sheet)
   claim if succeeds { job.is_met_by(result) }
 
+  // Unless the search says that it gave up, no layout at all could have met the locks.
+  claim if fails unplaced and unplaced.reason is not :gave_up {
+    every layout: Layout { not (job.is_met_by(layout) and fits(job, layout)) }
+  }
+
+  // A tile that's said to have too many locked colors does.
+  claim if fails unplaced and unplaced.reason is :too_many_colors {
+    job.locks.needs_of(unplaced.set).size > job.capacity()
+  }
+
   if exact_layout(job) is some(exact) { return exact }
   locks = job.locks
   bins = packing.pack(locks.sets, job.palette_count, job.capacity(), lock_search_work) catch e {
+    prove if e.reason is not :gave_up {
+      every layout: Layout { not (job.is_met_by(layout) and fits(job, layout)) }
+    } by {
+      prove every layout: Layout { not (job.is_met_by(layout) and fits(job, layout)) } by {
+        layout_is_a_packing(job, layout)
+      }
+    }
+
     fail Unplaced { ..e, set: locks.set_of_tile.find(u32(e.set)) else panic("a set has a tile") }
   }
 
@@ -63,7 +114,9 @@ fn exact_layout(job: Job) -> Layout? {
 // Returns a tile's colors. Painted art is ruled out by one of its first tiles, which has too many.
 fn few_colors(job: Job, at: Size) -> List<Color> fails Unplaced {
   proved require job.locks.are_for(job.sheet)
-  claim if succeeds { job.locks.are_met(at, result) }
+  claim if succeeds {
+    job.locks.are_met(at, result) and color.has_no_repeats(result)
+  }
 
   found = job.sheet.colors_where(at, _ => true)
   if found.size > job.capacity() { fail Unplaced { set: at, reason: :too_many_colors } }

@@ -1,0 +1,446 @@
+// Why the search says `no_room` only if there's no packing. Its counts are exact, so it only passes
+// over a bin that's too full, or an empty one that's just like one that it tries.
+part of packing
+
+// What the search is asked. Each item is a list of numbers, and `names` has each number's color.
+spec data Puzzle { items: List<List<Size>>, names: List<Color>, bin_count: Int, capacity: Int }
+
+spec fn is_distinct(numbers: [Size]) -> Bool {
+  every j in 0..numbers.size {
+    every i in 0..j { numbers[i] != numbers[j] }
+  }
+}
+
+spec fn Puzzle.is_valid(self) -> Bool {
+  @names.size <= 1 << 48
+    and color.has_no_repeats(@names)
+    and (every item in @items {
+      is_distinct(item) and every shade in item { shade < @names.size }
+    })
+    and every shade in 0..@names.size {
+      any item in @items { item.has(shade) }
+    }
+}
+
+spec data Solution { palettes: List<Palette> }
+
+spec fn Solution.has(self, puzzle: Puzzle, bin: Int, shade: Int) -> Bool {
+  0 <= bin < @palettes.size
+    and 0 <= shade < puzzle.names.size
+    and @palettes[bin].has(puzzle.names[shade])
+}
+
+spec fn Solution.takes(self, puzzle: Puzzle, bin: Int, colors: [Size]) -> Bool {
+  every shade in colors { @has(puzzle, bin, shade) }
+}
+
+spec fn Solution.solves(self, puzzle: Puzzle) -> Bool {
+  @palettes.size == puzzle.bin_count
+    and (every colors in @palettes { colors.size <= puzzle.capacity })
+    and every item in puzzle.items {
+      any bin in 0..puzzle.bin_count { @takes(puzzle, bin, item) }
+    }
+}
+
+spec fn Solution.follows(self, puzzle: Puzzle, trials: [Trial]) -> Bool {
+  @solves(puzzle) and every trial in trials { @takes(puzzle, trial.bin, trial.added) }
+}
+
+// Whether some solution has the colors where the trials have put them.
+spec fn can_finish(puzzle: Puzzle, trials: [Trial]) -> Bool {
+  opaque
+
+  any solution: Solution { solution.follows(puzzle, trials) }
+}
+
+// Whether some such solution also has the item in one of these bins.
+spec fn can_place(puzzle: Puzzle, trials: [Trial], item: Int, bins: [Size]) -> Bool {
+  opaque
+
+  claim if result { bins.size > 0 }
+
+  0 <= item < puzzle.items.size and any solution: Solution {
+    solution.follows(puzzle, trials)
+      and any bin in bins { solution.takes(puzzle, bin, puzzle.items[item]) }
+  }
+}
+
+// Whether one of the bins that the trials have left untried leads to a solution.
+spec fn has_way_back(puzzle: Puzzle, trials: [Trial]) -> Bool {
+  last = trials.last() else return false
+  earlier = trials[..trials.size - 1]
+  can_place(puzzle, earlier, last.item, last.untried) or has_way_back(puzzle, earlier)
+}
+
+spec fn is_added(trials: [Trial], bin: Int, shade: Size) -> Bool {
+  any trial in trials { trial.bin == bin and trial.added.has(shade) }
+}
+
+// Whether the bins have just what the trials added, and no trial added a color that was there.
+spec fn are_filled_by(bins: [Set<Size>], trials: [Trial]) -> Bool {
+  opaque
+
+  (every bin, held in bins {
+    every shade: Size { held.has(shade) == is_added(trials, bin, shade) }
+  })
+    and every k, trial in trials {
+      trial.bin < bins.size and is_distinct(trial.added) and every j in 0..k {
+        trials[j].bin != trial.bin or every shade in trial.added { not trials[j].added.has(shade) }
+      }
+    }
+}
+
+// Whether `more` is `fewer` with some colors added to one bin, which had none of them.
+spec fn differ_by(fewer: [Set<Size>], more: [Set<Size>], bin: Int, added: [Size]) -> Bool {
+  more.size == fewer.size
+    and 0 <= bin < fewer.size
+    and (every shade in added { not fewer[bin].has(shade) })
+    and every other, held in more {
+      every shade: Size {
+        held.has(shade) == (fewer[other].has(shade) or (other == bin and added.has(shade)))
+      }
+    }
+}
+
+spec fn lacking(colors: [Size], held: Set<Size>) -> Int {
+  colors.count(shade => not held.has(shade))
+}
+
+spec fn copies_of(shade: Size, bins: [Set<Size>]) -> Int { bins.count(held => held.has(shade)) }
+
+proof fn lacks_one_less(
+  colors: [Size],
+  fewer: Set<Size>,
+  more: Set<Size>,
+  new: Size,
+  is_changed: Bool,
+) {
+  require is_distinct(colors), not (is_changed and fewer.has(new))
+  require every shade: Size {
+    more.has(shade) == (fewer.has(shade) or (is_changed and shade == new))
+  }
+
+  claim lacking(colors, fewer) == lacking(colors, more) + Int(is_changed and colors.has(new))
+
+  if colors.size > 0 {
+    lacks_one_less(colors[..colors.size - 1], fewer, more, new, is_changed)
+  }
+}
+
+proof fn has_one_more_copy(
+  fewer: [Set<Size>],
+  more: [Set<Size>],
+  bin: Int,
+  new: Size,
+  shade: Size,
+  count: Int,
+) {
+  require differ_by(fewer, more, bin, [new]), 0 <= count <= fewer.size
+  claim copies_of(shade, more[..count])
+    == copies_of(shade, fewer[..count]) + Int(shade == new and bin < count)
+
+  if count > 0 { has_one_more_copy(fewer, more, bin, new, shade, count - 1) }
+}
+
+// How adding one color to a bin changes what the search counts.
+proof fn counts_change(puzzle: Puzzle, fewer: [Set<Size>], more: [Set<Size>], bin: Int, new: Size) {
+  require puzzle.is_valid(), differ_by(fewer, more, bin, [new])
+  claim every shade: Size {
+    copies_of(shade, more) == copies_of(shade, fewer) + Int(shade == new)
+  } by {
+    has_one_more_copy(fewer, more, bin, new, shade, fewer.size)
+  }
+
+  claim every item in puzzle.items {
+    every other in 0..fewer.size {
+      lacking(item, fewer[other])
+        == lacking(item, more[other]) + Int(other == bin and item.has(new))
+    }
+  } by {
+    lacks_one_less(item, fewer[other], more[other], new, other == bin)
+  }
+}
+
+proof fn trial_is_added(fewer: [Set<Size>], more: [Set<Size>], trials: [Trial], trial: Trial) {
+  require are_filled_by(fewer, trials),
+    differ_by(fewer, more, trial.bin, trial.added),
+    is_distinct(trial.added)
+  claim are_filled_by(more, trials + [trial])
+
+  unfold are_filled_by(fewer, trials)
+  prove every bin in 0..more.size {
+    every shade: Size {
+      is_added(trials + [trial], bin, shade)
+        == (is_added(trials, bin, shade) or (trial.bin == bin and trial.added.has(shade)))
+    }
+  }
+
+  unfold are_filled_by(more, trials + [trial])
+}
+
+proof fn trial_is_there(more: [Set<Size>], trials: [Trial], trial: Trial) {
+  require are_filled_by(more, trials + [trial])
+  claim trial.bin < more.size
+    and is_distinct(trial.added)
+    and every shade in trial.added { more[trial.bin].has(shade) }
+
+  unfold are_filled_by(more, trials + [trial])
+  prove (trials + [trial])[trials.size] == trial
+}
+
+proof fn trial_is_removed(fewer: [Set<Size>], more: [Set<Size>], trials: [Trial], trial: Trial) {
+  require are_filled_by(more, trials + [trial]), differ_by(fewer, more, trial.bin, trial.added)
+  claim are_filled_by(fewer, trials)
+
+  unfold are_filled_by(more, trials + [trial])
+  prove (trials + [trial])[trials.size] == trial
+  prove every k, earlier in trials { (trials + [trial])[k] == earlier }
+  prove every shade in trial.added { not is_added(trials, trial.bin, shade) }
+  prove every bin in 0..more.size {
+    every shade: Size {
+      is_added(trials + [trial], bin, shade)
+        == (is_added(trials, bin, shade) or (trial.bin == bin and trial.added.has(shade)))
+    }
+  }
+
+  unfold are_filled_by(fewer, trials)
+}
+
+// A solution that follows the trials has what's in the bins.
+spec fn Solution.covers(self, puzzle: Puzzle, bins: [Set<Size>]) -> Bool {
+  every bin, held in bins {
+    every shade: Size { not held.has(shade) or @has(puzzle, bin, shade) }
+  }
+}
+
+proof fn follows_is_covers(solution: Solution, puzzle: Puzzle, bins: [Set<Size>], trials: [Trial]) {
+  require are_filled_by(bins, trials), solution.solves(puzzle)
+  claim solution.follows(puzzle, trials) == solution.covers(puzzle, bins)
+
+  unfold are_filled_by(bins, trials)
+}
+
+// A bin has room for whichever of these colors the solution adds to it.
+proof fn has_room(solution: Solution, puzzle: Puzzle, bins: [Set<Size>], bin: Int, colors: [Size]) {
+  require puzzle.is_valid(), solution.solves(puzzle), solution.covers(puzzle, bins)
+  require bins.size == puzzle.bin_count, 0 <= bin < bins.size, is_distinct(colors)
+  claim bins[bin].size
+      + colors.count(shade => not bins[bin].has(shade) and solution.has(puzzle, bin, shade))
+    <= puzzle.capacity
+
+  more = colors.filter(shade => not bins[bin].has(shade) and solution.has(puzzle, bin, shade))
+  all = bins[bin].keys() + more
+  prove is_distinct(more)
+  prove is_distinct(all)
+  prove every shade in all { solution.has(puzzle, bin, shade) }
+  pigeonhole(all, shade => puzzle.names.get(shade) else 0, solution.palettes[bin])
+}
+
+spec fn Solution.has_before(self, puzzle: Puzzle, end: Int, shade: Int) -> Bool {
+  any bin in 0..end { @has(puzzle, bin, shade) }
+}
+
+// The first `end` bins have room for whichever of these colors the solution puts there.
+proof fn have_room(
+  solution: Solution,
+  puzzle: Puzzle,
+  bins: [Set<Size>],
+  end: Int,
+  colors: [Size],
+) {
+  require puzzle.is_valid(), solution.solves(puzzle), solution.covers(puzzle, bins)
+  require bins.size == puzzle.bin_count, 0 <= end <= bins.size, is_distinct(colors)
+  require every shade in colors {
+    every held in bins { not held.has(shade) }
+  }
+
+  claim colors.count(shade => solution.has_before(puzzle, end, shade))
+    <= bins[..end].sum(held => puzzle.capacity - held.size)
+
+  if end > 0 {
+    have_room(solution, puzzle, bins, end - 1, colors)
+    has_room(solution, puzzle, bins, end - 1, colors)
+    has_more_before(solution, puzzle, bins[end - 1], end - 1, colors)
+  }
+}
+
+proof fn has_more_before(
+  solution: Solution,
+  puzzle: Puzzle,
+  held: Set<Size>,
+  bin: Int,
+  colors: [Size],
+) {
+  require bin >= 0, every shade in colors { not held.has(shade) }
+  claim colors.count(shade => solution.has_before(puzzle, bin + 1, shade))
+    <= colors.count(shade => solution.has_before(puzzle, bin, shade))
+      + colors.count(shade => not held.has(shade) and solution.has(puzzle, bin, shade))
+
+  if colors.size > 0 {
+    has_more_before(solution, puzzle, held, bin, colors[..colors.size - 1])
+  }
+}
+
+// The colors, among the first `end`, that no bin has.
+spec fn unplaced(copies: [Int], end: Size) -> [Size] {
+  require end <= copies.size
+  claim is_distinct(result) and result.size == copies[..end].count(count => count == 0)
+  claim every shade in result { shade < end and copies[shade] == 0 }
+
+  if end == 0 { return [] }
+  earlier = unplaced(copies, end - 1)
+  if copies[end - 1] == 0 { earlier + [Size(end - 1)] } else { earlier }
+}
+
+proof fn rest_has_room(search: Search, solution: Solution, trials: [Trial]) {
+  require are_filled_by(search.bins, trials), solution.follows(search.puzzle, trials)
+  claim search.copies.count(count => count == 0)
+    <= search.bins.sum(held => search.capacity - held.size)
+
+  follows_is_covers(solution, search.puzzle, search.bins, trials)
+  colors = unplaced(search.copies, search.copies.size)
+  prove every shade in colors { copies_of(shade, search.bins) == 0 }
+  have_room(solution, search.puzzle, search.bins, search.bins.size, colors)
+  prove every shade in colors { solution.has_before(search.puzzle, search.bins.size, shade) }
+}
+
+spec fn Solution.swapped(self, a: Int, b: Int) -> Solution {
+  require 0 <= a < @palettes.size, 0 <= b < @palettes.size
+
+  Solution { palettes: @palettes.with_item_at(a, @palettes[b]).with_item_at(b, @palettes[a]) }
+}
+
+proof fn swap_solves(solution: Solution, puzzle: Puzzle, a: Int, b: Int) {
+  require solution.solves(puzzle), 0 <= a < puzzle.bin_count, 0 <= b < puzzle.bin_count
+  claim solution.swapped(a, b).solves(puzzle)
+
+  other = solution.swapped(a, b)
+  prove every item in puzzle.items {
+    every bin in 0..puzzle.bin_count {
+      if solution.takes(puzzle, bin, item) {
+        other.takes(puzzle, if bin == a { b } else if bin == b { a } else { bin }, item)
+      }
+    }
+  }
+}
+
+proof fn open_bin_is_an_option(
+  search: Search,
+  solution: Solution,
+  trials: [Trial],
+  item: Int,
+  options: [Size],
+  bin: Int,
+) {
+  require are_filled_by(search.bins, trials), solution.follows(search.puzzle, trials)
+  require 0 <= item < search.items.size, 0 <= bin < search.bins.size
+  require solution.takes(search.puzzle, bin, search.puzzle.items[item])
+  require search.bins[bin].size + lacking(search.puzzle.items[item], search.bins[bin])
+      > search.capacity
+    or options.has(bin)
+  claim can_place(search.puzzle, trials, item, options)
+
+  (puzzle, colors, held) = (search.puzzle, search.puzzle.items[item], search.bins[bin])
+  follows_is_covers(solution, puzzle, search.bins, trials)
+  has_room(solution, puzzle, search.bins, bin, colors)
+  count_same(
+    colors,
+    shade => not held.has(shade),
+    shade => not held.has(shade) and solution.has(puzzle, bin, shade),
+  )
+  prove options.has(bin)
+  unfold can_place(search.puzzle, trials, item, options)
+}
+
+proof fn bin_has_an_option(
+  search: Search,
+  solution: Solution,
+  trials: [Trial],
+  item: Int,
+  options: [Size],
+  bin: Int,
+  last: Int,
+) {
+  require are_filled_by(search.bins, trials), solution.follows(search.puzzle, trials)
+  require 0 <= item < search.items.size, 0 <= bin < search.bins.size, 0 <= last < search.bins.size
+  require solution.takes(search.puzzle, bin, search.puzzle.items[item])
+  require last == search.bins.size - 1
+    or every other in last..search.bins.size { search.bins[other].is_empty() }
+  require every other in 0..last + 1 {
+    search.bins[other].size + lacking(search.puzzle.items[item], search.bins[other])
+        > search.capacity
+      or options.has(other)
+  }
+
+  claim can_place(search.puzzle, trials, item, options)
+
+  if bin <= last {
+    open_bin_is_an_option(search, solution, trials, item, options, bin)
+  } else {
+    // Two empty bins can trade places.
+    other = solution.swapped(bin, last)
+    swap_solves(solution, search.puzzle, bin, last)
+    follows_is_covers(solution, search.puzzle, search.bins, trials)
+    prove search.bins[bin].is_empty() and search.bins[last].is_empty()
+    prove other.covers(search.puzzle, search.bins)
+    follows_is_covers(other, search.puzzle, search.bins, trials)
+    open_bin_is_an_option(search, other, trials, item, options, last)
+  }
+}
+
+proof fn trial_loses_nothing(puzzle: Puzzle, trials: [Trial], trial: Trial) {
+  require can_place(puzzle, trials, trial.item, [trial.bin] + trial.untried)
+  require trial.item < puzzle.items.size,
+    every shade in trial.added { puzzle.items[trial.item].has(shade) }
+  claim can_finish(puzzle, trials + [trial]) or can_place(puzzle, trials, trial.item, trial.untried)
+
+  prove every solution: Solution {
+    if solution.follows(puzzle, trials)
+        and solution.takes(puzzle, trial.bin, puzzle.items[trial.item]) {
+      solution.follows(puzzle, trials + [trial])
+    }
+  }
+
+  unfold can_place(puzzle, trials, trial.item, [trial.bin] + trial.untried)
+  unfold can_place(puzzle, trials, trial.item, trial.untried)
+  unfold can_finish(puzzle, trials + [trial])
+}
+
+// Whether each color has one number, and `names` has each number's color.
+spec fn is_numbering(numbers: Map<Color, Size>, names: [Color]) -> Bool {
+  (every shade, number in numbers { names.get(number) == shade })
+    and every number, shade in names { numbers.get(shade) is some(own) and own == number }
+}
+
+// Whether the item has the numbers of its set's colors.
+spec fn Item.is_of(self, sets: [List<Color>], names: [Color]) -> Bool {
+  @first_set < sets.size
+    and @colors.size == sets[@first_set].size
+    and every i, number in @colors { number < names.size and names[number] == sets[@first_set][i] }
+}
+
+proof fn packing_is_a_solution(search: Search, sets: [List<Color>], palettes: [Palette]) {
+  require every item in search.items { item.is_of(sets, search.puzzle.names) }
+  require is_packing(palettes, sets, search.bins.size, search.capacity)
+  claim can_finish(search.puzzle, [])
+
+  solution = Solution { palettes }
+  prove every i, item in search.items {
+    every bin, colors in palettes {
+      if every shade in sets[item.first_set] { colors.has(shade) } {
+        solution.takes(search.puzzle, bin, search.puzzle.items[i])
+      }
+    }
+  }
+
+  prove every i, item in search.puzzle.items {
+    any bin in 0..palettes.size { solution.takes(search.puzzle, bin, item) }
+  } by {
+    prove any colors in palettes {
+      every shade in sets[search.items[i].first_set] { colors.has(shade) }
+    }
+  }
+
+  prove solution.follows(search.puzzle, [])
+  unfold can_finish(search.puzzle, [])
+}
