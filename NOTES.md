@@ -10,6 +10,8 @@ SPEC.md is a brief, so these were decided without the owner.
 - **Which display is it for?** None is named, so palettes have 8 bits for each channel, and the
   packed indices are plain rows of bits. Rounding to a display's own depth, such as RGB555, is left
   to the user, and would change a locked color that the display can't show.
+- **Which tile is named if only the tiles together can't be satisfied?** The one that the search most
+  often had no room for. Its locked colors would fit by themselves, and dropping them may not be enough.
 
 ## Rules that must always hold
 1. Every pixel uses a color from its own tile's palette.

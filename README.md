@@ -61,6 +61,8 @@ be saved. They're about runs that finish, so they don't rule out a crash.
 - Transparent pixels stay transparent, and no others become so.
 - In the first layout, and after every round, each tile's palette has that tile's locked colors. So
   they come back exactly. If no first layout is found, nothing is saved.
+- Unless the command says that its search gave up, it only calls a tile unsatisfied if no layout could
+  meet all of the locks. A tile that's said to have more locked colors than a palette holds does have.
 - The preview's rows have just the pixels that those files draw. Compressing the rows and wrapping
   them as a PNG are only tested.
 - A round is kept only if it lowers the penalty, as that's defined above. So the result is better than
@@ -79,7 +81,8 @@ be saved. They're about runs that finish, so they don't rule out a crash.
 - That the search finds good layouts. It's compared with the plain one in src/plain.tests, on generated
   pictures. slow/timed_run.py checks that large runs write the same files as the untuned program did.
   Its own quick sums can pass over a good round, but can't keep a bad one.
-- The search for room for locked colors, which is compared with brute force on small cases. On a very
-  tight large case it may give up, and then says so.
+- That the search for room for locked colors finds it, which is compared with brute force on small
+  cases. On a very tight large case it may give up, and then says so. If it's the tiles together that
+  can't be satisfied, which of them it names is only tested too.
 - That runs repeat exactly.
 - test/real_size.py checks the built program's files with a separate reader, on over 4,000 tiles.

@@ -6,6 +6,11 @@ pub type Width = Int where 1 <= it <= 8
 pub fn get(bytes: [u8], at: Size, width: Width) -> u8 {
   require at + width <= 8 * bytes.size
 
+  // Its bits come from the lowest up, and so do those of each byte.
+  claim every bit in 0..8 {
+    has_bit(result, bit) == (bit < width and has_bit(bytes[(at + bit) / 8], (at + bit) % 8))
+  }
+
   shift = at % 8
   next = if shift + width > 8 { bytes[at / 8 + 1] } else { 0 }
   field_of(bytes[at / 8], next, shift, width)
@@ -14,6 +19,16 @@ pub fn get(bytes: [u8], at: Size, width: Width) -> u8 {
 type Shift = Int where 0 <= it < 8
 
 fn field_of(first: u8, next: u8, shift: Shift, width: Width) -> u8 {
+  claim every bit in 0..8 {
+    has_bit(result, bit)
+      == (bit < width
+        and if shift + bit < 8 {
+          has_bit(first, shift + bit)
+        } else {
+          has_bit(next, shift + bit - 8)
+        })
+  } by bits
+
   u8.wrap(((u32(first) | (u32(next) << 8)) >> shift) & ((u32(1) << width) - 1))
 }
 

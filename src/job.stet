@@ -12,7 +12,11 @@ pub data Job {
   locks: Locks,
 }
 
-pub fn Job.capacity(self) -> Int { @format.capacity() }
+pub fn Job.capacity(self) -> Int {
+  claim result == if @format.has_clear_entry { @format.entries - 1 } else { @format.entries }
+
+  @format.capacity()
+}
 
 // The pixels in a tile.
 pub fn Job.area(self) -> Size { @sheet.tile_size * @sheet.tile_size }

@@ -248,10 +248,14 @@ pub fn Sheet.new(
   claim result.tile_size == tile_size and result.frames.size == pictures.size
   claim every number, tiled in pictures { result.has_tiles(number, tiled) }
 
+  // It has no other tiles.
+  claim result.tile_count() == result.frames.sum(frame => frame.columns * frame.rows)
+
   var sheet = Sheet { tile_size }
   spec given = pictures
   for number, picture in take pictures {
     invariant sheet.tile_size == tile_size
+    invariant sheet.tile_count() == sheet.frames.sum(frame => frame.columns * frame.rows)
     invariant sheet.frames.size == number and sheet.pictures.size == number
     invariant every earlier in 0..number { sheet.has_tiles(earlier, given[earlier]) }
 
