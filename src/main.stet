@@ -114,6 +114,8 @@ fn read_sheet(pictures: [cli.File], tile_size: TileSize) -> Sheet {
 
 // `contents` has the bytes of the first few pictures, or of them all.
 fn decode_sheet(pictures: [cli.File], take contents: List<List<u8>>, tile_size: TileSize) -> Sheet {
+  claim if succeeds { result.tile_size == tile_size }
+
   // The sheet has each file's own pixels.
   claim if succeeds {
     result.frames.size == contents.size and every number, file in contents {
@@ -175,6 +177,17 @@ fn load(file: [u8], tile_size: TileSize) -> Loaded {
 
 fn read_job(options: Options) -> Job {
   claim if succeeds { result.locks.are_for(result.sheet) }
+
+  // The job has the pictures that were decoded, and the locks and limits that were asked for.
+  claim if succeeds {
+    (last decode_sheet returned decoded and identical(decoded, result.sheet))
+      and (last parse_locks returned locked and identical(locked, result.locks.colors))
+  }
+
+  claim if succeeds {
+    (result.sheet.tile_size, result.palette_count) == (options.tile, options.palettes)
+      and (result.format.entries, result.seam_weight) == (options.colors, options.seam_weight)
+  }
 
   locked = parse_locks(options.lock)
   sheet = read_sheet(options.pictures, options.tile)
