@@ -25,8 +25,8 @@ a wrong option or picture, and with 3 if it couldn't write everything.
 
 On four cores with AVX-512, a game's art of 54,000 tiles in 16 palettes takes one to two seconds,
 depending on how many rounds it needs, and about 40 MB. With only AVX2 it takes about a third longer.
-To time that and some unusual runs, run slow/timed_run.py in an empty folder, with `PROGRAM` set to
-the built program's path.
+Judging the rounds by proved code adds about 5%. To time that run and some unusual runs, run
+slow/timed_run.py in an empty folder, with `PROGRAM` set to the built program's path.
 
 ## What it writes
 Tiles go row by row from the top left, and so do the pixels in a tile.

@@ -25,11 +25,7 @@ pub fn reassign(job: Job, layout: Layout) -> Assigned {
 
   var choices = copy layout.choices, pulls = Pulls(layout.palettes)
   for part in parts {
-    invariant choices.size == layout.choices.size and are_allowed(job, layout, 0, choices)
-
     for run in part.runs {
-      invariant choices.size == layout.choices.size and are_allowed(job, layout, 0, choices)
-
       choices[run.first..run.first + run.choices.size].copy_from(run.choices)
     }
 
@@ -61,8 +57,6 @@ fn reassign_share(job: Job, layout: Layout, paints: Paints, bands: [Band]) -> Pa
 
   var runs = List<Run>(), pulls = Pulls(layout.palettes)
   for band in bands {
-    invariant every run in runs { are_allowed(job, layout, run.first, run.choices) }
-
     runs.push(
       if is_usual(job.sheet.tile_size, paints.brushes) {
         reassign_band<usual>(job, layout, paints, band, edit pulls)
@@ -169,13 +163,9 @@ fn Sweep.improve_half<n>(edit self, row: Size, half: Size, edit pulls: Pulls) {
   first = (row + half) % 2
   @find_penalties(row, first)
   for group in 0..@layout.palettes.size.ceil_div(lanes) {
-    invariant @is_allowed() and @first_tile() == (old self).first_tile()
-
     doubt_count = @find_doubts(row, first, group)
     trial_count = @list_trials(row, group, doubt_count)
     for i in 0..@try_edges(row, trial_count) {
-      invariant @is_allowed() and @first_tile() == (old self).first_tile()
-
       Finalist { column, number, seams } = @finalists[i]
       at = @window.tiles.first + row * @window.tiles.columns + column
       penalty =

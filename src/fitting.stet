@@ -38,15 +38,9 @@ pub simd fn members(choices: [u8], number: Int) -> List<Size> {
       tiles.push(first + masks.first_set_bit(left))
       left = masks.clear_first_set_bit(left)
     }
-
-    prove every at in first..first + 64 { choices[at] != number or tiles.has(at) } by {
-      prove block[at - first] == choices[at] and not has_bit(left, at - first)
-    }
   }
 
   for at in whole..choices.size {
-    invariant every earlier in 0..at { choices[earlier] != number or tiles.has(earlier) }
-
     if choices[at] == wanted { tiles.push(at) }
   }
 

@@ -7,13 +7,7 @@ pub fn joined(rows: [List<u8>], width: Size) -> List<u8> {
 
   var all = List<u8>()
   all.reserve(rows.size * width)
-  for done, row in rows {
-    invariant all.size == done * width
-    invariant every y in 0..done { all[y * width..(y + 1) * width] == rows[y] }
-
-    prove every y in 0..done { (y + 1) * width <= done * width }
-    all.extend(row)
-  }
+  for row in rows { all.extend(row) }
 
   all
 }

@@ -75,12 +75,6 @@ pub fn Layout.paint_tile(
   prove every i in 0..pixels.size {
     painter.miss(@palette_of(at), pixels[i])
       == color.apart(sheet.pixel(at, i), @shown(sheet, at, i))
-  } by {
-    unfold painter.miss(@palette_of(at), pixels[i])
-  }
-
-  prove pixels.sum(pixel => painter.miss(@palette_of(at), pixel)) == @color_error(sheet, at) by {
-    unfold @color_error(sheet, at)
   }
 
   painters[@choices[at]].paint(pixels, edit slots)

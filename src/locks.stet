@@ -101,7 +101,6 @@ fn find_needs(sheet: Sheet, locked: Set<Color>, sorted: [Color], at: Size) -> Li
     sheet.colors_where(at, shade => locked.has(shade))
   }
 
-  proof unfold are_needs(needs, sheet, locked, at)
   needs
 }
 
@@ -113,12 +112,7 @@ simd fn those_among(colors: [Color], pixels: [Pixel]) -> List<Color> {
   }
 
   var found = List<Color>()
-  for done, shade in colors {
-    invariant color.has_no_repeats(found)
-    invariant every other: Color {
-      found.has(other) == (colors[..done].has(other) and pixels.has(other))
-    }
-
+  for shade in colors {
     var matches: u32 = 0
     for i, pixel in pixels {
       invariant (matches != 0) == pixels[..i].has(shade)
@@ -176,13 +170,7 @@ pub fn Locks.pins_of(self, tiles: [Size]) -> Pins {
   }
 
   var pins = Pins {}
-  for done, at in tiles {
-    invariant every earlier in tiles[..done] {
-      every shade in @needs_of(earlier) { pins.has(shade) }
-    }
-
-    pins.add(@needs(at))
-  }
+  for at in tiles { pins.add(@needs(at)) }
 
   pins
 }
@@ -231,7 +219,6 @@ pub fn Locks.all_pinned(self, choices: [u8], palette_count: Size) -> List<Set<Co
 
   var pinned = List.filled(palette_count, Set<Color>()), last_sets = List.filled(palette_count, -1)
   for done, at in @needy_tiles {
-    invariant pinned.size == palette_count and last_sets.size == palette_count
     invariant every number, set in last_sets {
       set == -1
         or (0 <= set < @sets.size and every shade in @sets[set] { pinned[number].has(shade) })

@@ -128,8 +128,6 @@ fn decode_sheet(pictures: [cli.File], take contents: List<List<u8>>, tile_size: 
   var files = contents
   var tiled = List.filled(files.size, Loaded.refused(:not_png))
   parallel.each_index(files.size, i => {
-    invariant files.size == given.size and tiled.size == given.size
-    invariant every later in i..given.size { files[later] == given[later] }
     invariant every earlier in 0..i { tiled[earlier].is_from(given[earlier], tile_size) }
 
     tiled[i] = load(replace(edit files[i], []), tile_size)

@@ -169,18 +169,6 @@ pub fn files(job: Job, layout: Layout, names: [Text], worst_count: Size) -> List
     invariant made.size == 3 + 3 * done
       and made[0].name == "palettes.bin"
       and made[0].bytes == palettes
-    invariant every n in 0..done {
-      are_picture_files(
-        job,
-        layout,
-        job.sheet.frames[n],
-        names[n],
-        palettes,
-        made[3 * n + 3],
-        made[3 * n + 4],
-        made[3 * n + 5],
-      )
-    }
 
     made.append([tiles, map, preview])
   }
@@ -259,12 +247,9 @@ fn pack_tile(
       and tables[layout.choices[at]].get(index) == layout.shown(job.sheet, at, i)
   } by {
     prove (i + 1) * job.format.index_bits() <= job.area() * job.format.index_bits()
-    prove job.format.index_in(packed, i) == job.format.index_of(colors, pixels[i], slots[i]) by {
-      unfold job.format.index_in(packed, i)
-    }
+    prove job.format.index_in(packed, i) == job.format.index_of(colors, pixels[i], slots[i])
   }
 
-  proof unfold is_packed(job, layout, tables, at, packed)
   packed
 }
 
@@ -332,10 +317,6 @@ fn picture_files(
     pixel_is_drawn(job, layout, tables, frame, palettes, map, packed, tile, i)
   }
 
-  prove draw_layout(job, layout, frame, palettes, map, packed) by {
-    unfold draw_layout(job, layout, frame, palettes, map, packed)
-  }
-
   (
     File { name: "{name}.tiles", bytes: packed },
     File { name: "{name}.map", bytes: map },
@@ -393,9 +374,6 @@ fn draw_row(
   }
 
   (width, size) = (frame.width, job.sheet.tile_size)
-  prove every column in 0..frame.columns {
-    row * frame.columns + column < frame.columns * frame.rows
-  }
 
   tiles = List.filled_by(
     frame.columns,
@@ -406,19 +384,9 @@ fn draw_row(
     look(job, layout, frame).get(row * size * width + i) == pixel
   } by {
     (x, y) = (i % width, i / width)
-    prove y < size and row * size + y < frame.height
     unfold is_from(tiles, size, x, y, pixel)
     grid.row_and_column(row, size, y)
-    grid.is_inside(y, size, size, x % size)
-    prove pixel == tiles[x / size][y * size + x % size]
-    prove pixel == layout.shown(
-      job.sheet,
-      frame.first_tile + (row * frame.columns + x / size),
-      y * size + x % size,
-    )
-    prove pixel == look_at(job, layout, frame, x, row * size + y)
     looks_at(job, layout, frame, x, row * size + y)
-    prove row * size * width + i == (row * size + y) * width + x
   }
 
   pixels
@@ -442,7 +410,6 @@ fn draw_tile(
   pixels = job.format.draw_tile(tables[layout.choices[at]], own, job.area())
   prove is_packed(job, layout, tables, at, own)
   prove every i, pixel in pixels { pixel == layout.shown(job.sheet, at, i) } by {
-    unfold is_packed(job, layout, tables, at, own)
     unfold job.format.index_in(own, i)
   }
 

@@ -59,11 +59,7 @@ pub fn pack(
   }
 
   var search = Search(sets, bin_count, capacity, max_work), patience = 1
-  spec puzzle = search.puzzle
   loop {
-    invariant search.puzzle == puzzle and are_filled_by(search.bins, [])
-    invariant search.item_of_set.size == sets.size
-
     match search.run(patience) {
       :packed => return search.item_of_set.map(item => search.bin_of(item, bin_count))
       :exhausted => fail Unplaced { set: search.hardest_set(), reason: :no_room }
@@ -149,9 +145,6 @@ fn Search.new(
 
   colors = items.map(item => copy item.colors)
   spec puzzle = Puzzle { items: colors, names, bin_count, capacity }
-  prove every item in items { is_distinct(item.colors) } by {
-    prove color.has_no_repeats(sets[item.first_set])
-  }
 
   prove puzzle.is_valid()
   search = Search {
@@ -165,7 +158,7 @@ fn Search.new(
     puzzle: proof_only(puzzle),
   }
 
-  prove are_filled_by(search.bins, []) by { unfold are_filled_by(search.bins, []) }
+  prove are_filled_by(search.bins, [])
   prove every palettes: List<Palette> {
     if is_packing(palettes, sets, bin_count, capacity) { can_finish(search.puzzle, []) }
   } by {
@@ -198,7 +191,6 @@ fn number_colors(
     invariant is_numbering(numbers, names) and (old names).is_prefix_of(names)
     invariant colors.size == done
       and every i, number in colors { number < names.size and names[number] == set[i] }
-    invariant every number in old names.size..names.size { colors.has(number) }
 
     number = numbers.get_or_insert(shade, names.size)
     if number == names.size { names.push(shade) }
@@ -215,8 +207,6 @@ fn holders_of(items: [List<Size>], color_count: Size) -> List<List<Size>> {
 
   var items_with = List.filled(color_count, List<Size>())
   for number, colors in items {
-    invariant items_with.size == color_count and are_holders(items_with, items[..number])
-
     for done, shade in colors {
       invariant items_with.size == color_count and every other, holders in items_with {
         is_distinct(holders) and every i: Size {
@@ -225,7 +215,6 @@ fn holders_of(items: [List<Size>], color_count: Size) -> List<List<Size>> {
         }
       }
 
-      prove shade >= color_count or not items_with[shade].has(number)
       items_with[shade].push(number)
     }
   }
@@ -260,8 +249,6 @@ fn Search.run(edit self, patience: Int) -> Outcome {
   spec puzzle = @puzzle
   var trials = List<Trial>(), dead_ends = 0
   while @most_urgent() is some(urgent) {
-    invariant @puzzle == puzzle and are_filled_by(@bins, trials)
-
     // If there's a solution, then one is still ahead.
     invariant if can_finish(puzzle, []) {
       can_finish(puzzle, trials) or has_way_back(puzzle, trials)
@@ -274,7 +261,6 @@ fn Search.run(edit self, patience: Int) -> Outcome {
     }
 
     while untried.is_empty() {
-      invariant @puzzle == puzzle and are_filled_by(@bins, trials)
       invariant if can_finish(puzzle, []) {
         can_place(puzzle, trials, item, untried) or has_way_back(puzzle, trials)
       }
@@ -312,11 +298,7 @@ fn Search.try_first(edit self, item: Size, bins: [Size], edit trials: List<Trial
   }
 
   trial = Trial { item, bin: bins[0], added: @put_in(item, bins[0]), untried: copy bins[1..] }
-  proof trial_is_added(old @bins, @bins, trials, trial)
-  prove [trial.bin] + trial.untried == bins
-  proof if can_place(@puzzle, trials, item, bins) { trial_loses_nothing(@puzzle, trials, trial) }
   trials.push(trial)
-  prove trials[..trials.size - 1] == old trials
 }
 
 // Takes back the last trial.
@@ -329,10 +311,7 @@ fn Search.undo(edit self, edit trials: List<Trial>) -> Trial? {
   }
 
   trial = try trials.pop()
-  prove trials + [trial] == old trials
-  proof trial_is_there(@bins, trials, trial)
   @take_out(trial)
-  proof trial_is_removed(@bins, old @bins, trials, trial)
   trial
 }
 
@@ -341,7 +320,6 @@ fn Search.options(self, item: Size, trials: ProofOnly<List<Trial>>) -> List<Size
   proved require are_filled_by(@bins, trials)
   claim if can_finish(@puzzle, trials) { can_place(@puzzle, trials, item, result) }
 
-  proof unfold can_finish(@puzzle, trials)
   if not @has_room_for_the_rest() {
     prove every solution: Solution { not solution.follows(@puzzle, trials) } by {
       rest_has_room(self, solution, trials)
@@ -391,7 +369,6 @@ fn Search.bins_to_try(self, item: Size, sizes: [Int]) -> List<Size> {
 
   missing = @items[item].missing[..]
   open = List.filled_by(sizes.size, bin => Size(bin))
-  prove every bin in 0..sizes.size { open[bin] == bin }
   open
     .filter(bin => sizes[bin] + missing[bin] <= @capacity)
     .sorted_by(bin => (missing[bin], sizes[bin]))
@@ -453,11 +430,7 @@ fn Search.take_out(edit self, trial: Trial) {
   proved require every shade in trial.added { @bins[trial.bin].has(shade) }
   claim differ_by(@bins, old @bins, trial.bin, trial.added)
 
-  for done, shade in trial.added {
-    invariant differ_by(@bins, old @bins, trial.bin, trial.added[..done])
-
-    @remove_color(shade, trial.bin)
-  }
+  for shade in trial.added { @remove_color(shade, trial.bin) }
 }
 
 fn Search.remove_color(edit self, shade: Size, bin: Size) {
@@ -477,11 +450,7 @@ inline fn count_missing(edit items: [Item], holders: [Size], bin: Size, change: 
     item.is_changed((old items)[i], bin, if holders.has(i) { change } else { 0 })
   }
 
-  for done, number in holders {
-    invariant every i, item in items {
-      item.is_changed((old items)[i], bin, if holders[..done].has(i) { change } else { 0 })
-    }
-
+  for number in holders {
     edit holder = items[number]
     holder.homes -= Int(holder.missing[bin] == 0)
     holder.missing[bin] = u16(Int(holder.missing[bin]) + change)

@@ -35,16 +35,6 @@ fn Ink.of(shade: Color, slot: u8) -> Ink {
   blue = -32 * color.blue_weight * Int(color.blue(shade))
   (by_blue_red, by_green) = (pair(blue, red), pair(green, 0))
   prove low(by_blue_red) == blue and high(by_blue_red) == red
-  prove low(by_green) == green and high(by_green) == 0
-  prove every pixel: Pixel {
-    256 * (color.apart(pixel, shade) - color.apart(pixel, 0))
-      == 256 * color.apart(0, shade)
-        + 16 * (color.blue(pixel) * blue + color.red(pixel) * red + color.green(pixel) * green)
-  } by {
-    unfold color.apart(pixel, shade)
-    unfold color.apart(pixel, 0)
-    unfold color.apart(0, shade)
-  }
 
   Ink { base: i32(256 * color.distance(0, shade) + slot), by_blue_red, by_green }
 }
@@ -72,7 +62,6 @@ pub spec fn miss(colors: Palette, pixel: Pixel) -> Int {
 inline fn miss_by(key: i32, pixel: Pixel) -> Miss {
   claim result == if pixel == color.transparent { 0 } else { Int(key >> 8) + color.apart(pixel, 0) }
 
-  proof unfold color.apart(pixel, 0)
   (r, g, b) = (i32(color.red(pixel)), i32(color.green(pixel)), i32(color.blue(pixel)))
   own = color.red_weight * r * r + color.green_weight * g * g + color.blue_weight * b * b
   if pixel == color.transparent { 0 } else { (key >> 8) + own }
@@ -102,13 +91,9 @@ inline fn Painter.lower(self, keys: Keys, slot: Size, pixels: Pixels) -> Keys {
   proved require are_lowest(keys, @colors, slot, pixels)
   claim are_lowest(result, @colors, slot + 1, pixels)
 
-  proof unfold are_lowest(keys, @colors, slot, pixels)
   var lower = [i32(0); lanes]
   ink = @inks[slot]
   for k in 0..lanes { lower[k] = min(keys[k], ink.key(pixels[k])) }
-  prove every k in 0..lanes { lower[k] == min(keys[k], key_of(@colors, slot, pixels[k])) }
-  prove @colors[..slot + 1][..slot] == @colors[..slot]
-  proof unfold are_lowest(lower, @colors, slot + 1, pixels)
   lower
 }
 
@@ -117,16 +102,6 @@ inline fn Painter.finish(self, keys: Keys, pixels: Pixels) -> ([u8; lanes], [Mis
   proved require are_lowest(keys, @colors, @colors.size, pixels)
   claim every k in 0..lanes { result.0[k] == palette.slot_of(@colors, pixels[k]) }
   claim every k in 0..lanes { result.1[k] == miss(@colors, pixels[k]) }
-
-  prove every k in 0..lanes {
-    keys[k] == key_of(@colors, palette.nearest_slot(@colors, pixels[k]), pixels[k])
-  } by {
-    unfold are_lowest(keys, @colors, @colors.size, pixels)
-  }
-
-  prove every k in 0..lanes { miss_by(keys[k], pixels[k]) == miss(@colors, pixels[k]) } by {
-    unfold miss(@colors, pixels[k])
-  }
 
   var slots = [u8(0); lanes], misses = [Miss(0); lanes]
   for k in 0..lanes {
@@ -154,6 +129,7 @@ inline fn Painter.paint_patch(self, pixels: [Pixel; patch_size]) -> ([u8; patch_
   patch = [row_of(pixels, 0), row_of(pixels, 16), row_of(pixels, 32), row_of(pixels, 48)]
   var keys = [[i32.max_value(); lanes]; 4]
   for slot in 0..@inks.size {
+    // Each lane has the key of the first nearest of the colors so far.
     invariant every j in 0..4 { are_lowest(keys[j], @colors, slot, patch[j]) }
 
     keys = [
@@ -166,10 +142,8 @@ inline fn Painter.paint_patch(self, pixels: [Pixel; patch_size]) -> ([u8; patch_
 
   var slots = [u8(0); patch_size], misses = [Miss(0); patch_size], error: i32 = 0
   for j in 0..4 {
-    invariant every i in 0..j * lanes { slots[i] == palette.slot_of(@colors, pixels[i]) }
     invariant every i in 0..j * lanes { misses[i] == miss(@colors, pixels[i]) }
 
-    prove every k in 0..lanes { patch[j][k] == pixels[j * lanes + k] } by { cases j }
     found = @finish(keys[j], patch[j])
     for k in 0..lanes { slots[j * lanes + k] = found.0[k] }
     for k in 0..lanes { misses[j * lanes + k] = found.1[k] }
@@ -198,7 +172,6 @@ pub simd fn Painter.paint(self, pixels: [Pixel], edit slots: [u8]) -> Int {
 
     var patch = [Pixel(0); patch_size]
     for i in 0..patch_size { patch[i] = pixels[at + i] }
-    prove patch[..] == pixels[at..at + patch_size]
     (found, more) = @paint_patch(patch)
     for i in 0..patch_size { slots[at + i] = found[i] }
     (error, at) = (error + more, at + patch_size)
@@ -208,9 +181,7 @@ pub simd fn Painter.paint(self, pixels: [Pixel], edit slots: [u8]) -> Int {
   var padded = [Pixel(color.transparent); patch_size]
   left = pixels.size - at
   padded[..left].copy_from(pixels[at..])
-  prove miss(@colors, color.transparent) == 0 by { unfold miss(@colors, color.transparent) }
-  prove padded[..left] == pixels[at..]
-  prove padded[left..].sum(pixel => miss(@colors, pixel)) == 0
+  prove miss(@colors, color.transparent) == 0
   (found, more) = @paint_patch(padded)
   slots[at..].copy_from(found[..left])
   error + more

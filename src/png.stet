@@ -81,15 +81,8 @@ pub fn write_rows(pixels: [Pixel], width: Side, edit bytes: [u8]) {
 
   size = row_size(width)
   for y in 0..bytes.size / size {
-    invariant every at in 0..y * size { bytes[at] == row_byte(pixels, width, at) }
-
-    prove (y + 1) * size <= bytes.size
     bytes[y * size] = 0
     write_rgba(pixels[y * width..(y + 1) * width], edit bytes[y * size + 1..(y + 1) * size])
-    prove every at in y * size..(y + 1) * size { bytes[at] == row_byte(pixels, width, at) } by {
-      grid.row_and_column(y, size, at - y * size)
-      unfold row_byte(pixels, width, at)
-    }
   }
 }
 
@@ -105,18 +98,6 @@ pub proof fn rows_of_part(
   require top >= 0, part.size == count * width, 0 <= at < count * (1 + 4 * width)
   require every i, pixel in part { whole.get(top * width + i) == pixel }
   claim row_byte(part, width, at) == row_byte(whole, width, top * (1 + 4 * width) + at)
-
-  size = 1 + 4 * width
-  (y, k) = (at / size, at % size)
-  prove y < count
-  grid.row_and_column(top + y, size, k)
-  if k > 0 {
-    grid.is_inside(y, count, width, (k - 1) / 4)
-    prove whole.get(top * width + (y * width + (k - 1) / 4)) == part[y * width + (k - 1) / 4]
-  }
-
-  unfold row_byte(part, width, at)
-  unfold row_byte(whole, width, top * (1 + 4 * width) + at)
 }
 
 simd fn write_rgba(pixels: [Pixel], edit bytes: [u8]) {
@@ -124,8 +105,6 @@ simd fn write_rgba(pixels: [Pixel], edit bytes: [u8]) {
   claim every at, byte in bytes { byte == color.bytes_of(pixels[at / 4])[at % 4] }
 
   for i, pixel in pixels {
-    invariant every at in 0..4 * i { bytes[at] == color.bytes_of(pixels[at / 4])[at % 4] }
-
     [red, green, blue, alpha] = color.rgba(pixel)
     (bytes[4 * i], bytes[4 * i + 1], bytes[4 * i + 2], bytes[4 * i + 3]) = (red, green, blue, alpha)
   }

@@ -187,6 +187,5 @@ pub fn fit(take colors: List<Swatch>, count: ColorCount, pins: Set<Color> = Set(
     for slot in pins.size..fitted.size { fitted[slot] = totals[slot].mean() else fitted[slot] }
   }
 
-  prove every pin in pins { fitted.has(pin) }
   palette.tidied(fitted)
 }

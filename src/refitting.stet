@@ -199,8 +199,6 @@ fn moved(colors: Palette, pins: Set<Color>, points: [Point], totals: [Total]) ->
 
   var used = List<Color>()
   for slot, shade in colors {
-    invariant every earlier in colors[..slot] { not pins.has(earlier) or used.has(earlier) }
-
     if pins.has(shade) {
       used.push(shade)
     } else if totals[slot].count() > 0 {

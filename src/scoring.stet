@@ -144,16 +144,9 @@ fn errors_of(
   slots.reserve((end - from) * area)
   for at in from..end {
     invariant slots.size == (at - from) * area and are_painted(slots, sheet, layout, from, at)
-    invariant colors
-      == range_list(first, max(at, first)).sum(tile => layout.color_error(sheet, tile))
 
     error = layout.paint_tile(sheet, painters, at, edit own)
     if at >= first { colors += error }
-    prove every j in slots.size..slots.size + area {
-      j / area == at - from and j % area == j - slots.size
-    } by {
-      grid.row_and_column(at - from, area, j - slots.size)
-    }
 
     slots.extend(own)
   }
@@ -172,7 +165,6 @@ inline fn seams_of(sheet: Sheet, layout: Layout, slots: [u8], from: Size, at: Si
   proved require are_painted(slots, sheet, layout, from, at + 1)
   claim result == seam_error(sheet, layout, at)
 
-  proof unfold seam_error(sheet, layout, at)
   (frame, size) = (sheet.frame(at), sheet.tile_size)
   var error = 0
   if (at - frame.first_tile) % frame.columns > 0 {
@@ -192,11 +184,6 @@ inline fn coat_of(sheet: Sheet, layout: Layout, slots: [u8], from: Size, at: Siz
   claim result.is_of(sheet, layout, at)
 
   area = sheet.tile_size * sheet.tile_size
-  prove every i in 0..area {
-    ((at - from) * area + i) / area == at - from and ((at - from) * area + i) % area == i
-  } by {
-    grid.row_and_column(at - from, area, i)
-  }
 
   Coat {
     pixels: sheet.pixels(at),
@@ -219,7 +206,6 @@ inline fn edge_error_of(
   proved require other <= at and are_painted(slots, sheet, layout, from, at + 1)
   claim result == edge_error(sheet, layout, at, other, across, step)
 
-  proof unfold edge_error(sheet, layout, at, other, across, step)
   (near, far) =
     (coat_of(sheet, layout, slots, from, at), coat_of(sheet, layout, slots, from, other))
   var error = 0
@@ -240,7 +226,6 @@ inline fn edge_error_of(
 inline fn step_error_of(from: Pixel, to: Pixel, shown_from: Pixel, shown_to: Pixel) -> Int {
   claim result == step_error(from, to, shown_from, shown_to)
 
-  proof unfold step_error(from, to, shown_from, shown_to)
   red = Int(color.red(shown_to)) - color.red(shown_from) - color.red(to) + color.red(from)
   green = Int(color.green(shown_to)) - color.green(shown_from) - color.green(to) + color.green(from)
   blue = Int(color.blue(shown_to)) - color.blue(shown_from) - color.blue(to) + color.blue(from)

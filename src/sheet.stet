@@ -82,11 +82,9 @@ simd fn cut_row(
   tiles.clear()
   for column in 0..width.ceil_div(size) {
     invariant tiles.size == column * size * size
-    invariant every i, pixel in tiles { pixel == tiled_pixel(original, size, row * stride + i) }
 
     for y in 0..size {
       invariant tiles.size == (column * size + y) * size
-      invariant every i, pixel in tiles { pixel == tiled_pixel(original, size, row * stride + i) }
 
       spec before = tiles.size
       if row * size + y < height {
@@ -99,7 +97,6 @@ simd fn cut_row(
         tiles[i] == tiled_pixel(original, size, row * stride + i)
       } by {
         place_in_tile(original, size, row, column, y, i - before)
-        unfold original.at(column * size + (i - before), row * size + y)
       }
     }
   }
@@ -188,8 +185,6 @@ pub fn Sheet.new(
   var sheet = Sheet { tile_size }
   spec given = pictures
   for number, picture in take pictures {
-    invariant sheet.tile_size == tile_size
-    invariant sheet.tile_count() == sheet.frames.sum(frame => frame.columns * frame.rows)
     invariant sheet.frames.size == number and sheet.pictures.size == number
     invariant every earlier in 0..number { sheet.has_tiles(earlier, given[earlier]) }
 
@@ -399,23 +394,10 @@ pub simd fn Sheet.assemble(self, frame: Frame, row: Size, tiles: [List<Pixel>]) 
   var pixels = List<Pixel>()
   pixels.reserve(size * width)
   for y in 0..min(size, frame.height - row * size) {
-    invariant pixels.size == y * width
-    invariant every i, pixel in pixels { is_from(tiles, size, i % width, i / width, pixel) }
-
     for column, tile in tiles {
       invariant pixels.size == y * width + min(column * size, width)
-      invariant every i, pixel in pixels { is_from(tiles, size, i % width, i / width, pixel) }
 
-      prove column * size < width
-      spec before = pixels.size
       pixels.extend(tile[y * size..][..min(size, width - column * size)])
-      prove every i in before..pixels.size {
-        is_from(tiles, size, i % width, i / width, pixels[i])
-      } by {
-        grid.row_and_column(y, width, i - y * width)
-        grid.row_and_column(column, size, i - before)
-        unfold is_from(tiles, size, i % width, i / width, pixels[i])
-      }
     }
   }
 

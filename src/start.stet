@@ -24,21 +24,6 @@ proof fn layout_is_a_packing(job: Job, layout: Layout) {
   claim packing.is_packing(layout.palettes, job.locks.sets, job.palette_count, job.capacity())
   claim every set in job.locks.sets { set.size <= job.capacity() }
 
-  prove every at, number in job.locks.set_of_tile {
-    any colors in layout.palettes {
-      every shade in job.locks.sets[number] { colors.has(shade) }
-    }
-  } by {
-    prove job.locks.allow(at, layout.palettes, layout.choices[at])
-    prove layout.palettes.has(layout.palettes[0])
-  }
-
-  prove every set in job.locks.sets {
-    any colors in layout.palettes {
-      every shade in set { colors.has(shade) }
-    }
-  }
-
   prove every set in job.locks.sets {
     every colors in layout.palettes {
       if every shade in set { colors.has(shade) } { set.size <= colors.size }
@@ -120,7 +105,6 @@ fn few_colors(job: Job, at: Size) -> List<Color> fails Unplaced {
 
   found = job.sheet.colors_where(at, _ => true)
   if found.size > job.capacity() { fail Unplaced { set: at, reason: :too_many_colors } }
-  proof unfold are_needs(job.locks.needs_of(at), job.sheet, job.locks.colors, at)
   found
 }
 

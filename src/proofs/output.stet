@@ -18,8 +18,6 @@ proof fn picture_is_faithful(
   } by {
     pixel_comes_back(job, layout, names, made, number, picture, x, y)
   }
-
-  unfold is_faithful(job, made, number, picture)
 }
 
 proof fn pixel_comes_back(
@@ -36,27 +34,17 @@ proof fn pixel_comes_back(
   require job.sheet.has_picture(number, picture), 0 <= x < picture.width, 0 <= y < picture.height
   claim comes_back(job, made, number, picture, x, y)
 
-  unfold job.sheet.has_picture(number, picture)
   (frame, size) = (job.sheet.frames[number], job.sheet.tile_size)
   (tile, i) = (frame.tile_at(size, x, y), place_at(size, x, y))
   at = frame.first_tile + tile
   (tiles, map, preview) = (made[3 * number + 3], made[3 * number + 4], made[3 * number + 5])
-  prove job.sheet.pixel(at, i) == picture.at(x, y)
   prove x / size < frame.columns and y / size < frame.rows
-  grid.is_inside(y / size, frame.rows, frame.columns, x / size)
-  grid.is_inside(y % size, size, size, x % size)
-  prove draw_layout(job, layout, frame, made[0].bytes, map.bytes, tiles.bytes) by {
-    unfold are_picture_files(job, layout, frame, names[number], made[0].bytes, tiles, map, preview)
-  }
+  prove draw_layout(job, layout, frame, made[0].bytes, map.bytes, tiles.bytes)
 
   prove drawn(job, made[0].bytes, map.bytes, tiles.bytes, tile, i)
-      == color.bytes_of(layout.shown(job.sheet, at, i)) by {
-    unfold draw_layout(job, layout, frame, made[0].bytes, map.bytes, tiles.bytes)
-  }
+    == color.bytes_of(layout.shown(job.sheet, at, i))
 
   lock_is_shown(job, layout, at, i)
-  unfold color.bytes_of(layout.shown(job.sheet, at, i))
-  unfold comes_back(job, made, number, picture, x, y)
 }
 
 proof fn lock_is_shown(job: Job, layout: Layout, at: Int, i: Int) {
@@ -69,14 +57,9 @@ proof fn lock_is_shown(job: Job, layout: Layout, at: Int, i: Int) {
   }
 
   if pixel != color.transparent and job.locks.colors.has(pixel) {
-    prove 0 <= at < job.sheet.tile_count() by { unfold job.sheet.pixel(at, i) }
-    prove job.sheet.has_color(at, pixel)
-    prove job.locks.needs_of(at).has(pixel) by {
-      unfold are_needs(job.locks.needs_of(at), job.sheet, job.locks.colors, at)
-    }
+    prove job.locks.needs_of(at).has(pixel)
 
     prove job.locks.allow(at, layout.palettes, layout.choices[at])
-    prove layout.palette_of(at).has(pixel)
   }
 }
 
@@ -103,15 +86,7 @@ proof fn pixel_is_drawn(
   prove is_packed(job, layout, tables, frame.first_tile + tile, own)
   unfold is_packed(job, layout, tables, frame.first_tile + tile, own)
   index = job.format.index_in(own, i) else 0
-  pixel = layout.shown(job.sheet, frame.first_tile + tile, i)
-  prove job.format.index_in(own, i) == index
-    and map[tile] < tables.size
-    and tables[map[tile]].get(index) == pixel
   grid.row_and_column(map[tile], job.format.entries, index)
-  grid.is_inside(map[tile], tables.size, job.format.entries, index)
-  at = 4 * (map[tile] * job.format.entries + index)
-  prove every c in 0..4 { palettes[at + c] == color.bytes_of(pixel)[c] }
-  unfold drawn(job, palettes, map, packed, tile, i)
 }
 
 proof fn looks_at(job: Job, layout: Layout, frame: Frame, x: Int, y: Int) {
@@ -119,6 +94,4 @@ proof fn looks_at(job: Job, layout: Layout, frame: Frame, x: Int, y: Int) {
   claim look(job, layout, frame).get(y * frame.width + x) == look_at(job, layout, frame, x, y)
 
   grid.row_and_column(y, frame.width, x)
-  grid.is_inside(y, frame.height, frame.width, x)
-  unfold look(job, layout, frame)
 }

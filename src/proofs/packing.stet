@@ -127,28 +127,11 @@ proof fn lacks_one_less(
   }
 }
 
-proof fn has_one_more_copy(
-  fewer: [Set<Size>],
-  more: [Set<Size>],
-  bin: Int,
-  new: Size,
-  shade: Size,
-  count: Int,
-) {
-  require differ_by(fewer, more, bin, [new]), 0 <= count <= fewer.size
-  claim copies_of(shade, more[..count])
-    == copies_of(shade, fewer[..count]) + Int(shade == new and bin < count)
-
-  if count > 0 { has_one_more_copy(fewer, more, bin, new, shade, count - 1) }
-}
-
 // How adding one color to a bin changes what the search counts.
 proof fn counts_change(puzzle: Puzzle, fewer: [Set<Size>], more: [Set<Size>], bin: Int, new: Size) {
   require puzzle.is_valid(), differ_by(fewer, more, bin, [new])
   claim every shade: Size {
     copies_of(shade, more) == copies_of(shade, fewer) + Int(shade == new)
-  } by {
-    has_one_more_copy(fewer, more, bin, new, shade, fewer.size)
   }
 
   claim every item in puzzle.items {
@@ -161,51 +144,6 @@ proof fn counts_change(puzzle: Puzzle, fewer: [Set<Size>], more: [Set<Size>], bi
   }
 }
 
-proof fn trial_is_added(fewer: [Set<Size>], more: [Set<Size>], trials: [Trial], trial: Trial) {
-  require are_filled_by(fewer, trials),
-    differ_by(fewer, more, trial.bin, trial.added),
-    is_distinct(trial.added)
-  claim are_filled_by(more, trials + [trial])
-
-  unfold are_filled_by(fewer, trials)
-  prove every bin in 0..more.size {
-    every shade: Size {
-      is_added(trials + [trial], bin, shade)
-        == (is_added(trials, bin, shade) or (trial.bin == bin and trial.added.has(shade)))
-    }
-  }
-
-  unfold are_filled_by(more, trials + [trial])
-}
-
-proof fn trial_is_there(more: [Set<Size>], trials: [Trial], trial: Trial) {
-  require are_filled_by(more, trials + [trial])
-  claim trial.bin < more.size
-    and is_distinct(trial.added)
-    and every shade in trial.added { more[trial.bin].has(shade) }
-
-  unfold are_filled_by(more, trials + [trial])
-  prove (trials + [trial])[trials.size] == trial
-}
-
-proof fn trial_is_removed(fewer: [Set<Size>], more: [Set<Size>], trials: [Trial], trial: Trial) {
-  require are_filled_by(more, trials + [trial]), differ_by(fewer, more, trial.bin, trial.added)
-  claim are_filled_by(fewer, trials)
-
-  unfold are_filled_by(more, trials + [trial])
-  prove (trials + [trial])[trials.size] == trial
-  prove every k, earlier in trials { (trials + [trial])[k] == earlier }
-  prove every shade in trial.added { not is_added(trials, trial.bin, shade) }
-  prove every bin in 0..more.size {
-    every shade: Size {
-      is_added(trials + [trial], bin, shade)
-        == (is_added(trials, bin, shade) or (trial.bin == bin and trial.added.has(shade)))
-    }
-  }
-
-  unfold are_filled_by(fewer, trials)
-}
-
 // A solution that follows the trials has what's in the bins.
 spec fn Solution.covers(self, puzzle: Puzzle, bins: [Set<Size>]) -> Bool {
   every bin, held in bins {
@@ -216,8 +154,6 @@ spec fn Solution.covers(self, puzzle: Puzzle, bins: [Set<Size>]) -> Bool {
 proof fn follows_is_covers(solution: Solution, puzzle: Puzzle, bins: [Set<Size>], trials: [Trial]) {
   require are_filled_by(bins, trials), solution.solves(puzzle)
   claim solution.follows(puzzle, trials) == solution.covers(puzzle, bins)
-
-  unfold are_filled_by(bins, trials)
 }
 
 // A bin has room for whichever of these colors the solution adds to it.
@@ -230,9 +166,6 @@ proof fn has_room(solution: Solution, puzzle: Puzzle, bins: [Set<Size>], bin: In
 
   more = colors.filter(shade => not bins[bin].has(shade) and solution.has(puzzle, bin, shade))
   all = bins[bin].keys() + more
-  prove is_distinct(more)
-  prove is_distinct(all)
-  prove every shade in all { solution.has(puzzle, bin, shade) }
   pigeonhole(all, shade => puzzle.names.get(shade) else 0, solution.palettes[bin])
 }
 
@@ -260,24 +193,6 @@ proof fn have_room(
   if end > 0 {
     have_room(solution, puzzle, bins, end - 1, colors)
     has_room(solution, puzzle, bins, end - 1, colors)
-    has_more_before(solution, puzzle, bins[end - 1], end - 1, colors)
-  }
-}
-
-proof fn has_more_before(
-  solution: Solution,
-  puzzle: Puzzle,
-  held: Set<Size>,
-  bin: Int,
-  colors: [Size],
-) {
-  require bin >= 0, every shade in colors { not held.has(shade) }
-  claim colors.count(shade => solution.has_before(puzzle, bin + 1, shade))
-    <= colors.count(shade => solution.has_before(puzzle, bin, shade))
-      + colors.count(shade => not held.has(shade) and solution.has(puzzle, bin, shade))
-
-  if colors.size > 0 {
-    has_more_before(solution, puzzle, held, bin, colors[..colors.size - 1])
   }
 }
 
@@ -297,9 +212,7 @@ proof fn rest_has_room(search: Search, solution: Solution, trials: [Trial]) {
   claim search.copies.count(count => count == 0)
     <= search.bins.sum(held => search.capacity - held.size)
 
-  follows_is_covers(solution, search.puzzle, search.bins, trials)
   colors = unplaced(search.copies, search.copies.size)
-  prove every shade in colors { copies_of(shade, search.bins) == 0 }
   have_room(solution, search.puzzle, search.bins, search.bins.size, colors)
   prove every shade in colors { solution.has_before(search.puzzle, search.bins.size, shade) }
 }
@@ -313,15 +226,6 @@ spec fn Solution.swapped(self, a: Int, b: Int) -> Solution {
 proof fn swap_solves(solution: Solution, puzzle: Puzzle, a: Int, b: Int) {
   require solution.solves(puzzle), 0 <= a < puzzle.bin_count, 0 <= b < puzzle.bin_count
   claim solution.swapped(a, b).solves(puzzle)
-
-  other = solution.swapped(a, b)
-  prove every item in puzzle.items {
-    every bin in 0..puzzle.bin_count {
-      if solution.takes(puzzle, bin, item) {
-        other.takes(puzzle, if bin == a { b } else if bin == b { a } else { bin }, item)
-      }
-    }
-  }
 }
 
 proof fn open_bin_is_an_option(
@@ -341,15 +245,7 @@ proof fn open_bin_is_an_option(
   claim can_place(search.puzzle, trials, item, options)
 
   (puzzle, colors, held) = (search.puzzle, search.puzzle.items[item], search.bins[bin])
-  follows_is_covers(solution, puzzle, search.bins, trials)
   has_room(solution, puzzle, search.bins, bin, colors)
-  count_same(
-    colors,
-    shade => not held.has(shade),
-    shade => not held.has(shade) and solution.has(puzzle, bin, shade),
-  )
-  prove options.has(bin)
-  unfold can_place(search.puzzle, trials, item, options)
 }
 
 proof fn bin_has_an_option(
@@ -381,29 +277,9 @@ proof fn bin_has_an_option(
     other = solution.swapped(bin, last)
     swap_solves(solution, search.puzzle, bin, last)
     follows_is_covers(solution, search.puzzle, search.bins, trials)
-    prove search.bins[bin].is_empty() and search.bins[last].is_empty()
     prove other.covers(search.puzzle, search.bins)
-    follows_is_covers(other, search.puzzle, search.bins, trials)
     open_bin_is_an_option(search, other, trials, item, options, last)
   }
-}
-
-proof fn trial_loses_nothing(puzzle: Puzzle, trials: [Trial], trial: Trial) {
-  require can_place(puzzle, trials, trial.item, [trial.bin] + trial.untried)
-  require trial.item < puzzle.items.size,
-    every shade in trial.added { puzzle.items[trial.item].has(shade) }
-  claim can_finish(puzzle, trials + [trial]) or can_place(puzzle, trials, trial.item, trial.untried)
-
-  prove every solution: Solution {
-    if solution.follows(puzzle, trials)
-        and solution.takes(puzzle, trial.bin, puzzle.items[trial.item]) {
-      solution.follows(puzzle, trials + [trial])
-    }
-  }
-
-  unfold can_place(puzzle, trials, trial.item, [trial.bin] + trial.untried)
-  unfold can_place(puzzle, trials, trial.item, trial.untried)
-  unfold can_finish(puzzle, trials + [trial])
 }
 
 // Whether each color has one number, and `names` has each number's color.

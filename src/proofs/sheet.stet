@@ -10,12 +10,8 @@ proof fn place_in_tile(picture: Picture, size: TileSize, row: Int, column: Int, 
     == picture.at(column * size + x, row * size + y)
 
   tile = row * columns + column
-  place = (tile * size + y) * size + x
   grid.row_and_column(row, columns, column)
   grid.row_and_column(tile, size, y)
-  grid.row_and_column(tile * size + y, size, x)
-  prove place == row * (columns * size * size) + ((column * size + y) * size + x)
-  unfold tiled_pixel(picture, size, place)
 }
 
 pub proof fn keeps_the_picture(sheet: Sheet, number: Int, tiled: Tiled, picture: Picture) {
@@ -31,8 +27,6 @@ pub proof fn keeps_the_picture(sheet: Sheet, number: Int, tiled: Tiled, picture:
   } by {
     keeps_the_pixel(sheet, number, tiled, picture, x, y)
   }
-
-  unfold sheet.has_picture(number, picture)
 }
 
 proof fn keeps_the_pixel(
@@ -52,8 +46,6 @@ proof fn keeps_the_pixel(
   claim sheet.frame_of(at) == frame and sheet.pixel(at, place_at(size, x, y)) == picture.at(x, y)
 
   prove x / size < frame.columns and y / size < frame.rows
-  grid.is_inside(y / size, frame.rows, frame.columns, x / size)
-  grid.is_inside(y % size, size, size, x % size)
   grid.is_inside(
     frame.tile_at(size, x, y),
     frame.rows * frame.columns,
@@ -65,6 +57,4 @@ proof fn keeps_the_pixel(
     == y / size * (frame.columns * size * size) + ((x / size * size + y % size) * size + x % size)
   place_in_tile(picture, size, y / size, x / size, y % size, x % size)
   prove sheet.frame_of(at) == frame
-  prove place < tiled.pixels.size and tiled.pixels[place] == picture.at(x, y)
-  unfold sheet.pixel(at, place_at(size, x, y))
 }
