@@ -70,14 +70,18 @@ def ball(width, height):
     return [[pixel(x, y) for x in range(width)] for y in range(height)]
 
 
-def palette_art(size):
-    """Each tile uses a few colors from one of 8 hidden palettes, which overlap."""
+def palette_art(size, ink_count=64, palette_count=8, entries=16, in_a_tile=(1, 8)):
+    """Each tile uses some colors from one of a few hidden palettes, which overlap."""
     rng = random.Random(1)
-    inks = [tuple(rng.randbytes(3)) for _ in range(64)]
-    palettes = [rng.sample(inks, 16) for _ in range(8)]
+    inks = [tuple(rng.randbytes(3)) for _ in range(ink_count)]
+    palettes = [rng.sample(inks, entries) for _ in range(palette_count)]
     across = range(size // TILE)
-    tiles = [[rng.sample(rng.choice(palettes), rng.randint(1, 8)) for _ in across] for _ in across]
+    tiles = [[rng.sample(rng.choice(palettes), rng.randint(*in_a_tile)) for _ in across] for _ in across]
     return [[rng.choice(tiles[y // TILE][x // TILE]) for x in range(size)] for y in range(size)]
+
+
+def every_color(picture):
+    return ",".join(sorted({bytes(pixel).hex() for row in picture for pixel in row}))
 
 
 def run(*arguments):
@@ -150,5 +154,12 @@ assert checked_penalty(Path("exact"), "art", art, 16, []) == 0
 
 # With all of its colors locked, the same art leaves no slot free for a gradient.
 inks = {pixel for row in art for pixel in row}
-printed = run("art.png", "land.png", "-o", "full", "-l", ",".join(bytes(ink).hex() for ink in sorted(inks)))
+printed = run("art.png", "land.png", "-o", "full", "-l", every_color(art))
 assert checked_penalty(Path("full"), "art", art, 16, inks) == 0
+
+# These palettes come from a master palette of just 32 colors, so any two have about half in common.
+art = palette_art(256, ink_count=32, in_a_tile=(2, 6))
+write_png("master", art)
+for options in [["-p", "14", "-l", every_color(art)], ["-l", every_color(art)], []]:
+    run("master.png", "-o", "master", *options)
+    assert checked_penalty(Path("master"), "master", art, 16, []) == 0
