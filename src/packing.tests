@@ -59,6 +59,23 @@ test "hidden palettes with no slot to spare are found" {
   expect fits(sets, pack(sets, 8, 15, plenty), 8, 15)
 }
 
+// No claim says when the search may give up, so this does. The palettes go from sharing half of
+// their colors to sharing hardly any.
+test "hidden palettes are found, with or without spare ones" {
+  set_time_limit(120s)
+  (set_count, hidden, capacity, pool) = each(
+    (500, 8, 4, 16),
+    (1000, 8, 7, 16),
+    (1000, 8, 15, 32),
+    (1000, 16, 15, 54),
+    (1500, 32, 7, 64),
+    (2000, 100, 7, 1000),
+  )
+  (seed, bin_count) = (each(u64(1), 2, 3), hidden * each(1, 2))
+  sets = planted(seed, set_count, hidden, capacity, pool).map(set => copy set.first_items(5))
+  expect fits(sets, pack(sets, bin_count, capacity, 5 * plenty), bin_count, capacity)
+}
+
 // Each hidden palette has most of the 24 colors, so what two sets share says little about where
 // they belong. That's beyond the search, but it mustn't say that there's no packing.
 test "a case that's too hard is given up, and isn't called impossible" {
