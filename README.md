@@ -81,8 +81,10 @@ be saved. They're about runs that finish, so they don't rule out a crash.
 - That the search finds good layouts. It's compared with the plain one in src/plain.tests, on generated
   pictures. slow/timed_run.py checks that large runs write the same files as the untuned program did.
   Its own quick sums can pass over a good round, but can't keep a bad one.
-- That the search for room for locked colors finds it, which is compared with brute force on small
-  cases. On a very tight large case it may give up, and then says so. If it's the tiles together that
-  can't be satisfied, which of them it names is only tested too.
+- That the search for room for locked colors finds it. It's compared with brute force on small
+  cases, and has to find hidden palettes in larger ones. It may give up on locks that could be met,
+  and then says so. That's likeliest if hundreds of tiles need palettes that have more than half of
+  their colors in common. If it's the tiles together that can't be satisfied, which of them it names
+  is only tested too.
 - That runs repeat exactly.
 - test/real_size.py checks the built program's files with a separate reader, on over 4,000 tiles.

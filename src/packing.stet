@@ -1,7 +1,7 @@
 // Puts sets of colors into a few bins, so that each set lies whole in one bin. Sets in the same bin
 // share the colors that they have in common. This is at least as hard as bin packing, so it's a
 // backtracking search with a limit on its work.
-part proofs/packing
+part swapping, proofs/packing
 
 import ./color { Color }
 import ./layout { PaletteCount }
@@ -31,7 +31,7 @@ pub spec fn is_packing(
 }
 
 // Returns a bin for each set. A set is a list with no repeats. `max_work` counts tries of one set
-// in one bin.
+// in one bin. If backtracking uses that up, swapping gets an eighth as much again.
 pub fn pack(
   sets: [List<Color>],
   bin_count: PaletteCount,
@@ -61,14 +61,19 @@ pub fn pack(
   var search = Search(sets, bin_count, capacity, max_work), patience = 1
   loop {
     match search.run(patience) {
-      :packed => return search.item_of_set.map(item => search.bin_of(item, bin_count))
+      :packed => break
       :exhausted => fail Unplaced { set: search.hardest_set(), reason: :no_room }
-      :out_of_work => fail Unplaced { set: search.hardest_set(), reason: :gave_up }
+      :out_of_work => {
+        if search.swap_until_packed(max_work / 8) { break }
+        fail Unplaced { set: search.hardest_set(), reason: :gave_up }
+      }
       // An early mistake takes too long to undo step by step, so start again with the hard sets
       // first.
       :out_of_patience => patience += 1 + patience / 8
     }
   }
+
+  search.item_of_set.map(item => search.bin_of(item, bin_count))
 }
 
 // One of the distinct sets. Its colors are numbered from 0.

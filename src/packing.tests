@@ -108,3 +108,16 @@ test "one color too many is ruled out without trying every order" {
     ..,
   }
 }
+
+type Few = Int where 1 <= it <= 3
+
+test "swapping alone packs a small case exactly when it can be" (seed: u64, bin_count: Few) {
+  sets = planted(seed, 6, 6, 4, 7)
+  var search = Search(sets, bin_count, 4, 0)
+  is_packed = search.swap_until_packed(1_000_000)
+  expect is_packed == can_be_packed(sets, bin_count, 4)
+  expect search.bins.all(bin => bin.size <= 4)
+  if is_packed {
+    expect fits(sets, search.item_of_set.map(item => search.bin_of(item, bin_count)), bin_count, 4)
+  }
+}
