@@ -105,6 +105,14 @@ test "each way of marking a pixel as transparent" {
   expect one_row(2, 16, :gray, [1, 1, 1, 2], [("tRNS", [1, 1])]) == [clear, 0x010101]
 }
 
+// libpng and Go both read these so.
+test "white is transparent if its key has every bit set" {
+  clear = u32(color.transparent)
+  expect one_row(2, 1, :gray, [0x80], [("tRNS", [0, 255])]) == [clear, 0]
+  expect one_row(2, 8, :rgb, [255, 255, 255, 1, 2, 3], [("tRNS", List.filled(6, u8(255)))])
+    == [clear, 0x010203]
+}
+
 test "an index has to be in the palette" {
   expect one_row(1, 8, :indexed, [1], [("PLTE", [1, 2, 3])]) fails :bad_index
   expect one_row(1, 8, :indexed, [0]) fails :bad_index
