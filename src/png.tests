@@ -113,6 +113,23 @@ test "white is transparent if its key has every bit set" {
     == [clear, 0x010203]
 }
 
+test "a key makes just its own color transparent, whatever its spare bits" (
+  key: [u16; 3],
+  flip: u8,
+) {
+  (kind, depth) =
+    each((Kind.gray, 1), (:gray, 2), (:gray, 4), (:gray, 8), (:gray, 16), (:rgb, 8), (:rgb, 16))
+
+  // The first pixel has the key's lowest bits. The second differs from it in just one of them.
+  bits = List.filled_by(kind.channels * depth, i => (key[i / depth] >> (depth - 1 - i % depth)) & 1)
+  var both = bits + bits, row = List.filled(both.size.ceil_div(8), u8(0)), body = List<u8>()
+  both[bits.size + Int(flip) % bits.size] ^= 1
+  for i, bit in both { row[i / 8] |= u8(bit) << (7 - i % 8) }
+  for sample in key[..kind.channels] { body.put_be16(sample) }
+  pixels = one_row(2, u8(depth), kind, row, [("tRNS", body)])
+  expect pixels[0] == color.transparent and pixels[1] != color.transparent
+}
+
 test "an index has to be in the palette" {
   expect one_row(1, 8, :indexed, [1], [("PLTE", [1, 2, 3])]) fails :bad_index
   expect one_row(1, 8, :indexed, [0]) fails :bad_index
