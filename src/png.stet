@@ -286,8 +286,8 @@ inline fn read_pixel(row: [u8], position: Size, header: Header, chunks: Chunks) 
   [a, b, c, d] = bytes
   key = chunks.transparency
   match header.kind {
-    :gray => if is_key(samples[..1], key) { color.transparent } else { color.rgb(a, a, a) }
-    :rgb => if is_key(samples[..3], key) { color.transparent } else { color.rgb(a, b, c) }
+    :gray => if is_key(samples[..1], key, depth) { color.transparent } else { color.rgb(a, a, a) }
+    :rgb => if is_key(samples[..3], key, depth) { color.transparent } else { color.rgb(a, b, c) }
     :gray_alpha => color.with_alpha(color.rgb(a, a, a), b)
     :rgb_alpha => color.with_alpha(color.rgb(a, b, c), d)
     :indexed => {
@@ -301,11 +301,12 @@ inline fn read_pixel(row: [u8], position: Size, header: Header, chunks: Chunks) 
   }
 }
 
-// Whether these are the samples that the file marks as transparent.
-fn is_key(samples: [Int], key: [u8]) -> Bool {
+// Whether these are the samples that the file marks as transparent. The key has 16 bits for each,
+// and those beyond the depth mean nothing.
+fn is_key(samples: [Int], key: [u8], depth: Depth) -> Bool {
   if key.size != 2 * samples.size { return false }
   for i, sample in samples {
-    if key.load_be16(2 * i) != sample { return false }
+    if Int(key.load_be16(2 * i)) & ((1 << depth) - 1) != sample { return false }
   }
 
   true
