@@ -59,6 +59,22 @@ test "pixel data has to match the header" {
   expect decode(file_of(one_pixel, [5, 1, 2, 3, 255])) fails :bad_pixels
 }
 
+test "unused bytes after the compressed pixels are ignored, but damage to the pixels isn't" (
+  unused: List<u8>,
+) {
+  (header, is_damaged) = (header_body(1, 1, [8, 6, 0, 0, 0]), each(false, true))
+  var file = copy signature[..], compressed = gzip.compress([0, 1, 2, 3, 255], :zlib)
+  if is_damaged { compressed[compressed.size - 1] ^= 1 }
+  put_chunk(edit file, "IHDR", header)
+  put_chunk(edit file, "IDAT", compressed + unused)
+  put_chunk(edit file, "IEND", [])
+  if is_damaged {
+    expect decode(file) fails :bad_pixels
+  } else {
+    expect decode(file).pixels == [0x010203]
+  }
+}
+
 test "a header can't claim an empty or a vast picture" {
   expect decode(file_of(header_body(0, 1, [8, 6, 0, 0, 0]), [0])) fails :bad_header
   side = each(u32(100_000), 0x7fff_ffff)
