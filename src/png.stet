@@ -330,7 +330,10 @@ fn inflate(compressed: [u8], size: Int) -> List<u8> {
   claim if succeeds { result.size == size }
 
   max_output = Size.of(size) else fail Problem.bad_pixels
-  rows = gzip.decompress(compressed, max_output, :zlib) catch _ { fail Problem.bad_pixels }
+  rows = gzip.decompress(compressed, max_output, :zlib, allow_trailing_data: true) catch _ {
+    fail Problem.bad_pixels
+  }
+
   if rows.size != size { fail Problem.bad_pixels }
   rows
 }
