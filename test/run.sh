@@ -35,3 +35,10 @@ expect_text out 'penalty 0 '
 ln -s result/dot.preview.png link.png
 expect_exit 2 "$PROGRAM" dot.png link.png -o result
 expect_text err 'link.png would be overwritten'
+
+# The files are saved even if the summary can't be printed.
+if [ -w /dev/full ]; then
+  expect_exit 3 sh -c '"$PROGRAM" dot.png -o unprinted > /dev/full'
+  expect_text err "the files were saved, but the summary wasn't printed"
+  cmp result/dot.tiles unprinted/dot.tiles
+fi
