@@ -271,7 +271,11 @@ fn run(options: Options) {
     fail Failure.write_failed("the output is incomplete: {e.unquoted()}")
   }
 
-  Console.print(summary(job, refined))
+  io.write_stdout("{summary(job, refined)}\n") catch e {
+    fail Failure.write_failed(
+      "the files were saved, but the summary wasn't printed: {e.unquoted()}"
+    )
+  }
 }
 
 // Prints the message on standard error, with any control characters escaped, and returns the code.
