@@ -121,7 +121,7 @@ test "each way of marking a pixel as transparent" {
   expect one_row(2, 16, :gray, [1, 1, 1, 2], [("tRNS", [1, 1])]) == [clear, 0x010101]
 }
 
-// libpng and Go both read these so.
+// libpng reads these so.
 test "white is transparent if its key has every bit set" {
   clear = u32(color.transparent)
   expect one_row(2, 1, :gray, [0x80], [("tRNS", [0, 255])]) == [clear, 0]
