@@ -12,6 +12,16 @@ SPEC.md is a brief, so these were decided without the owner.
   to the user, and would change a locked color that the display can't show.
 - **Which tile is named if only the tiles together can't be satisfied?** The one that the search most
   often had no room for. Its locked colors would fit by themselves, and dropping them may not be enough.
+- **How long may the search for locks take?** It gives up after a fixed amount of work. That's about
+  3 seconds for palettes of 16 colors, but 10 to 45 with hundreds of locks and palettes of 64 or more.
+  Less would refuse some locks that are met now.
+- **May the folder hold files that don't belong together?** It may. After a run on a.png and b.png, a
+  run on a.png alone leaves b.tiles and b.map beside palettes that they weren't made for, with no
+  warning. An interrupted run can do the same. Preventing that means replacing the whole folder, or
+  removing files that this run didn't write.
+- **Should padding take up index 0?** It does, in every palette. So a 10 by 10 picture in locked black
+  and white is refused with `--colors 2`. Padding with an opaque color would let it through, but a
+  display would show that beyond the border.
 
 ## Rules that must always hold
 1. Every pixel uses a color from its own tile's palette.
@@ -30,8 +40,9 @@ SPEC.md is a brief, so these were decided without the owner.
 - A palette's colors go from dark to light. One that no tile uses holds only black.
 - Seams are counted within a picture, and never between pictures or around a picture's border.
 - Every kind of PNG is read. 16-bit samples are rounded to 8 bits, and gamma and profiles are ignored.
+  Only the still picture of an animated PNG is read.
 - Two pictures whose names differ only in folder, extension or ASCII case are refused, and so is a
-  run whose output would replace one of its pictures.
+  run whose output would replace one of its pictures. Any other file with an output's name is replaced.
 - Rounds stop early when the penalty is 0, or when every kind of round has failed in a row.
 - A tile with no penalty is never listed in worst.tsv.
 - Each file is replaced whole, but a run that fails or is killed while saving can leave old files

@@ -63,6 +63,7 @@ be saved. They're about runs that finish, so they don't rule out a crash.
   they come back exactly. If no first layout is found, nothing is saved.
 - Unless the command says that its search gave up, it only calls a tile unsatisfied if no layout could
   meet all of the locks. A tile that's said to have more locked colors than a palette holds does have.
+  Both take it as given whether index 0 is kept for transparency. Deciding that is only tested.
 - The preview's rows have just the pixels that those files draw. Compressing the rows and wrapping
   them as a PNG are only tested.
 - A round is kept only if it lowers the penalty, as that's defined above. So the result is better than
@@ -83,8 +84,8 @@ be saved. They're about runs that finish, so they don't rule out a crash.
   Its own quick sums can pass over a good round, but can't keep a bad one.
 - That the search for room for locked colors finds it. It's compared with brute force on small
   cases, and has to find hidden palettes in larger ones. It may give up on locks that could be met,
-  and then says so. That's likeliest if hundreds of tiles need palettes that have more than half of
-  their colors in common. If it's the tiles together that can't be satisfied, which of them it names
-  is only tested too.
+  and then says so. That's likeliest if there's no palette to spare, or if the palettes that the tiles
+  need have most of their colors in common. If it's the tiles together that can't be satisfied, which
+  of them it names is only tested too.
 - That runs repeat exactly.
 - test/real_size.py checks the built program's files with a separate reader, on over 4,000 tiles.

@@ -11,7 +11,8 @@ import ./quantize
 import ./shaking
 
 // These limits are counts and not times, so that every machine gets the same answer. The search for
-// locks gets a second or two, since the run fails without it.
+// locks gets the most, since the run fails without it. That's a few seconds for palettes of 16
+// colors. Adding a color to a bin isn't counted, so it's several times as long for large ones.
 const lock_search_work = 1_000_000_000
 const exact_search_work = 100_000_000
 
