@@ -3,18 +3,6 @@
 ## Open questions
 SPEC.md is a brief, so these were decided without the owner.
 
-- **What does a lock hold?** It's taken to be a color, such as `ff0044`: every opaque pixel of just
-  that color comes back unchanged. It doesn't fix a slot, or put the color in every palette.
-- **What is a half-transparent pixel?** A palette has no partial alpha, so a pixel with an alpha
-  below 128 is transparent, and any other is opaque.
-- **Which display is it for?** None is named, so palettes have 8 bits for each channel, and the
-  packed indices are plain rows of bits. Rounding to a display's own depth, such as RGB555, is left
-  to the user, and would change a locked color that the display can't show.
-- **Which tile is named if only the tiles together can't be satisfied?** The one that the search most
-  often had no room for. Its locked colors would fit by themselves, and dropping them may not be enough.
-- **How long may the search for locks take?** It gives up after a fixed amount of work. That's about
-  3 seconds for palettes of 16 colors, but 10 to 45 with hundreds of locks and palettes of 64 or more.
-  Less would refuse some locks that are met now.
 - **May the folder hold files that don't belong together?** It may. After a run on a.png and b.png, a
   run on a.png alone leaves b.tiles and b.map beside palettes that they weren't made for, with no
   warning. An interrupted run can do the same. Preventing that means replacing the whole folder, or
@@ -35,6 +23,14 @@ SPEC.md is a brief, so these were decided without the owner.
 7. The same pictures and options always give the same files.
 
 ## Other rules
+- A lock is a color, such as `ff0044`, and not a slot: every opaque pixel of just that color comes
+  back unchanged. It doesn't put the color in every palette.
+- A pixel with an alpha below 128 is transparent, and any other is opaque.
+- If only the tiles together can't be satisfied, the tile that's named is the one that the search most
+  often had no room for. Its locked colors would fit by themselves, and dropping them may not be enough.
+- The search for room for the locks gives up after a fixed amount of work, however long that takes.
+- Palettes have 8 bits for each channel. Rounding to a display's own depth, such as RGB555, is left to
+  the user, and would change a locked color that the display can't show.
 - A locked color that no pixel has gets a warning, and takes no slot.
 - If the tiles' own colors can be fitted into the palettes by a short search, the art is kept exactly.
 - A palette's colors go from dark to light. One that no tile uses holds only black.

@@ -28,6 +28,10 @@ depending on how many rounds it needs, and about 40 MB. With only AVX2 it takes 
 Judging the rounds by proved code adds about 5%. To time that run and some unusual runs, run
 slow/timed_run.py in an empty folder, with `PROGRAM` set to the built program's path.
 
+Two kinds of run are slow. Giving up on locks takes about 3 seconds for palettes of 16 colors, but 10
+to 45 with hundreds of locks and palettes of 64 or more. And `-p 256 -c 256` takes about 30 seconds
+for 4,500 tiles of backdrops, and over a minute for noise.
+
 ## What it writes
 Tiles go row by row from the top left, and so do the pixels in a tile.
 
