@@ -1,9 +1,9 @@
 // These tests run the real main on a simulated machine.
 import server/scenarios {
-  CommandResult, check_concurrent, read_file_bytes, run_command, write_file,
+  CommandResult, check_concurrent, main_host, read_file_bytes, remove_file, run_command, write_file,
 }
 import ./color { Pixel }
-import ./picture { Picture }
+import ./picture { Picture, Side }
 import ./samples
 
 fn sprite() -> Picture {
@@ -23,16 +23,34 @@ fn sprite() -> Picture {
   }
 }
 
-// Runs a test's commands on a machine that has two pictures.
+fn square(side: Side, shade: Pixel) -> Picture { Picture.drawn(side, side, (_, _) => shade) }
+
+// Runs a test's commands on a machine that has some pictures.
 fn with_tool(scene: fn()) {
   scenarios.run(main, autostart: false, () => {
     write_file("sprite.png", png.encode(sprite()))
     write_file("sky.png", png.encode(samples.gradient(8, 8)))
+    for name in ["a", "c"] { write_file("{name}.png", png.encode(square(8, 0xff0000))) }
+    for name in ["b", "d"] { write_file("{name}.png", png.encode(square(8, 0x0000ff))) }
     scene()
   })
 }
 
 fn saved(path: Str) -> List<u8> { read_file_bytes(path) else panic("{path} wasn't saved") }
+
+type Contents = Map<Text, List<u8>>
+
+// Returns every file in a folder, by its name.
+fn contents_of(folder: Str) -> Contents {
+  main_host().edit_disk(disk => {
+    var found = Contents()
+    for path, bytes in disk.files {
+      if path.strip_prefix("{folder}/") is some(name) { found[name] = bytes }
+    }
+
+    found
+  })
+}
 
 fn refusal(exit_code: Int, message: Str) -> CommandResult {
   CommandResult { exit_code, stderr: "tilepal: {message}\n" }
@@ -140,5 +158,46 @@ test "a mistyped lock is pointed out" with scenarios {
     result = run_command("sprite.png -o out -l 123456")
     expect result.exit_code == 0
     expect result.stderr == "tilepal: warning: no pixel has the locked color 123456\n"
+  })
+}
+
+fn spoiling(folder: Str, names: Str) -> CommandResult {
+  refusal(
+    2,
+    "{folder} holds other pictures that the new palettes would spoil: {names}. "
+      + "Convert them too, remove their files, or use another folder",
+  )
+}
+
+test "a run that would spoil other pictures is refused" with scenarios {
+  with_tool(() => {
+    expect run_command("a.png d.png b.png -o out").exit_code == 0
+    before = contents_of("out")
+    expect before.size == 12
+    expect run_command("a.png -o out") == spoiling("out", "b, d")
+    expect contents_of("out") == before
+    expect run_command("b.png d.png a.png -o out -c 4").exit_code == 0
+  })
+}
+
+test "other pictures may stay only beside the very same palettes" with scenarios {
+  with_tool(() => {
+    expect run_command("a.png c.png -o out").exit_code == 0
+    before = contents_of("out")
+    expect run_command("a.png -o out").exit_code == 0
+    expect contents_of("out") == before
+    remove_file("out/palettes.bin")
+    expect run_command("a.png -o out") == spoiling("out", "c")
+  })
+}
+
+test "a map or tiles alone aren't a picture" with scenarios {
+  with_tool(() => {
+    (removed, left) = each(("b.tiles", "b.map"), ("b.map", "b.tiles"))
+    expect run_command("a.png b.png -o out").exit_code == 0
+    remove_file("out/{removed}")
+    before = contents_of("out")
+    expect run_command("a.png -o out").exit_code == 0
+    for name in [left, "b.preview.png"] { expect before.get(name) == saved("out/{name}") }
   })
 }
