@@ -201,3 +201,84 @@ test "a map or tiles alone aren't a picture" with scenarios {
     for name in [left, "b.preview.png"] { expect before.get(name) == saved("out/{name}") }
   })
 }
+
+// What a display needs to draw a picture.
+data Drawing { name: Text, palettes: List<u8>, map: List<u8>, tiles: List<u8> }
+
+// Returns what a game's build would take from a folder, which is nothing if it has no palettes.
+fn drawings_in(contents: Contents) -> List<Drawing> {
+  palettes = contents.get("palettes.bin") else return []
+  contents.filter_map((file, map) => {
+    name = try file.strip_suffix(".map")
+    some(Drawing { name, palettes, map, tiles: try contents.get("{name}.tiles") })
+  })
+}
+
+// These are in byte order, which isn't the order of their files' names.
+const story_names: List<Text> = ["B", "a", "a-1", "a.map"]
+
+type Choice = Int where 0 <= it < 4
+
+type Step =
+  | convert(first: Choice, others: [Bool; 4], is_small: Bool)
+  | repaint(picture: Choice, look: Choice)
+  | delete(picture: Choice, is_map: Bool)
+  | delete_palettes
+
+type Story = List<Step> where it.size <= 10
+
+// Two tiles of 2 by 2. Different looks often need the same palettes.
+fn stripes(look: Choice) -> Picture {
+  inks: List<Pixel> = [0xff0000, 0x00ff00, 0x0000ff, if look == 3 { 0x808080 } else { 0xffffff }]
+  Picture.drawn(4, 2, (x, y) => inks[(x + look * (2 + y)) % 4])
+}
+
+// Converts some pictures into the folder out, and checks all that the run did there. Returns the
+// files that it makes in an empty folder.
+fn convert_and_check(names: [Text], options: Str, empty_folder: Str) -> Contents {
+  command = "{names.map(name => "{name}.png").join(" ")} {options}"
+  success = run_command("{command} -o {empty_folder}")
+  expect success.exit_code == 0
+  (before, made) = (contents_of("out"), contents_of(empty_folder))
+  others = story_names.filter(
+    name => not names.has(name) and before.has("{name}.map") and before.has("{name}.tiles")
+  )
+
+  result = run_command("{command} -o out")
+  if others.is_empty() or before.get("palettes.bin") == made.get("palettes.bin") {
+    var expected = copy before
+    for name, bytes in made { expected[name] = bytes }
+    expect result == success and contents_of("out") == expected
+  } else {
+    expect result == spoiling("out", others.join(", ")) and contents_of("out") == before
+  }
+
+  made
+}
+
+test "after any runs, a folder has only what was made together" (story: Story) with scenarios {
+  with_tool(() => {
+    for name in story_names { write_file("{name}.png", png.encode(stripes(0))) }
+    var made = drawings_in(convert_and_check(story_names[..2], "-t 2 -p 2 -c 2", "first"))
+    for number, step in story {
+      match step {
+        :convert(first, others, is_small) => {
+          var names: List<Text> = [story_names[first]]
+          for i, is_given in others {
+            if is_given { _ = names.push_unique(story_names[i]) }
+          }
+
+          options = "-t 2 -p 2 -c {if is_small { 2 } else { 4 }}"
+          made.append(drawings_in(convert_and_check(names, options, "fresh{number}")))
+        }
+        :repaint(picture, look) =>
+          write_file("{story_names[picture]}.png", png.encode(stripes(look)))
+        :delete(picture, is_map) =>
+          remove_file("out/{story_names[picture]}.{if is_map { "map" } else { "tiles" }}")
+        :delete_palettes => remove_file("out/palettes.bin")
+      }
+
+      for drawing in drawings_in(contents_of("out")) { expect made.has(drawing) }
+    }
+  })
+}
