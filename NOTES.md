@@ -3,10 +3,6 @@
 ## Open questions
 SPEC.md is a brief, so these were decided without the owner.
 
-- **May the folder hold files that don't belong together?** It may. After a run on a.png and b.png, a
-  run on a.png alone leaves b.tiles and b.map beside palettes that they weren't made for, with no
-  warning. An interrupted run can do the same. Preventing that means replacing the whole folder, or
-  removing files that this run didn't write.
 - **Should padding take up index 0?** It does, in every palette. So a 10 by 10 picture in locked black
   and white is refused with `--colors 2`. Padding with an opaque color would let it through, but a
   display would show that beyond the border.
@@ -39,8 +35,11 @@ SPEC.md is a brief, so these were decided without the owner.
   Only the still picture of an animated PNG is read.
 - Two pictures whose names differ only in folder, extension or ASCII case are refused, and so is a
   run whose output would replace one of its pictures. Any other file with an output's name is replaced.
+- Anything in the folder that's named NAME.map or NAME.tiles counts toward another picture, even a
+  link or a folder. NAME has to match one of the run's pictures exactly, case included, not to count.
+- The refusal about other pictures comes after every other refusal.
 - Rounds stop early when the penalty is 0, or when every kind of round has failed in a row.
 - A tile with no penalty is never listed in worst.tsv.
 - Each file is replaced whole, but a run that fails or is killed while saving can leave old files
   beside new ones, and files aren't synced. Files of other runs are never removed. Two runs with the
-  same folder take turns.
+  same folder take turns, and the second is judged by what the first left.

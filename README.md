@@ -21,7 +21,8 @@ penalty for steps across tile edges.
 | `--worst` | 20 | How many tiles to list in worst.tsv |
 
 It exits with 1 if it can't satisfy a tile's locked colors, and names that tile. It exits with 2 for
-a wrong option or picture, and with 3 if it couldn't write everything.
+a wrong option or picture, or if it would spoil other pictures in the folder, and with 3 if it
+couldn't write everything.
 
 On four cores with AVX-512, a game's art of 54,000 tiles in 16 palettes takes one to two seconds,
 depending on how many rounds it needs, and about 40 MB. With only AVX2 it takes about a third longer.
@@ -46,6 +47,12 @@ Tiles go row by row from the top left, and so do the pixels in a tile.
 
 If any pixel is transparent, so is index 0 of every palette. A picture that isn't a whole number of
 tiles is padded with transparent pixels, so that takes up index 0 too.
+
+## Using a folder again
+All of a folder's pictures share its palettes.bin. The folder holds *another picture* if it has both
+NAME.map and NAME.tiles, and NAME isn't one of this run's pictures. Then the run goes ahead only if
+palettes.bin is already, byte for byte, the one that it would write. Otherwise it changes nothing,
+and names those pictures. Convert them too, remove their files, or use another folder.
 
 ## The penalty
 The distance between two colors is 3 × red² + 4 × green² + 2 × blue², of their difference. The

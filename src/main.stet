@@ -213,15 +213,54 @@ fn refuse_overwriting(pictures: [cli.File], folder: Path, files: [output.File]) 
   }
 }
 
-fn save(pictures: [cli.File], folder: Path, files: [output.File]) {
-  // No file is written until all of them have been checked against the pictures.
-  claim before io.save(_, _, _) { refuse_overwriting(pictures, folder, files) returned _ }
+// Returns the names of the pictures in the folder that aren't among `names`, in byte order. It
+// takes both a map and tiles to be one, since linkers write .map files too.
+fn other_pictures(folder: Path, names: [Text]) -> List<Text> {
+  own = Set.of(names)
+  var others = List<Text>()
+  for entry in io.list_names(folder) {
+    name = entry.strip_suffix(".tiles") else continue
+    map = "{name}.map"
+    if not own.has(name) and io.exists("{folder}/{map}") { others.push(name) }
+  }
 
+  others.sorted_by(name => system.raw_name_bytes(name))
+}
+
+fn is_already_saved(folder: Path, file: output.File) -> Bool {
+  path: Path = "{folder}/{file.name}"
+  io.stat(path) is some(stat)
+    and stat.kind is :file
+    and stat.size == file.bytes.size
+    and io.read(path) == file.bytes
+}
+
+fn refuse_spoiling(out: cli.File, names: [Text], palettes: output.File) {
+  others = other_pictures(out.path(), names)
+  if others.is_empty() or is_already_saved(out.path(), palettes) { return }
+  fail Failure.bad_input(
+    "{out.text()} holds other pictures that the new palettes would spoil: {others.join(", ")}. "
+      + "Convert them too, remove their files, or use another folder"
+  )
+}
+
+fn save(pictures: [cli.File], out: cli.File, names: [Text], files: [output.File]) {
+  proved require files.size > 0 and files[0].name == "palettes.bin"
+
+  // No file is written until all of them have been checked against the pictures, and the palettes
+  // against the folder's other pictures.
+  claim before io.save(_, _, _) {
+    refuse_overwriting(pictures, out.path(), files) returned _
+      and refuse_spoiling(out, names, files[0]) returned _
+  }
+
+  folder = out.path()
   io.make_folders(folder)
 
   // Two runs take turns, or one's tiles could end up beside the other's palettes.
   _lock = io.lock("{folder}/")
   refuse_overwriting(pictures, folder, files)
+  refuse_spoiling(out, names, files[0])
   for file in files { io.save("{folder}/{file.name}", file.bytes, durable: false) }
 }
 
@@ -249,10 +288,10 @@ fn run(options: Options) {
       and (last refine.refine returned refined and refined.layout == layout)
   }
 
-  claim before save(_, _, saved) { last output.files returned made and made == saved }
+  claim before save(_, _, _, saved) { last output.files returned made and made == saved }
 
   // Nothing is written if a tile's locks weren't met.
-  claim before save(_, _, _) { start.first_layout returned _ }
+  claim before save(_, _, _, _) { start.first_layout returned _ }
   claim if succeeds { save returned _ }
 
   names = picture_names(options.pictures)
@@ -267,7 +306,7 @@ fn run(options: Options) {
 
   refined = refine.refine(job, first, options.rounds)
   files = output.files(job, refined.layout, names, options.worst)
-  save(options.pictures, options.out.path(), files) catch io.Error(e) {
+  save(options.pictures, options.out, names, files) catch io.Error(e) {
     fail Failure.write_failed("the output is incomplete: {e.unquoted()}")
   }
 

@@ -202,6 +202,43 @@ test "a map or tiles alone aren't a picture" with scenarios {
   })
 }
 
+test "every other refusal comes before the one about other pictures" with scenarios {
+  with_tool(() => {
+    expect run_command("b.png -o out").exit_code == 0
+    write_file("notes.png", "hello")
+    write_file("out/palettes.png", png.encode(sprite()))
+    before = contents_of("out")
+    (arguments, exit_code, reason) = each(
+      ("notes.png", 2, "it isn't a PNG file"),
+      ("out/palettes.bin", 2, "it isn't a PNG file"),
+      ("out/b.tiles", 2, "it isn't a PNG file"),
+      ("missing.png", 2, "missing.png: no such file"),
+      ("a.png -l crimson", 2, "\"crimson\" isn't a color"),
+      ("a.png old/a.png", 2, "would have the same output files"),
+      ("out/palettes.png", 2, "would be overwritten"),
+      ("sprite.png -c 2 -l ff0000,0000ff", 1, "can't satisfy the tile"),
+    )
+
+    result = run_command("{arguments} -o out")
+    expect result.exit_code == exit_code and result.stdout == "" and result.stderr.contains(reason)
+    expect contents_of("out") == before
+  })
+}
+
+test "a name has to match exactly, and the folder is named as it was given" with scenarios {
+  with_tool(() => {
+    write_file("A.png", saved("b.png"))
+    expect run_command("A.png -o out").exit_code == 0
+    expect run_command("a.png -o ./out/") == spoiling("./out/", "A")
+  })
+}
+
+test "the second of two runs at once is judged by what the first left" with scenarios {
+  with_tool(
+    () => check_concurrent("a.png -o out -p 1 -c 2", "{each("b", "c")}.png -o out -p 1 -c 2")
+  )
+}
+
 // What a display needs to draw a picture.
 data Drawing { name: Text, palettes: List<u8>, map: List<u8>, tiles: List<u8> }
 

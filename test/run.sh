@@ -42,3 +42,13 @@ if [ -w /dev/full ]; then
   expect_text err "the files were saved, but the summary wasn't printed"
   cmp result/dot.tiles unprinted/dot.tiles
 fi
+
+# Every other picture is named, however many there are, and in byte order even if it isn't UTF-8.
+mkdir crowded
+many=$(seq -f 'picture%04g' 2000)
+for name in . $many "$(printf '\303\251')" "$(printf '\200')"; do
+  : > "crowded/$name.map"
+  : > "crowded/$name.tiles"
+done
+expect_exit 2 "$PROGRAM" dot.png -o crowded
+expect_text err "would spoil: ., $(printf '%s, ' $many)\\x{80}, é. Convert them too"
