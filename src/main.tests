@@ -239,6 +239,25 @@ test "the second of two runs at once is judged by what the first left" with scen
   )
 }
 
+test "a run that fails while saving doesn't leave a folder that looks complete" with scenarios {
+  with_tool(() => {
+    expect run_command("a.png b.png -o out").exit_code == 0
+    remove_file("out/b.preview.png")
+    main_host().run_function(() => io.make_folders("out/b.preview.png"))
+    before = contents_of("out")
+    expect run_command("a.png b.png -o out -c 4")
+      == refusal(3, "the output is incomplete: out/b.preview.png: it's a folder")
+    expect read_file_bytes("out/palettes.bin") is none or contents_of("out") == before
+
+    main_host().run_function(() => io.remove("out/b.preview.png"))
+    for folder in ["out", "fresh"] {
+      expect run_command("a.png b.png -o {folder} -c 4").exit_code == 0
+    }
+
+    expect contents_of("out") == contents_of("fresh")
+  })
+}
+
 // What a display needs to draw a picture.
 data Drawing { name: Text, palettes: List<u8>, map: List<u8>, tiles: List<u8> }
 
