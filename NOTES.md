@@ -15,8 +15,10 @@ SPEC.md is a brief, so these were decided without the owner.
 4. A refinement round is kept only if it lowers the total penalty, so more rounds never give me a
    worse result.
 5. The preview shows just what a display would draw from the packed files.
-6. My pictures are never overwritten.
+6. My pictures are never overwritten or removed.
 7. The same pictures and options always give the same files.
+8. However my runs into a folder end, if it has a palettes.bin, then each picture's map and tiles
+   there were made together, for just those palettes. Power cuts aren't covered.
 
 ## Other rules
 - A lock is a color, such as `ff0044`, and not a slot: every opaque pixel of just that color comes
@@ -40,6 +42,9 @@ SPEC.md is a brief, so these were decided without the owner.
 - The refusal about other pictures comes after every other refusal.
 - Rounds stop early when the penalty is 0, or when every kind of round has failed in a row.
 - A tile with no penalty is never listed in worst.tsv.
-- Each file is replaced whole, but a run that fails or is killed while saving can leave old files
-  beside new ones, and files aren't synced. Files of other runs are never removed. Two runs with the
-  same folder take turns, and the second is judged by what the first left.
+- Each file is replaced whole, and keeps its permissions. But a palettes.bin that a stopped run removed
+  comes back with a new file's. One that's read-only, a link or a folder is never removed: the run
+  exits with 3, and changes nothing.
+- A run that's killed or interrupted can leave hidden, unfinished files. The next run that saves the
+  same outputs clears them away.
+- Two runs with the same folder take turns, and the second is judged by what the first left.

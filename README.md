@@ -54,6 +54,13 @@ NAME.map and NAME.tiles, and NAME isn't one of this run's pictures. Then the run
 palettes.bin is already, byte for byte, the one that it would write. Otherwise it changes nothing,
 and names those pictures. Convert them too, remove their files, or use another folder.
 
+A run removes the old palettes.bin before it changes any other file, and puts the new one in place
+last. So one that fails, is interrupted or is killed leaves the old files as they were, or all of the
+new ones, or a folder with no palettes.bin. Have your build ask for that file. Once the cause is gone,
+the same command mends the folder, or names its other pictures, which have then lost their palettes.
+None of your other files is ever removed. Files aren't synced, so a power cut can still leave a
+mixture.
+
 ## The penalty
 The distance between two colors is 3 × red² + 4 × green² + 2 × blue², of their difference. The
 *color error* adds up each opaque pixel's distance from its original. The *seam error* adds up, for
@@ -80,13 +87,18 @@ be saved. They're about runs that finish, so they don't rule out a crash.
 - A round is kept only if it lowers the penalty, as that's defined above. So the result is better than
   the first layout, or is that layout. src/scoring.stet states the definition, tile by tile. That the
   pairs it names are those that touch in the picture is only tested.
+- The only file that a run asks to remove is the folder's palettes.bin, and it saves no other output
+  until that's gone. That the new palettes.bin appears last is only tested.
 
 **Checked on every run**
 - Before anything is saved, the tiles are drawn from their packed bytes, and every pixel with a locked
   color has to have come back exactly.
 - No palette has more colors than `--colors` allows.
 - No output is the same file as a picture. It's proved that this check comes before any file is
-  written. That it recognizes a picture is only tested.
+  written or removed. That it recognizes a picture is only tested.
+- The folder has no other pictures, or has these very palettes. It's proved that this check comes
+  before any file is written or removed too. Finding those pictures and comparing the palettes are
+  only tested.
 
 **Only tested**
 - Reading the options and the PNG files, the messages, palettes.png and the list of worst tiles.
@@ -99,4 +111,7 @@ be saved. They're about runs that finish, so they don't rule out a crash.
   need have most of their colors in common. If it's the tiles together that can't be satisfied, which
   of them it names is only tested too.
 - That runs repeat exactly.
+- That a folder with a palettes.bin only has maps and tiles that were made for it. The tests try
+  generated series of runs, two runs at once, and a kill or a failing disk at each file operation.
 - test/real_size.py checks the built program's files with a separate reader, on over 4,000 tiles.
+  It also stops the program with signals as it saves.

@@ -198,6 +198,8 @@ fn read_job(options: Options) -> Job {
   Job { sheet, format, locks, palette_count: options.palettes, seam_weight: options.seam_weight }
 }
 
+fn path_in(folder: Path, file: output.File) -> Path { "{folder}/{file.name}" }
+
 // Compares files by their identity, since one file can go by many paths.
 fn refuse_overwriting(pictures: [cli.File], folder: Path, files: [output.File]) {
   var inputs = Map<(Int, Int), Text>()
@@ -206,7 +208,7 @@ fn refuse_overwriting(pictures: [cli.File], folder: Path, files: [output.File]) 
   }
 
   for file in files {
-    stat = io.stat("{folder}/{file.name}") else continue
+    stat = io.stat(path_in(folder, file)) else continue
     if inputs.get((stat.device, stat.inode)) is some(input) {
       fail Failure.bad_input("{input} would be overwritten by the output {file.name}")
     }
@@ -228,7 +230,7 @@ fn other_pictures(folder: Path, names: [Text]) -> List<Text> {
 }
 
 fn is_already_saved(folder: Path, file: output.File) -> Bool {
-  path: Path = "{folder}/{file.name}"
+  path = path_in(folder, file)
   io.stat(path) is some(stat)
     and stat.kind is :file
     and stat.size == file.bytes.size
@@ -244,14 +246,32 @@ fn refuse_spoiling(out: cli.File, names: [Text], palettes: output.File) {
   )
 }
 
+// A build takes a folder with a palettes.bin to be complete. So the old one goes before any other
+// file changes, even if the new one is the same, and the new one only appears after all the rest.
+fn replace_files(folder: Path, palettes: output.File, rest: [output.File]) {
+  claim never uses files except [io.save_with, io.remove, io.save]
+  claim before io.remove(removed, _) { removed == path_in(folder, palettes) }
+  claim before io.save(_, _, _) { io.remove returned _ }
+
+  // Its save begins first, so that it keeps the old file's permissions, and so that nothing is
+  // removed if it can't be replaced, as when it's read-only or a link.
+  io.save_with(path_in(folder, palettes), durable: false, add => {
+    add(palettes.bytes)
+    io.remove(path_in(folder, palettes), durable: false)
+    for file in rest { io.save(path_in(folder, file), file.bytes, durable: false) }
+  })
+}
+
 fn save(pictures: [cli.File], out: cli.File, names: [Text], files: [output.File]) {
   proved require files.size > 0 and files[0].name == "palettes.bin"
 
-  // No file is written until all of them have been checked against the pictures, and the palettes
-  // against the folder's other pictures.
-  claim before io.save(_, _, _) {
-    refuse_overwriting(pictures, out.path(), files) returned _
-      and refuse_spoiling(out, names, files[0]) returned _
+  // No file is written or removed until all of them have been checked against the pictures, and the
+  // palettes against the folder's other pictures.
+  claim never uses files except [files.read, io.make_folders, io.lock, replace_files]
+  claim before replace_files(folder, palettes, rest) {
+    (palettes == files[0] and rest == files[1..])
+      and refuse_overwriting(pictures, folder, files) returned _
+      and refuse_spoiling(out, names, palettes) returned _
   }
 
   folder = out.path()
@@ -261,7 +281,7 @@ fn save(pictures: [cli.File], out: cli.File, names: [Text], files: [output.File]
   _lock = io.lock("{folder}/")
   refuse_overwriting(pictures, folder, files)
   refuse_spoiling(out, names, files[0])
-  for file in files { io.save("{folder}/{file.name}", file.bytes, durable: false) }
+  replace_files(folder, files[0], files[1..])
 }
 
 fn summary(job: Job, refined: Refined) -> Text {

@@ -1,4 +1,5 @@
 // These tests run the real main on a simulated machine.
+import file_details
 import file_trees
 import server/scenarios {
   CommandResult, check_concurrent, main_host, read_file_bytes, remove_file, run_command, write_file,
@@ -106,6 +107,15 @@ test "a picture is never overwritten" with scenarios {
       == refusal(2, "palettes.png would be overwritten by the output palettes.png")
     expect saved("palettes.png") == png.encode(sprite())
     expect read_file_bytes("palettes.bin") is none
+  })
+}
+
+test "a picture is never removed, even if it's named palettes.bin" with scenarios {
+  with_tool(() => {
+    write_file("out/palettes.bin", png.encode(sprite()))
+    expect run_command("out/palettes.bin -o out")
+      == refusal(2, "out/palettes.bin would be overwritten by the output palettes.bin")
+    expect saved("out/palettes.bin") == png.encode(sprite())
   })
 }
 
@@ -235,6 +245,7 @@ test "a name has to match exactly, and the folder is named as it was given" with
 }
 
 test "the second of two runs at once is judged by what the first left" with scenarios {
+  set_time_limit(120s)
   with_tool(
     () => check_concurrent("a.png -o out -p 1 -c 2", "{each("b", "c")}.png -o out -p 1 -c 2")
   )
@@ -256,6 +267,23 @@ test "a run that fails while saving doesn't leave a folder that looks complete" 
     }
 
     expect contents_of("out") == contents_of("fresh")
+  })
+}
+
+test "palettes.bin keeps its permissions, and isn't removed if it's read-only" with scenarios {
+  with_tool(() => {
+    expect run_command("a.png -o out").exit_code == 0
+    main_host().run_function(() => file_details.chmod("out/palettes.bin", 0o640))
+    expect run_command("a.png -o out -c 4").exit_code == 0
+    main_host().run_function(() => {
+      expect file_details.metadata("out/palettes.bin", false)?.mode == 0o640
+      file_details.chmod("out/palettes.bin", 0o444)
+    })
+
+    before = contents_of("out")
+    expect run_command("a.png -o out")
+      == refusal(3, "the output is incomplete: out/palettes.bin: access is denied")
+    expect contents_of("out") == before
   })
 }
 

@@ -5,6 +5,7 @@ import math
 import os
 import random
 import re
+import signal
 import struct
 import subprocess
 import time
@@ -163,3 +164,21 @@ write_png("master", art)
 for options in [["-p", "14", "-l", every_color(art)], ["-l", every_color(art)], []]:
     run("master.png", "-o", "master", *options)
     assert checked_penalty(Path("master"), "master", art, 16, []) == 0
+
+# A run is stopped once it has replaced one of 40 pictures' tiles. It may finish first.
+many = [f"small{i}.png" for i in range(40)]
+for i in range(40):
+    write_png(f"small{i}", landscape(16 + i % 2 * 8))
+run(*many, "-o", "whole", "-c", "4")
+for stop in [signal.SIGINT, signal.SIGTERM, signal.SIGKILL]:
+    run(*many, "-o", "stopped")
+    watched = Path("stopped/small3.tiles")
+    old = watched.read_bytes()
+    child = subprocess.Popen([os.environ["PROGRAM"], *many, "-o", "stopped", "-c", "4"], stdout=subprocess.DEVNULL)
+    while child.poll() is None and watched.read_bytes() == old:
+        pass
+    child.send_signal(stop)
+    child.wait()
+    assert not Path("stopped/palettes.bin").exists() or contents("stopped") == contents("whole")
+    run(*many, "-o", "stopped", "-c", "4")
+    assert contents("stopped") == contents("whole")
