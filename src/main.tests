@@ -172,6 +172,34 @@ test "a mistyped lock is pointed out" with scenarios {
   })
 }
 
+fn padding_warning(picture: Str) -> Text {
+  "tilepal: warning: {picture} isn't a whole number of tiles, so index 0 is kept for its padding\n"
+}
+
+fn checkerboard() -> Picture {
+  Picture.drawn(10, 10, (x, y) => if (x + y) % 2 == 0 { 0x000000 } else { 0xffffff })
+}
+
+test "padding that takes up index 0 is pointed out" with scenarios {
+  with_tool(() => {
+    write_file("bw.png", png.encode(checkerboard()))
+    command = "a.png bw.png -o out -l 000000,ffffff"
+    refused = "tilepal: bw.png: can't satisfy the tile at column 0, row 0 (pixel 0,0), "
+      + "which locks 000000,ffffff: a palette holds only 1 color\n"
+    unused = "tilepal: warning: no pixel has the locked color 123456\n"
+    (options, exit_code, stderr) = each(
+      ("-c 2", 1, padding_warning("bw.png") + refused),
+      ("-c 2 -l 123456", 1, unused + padding_warning("bw.png") + refused),
+      ("-c 3", 0, padding_warning("bw.png")),
+      ("-c 3 --reserve-zero", 0, ""),
+      ("-c 2 -t 2", 0, ""),
+    )
+
+    result = run_command("{command} {options}")
+    expect (result.exit_code, result.stderr) == (exit_code, stderr)
+  })
+}
+
 fn spoiling(folder: Str, names: Str) -> CommandResult {
   refusal(
     2,
