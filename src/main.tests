@@ -200,6 +200,44 @@ test "padding that takes up index 0 is pointed out" with scenarios {
   })
 }
 
+type Small = Int where 1 <= it <= 6
+
+// A picture that's all one color, or all but one transparent pixel.
+data Sketch { width: Small, height: Small, hole: (Small, Small)? }
+type Sketches = List<Sketch> where 1 <= it.size <= 3
+
+fn Sketch.picture(self) -> Picture {
+  Picture.drawn(@width, @height, (x, y) => if @hole == (x + 1, y + 1) {
+    color.transparent
+  } else {
+    0
+  })
+}
+
+test "index 0 is never kept unasked and unexplained" (
+  sketches: Sketches,
+  tile: Small,
+  is_reserved: Bool,
+) with scenarios {
+  with_tool(() => {
+    paths = List.filled_by(sketches.size, i => "./art/{9 - i}.png")
+    for i, sketch in sketches { write_file(paths[i], png.encode(sketch.picture())) }
+    options = "-o out -p 1 -c 2 -t {tile} {if is_reserved { "--reserve-zero" } else { "" }}"
+    result = run_command("{paths.join(" ")} {options}")
+    expect result.exit_code == 0
+
+    is_kept = saved("out/palettes.bin")[3] == 0
+    is_wanted =
+      is_reserved or sketches.any(sketch => sketch.picture().pixels.has(color.transparent))
+    if is_kept and not is_wanted {
+      padded = sketches.find_where(sketch => sketch.width % tile + sketch.height % tile > 0)
+      expect padded is some(first) and result.stderr == padding_warning(paths[first])
+    } else {
+      expect result.stderr == ""
+    }
+  })
+}
+
 fn spoiling(folder: Str, names: Str) -> CommandResult {
   refusal(
     2,
