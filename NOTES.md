@@ -1,11 +1,7 @@
 # Notes
 
 ## Open questions
-SPEC.md is a brief, so these were decided without the owner.
-
-- **Should padding take up index 0?** It does, in every palette. So a 10 by 10 picture in locked black
-  and white is refused with `--colors 2`. Padding with an opaque color would let it through, but a
-  display would show that beyond the border.
+None.
 
 ## Rules that must always hold
 1. Every pixel uses a color from its own tile's palette.
@@ -30,6 +26,7 @@ SPEC.md is a brief, so these were decided without the owner.
 - Palettes have 8 bits for each channel. Rounding to a display's own depth, such as RGB555, is left to
   the user, and would change a locked color that the display can't show.
 - A locked color that no pixel has gets a warning, and takes no slot.
+- The warning about padding comes after those about unused locks, and before any refusal of a tile.
 - If the tiles' own colors can be fitted into the palettes by a short search, the art is kept exactly.
 - A palette's colors go from dark to light. One that no tile uses holds only black.
 - Seams are counted within a picture, and never between pictures or around a picture's border.

@@ -46,7 +46,8 @@ Tiles go row by row from the top left, and so do the pixels in a tile.
 | worst.tsv | The tiles with the highest penalties. Columns and rows count tiles from 0, and a seam counts for the tiles on both of its sides |
 
 If any pixel is transparent, so is index 0 of every palette. A picture that isn't a whole number of
-tiles is padded with transparent pixels, so that takes up index 0 too.
+tiles is padded with transparent pixels, so that takes up index 0 too. If that's the only reason, and
+`--reserve-zero` isn't given, a warning names the first such picture.
 
 ## Using a folder again
 All of a folder's pictures share its palettes.bin. The folder holds *another picture* if it has both

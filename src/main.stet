@@ -301,6 +301,21 @@ fn summary(job: Job, refined: Refined) -> Text {
   text
 }
 
+fn print_warnings(job: Job, options: Options) {
+  for shade in job.locks.unused() { warn("no pixel has the locked color {color.hex(shade)}") }
+
+  padded = job.sheet.first_padded() else return
+  if not options.reserve_zero and job.sheet.are_pictures_opaque() {
+    picture = options.pictures[padded].text()
+    warn("{picture} isn't a whole number of tiles, so index 0 is kept for its padding")
+  }
+}
+
+// Prints the message on standard error, with any control characters escaped.
+fn warn(message: Str) {
+  Log.line("tilepal: warning: {system.unquoted_line(message)}")
+}
+
 fn run(options: Options) {
   // What's saved is the files of the refined layout, for the job that was read.
   claim before output.files(job, layout, _, _) {
@@ -316,10 +331,7 @@ fn run(options: Options) {
 
   names = picture_names(options.pictures)
   job = read_job(options)
-  for shade in job.locks.unused() {
-    io.print_error("tilepal: warning: no pixel has the locked color {color.hex(shade)}")
-  }
-
+  print_warnings(job, options)
   first = start.first_layout(job) catch unplaced {
     fail Failure.unsatisfied(explain(unplaced, job, options.pictures))
   }

@@ -61,6 +61,8 @@ inline fn from_black(pixel: u32) -> i32 {
   color.red_weight * r * r + color.green_weight * g * g + color.blue_weight * b * b
 }
 
+pub inline fn Outline.opaque_count(self) -> Int { @sums[3] }
+
 pub inline fn Outline.is_clear(self) -> Bool { @sums[3] == 0 }
 
 pub inline fn Outline.total(self) -> Total {

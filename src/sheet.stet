@@ -358,6 +358,17 @@ pub fn Sheet.has_transparency(self) -> Bool {
   parallel.find_where(@pictures, pixels => pixels.has(color.transparent)) is not none
 }
 
+// Returns the first picture that isn't a whole number of tiles.
+pub fn Sheet.first_padded(self) -> Size? {
+  @frames.find_where(frame => frame.width % @tile_size > 0 or frame.height % @tile_size > 0)
+}
+
+// Whether all of the pictures' own pixels are opaque, which leaves out their padding.
+pub fn Sheet.are_pictures_opaque(self) -> Bool {
+  @outlines.sum(outline => outline.opaque_count())
+    == @frames.sum(frame => frame.width * frame.height)
+}
+
 // Returns the tile across an edge. Tiles of different pictures never touch.
 pub fn Sheet.neighbor(self, at: Size, edge: Edge) -> Size? {
   tile = @tile(at)

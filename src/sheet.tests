@@ -21,6 +21,12 @@ test "a tile that hangs over the border is filled with transparent pixels" {
   expect sheet.has_transparency()
 }
 
+test "one transparent pixel is told from any amount of padding" (size: TileSize, hole: Small?) {
+  picture =
+    Picture.drawn(9, 5, (x, y) => if hole == x + 1 and y == 4 { color.transparent } else { 0 })
+  expect samples.sheet_of(size, [numbered(3, 3), picture]).are_pictures_opaque() == (hole is none)
+}
+
 test "a picture's tiles go back together" (size: Small, width: Small, height: Small) {
   sheet = samples.sheet_of(size, [numbered(3, 3), numbered(width, height)])
   frame = sheet.frames[1]
