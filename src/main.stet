@@ -250,6 +250,7 @@ fn refuse_spoiling(out: cli.File, names: [Text], palettes: output.File) {
 // file changes, even if the new one is the same, and the new one only appears after all the rest.
 fn replace_files(folder: Path, palettes: output.File, rest: [output.File]) {
   claim never uses files except [io.save_with, io.remove, io.save]
+  claim before io.save_with(begun, _, _) { begun == path_in(folder, palettes) }
   claim before io.remove(removed, _) { removed == path_in(folder, palettes) }
   claim before io.save(_, _, _) { io.remove returned _ }
 
@@ -269,7 +270,7 @@ fn save(pictures: [cli.File], out: cli.File, names: [Text], files: [output.File]
   // palettes against the folder's other pictures.
   claim never uses files except [files.read, io.make_folders, io.lock, replace_files]
   claim before replace_files(folder, palettes, rest) {
-    (palettes == files[0] and rest == files[1..])
+    (folder == out.path() and palettes == files[0] and rest == files[1..])
       and refuse_overwriting(pictures, folder, files) returned _
       and refuse_spoiling(out, names, palettes) returned _
   }
