@@ -238,8 +238,9 @@ fn is_already_saved(folder: Path, file: output.File) -> Bool {
 }
 
 fn refuse_spoiling(out: cli.File, names: [Text], palettes: output.File) {
+  if is_already_saved(out.path(), palettes) { return }
   others = other_pictures(out.path(), names)
-  if others.is_empty() or is_already_saved(out.path(), palettes) { return }
+  if others.is_empty() { return }
   fail Failure.bad_input(
     "{out.text()} holds other pictures that the new palettes would spoil: {others.join(", ")}. "
       + "Convert them too, remove their files, or use another folder"
