@@ -35,13 +35,13 @@ None.
 - Two pictures whose names differ only in folder, extension or ASCII case are refused, and so is a
   run whose output would replace one of its pictures. Any other file with an output's name is replaced.
 - Anything in the folder that's named NAME.map or NAME.tiles counts toward another picture, even a
-  link or a folder. NAME has to match one of the run's pictures exactly, case included, not to count.
+  link or a folder. Case matters, so Hero.map and Hero.tiles are another picture to a run on hero.png.
 - The refusal about other pictures comes after every other refusal.
 - Rounds stop early when the penalty is 0, or when every kind of round has failed in a row.
 - A tile with no penalty is never listed in worst.tsv.
 - Each file is replaced whole, and keeps its permissions. But a palettes.bin that a stopped run removed
-  comes back with a new file's. One that's read-only, a link or a folder is never removed: the run
-  exits with 3, and changes nothing.
+  comes back with a new file's. If palettes.bin is read-only, a link or a folder, the run fails and
+  changes nothing.
 - A run that's killed or interrupted can leave hidden, unfinished files. The next run that saves the
   same outputs clears them away.
 - Two runs with the same folder take turns, and the second is judged by what the first left.
