@@ -15,6 +15,10 @@ None.
 7. The same pictures and options always give the same files.
 8. However my runs into a folder end, if it has a palettes.bin, then each picture's map and tiles
    there were made together, for just those palettes. Power cuts aren't covered.
+9. With `--share`, no picture stores more tiles than I allowed, and its map names only tiles that
+   are stored.
+10. With `--share`, places that I drew alike in a picture come out alike.
+11. However tiles are shared, transparency and locked colors come back exactly.
 
 ## Other rules
 - A lock is a color, such as `ff0044`, and not a slot: every opaque pixel of just that color comes
@@ -36,7 +40,12 @@ None.
   run whose output would replace one of its pictures. Any other file with an output's name is replaced.
 - Anything in the folder that's named NAME.map or NAME.tiles counts toward another picture, even a
   link or a folder. Case matters, so Hero.map and Hero.tiles are another picture to a run on hero.png.
+- A picture is refused for having more kinds of place than `--max-tiles` after any other refusal of a
+  tile. That's so even if different palettes could have drawn two kinds from one tile.
 - The refusal about other pictures comes after every other refusal.
+- If `--max-tiles` and `--no-flips` are both given without `--share`, the refusal names `--max-tiles`.
+- Tiles are shared within a picture, and never between pictures.
+- Nothing in a folder says which maps were made with `--share`, and it may hold both sorts.
 - Rounds stop early when the penalty is 0, or when every kind of round has failed in a row.
 - A tile with no penalty is never listed in worst.tsv.
 - Each file is replaced whole, and keeps its permissions. But a palettes.bin that a stopped run removed
