@@ -2,6 +2,7 @@
 import ./display { Format }
 import ./layout { Layout, PaletteCount, SeamWeight }
 import ./locks { Locks }
+import ./sharing { Sharing }
 import ./sheet { Sheet }
 
 pub data Job {
@@ -10,6 +11,7 @@ pub data Job {
   palette_count: PaletteCount,
   seam_weight: SeamWeight,
   locks: Locks,
+  sharing: Sharing? = none,
 }
 
 pub fn Job.capacity(self) -> Int {

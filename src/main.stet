@@ -2,6 +2,7 @@
 import cli
 import io
 import parallel
+import printf
 import system
 import ./color { Color }
 import ./display { EntryCount, Format }
@@ -13,6 +14,7 @@ import ./packing { Unplaced }
 import ./png
 import ./refine { Refined }
 import ./scoring
+import ./sharing { Sharing }
 import ./sheet { Sheet, TileSize }
 import ./start
 
@@ -28,6 +30,8 @@ data Options {
   seam_weight: SeamWeight = 2,  // how much a step across a tile's edge counts
   rounds: Size = 100,           // the most refinement rounds to try
   worst: Size = 20,             // how many tiles to list in worst.tsv
+  share: Bool,                  // store each of a picture's tiles once, and mirror them in its map
+  no_flips: Bool,               // with --share, never mirror a tile
 }
 
 type Pictures = List<cli.File> where it.size > 0
@@ -47,6 +51,11 @@ claim never uses files except [files.read, save]
 
 // Each case holds the message for the user.
 type Failure = unsatisfied(Text) | bad_input(Text) | write_failed(Text)
+
+fn refuse_stray_options(options: Options) {
+  if options.share { return }
+  if options.no_flips { fail Failure.bad_input("--no-flips needs --share") }
+}
 
 // Returns a file's name without its folder or its extension.
 fn stem(path: Str) -> Str {
@@ -195,7 +204,15 @@ fn read_job(options: Options) -> Job {
   }
 
   locks = Locks(sheet, locked)
-  Job { sheet, format, locks, palette_count: options.palettes, seam_weight: options.seam_weight }
+  sharing = if options.share { some(Sharing { has_flips: not options.no_flips }) } else { none }
+  Job {
+    sheet,
+    format,
+    locks,
+    sharing,
+    palette_count: options.palettes,
+    seam_weight: options.seam_weight,
+  }
 }
 
 fn path_in(folder: Path, file: output.File) -> Path { "{folder}/{file.name}" }
@@ -286,7 +303,7 @@ fn save(pictures: [cli.File], out: cli.File, names: [Text], files: [output.File]
   replace_files(folder, files[0], files[1..])
 }
 
-fn summary(job: Job, refined: Refined) -> Text {
+fn summary(job: Job, refined: Refined, names: [Text], files: [output.File]) -> Text {
   size = job.sheet.tile_size
   var text = "{job.sheet.tile_count().with_noun("tile", "tiles")} of {size}x{size}, "
   text.add("{job.palette_count.with_noun("palette", "palettes")} of {job.format.entries}, ")
@@ -300,6 +317,13 @@ fn summary(job: Job, refined: Refined) -> Text {
   text.add("starting from penalty {refined.penalties[0]}\n")
   text.add("penalty {score.penalty} = color error {score.color_error} ")
   text.add("+ {job.seam_weight} x seam error {score.seam_error}")
+  if job.sharing is none { return text }
+  for number, frame in job.sheet.frames {
+    tiles = output.stored_count(job, files, number).with_noun("tile")
+    places = (frame.columns * frame.rows).with_noun("place")
+    text.add("\n{printf.replace_control_chars(names[number])}: {tiles} stored for {places}")
+  }
+
   text
 }
 
@@ -331,6 +355,7 @@ fn run(options: Options) {
   claim before save(_, _, _, _) { start.first_layout returned _ }
   claim if succeeds { save returned _ }
 
+  refuse_stray_options(options)
   names = picture_names(options.pictures)
   job = read_job(options)
   print_warnings(job, options)
@@ -344,7 +369,7 @@ fn run(options: Options) {
     fail Failure.write_failed("the output is incomplete: {e.unquoted()}")
   }
 
-  io.write_stdout("{summary(job, refined)}\n") catch e {
+  io.write_stdout("{summary(job, refined, names, files)}\n") catch e {
     fail Failure.write_failed(
       "the files were saved, but the summary wasn't printed: {e.unquoted()}"
     )

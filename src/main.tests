@@ -1,4 +1,5 @@
 // These tests run the real main on a simulated machine.
+import codec
 import file_details
 import file_trees
 import server/scenarios {
@@ -507,5 +508,81 @@ test "so does one whose palettes are the same as the old ones" with scenarios {
     expect saved("repainted/palettes.bin") == saved("out/palettes.bin")
     for name in ["a.map", "a.tiles"] { expect saved("repainted/{name}") != saved("out/{name}") }
     check_stopping(command, if has_other { "b" } else { none })
+  })
+}
+
+// A picture of K for black, W for white, R for red, N for navy and a dot for transparent. Spaces
+// only set its places apart.
+fn lettered(rows: [Str]) -> Picture {
+  inks: List<Pixel> = [0x000000, 0xffffff, 0xff0000, 0x000080, color.transparent]
+  pixels = rows.join("").bytes.filter_map(letter => some(inks[try "KWRN.".find(letter)]))
+  Picture { width: pixels.size / rows.size, height: rows.size, pixels }
+}
+
+fn with_lettered_pictures(scene: fn()) {
+  with_tool(() => {
+    write_file("f.png", png.encode(lettered(["WK KW KK WK", "KK KK KW KK"])))
+    write_file("v.png", png.encode(lettered(["WW KK", "KK WW"])))
+    write_file("s.png", png.encode(lettered(["WK RN", "KK NN"])))
+    write_file("h.png", png.encode(lettered([".W W. WW RW", "WW WW WW WW"])))
+    scene()
+  })
+}
+
+// Shows a file in hex, four bytes to a word.
+fn saved_hex(path: Str) -> Text { saved(path).chunks(4).map(word => codec.hex(word)).join(" ") }
+
+test "a tile is stored once, and the map mirrors it" with scenarios {
+  with_lettered_pictures(() => {
+    expect run_command("f.png v.png -o out -t 2 -p 1 -c 2 --share") == CommandResult {
+      stdout: "6 tiles of 2x2, 1 palette of 2, 1-bit indices\n"
+        + "kept 0 of 0 rounds, starting from penalty 0\n"
+        + "penalty 0 = color error 0 + 2 x seam error 0\n"
+        + "f: 1 tile stored for 4 places\n"
+        + "v: 1 tile stored for 2 places\n",
+    }
+
+    expect saved_hex("out/f.tiles") == "01" and saved_hex("out/v.tiles") == "03"
+    expect saved_hex("out/f.map") == "00000000 00000001 00000003 00000000"
+    expect saved_hex("out/v.map") == "00000000 00000002"
+    for name in ["f", "v"] {
+      expect png.decode(saved("out/{name}.preview.png")) == png.decode(saved("{name}.png"))
+    }
+  })
+}
+
+test "without flips, mirrored tiles are stored apart" with scenarios {
+  with_lettered_pictures(() => {
+    expect run_command("f.png v.png -o out -t 2 -p 1 -c 2 --share --no-flips").stdout
+      .ends_with("\nf: 3 tiles stored for 4 places\nv: 2 tiles stored for 2 places\n")
+    expect saved_hex("out/f.tiles") == "010208" and saved_hex("out/v.tiles") == "030c"
+    expect saved_hex("out/f.map") == "00000000 01000000 02000000 00000000"
+    for name in ["f", "v"] {
+      expect png.decode(saved("out/{name}.preview.png")) == png.decode(saved("{name}.png"))
+    }
+  })
+}
+
+test "one tile serves two palettes" with scenarios {
+  with_lettered_pictures(() => {
+    expect run_command("s.png -o out -t 2 -p 2 -c 2 --share").stdout.contains("\npenalty 0 ")
+    expect saved_hex("out/s.tiles") == "01" and saved_hex("out/s.map") == "00000000 00000100"
+  })
+}
+
+test "the summary counts one place, and a name can't break its line" with scenarios {
+  with_tool(() => {
+    write_file("a\nb.png", saved("a.png"))
+    expect run_command("'a\nb.png' -o out --share").stdout
+      .ends_with("\na\u{fffd}b: 1 tile stored for 1 place\n")
+  })
+}
+
+test "the options for sharing need --share, before any picture is read" with scenarios {
+  with_tool(() => {
+    write_file("notes.png", "hello")
+    picture = each("a.png", "notes.png", "missing.png")
+    expect run_command("{picture} -o out --no-flips") == refusal(2, "--no-flips needs --share")
+    expect contents_of("out").is_empty()
   })
 }

@@ -12,6 +12,7 @@ import ./painter { Painter }
 import ./picture { Picture }
 import ./png
 import ./sheet { Frame, is_from, place_at }
+import ./storage { Stored }
 
 pub data File { name: Text, bytes: List<u8> }
 
@@ -186,6 +187,11 @@ pub fn files(job: Job, layout: Layout, names: [Text], worst_count: Size) -> List
   made
 }
 
+// Counts the tiles that a picture has in these files.
+pub fn stored_count(job: Job, made: [File], number: Size) -> Int {
+  made[3 * number + 3].bytes.size / job.format.packed_size(job.area())
+}
+
 spec fn are_tables(job: Job, layout: Layout, tables: [List<Pixel>]) -> Bool {
   tables.size == layout.palettes.size
     and every number, entries in tables { job.format.is_table_of(layout.palettes[number], entries) }
@@ -317,9 +323,15 @@ fn picture_files(
     pixel_is_drawn(job, layout, tables, frame, palettes, map, packed, tile, i)
   }
 
+  stored = if job.sharing is some(sharing) {
+    storage.store_once(job, sharing, map, packed)
+  } else {
+    Stored { tiles: packed, map }
+  }
+
   (
-    File { name: "{name}.tiles", bytes: packed },
-    File { name: "{name}.map", bytes: map },
+    File { name: "{name}.tiles", bytes: take stored.tiles },
+    File { name: "{name}.map", bytes: take stored.map },
     File { name: "{name}.preview.png", bytes: preview },
   )
 }
