@@ -14,6 +14,7 @@ import ./packing { Unplaced }
 import ./png
 import ./refine { Refined }
 import ./scoring
+import ./settling
 import ./sharing { Sharing }
 import ./sheet { Sheet, TileSize }
 import ./start
@@ -204,7 +205,7 @@ fn read_job(options: Options) -> Job {
   }
 
   locks = Locks(sheet, locked)
-  sharing = if options.share { some(Sharing { has_flips: not options.no_flips }) } else { none }
+  sharing = if options.share { some(Sharing(sheet, not options.no_flips)) } else { none }
   Job {
     sheet,
     format,
@@ -363,7 +364,7 @@ fn run(options: Options) {
     fail Failure.unsatisfied(explain(unplaced, job, options.pictures))
   }
 
-  refined = refine.refine(job, first, options.rounds)
+  refined = refine.refine(job, settling.settle(job, first), options.rounds)
   files = output.files(job, refined.layout, names, options.worst)
   save(options.pictures, options.out, names, files) catch io.Error(e) {
     fail Failure.write_failed("the output is incomplete: {e.unquoted()}")

@@ -586,3 +586,21 @@ test "the options for sharing need --share, before any picture is read" with sce
     expect contents_of("out").is_empty()
   })
 }
+
+test "each of a level's tiles has one palette, wherever it's used" with scenarios {
+  set_time_limit(120s)
+  with_tool(() => {
+    level = samples.level(1, 30, 12, 60)
+    write_file("level.png", png.encode(level))
+    expect run_command("level.png -o out --share -r 8 -s {each(0, 2, 100)}").exit_code == 0
+    expect saved("out/level.tiles").size <= 61 * 32
+
+    // A tile is known by its pixels, in any order.
+    map = saved("out/level.map")
+    var uses = Map<List<Pixel>, List<u8>>()
+    for place, pixels in sheet.cut(level, 8).pixels.chunks(64).list() {
+      use = map[4 * place..][..3]
+      expect uses.get_or_insert(pixels.sorted(), copy use) == use
+    }
+  })
+}

@@ -6,6 +6,8 @@ import ./layout { Layout }
 import ./refitting
 import ./scoring
 import ./shaking { Study }
+import ./survey
+import ./tying
 
 // `penalties` has the penalty of the first layout, and then of each round that was kept.
 pub data Refined { layout: Layout, penalties: List<Int>, rounds_tried: Size }
@@ -158,6 +160,15 @@ fn alternate(job: Job, take layout: Layout) -> Layout {
   assigned = assigning.reassign(job, layout)
   var moved = layout
   moved.choices = take assigned.choices
-  moved.palettes = refitting.refit(job, moved, assigned.pulls)
+  var pulls = take assigned.pulls
+  if job.sharing is some(sharing) {
+    tied = tying.tie(job, sharing, moved.choices)
+    if tied != moved.choices {
+      moved.choices = tied
+      pulls = survey.pulls_of(job, moved)
+    }
+  }
+
+  moved.palettes = refitting.refit(job, moved, pulls)
   moved
 }

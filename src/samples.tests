@@ -114,3 +114,21 @@ pub fn any_layout(job: Job, seed: u64) -> Layout {
   for _ in 0..job.sheet.tile_count() { layout.choices.push(u8(rng.below(job.palette_count))) }
   layout
 }
+
+// A picture of 8 by 8 tiles, which are drawn from a few and often mirrored, under an empty sky.
+pub fn level(seed: u64, columns: Int, rows: Int, tile_count: Int) -> Picture {
+  var rng = random.new(seed), tiles = List<List<Pixel>>()
+  for _ in 0..tile_count {
+    base = List.filled_by(3, _ => rng.below(196))
+    tiles.push(List.filled_by(64, _ => {
+      color.rgb(u8(base[0] + rng.below(60)), u8(base[1] + rng.below(60)), u8(base[2]))
+    }))
+  }
+
+  picks = List.filled_by(columns * rows, _ => (rng.below(tile_count), rng.below(4)))
+  Picture.drawn(8 * columns, 8 * rows, (x, y) => {
+    (tile, flips) = picks[y / 8 * columns + x / 8]
+    (across, down) = ((x % 8) ^ (flips % 2 * 7), (y % 8) ^ (flips / 2 * 7))
+    if y < 16 { color.transparent } else { tiles[tile][8 * down + across] }
+  })
+}

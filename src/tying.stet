@@ -1,0 +1,31 @@
+// Gives all of a motif's places the same palette.
+import ./catalog { Catalog }
+import ./job { Job }
+import ./sharing { Sharing }
+
+// Each motif gets the palette that most of its places chose. They all have the same locked colors,
+// so a palette that suits one suits the rest.
+pub fn tie(job: Job, sharing: Sharing, choices: [u8]) -> List<u8> {
+  var tied = List<u8>()
+  for picture, frame in job.sheet.frames {
+    motifs = sharing.motifs[picture]
+    own = choices[frame.first_tile..frame.end_tile()]
+    leaders = leaders_of(motifs, own)
+    for entry in motifs.entries { tied.push(own[leaders[entry.number]]) }
+  }
+
+  tied
+}
+
+// Returns a place for each motif, whose choice is the commonest among that motif's.
+fn leaders_of(motifs: Catalog, choices: [u8]) -> List<Size> {
+  var leaders = copy motifs.firsts, most = List.filled(motifs.count(), 0)
+  var votes = Map<(Size, u8), Int>()
+  for place, entry in motifs.entries {
+    edit count = votes.get_or_insert((entry.number, choices[place]), 0)
+    count += 1
+    if count > most[entry.number] { (leaders[entry.number], most[entry.number]) = (place, count) }
+  }
+
+  leaders
+}
