@@ -6,14 +6,22 @@ import ./painter { Painter }
 import ./palette { Palette }
 import ./sheet { Band, Sheet }
 import ./window { Window, is_usual, unusual, usual }
-import ./color
+import ./color { Color, Pixel }
 
 // A palette's number has to fit in a byte.
 pub type PaletteCount = Int where 1 <= it <= 256
 pub type SeamWeight = Int where 0 <= it <= 100
 
 // `choices` has the number of each tile's palette.
-pub data Layout { palettes: List<Palette>, choices: List<u8> }
+//
+// A tile that has to share its indices with different ones has a *stand-in*: a color for each of
+// its pixels, which is painted in that pixel's place. `stand_ins` has an empty list for any other
+// tile, and is itself empty if they all would be.
+pub data Layout { palettes: List<Palette>, choices: List<u8>, stand_ins: List<List<Color>> = [] }
+
+pub inline fn Layout.stand_in(self, at: Int) -> [Color] {
+  if @stand_ins.get(at) is some(colors) { colors } else { [] }
+}
 
 pub fn Layout.brushes(self) -> Brushes { Brushes(@palettes) }
 
@@ -43,9 +51,15 @@ pub spec fn Layout.palette_of(self, at: Int) -> Palette {
   if @has_palette_for(at) { @palettes[@choices[at]] } else { [0] }
 }
 
+// What's painted for one of a tile's pixels. A transparent one has no stand-in.
+pub spec fn Layout.wanted(self, sheet: Sheet, at: Int, i: Int) -> Pixel {
+  own = sheet.pixel(at, i)
+  if own != color.transparent and @stand_in(at).get(i) is some(shade) { shade } else { own }
+}
+
 // How one of a tile's pixels looks.
-pub spec fn Layout.shown(self, sheet: Sheet, at: Int, i: Int) -> color.Pixel {
-  palette.shown(@palette_of(at), sheet.pixel(at, i))
+pub spec fn Layout.shown(self, sheet: Sheet, at: Int, i: Int) -> Pixel {
+  palette.shown(@palette_of(at), @wanted(sheet, at, i))
 }
 
 // Adds up each of a tile's pixels' distance from its original. A transparent one's is 0.
@@ -67,10 +81,15 @@ pub fn Layout.paint_tile(
   proved require are_for(painters, @palettes)
   claim @has_palette_for(at) and slots.size == sheet.tile_size * sheet.tile_size
 
-  // An opaque pixel is shown in the nearest color of its tile's palette.
-  claim every i, slot in slots { slot == palette.slot_of(@palette_of(at), sheet.pixel(at, i)) }
+  // An opaque pixel is shown in the color of its tile's palette that's nearest to it, or to its
+  // stand-in.
+  claim every i, slot in slots {
+    slot == palette.slot_of(@palette_of(at), @wanted(sheet, at, i))
+  }
+
   claim result == @color_error(sheet, at)
 
+  if not @stand_in(at).is_empty() { return @paint_stand_in(sheet, painters, at, edit slots) }
   pixels = sheet.pixels(at)
   prove every i in 0..pixels.size {
     painter.miss(@palette_of(at), pixels[i])
@@ -78,6 +97,35 @@ pub fn Layout.paint_tile(
   }
 
   painters[@choices[at]].paint(pixels, edit slots)
+}
+
+simd fn Layout.paint_stand_in(
+  self,
+  sheet: Sheet,
+  painters: [Painter],
+  at: Size,
+  edit slots: [u8],
+) -> Int {
+  proved require are_for(painters, @palettes)
+  claim @has_palette_for(at) and slots.size == sheet.tile_size * sheet.tile_size
+  claim every i, slot in slots {
+    slot == palette.slot_of(@palette_of(at), @wanted(sheet, at, i))
+  }
+
+  claim result == @color_error(sheet, at)
+
+  (pixels, stand_in, colors) = (sheet.pixels(at), @stand_in(at), @palettes[@choices[at]])
+  wanted: List<Pixel> = List.filled_by(pixels.size, i => {
+    if pixels[i] == color.transparent { pixels[i] } else { stand_in[i] }
+  })
+
+  _ = painters[@choices[at]].paint(wanted, edit slots)
+  var error = 0
+  for i, pixel in pixels {
+    if pixel != color.transparent { error += color.distance(pixel, colors[slots[i]]) }
+  }
+
+  error
 }
 
 // Returns every pixel's slot, tile by tile.
@@ -97,7 +145,8 @@ pub fn Score.of(color_error: Int, seam_error: Int, seam_weight: SeamWeight) -> S
   Score { color_error, seam_error, penalty: color_error + seam_weight * seam_error }
 }
 
-// Visits each of a band's tiles, with its color error and the seam error on all of its edges.
+// Visits each of a band's tiles, with its color error and the seam error on all of its edges. It
+// ignores any stand-ins.
 fn Layout.each_error(self, sheet: Sheet, band: Band, brushes: Brushes, visit: fn(Int, Int)) {
   if is_usual(sheet.tile_size, brushes) {
     @each_error_by<usual>(sheet, band, brushes, visit)

@@ -13,6 +13,7 @@ import ./picture { Picture }
 import ./png
 import ./sheet { Frame, is_from, place_at }
 import ./storage { Stored }
+import ./survey
 
 pub data File { name: Text, bytes: List<u8> }
 
@@ -448,9 +449,17 @@ fn worst_of(take tiles: List<(Int, Score)>, count: Size) -> List<(Int, Score)> {
 // Lists the tiles with the highest penalties. A perfect tile is never listed.
 fn worst_tiles(job: Job, layout: Layout, names: [Text], count: Size) -> Text {
   brushes = layout.brushes()
+  slots: List<u8>? = if layout.stand_ins.is_empty() { none } else { layout.slots(job.sheet) }
   of_bands = parallel.map(job.sheet.bands, band => {
-    var flawed = List<(Int, Score)>(), first = job.sheet.span(band).0
-    for i, score in layout.tile_scores(job.sheet, band, brushes, job.seam_weight) {
+    (first, end) = job.sheet.span(band)
+    scores = if slots is some(painted) {
+      List.filled_by(end - first, i => survey.tile_score(job, layout, painted, first + i))
+    } else {
+      layout.tile_scores(job.sheet, band, brushes, job.seam_weight)
+    }
+
+    var flawed = List<(Int, Score)>()
+    for i, score in scores {
       if score.penalty > 0 { flawed.push((first + i, score)) }
     }
 

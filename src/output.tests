@@ -67,7 +67,7 @@ test "each preview shows the nearest colors of its tiles' palettes" (seed: u64) 
 
 test "the worst tiles are those of the whole sheet, whatever its bands" (seed: u64, count: u8) {
   job = samples.any_job(seed)
-  layout = samples.any_layout(job, seed)
+  layout = samples.any_layout_with_stand_ins(job, seed)
   scores = plain.tile_scores(job, layout)
   flawed = List.filled_by(scores.size, at => at).filter(at => scores[at].penalty > 0)
   expected = flawed.sorted_by(at => -scores[at].penalty).first_items(count % 20).map(at => {
@@ -78,4 +78,13 @@ test "the worst tiles are those of the whole sheet, whatever its bands" (seed: u
   lines = worst_tiles(job, layout, ["0", "1"], count % 20).lines()[1..]
   expect lines.size == expected.size
   for i, line in lines { expect line.starts_with(expected[i]) }
+}
+
+test "a stand-in is drawn in place of a tile's opaque pixels" {
+  clear = Pixel(color.transparent)
+  job = samples.job_of(2, [samples.row_of([10, clear, 10, 20])], 1, 3)
+  layout = Layout { palettes: [[10, 20]], choices: [0, 0], stand_ins: [[19, 10, 10, 10], []] }
+  made = Map.of(files(job, layout, ["a"], 9), file => (file.name, file.bytes))
+  expect png.decode(made["a.preview.png"]).pixels == [20, clear, 10, 20]
+  expect made["worst.tsv"].utf8() == heading + "a\t0\t0\t0\t200\t200\t0\n"
 }

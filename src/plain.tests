@@ -120,11 +120,11 @@ fn group_by_color(job: Job, tiles: [Size], count: Size) -> List<u8> {
 // A tile as it looks in one palette.
 data Coat { slots: List<u8>, shown: List<Color>, color_error: Int }
 
-fn Coat.of(all: [Pixel], colors: Palette) -> Coat {
+fn Coat.of(all: [Pixel], colors: Palette, stand_in: [Color] = []) -> Coat {
   var slots = List.filled(all.size, u8(0)), color_error = 0
   for i, pixel in all {
     if pixel == color.transparent { continue }
-    slots[i] = palette.nearest(colors, pixel)
+    slots[i] = palette.nearest(colors, stand_in.get(i) else pixel)
     color_error += color.distance(pixel, colors[slots[i]])
   }
 
@@ -132,7 +132,9 @@ fn Coat.of(all: [Pixel], colors: Palette) -> Coat {
 }
 
 fn coats_of(job: Job, layout: Layout) -> List<Coat> {
-  upto(layout.choices.size).map(at => Coat.of(pixels(job, at), layout.palettes[layout.choices[at]]))
+  upto(layout.choices.size).map(at => {
+    Coat.of(pixels(job, at), layout.palettes[layout.choices[at]], layout.stand_in(at))
+  })
 }
 
 fn error_of(job: Job, at: Size, colors: Palette) -> Int {

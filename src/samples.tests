@@ -132,3 +132,22 @@ pub fn level(seed: u64, columns: Int, rows: Int, tile_count: Int) -> Picture {
     if y < 16 { color.transparent } else { tiles[tile][8 * down + across] }
   })
 }
+
+// The same, but half of the time some tiles have stand-ins, of colors from other tiles. Like any
+// stand-in, they keep the locked pixels.
+pub fn any_layout_with_stand_ins(job: Job, seed: u64) -> Layout {
+  var rng = random.new(seed +% 3), layout = any_layout(job, seed)
+  if rng.below(2) == 0 { return layout }
+  for at in 0..job.sheet.tile_count() {
+    (own, other) = (job.sheet.pixels(at), job.sheet.pixels(rng.below(job.sheet.tile_count())))
+    colors = List.filled_by(own.size, i => {
+      Color(
+        (if job.locks.needs(at).has(own[i] & 0xff_ffff) { own[i] } else { other[i] }) & 0xff_ffff
+      )
+    })
+
+    layout.stand_ins.push(if rng.below(2) == 0 { [] } else { colors })
+  }
+
+  layout
+}

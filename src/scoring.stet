@@ -109,7 +109,7 @@ spec fn Coat.is_of(self, sheet: Sheet, layout: Layout, at: Int) -> Bool {
     and @colors == layout.palette_of(at)
     and (every i in 0..@pixels.size { @pixels[i] == sheet.pixel(at, i) })
     and every i in 0..@slots.size {
-      @slots[i] == palette.slot_of(layout.palette_of(at), sheet.pixel(at, i))
+      @slots[i] == palette.slot_of(layout.palette_of(at), layout.wanted(sheet, at, i))
     }
 }
 
@@ -120,7 +120,7 @@ spec fn are_painted(slots: [u8], sheet: Sheet, layout: Layout, from: Int, end: I
     slots.get(j) is some(slot)
       and slot == palette.slot_of(
         layout.palette_of(from + j / area),
-        sheet.pixel(from + j / area, j % area),
+        layout.wanted(sheet, from + j / area, j % area),
       )
   }
 }
