@@ -15,7 +15,7 @@ import ./png
 import ./refine { Refined }
 import ./scoring
 import ./settling
-import ./sharing { Sharing }
+import ./sharing { Crowded, Sharing, TileLimit }
 import ./sheet { Sheet, TileSize }
 import ./start
 
@@ -33,6 +33,7 @@ data Options {
   worst: Size = 20,             // how many tiles to list in worst.tsv
   share: Bool,                  // store each of a picture's tiles once, and mirror them in its map
   no_flips: Bool,               // with --share, never mirror a tile
+  max_tiles: TileLimit?,        // with --share, the most tiles that each picture may store
 }
 
 type Pictures = List<cli.File> where it.size > 0
@@ -55,6 +56,7 @@ type Failure = unsatisfied(Text) | bad_input(Text) | write_failed(Text)
 
 fn refuse_stray_options(options: Options) {
   if options.share { return }
+  if options.max_tiles is not none { fail Failure.bad_input("--max-tiles needs --share") }
   if options.no_flips { fail Failure.bad_input("--no-flips needs --share") }
 }
 
@@ -94,17 +96,27 @@ fn parse_locks(lists: [Text]) -> Set<Color> {
   colors
 }
 
-fn explain(unplaced: Unplaced, job: Job, pictures: [cli.File]) -> Text {
-  (tile, needs) = (job.sheet.tile(unplaced.set), job.locks.needs(unplaced.set))
+fn name_unsatisfied(at: Size, job: Job, pictures: [cli.File]) -> Text {
+  tile = job.sheet.tile(at)
   (x, y) = (tile.column * job.sheet.tile_size, tile.row * job.sheet.tile_size)
+  "{pictures[tile.picture].text()}: can't satisfy the tile at column {tile.column}, row {tile.row} "
+    + "(pixel {x},{y})"
+}
+
+fn explain(unplaced: Unplaced, job: Job, pictures: [cli.File]) -> Text {
   why = match unplaced.reason {
     :too_many_colors => "a palette holds only {job.capacity().with_noun("color", "colors")}"
     :no_room => "the palettes can't hold these as well as the other tiles' locked colors"
     :gave_up => "the search gave up on fitting these beside the other tiles' locked colors"
   }
 
-  "{pictures[tile.picture].text()}: can't satisfy the tile at column {tile.column}, row {tile.row} "
-    + "(pixel {x},{y}), which locks {needs.map(color.hex).join(",")}: {why}"
+  needs = job.locks.needs(unplaced.set).map(color.hex).join(",")
+  "{name_unsatisfied(unplaced.set, job, pictures)}, which locks {needs}: {why}"
+}
+
+fn explain_crowding(crowded: Crowded, job: Job, pictures: [cli.File]) -> Text {
+  "{name_unsatisfied(crowded.tile, job, pictures)}: "
+    + "this picture's transparent and locked pixels need --max-tiles {crowded.kind_count}"
 }
 
 // If several pictures are bad, it names the first.
@@ -205,12 +217,18 @@ fn read_job(options: Options) -> Job {
   }
 
   locks = Locks(sheet, locked)
-  sharing = if options.share { some(Sharing(sheet, not options.no_flips)) } else { none }
+  max_tiles = options.max_tiles else sharing.most_tiles
+  shared: Sharing? = if options.share {
+    Sharing(sheet, locks, not options.no_flips, max_tiles)
+  } else {
+    none
+  }
+
   Job {
     sheet,
     format,
     locks,
-    sharing,
+    sharing: shared,
     palette_count: options.palettes,
     seam_weight: options.seam_weight,
   }
@@ -362,6 +380,12 @@ fn run(options: Options) {
   print_warnings(job, options)
   first = start.first_layout(job) catch unplaced {
     fail Failure.unsatisfied(explain(unplaced, job, options.pictures))
+  }
+
+  if job.sharing is some(shared) {
+    shared.refuse_crowding(job.sheet) catch crowded {
+      fail Failure.unsatisfied(explain_crowding(crowded, job, options.pictures))
+    }
   }
 
   refined = refine.refine(job, settling.settle(job, first), options.rounds)

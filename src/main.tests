@@ -534,7 +534,8 @@ fn saved_hex(path: Str) -> Text { saved(path).chunks(4).map(word => codec.hex(wo
 
 test "a tile is stored once, and the map mirrors it" with scenarios {
   with_lettered_pictures(() => {
-    expect run_command("f.png v.png -o out -t 2 -p 1 -c 2 --share") == CommandResult {
+    limit = each("", "--max-tiles 1")
+    expect run_command("f.png v.png -o out -t 2 -p 1 -c 2 --share {limit}") == CommandResult {
       stdout: "6 tiles of 2x2, 1 palette of 2, 1-bit indices\n"
         + "kept 0 of 0 rounds, starting from penalty 0\n"
         + "penalty 0 = color error 0 + 2 x seam error 0\n"
@@ -583,6 +584,8 @@ test "the options for sharing need --share, before any picture is read" with sce
     write_file("notes.png", "hello")
     picture = each("a.png", "notes.png", "missing.png")
     expect run_command("{picture} -o out --no-flips") == refusal(2, "--no-flips needs --share")
+    expect run_command("{picture} -o out --max-tiles {each("512", "65536", "1 --no-flips")}")
+      == refusal(2, "--max-tiles needs --share")
     expect contents_of("out").is_empty()
   })
 }
@@ -602,5 +605,53 @@ test "each of a level's tiles has one palette, wherever it's used" with scenario
       use = map[4 * place..][..3]
       expect uses.get_or_insert(pixels.sorted(), copy use) == use
     }
+  })
+}
+
+test "the limit on tiles is from 1 to 65536" with scenarios {
+  with_tool(() => {
+    write_file("notes.png", "hello")
+    (arguments, reason) = each(
+      ("notes.png --max-tiles 0", "65536"),
+      ("notes.png --max-tiles 65537", "65536"),
+      ("notes.png --no-flips --max-tiles 65536", "it isn't a PNG file"),
+      ("missing.png --max-tiles 1", "missing.png: no such file"),
+    )
+
+    result = run_command("{arguments} -o out --share")
+    expect result.exit_code == 2 and result.stdout == "" and result.stderr.contains(reason)
+  })
+}
+
+fn crowding(place: Str, kind_count: Int) -> CommandResult {
+  refusal(
+    1,
+    "h.png: can't satisfy the tile at {place}: "
+      + "this picture's transparent and locked pixels need --max-tiles {kind_count}",
+  )
+}
+
+test "a picture with too many kinds of place is refused, and nothing is written" with scenarios {
+  with_lettered_pictures(() => {
+    command = "h.png -o out -t 2 --share -l ff0000"
+    expect run_command("{command} --max-tiles 2") == crowding("column 3, row 0 (pixel 6,0)", 3)
+    expect run_command("f.png {command} --max-tiles 2 --no-flips")
+      == crowding("column 2, row 0 (pixel 4,0)", 4)
+    main_host().run_function(() => { expect not io.exists("out") })
+
+    stdout = run_command("{command} --max-tiles 3").stdout
+    expect stdout.contains("\npenalty 0 ") and stdout.ends_with("h: 3 tiles stored for 4 places\n")
+  })
+}
+
+test "that comes after a refusal of a tile's locks, and before one about the folder"
+    with scenarios {
+  with_lettered_pictures(() => {
+    expect run_command("b.png -o out").exit_code == 0
+    before = contents_of("out")
+    command = "h.png -o out -t 2 --share --max-tiles 1"
+    expect run_command("{command} -c 2 -l ff0000,ffffff").stderr.ends_with("holds only 1 color\n")
+    expect run_command(command) == crowding("column 2, row 0 (pixel 4,0)", 2)
+    expect contents_of("out") == before
   })
 }

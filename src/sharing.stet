@@ -3,17 +3,59 @@
 // *motif* if the artist drew them alike, plain or mirrored.
 import parallel
 import ./catalog { Catalog }
-import ./sheet { Sheet }
+import ./color { Color, Pixel }
+import ./locks { Locks }
+import ./sheet { Frame, Sheet }
 
-// `motifs` has a catalog of each picture's places.
-pub data Sharing { has_flips: Bool, motifs: List<Catalog> }
+// A tile's number has to fit in two bytes.
+pub const most_tiles = 65_536
+pub type TileLimit = Int where 1 <= it <= most_tiles
 
-pub fn Sharing.new(sheet: Sheet, has_flips: Bool) -> Sharing {
-  motifs = parallel.map(sheet.frames, frame => {
-    places =
-      List.filled_by(frame.columns * frame.rows, i => copy sheet.pixels(frame.first_tile + i))
-    Catalog.of(places, sheet.tile_size, has_flips)
+pub data Sharing { has_flips: Bool, max_tiles: TileLimit, pictures: List<Repeats> }
+
+// A pixel that has to come back exactly, since it's transparent or locked, or else `free`.
+pub type Mark = u32
+pub const free = color.transparent + 1
+
+// How a picture's places repeat. A motif is taken as its first place shows it.
+pub data Repeats {
+  motifs: Catalog,          // of the places
+  marks: List<List<Mark>>,  // for each motif
+  kinds: Catalog,           // of the motifs' marks
+}
+
+pub fn Sharing.new(sheet: Sheet, locks: Locks, has_flips: Bool, max_tiles: TileLimit) -> Sharing {
+  pictures = parallel.map(sheet.frames, frame => Repeats.of(sheet, locks, frame, has_flips))
+  Sharing { has_flips, max_tiles, pictures }
+}
+
+fn Repeats.of(sheet: Sheet, locks: Locks, frame: Frame, has_flips: Bool) -> Repeats {
+  places = List.filled_by(frame.columns * frame.rows, i => copy sheet.pixels(frame.first_tile + i))
+  motifs = Catalog.of(places, sheet.tile_size, has_flips)
+  marks = motifs.firsts.map(i => marks_of(places[i], locks.needs(frame.first_tile + i)))
+  kinds = Catalog.of(marks, sheet.tile_size, has_flips)
+  Repeats { motifs, marks, kinds }
+}
+
+fn marks_of(pixels: [Pixel], locked: [Color]) -> List<Mark> {
+  pixels.map(pixel => if pixel == color.transparent or locked.has(pixel) {
+    Mark(pixel)
+  } else {
+    free
   })
+}
 
-  Sharing { has_flips, motifs }
+// A picture has more kinds of place than it may store tiles. `tile` is the sheet's number for the
+// first place of the first kind that's over the limit.
+pub data Crowded { tile: Size, kind_count: Size }
+
+// It fails for the first such picture.
+pub fn Sharing.refuse_crowding(self, sheet: Sheet) fails Crowded {
+  claim succeeds == every repeats in @pictures { repeats.kinds.count() <= @max_tiles }
+
+  for picture, repeats in @pictures {
+    motif = repeats.kinds.firsts.get(@max_tiles) else continue
+    tile = sheet.frames[picture].first_tile + repeats.motifs.firsts[motif]
+    fail Crowded { tile, kind_count: repeats.kinds.count() }
+  }
 }

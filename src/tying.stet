@@ -8,7 +8,7 @@ import ./sharing { Sharing }
 pub fn tie(job: Job, sharing: Sharing, choices: [u8]) -> List<u8> {
   var tied = List<u8>()
   for picture, frame in job.sheet.frames {
-    motifs = sharing.motifs[picture]
+    motifs = sharing.pictures[picture].motifs
     own = choices[frame.first_tile..frame.end_tile()]
     leaders = leaders_of(motifs, own)
     for entry in motifs.entries { tied.push(own[leaders[entry.number]]) }
