@@ -2,9 +2,10 @@
 // indices that any number of a picture's places are drawn from. A picture's places have the same
 // *motif* if the artist drew them alike, plain or mirrored.
 import parallel
-import ./catalog { Catalog }
+import ./catalog { Catalog, Entry }
 import ./color { Color, Pixel }
 import ./locks { Locks }
+import ./lookalikes { Gallery }
 import ./sheet { Frame, Sheet }
 
 // A tile's number has to fit in two bytes.
@@ -19,22 +20,36 @@ pub const free = color.transparent + 1
 
 // How a picture's places repeat. A motif is taken as its first place shows it.
 pub data Repeats {
-  motifs: Catalog,          // of the places
-  marks: List<List<Mark>>,  // for each motif
-  kinds: Catalog,           // of the motifs' marks
+  motifs: Catalog,                // of the places
+  marks: List<List<Mark>>,        // for each motif
+  kinds: Catalog,                 // of the motifs' marks
+  lookalikes: List<List<Entry>>,  // for each motif, but only if there are more than may be stored
 }
 
 pub fn Sharing.new(sheet: Sheet, locks: Locks, has_flips: Bool, max_tiles: TileLimit) -> Sharing {
-  pictures = parallel.map(sheet.frames, frame => Repeats.of(sheet, locks, frame, has_flips))
+  pictures =
+    parallel.map(sheet.frames, frame => Repeats.of(sheet, locks, frame, has_flips, max_tiles))
   Sharing { has_flips, max_tiles, pictures }
 }
 
-fn Repeats.of(sheet: Sheet, locks: Locks, frame: Frame, has_flips: Bool) -> Repeats {
+fn Repeats.of(
+  sheet: Sheet,
+  locks: Locks,
+  frame: Frame,
+  has_flips: Bool,
+  max_tiles: TileLimit,
+) -> Repeats {
   places = List.filled_by(frame.columns * frame.rows, i => copy sheet.pixels(frame.first_tile + i))
   motifs = Catalog.of(places, sheet.tile_size, has_flips)
   marks = motifs.firsts.map(i => marks_of(places[i], locks.needs(frame.first_tile + i)))
   kinds = Catalog.of(marks, sheet.tile_size, has_flips)
-  Repeats { motifs, marks, kinds }
+  if not (kinds.count() <= max_tiles < motifs.count()) {
+    return Repeats { motifs, marks, kinds, lookalikes: [] }
+  }
+
+  pixels = motifs.firsts.map(i => places[i])
+  found = lookalikes.find(Gallery { size: sheet.tile_size, has_flips, pixels, marks, kinds })
+  Repeats { motifs, marks, kinds, lookalikes: found }
 }
 
 fn marks_of(pixels: [Pixel], locked: [Color]) -> List<Mark> {
