@@ -73,3 +73,10 @@ pub fn Catalog.of<T: Plain + Key>(squares: [List<T>], size: TileSize, has_flips:
 }
 
 pub fn Catalog.count(self) -> Size { @firsts.size }
+
+// Returns the squares that have each number.
+pub fn Catalog.groups(self) -> List<List<Size>> {
+  var groups = List.filled(@count(), List<Size>())
+  for at, entry in @entries { groups[entry.number].push(at) }
+  groups
+}

@@ -655,3 +655,28 @@ test "that comes after a refusal of a tile's locks, and before one about the fol
     expect contents_of("out") == before
   })
 }
+
+test "places of one kind share a tile, and keep their transparent pixels" with scenarios {
+  with_lettered_pictures(() => {
+    expect run_command("h.png -o out -t 2 --share --max-tiles 2").stdout
+      .ends_with("h: 2 tiles stored for 4 places\n")
+    map = saved("out/h.map").chunks(4).list()
+    expect map.map(bytes => bytes.le16(0) else 9) == [0, 0, 1, 1]
+    expect map[0][3] == 0 and map[1][3] == 1
+    expect png.decode(saved("out/h.preview.png")).pixels.map(pixel => pixel == color.transparent)
+      == List.filled_by(16, i => i == 0 or i == 3)
+  })
+}
+
+test "the most similar places are the ones that share a tile" with scenarios {
+  with_tool(() => {
+    flats: List<Pixel> = [0x646464, 0xffffff, 0x666666]
+    write_file("g.png", png.encode(Picture.drawn(24, 8, (x, _) => flats[x / 8])))
+    stdout = run_command("g.png -o out -p 1 --share --max-tiles 2").stdout
+    expect stdout.ends_with("g: 2 tiles stored for 3 places\n")
+      and not stdout.contains("\npenalty 0 ")
+    expect saved_hex("out/g.map") == "00000000 01000000 00000000"
+    expect png.decode(saved("out/g.preview.png")).pixels.count(pixel => pixel == 0xffffff) == 64
+    expect run_command("g.png -o out -p 1 --share --max-tiles 3").stdout.contains("\npenalty 0 ")
+  })
+}

@@ -5,6 +5,7 @@ import ./job { Job }
 import ./layout { Layout }
 import ./refitting
 import ./scoring
+import ./settling
 import ./shaking { Study }
 import ./survey
 import ./tying
@@ -126,8 +127,9 @@ fn try_together(
     none
   }))
 
+  bare = Layout { palettes: layout.palettes, choices: layout.choices }
   parallel.map(tactics, tactic => {
-    proposed = propose(job, layout, tactic, study)
+    proposed = settling.settle(job, propose(job, bare, tactic, study))
 
     // The estimate is quicker, and is enough to reject most gambles.
     is_lost = tactic.is_gamble() and proposed.estimate(job.sheet, job.seam_weight) >= to_beat

@@ -1,13 +1,14 @@
 // Makes a layout follow the rules of --share.
 import ./job { Job }
 import ./layout { Layout }
+import ./merging
 import ./tying
 
 // Without --share, the layout stays as it is.
 pub fn settle(job: Job, take layout: Layout) -> Layout {
   sharing = job.sharing else return layout
   choices = tying.tie(job, sharing, layout.choices)
-  without_unused(Layout { palettes: layout.palettes, choices })
+  without_unused(merging.merge(job, sharing, Layout { palettes: layout.palettes, choices }))
 }
 
 // A palette that no tile uses holds only black.

@@ -1,0 +1,225 @@
+// One picture's stored tiles, and which of them each motif is drawn from, while they're being
+// chosen.
+import ./aim { Points, Spot }
+import ./catalog { Catalog, Flips }
+import ./color { Color, Pixel }
+import ./job { Job }
+import ./layout { Layout }
+import ./painter { Painter }
+import ./sharing { Repeats, Sharing }
+import ./sheet { Edge, Frame }
+
+// What every picture's mosaic needs to know of the palettes and the flips.
+pub type Kit {
+  painters: List<Painter>,
+  tables: List<List<Pixel>>,
+  points: List<Points>,
+  // for each flips, where each pixel of a flipped tile is in the plain one
+  orders: List<List<u16>>,
+}
+
+pub fn Kit.new(job: Job, layout: Layout) -> Kit {
+  tables = layout.palettes.map(colors => job.format.entries_of(colors))
+  var points = List.filled(tables.size, [[F32(0); 4]; 256])
+  for number, entries in tables {
+    for index, entry in entries { points[number][index] = aim.point_of(entry) }
+  }
+
+  plain = List.filled_by(job.area(), i => u16(i))
+  orders = List.filled_by(4, flips => catalog.flipped(plain, job.sheet.tile_size, u8(flips)))
+  Kit { painters: layout.painters(), tables, points, orders }
+}
+
+// How a motif is drawn.
+pub data Use { tile: Size, flips: Flips, palette: u8 }
+
+// Every motif's use shows its transparent and locked pixels exactly.
+pub type Mosaic {
+  job: read Job,
+  kit: read Kit,
+  frame: Frame,
+  pub readonly repeats: read Repeats,
+  places: List<List<Size>>,  // those of each motif
+  tiles: List<List<u8>>,
+  pub readonly uses: List<Use>,          // by motif
+  pub readonly users: List<List<Size>>,  // the motifs of each tile
+  pub readonly stored_count: Size,       // how many tiles have any
+}
+
+// It starts with just the tiles that the layout draws. The layout's choices have to be tied.
+pub fn Mosaic.new(job: Job, shared: Sharing, layout: Layout, kit: Kit, picture: Size) -> Mosaic {
+  (frame, repeats) = (job.sheet.frames[picture], shared.pictures[picture])
+  squares = repeats.motifs.firsts.map(place => {
+    at = frame.first_tile + place
+    var slots = List.filled(job.area(), u8(0))
+    _ = layout.paint_tile(job.sheet, kit.painters, at, edit slots)
+    indices_of(job, job.sheet.pixels(at), slots)
+  })
+
+  stored = Catalog.of(squares, job.sheet.tile_size, shared.has_flips)
+  uses = List.filled_by(squares.size, motif => Use {
+    tile: stored.entries[motif].number,
+    flips: stored.entries[motif].flips,
+    palette: layout.choices[frame.first_tile + repeats.motifs.firsts[motif]],
+  })
+
+  Mosaic {
+    job,
+    kit,
+    frame,
+    repeats,
+    places: repeats.motifs.groups(),
+    tiles: stored.firsts.map(motif => squares[motif]),
+    uses,
+    users: stored.groups(),
+    stored_count: stored.count(),
+  }
+}
+
+simd fn indices_of(job: Job, pixels: [Pixel], slots: [u8]) -> List<u8> {
+  first = u8(Int(job.format.has_clear_entry))
+  List.filled_by(pixels.size, i => if pixels[i] == color.transparent {
+    0
+  } else {
+    slots[i] + first
+  })
+}
+
+fn Mosaic.pixels(self, motif: Size) -> [Pixel] {
+  @job.sheet.pixels(@frame.first_tile + @repeats.motifs.firsts[motif])
+}
+
+// Returns what a motif ought to look like, for all of its places. It leaves out the seams between
+// two of those, since both of their sides would change.
+pub simd fn Mosaic.aim_of(self, motif: Size) -> List<Spot> {
+  (sheet, entries, count) = (@job.sheet, @repeats.motifs.entries[..], F32(@places[motif].size))
+  var spots = @pixels(motif).map(pixel => Spot {
+    target: aim.point_of(pixel),
+    weight: if pixel == color.transparent { 0.0 } else { count },
+  })
+
+  if @job.seam_weight == 0 { return spots }
+  for place in @places[motif] {
+    at = @frame.first_tile + place
+    (pixels, order) = (sheet.pixels(at), @kit.orders[entries[place].flips])
+    for edge in Edge.all {
+      other = sheet.neighbor(at, edge) else continue
+      entry = entries[other - @frame.first_tile]
+      if entry.number == motif { continue }
+      (use, other_pixels) = (@uses[entry.number], sheet.pixels(other))
+      (tile, points) = (@tiles[use.tile], @kit.points[use.palette])
+      other_order = @kit.orders[use.flips ^ entry.flips]
+      sheet.each_pair(edge, (here, there) => {
+        if pixels[here] == color.transparent or other_pixels[there] == color.transparent { return }
+        (shown, original) = (points[tile[other_order[there]]], aim.point_of(other_pixels[there]))
+        var target = aim.point_of(pixels[here])
+        for c in 0..4 { target[c] += shown[c] - original[c] }
+        spots[order[here]].pull(Spot { target, weight: F32(@job.seam_weight) })
+      })
+    }
+  }
+
+  spots
+}
+
+pub inline fn Mosaic.cost(self, spots: [Spot], use: Use) -> F32 {
+  aim.cost(spots, @tiles[use.tile], @kit.orders[use.flips], @kit.points[use.palette])
+}
+
+// Whether a use shows just the motif's transparent pixels as transparent, and keeps its locked
+// ones.
+pub fn Mosaic.is_exact(self, motif: Size, use: Use) -> Bool {
+  (tile, order, entries) = (@tiles[use.tile], @kit.orders[use.flips], @kit.tables[use.palette])
+  for i, mark in @repeats.marks[motif] {
+    index = tile[order[i]]
+    is_kept = match mark {
+      // An unused entry is transparent too, but isn't what's saved for a transparent pixel.
+      color.transparent => index == 0
+      sharing.free => entries[index] != color.transparent
+      else => entries[index] == mark
+    }
+
+    if not is_kept { return false }
+  }
+
+  true
+}
+
+// The use has to be exact.
+pub fn Mosaic.move(edit self, motif: Size, use: Use) {
+  left = replace(edit @uses[motif], use).tile
+  if left == use.tile { return }
+  _ = @users[left].swap_remove(@users[left].find(motif) else panic("a tile lists its users"))
+  @users[use.tile].push(motif)
+  if @users[left].is_empty() { @stored_count -= 1 }
+}
+
+// Chooses a tile's indices again. A motif that has one to itself gets its nearest colors.
+pub fn Mosaic.redraw(edit self, tile: Size) {
+  match @users[tile][..] {
+    [] => {}
+    [motif] => {
+      var slots = List.filled(@job.area(), u8(0))
+      _ = @kit.painters[@uses[motif].palette].paint(@pixels(motif), edit slots)
+      @tiles[tile] = indices_of(@job, @pixels(motif), slots)
+      @uses[motif].flips = 0
+    }
+    else => @tiles[tile] = @compromise(tile)
+  }
+}
+
+// What the motifs that use a tile in one palette ought to look like, lined up with the tile.
+data Wish { palette: u8, spots: List<Spot> }
+
+// Returns the indices that cost a tile's users the least. One that shows a transparent or locked
+// pixel stays as it is.
+simd fn Mosaic.compromise(self, tile: Size) -> List<u8> {
+  var wishes = List<Wish>(), is_fixed = List.filled(@job.area(), false)
+  for motif in @users[tile] {
+    (palette, order) = (@uses[motif].palette, @kit.orders[@uses[motif].flips])
+    at = wishes.find_where(wish => wish.palette == palette) else wishes.size
+    if at == wishes.size {
+      wishes.push(Wish { palette, spots: List.filled(@job.area(), aim.blank) })
+    }
+
+    edit spots = wishes[at].spots
+    for i, spot in @aim_of(motif) { spots[order[i]].pull(spot) }
+    for i, mark in @repeats.marks[motif] {
+      if mark != sharing.free { is_fixed[order[i]] = true }
+    }
+  }
+
+  first = Int(@job.format.has_clear_entry)
+  count =
+    wishes.map(wish => @kit.painters[wish.palette].colors.size).min() else panic("it has users")
+  var indices = copy @tiles[tile], costs = List.filled(count, F32(0))
+  for i in 0..indices.size {
+    if is_fixed[i] { continue }
+    costs.fill(0.0)
+    for wish in wishes {
+      (spot, points) = (wish.spots[i], @kit.points[wish.palette][first..][..count])
+      for slot in 0..count { costs[slot] += spot.cost(points[slot]) }
+    }
+
+    indices[i] = u8(first + (costs.find_min_by(cost => cost) else panic("a palette has colors")))
+  }
+
+  indices
+}
+
+// Returns each place's palette.
+pub fn Mosaic.choices(self) -> List<u8> {
+  @repeats.motifs.entries.map(entry => @uses[entry.number].palette)
+}
+
+// Returns each place's stand-in, which is empty if its motif has a tile to itself.
+pub fn Mosaic.stand_ins(self) -> List<List<Color>> {
+  @repeats.motifs.entries.map(entry => {
+    use = @uses[entry.number]
+    if @users[use.tile].size == 1 { return [] }
+    (tile, entries) = (@tiles[use.tile], @kit.tables[use.palette])
+
+    // A transparent pixel's stand-in is never shown.
+    @kit.orders[use.flips ^ entry.flips].map(i => Color.of(entries[tile[i]]) else 0)
+  })
+}

@@ -1,0 +1,189 @@
+// These read the files of whole runs by the ticket's rules, with none of the code that shares
+// tiles.
+import random
+import ./color { Color, Pixel }
+import ./output
+import ./picture { Picture }
+import ./refine
+import ./samples
+import ./sharing { Sharing }
+import ./start
+import ./png
+import ./palette
+
+fn mirrored(square: [u32], size: Int, flips: Int) -> List<u32> {
+  var rows = square.chunks(size).map(row => if flips % 2 == 1 { row.reversed() } else { copy row })
+  if flips >= 2 { rows.reverse() }
+  rows.join([])
+}
+
+// Returns the plain square, and then those that count as the same, in the order of their flips.
+fn forms(square: [u32], size: Int, has_flips: Bool) -> List<List<u32>> {
+  List.filled_by(if has_flips { 4 } else { 1 }, flips => mirrored(square, size, flips))
+}
+
+fn class_of(square: [u32], size: Int, has_flips: Bool) -> List<List<u32>> {
+  forms(square, size, has_flips).sorted()
+}
+
+fn places_of(job: Job, picture: Int) -> List<List<u32>> {
+  frame = job.sheet.frames[picture]
+  List.filled_by(
+    frame.columns * frame.rows,
+    i => job.sheet.pixels(frame.first_tile + i).map(pixel => u32(pixel)),
+  )
+}
+
+fn kind_count(job: Job, picture: Int, has_flips: Bool) -> Int {
+  Set.of(places_of(job, picture).map(place => {
+    exact = place.map(pixel => if is_exact(job, pixel) { pixel } else { u32.max_value() })
+    class_of(exact, job.sheet.tile_size, has_flips)
+  })).size
+}
+
+fn is_exact(job: Job, pixel: u32) -> Bool {
+  pixel == color.transparent or job.locks.colors.has(pixel)
+}
+
+// Its places are often copies of earlier ones: exact, mirrored, or with one pixel changed.
+fn patchwork(edit rng: random.Rng, size: Int, inks: [Pixel]) -> Picture {
+  (columns, rows) = (1 + rng.below(7), 1 + rng.below(5))
+  var places = List<List<u32>>()
+  for _ in 0..columns * rows {
+    var place = if places.is_empty() or rng.below(3) == 0 {
+      List.filled_by(size * size, _ => u32(rng.below(1 << 24)))
+    } else {
+      mirrored(places[rng.below(places.size)], size, rng.below(4))
+    }
+
+    if rng.below(2) == 0 { place[rng.below(place.size)] = inks[rng.below(inks.size)] }
+    places.push(place)
+  }
+
+  Picture.drawn(columns * size - rng.below(size), rows * size, (x, y) => {
+    places[y / size * columns + x / size][y % size * size + x % size]
+  })
+}
+
+// The limit is often just the count of kinds.
+fn any_shared_job(seed: u64) -> Job {
+  var rng = random.new(seed)
+  size = [1, 2, 2, 3, 4, 8][rng.below(6)]
+  inks: List<Pixel> = [0, 0xff0044, 0xffffff, 0x010101, 0x808080, color.transparent]
+  used = inks[..3 + rng.below(4)]
+  pictures = [patchwork(edit rng, size, used), patchwork(edit rng, size, used)]
+  locked: List<Color> = [0, 0xff0044]
+  (palette_count, entries) = ([1, 2, 3, 8][rng.below(4)], [3, 3, 4, 6, 16, 40][rng.below(6)])
+  weight = [0, 2, 2, 100][rng.below(4)]
+  job = samples.job_of(size, pictures, palette_count, entries, weight, locked[..rng.below(3)])
+  has_flips = rng.below(3) > 0
+  max_tiles = max(kind_count(job, 0, has_flips), kind_count(job, 1, has_flips))
+    + [0, 0, 1, 5, 12][rng.below(5)]
+  Job { ..job, sharing: Sharing(job.sheet, job.locks, has_flips, max_tiles) }
+}
+
+fn tiles_in(job: Job, bytes: [u8]) -> List<List<u32>> {
+  bits = job.format.index_bits()
+  bytes.chunks((job.area() * bits + 7) / 8).map(tile => List.filled_by(job.area(), i => {
+    u32(
+      List
+        .filled_by(bits, k => ((Int(tile[(i * bits + k) / 8]) >> ((i * bits + k) % 8)) & 1) << k)
+        .sum()
+    )
+  }))
+}
+
+fn entries_in(job: Job, bytes: [u8], palette: Int) -> List<Pixel> {
+  bytes[4 * palette * job.format.entries..][..4 * job.format.entries].chunks(4).map(entry => {
+    color.with_alpha(color.rgb(entry[0], entry[1], entry[2]), entry[3])
+  })
+}
+
+// Checks one picture's files, and returns its penalty.
+fn check_picture(job: Job, made: [output.File], number: Int) -> Int {
+  Sharing { has_flips, max_tiles, .. } = job.sharing else panic("it's shared")
+  (size, frame, places) = (job.sheet.tile_size, job.sheet.frames[number], places_of(job, number))
+  (tiles, map) =
+    (tiles_in(job, made[3 * number + 3].bytes), made[3 * number + 4].bytes.chunks(4).list())
+  expect map.size == places.size and tiles.size <= max_tiles
+  expect Set.of(tiles.map(tile => class_of(tile, size, has_flips))).size == tiles.size
+
+  motifs = places.map(place => class_of(place, size, has_flips))
+  var drawn = List<List<Pixel>>(), next_tile = 0
+  for at, place in places {
+    [low, high, palette, flips] = map[at] else panic("a place has four bytes")
+    tile = low + 256 * Int(high)
+    expect tile < next_tile or (tile == next_tile and flips == 0)
+    next_tile = max(next_tile, tile + 1)
+    shown = forms(tiles[tile], size, has_flips)
+    expect shown.find(shown[flips]) == Int(flips)
+
+    var is_merged = false
+    for other, bytes in map {
+      if places[other] == place { expect bytes == map[at] }
+      if motifs[other] == motifs[at] { expect bytes[..3] == map[at][..3] }
+      if motifs[other] != motifs[at] and bytes[..2] == map[at][..2] { is_merged = true }
+    }
+
+    entries = entries_in(job, made[0].bytes, palette)
+    drawn.push(shown[flips].map(index => entries[index]))
+    for i, pixel in drawn[at] {
+      if pixel == color.transparent or is_exact(job, place[i]) {
+        expect pixel == place[i]
+      } else if not is_merged or Set.of(motifs).size <= max_tiles {
+        opaque = entries.filter_map(entry => Color.of(entry))
+        expect pixel == opaque.min_by(shade => color.distance(shade, place[i]))
+      }
+    }
+  }
+
+  expect next_tile == tiles.size
+  preview = Picture.drawn(frame.width, frame.height, (x, y) => {
+    drawn[y / size * frame.columns + x / size][y % size * size + x % size]
+  })
+
+  expect png.decode(made[3 * number + 5].bytes) == preview
+  penalty_of(
+    job,
+    preview,
+    (x, y) => places[y / size * frame.columns + x / size][y % size * size + x % size],
+  )
+}
+
+fn penalty_of(job: Job, preview: Picture, original_at: fn(Int, Int) -> Pixel) -> Int {
+  var misses = Map<(Int, Int), color.Shift>(), penalty = 0
+  for i, pixel in preview.pixels {
+    if pixel == color.transparent { continue }
+    (x, y, size) = (i % preview.width, i / preview.width, job.sheet.tile_size)
+    miss = color.shift(original_at(x, y), pixel)
+    penalty += miss.strength()
+    for (is_edge, across) in [(x % size == 0, (x - 1, y)), (y % size == 0, (x, y - 1))] {
+      if is_edge and misses.get(across) is some(other) {
+        penalty += job.seam_weight * miss.minus(other).strength()
+      }
+    }
+
+    misses[(x, y)] = miss
+  }
+
+  penalty
+}
+
+test "the files follow every rule for sharing, and more rounds are never worse" (seed: u64) {
+  set_time_limit(120s)
+  job = any_shared_job(seed)
+  first = settle(job, start.first_layout(job))
+  var penalties = List<Int>()
+  for rounds in [0, 1, 4] {
+    refined = refine.refine(job, first, rounds)
+    made = output.files(job, refined.layout, ["a", "b"], 0)
+    penalties.push(check_picture(job, made, 0) + check_picture(job, made, 1))
+    expect refined.penalties.last() == penalties.last()
+    for number, colors in refined.layout.palettes {
+      expect colors == palette.tidied(colors)
+      expect colors == [0] or refined.layout.choices.has(u8(number))
+    }
+  }
+
+  expect penalties.reversed().is_sorted()
+}
