@@ -676,7 +676,8 @@ test "the most similar places are the ones that share a tile" with scenarios {
     expect stdout.ends_with("g: 2 tiles stored for 3 places\n")
       and not stdout.contains("\npenalty 0 ")
     expect saved_hex("out/g.map") == "00000000 01000000 00000000"
-    expect png.decode(saved("out/g.preview.png")).pixels.count(pixel => pixel == 0xffffff) == 64
+    expect png.decode(saved("out/g.preview.png"))
+      == Picture.drawn(24, 8, (x, _) => if x / 8 == 1 { 0xffffff } else { 0x656565 })
     expect run_command("g.png -o out -p 1 --share --max-tiles 3").stdout.contains("\npenalty 0 ")
   })
 }

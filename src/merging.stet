@@ -44,14 +44,30 @@ fn merge_picture(job: Job, sharing: Sharing, layout: Layout, kit: Kit, picture: 
     }
   }
 
+  // Tiles that were merged before may not be the best to keep now, so some new ones compete with
+  // them.
+  if not is_plain {
+    add_tiles(edit mosaic, sharing.max_tiles + sharing.max_tiles.ceil_div(8))
+  }
+
   loop {
     losses = move_motifs(edit mosaic)
-    drop_tiles(edit mosaic, losses, max(sharing.max_tiles, mosaic.stored_count * 2 / 3))
+    drop_tiles(edit mosaic, losses, max(sharing.max_tiles, mosaic.stored_count / 2))
     for tile in 0..mosaic.users.size { mosaic.redraw(tile) }
     if mosaic.stored_count <= sharing.max_tiles { break }
   }
 
   Part { choices: mosaic.choices(), stand_ins: mosaic.stand_ins() }
+}
+
+// Gives tiles of their own to the motifs that would gain the most, until there are `count`.
+fn add_tiles(edit mosaic: Mosaic, count: Size) {
+  if mosaic.stored_count >= count { return }
+  gains = parallel.filled_by(mosaic.uses.size, motif => (mosaic.gain_apart(motif), Size(motif)))
+  for (gain, motif) in gains.sorted_by(pair => -pair.0) {
+    if gain <= 0.0 or mosaic.stored_count >= count { break }
+    mosaic.set_apart(motif)
+  }
 }
 
 data Offer { use: Use, cost: F32 }

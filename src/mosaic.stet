@@ -150,6 +150,7 @@ pub fn Mosaic.move(edit self, motif: Size, use: Use) {
   left = replace(edit @uses[motif], use).tile
   if left == use.tile { return }
   _ = @users[left].swap_remove(@users[left].find(motif) else panic("a tile lists its users"))
+  if @users[use.tile].is_empty() { @stored_count += 1 }
   @users[use.tile].push(motif)
   if @users[left].is_empty() { @stored_count -= 1 }
 }
@@ -158,14 +159,29 @@ pub fn Mosaic.move(edit self, motif: Size, use: Use) {
 pub fn Mosaic.redraw(edit self, tile: Size) {
   match @users[tile][..] {
     [] => {}
-    [motif] => {
-      var slots = List.filled(@job.area(), u8(0))
-      _ = @kit.painters[@uses[motif].palette].paint(@pixels(motif), edit slots)
-      @tiles[tile] = indices_of(@job, @pixels(motif), slots)
-      @uses[motif].flips = 0
-    }
+    [motif] => (@tiles[tile], @uses[motif].flips) = (@nearest(motif), 0)
     else => @tiles[tile] = @compromise(tile)
   }
+}
+
+fn Mosaic.nearest(self, motif: Size) -> List<u8> {
+  var slots = List.filled(@job.area(), u8(0))
+  _ = @kit.painters[@uses[motif].palette].paint(@pixels(motif), edit slots)
+  indices_of(@job, @pixels(motif), slots)
+}
+
+// How much less a motif would cost with a tile to itself.
+pub fn Mosaic.gain_apart(self, motif: Size) -> F32 {
+  use = @uses[motif]
+  if @users[use.tile].size == 1 { return 0.0 }
+  spots = @aim_of(motif)
+  @cost(spots, use) - aim.cost(spots, @nearest(motif), @kit.orders[0], @kit.points[use.palette])
+}
+
+pub fn Mosaic.set_apart(edit self, motif: Size) {
+  @tiles.push(@nearest(motif))
+  @users.push([])
+  @move(motif, Use { tile: @tiles.size - 1, flips: 0, palette: @uses[motif].palette })
 }
 
 // What the motifs that use a tile in one palette ought to look like, lined up with the tile.

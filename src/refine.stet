@@ -44,6 +44,7 @@ pub fn refine(job: Job, start: Layout, max_rounds: Size) -> Refined {
   var best = start, lowest = penalty_of(job, start), rounds_tried: Size = 0
   var penalties: List<Int> = [lowest], turn: Size = 0, failures_in_a_row = 0, study = Study()
   var ahead = List<Round>(), gambles_lost: Size = 0
+  var draft = Layout { palettes: best.palettes, choices: best.choices }
   while rounds_tried < max_rounds and lowest > 0 and failures_in_a_row < tactics.size {
     // The last penalty on the list is the one to beat.
     invariant penalties.size > 0 and penalties[penalties.size - 1] == lowest
@@ -58,10 +59,11 @@ pub fn refine(job: Job, start: Layout, max_rounds: Size) -> Refined {
     if ahead.is_empty() {
       rounds_left = min(max_rounds - rounds_tried, tactics.size - failures_in_a_row)
       count = if coming[0].is_gamble() { min(1 + gambles_lost / 2, rounds_left) } else { 1 }
-      ahead = try_together(job, best, coming.first_items(count), edit study, lowest)
+      is_merged = not best.stand_ins.is_empty()
+      ahead = try_together(job, draft, coming.first_items(count), edit study, lowest, is_merged)
     }
 
-    Round { layout: proposed, penalty } = ahead.remove(0)
+    Round { layout: proposed, draft: next_draft, penalty } = ahead.remove(0)
     rounds_tried += 1
     if coming[0].is_gamble() {
       gambles_lost = if penalty < lowest { 0 } else { gambles_lost + 1 }
@@ -72,7 +74,7 @@ pub fn refine(job: Job, start: Layout, max_rounds: Size) -> Refined {
     if penalty < lowest {
       (best, lowest, failures_in_a_row) = (proposed, penalty, 0)
       penalties.push(penalty)
-      (study, ahead) = (Study(), [])
+      (draft, study, ahead) = (next_draft, Study(), [])
     } else {
       failures_in_a_row += 1
     }
@@ -100,20 +102,24 @@ fn tactics_for(job: Job) -> List<Tactic> {
   tactics
 }
 
-data Round { layout: Layout, penalty: Int }
+// Tactics work on a draft, in which every pixel has its nearest color. It's the same as the layout,
+// unless that had to be brought within --max-tiles.
+data Round { layout: Layout, draft: Layout, penalty: Int }
 
 // A round can only seem to win by its true penalty.
 spec fn Round.is_judged(self, job: Job, to_beat: Int) -> Bool {
   @penalty >= to_beat or @penalty == true_penalty(job, @layout)
 }
 
-// Returns what each tactic makes of the same layout.
+// Returns what each tactic makes of the same draft. `is_merged` says that the layout to beat has
+// stand-ins.
 fn try_together(
   job: Job,
   layout: Layout,
   tactics: [Tactic],
   edit study: Study,
   to_beat: Int = Int.max_value(),
+  is_merged: Bool = false,
 ) -> List<Round> {
   claim result.size == tactics.size
   claim every round in result { round.is_judged(job, to_beat) }
@@ -127,13 +133,19 @@ fn try_together(
     none
   }))
 
-  bare = Layout { palettes: layout.palettes, choices: layout.choices }
+  // Merging tiles is slow, and its results vary by more than a draft's smallest gains. So it's only
+  // worth doing again for a draft that's better by a thousandth.
+  bar = if is_merged { layout.estimate(job.sheet, job.seam_weight) * 999 / 1000 } else { to_beat }
   parallel.map(tactics, tactic => {
-    proposed = settling.settle(job, propose(job, bare, tactic, study))
+    draft = propose(job, layout, tactic, study)
 
     // The estimate is quicker, and is enough to reject most gambles.
-    is_lost = tactic.is_gamble() and proposed.estimate(job.sheet, job.seam_weight) >= to_beat
-    Round { penalty: if is_lost { to_beat } else { penalty_of(job, proposed) }, layout: proposed }
+    if (tactic.is_gamble() or is_merged) and draft.estimate(job.sheet, job.seam_weight) >= bar {
+      return Round { layout: draft, draft, penalty: to_beat }
+    }
+
+    settled = settling.settle(job, draft)
+    Round { penalty: penalty_of(job, settled), layout: settled, draft }
   })
 }
 
