@@ -44,6 +44,7 @@ pub type Mosaic {
   pub readonly uses: List<Use>,          // by motif
   pub readonly users: List<List<Size>>,  // the motifs of each tile
   pub readonly stored_count: Size,       // how many tiles have any
+  ranks: List<Size>,                     // where each motif is among its tile's users
 }
 
 // It starts with just the tiles that the layout draws. The layout's choices have to be tied.
@@ -63,6 +64,12 @@ pub fn Mosaic.new(job: Job, shared: Sharing, layout: Layout, kit: Kit, picture: 
     palette: layout.choices[frame.first_tile + repeats.motifs.firsts[motif]],
   })
 
+  users = stored.groups()
+  var ranks = List.filled(uses.size, Size(0))
+  for motifs in users {
+    for rank, motif in motifs { ranks[motif] = rank }
+  }
+
   Mosaic {
     job,
     kit,
@@ -71,7 +78,8 @@ pub fn Mosaic.new(job: Job, shared: Sharing, layout: Layout, kit: Kit, picture: 
     places: repeats.motifs.groups(),
     tiles: stored.firsts.map(motif => squares[motif]),
     uses,
-    users: stored.groups(),
+    users,
+    ranks,
     stored_count: stored.count(),
   }
 }
@@ -149,7 +157,9 @@ pub fn Mosaic.is_exact(self, motif: Size, use: Use) -> Bool {
 pub fn Mosaic.move(edit self, motif: Size, use: Use) {
   left = replace(edit @uses[motif], use).tile
   if left == use.tile { return }
-  _ = @users[left].swap_remove(@users[left].find(motif) else panic("a tile lists its users"))
+  _ = @users[left].swap_remove(@ranks[motif])
+  if @users[left].get(@ranks[motif]) is some(swapped) { @ranks[swapped] = @ranks[motif] }
+  @ranks[motif] = @users[use.tile].size
   if @users[use.tile].is_empty() { @stored_count += 1 }
   @users[use.tile].push(motif)
   if @users[left].is_empty() { @stored_count -= 1 }
