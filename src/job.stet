@@ -1,4 +1,5 @@
 // What the artist asked for.
+import ./color { Color }
 import ./display { Format }
 import ./layout { Layout, PaletteCount, SeamWeight }
 import ./locks { Locks }
@@ -28,7 +29,18 @@ pub spec fn Job.is_shape_of(self, layout: Layout) -> Bool {
   layout.palettes.size == @palette_count and layout.choices.size == @locks.set_of_tile.size
 }
 
-// Whether each tile's palette has that tile's locked colors.
+// Whether each tile's palette has that tile's locked colors, and no stand-in changes them.
 pub spec fn Job.is_met_by(self, layout: Layout) -> Bool {
-  @is_shape_of(layout) and @locks.are_held(layout.palettes, layout.choices)
+  @is_shape_of(layout)
+    and @locks.are_held(layout.palettes, layout.choices)
+    and every at, colors in layout.stand_ins { @keeps_locks(at, colors) }
+}
+
+pub spec fn Job.keeps_locks(self, at: Int, stand_in: [Color]) -> Bool {
+  opaque
+
+  every i, shade in stand_in {
+    pixel = @sheet.pixel(at, i)
+    pixel == color.transparent or not @locks.colors.has(pixel) or shade == pixel
+  }
 }

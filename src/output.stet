@@ -164,7 +164,7 @@ pub fn files(job: Job, layout: Layout, names: [Text], worst_count: Size) -> List
 
   saved: ProofOnly<List<u8>> = proof_only(palettes)
   for_pictures = parallel.filled_by(names.size, n => {
-    picture_files(job, layout, painters, tables, saved, job.sheet.frames[n], names[n])
+    picture_files(job, layout, painters, tables, saved, n, names[n])
   })
 
   for done, (tiles, map, preview) in take for_pictures {
@@ -305,13 +305,24 @@ fn picture_files(
   painters: [Painter],
   tables: [List<Pixel>],
   palettes: ProofOnly<List<u8>>,
-  frame: Frame,
+  number: Size,
   name: Str,
 ) -> (File, File, File) {
+  require number < job.sheet.frames.size
   proved require are_for(painters, layout.palettes), are_tables(job, layout, tables)
   proved require has_tables(job, palettes, tables)
-  claim are_picture_files(job, layout, frame, name, palettes, result.0, result.1, result.2)
+  claim are_picture_files(
+    job,
+    layout,
+    job.sheet.frames[number],
+    name,
+    palettes,
+    result.0,
+    result.1,
+    result.2,
+  )
 
+  frame = job.sheet.frames[number]
   map = copy layout.choices[frame.first_tile..frame.end_tile()]
   packed = pack_tiles(job, layout, painters, proof_only(tables), frame)
   preview = preview_of(job, layout, tables, frame, packed)
@@ -325,7 +336,7 @@ fn picture_files(
   }
 
   stored = if job.sharing is some(sharing) {
-    storage.store_once(job, sharing, map, packed)
+    storage.store_once(job, sharing, number, map, packed)
   } else {
     Stored { tiles: packed, map }
   }

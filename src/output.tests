@@ -5,6 +5,7 @@ import ./palette
 import ./picture { Picture }
 import ./plain
 import ./samples
+import ./sharing { Sharing }
 
 const heading = "picture\tcolumn\trow\tpalette\tpenalty\tcolor_error\tseam_error\n"
 
@@ -87,4 +88,14 @@ test "a stand-in is drawn in place of a tile's opaque pixels" {
   made = Map.of(files(job, layout, ["a"], 9), file => (file.name, file.bytes))
   expect png.decode(made["a.preview.png"]).pixels == [20, clear, 10, 20]
   expect made["worst.tsv"].utf8() == heading + "a\t0\t0\t0\t200\t200\t0\n"
+}
+
+test "a layout that has too many tiles, or draws alike places differently, gives no files" {
+  base = samples.job_of(1, [samples.row_of([7, 7, 9])], 2, 2)
+  job = Job { ..base, sharing: Sharing(base.sheet, base.locks, true, 1) }
+  good = Layout { palettes: [[7, 8], [9, 10]], choices: [0, 0, 1] }
+  expect files(job, good, ["a"], 0).size == 6
+  sim.allow_panics(1)
+  wrong = Layout { ..good, choices: each([0, 0, 0], [0, 1, 1]) }
+  expect tasks.isolated(() => files(job, wrong, ["a"], 0).size) fails tasks.StopReport { .. }
 }

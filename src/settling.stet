@@ -1,4 +1,5 @@
 // Makes a layout follow the rules of --share.
+import ./color { Color }
 import ./job { Job }
 import ./layout { Layout }
 import ./merging
@@ -10,10 +11,40 @@ import ./tying
 
 // No picture may have more kinds than the limit. Without --share, the layout stays as it is.
 pub fn settle(job: Job, layout: Layout) -> Layout {
+  claim if job.is_met_by(layout) { job.is_met_by(result) }
+
   sharing = job.sharing else return layout
   choices = tying.tie(job, sharing, layout.choices)
   merged = merging.merge(job, sharing, Layout { palettes: layout.palettes, choices })
-  without_unused(polished(job, sharing, merged))
+  settled = without_unused(polished(job, sharing, merged))
+  if not meets_locks(job, settled) { panic("sharing lost a locked color") }
+  settled
+}
+
+// Merging is only tested, so each of its layouts is checked.
+fn meets_locks(job: Job, layout: Layout) -> Bool {
+  claim if result { job.is_met_by(layout) }
+
+  layout.palettes.size == job.palette_count
+    and layout.choices.size == job.locks.set_of_tile.size
+    and (every at, choice in layout.choices {
+      job.locks.needs(at).all(shade => layout.palettes[choice].has(shade))
+    })
+    and every at, colors in layout.stand_ins { keeps_locks(job, at, colors) }
+}
+
+fn keeps_locks(job: Job, at: Size, stand_in: [Color]) -> Bool {
+  claim if result { job.keeps_locks(at, stand_in) }
+
+  if job.locks.colors.is_empty() { return true }
+  pixels = job.sheet.pixels(at)
+  for i, shade in stand_in {
+    if pixels[i] != shade and pixels[i] != color.transparent and job.locks.colors.has(pixels[i]) {
+      return false
+    }
+  }
+
+  true
 }
 
 // The palettes were fitted to pixels that could all have their nearest colors. This fits them to

@@ -215,3 +215,11 @@ test "copies of a tile are merged, though each is mirrored and has its own flaw"
   picture = Picture.drawn(40, 40, (x, y) => places[y / 4 * 10 + x / 4][y % 4 * 4 + x % 4])
   expect settled_penalty(picture, 1, 12) <= 100 * (2 + 2 * 2 * 2)
 }
+
+test "a layout fails the check if a palette lacks a locked color, or a stand-in changes one" {
+  job = samples.job_of(1, [samples.row_of([7, 9])], 1, 2, locked: [7])
+  good = Layout { palettes: [[7, 8]], choices: [0, 0], stand_ins: [[7], [7]] }
+  expect meets_locks(job, good)
+  expect not meets_locks(job, Layout { ..good, palettes: [[8]] })
+  expect not meets_locks(job, Layout { ..good, stand_ins: [[8], []] })
+}

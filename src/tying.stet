@@ -1,20 +1,28 @@
 // Gives all of a motif's places the same palette.
 import ./catalog { Catalog }
 import ./job { Job }
+import ./palette { Palette }
 import ./sharing { Sharing }
 
 // Each motif gets the palette that most of its places chose. They all have the same locked colors,
 // so a palette that suits one suits the rest.
 pub fn tie(job: Job, sharing: Sharing, choices: [u8]) -> List<u8> {
-  var tied = List<u8>()
-  for picture, frame in job.sheet.frames {
-    motifs = sharing.pictures[picture].motifs
-    own = choices[frame.first_tile..frame.end_tile()]
-    leaders = leaders_of(motifs, own)
-    for entry in motifs.entries { tied.push(own[leaders[entry.number]]) }
+  claim every palettes: List<Palette> {
+    if job.locks.are_held(palettes, choices) { job.locks.are_held(palettes, result) }
   }
 
-  tied
+  var leaders = List<Size>()
+  for picture, frame in job.sheet.frames {
+    motifs = sharing.pictures[picture].motifs
+    own = leaders_of(motifs, choices[frame.first_tile..frame.end_tile()])
+    for entry in motifs.entries { leaders.push(frame.first_tile + own[entry.number]) }
+  }
+
+  sets = job.locks.set_of_tile[..]
+  List.filled_by(choices.size, at => {
+    if sets[leaders[at]] != sets[at] { panic("a motif's places have the same locked colors") }
+    choices[leaders[at]]
+  })
 }
 
 // Returns a place for each motif, whose choice is the commonest among that motif's.
