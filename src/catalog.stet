@@ -1,4 +1,5 @@
 // Numbers the different squares in a list, counting mirrored ones as the same.
+import ./grid
 import ./sheet { TileSize }
 
 // 1 mirrors a square left to right, 2 top to bottom, and 3 does both. So `a ^ b` does one and then
@@ -33,12 +34,20 @@ pub fn flipped<T: Plain + Equal>(square: [T], size: TileSize, flips: Flips) -> L
   require square.size == size * size
   claim is_flipped(result, square, size, flips)
 
-  var turned = copy square
-  if flips == 0 { return turned }
+  var turned = List<T>()
+  turned.reserve(square.size)
   for y in 0..size {
-    row = square[(if flips >= 2 { size - 1 - y } else { y }) * size..][..size]
+    invariant turned.size == y * size
+    invariant every i, item in turned { square.get(source(size, flips, i)) == item }
+
+    start = (if flips >= 2 { size - 1 - y } else { y }) * size
     for x in 0..size {
-      turned[y * size + x] = row[if flips == 2 { x } else { size - 1 - x }]
+      invariant turned.size == y * size + x
+      invariant every i, item in turned { square.get(source(size, flips, i)) == item }
+
+      from = start + if flips % 2 == 1 { size - 1 - x } else { x }
+      prove from == source(size, flips, y * size + x) by { grid.row_and_column(y, size, x) }
+      turned.push(square[from])
     }
   }
 
@@ -51,22 +60,46 @@ pub data Entry { number: Size, flips: Flips }
 // `entries` has one for each square, and `firsts` has the first square with each number.
 pub data Catalog { entries: List<Entry>, firsts: List<Size> }
 
+pub spec fn is_shown<T: Exact + Equal>(
+  square: [T],
+  entry: Entry,
+  squares: [List<T>],
+  firsts: [Size],
+  size: TileSize,
+) -> Bool {
+  entry.number < firsts.size
+    and firsts[entry.number] < squares.size
+    and is_flipped(square, squares[firsts[entry.number]], size, entry.flips)
+}
+
 // The numbers go in order of first use. Where several flips fit, a square gets the lowest.
 pub fn Catalog.of<T: Plain + Key>(squares: [List<T>], size: TileSize, has_flips: Bool) -> Catalog {
+  claim result.entries.size == squares.size
+    and every first in result.firsts { first < squares.size }
+  claim every at, entry in result.entries {
+    is_shown(squares[at], entry, squares, result.firsts, size) and (has_flips or entry.flips == 0)
+  }
+
   var known = Map<List<T>, Entry>(), entries = List<Entry>(), firsts = List<Size>()
   for at, square in squares {
-    if known.get(square) is some(entry) {
-      entries.push(entry)
-      continue
+    invariant entries.size == at and every first in firsts { first < at }
+    invariant every form, entry in known {
+      is_shown(form, entry, squares, firsts, size) and (has_flips or entry.flips == 0)
     }
 
-    for flips in 0..flip_count(has_flips) {
-      entry = Entry { number: firsts.size, flips: u8(flips) }
-      _ = known.get_or_insert(flipped(square, size, entry.flips), entry)
+    invariant every i, entry in entries {
+      is_shown(squares[i], entry, squares, firsts, size) and (has_flips or entry.flips == 0)
     }
 
-    entries.push(Entry { number: firsts.size, flips: 0 })
-    firsts.push(at)
+    if not known.has(square) {
+      firsts.push(at)
+      for flips in 0..flip_count(has_flips) {
+        entry = Entry { number: firsts.size - 1, flips: u8(flips) }
+        _ = known.get_or_insert(flipped(square, size, entry.flips), entry)
+      }
+    }
+
+    entries.push(known[square])
   }
 
   Catalog { entries, firsts }

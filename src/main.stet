@@ -209,6 +209,13 @@ fn read_job(options: Options) -> Job {
       and (result.format.entries, result.seam_weight) == (options.colors, options.seam_weight)
   }
 
+  claim if succeeds {
+    (result.sharing is not none) == options.share
+      and if result.sharing is some(shared) {
+        shared.has_flips != options.no_flips and shared.max_tiles == (options.max_tiles else 65_536)
+      }
+  }
+
   locked = parse_locks(options.lock)
   sheet = read_sheet(options.pictures, options.tile)
   format = Format {

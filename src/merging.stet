@@ -32,6 +32,8 @@ pub fn merge(job: Job, sharing: Sharing, take layout: Layout) -> Layout {
 data Part { choices: List<u8>, stand_ins: List<List<Color>> }
 
 fn merge_picture(job: Job, sharing: Sharing, layout: Layout, kit: Kit, picture: Size) -> Part {
+  proved require kit.is_for(layout)
+
   frame = job.sheet.frames[picture]
   var mosaic = Mosaic(job, sharing, layout, kit, picture)
 

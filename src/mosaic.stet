@@ -4,7 +4,7 @@ import ./aim { Points, Spot }
 import ./catalog { Catalog, Flips }
 import ./color { Color, Pixel }
 import ./job { Job }
-import ./layout { Layout }
+import ./layout { Layout, are_for }
 import ./painter { Painter }
 import ./sharing { Repeats, Sharing }
 import ./sheet { Edge, Frame }
@@ -18,7 +18,11 @@ pub type Kit {
   orders: List<List<u16>>,
 }
 
+pub spec fn Kit.is_for(self, layout: Layout) -> Bool { are_for(@painters, layout.palettes) }
+
 pub fn Kit.new(job: Job, layout: Layout) -> Kit {
+  claim result.is_for(layout)
+
   tables = layout.palettes.map(colors => job.format.entries_of(colors))
   var points = List.filled(tables.size, [[F32(0); 4]; 256])
   for number, entries in tables {
@@ -49,6 +53,8 @@ pub type Mosaic {
 
 // It starts with just the tiles that the layout draws. The layout's choices have to be tied.
 pub fn Mosaic.new(job: Job, shared: Sharing, layout: Layout, kit: Kit, picture: Size) -> Mosaic {
+  proved require kit.is_for(layout)
+
   (frame, repeats) = (job.sheet.frames[picture], shared.pictures[picture])
   squares = repeats.motifs.firsts.map(place => {
     at = frame.first_tile + place

@@ -3,6 +3,7 @@ part proofs/output
 
 import parallel
 import printf
+import ./catalog
 import ./color { Pixel }
 import ./grid
 import ./job { Job }
@@ -12,33 +13,24 @@ import ./painter { Painter }
 import ./picture { Picture }
 import ./png
 import ./sheet { Frame, is_from, place_at }
-import ./storage { Stored }
+import ./storage { Stored, cell_at, index_at, packed_size }
 import ./survey
 
 pub data File { name: Text, bytes: List<u8> }
 
 const swatch_size = 16
 
-// The red, green, blue and alpha that a display draws for pixel `i` of a picture's tile `tile`, by
+// The red, green, blue and alpha that a display draws for pixel `i` of a picture's place `tile`, by
 // README.md's account of the three files. It's empty if they lack something that it needs.
 pub spec fn drawn(job: Job, palettes: [u8], map: [u8], tiles: [u8], tile: Int, i: Int) -> [u8] {
   opaque
 
-  size = packed_size(job)
-  if not (0 <= i < job.area() and 0 <= tile < map.size and (tile + 1) * size <= tiles.size) {
-    return []
-  }
-
-  index = job.format.index_in(tiles[tile * size..(tile + 1) * size], i) else return []
-  at = 4 * (map[tile] * job.format.entries + index)
-  if index >= job.format.entries or at + 4 > palettes.size { return [] }
+  cell = cell_at(job, map, tile) else return []
+  source = catalog.source(job.sheet.tile_size, cell.flips, i)
+  index = index_at(job, tiles, cell.tile, source) else return []
+  at = 4 * (cell.palette * job.format.entries + index)
+  if index >= job.format.entries or at < 0 or at + 4 > palettes.size { return [] }
   palettes[at..at + 4]
-}
-
-spec fn packed_size(job: Job) -> Int {
-  claim result > 0
-
-  (job.area() * job.format.index_bits() + 7) / 8
 }
 
 // Whether the map names each tile's palette, and the files draw each pixel as it looks in that.
@@ -52,13 +44,15 @@ pub spec fn draw_layout(
 ) -> Bool {
   opaque
 
-  map.size == frame.columns * frame.rows
-    and tiles.size == map.size * packed_size(job)
-    and every tile, number in map {
-      layout.choices.get(frame.first_tile + tile) == number and every i in 0..job.area() {
-        drawn(job, palettes, map, tiles, tile, i)
-          == color.bytes_of(layout.shown(job.sheet, frame.first_tile + tile, i))
-      }
+  storage.are_sound(job, map, tiles, frame.columns * frame.rows)
+    and every tile in 0..frame.columns * frame.rows {
+      cell_at(job, map, tile) is some(cell)
+        and layout.choices.get(frame.first_tile + tile) is some(choice)
+        and choice == cell.palette
+        and every i in 0..job.area() {
+          drawn(job, palettes, map, tiles, tile, i)
+            == color.bytes_of(layout.shown(job.sheet, frame.first_tile + tile, i))
+        }
     }
 }
 
@@ -323,32 +317,31 @@ fn picture_files(
   )
 
   frame = job.sheet.frames[number]
-  map = copy layout.choices[frame.first_tile..frame.end_tile()]
+  choices = copy layout.choices[frame.first_tile..frame.end_tile()]
   packed = pack_tiles(job, layout, painters, proof_only(tables), frame)
   preview = preview_of(job, layout, tables, frame, packed)
-  prove every tile in 0..map.size {
-    every i in 0..job.area() {
-      drawn(job, palettes, map, packed, tile, i)
-        == color.bytes_of(layout.shown(job.sheet, frame.first_tile + tile, i))
-    }
+  spec unshared = packed
+  Stored { tiles, map } = storage.store(job, number, choices, packed)
+  prove every tile in 0..frame.columns * frame.rows {
+    cell_at(job, map, tile) is some(cell)
+      and layout.choices.get(frame.first_tile + tile) is some(choice)
+      and choice == cell.palette
+      and every i in 0..job.area() {
+        drawn(job, palettes, map, tiles, tile, i)
+          == color.bytes_of(layout.shown(job.sheet, frame.first_tile + tile, i))
+      }
   } by {
-    pixel_is_drawn(job, layout, tables, frame, palettes, map, packed, tile, i)
-  }
-
-  stored = if job.sharing is some(sharing) {
-    storage.store_once(job, sharing, number, map, packed)
-  } else {
-    Stored { tiles: packed, map }
+    place_is_drawn(job, layout, tables, frame, palettes, map, tiles, unshared, tile)
   }
 
   (
-    File { name: "{name}.tiles", bytes: take stored.tiles },
-    File { name: "{name}.map", bytes: take stored.map },
+    File { name: "{name}.tiles", bytes: tiles },
+    File { name: "{name}.map", bytes: map },
     File { name: "{name}.preview.png", bytes: preview },
   )
 }
 
-// The preview is drawn from the very bytes that are saved.
+// The preview is drawn from each place's packed indices, which the saved files are proved to hold.
 fn preview_of(
   job: Job,
   layout: Layout,

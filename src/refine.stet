@@ -50,7 +50,9 @@ pub fn refine(job: Job, start: Layout, max_rounds: Size) -> Refined {
     invariant penalties.size > 0 and penalties[penalties.size - 1] == lowest
     invariant every round in ahead { round.is_judged(job, lowest) }
     invariant if job.is_met_by(start) {
-      job.is_met_by(best) and every round in ahead { job.is_met_by(round.layout) }
+      job.is_met_by(best)
+        and job.is_met_by(draft)
+        and every round in ahead { round.meets_locks(job) }
     }
 
     // A round that's rejected leaves the next to start from the same layout. So the more gambles
@@ -111,6 +113,10 @@ spec fn Round.is_judged(self, job: Job, to_beat: Int) -> Bool {
   @penalty >= to_beat or @penalty == true_penalty(job, @layout)
 }
 
+spec fn Round.meets_locks(self, job: Job) -> Bool {
+  job.is_met_by(@layout) and job.is_met_by(@draft)
+}
+
 // Returns what each tactic makes of the same draft. `is_merged` says that the layout to beat has
 // stand-ins.
 fn try_together(
@@ -124,7 +130,7 @@ fn try_together(
   claim result.size == tactics.size
   claim every round in result { round.is_judged(job, to_beat) }
   claim if job.is_met_by(layout) {
-    every round in result { job.is_met_by(round.layout) }
+    every round in result { round.meets_locks(job) }
   }
 
   study.prepare(job, layout, tactics.filter_map(tactic => if tactic is :split(rank, _) {

@@ -144,6 +144,8 @@ fn errors_of(
   slots.reserve((end - from) * area)
   for at in from..end {
     invariant slots.size == (at - from) * area and are_painted(slots, sheet, layout, from, at)
+    invariant colors
+      == range_list(first, max(at, first)).sum(tile => layout.color_error(sheet, tile))
 
     error = layout.paint_tile(sheet, painters, at, edit own)
     if at >= first { colors += error }

@@ -23,7 +23,7 @@ pub fn settle(job: Job, layout: Layout) -> Layout {
 
 // Merging is only tested, so each of its layouts is checked.
 fn meets_locks(job: Job, layout: Layout) -> Bool {
-  claim if result { job.is_met_by(layout) }
+  claim if result and job.sharing is not none { job.is_met_by(layout) }
 
   layout.palettes.size == job.palette_count
     and layout.choices.size == job.locks.set_of_tile.size

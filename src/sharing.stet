@@ -27,6 +27,8 @@ pub data Repeats {
 }
 
 pub fn Sharing.new(sheet: Sheet, locks: Locks, has_flips: Bool, max_tiles: TileLimit) -> Sharing {
+  claim (result.has_flips, result.max_tiles) == (has_flips, max_tiles)
+
   pictures =
     parallel.map(sheet.frames, frame => Repeats.of(sheet, locks, frame, has_flips, max_tiles))
   Sharing { has_flips, max_tiles, pictures }

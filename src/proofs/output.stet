@@ -63,30 +63,40 @@ proof fn lock_is_shown(job: Job, layout: Layout, at: Int, i: Int) {
   }
 }
 
-proof fn pixel_is_drawn(
+proof fn place_is_drawn(
   job: Job,
   layout: Layout,
   tables: [List<Pixel>],
   frame: Frame,
   palettes: [u8],
   map: [u8],
+  tiles: [u8],
   packed: [u8],
   tile: Int,
-  i: Int,
 ) {
+  spec at = frame.first_tile + tile
+
   require are_tables(job, layout, tables),
     has_tables(job, palettes, tables),
     are_packed(job, layout, tables, frame, packed)
-  require 0 <= tile < map.size, map.size == frame.columns * frame.rows, 0 <= i < job.area()
-  require layout.choices.get(frame.first_tile + tile) == map[tile]
-  claim drawn(job, palettes, map, packed, tile, i)
-    == color.bytes_of(layout.shown(job.sheet, frame.first_tile + tile, i))
+  require 0 <= tile < frame.columns * frame.rows, at < layout.choices.size
+  require storage.holds_place(job, map, tiles, tile, layout.choices[at], packed)
+
+  claim cell_at(job, map, tile) is some(cell) and cell.palette == layout.choices[at]
+  claim every i in 0..job.area() {
+    drawn(job, palettes, map, tiles, tile, i) == color.bytes_of(layout.shown(job.sheet, at, i))
+  }
 
   own = packed[tile * packed_size(job)..(tile + 1) * packed_size(job)]
-  prove is_packed(job, layout, tables, frame.first_tile + tile, own)
-  unfold is_packed(job, layout, tables, frame.first_tile + tile, own)
-  index = job.format.index_in(own, i) else 0
-  grid.row_and_column(map[tile], job.format.entries, index)
+  prove is_packed(job, layout, tables, at, own)
+  unfold is_packed(job, layout, tables, at, own)
+  prove every i in 0..job.area() {
+    drawn(job, palettes, map, tiles, tile, i) == color.bytes_of(layout.shown(job.sheet, at, i))
+  } by {
+    prove index_at(job, packed, tile, i) == job.format.index_in(own, i)
+    index = job.format.index_in(own, i) else 0
+    grid.row_and_column(layout.choices[at], job.format.entries, index)
+  }
 }
 
 proof fn looks_at(job: Job, layout: Layout, frame: Frame, x: Int, y: Int) {
