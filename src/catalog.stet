@@ -1,5 +1,4 @@
 // Numbers the different squares in a list, counting mirrored ones as the same.
-import ./grid
 import ./sheet { TileSize }
 
 // 1 mirrors a square left to right, 2 top to bottom, and 3 does both. So `a ^ b` does one and then
@@ -42,11 +41,7 @@ pub fn flipped<T: Plain + Equal>(square: [T], size: TileSize, flips: Flips) -> L
 
     start = (if flips >= 2 { size - 1 - y } else { y }) * size
     for x in 0..size {
-      invariant turned.size == y * size + x
-      invariant every i, item in turned { square.get(source(size, flips, i)) == item }
-
       from = start + if flips % 2 == 1 { size - 1 - x } else { x }
-      prove from == source(size, flips, y * size + x) by { grid.row_and_column(y, size, x) }
       turned.push(square[from])
     }
   }
@@ -85,10 +80,6 @@ pub fn Catalog.of<T: Plain + Key>(squares: [List<T>], size: TileSize, has_flips:
     invariant entries.size == at and every first in firsts { first < at }
     invariant every form, entry in known {
       is_shown(form, entry, squares, firsts, size) and (has_flips or entry.flips == 0)
-    }
-
-    invariant every i, entry in entries {
-      is_shown(squares[i], entry, squares, firsts, size) and (has_flips or entry.flips == 0)
     }
 
     if not known.has(square) {

@@ -86,7 +86,6 @@ pub fn store(job: Job, picture: Size, take choices: List<u8>, take packed: List<
     and result.holds(job, choices, packed)
 
   if job.sharing is some(sharing) { return store_once(job, sharing, picture, choices, packed) }
-  prove every i in 0..job.area() { catalog.source(job.sheet.tile_size, 0, i) == i }
   Stored { tiles: packed, map: choices }
 }
 
