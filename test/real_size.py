@@ -71,6 +71,22 @@ def ball(width, height):
     return [[pixel(x, y) for x in range(width)] for y in range(height)]
 
 
+def backdrop(seed, width=320, height=224):
+    """Grainy waves of color, so that no two places are alike, with a few flowers of a locked color."""
+    rng = random.Random(seed)
+    waves = [(rng.uniform(20, 60), rng.uniform(20, 60), rng.uniform(0, 7)) for _ in range(3)]
+    across = [[60 * math.sin(x / wave[0] + wave[2]) for wave in waves] for x in range(width)]
+    picture = []
+    for y in range(height):
+        r, g, b = (122 + 55 * math.cos(y / wave[1]) for wave in waves)
+        grains = [byte % 16 for byte in rng.randbytes(width)]
+        picture.append([(int(r + u + n), int(g + v + n), int(b + w + n)) for (u, v, w), n in zip(across, grains)])
+    for _ in range(6):
+        x, y = rng.randrange(1, width - 1), rng.randrange(1, height - 1)
+        picture[y][x - 1] = picture[y][x + 1] = picture[y - 1][x] = picture[y + 1][x] = LOCKS[1]
+    return picture
+
+
 def palette_art(size, ink_count=64, palette_count=8, entries=16, in_a_tile=(1, 8)):
     """Each tile uses some colors from one of a few hidden palettes, which overlap."""
     rng = random.Random(1)
@@ -85,27 +101,35 @@ def every_color(picture):
     return ",".join(sorted({bytes(pixel).hex() for row in picture for pixel in row}))
 
 
-def run(*arguments):
+def run(*arguments, seconds=20):
     start = time.monotonic()
     printed = subprocess.check_output([os.environ["PROGRAM"], *arguments], text=True)
-    assert time.monotonic() - start < 20, "thousands of tiles should take seconds"
+    assert time.monotonic() - start < seconds, "thousands of tiles should take seconds"
     return printed
 
 
-def draw(out, name, width, height, entries):
-    """Draws a picture from its packed files, as a display would."""
+def draw(out, name, width, height, entries, max_tiles):
+    """Draws a picture from its packed files, as a display would. `max_tiles` is None without --share."""
     bits = (entries - 1).bit_length()
     table, packed = (out / "palettes.bin").read_bytes(), (out / f"{name}.tiles").read_bytes()
-    choices, columns = (out / f"{name}.map").read_bytes(), -(-width // TILE)
+    map_bytes, columns = (out / f"{name}.map").read_bytes(), -(-width // TILE)
     size = TILE * TILE * bits // 8
-    assert len(choices) == columns * -(-height // TILE) and len(packed) == len(choices) * size
     tiles = [int.from_bytes(packed[at : at + size], "little") for at in range(0, len(packed), size)]
+    if max_tiles is None:
+        cells = [(tile, palette, 0) for tile, palette in enumerate(map_bytes)]
+    else:
+        cells = list(struct.iter_unpack("<HBB", map_bytes))
+        assert len(set(tiles)) == len(tiles) <= max_tiles
+    assert len(cells) == columns * -(-height // TILE) and len(packed) == len(tiles) * size
+    assert list(dict.fromkeys(cell[0] for cell in cells)) == list(range(len(tiles)))
 
     def pixel(x, y):
-        tile = y // TILE * columns + x // TILE
-        index = tiles[tile] >> (y % TILE * TILE + x % TILE) * bits & (1 << bits) - 1
+        tile, palette, flips = cells[y // TILE * columns + x // TILE]
+        across = TILE - 1 - x % TILE if flips & 1 else x % TILE
+        down = TILE - 1 - y % TILE if flips & 2 else y % TILE
+        index = tiles[tile] >> (down * TILE + across) * bits & (1 << bits) - 1
         assert index < entries
-        at = 4 * (choices[tile] * entries + index)
+        at = 4 * (palette * entries + index)
         return tuple(table[at : at + 3]) if table[at + 3] else None
 
     return [[pixel(x, y) for x in range(width)] for y in range(height)]
@@ -115,8 +139,8 @@ def strength(a, b):
     return sum(weight * (one - other) ** 2 for weight, one, other in zip((3, 4, 2), a, b))
 
 
-def checked_penalty(out, name, picture, entries, locks):
-    drawn = draw(out, name, len(picture[0]), len(picture), entries)
+def checked_penalty(out, name, picture, entries, locks, max_tiles=None):
+    drawn = draw(out, name, len(picture[0]), len(picture), entries, max_tiles)
     assert scanlines(drawn) == read_scanlines(out / f"{name}.preview.png")
     penalty, misses = 0, {}
     for y, row in enumerate(picture):
@@ -164,6 +188,32 @@ write_png("master", art)
 for options in [["-p", "14", "-l", every_color(art)], ["-l", every_color(art)], []]:
     run("master.png", "-o", "master", *options)
     assert checked_penalty(Path("master"), "master", art, 16, []) == 0
+
+# A backdrop of 1,120 different places is brought within 256 tiles, and no round makes it worse.
+art = backdrop(0)
+write_png("meadow", art)
+penalties = []
+for rounds in range(11):
+    printed = run("meadow.png", "-o", "shared", "--share", "--max-tiles", "256", "-l", "ff0044", "-r", str(rounds))
+    start, end = map(int, re.findall(r"penalty (\d+)", printed))
+    assert end == checked_penalty(Path("shared"), "meadow", art, 16, LOCKS[1:2], 256)
+    penalties.append(end)
+    assert start == penalties[0] and penalties == sorted(penalties, reverse=True), penalties
+assert penalties[-1] < penalties[0]
+
+# So are 40 of them, and one of 7,000 places, within 512. Either takes a few seconds.
+for out, pictures in [
+    (Path("forty"), {f"backdrop{i}": backdrop(i) for i in range(40)}),
+    (Path("wide"), {"wide": backdrop(40, 1000, 448)}),
+]:
+    for name, picture in pictures.items():
+        write_png(name, picture)
+    names = [f"{name}.png" for name in pictures]
+    printed = run(*names, "-o", out, "--share", "--max-tiles", "512", "-l", "ff0044", seconds=60)
+    for name, line in zip(pictures, printed.splitlines()[3:], strict=True):
+        count = (out / f"{name}.tiles").stat().st_size // 32
+        assert count <= 512 and line.startswith(f"{name}: {count} tiles stored for "), line
+    checked_penalty(out, name, picture, 16, LOCKS[1:2], 512)
 
 # A run is stopped once it has replaced one of 40 pictures' tiles. It may finish first.
 many = [f"small{i}.png" for i in range(40)]
