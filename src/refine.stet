@@ -141,7 +141,12 @@ fn try_together(
 
   // Merging tiles is slow, and its results vary by more than a draft's smallest gains. So it's only
   // worth doing again for a draft that's better by a thousandth.
-  bar = if is_merged { layout.estimate(job.sheet, job.seam_weight) * 999 / 1000 } else { to_beat }
+  var bar = to_beat
+  if is_merged {
+    own = layout.estimate(job.sheet, job.seam_weight)
+    bar = own - own / 1000
+  }
+
   parallel.map(tactics, tactic => {
     draft = propose(job, layout, tactic, study)
 
