@@ -31,7 +31,8 @@ None.
   the user, and would change a locked color that the display can't show.
 - A locked color that no pixel has gets a warning, and takes no slot.
 - The warning about padding comes after those about unused locks, and before any refusal of a tile.
-- If the tiles' own colors can be fitted into the palettes by a short search, the art is kept exactly.
+- If the tiles' own colors can be fitted into the palettes by a short search, the art is kept exactly,
+  unless one of the run's pictures has to be brought within `--max-tiles`.
 - A palette's colors go from dark to light. One that no tile uses holds only black.
 - Seams are counted within a picture, and never between pictures or around a picture's border.
 - Every kind of PNG is read. 16-bit samples are rounded to 8 bits, and gamma and profiles are ignored.
@@ -45,6 +46,9 @@ None.
 - The refusal about other pictures comes after every other refusal.
 - If `--max-tiles` and `--no-flips` are both given without `--share`, the refusal names `--max-tiles`.
 - Tiles are shared within a picture, and never between pictures.
+- A picture that's brought within `--max-tiles` may store a few tiles fewer. The palettes are then
+  fitted to the shared tiles, even with `--rounds 0`, so the run's other pictures can change too.
+- A control character in a picture's name is replaced in the summary, as it is in worst.tsv.
 - Nothing in a folder says which maps were made with `--share`, and it may hold both sorts.
 - Rounds stop early when the penalty is 0, or when every kind of round has failed in a row.
 - A tile with no penalty is never listed in worst.tsv.

@@ -7,6 +7,7 @@ penalty for steps across tile edges.
     stet build -o tilepal
     ./tilepal level.png hero.png --out tiles
     ./tilepal level.png hero.png --out tiles --palettes 4 --colors 8 --lock 000000,ff0044
+    ./tilepal level.png hero.png --out tiles --share --max-tiles 512
 
 | Option | Default | Meaning |
 |-|-|-|
@@ -19,10 +20,13 @@ penalty for steps across tile edges.
 | `-s`, `--seam-weight` | 2 | How much seams count, from 0 to 100 |
 | `-r`, `--rounds` | 100 | The most refinement rounds to try |
 | `--worst` | 20 | How many tiles to list in worst.tsv |
+| `--share` | | Stores each of a picture's tiles once, with a map that repeats and mirrors them |
+| `--no-flips` | | With `--share`, never mirrors a tile |
+| `--max-tiles` | 65536 | With `--share`, the most tiles that each picture may store, from 1 to 65536 |
 
-It exits with 1 if it can't satisfy a tile's locked colors, and names that tile. It exits with 2 for
-a wrong option or picture, or if it would spoil other pictures in the folder, and with 3 if it
-couldn't write everything.
+It exits with 1 if it can't satisfy a tile's locked colors, or can't keep a picture's transparent and
+locked pixels within `--max-tiles`, and names a tile. It exits with 2 for a wrong option or picture,
+or if it would spoil other pictures in the folder, and with 3 if it couldn't write everything.
 
 On four cores with AVX-512, a game's art of 54,000 tiles in 16 palettes takes one to two seconds,
 depending on how many rounds it needs, and about 40 MB. With only AVX2 it takes about a third longer.
@@ -33,13 +37,18 @@ Two kinds of run are slow. Giving up on locks takes about 3 seconds for palettes
 to 45 with hundreds of locks and palettes of 64 or more. And `-p 256 -c 256` takes about 30 seconds
 for 4,500 tiles of backdrops, and over a minute for noise.
 
+With `--share --max-tiles 512`, 40 backdrops of 320 by 224 take 3 to 6 seconds, and one picture of
+7,000 different places takes 2 to 6. One picture's tiles are merged mostly on one core, so a picture
+with 100,000 different places takes 20 seconds to a minute, and several times that many can take
+minutes. Fewer `--rounds` shorten that.
+
 ## What it writes
 Tiles go row by row from the top left, and so do the pixels in a tile.
 
 | File | Contents |
 |-|-|
 | palettes.bin | Every palette in turn. Each of its `--colors` entries is 4 bytes: red, green, blue and alpha. A transparent or unused entry is all zeros |
-| NAME.map | A byte for each tile of NAME.png, which is the number of its palette |
+| NAME.map | A byte for each tile of NAME.png, which is the number of its palette. With `--share`, see below |
 | NAME.tiles | Each tile's indices, in the fewest bits that can number the entries, so 4 for 16. Each byte is filled from its lowest bit, and each tile starts a new byte |
 | NAME.preview.png | The picture, as drawn from those three files |
 | palettes.png | A row of swatches for each palette |
@@ -48,6 +57,47 @@ Tiles go row by row from the top left, and so do the pixels in a tile.
 If any pixel is transparent, so is index 0 of every palette. A picture that isn't a whole number of
 tiles is padded with transparent pixels, so that takes up index 0 too. If that's the only reason, and
 `--reserve-zero` isn't given, a warning names the first such picture.
+
+## Sharing tiles
+A *place* is a tile-sized square of a picture. With `--share`, NAME.tiles holds each of the picture's
+tiles once, packed as above, and NAME.map has four bytes for each place:
+
+| Byte | Meaning |
+|-|-|
+| 0 and 1 | The tile's number, low byte first |
+| 2 | The palette's number |
+| 3 | The flips: 0 for none, 1 for mirrored left to right, 2 for top to bottom, and 3 for both |
+
+This draws the pixel at `x`, `y`, where `size` is `--tile` and `colors` is `--colors`:
+
+```python
+columns, bits = -(-width // size), (colors - 1).bit_length()
+tile_bytes = (size * size * bits + 7) // 8
+
+place = y // size * columns + x // size
+low, high, palette, flips = map_file[4 * place : 4 * place + 4]
+across = size - 1 - x % size if flips & 1 else x % size
+down = size - 1 - y % size if flips & 2 else y % size
+
+start = (low + 256 * high) * tile_bytes
+tile = int.from_bytes(tiles_file[start : start + tile_bytes], "little")
+index = (tile >> (down * size + across) * bits) % (1 << bits)
+entry = 4 * (palette * colors + index)
+red, green, blue, alpha = palettes_file[entry : entry + 4]
+```
+
+No two stored tiles have the same indices, plain or mirrored, and one tile may be used with several
+palettes. Tiles are numbered in order of first use, and stored as that place shows them. Where several
+flips fit, the lowest is used. Places with the same original pixels get the same four bytes, and
+mirrored ones get the same tile and palette. With `--no-flips`, mirrored places and tiles count as
+different. The summary ends with how many tiles each picture stores, but its first line and worst.tsv
+count places.
+
+If a picture has at most `--max-tiles` different places, each pixel gets its palette's nearest color.
+Otherwise similar places are drawn from one tile, and only they may miss their nearest colors.
+Transparency and locks stay exact, so a picture needs a tile for each *kind* of place. Two places are
+of one kind if, plain or mirrored, they have transparent pixels in the same spots, and the same locked
+colors in the same spots. A picture with too many kinds is refused, with the `--max-tiles` that it needs.
 
 ## Using a folder again
 All of a folder's pictures share its palettes.bin. The folder holds *another picture* if it has both
@@ -75,11 +125,14 @@ be saved. They're about runs that finish, so they don't rule out a crash.
 
 **Proved**
 - Read as above, palettes.bin, NAME.map and NAME.tiles draw each opaque pixel of a picture, in its own
-  place, in the nearest color of the palette that the map names. So it keeps its own color if that
-  palette has it.
-- Transparent pixels stay transparent, and no others become so.
+  place, in a color of the palette that the map names. Without `--share` that's the nearest color, so
+  a pixel keeps its own if that palette has it.
+- Transparent pixels stay transparent, and no others become so, however tiles are shared.
 - In the first layout, and after every round, each tile's palette has that tile's locked colors. So
-  they come back exactly. If no first layout is found, nothing is saved.
+  they come back exactly. If no first layout is found, nothing is saved. With `--share`, this rests on
+  a check that's listed below.
+- With `--share`, the map has four bytes for each place, and names only tiles that are stored. With
+  `--no-flips` too, its flips are all 0.
 - Unless the command says that its search gave up, it only calls a tile unsatisfied if no layout could
   meet all of the locks. A tile that's said to have more locked colors than a palette holds does have.
   Both take it as given whether index 0 is kept for transparency. Deciding that is only tested.
@@ -92,8 +145,12 @@ be saved. They're about runs that finish, so they don't rule out a crash.
   until that's gone. That the new palettes.bin appears last is only tested.
 
 **Checked on every run**
-- Before anything is saved, the tiles are drawn from their packed bytes, and every pixel with a locked
+- Before anything is saved, each place is drawn from its packed indices, and every pixel with a locked
   color has to have come back exactly.
+- With `--share`, the first layout and each round's have to keep every locked pixel, and no picture
+  may store more than `--max-tiles`. It's proved that no files are made unless both hold.
+- With `--share`, places that were drawn alike have to have the same palette and indices, plain or
+  mirrored. Finding those places is only tested.
 - No palette has more colors than `--colors` allows.
 - No output is the same file as a picture. It's proved that this check comes before any file is
   written or removed. That it recognizes a picture is only tested.
@@ -111,8 +168,12 @@ be saved. They're about runs that finish, so they don't rule out a crash.
   and then says so. That's likeliest if there's no palette to spare, or if the palettes that the tiles
   need have most of their colors in common. If it's the tiles together that can't be satisfied, which
   of them it names is only tested too.
+- The rest of what "Sharing tiles" says: that no tile is stored twice, the order of the tiles, the
+  choice of flips, which places get their nearest colors, and that a picture is refused for lack of
+  tiles just when it has too many kinds. src/settling.tests reads the files of generated runs by those
+  rules. That the places which share a tile are well chosen is only tested on a few sorts of picture.
 - That runs repeat exactly.
 - That a folder with a palettes.bin only has maps and tiles that were made for it. The tests try
   generated series of runs, two runs at once, and a kill or a failing disk at each file operation.
 - test/real_size.py checks the built program's files with a separate reader, on over 4,000 tiles.
-  It also stops the program with signals as it saves.
+  It runs `--share` on 40 backdrops and on 7,000 places, and stops the program with signals as it saves.
