@@ -38,7 +38,7 @@ fn merge_picture(job: Job, sharing: Sharing, layout: Layout, kit: Kit, picture: 
   var mosaic = Mosaic(job, sharing, layout, kit, picture)
 
   // Nearest colors often make different motifs alike, and that may be enough.
-  is_plain = not any at in frame.first_tile..frame.end_tile() { not layout.stand_in(at).is_empty() }
+  is_plain = every at in frame.first_tile..frame.end_tile() { layout.stand_in(at).is_empty() }
   if is_plain and mosaic.stored_count <= sharing.max_tiles {
     return Part {
       choices: mosaic.choices(),
@@ -77,6 +77,7 @@ data Offer { use: Use, cost: F32 }
 // A motif's best way to use its own tile, and its best way to do without that.
 data Offers { staying: Offer, leaving: Offer? }
 
+// How much worse the second-best of the two is. It's infinite if the motif can't leave.
 fn Offers.loss(self) -> F32 {
   if @leaving is some(offer) { (offer.cost - @staying.cost).abs() } else { F32.infinity() }
 }
