@@ -19,6 +19,7 @@ None.
    are stored.
 10. With `--share`, places that I drew alike in a picture come out alike.
 11. However tiles are shared, transparency and locked colors come back exactly.
+12. Every color in my palettes and previews is one that my display can show, by `--depth`.
 
 ## Other rules
 - A lock is a color, such as `ff0044`, and not a slot: every opaque pixel of just that color comes
@@ -27,13 +28,15 @@ None.
 - If only the tiles together can't be satisfied, the tile that's named is the one that the search most
   often had no room for. Its locked colors would fit by themselves, and dropping them may not be enough.
 - The search for room for the locks gives up after a fixed amount of work, however long that takes.
-- Palettes have 8 bits for each channel. Rounding to a display's own depth, such as RGB555, is left to
-  the user, and would change a locked color that the display can't show.
-- A locked color that no pixel has gets a warning, and takes no slot.
+- A locked color is never rounded. If a pixel has one that the display can't show, the first such
+  tile is named, before any other refusal of a tile.
+- A locked color that no pixel has gets a warning, and takes no slot, even if the display can't show it.
 - The warning about padding comes after those about unused locks, and before any refusal of a tile.
 - If the tiles' own colors can be fitted into the palettes by a short search, the art is kept exactly,
   unless one of the run's pictures has to be brought within `--max-tiles`.
-- A palette's colors go from dark to light. One that no tile uses holds only black.
+- Art that's kept exactly at 8 bits is kept exactly at any `--depth` that shows all of its colors.
+- A palette's colors go from dark to light, and none is there twice. One that no tile uses holds
+  only black.
 - Seams are counted within a picture, and never between pictures or around a picture's border.
 - Every kind of PNG is read. 16-bit samples are rounded to 8 bits, and gamma and profiles are ignored.
   Only the still picture of an animated PNG is read.
