@@ -29,6 +29,14 @@ fn members(choices: [u8], number: Int) -> List<Size> {
 
 fn channels(shade: Pixel) -> [Int; 3] { [color.red(shade), color.green(shade), color.blue(shade)] }
 
+// Tries each of a display's levels, from the highest.
+pub fn nearest_level(depth: Int, wanted: F64) -> u8 {
+  top = 2.pow(depth) - 1
+  shown = upto(top + 1).map(level => (F64(level) * 255.0 / F64(top)).round()).reversed()
+  nearest = shown.min_by(value => (value - wanted).abs()) else panic("there are levels")
+  u8(nearest.to_int() else panic("it's a number"))
+}
+
 // Adds up colors.
 data Total { count: Int = 0, sums: [Int; 3] = [0; 3] }
 
