@@ -1,5 +1,6 @@
 // What the artist asked for.
 import ./color { Color }
+import ./depth { Depth }
 import ./display { Format }
 import ./layout { Layout, PaletteCount, SeamWeight }
 import ./locks { Locks }
@@ -13,6 +14,7 @@ pub data Job {
   seam_weight: SeamWeight,
   locks: Locks,
   sharing: Sharing? = none,
+  depth: Depth = depth.full,
 }
 
 pub fn Job.capacity(self) -> Int {

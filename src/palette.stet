@@ -1,5 +1,6 @@
 // A palette of opaque colors.
 import ./color { Color, Pixel }
+import ./depth { Depth }
 
 // An index has to fit in a byte.
 pub type ColorCount = Int where 1 <= it <= 256
@@ -83,6 +84,13 @@ pub fn tidied(take colors: List<Color>) -> Palette {
   sorted.sort_by(shade => (brightness(shade), shade))
   sorted.dedup()
   sorted
+}
+
+// The same, once each color has been moved to the nearest that the display can show.
+pub fn rounded(colors: [Color], bits: Depth) -> Palette {
+  require colors.size <= 256
+
+  tidied(colors.map(shade => depth.nearest(bits, shade)))
 }
 
 fn brightness(shade: Color) -> Int {

@@ -30,8 +30,8 @@ fn members(choices: [u8], number: Int) -> List<Size> {
 fn channels(shade: Pixel) -> [Int; 3] { [color.red(shade), color.green(shade), color.blue(shade)] }
 
 // Tries each of a display's levels, from the highest.
-pub fn nearest_level(depth: Int, wanted: F64) -> u8 {
-  top = 2.pow(depth) - 1
+pub fn nearest_level(bits: Int, wanted: F64) -> u8 {
+  top = 2.pow(bits) - 1
   shown = upto(top + 1).map(level => (F64(level) * 255.0 / F64(top)).round()).reversed()
   nearest = shown.min_by(value => (value - wanted).abs()) else panic("there are levels")
   u8(nearest.to_int() else panic("it's a number"))
@@ -212,7 +212,7 @@ pub fn reassign(job: Job, layout: Layout) -> List<u8> {
 // `links` counts the pairs with each palette and slot on their other side.
 data Pulls { pixels: Total = Total {}, steps: [Int; 3] = [0; 3], links: Map<(u8, u8), Int> = Map() }
 
-pub fn refit(job: Job, layout: Layout) -> Layout {
+pub fn refit(job: Job, layout: Layout, bits: Int) -> Layout {
   (coats, choices) = (coats_of(job, layout), layout.choices)
   var pulls = layout.palettes.map(colors => List.filled(colors.size, Pulls {}))
   for at, coat in coats {
@@ -243,7 +243,8 @@ pub fn refit(job: Job, layout: Layout) -> Layout {
             weight += F64(job.seam_weight * pairs)
           }
 
-          points[number][slot][c] = (sum / weight).clamp(0.0, 255.0)
+          mean = (sum / weight).clamp(0.0, 255.0)
+          points[number][slot][c] = if bits == 8 { mean } else { F64(nearest_level(bits, mean)) }
         }
       }
     }
@@ -360,8 +361,11 @@ pub fn refine(job: Job, start: Layout, max_rounds: Size) -> Refined {
     }
 
     for _ in 0..if turn == 0 { 1 } else { 4 } {
-      proposed =
-        refit(job, Layout { palettes: proposed.palettes, choices: reassign(job, proposed) })
+      proposed = refit(
+        job,
+        Layout { palettes: proposed.palettes, choices: reassign(job, proposed) },
+        job.depth,
+      )
     }
 
     penalty = penalty_of(job, proposed)

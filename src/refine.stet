@@ -194,6 +194,6 @@ fn alternate(job: Job, take layout: Layout) -> Layout {
     }
   }
 
-  moved.palettes = refitting.refit(job, moved, pulls)
+  moved.palettes = refitting.refit(job, moved, pulls, job.depth)
   moved
 }

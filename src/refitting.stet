@@ -4,8 +4,12 @@
 // in the slot pulls it toward that pixel's original color. Every seam pulls it toward the color on
 // the other side, plus the step that the original has there. Those pulls tie the palettes together,
 // so the colors are moved in turn, several times over (the Gauss-Seidel method).
+//
+// The sum grows evenly on both sides of a channel's mean, so the best level that a display can show
+// is the nearest. Below 8 bits, each move goes there at once, so that the next ones allow for it.
 import parallel
 import ./color { Color }
+import ./depth { Depth }
 import ./fitting
 import ./job { Job }
 import ./layout { Layout }
@@ -89,7 +93,7 @@ fn System.of(
 }
 
 // Moves each slot to its best place, given where the others are.
-simd fn System.settle(self, colors: [Color]) -> List<Point> {
+simd fn System.settle(self, colors: [Color], bits: Depth) -> List<Point> {
   var points = colors.map(to_point)
   for _ in 0..sweeps {
     for at, slot in @slots {
@@ -101,6 +105,7 @@ simd fn System.settle(self, colors: [Color]) -> List<Point> {
 
       // A color can't leave the range that a display shows.
       for c in 0..4 { points[at][c] = (sum[c] / slot.weight).clamp(0.0, 255.0) }
+      if bits < depth.full { points[at] = to_point(to_color(points[at], bits)) }
     }
   }
 
@@ -164,16 +169,17 @@ fn to_point(shade: Color) -> Point {
   [F64(color.blue(shade)), F64(color.red(shade)), F64(color.green(shade)), 0.0]
 }
 
-fn to_byte(channel: F64) -> u8 {
-  u8(channel.round().to_int(0, 255) else panic("a channel is in range"))
+fn to_byte(channel: F64, bits: Depth) -> u8 {
+  halves = (2.0 * channel).floor().to_int(0, 510) else panic("a channel is in range")
+  depth.nearest_level(bits, halves)
 }
 
-fn to_color(point: Point) -> Color {
-  color.rgb(to_byte(point[1]), to_byte(point[2]), to_byte(point[0]))
+fn to_color(point: Point, bits: Depth) -> Color {
+  color.rgb(to_byte(point[1], bits), to_byte(point[2], bits), to_byte(point[0], bits))
 }
 
 // A pinned color stays where it is, and a color that no pixel uses is dropped.
-pub fn refit(job: Job, layout: Layout, pulls: Pulls) -> List<Palette> {
+pub fn refit(job: Job, layout: Layout, pulls: Pulls, bits: Depth) -> List<Palette> {
   claim if job.is_met_by(layout) {
     job.is_met_by(Layout { palettes: result, choices: layout.choices })
   }
@@ -181,20 +187,26 @@ pub fn refit(job: Job, layout: Layout, pulls: Pulls) -> List<Palette> {
   pinned = job.locks.all_pinned(layout.choices, layout.palettes.size)
   colors = layout.palettes.flat_map(own => copy own[..])
   var system = System.of(job, layout, colors, pinned, pulls)
-  var points = system.settle(colors)
+  var points = system.settle(colors, bits)
   if system.could_depend_on_order(points) {
     system.put_in_order(job, layout, pulls)
-    points = system.settle(colors)
+    points = system.settle(colors, bits)
   }
 
   List.filled_by(layout.palettes.size, number => {
     first = pulls.first_slots[number]
-    moved(layout.palettes[number], pinned[number], points[first..], pulls.totals[first..])
+    moved(layout.palettes[number], pinned[number], points[first..], pulls.totals[first..], bits)
   })
 }
 
 // `points` and `totals` begin with those of the palette's slots.
-fn moved(colors: Palette, pins: Set<Color>, points: [Point], totals: [Total]) -> Palette {
+fn moved(
+  colors: Palette,
+  pins: Set<Color>,
+  points: [Point],
+  totals: [Total],
+  bits: Depth,
+) -> Palette {
   claim every shade in colors { not pins.has(shade) or result.has(shade) }
 
   var used = List<Color>()
@@ -202,9 +214,9 @@ fn moved(colors: Palette, pins: Set<Color>, points: [Point], totals: [Total]) ->
     if pins.has(shade) {
       used.push(shade)
     } else if totals[slot].count() > 0 {
-      used.push(to_color(points[slot]))
+      used.push(to_color(points[slot], bits))
     }
   }
 
-  palette.tidied(used)
+  palette.rounded(used, bits)
 }

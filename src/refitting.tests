@@ -16,7 +16,7 @@ fn refitted(job: Job, layout: Layout) -> List<Palette> {
     }
   }
 
-  refit(job, layout, pulls)
+  refit(job, layout, pulls, job.depth)
 }
 
 test "with no seams, each color moves to the mean of its pixels, and unused ones go" {
@@ -43,10 +43,23 @@ test "a locked color stays, and pulls the color across its seam" {
   expect refitted(job, Layout { palettes: [[0], [90]], choices: [0, 1] }) == [[0], [60]]
 }
 
+test "colors move to the display's levels, and two that meet become one" {
+  job = samples.job_of(4, [samples.row_of([10, 20, 100, 110])], 1, 5)
+  expect refitted(samples.at_depth(job, 3), Layout { palettes: [[0, 100, 110]], choices: [0] })
+    == [[0, 109]]
+}
+
+test "a color allows for where the one across its seam was rounded to" {
+  // Rounded one by one, they'd be 36 and 73, with a step that the artist didn't draw.
+  job = samples.job_of(2, [samples.row_of([0, 60, 60, 120])], 2, 2, seam_weight: 100)
+  expect refitted(samples.at_depth(job, 3), Layout { palettes: [[45], [75]], choices: [0, 1] })
+    == [[73], [73]]
+}
+
 test "the colors go where the plain version puts them, after tiles have moved" (seed: u64) {
-  job = samples.any_job(seed)
+  job = samples.at_depth(samples.any_job(seed), each(8, 1 + Int(seed % 7)))
   before = samples.any_layout(job, seed)
   assigned = assigning.reassign(job, before)
   after = Layout { palettes: before.palettes, choices: assigned.choices }
-  expect refit(job, after, assigned.pulls) == plain.refit(job, after).palettes
+  expect refit(job, after, assigned.pulls, job.depth) == plain.refit(job, after, job.depth).palettes
 }

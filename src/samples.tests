@@ -1,6 +1,7 @@
 // Pictures for other tests.
 import random
 import ./color { Color, Pixel }
+import ./depth { Depth }
 import ./display { EntryCount, Format }
 import ./job { Job }
 import ./layout { Layout, PaletteCount, SeamWeight }
@@ -24,6 +25,12 @@ pub fn job_of(
   sheet = sheet_of(tile_size, pictures, band_rows)
   format = Format { entries, has_clear_entry: sheet.has_transparency() }
   Job { locks: Locks(sheet, Set.of(locked)), sheet, format, palette_count, seam_weight }
+}
+
+// The same job for a display of this depth, with just the locks that it can show.
+pub fn at_depth(job: Job, bits: Depth) -> Job {
+  locked = job.locks.colors.filter(shade => depth.nearest(bits, shade) == shade)
+  Job { ..job, depth: bits, locks: Locks(job.sheet, locked) }
 }
 
 pub fn row_of(take pixels: List<Pixel>) -> Picture {

@@ -53,7 +53,7 @@ fn polished(job: Job, sharing: Sharing, take layout: Layout) -> Layout {
   if layout.stand_ins.is_empty() { return layout }
   var best = layout, lowest = scoring.score(job.sheet, best, job.seam_weight).penalty
   loop {
-    palettes = refitting.refit(job, best, survey.pulls_of(job, best))
+    palettes = refitting.refit(job, best, survey.pulls_of(job, best), job.depth)
     proposed = merging.merge(job, sharing, Layout { ..best, palettes })
     penalty = scoring.score(job.sheet, proposed, job.seam_weight).penalty
     if penalty >= lowest { return best }

@@ -6,7 +6,8 @@ import ./scoring
 test "the pulls move the colors to where the plain version puts them" (seed: u64) {
   job = samples.any_job(seed)
   layout = samples.any_layout_with_stand_ins(job, seed)
-  expect refitting.refit(job, layout, pulls_of(job, layout)) == plain.refit(job, layout).palettes
+  expect refitting.refit(job, layout, pulls_of(job, layout), 8)
+    == plain.refit(job, layout, 8).palettes
 }
 
 test "stand-ins are scored against the originals, as in the plain version" (seed: u64) {
