@@ -51,16 +51,21 @@ fn Total.of(colors: [Color]) -> Total {
   total
 }
 
-fn Total.mean(self) -> Color? {
+fn Total.mean(self, bits: Int = 8) -> Color? {
   if @count == 0 { return none }
-  rounded = @sums.map(sum => u8((sum + @count / 2) / @count))
+  rounded = @sums.map(sum => if bits == 8 {
+    u8((sum + @count / 2) / @count)
+  } else {
+    nearest_level(bits, F64(sum) / F64(@count))
+  })
+
   color.rgb(rounded[0], rounded[1], rounded[2])
 }
 
 // The colors whose channel is at most `level` go below the cut.
 data Cut { channel: Int, level: Int, gain: F64 }
 
-fn best_cut(colors: [Color]) -> Cut? {
+fn best_cut(colors: [Color], bits: Int) -> Cut? {
   var best: Cut? = none
   all = Total.of(colors)
   for channel in reverse 0..3 {
@@ -68,8 +73,9 @@ fn best_cut(colors: [Color]) -> Cut? {
     var below = Total {}
     for i in 1..sorted.size {
       below.add(sorted[i - 1])
-      level = channels(sorted[i - 1])[channel]
-      if level == channels(sorted[i])[channel] { continue }
+      (level, next) = (channels(sorted[i - 1])[channel], channels(sorted[i])[channel])
+      if level == next { continue }
+      if bits < 8 and nearest_level(bits, F64(level)) == nearest_level(bits, F64(next)) { continue }
       (in_a, in_b) = (F64(below.count), F64(all.count - below.count))
       gap = List.filled_by(
         3,
@@ -84,38 +90,38 @@ fn best_cut(colors: [Color]) -> Cut? {
   best
 }
 
-fn quantize(colors: [Color], count: Size) -> List<Color> {
+fn quantize(colors: [Color], count: Size, bits: Int) -> List<Color> {
   if count == 0 { return [] }
-  var groups: List<List<Color>> = [copy colors], cuts: List<Cut?> = [best_cut(colors)]
+  var groups: List<List<Color>> = [copy colors], cuts: List<Cut?> = [best_cut(colors, bits)]
   while groups.size < count {
     at = cuts.find_max_by(cut => cut?.gain else 0.0) else break
     cut = cuts[at] else break
     above = groups[at].filter(shade => channels(shade)[cut.channel] > cut.level)
     groups[at].retain(shade => channels(shade)[cut.channel] <= cut.level)
-    cuts[at] = best_cut(groups[at])
-    cuts.push(best_cut(above))
+    cuts[at] = best_cut(groups[at], bits)
+    cuts.push(best_cut(above, bits))
     groups.push(above)
   }
 
-  groups.filter_map(group => Total.of(group).mean())
+  groups.filter_map(group => Total.of(group).mean(bits))
 }
 
-pub fn fit(all: [Pixel], count: Size, pins: [Color] = []) -> Palette {
+pub fn fit(all: [Pixel], count: Size, pins: [Color] = [], bits: Int = 8) -> Palette {
   colors = opaque(all)
-  first = copy pins + quantize(colors.filter(shade => not pins.has(shade)), count - pins.size)
+  first = copy pins + quantize(colors.filter(shade => not pins.has(shade)), count - pins.size, bits)
   if first.is_empty() { return [0] }
   var fitted: Palette = first
   for _ in 0..3 {
     var totals = List.filled(fitted.size, Total {})
     for shade in colors { totals[palette.nearest(fitted, shade)].add(shade) }
-    for slot in pins.size..fitted.size { fitted[slot] = totals[slot].mean() else fitted[slot] }
+    for slot in pins.size..fitted.size { fitted[slot] = totals[slot].mean(bits) else fitted[slot] }
   }
 
   palette.tidied(fitted)
 }
 
-fn fit_tiles(job: Job, tiles: [Size], pins: [Color]) -> Palette {
-  fit(tiles.flat_map(at => copy pixels(job, at)), job.capacity(), pins)
+fn fit_tiles(job: Job, tiles: [Size], pins: [Color], bits: Int = 8) -> Palette {
+  fit(tiles.flat_map(at => copy pixels(job, at)), job.capacity(), pins, bits)
 }
 
 fn fit_with_pins(job: Job, tiles: [Size]) -> Palette { fit_tiles(job, tiles, pins_of(job, tiles)) }
@@ -298,7 +304,7 @@ pub fn regroup(job: Job, layout: Layout, replaced: [Size]) -> Layout {
 pub fn rebuild(job: Job, layout: Layout) -> Layout {
   palettes = upto(job.palette_count).map(number => {
     (tiles, current) = (members(layout.choices, number), layout.palettes[number])
-    fresh = fit_with_pins(job, tiles)
+    fresh = fit_tiles(job, tiles, pins_of(job, tiles), job.depth)
     gain = tiles.sum(at => error_of(job, at, current) - error_of(job, at, fresh))
     if gain > 0 { fresh } else { current }
   })

@@ -3,6 +3,7 @@ import masks
 import parallel
 import ./brush { Brush, Brushes }
 import ./color { Color }
+import ./depth { Depth }
 import ./levels { Levels }
 import ./outline
 import ./palette { ColorCount, Palette }
@@ -30,20 +31,30 @@ type Channel = Int where 0 <= it <= 16
 data Cut { channel: Channel, level: u8, gain: F64 }
 
 // A range of the colors, and the best way to cut it. It has no cut if its colors are all the same.
+//
+// A cut never parts two values that round to the same level of the display. So the means of any two
+// groups round to different colors, and no slot is wasted.
 data Group { start: Size, end: Size, by_level: Levels, total: Total, cut: Cut? }
 
-simd fn Group.of(start: Size, end: Size, take by_level: Levels) -> Group {
+simd fn Group.of(start: Size, end: Size, take by_level: Levels, bits: Depth) -> Group {
   var total = Total {}, best = Cut { channel: 0, level: 0, gain: 0.0 }
   for part in by_level[..256] { total.add(part) }
   for channel in 0..3 {
-    var below = Total {}, above = copy total
+    var below = Total {}, above = copy total, last_shown: u8 = 0
     for level, part in by_level[256 * channel..][..256] {
       if part.count() == 0 { continue }
+      shown = depth.nearest_level(bits, 2 * level)
+      if below.count() > 0 and shown != last_shown {
+        gain = gain_apart(below, above)
+        if gain > best.gain {
+          best = Cut { channel: 8 * channel, level: u8(level - 1), gain }
+        }
+      }
+
       below.add(part)
       above.remove(part)
       if above.count() == 0 { break }
-      gain = gain_apart(below, above)
-      if gain > best.gain { best = Cut { channel: 8 * channel, level: u8(level), gain } }
+      last_shown = shown
     }
   }
 
@@ -82,7 +93,7 @@ simd fn partition(edit colors: [Swatch], cut: Cut) -> Size {
 }
 
 // Only the smaller part's colors are read again. The larger's levels are whatever is left.
-simd fn Group.halves(take self, edit colors: [Swatch], cut: Cut) -> (Group, Group) {
+simd fn Group.halves(take self, edit colors: [Swatch], cut: Cut, bits: Depth) -> (Group, Group) {
   (start, end) = (@start, @end)
   middle = start + partition(edit colors[start..end], cut)
   is_first_smaller = middle - start <= end - middle
@@ -90,26 +101,26 @@ simd fn Group.halves(take self, edit colors: [Swatch], cut: Cut) -> (Group, Grou
   var larger = take @by_level
   for i, part in smaller { larger[i].remove(part) }
   if is_first_smaller {
-    (Group.of(start, middle, smaller), Group.of(middle, end, larger))
+    (Group.of(start, middle, smaller, bits), Group.of(middle, end, larger, bits))
   } else {
-    (Group.of(start, middle, larger), Group.of(middle, end, smaller))
+    (Group.of(start, middle, larger, bits), Group.of(middle, end, smaller, bits))
   }
 }
 
 // A range of the colors, with their total.
 data Cluster { start: Size, end: Size, total: Total }
 
-fn Cluster.mean(self) -> Color { @total.mean() else panic("a cluster has pixels") }
+fn Cluster.mean(self, bits: Depth) -> Color { @total.mean(bits) else panic("a cluster has pixels") }
 
 // Sorts the colors into at most `count` clusters, by making whichever cut removes the most error
-// until there are enough. If there are no more than `count` different colors, each has its own.
-fn quantize(edit colors: [Swatch], count: Size) -> List<Cluster> {
-  var groups: List<Group> = [Group.of(0, colors.size, levels.of(colors))]
+// until there are enough. If they round to no more than `count` colors, each of those has its own.
+fn quantize(edit colors: [Swatch], count: Size, bits: Depth) -> List<Cluster> {
+  var groups: List<Group> = [Group.of(0, colors.size, levels.of(colors), bits)]
   if groups[0].total.count() == 0 or count == 0 { return [] }
   while groups.size < count {
     at = groups.find_max_by(group => group.cut?.gain else 0.0) else break
     cut = groups[at].cut else break
-    (below, above) = groups.remove(at).halves(edit colors, cut)
+    (below, above) = groups.remove(at).halves(edit colors, cut, bits)
     groups.insert(at, below)
     groups.push(above)
   }
@@ -158,14 +169,19 @@ const swatches_in_a_part = 16_384
 
 // Returns a palette for these colors that has all of the pins. It quantizes the others, and then
 // moves each of the results to the mean of those that are nearest to it, as in k-means.
-pub fn fit(take colors: List<Swatch>, count: ColorCount, pins: Set<Color> = Set()) -> Palette {
+pub fn fit(
+  take colors: List<Swatch>,
+  count: ColorCount,
+  pins: Set<Color> = Set(),
+  bits: Depth = depth.full,
+) -> Palette {
   require pins.size <= count
   claim every pin in pins { result.has(pin) }
 
   var others = colors
   for pin in pins { discount(edit others, pin) }
-  clusters = quantize(edit others, count - pins.size)
-  first_colors = pins.keys() + clusters.map(cluster => cluster.mean())
+  clusters = quantize(edit others, count - pins.size, bits)
+  first_colors = pins.keys() + clusters.map(cluster => cluster.mean(bits))
   if first_colors.is_empty() { return [0] }
   spec first = first_colors
   var fitted: Palette = first_colors
@@ -184,7 +200,7 @@ pub fn fit(take colors: List<Swatch>, count: ColorCount, pins: Set<Color> = Set(
       },
     )
 
-    for slot in pins.size..fitted.size { fitted[slot] = totals[slot].mean() else fitted[slot] }
+    for slot in pins.size..fitted.size { fitted[slot] = totals[slot].mean(bits) else fitted[slot] }
   }
 
   palette.tidied(fitted)

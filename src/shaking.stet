@@ -21,7 +21,8 @@ fn is_closer(job: Job, tiles: [Size], fresh: Palette, current: Palette) -> Bool 
   gain > 0
 }
 
-// Fits each palette to its tiles from scratch, and takes the new colors where they're closer.
+// Fits each palette to its tiles from scratch, and takes the new colors where they're closer. It's
+// the one shake that keeps to the display's colors, so it fills the slots that rounding has freed.
 pub fn rebuild(job: Job, layout: Layout) -> Layout {
   claim if job.is_met_by(layout) { job.is_met_by(result) }
 
@@ -33,7 +34,7 @@ fn rebuilt(job: Job, layout: Layout, number: Size) -> Palette {
   claim result == layout.palettes[number] or fitting.serves(job, layout.choices, number, result)
 
   (tiles, current) = (fitting.members(layout.choices, number), layout.palettes[number])
-  fresh = fitting.fit_tiles(job, tiles)
+  fresh = fitting.fit_tiles(job, tiles, job.depth)
   if is_closer(job, tiles, fresh, current) { fresh } else { current }
 }
 

@@ -1,5 +1,6 @@
 // Adds up colors, to find their mean.
 import ./color { Color }
+import ./depth { Depth }
 
 // The order is that of the halves in a pixel's two pairs (see rows.stet).
 pub data Total { sums: [Int; 4] = [0; 4] }
@@ -28,9 +29,13 @@ pub inline fn Total.of(shade: Color, count: u32 = 1) -> Total {
   Total { sums: [n * color.blue(shade), n * color.red(shade), n * color.green(shade), n] }
 }
 
-pub fn Total.mean(self) -> Color? {
+// Returns the color that's nearest to the mean, of those that a display of this depth can show.
+pub fn Total.mean(self, bits: Depth = depth.full) -> Color? {
   count = @count()
   if count == 0 { return none }
-  rounded = (@red() + count / 2, @green() + count / 2, @blue() + count / 2)
-  color.rgb(u8(rounded.0 / count), u8(rounded.1 / count), u8(rounded.2 / count))
+  color.rgb(
+    depth.nearest_level(bits, 2 * @red() / count),
+    depth.nearest_level(bits, 2 * @green() / count),
+    depth.nearest_level(bits, 2 * @blue() / count),
+  )
 }
