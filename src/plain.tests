@@ -352,6 +352,10 @@ fn exact_choices(job: Job) -> List<u8>? {
   packing.pack(colors, job.palette_count, job.capacity(), 100_000_000) catch _ { return none }
 }
 
+fn alternate(job: Job, layout: Layout, bits: Int) -> Layout {
+  refit(job, Layout { palettes: layout.palettes, choices: reassign(job, layout) }, bits)
+}
+
 pub fn refine(job: Job, start: Layout, max_rounds: Size) -> Refined {
   splits = [(0, 0), (1, 0), (0, 1), (2, 0), (1, 1), (3, 0), (2, 1), (0, 2)].filter(
     ranks => ranks.0 < job.palette_count and ranks.1 < job.palette_count - 1
@@ -366,13 +370,12 @@ pub fn refine(job: Job, start: Layout, max_rounds: Size) -> Refined {
       else => split(job, best, splits[turn - 3].0, splits[turn - 3].1)
     }
 
-    for _ in 0..if turn == 0 { 1 } else { 4 } {
-      proposed = refit(
-        job,
-        Layout { palettes: proposed.palettes, choices: reassign(job, proposed) },
-        job.depth,
-      )
+    if turn >= 2 and job.depth < 8 {
+      for bits in [8, 8, 8, 8, job.depth] { proposed = alternate(job, proposed, bits) }
+      proposed = rebuild(job, proposed)
     }
+
+    for _ in 0..if turn == 0 { 1 } else { 4 } { proposed = alternate(job, proposed, job.depth) }
 
     penalty = penalty_of(job, proposed)
     rounds_tried += 1

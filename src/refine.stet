@@ -1,6 +1,7 @@
 // Improves a layout in rounds, and keeps only the rounds that lower its penalty.
 import parallel
 import ./assigning
+import ./depth { Depth }
 import ./job { Job }
 import ./layout { Layout }
 import ./refitting
@@ -167,19 +168,26 @@ fn propose(job: Job, layout: Layout, tactic: Tactic, study: Study) -> Layout {
   claim if job.is_met_by(layout) { job.is_met_by(result) }
 
   var shaken = match tactic {
-    :nothing => return alternate(job, layout)
+    :nothing => return alternate(job, layout, job.depth)
     :rebuild => shaking.rebuild(job, layout)
     :regroup => shaking.regroup_all(job, layout)
     :split(strained_rank, spare_rank) =>
       shaking.split(job, layout, strained_rank, spare_rank, study)
   }
 
-  for _ in 0..steps_after_a_shake { shaken = alternate(job, shaken) }
+  // A color can't creep toward a better place if it has to go a whole level at a time. So a gamble
+  // settles at 8 bits first.
+  if job.depth < depth.full and tactic.is_gamble() {
+    for _ in 0..steps_after_a_shake { shaken = alternate(job, shaken, depth.full) }
+    shaken = shaking.rebuild(job, alternate(job, shaken, job.depth))
+  }
+
+  for _ in 0..steps_after_a_shake { shaken = alternate(job, shaken, job.depth) }
   shaken
 }
 
 // Assigns the tiles to the palettes, and then refits the palettes to their tiles.
-fn alternate(job: Job, take layout: Layout) -> Layout {
+fn alternate(job: Job, take layout: Layout, bits: Depth) -> Layout {
   claim if job.is_met_by(layout) { job.is_met_by(result) }
 
   assigned = assigning.reassign(job, layout)
@@ -194,6 +202,6 @@ fn alternate(job: Job, take layout: Layout) -> Layout {
     }
   }
 
-  moved.palettes = refitting.refit(job, moved, pulls, job.depth)
+  moved.palettes = refitting.refit(job, moved, pulls, bits)
   moved
 }

@@ -1,5 +1,6 @@
 import ./color { Color, Pixel }
 import ./layout { SeamWeight }
+import ./palette
 import ./plain
 import ./samples
 import ./start { first_layout }
@@ -81,6 +82,14 @@ test "the whole search gives the plain version's answers" (seed: u64) {
 
   expect start == plain.first_layout(job)
   expect refine(job, start, 9) == plain.refine(job, start, 9)
+}
+
+test "so it does for a display with fewer bits" (seed: u64) {
+  set_time_limit(120s)
+  job = samples.at_depth(samples.any_job(seed), 1 + Int(seed % 7))
+  first = first_layout(job) catch _ { return }
+  start = Layout { ..first, palettes: first.palettes.map(own => palette.rounded(own, job.depth)) }
+  expect refine(job, start, 6) == plain.refine(job, start, 6)
 }
 
 test "rounds that are tried side by side are judged as if they came in turn" {
