@@ -13,8 +13,8 @@ import ./output
 import ./packing { Unplaced }
 import ./png
 import ./refine { Refined }
+import ./rounding
 import ./scoring
-import ./settling
 import ./sharing { Crowded, Sharing, TileLimit }
 import ./sheet { Sheet, TileSize }
 import ./start
@@ -395,7 +395,7 @@ fn run(options: Options) {
     }
   }
 
-  refined = refine.refine(job, settling.settle(job, first), options.rounds)
+  refined = refine.refine(job, rounding.starting_layout(job, first), options.rounds)
   files = output.files(job, refined.layout, names, options.worst)
   save(options.pictures, options.out, names, files) catch io.Error(e) {
     fail Failure.write_failed("the output is incomplete: {e.unquoted()}")
