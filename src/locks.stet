@@ -2,6 +2,7 @@
 // colors that a palette's tiles need are its pins.
 import parallel
 import ./color { Color, Pixel }
+import ./depth { Depth }
 import ./palette { ColorCount, Palette }
 import ./sheet { Sheet }
 
@@ -134,6 +135,19 @@ pub fn Locks.needs(self, at: Size) -> [Color] {
 
 // Returns the locked colors that no pixel has, which are probably typos.
 pub fn Locks.unused(self) -> List<Color> { @colors.difference(Set.of(@sets.join([]))).keys() }
+
+// A tile has a locked color that the display can't show.
+pub data Unshowable { tile: Size, shade: Color }
+
+// It fails for the first such tile. A locked color that no pixel has does no harm.
+pub fn Locks.refuse_unshowable(self, bits: Depth) fails Unshowable {
+  if bits == depth.full { return }
+  for tile in @needy_tiles {
+    for shade in @needs(tile) {
+      if depth.nearest(bits, shade) != shade { fail Unshowable { tile, shade } }
+    }
+  }
+}
 
 // Whether every pixel that had a locked color still has it.
 pub simd fn Locks.are_kept(self, original: [Pixel], drawn: [Pixel]) -> Bool {

@@ -5,10 +5,11 @@ import parallel
 import printf
 import system
 import ./color { Color }
+import ./depth { Depth }
 import ./display { EntryCount, Format }
 import ./job { Job }
 import ./layout { PaletteCount, SeamWeight }
-import ./locks { Locks }
+import ./locks { Locks, Unshowable }
 import ./output
 import ./packing { Unplaced }
 import ./png
@@ -26,6 +27,7 @@ data Options {
   tile: TileSize = 8,           // a tile's width and height, in pixels
   palettes: PaletteCount = 8,   // how many palettes there are
   colors: EntryCount = 16,      // the entries in each palette, counting a transparent one
+  depth: Depth = 8,             // the display's bits for each of red, green and blue
   lock: List<Text>,             // colors that must come back exactly, as in ff0044,000000
   reserve_zero: Bool,           // keep index 0 for transparency even if no pixel needs it
   seam_weight: SeamWeight = 2,  // how much a step across a tile's edge counts
@@ -103,6 +105,11 @@ fn name_unsatisfied(at: Size, job: Job, pictures: [cli.File]) -> Text {
     + "(pixel {x},{y})"
 }
 
+fn name_with_locks(at: Size, job: Job, pictures: [cli.File]) -> Text {
+  needs = job.locks.needs(at).map(color.hex).join(",")
+  "{name_unsatisfied(at, job, pictures)}, which locks {needs}"
+}
+
 fn explain(unplaced: Unplaced, job: Job, pictures: [cli.File]) -> Text {
   why = match unplaced.reason {
     :too_many_colors => "a palette holds only {job.capacity().with_noun("color", "colors")}"
@@ -110,8 +117,12 @@ fn explain(unplaced: Unplaced, job: Job, pictures: [cli.File]) -> Text {
     :gave_up => "the search gave up on fitting these beside the other tiles' locked colors"
   }
 
-  needs = job.locks.needs(unplaced.set).map(color.hex).join(",")
-  "{name_unsatisfied(unplaced.set, job, pictures)}, which locks {needs}: {why}"
+  "{name_with_locks(unplaced.set, job, pictures)}: {why}"
+}
+
+fn explain_unshowable(unshowable: Unshowable, job: Job, pictures: [cli.File]) -> Text {
+  "{name_with_locks(unshowable.tile, job, pictures)}: "
+    + "a display of --depth {job.depth} can't show {color.hex(unshowable.shade)}"
 }
 
 fn explain_crowding(crowded: Crowded, job: Job, pictures: [cli.File]) -> Text {
@@ -238,6 +249,7 @@ fn read_job(options: Options) -> Job {
     sharing: shared,
     palette_count: options.palettes,
     seam_weight: options.seam_weight,
+    depth: options.depth,
   }
 }
 
@@ -335,6 +347,9 @@ fn summary(job: Job, refined: Refined, names: [Text], files: [output.File]) -> T
   text.add("{job.palette_count.with_noun("palette", "palettes")} of {job.format.entries}, ")
   text.add("{job.format.index_bits()}-bit indices")
   if job.format.has_clear_entry { text.add(", index 0 is transparent") }
+  if job.depth < depth.full {
+    text.add(", {job.depth.with_noun("bit", "bits")} per channel")
+  }
 
   score = scoring.score(job.sheet, refined.layout, job.seam_weight)
   text.add(
@@ -385,6 +400,10 @@ fn run(options: Options) {
   names = picture_names(options.pictures)
   job = read_job(options)
   print_warnings(job, options)
+  job.locks.refuse_unshowable(job.depth) catch unshowable {
+    fail Failure.unsatisfied(explain_unshowable(unshowable, job, options.pictures))
+  }
+
   first = start.first_layout(job) catch unplaced {
     fail Failure.unsatisfied(explain(unplaced, job, options.pictures))
   }
