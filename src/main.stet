@@ -414,7 +414,7 @@ fn run(options: Options) {
     }
   }
 
-  refined = refine.refine(job, rounding.starting_layout(job, first), options.rounds)
+  refined = refine.refine(job, rounding.starting_layout(job, first, options.rounds), options.rounds)
   files = output.files(job, refined.layout, names, options.worst)
   save(options.pictures, options.out, names, files) catch io.Error(e) {
     fail Failure.write_failed("the output is incomplete: {e.unquoted()}")

@@ -793,3 +793,20 @@ test "a lock that it can show comes back, and one that no pixel has is only poin
     expect result.stderr == "tilepal: warning: no pixel has the locked color 123456\n"
   })
 }
+
+test "art that only the rounds make exact is exact at its display's depth too" with scenarios {
+  with_tool(() => {
+    (magenta, yellow, green) = (Pixel(0xff00ff), Pixel(0xffff00), Pixel(0x00ff00))
+    top: List<Pixel> = [magenta, yellow, green, magenta, magenta, yellow]
+    art = Picture {
+      width: 6,
+      height: 2,
+      pixels: top + [yellow, magenta, magenta, green, yellow, magenta],
+    }
+
+    write_file("e.png", png.encode(art))
+    command = "e.png -o out -t 2 -p 4 -c 6 --share --max-tiles 1 --depth {each(8, 1)}"
+    expect not run_command("{command} -r 0").stdout.contains("\npenalty 0 ")
+    expect run_command(command).stdout.contains("\npenalty 0 ") and preview_of("e") == art
+  })
+}

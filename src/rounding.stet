@@ -14,12 +14,29 @@ const rounds_at_full_depth = 100
 //
 // Below 8 bits, the search stalls early, since a color only moves if it gains from a whole level's
 // step. So it starts from what the artist would get by rounding an 8-bit run's palettes.
-pub fn starting_layout(job: Job, first: Layout) -> Layout {
+pub fn starting_layout(job: Job, first: Layout, max_rounds: Size) -> Layout {
   if job.depth == depth.full { return settling.settle(job, first) }
+  if exact_layout(job, first, max_rounds) is some(exact) { return exact }
 
   // Merging tiles in these rounds would more than double the time, and gain about 1%.
   unshared = Job { ..job, depth: depth.full, sharing: none }
   rounded(job, refine.refine(unshared, first, rounds_at_full_depth).layout)
+}
+
+// Some art is only made exact by the rounds, as when each of its few tiles has to serve several
+// palettes. They may pass through colors that the display can't show, so this runs them at 8 bits.
+fn exact_layout(job: Job, first: Layout, max_rounds: Size) -> Layout? {
+  if not could_be_exact(job) { return none }
+  full = Job { ..job, depth: depth.full }
+  layout = rounded(job, refine.refine(full, settling.settle(full, first), max_rounds).layout)
+  if refine.penalty_of(job, layout) == 0 { layout } else { none }
+}
+
+fn could_be_exact(job: Job) -> Bool {
+  every at in 0..job.sheet.tile_count() {
+    colors = job.sheet.colors_where(at, _ => true)
+    colors.size <= job.capacity() and colors.all(shade => depth.nearest(job.depth, shade) == shade)
+  }
 }
 
 fn rounded(job: Job, layout: Layout) -> Layout {

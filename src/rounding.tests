@@ -1,4 +1,7 @@
+import random
 import ./color { Color, Pixel }
+import ./picture { Picture }
+import ./sharing { Sharing }
 import ./plain
 import ./samples
 import ./start
@@ -9,11 +12,15 @@ fn is_shown(bits: Int, shade: Color) -> Bool {
   )
 }
 
+fn refined(job: Job, first: Layout, rounds: Size) -> Layout {
+  refine.refine(job, starting_layout(job, first, rounds), rounds).layout
+}
+
 test "at any round, the palettes have different colors that the display can show" (seed: u64) {
   set_time_limit(120s)
   job = samples.at_depth(samples.any_job(seed), 1 + Int(seed % 7))
   first = start.first_layout(job) catch _ { return }
-  for colors in refine.refine(job, starting_layout(job, first), each(0, 1, 5)).layout.palettes {
+  for colors in refined(job, first, each(0, 1, 5)).palettes {
     expect Set.of(colors).size == colors.size and colors.all(shade => is_shown(job.depth, shade))
   }
 }
@@ -21,6 +28,34 @@ test "at any round, the palettes have different colors that the display can show
 test "art that would be exact at 8 bits starts with each pixel's nearest color" {
   pixels: List<Pixel> = [0, 100, 40, 60, 100, 0, 60, 40, 50, 50]
   job = samples.at_depth(samples.job_of(2, [samples.row_of(pixels)], 3, 3), 3)
-  expect starting_layout(job, start.first_layout(job)).palettes.sorted()
+  expect starting_layout(job, start.first_layout(job), 0).palettes.sorted()
     == [[0, 109], [36], [36, 73]]
+}
+
+// A row of places, which are drawn from one or two tiles in a few palettes of the display's colors.
+fn recolored_job(seed: u64) -> Job {
+  var rng = random.new(seed)
+  (bits, max_tiles, entries) = (1 + rng.below(3), 1 + rng.below(2), 2 + rng.below(3))
+  palettes = List.filled_by(3, _ => {
+    List.filled_by(entries, _ => depth.nearest(bits, u32(rng.below(1 << 24))))
+  })
+
+  tiles = List.filled_by(max_tiles, _ => List.filled_by(4, _ => rng.below(entries)))
+  places = List.filled_by(2 + rng.below(6), _ => (rng.below(max_tiles), rng.below(3)))
+  picture = Picture.drawn(2 * places.size, 2, (x, y) => {
+    (tile, number) = places[x / 2]
+    palettes[number][tiles[tile][2 * y + x % 2]]
+  })
+
+  job = samples.job_of(2, [picture], 2 + rng.below(5), entries + rng.below(5))
+  Job { ..job, depth: bits, sharing: Sharing(job.sheet, job.locks, true, max_tiles) }
+}
+
+test "art that's exact at 8 bits is exact on a display that can show it" (seed: u64) {
+  set_time_limit(120s)
+  job = recolored_job(seed)
+  (full, first, rounds) = (Job { ..job, depth: 8 }, start.first_layout(job), each(0, 3, 100))
+  if refine.penalty_of(full, refined(full, first, rounds)) == 0 {
+    expect refine.penalty_of(job, refined(job, first, rounds)) == 0
+  }
 }
