@@ -2,9 +2,12 @@
 // tiles.
 import random
 import ./color { Color, Pixel }
+import ./depth { Depth }
 import ./output
 import ./picture { Picture }
+import ./plain
 import ./refine
+import ./rounding
 import ./samples
 import ./sharing { Sharing }
 import ./start
@@ -66,7 +69,7 @@ fn patchwork(edit rng: random.Rng, size: Int, inks: [Pixel]) -> Picture {
 }
 
 // The limit is often just the count of kinds.
-fn any_shared_job(seed: u64) -> Job {
+fn any_shared_job(seed: u64, bits: Depth = 8) -> Job {
   var rng = random.new(seed)
   size = [1, 2, 2, 3, 4, 8][rng.below(6)]
   inks: List<Pixel> = [0, 0xff0044, 0xffffff, 0x010101, 0x808080, color.transparent]
@@ -75,7 +78,8 @@ fn any_shared_job(seed: u64) -> Job {
   locked: List<Color> = [0, 0xff0044]
   (palette_count, entries) = ([1, 2, 3, 8][rng.below(4)], [3, 3, 4, 6, 16, 40][rng.below(6)])
   weight = [0, 2, 2, 100][rng.below(4)]
-  job = samples.job_of(size, pictures, palette_count, entries, weight, locked[..rng.below(3)])
+  at_8 = samples.job_of(size, pictures, palette_count, entries, weight, locked[..rng.below(3)])
+  job = samples.at_depth(at_8, bits)
   has_flips = rng.below(3) > 0
   max_tiles = max(kind_count(job, 0, has_flips), kind_count(job, 1, has_flips))
     + [0, 0, 1, 5, 12][rng.below(5)]
@@ -171,14 +175,23 @@ fn penalty_of(job: Job, preview: Picture, original_at: fn(Int, Int) -> Pixel) ->
 
 test "the files follow every rule for sharing, and more rounds are never worse" (seed: u64) {
   set_time_limit(120s)
-  job = any_shared_job(seed)
-  first = settle(job, start.first_layout(job))
+  check_rounds(any_shared_job(seed))
+}
+
+test "so they do for a display with fewer bits, which can show every color" (seed: u64) {
+  set_time_limit(120s)
+  check_rounds(any_shared_job(seed, 1 + Int(seed % 7)))
+}
+
+fn check_rounds(job: Job) {
+  first = start.first_layout(job)
   var penalties = List<Int>()
   for rounds in [0, 1, 4] {
-    refined = refine.refine(job, first, rounds)
+    refined = refine.refine(job, rounding.starting_layout(job, first, rounds), rounds)
     made = output.files(job, refined.layout, ["a", "b"], 0)
     penalties.push(check_picture(job, made, 0) + check_picture(job, made, 1))
     expect refined.penalties.last() == penalties.last()
+    for byte in Set.of(made[0].bytes) { expect plain.nearest_level(job.depth, F64(byte)) == byte }
     for number, colors in refined.layout.palettes {
       expect colors == palette.tidied(colors)
       expect colors == [0] or refined.layout.choices.has(u8(number))

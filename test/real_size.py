@@ -142,6 +142,10 @@ def strength(a, b):
 def checked_penalty(out, name, picture, entries, locks, max_tiles=None):
     drawn = draw(out, name, len(picture[0]), len(picture), entries, max_tiles)
     assert scanlines(drawn) == read_scanlines(out / f"{name}.preview.png")
+    return penalty_of(picture, drawn, locks)
+
+
+def penalty_of(picture, drawn, locks):
     penalty, misses = 0, {}
     for y, row in enumerate(picture):
         for x, original in enumerate(row):
@@ -156,6 +160,18 @@ def checked_penalty(out, name, picture, entries, locks, max_tiles=None):
                 if is_edge and other in misses:
                     penalty += 2 * strength(misses[x, y], misses[other])
     return penalty
+
+
+def levels(depth):
+    return [round(level * 255 / (2**depth - 1)) for level in range(2**depth)]
+
+
+def check_palettes(out, entries, depth):
+    table = list(struct.iter_unpack("4B", (out / "palettes.bin").read_bytes()))
+    assert {value for entry in table for value in entry} <= set(levels(depth))
+    for at in range(0, len(table), entries):
+        colors = [entry for entry in table[at : at + entries] if entry[3]]
+        assert len(set(colors)) == len(colors)
 
 
 def contents(folder):
@@ -214,6 +230,29 @@ for out, pictures in [
         count = (out / f"{name}.tiles").stat().st_size // 32
         assert count <= 512 and line.startswith(f"{name}: {count} tiles stored for "), line
     checked_penalty(out, name, picture, 16, LOCKS[1:2], 512)
+
+# For a display with fewer bits, a smooth picture and a grainy one both beat rounding by hand.
+for name, art in [("smooth", landscape(320)[96:]), ("grainy", backdrop(1))]:
+    write_png(name, art)
+    run(f"{name}.png", "-o", name)
+    unrounded, out = draw(Path(name), name, 320, 224, 16, None), Path(name)
+    for depth in [3, 4, 5]:
+        nearest = [min(levels(depth), key=lambda level: abs(level - value)) for value in range(256)]
+        by_hand = [[tuple(nearest[value] for value in pixel) for pixel in row] for row in unrounded]
+        for max_tiles, options in [(None, []), (256, ["--share", "--max-tiles", "256"])]:
+            printed = run(f"{name}.png", "-o", out, "--depth", str(depth), *options)
+            _, end = map(int, re.findall(r"penalty (\d+)", printed))
+            assert end == checked_penalty(out, name, art, 16, [], max_tiles)
+            assert max_tiles or end < penalty_of(art, by_hand, []), (name, depth)
+            check_palettes(out, 16, depth)
+
+# Ten backdrops still take seconds, even in the unoptimized build that's tested without --thorough.
+# Their locked color is one that 4 bits can show.
+for options in [[], ["--share", "--max-tiles", "512"]]:
+    names, out = [f"backdrop{i}.png" for i in range(10)], Path("shallow")
+    run(*names, "-o", out, "--depth", "4", "-l", "ff0044", *options, seconds=60)
+    checked_penalty(out, "backdrop0", backdrop(0), 16, LOCKS[1:2], 512 if options else None)
+    check_palettes(out, 16, 4)
 
 # A run is stopped once it has replaced one of 40 pictures' tiles. It may finish first.
 many = [f"small{i}.png" for i in range(40)]
