@@ -1,6 +1,7 @@
 // A set of palettes with a choice of one for each tile.
 import parallel
 import ./brush { Brushes }
+import ./depth { Depth }
 import ./floors { Floors }
 import ./painter { Painter }
 import ./palette { Palette }
@@ -40,6 +41,10 @@ pub fn Layout.painters(self) -> List<Painter> {
 
 pub spec fn are_for(painters: [Painter], palettes: [Palette]) -> Bool {
   painters.size == palettes.size and every i, own in painters { own.colors == palettes[i] }
+}
+
+pub spec fn Layout.suits(self, bits: Depth) -> Bool {
+  every colors in @palettes { palette.suits(colors, bits) }
 }
 
 // Whether the tile has a choice, and that's one of the palettes.

@@ -136,13 +136,31 @@ pub fn Locks.needs(self, at: Size) -> [Color] {
 // Returns the locked colors that no pixel has, which are probably typos.
 pub fn Locks.unused(self) -> List<Color> { @colors.difference(Set.of(@sets.join([]))).keys() }
 
+// Whether a display of this depth can show every locked color that some tile has.
+pub spec fn Locks.can_be_shown(self, bits: Depth) -> Bool {
+  claim bits != depth.full or result by { depth.full_shows_all() }
+
+  every at in 0..@set_of_tile.size {
+    every shade in @needs_of(at) { depth.can_show(bits, shade) }
+  }
+}
+
 // A tile has a locked color that the display can't show.
 pub data Unshowable { tile: Size, shade: Color }
 
 // It fails for the first such tile. A locked color that no pixel has does no harm.
 pub fn Locks.refuse_unshowable(self, bits: Depth) fails Unshowable {
+  claim succeeds == @can_be_shown(bits)
+  claim if fails unshowable {
+    @needs_of(unshowable.tile).has(unshowable.shade) and not depth.can_show(bits, unshowable.shade)
+  }
+
   if bits == depth.full { return }
-  for tile in @needy_tiles {
+  for done, tile in @needy_tiles {
+    invariant every earlier in @needy_tiles[..done] {
+      every shade in @needs_of(earlier) { depth.can_show(bits, shade) }
+    }
+
     for shade in @needs(tile) {
       if depth.nearest(bits, shade) != shade { fail Unshowable { tile, shade } }
     }

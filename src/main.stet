@@ -218,6 +218,7 @@ fn read_job(options: Options) -> Job {
   claim if succeeds {
     (result.sheet.tile_size, result.palette_count) == (options.tile, options.palettes)
       and (result.format.entries, result.seam_weight) == (options.colors, options.seam_weight)
+      and result.depth == options.depth
   }
 
   claim if succeeds {

@@ -12,6 +12,8 @@ import ./sharing { Sharing }
 
 // The layout's choices have to be tied, and no picture may have more kinds than the limit.
 pub fn merge(job: Job, sharing: Sharing, take layout: Layout) -> Layout {
+  claim result.palettes == layout.palettes
+
   if sharing.pictures.all(repeats => repeats.motifs.count() <= sharing.max_tiles) { return layout }
   kit = Kit(job, layout)
   parts = parallel.filled_by(job.sheet.frames.size, picture => {

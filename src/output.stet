@@ -5,6 +5,7 @@ import parallel
 import printf
 import ./catalog
 import ./color { Pixel }
+import ./depth
 import ./grid
 import ./job { Job }
 import ./layout { Layout, Score, are_for }
@@ -134,11 +135,33 @@ spec fn comes_back(job: Job, made: [File], number: Int, picture: Picture, x: Int
     and (not job.locks.colors.has(original) or bytes == color.bytes_of(original))
 }
 
+// An entry's alpha is 0 or 255, which are levels at any depth.
+pub spec fn are_levels(job: Job, palettes: [u8]) -> Bool {
+  opaque
+
+  every byte in palettes { depth.is_level(job.depth, byte) }
+}
+
+pub spec fn can_show_previews(job: Job, layout: Layout) -> Bool {
+  opaque
+
+  every frame in job.sheet.frames {
+    every pixel in look(job, layout, frame) { can_show(job, pixel) }
+  }
+}
+
+spec fn can_show(job: Job, pixel: Pixel) -> Bool {
+  pixel == color.transparent or depth.can_show(job.depth, pixel)
+}
+
 // `names` has a name for each picture.
 pub fn files(job: Job, layout: Layout, names: [Text], worst_count: Size) -> List<File> {
   require names.size == job.sheet.frames.size
-  proved require job.locks.are_for(job.sheet), job.is_met_by(layout)
+  proved require job.locks.are_for(job.sheet), job.is_met_by(layout), layout.suits(job.depth)
   claim are_files(job, layout, names, result)
+
+  // The display can show all that's in palettes.bin and the previews.
+  claim are_levels(job, result[0].bytes) and can_show_previews(job, layout)
 
   // Whatever the layout, the artist's transparent pixels and locked colors come back in their
   // places.
@@ -150,6 +173,8 @@ pub fn files(job: Job, layout: Layout, names: [Text], worst_count: Size) -> List
 
   (tables, painters) = (tables_of(job, layout), layout.painters())
   palettes = palette_bytes(job, tables)
+  proof palettes_can_be_shown(job, layout, tables, palettes)
+  proof previews_can_be_shown(job, layout)
   var made: List<File> = [
     File { name: "palettes.bin", bytes: copy palettes },
     File { name: "palettes.png", bytes: swatches(job, tables) },

@@ -74,10 +74,18 @@ pub fn nearest(palette: Palette, wanted: Color) -> u8 {
   best
 }
 
+// Whether a display of this depth can show each of the colors, and none is there twice.
+pub spec fn suits(colors: [Color], bits: Depth) -> Bool {
+  opaque
+
+  color.has_no_repeats(colors) and every shade in colors { depth.can_show(bits, shade) }
+}
+
 // Sorts the colors from dark to light, and drops repeats. With no colors, the palette is black.
 pub fn tidied(take colors: List<Color>) -> Palette {
   require colors.size <= 256
   claim every shade in colors { result.has(shade) }
+  claim color.has_no_repeats(result) and every shade in result { shade == 0 or colors.has(shade) }
 
   if colors.is_empty() { return [0] }
   var sorted = colors
@@ -89,6 +97,8 @@ pub fn tidied(take colors: List<Color>) -> Palette {
 // The same, once each color has been moved to the nearest that the display can show.
 pub fn rounded(colors: [Color], bits: Depth) -> Palette {
   require colors.size <= 256
+  claim suits(result, bits)
+  claim every shade in colors { not depth.can_show(bits, shade) or result.has(shade) }
 
   tidied(colors.map(shade => depth.nearest(bits, shade)))
 }

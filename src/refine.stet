@@ -28,6 +28,8 @@ pub spec fn true_penalty(job: Job, layout: Layout) -> Int {
 }
 
 pub fn refine(job: Job, start: Layout, max_rounds: Size) -> Refined {
+  proved require job.locks.can_be_shown(job.depth)
+
   // The list begins with the true penalty of the start, and ends with that of the result.
   claim result.penalties.size > 0 and result.penalties[0] == true_penalty(job, start)
   claim result.penalties[result.penalties.size - 1] == true_penalty(job, result.layout)
@@ -41,6 +43,9 @@ pub fn refine(job: Job, start: Layout, max_rounds: Size) -> Refined {
   // No round loses a locked color.
   claim if job.is_met_by(start) { job.is_met_by(result.layout) }
 
+  // Nor does any bring in a color that the display can't show, or repeat one in a palette.
+  claim if start.suits(job.depth) { result.layout.suits(job.depth) }
+
   tactics = tactics_for(job)
   var best = start, lowest = penalty_of(job, start), rounds_tried: Size = 0
   var penalties: List<Int> = [lowest], turn: Size = 0, failures_in_a_row = 0, study = Study()
@@ -50,6 +55,8 @@ pub fn refine(job: Job, start: Layout, max_rounds: Size) -> Refined {
     // The last penalty on the list is the one to beat.
     invariant penalties.size > 0 and penalties[penalties.size - 1] == lowest
     invariant every round in ahead { round.is_judged(job, lowest) }
+    invariant every round in ahead { round.layout.suits(job.depth) }
+    invariant if start.suits(job.depth) { best.suits(job.depth) }
     invariant if job.is_met_by(start) {
       job.is_met_by(best)
         and job.is_met_by(draft)
@@ -128,8 +135,12 @@ fn try_together(
   to_beat: Int = Int.max_value(),
   is_merged: Bool = false,
 ) -> List<Round> {
+  proved require job.locks.can_be_shown(job.depth)
   claim result.size == tactics.size
-  claim every round in result { round.is_judged(job, to_beat) }
+  claim every round in result {
+    round.is_judged(job, to_beat) and round.layout.suits(job.depth)
+  }
+
   claim if job.is_met_by(layout) {
     every round in result { round.meets_locks(job) }
   }
@@ -165,6 +176,8 @@ fn try_together(
 const steps_after_a_shake = 4
 
 fn propose(job: Job, layout: Layout, tactic: Tactic, study: Study) -> Layout {
+  proved require job.locks.can_be_shown(job.depth)
+  claim result.suits(job.depth)
   claim if job.is_met_by(layout) { job.is_met_by(result) }
 
   var shaken = match tactic {
@@ -188,6 +201,8 @@ fn propose(job: Job, layout: Layout, tactic: Tactic, study: Study) -> Layout {
 
 // Assigns the tiles to the palettes, and then refits the palettes to their tiles.
 fn alternate(job: Job, take layout: Layout, bits: Depth) -> Layout {
+  proved require job.locks.can_be_shown(bits)
+  claim result.suits(bits)
   claim if job.is_met_by(layout) { job.is_met_by(result) }
 
   assigned = assigning.reassign(job, layout)

@@ -180,6 +180,8 @@ fn to_color(point: Point, bits: Depth) -> Color {
 
 // A pinned color stays where it is, and a color that no pixel uses is dropped.
 pub fn refit(job: Job, layout: Layout, pulls: Pulls, bits: Depth) -> List<Palette> {
+  proved require job.locks.can_be_shown(bits)
+  claim every colors in result { palette.suits(colors, bits) }
   claim if job.is_met_by(layout) {
     job.is_met_by(Layout { palettes: result, choices: layout.choices })
   }
@@ -207,10 +209,15 @@ fn moved(
   totals: [Total],
   bits: Depth,
 ) -> Palette {
-  claim every shade in colors { not pins.has(shade) or result.has(shade) }
+  claim palette.suits(result, bits)
+  claim every shade in colors {
+    if pins.has(shade) and depth.can_show(bits, shade) { result.has(shade) }
+  }
 
   var used = List<Color>()
   for slot, shade in colors {
+    invariant every earlier in colors[..slot] { not pins.has(earlier) or used.has(earlier) }
+
     if pins.has(shade) {
       used.push(shade)
     } else if totals[slot].count() > 0 {

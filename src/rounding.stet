@@ -15,7 +15,12 @@ const rounds_at_full_depth = 100
 // Below 8 bits, the search stalls early, since a color only moves if it gains from a whole level's
 // step. So it starts from what the artist would get by rounding an 8-bit run's palettes.
 pub fn starting_layout(job: Job, first: Layout, max_rounds: Size) -> Layout {
-  if job.depth == depth.full { return settling.settle(job, first) }
+  proved require job.locks.can_be_shown(job.depth)
+  claim result.suits(job.depth)
+  claim if job.is_met_by(first) { job.is_met_by(result) }
+
+  // At 8 bits, rounding changes nothing.
+  if job.depth == depth.full { return rounded(job, first) }
   if exact_layout(job, first, max_rounds) is some(exact) { return exact }
 
   // Merging tiles in these rounds would more than double the time, and gain about 1%.
@@ -26,6 +31,11 @@ pub fn starting_layout(job: Job, first: Layout, max_rounds: Size) -> Layout {
 // Some art is only made exact by the rounds, as when each of its few tiles has to serve several
 // palettes. They may pass through colors that the display can't show, so this runs them at 8 bits.
 fn exact_layout(job: Job, first: Layout, max_rounds: Size) -> Layout? {
+  proved require job.locks.can_be_shown(job.depth)
+  claim if result is some(exact) {
+    exact.suits(job.depth) and if job.is_met_by(first) { job.is_met_by(exact) }
+  }
+
   if not could_be_exact(job) { return none }
   full = Job { ..job, depth: depth.full }
   layout = rounded(job, refine.refine(full, settling.settle(full, first), max_rounds).layout)
@@ -40,6 +50,10 @@ fn could_be_exact(job: Job) -> Bool {
 }
 
 fn rounded(job: Job, layout: Layout) -> Layout {
+  proved require job.locks.can_be_shown(job.depth)
+  claim result.suits(job.depth)
+  claim if job.is_met_by(layout) { job.is_met_by(result) }
+
   palettes = layout.palettes.map(colors => palette.rounded(colors, job.depth))
   settling.settle(job, Layout { palettes, choices: layout.choices })
 }

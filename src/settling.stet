@@ -11,6 +11,8 @@ import ./tying
 
 // No picture may have more kinds than the limit. Without --share, the layout stays as it is.
 pub fn settle(job: Job, layout: Layout) -> Layout {
+  proved require job.locks.can_be_shown(job.depth)
+  claim if layout.suits(job.depth) { result.suits(job.depth) }
   claim if job.is_met_by(layout) { job.is_met_by(result) }
 
   sharing = job.sharing else return layout
@@ -50,6 +52,9 @@ fn keeps_locks(job: Job, at: Size, stand_in: [Color]) -> Bool {
 // The palettes were fitted to pixels that could all have their nearest colors. This fits them to
 // the shared tiles, and those to them, for as long as that gains half a percent.
 fn polished(job: Job, sharing: Sharing, take layout: Layout) -> Layout {
+  proved require job.locks.can_be_shown(job.depth)
+  claim if layout.suits(job.depth) { result.suits(job.depth) }
+
   if layout.stand_ins.is_empty() { return layout }
   var best = layout, lowest = scoring.score(job.sheet, best, job.seam_weight).penalty
   loop {
@@ -64,6 +69,8 @@ fn polished(job: Job, sharing: Sharing, take layout: Layout) -> Layout {
 
 // A palette that no tile uses holds only black.
 fn without_unused(take layout: Layout) -> Layout {
+  claim every colors in result.palettes { colors == [0] or layout.palettes.has(colors) }
+
   var cleared = layout
   for number in 0..cleared.palettes.size {
     if not cleared.choices.has(u8(number)) { cleared.palettes[number] = [0] }

@@ -105,3 +105,22 @@ proof fn looks_at(job: Job, layout: Layout, frame: Frame, x: Int, y: Int) {
 
   grid.row_and_column(y, frame.width, x)
 }
+
+proof fn palettes_can_be_shown(job: Job, layout: Layout, tables: [List<Pixel>], palettes: [u8]) {
+  require layout.suits(job.depth),
+    are_tables(job, layout, tables),
+    has_tables(job, palettes, tables)
+  claim are_levels(job, palettes)
+
+  depth.ends_are_levels(job.depth)
+  prove every entries in tables {
+    every entry in entries { can_show(job, entry) }
+  }
+}
+
+proof fn previews_can_be_shown(job: Job, layout: Layout) {
+  require layout.suits(job.depth)
+  claim can_show_previews(job, layout)
+
+  depth.ends_are_levels(job.depth)
+}
