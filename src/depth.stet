@@ -70,5 +70,5 @@ pub proof fn ends_are_levels(depth: Depth) {
 pub proof fn full_shows_all() {
   claim every shade: Color { can_show(full, shade) }
 
-  prove every value in 0..256 { is_level(full, value) } by { level_shows_as(full, value, value) }
+  prove every value in 0..256 { is_level(full, value) }
 }

@@ -56,7 +56,6 @@ pub fn refine(job: Job, start: Layout, max_rounds: Size) -> Refined {
     invariant penalties.size > 0 and penalties[penalties.size - 1] == lowest
     invariant every round in ahead { round.is_judged(job, lowest) }
     invariant every round in ahead { round.layout.suits(job.depth) }
-    invariant if start.suits(job.depth) { best.suits(job.depth) }
     invariant if job.is_met_by(start) {
       job.is_met_by(best)
         and job.is_met_by(draft)

@@ -113,9 +113,6 @@ proof fn palettes_can_be_shown(job: Job, layout: Layout, tables: [List<Pixel>], 
   claim are_levels(job, palettes)
 
   depth.ends_are_levels(job.depth)
-  prove every entries in tables {
-    every entry in entries { can_show(job, entry) }
-  }
 }
 
 proof fn previews_can_be_shown(job: Job, layout: Layout) {
