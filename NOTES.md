@@ -28,13 +28,15 @@ None.
 - If only the tiles together can't be satisfied, the tile that's named is the one that the search most
   often had no room for. Its locked colors would fit by themselves, and dropping them may not be enough.
 - The search for room for the locks gives up after a fixed amount of work, however long that takes.
-- A locked color is never rounded. If a pixel has one that the display can't show, the first such
-  tile is named, before any other refusal of a tile.
+- The first tile with a locked color that the display can't show is named before any other refusal of
+  a tile.
 - A locked color that no pixel has gets a warning, and takes no slot, even if the display can't show it.
 - The warning about padding comes after those about unused locks, and before any refusal of a tile.
 - If the tiles' own colors can be fitted into the palettes by a short search, the art is kept exactly,
-  unless one of the run's pictures has to be brought within `--max-tiles`.
-- Art that's kept exactly at 8 bits is kept exactly at any `--depth` that shows all of its colors.
+  unless the display can't show them, or one of the run's pictures has to be brought within
+  `--max-tiles`.
+- Below `--depth 8`, the first layout is the rounded result of a search at 8 bits, even with
+  `--rounds 0`. The summary doesn't count that search's rounds.
 - A palette's colors go from dark to light, and none is there twice. One that no tile uses holds
   only black.
 - Seams are counted within a picture, and never between pictures or around a picture's border.

@@ -8,6 +8,7 @@ penalty for steps across tile edges.
     ./tilepal level.png hero.png --out tiles
     ./tilepal level.png hero.png --out tiles --palettes 4 --colors 8 --lock 000000,ff0044
     ./tilepal level.png hero.png --out tiles --share --max-tiles 512
+    ./tilepal level.png hero.png --out tiles --depth 5
 
 | Option | Default | Meaning |
 |-|-|-|
@@ -15,6 +16,7 @@ penalty for steps across tile edges.
 | `-t`, `--tile` | 8 | A tile's width and height in pixels, up to 256 |
 | `-p`, `--palettes` | 8 | How many palettes there are, up to 256 |
 | `-c`, `--colors` | 16 | The entries in each palette, from 2 to 256, counting a transparent one |
+| `--depth` | 8 | The display's bits for each of red, green and blue, from 1 to 8 |
 | `-l`, `--lock` | | Colors that must come back exactly, wherever a pixel has one. It can be repeated |
 | `--reserve-zero` | | Keeps index 0 for transparency even if no pixel needs it |
 | `-s`, `--seam-weight` | 2 | How much seams count, from 0 to 100 |
@@ -42,6 +44,9 @@ With `--share --max-tiles 512`, 40 backdrops of 320 by 224 take 3 to 6 seconds, 
 with 100,000 different places takes 20 seconds to a minute, and several times that many can take
 minutes. Fewer `--rounds` shorten that.
 
+Below `--depth 8`, a run takes up to about four times as long, so that game takes 5 to 8 seconds. It
+begins with 100 rounds at 8 bits, in which no tiles are merged, and `--rounds` doesn't shorten those.
+
 ## What it writes
 Tiles go row by row from the top left, and so do the pixels in a tile.
 
@@ -57,6 +62,17 @@ Tiles go row by row from the top left, and so do the pixels in a tile.
 If any pixel is transparent, so is index 0 of every palette. A picture that isn't a whole number of
 tiles is padded with transparent pixels, so that takes up index 0 too. If that's the only reason, and
 `--reserve-zero` isn't given, a warning names the first such picture.
+
+## A display's depth
+With `--depth N`, a channel has the levels 0 to T, where T is 2^N − 1. Level k shows as k × 255 / T,
+rounded to the nearest whole number, so 3 bits show 0, 36, 73, 109, 146, 182, 219 and 255. The palettes
+only have colors whose three channels are among those, and none has a color twice. palettes.bin holds
+each channel as it shows, so its top N bits are its level. The penalty is still measured against the
+original pictures. A palette may have entries to spare, when more colors wouldn't lower the penalty.
+
+Art that's kept exactly at 8 bits still is, if the display can show all of its colors. A locked color
+is never rounded: if a pixel has one that the display can't show, the command names its tile, exits
+with 1 and writes nothing.
 
 ## Sharing tiles
 A *place* is a tile-sized square of a picture. With `--share`, NAME.tiles holds each of the picture's
@@ -131,11 +147,16 @@ be saved. They're about runs that finish, so they don't rule out a crash.
 - In the first layout, and after every round, each tile's palette has that tile's locked colors. So
   they come back exactly. If no first layout is found, nothing is saved. With `--share`, this rests on
   a check that's listed below.
+- The display can show every color in palettes.bin and in the previews' rows, at the `--depth` that was
+  given. The layout that they're made from has no color twice in a palette.
 - With `--share`, the map has four bytes for each place, and names only tiles that are stored. With
   `--no-flips` too, its flips are all 0.
-- Unless the command says that its search gave up, it only calls a tile unsatisfied if no layout could
-  meet all of the locks. A tile that's said to have more locked colors than a palette holds does have.
-  Both take it as given whether index 0 is kept for transparency. Deciding that is only tested.
+- A lock is refused for `--depth` just when a tile has a locked color that the display can't show, and
+  the tile that's reported has one. That it's the first is only tested.
+- Otherwise, unless the command says that its search gave up, it only calls a tile unsatisfied if no
+  layout could meet all of the locks. A tile that's said to have more locked colors than a palette
+  holds does have. Both take it as given whether index 0 is kept for transparency. Deciding that is
+  only tested.
 - The preview's rows have just the pixels that those files draw. Compressing the rows and wrapping
   them as a PNG are only tested.
 - A round is kept only if it lowers the penalty, as that's defined above. So the result is better than
@@ -163,6 +184,9 @@ be saved. They're about runs that finish, so they don't rule out a crash.
 - That the search finds good layouts. It's compared with the plain one in src/plain.tests, on generated
   pictures. slow/timed_run.py checks that large runs write the same files as the untuned program did.
   Its own quick sums can pass over a good round, but can't keep a bad one.
+- That art stays exact below 8 bits, and that `--depth` beats rounding an 8-bit run's palettes by hand.
+  The search starts from those rounded palettes, but gives each pixel its nearest color again, which
+  can add to the seams. So where rounding costs very little, it can end slightly worse.
 - That the search for room for locked colors finds it. It's compared with brute force on small
   cases, and has to find hidden palettes in larger ones. It may give up on locks that could be met,
   and then says so. That's likeliest if there's no palette to spare, or if the palettes that the tiles
@@ -176,4 +200,5 @@ be saved. They're about runs that finish, so they don't rule out a crash.
 - That a folder with a palettes.bin only has maps and tiles that were made for it. The tests try
   generated series of runs, two runs at once, and a kill or a failing disk at each file operation.
 - test/real_size.py checks the built program's files with a separate reader, on over 4,000 tiles.
-  It runs `--share` on 40 backdrops and on 7,000 places, and stops the program with signals as it saves.
+  It runs `--share` on 40 backdrops and on 7,000 places, and `--depth` on 11,200 tiles. It also stops
+  the program with signals as it saves.
