@@ -68,7 +68,7 @@ With `--depth N`, a channel has the levels 0 to T, where T is 2^N − 1. Level k
 rounded to the nearest whole number, so 3 bits show 0, 36, 73, 109, 146, 182, 219 and 255. The palettes
 only have colors whose three channels are among those, and none has a color twice. palettes.bin holds
 each channel as it shows, so its top N bits are its level. The penalty is still measured against the
-original pictures. A palette may have entries to spare, when more colors wouldn't lower the penalty.
+original pictures. A palette has entries to spare if the search finds no use for more colors.
 
 Art that's kept exactly at 8 bits still is, if the display can show all of its colors. A locked color
 is never rounded: if a pixel has one that the display can't show, the command names its tile, exits
