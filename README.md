@@ -137,7 +137,8 @@ plus the seam error times `--seam-weight`. The search lowers it, but may not fin
 
 ## How far it's checked
 The proofs start from the pixels that the PNG reader returns, and end at the bytes that are passed to
-be saved. They're about runs that finish, so they don't rule out a crash.
+be saved. They're about runs that finish, so they don't rule out a crash. A *layout* is the palettes,
+and the choice of one for each tile. The rounds start from a first layout, and try to improve it.
 
 **Proved**
 - Read as above, palettes.bin, NAME.map and NAME.tiles draw each opaque pixel of a picture, in its own
@@ -147,21 +148,20 @@ be saved. They're about runs that finish, so they don't rule out a crash.
 - In the first layout, and after every round, each tile's palette has that tile's locked colors. So
   they come back exactly. If no first layout is found, nothing is saved. With `--share`, this rests on
   a check that's listed below.
-- The display can show every color in palettes.bin and in the previews' rows, at the `--depth` that was
-  given. The layout that they're made from has no color twice in a palette.
+- The display can show every color in palettes.bin and in the previews, at the `--depth` that was
+  given. No palette has a color twice.
 - With `--share`, the map has four bytes for each place, and names only tiles that are stored. With
   `--no-flips` too, its flips are all 0.
-- A lock is refused for `--depth` just when a tile has a locked color that the display can't show, and
-  the tile that's reported has one. That it's the first is only tested.
-- Otherwise, unless the command says that its search gave up, it only calls a tile unsatisfied if no
-  layout could meet all of the locks. A tile that's said to have more locked colors than a palette
-  holds does have. Both take it as given whether index 0 is kept for transparency. Deciding that is
-  only tested.
-- The preview's rows have just the pixels that those files draw. Compressing the rows and wrapping
-  them as a PNG are only tested.
+- A run is refused if a tile has a locked color that the display can't show. That reason is never given
+  wrongly, and the tile that's named has such a color. That it's the first is only tested.
+- If the command says that the palettes can't hold the locked colors, then no layout could. If it says
+  that one tile has too many for a palette, that tile does. This doesn't cover a search that gave up, or
+  a refusal that asks for more `--max-tiles`. Deciding whether transparency takes up index 0, which
+  leaves room for one color fewer, is only tested.
+- A preview has just the pixels that its picture's files draw. Saving those as a PNG is only tested.
 - A round is kept only if it lowers the penalty, as that's defined above. So the result is better than
-  the first layout, or is that layout. src/scoring.stet states the definition, tile by tile. That the
-  pairs it names are those that touch in the picture is only tested.
+  the first layout, or is that layout. That doesn't say how good either is. src/scoring.stet states
+  the definition, tile by tile. That its seams are between pixels that touch is only tested.
 - The only file that a run asks to remove is the folder's palettes.bin, and it saves no other output
   until that's gone. That the new palettes.bin appears last is only tested.
 
@@ -180,13 +180,15 @@ be saved. They're about runs that finish, so they don't rule out a crash.
   only tested.
 
 **Only tested**
-- Reading the options and the PNG files, the messages, palettes.png and the list of worst tiles.
+- Reading the options and the PNG files, naming each picture's files after it, the messages,
+  palettes.png and the list of worst tiles.
 - That the search finds good layouts. It's compared with the plain one in src/plain.tests, on generated
   pictures. slow/timed_run.py checks that large runs write the same files as the untuned program did.
   Its own quick sums can pass over a good round, but can't keep a bad one.
-- That art stays exact below 8 bits, and that `--depth` beats rounding an 8-bit run's palettes by hand.
-  The search starts from those rounded palettes, but gives each pixel its nearest color again, which
-  can add to the seams. So where rounding costs very little, it can end slightly worse.
+- That art stays exact below 8 bits, if the display can show its colors.
+- That `--depth` beats rounding an 8-bit run's palettes by hand, on two painted pictures without
+  `--share`. Where rounding costs very little, it can end slightly worse. With `--max-tiles` it can end
+  far worse, on art that uses one drawing in several colorings. REVIEWS.md has an example.
 - That the search for room for locked colors finds it. It's compared with brute force on small
   cases, and has to find hidden palettes in larger ones. It may give up on locks that could be met,
   and then says so. That's likeliest if there's no palette to spare, or if the palettes that the tiles
