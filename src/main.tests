@@ -810,3 +810,40 @@ test "art that only the rounds make exact is exact at its display's depth too" w
     expect run_command(command).stdout.contains("\npenalty 0 ") and preview_of("e") == art
   })
 }
+
+// What a place looks like: a square on a ground, or four rows of one color over four of another.
+type Place = boxed(Pixel, Pixel) | halved(Pixel, Pixel)
+
+fn row_of_places(places: [Place]) -> Picture {
+  Picture.drawn(8 * places.size, 8, (x, y) => match places[x / 8] {
+    :boxed(inside, ground) => if 2 <= x % 8 <= 5 and 2 <= y <= 5 { inside } else { ground }
+    :halved(upper, lower) => if y < 4 { upper } else { lower }
+  })
+}
+
+test "recolored art is exact, however large its palettes are" with scenarios {
+  with_tool(() => {
+    art = row_of_places([
+      :boxed(0x800000, 0x000000),
+      :halved(0xff0000, 0x800000),
+      :boxed(0x008000, 0x000000),
+      :halved(0x00ff00, 0x008000),
+    ])
+
+    write_file("t.png", png.encode(art))
+    colors = each("", "-c 3", "-c 4", "-c 5", "-c 256")
+    expect run_command("t.png -o out --share --max-tiles 2 {colors}").stdout
+      .ends_with("\npenalty 0 = color error 0 + 2 x seam error 0\nt: 2 tiles stored for 4 places\n")
+    expect preview_of("t") == art
+  })
+}
+
+test "a palette has from 2 to 256 colors" with scenarios {
+  with_tool(() => {
+    write_file("t.png", "hello")
+    command = "t.png -o out {each("", "--share --max-tiles 2")}"
+    expect run_command("{command} -c 256") == refusal(2, "t.png: it isn't a PNG file")
+    expect run_command("{command} -c {each(1, 257)}")
+      == refusal(2, "--colors must be 2 to 256 (see --help)")
+  })
+}
