@@ -97,6 +97,21 @@ def palette_art(size, ink_count=64, palette_count=8, entries=16, in_a_tile=(1, 8
     return [[rng.choice(tiles[y // TILE][x // TILE]) for x in range(size)] for y in range(size)]
 
 
+def level(seed, colorings, fewest_shades):
+    """Each place is one of 30 drawings, and each band of columns has its own coloring."""
+    rng = random.Random(seed)
+    colorings = [[tuple(bytes.fromhex(word)) for word in line.split()] for line in colorings]
+    shades = [rng.sample(range(4), rng.randint(fewest_shades, 4)) for _ in range(30)]
+    drawings = [rng.choices(own, k=TILE * TILE) for own in shades]
+    places = [rng.choices(drawings, k=40) for _ in range(28)]
+
+    def pixel(x, y):
+        shade = places[y // TILE][x // TILE][y % TILE * TILE + x % TILE]
+        return colorings[x * len(colorings) // 320][shade]
+
+    return [[pixel(x, y) for x in range(320)] for y in range(224)]
+
+
 def every_color(picture):
     return ",".join(sorted({bytes(pixel).hex() for row in picture for pixel in row}))
 
@@ -204,6 +219,14 @@ write_png("master", art)
 for options in [["-p", "14", "-l", every_color(art)], ["-l", every_color(art)], []]:
     run("master.png", "-o", "master", *options)
     assert checked_penalty(Path("master"), "master", art, 16, []) == 0
+
+# A level in four colorings needs just a tile for each drawing, however large the palettes are.
+art = level(1, [f"000000 {hue.replace('x', '5')} {hue.replace('x', 'a')} {hue.replace('x', 'f')}"
+                for hue in ["xx0000", "00xx00", "0000xx", "xxxx00"]], fewest_shades=2)
+write_png("level", art)
+for entries in [4, 8, 16, 256]:
+    run("level.png", "-o", "recolored", "--share", "--max-tiles", "30", "-c", str(entries))
+    assert checked_penalty(Path("recolored"), "level", art, entries, [], 30) == 0, entries
 
 # A backdrop of 1,120 different places is brought within 256 tiles, and no round makes it worse.
 art = backdrop(0)
