@@ -33,12 +33,16 @@ None.
 - A locked color that no pixel has gets a warning, and takes no slot, even if the display can't show it.
 - The warning about padding comes after those about unused locks, and before any refusal of a tile.
 - If the tiles' own colors can be fitted into the palettes by a short search, the art is kept exactly,
-  unless the display can't show them, or one of the run's pictures has to be brought within
-  `--max-tiles`.
+  unless the display can't show them. If a picture has to be brought within `--max-tiles`, that search
+  also has to line up the palettes of its drawings.
 - Below `--depth 8`, the first layout is the rounded result of a search at 8 bits, even with
   `--rounds 0`. The summary doesn't count that search's rounds.
 - A palette's colors go from dark to light, and none is there twice. One that no tile uses holds
   only black.
+- With `--max-tiles`, a palette may have colors that no pixel is drawn in, to give its others the
+  indices that a shared tile needs.
+- A run may refine several first layouts, with up to `--rounds` for each, and keeps the best result.
+  The summary's rounds and starting penalty are those of that result.
 - Seams are counted within a picture, and never between pictures or around a picture's border.
 - Every kind of PNG is read. 16-bit samples are rounded to 8 bits, and gamma and profiles are ignored.
   Only the still picture of an animated PNG is read.

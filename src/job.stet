@@ -26,6 +26,19 @@ pub fn Job.capacity(self) -> Int {
 // The pixels in a tile.
 pub fn Job.area(self) -> Size { @sheet.tile_size * @sheet.tile_size }
 
+// Whether a palette could hold each tile's colors, and the palettes all of the art's. Painted art
+// is ruled out by one of its first tiles.
+pub fn Job.has_few_colors(self) -> Bool {
+  var all = Set<Color>()
+  for at in 0..@sheet.tile_count() {
+    colors = @sheet.colors_where(at, _ => true)
+    all.extend(colors)
+    if colors.size > @capacity() or all.size > @palette_count * @capacity() { return false }
+  }
+
+  true
+}
+
 // Whether the layout has the job's count of palettes, and a choice for each tile.
 pub spec fn Job.is_shape_of(self, layout: Layout) -> Bool {
   layout.palettes.size == @palette_count and layout.choices.size == @locks.set_of_tile.size

@@ -14,8 +14,8 @@ import ./output
 import ./packing { Unplaced }
 import ./png
 import ./refine { Refined }
-import ./rounding
 import ./scoring
+import ./search
 import ./sharing { Crowded, Sharing, TileLimit }
 import ./sheet { Sheet, TileSize }
 import ./start
@@ -388,7 +388,7 @@ fn run(options: Options) {
   // What's saved is the files of the refined layout, for the job that was read.
   claim before output.files(job, layout, _, _) {
     (last read_job returned given and identical(given, job))
-      and (last refine.refine returned refined and refined.layout == layout)
+      and (last search.best_layout returned refined and refined.layout == layout)
   }
 
   claim before save(_, _, _, saved) { last output.files returned made and made == saved }
@@ -415,7 +415,7 @@ fn run(options: Options) {
     }
   }
 
-  refined = refine.refine(job, rounding.starting_layout(job, first, options.rounds), options.rounds)
+  refined = search.best_layout(job, first, options.rounds)
   files = output.files(job, refined.layout, names, options.worst)
   save(options.pictures, options.out, names, files) catch io.Error(e) {
     fail Failure.write_failed("the output is incomplete: {e.unquoted()}")

@@ -794,7 +794,7 @@ test "a lock that it can show comes back, and one that no pixel has is only poin
   })
 }
 
-test "art that only the rounds make exact is exact at its display's depth too" with scenarios {
+test "one tile in two colorings is exact at its display's depth too" with scenarios {
   with_tool(() => {
     (magenta, yellow, green) = (Pixel(0xff00ff), Pixel(0xffff00), Pixel(0x00ff00))
     top: List<Pixel> = [magenta, yellow, green, magenta, magenta, yellow]
@@ -806,7 +806,6 @@ test "art that only the rounds make exact is exact at its display's depth too" w
 
     write_file("e.png", png.encode(art))
     command = "e.png -o out -t 2 -p 4 -c 6 --share --max-tiles 1 --depth {each(8, 1)}"
-    expect not run_command("{command} -r 0").stdout.contains("\npenalty 0 ")
     expect run_command(command).stdout.contains("\npenalty 0 ") and preview_of("e") == art
   })
 }

@@ -14,7 +14,7 @@ import ./sharing { Sharing }
 pub fn merge(job: Job, sharing: Sharing, take layout: Layout) -> Layout {
   claim result.palettes == layout.palettes
 
-  if sharing.pictures.all(repeats => repeats.motifs.count() <= sharing.max_tiles) { return layout }
+  if not sharing.is_over_limit() { return layout }
   kit = Kit(job, layout)
   parts = parallel.filled_by(job.sheet.frames.size, picture => {
     merge_picture(job, sharing, layout, kit, picture)

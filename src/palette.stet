@@ -103,6 +103,11 @@ pub fn rounded(colors: [Color], bits: Depth) -> Palette {
   tidied(colors.map(shade => depth.nearest(bits, shade)))
 }
 
+// The order is that of a palette.
+pub fn dark_to_light(colors: [Color]) -> List<Color> {
+  colors.sorted_by(shade => (brightness(shade), shade))
+}
+
 fn brightness(shade: Color) -> Int {
   299 * Int(color.red(shade)) + 587 * Int(color.green(shade)) + 114 * Int(color.blue(shade))
 }

@@ -5,14 +5,12 @@ import ./color { Color, Pixel }
 import ./job { Job }
 import ./picture { Picture }
 import ./refine
-import ./rounding
 import ./samples
+import ./search
 import ./sharing { Sharing }
 import ./start
 
-fn converted(job: Job) -> refine.Refined {
-  refine.refine(job, rounding.starting_layout(job, start.first_layout(job), 100), 100)
-}
+fn converted(job: Job) -> refine.Refined { search.best_layout(job, start.first_layout(job), 100) }
 
 fn penalty(job: Job) -> Int { refine.penalty_of(job, converted(job).layout) }
 

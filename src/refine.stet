@@ -14,6 +14,8 @@ import ./tying
 // `penalties` has the penalty of the first layout, and then of each round that was kept.
 pub data Refined { layout: Layout, penalties: List<Int>, rounds_tried: Size }
 
+pub fn Refined.penalty(self) -> Int { @penalties[@penalties.size - 1] }
+
 pub fn penalty_of(job: Job, layout: Layout) -> Int {
   claim result == true_penalty(job, layout)
 

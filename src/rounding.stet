@@ -49,7 +49,7 @@ fn could_be_exact(job: Job) -> Bool {
   }
 }
 
-fn rounded(job: Job, layout: Layout) -> Layout {
+pub fn rounded(job: Job, layout: Layout) -> Layout {
   proved require job.locks.can_be_shown(job.depth)
   claim result.suits(job.depth)
   claim if job.is_met_by(layout) { job.is_met_by(result) }

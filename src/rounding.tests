@@ -4,6 +4,7 @@ import ./picture { Picture }
 import ./sharing { Sharing }
 import ./plain
 import ./samples
+import ./search
 import ./start
 
 fn is_shown(bits: Int, shade: Color) -> Bool {
@@ -13,7 +14,7 @@ fn is_shown(bits: Int, shade: Color) -> Bool {
 }
 
 fn refined(job: Job, first: Layout, rounds: Size) -> Layout {
-  refine.refine(job, starting_layout(job, first, rounds), rounds).layout
+  search.best_layout(job, first, rounds).layout
 }
 
 test "at any round, the palettes have different colors that the display can show" (seed: u64) {
@@ -58,4 +59,20 @@ test "art that's exact at 8 bits is exact on a display that can show it" (seed: 
   if refine.penalty_of(full, refined(full, first, rounds)) == 0 {
     expect refine.penalty_of(job, refined(job, first, rounds)) == 0
   }
+}
+
+test "the usual start is exact at a display's depth if rounds at 8 bits make it so" {
+  (magenta, yellow, green) = (Pixel(0xff00ff), Pixel(0xffff00), Pixel(0x00ff00))
+  top: List<Pixel> = [magenta, yellow, green, magenta, magenta, yellow]
+  art = Picture {
+    width: 6,
+    height: 2,
+    pixels: top + [yellow, magenta, magenta, green, yellow, magenta],
+  }
+
+  unshared = samples.job_of(2, [art], 4, 6)
+  job = Job { ..unshared, depth: 1, sharing: Sharing(unshared.sheet, unshared.locks, true, 1) }
+  first = start.first_layout(job)
+  expect refine.penalty_of(job, starting_layout(job, first, 0)) > 0
+  expect refine.penalty_of(job, starting_layout(job, first, 100)) == 0
 }

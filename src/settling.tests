@@ -7,8 +7,8 @@ import ./output
 import ./picture { Picture }
 import ./plain
 import ./refine
-import ./rounding
 import ./samples
+import ./search
 import ./sharing { Sharing }
 import ./start
 import ./png
@@ -187,7 +187,7 @@ fn check_rounds(job: Job) {
   first = start.first_layout(job)
   var penalties = List<Int>()
   for rounds in [0, 1, 4] {
-    refined = refine.refine(job, rounding.starting_layout(job, first, rounds), rounds)
+    refined = search.best_layout(job, first, rounds)
     made = output.files(job, refined.layout, ["a", "b"], 0)
     penalties.push(check_picture(job, made, 0) + check_picture(job, made, 1))
     expect refined.penalties.last() == penalties.last()

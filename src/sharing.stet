@@ -34,6 +34,11 @@ pub fn Sharing.new(sheet: Sheet, locks: Locks, has_flips: Bool, max_tiles: TileL
   Sharing { has_flips, max_tiles, pictures }
 }
 
+// Whether any picture has more motifs than it may store tiles.
+pub fn Sharing.is_over_limit(self) -> Bool {
+  @pictures.any(repeats => repeats.motifs.count() > @max_tiles)
+}
+
 fn Repeats.of(
   sheet: Sheet,
   locks: Locks,
