@@ -846,3 +846,13 @@ test "a palette has from 2 to 256 colors" with scenarios {
       == refusal(2, "--colors must be 2 to 256 (see --help)")
   })
 }
+
+test "a stray pixel costs only its own error" with scenarios {
+  with_tool(() => {
+    art = row_of_places([:halved(0x000000, 0x00ffff), :halved(0x0000ff, 0x00ff00)])
+    write_file("u.png", png.encode(Picture { ..art, pixels: [Pixel(0x010000)] + art.pixels[1..] }))
+    expect run_command("u.png -o out -c 2 {each("", "--share")}").stdout.lines()[2]
+      == "penalty 3 = color error 3 + 2 x seam error 0"
+    expect preview_of("u") == art
+  })
+}
