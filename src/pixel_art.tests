@@ -8,6 +8,7 @@ import ./refine
 import ./samples
 import ./search
 import ./sharing { Sharing }
+import ./sheet { Edge }
 import ./start
 
 fn converted(job: Job) -> refine.Refined { search.best_layout(job, start.first_layout(job), 100) }
@@ -81,4 +82,72 @@ test "recolored art is exact if there's a palette for each coloring and a tile f
   var rng = random.new(seed)
   art = recolored(edit rng)
   expect penalty(art.job(edit rng)) == 0
+}
+
+// The penalty, by README.md, of drawing the job's pictures as these.
+fn penalty_if_drawn(job: Job, pictures: [Picture]) -> Int {
+  (sheet, drawn) = (job.sheet, samples.sheet_of(size, pictures))
+  var sum = 0
+  for at in 0..sheet.tile_count() {
+    (own, shown) = (sheet.pixels(at), drawn.pixels(at))
+    for i, pixel in own { sum += color.shift(pixel, shown[i]).strength() }
+    for edge in [Edge.left, Edge.top] {
+      other = sheet.neighbor(at, edge) else continue
+      sheet.each_pair(edge, (here, there) => {
+        across = sheet.pixels(other)[there]
+        if own[here] == color.transparent or across == color.transparent { return }
+        step = color.shift(drawn.pixels(other)[there], shown[here])
+        sum += job.seam_weight * step.minus(color.shift(across, own[here])).strength()
+      })
+    }
+  }
+
+  sum
+}
+
+// Moves one channel of up to ten pixels by up to three.
+fn with_strays(edit rng: random.Rng, pictures: [Picture]) -> List<Picture> {
+  var changed = copy pictures
+  for _ in 0..1 + rng.below(10) {
+    number = rng.below(changed.size)
+    at = rng.below(changed[number].pixels.size)
+    pixel = pictures[number].pixels[at]
+    if pixel == color.transparent { continue }
+    changed[number].pixels[at] = pixel ^ u32((1 + rng.below(3)) << (8 * rng.below(3)))
+  }
+
+  changed
+}
+
+// Each tile has some colors of one of a few palettes, which overlap and are full.
+fn full_palettes(edit rng: random.Rng, palette_count: Int, entries: Int) -> Picture {
+  inks = random_coloring(edit rng, entries * (2 + rng.below(4)), false)
+  palettes = List.filled_by(palette_count, _ => rng.sample(inks, entries))
+  (columns, rows) = (2 + rng.below(8), 2 + rng.below(8))
+  tiles = List.filled_by(columns * rows, _ => {
+    rng.sample(palettes[rng.below(palette_count)], 1 + rng.below(entries))
+  })
+
+  Picture.drawn(size * columns, size * rows, (x, y) => {
+    colors = tiles[y / size * columns + x / size]
+    colors[(x % size + y % size * size) % colors.size]
+  })
+}
+
+test "stray pixels cost no more than drawing the art without them" (seed: u64) {
+  set_time_limit(120s)
+  var rng = random.new(seed)
+  (palette_count, entries) = (1 + rng.below(5), 2 + rng.below(5))
+  art = full_palettes(edit rng, palette_count, entries)
+  locked = List.filled_by(rng.below(3), i => Color(art.pixels[i]))
+  job = samples.job_of(size, with_strays(edit rng, [art]), palette_count, entries, locked: locked)
+  expect penalty(job) <= penalty_if_drawn(job, [art])
+}
+
+test "so they do in recolored art, with a tile for each drawing" (seed: u64) {
+  set_time_limit(120s)
+  var rng = random.new(seed)
+  art = recolored(edit rng)
+  job = Recolored { ..art, pictures: with_strays(edit rng, art.pictures) }.job(edit rng)
+  expect penalty(job) <= penalty_if_drawn(job, art.pictures)
 }

@@ -87,14 +87,18 @@ def backdrop(seed, width=320, height=224):
     return picture
 
 
-def palette_art(size, ink_count=64, palette_count=8, entries=16, in_a_tile=(1, 8)):
+def palette_art(size, ink_count=64, palette_count=8, entries=16, in_a_tile=(1, 8), full_first=False):
     """Each tile uses some colors from one of a few hidden palettes, which overlap."""
     rng = random.Random(1)
     inks = [tuple(rng.randbytes(3)) for _ in range(ink_count)]
     palettes = [rng.sample(inks, entries) for _ in range(palette_count)]
     across = range(size // TILE)
     tiles = [[rng.sample(rng.choice(palettes), rng.randint(*in_a_tile)) for _ in across] for _ in across]
-    return [[rng.choice(tiles[y // TILE][x // TILE]) for x in range(size)] for y in range(size)]
+    picture = [[rng.choice(tiles[y // TILE][x // TILE]) for x in range(size)] for y in range(size)]
+    if full_first:
+        for i in range(TILE * TILE):
+            picture[i // TILE][i % TILE] = palettes[0][i % entries]
+    return picture
 
 
 def level(seed, colorings, fewest_shades):
@@ -219,6 +223,16 @@ write_png("master", art)
 for options in [["-p", "14", "-l", every_color(art)], ["-l", every_color(art)], []]:
     run("master.png", "-o", "master", *options)
     assert checked_penalty(Path("master"), "master", art, 16, []) == 0
+
+# Pixels whose red is off by 1 cost no more than drawing the art without them.
+art, rng = palette_art(256, full_first=True), random.Random(2)
+for spots in [[], [(3, 3)], *([(rng.randrange(256), rng.randrange(256)) for _ in range(10)] for _ in range(3))]:
+    flawed = [list(row) for row in art]
+    for x, y in spots:
+        flawed[y][x] = (art[y][x][0] ^ 1, *art[y][x][1:])
+    write_png("flawed", flawed)
+    run("flawed.png", "-o", "flawed")
+    assert checked_penalty(Path("flawed"), "flawed", flawed, 16, []) <= penalty_of(flawed, art, []), spots
 
 # A level in four colorings needs just a tile for each drawing, however large the palettes are.
 art = level(1, [f"000000 {hue.replace('x', '5')} {hue.replace('x', 'a')} {hue.replace('x', 'f')}"
