@@ -35,6 +35,8 @@ None.
 - If the tiles' own colors can be fitted into the palettes by a short search, the art is kept exactly,
   unless the display can't show them. If a picture has to be brought within `--max-tiles`, that search
   also has to line up the palettes of its drawings.
+- Art that would be exact but for a few stray pixels is drawn as if it had none, unless the search
+  finds a lower penalty. A pixel of a locked color is never taken for a stray.
 - Below `--depth 8`, the first layout is the rounded result of a search at 8 bits, even with
   `--rounds 0`. The summary doesn't count that search's rounds.
 - A palette's colors go from dark to light, and none is there twice. One that no tile uses holds

@@ -1,11 +1,13 @@
 // The whole search. Rounds only make small changes, so they can't find the way from the usual start
 // to what some sorts of pixel art need. This gives those sorts starts of their own.
+import parallel
 import ./job { Job }
 import ./layout { Layout }
 import ./recoloring
 import ./refine { Refined, penalty_of, true_penalty }
 import ./rounding
-import ./settling
+import ./start
+import ./strays
 
 // Refines the usual start, and each other one that's better. It returns the best result, so another
 // start can't make a run worse. No picture may have more kinds than the limit.
@@ -17,14 +19,14 @@ pub fn best_layout(job: Job, first: Layout, max_rounds: Size) -> Refined {
   usual = rounding.starting_layout(job, first, max_rounds)
   to_beat = penalty_of(job, usual)
   others = if to_beat == 0 { [] } else { other_starts(job) }
-  if others.first_where(start => penalty_of(job, start) == 0) is some(exact) {
+  if others.first_where(other => penalty_of(job, other) == 0) is some(exact) {
     return refine.refine(job, exact, max_rounds)
   }
 
   var best = refine.refine(job, usual, max_rounds)
-  for start in others {
-    if penalty_of(job, start) >= to_beat { continue }
-    refined = refine.refine(job, start, max_rounds)
+  for other in others {
+    if penalty_of(job, other) >= to_beat { continue }
+    refined = refine.refine(job, other, max_rounds)
     if refined.penalty() < best.penalty() { best = refined }
   }
 
@@ -33,9 +35,25 @@ pub fn best_layout(job: Job, first: Layout, max_rounds: Size) -> Refined {
 
 fn other_starts(job: Job) -> List<Layout> {
   proved require job.locks.can_be_shown(job.depth)
-  claim every start in result { start.suits(job.depth) and job.is_met_by(start) }
+  claim every other in result { other.suits(job.depth) and job.is_met_by(other) }
 
-  if not job.has_few_colors() { return [] }
-  draft = recoloring.layout_for(job) else return []
-  [rounding.rounded(job, draft)]
+  drafts(job).map(draft => rounding.rounded(job, draft))
+}
+
+// Returns layouts that would keep the art exactly at 8 bits, or would but for its stray pixels.
+fn drafts(job: Job) -> List<Layout> {
+  var found = List<Layout>()
+  if job.has_few_colors() and recoloring.layout_for(job) is some(draft) { found.push(draft) }
+  for draft in parallel.map(strays.guesses(job), guess => exact_draft(strays.cleaned(job, guess))) {
+    if draft is some(own) { _ = found.push_unique(own) }
+  }
+
+  found
+}
+
+fn exact_draft(job: Job) -> Layout? {
+  proved require job.locks.are_for(job.sheet)
+
+  if not job.has_few_colors() { return none }
+  recoloring.layout_for(job) else start.exact_layout(job)
 }

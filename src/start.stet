@@ -77,7 +77,7 @@ pub fn first_layout(job: Job) -> Layout fails Unplaced {
 }
 
 // Art that was drawn with a few palettes can often be kept exactly, which is to lock every color.
-fn exact_layout(job: Job) -> Layout? {
+pub fn exact_layout(job: Job) -> Layout? {
   proved require job.locks.are_for(job.sheet)
   claim if result is some(layout) { job.is_met_by(layout) }
 
