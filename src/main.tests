@@ -856,3 +856,24 @@ test "a stray pixel costs only its own error" with scenarios {
     expect preview_of("u") == art
   })
 }
+
+test "--depth keeps the shapes that rounding by hand keeps" with scenarios {
+  with_tool(() => {
+    art = row_of_places([
+      :boxed(0xa2a22d, 0xd8d83c),
+      :boxed(0x902d51, 0xc03c6c),
+      :boxed(0x902d51, 0x300f1b),
+    ])
+
+    command = "s.png -o out --share --max-tiles 2 --depth 5"
+    expect run_command(command) == refusal(2, "s.png: no such file or folder")
+    write_file("s.png", png.encode(art))
+    expect printed_penalty(run_command(command)) <= 11232
+    shown = preview_of("s")
+    expect every place in 0..3 { shown.row(3)[8 * place] != shown.row(3)[8 * place + 3] }
+  })
+}
+
+fn printed_penalty(result: CommandResult) -> Int {
+  result.stdout.lines()[2].words().get(1)?.to_int() else panic("the third line has the penalty")
+}

@@ -242,6 +242,18 @@ for entries in [4, 8, 16, 256]:
     run("level.png", "-o", "recolored", "--share", "--max-tiles", "30", "-c", str(entries))
     assert checked_penalty(Path("recolored"), "level", art, entries, [], 30) == 0, entries
 
+# At 3 bits, two of the darker coloring's shades round to one. It still gets a color for each.
+colorings = ["273121 4f6243 769365 9ec487", "1b1215 36252b 513841 6c4b57"]
+by_hand = ["242424 496d49 6d926d 92b692", "240024 242424 494949 6d4949"]
+for seed in range(3):
+    art = level(seed, colorings, fewest_shades=4)
+    write_png("level", art)
+    for depth, most in [(8, 0), (3, penalty_of(art, level(seed, by_hand, fewest_shades=4), []))]:
+        run("level.png", "-o", "recolored", "--share", "--max-tiles", "30", "--depth", str(depth))
+        found = checked_penalty(Path("recolored"), "level", art, 16, [], 30)
+        assert found <= most, (seed, depth, found, most)
+        check_palettes(Path("recolored"), 16, depth)
+
 # A backdrop of 1,120 different places is brought within 256 tiles, and no round makes it worse.
 art = backdrop(0)
 write_png("meadow", art)
