@@ -4,6 +4,7 @@ import random
 import ./color { Color, Pixel }
 import ./job { Job }
 import ./picture { Picture }
+import ./plain
 import ./refine
 import ./samples
 import ./search
@@ -24,12 +25,18 @@ fn random_coloring(edit rng: random.Rng, shade_count: Int, has_black: Bool) -> L
   var colors = Set<Color>()
   if has_black { _ = colors.add(0) }
   while colors.size < shade_count { _ = colors.add(u32(rng.below(1 << 24))) }
-  colors.keys().sorted_by(shade => {
-    (
-      299 * Int(color.red(shade)) + 587 * Int(color.green(shade)) + 114 * Int(color.blue(shade)),
-      shade,
-    )
-  })
+  colors.keys().sorted_by(lightness)
+}
+
+fn lightness(shade: Color) -> (Int, Color) {
+  (
+    299 * Int(color.red(shade)) + 587 * Int(color.green(shade)) + 114 * Int(color.blue(shade)),
+    shade,
+  )
+}
+
+fn goes_dark_to_light(colors: [Color]) -> Bool {
+  every i in 1..colors.size { lightness(colors[i - 1]) < lightness(colors[i]) }
 }
 
 const size = 4
@@ -150,4 +157,78 @@ test "so they do in recolored art, with a tile for each drawing" (seed: u64) {
   art = recolored(edit rng)
   job = Recolored { ..art, pictures: with_strays(edit rng, art.pictures) }.job(edit rng)
   expect penalty(job) <= penalty_if_drawn(job, art.pictures)
+}
+
+fn each_channel(shade: Color, change: fn(u8) -> u8) -> Color {
+  color.rgb(change(color.red(shade)), change(color.green(shade)), change(color.blue(shade)))
+}
+
+fn by_hand(shade: Color, bits: Int) -> Color {
+  each_channel(shade, value => plain.nearest_level(bits, F64(value)))
+}
+
+fn repainted(pictures: [Picture], change: fn(Color) -> Color) -> List<Picture> {
+  pictures.map(picture => Picture {
+    ..picture,
+    pixels: picture.pixels.map(pixel => if pixel == color.transparent {
+      pixel
+    } else {
+      Pixel(change(pixel))
+    }),
+  })
+}
+
+test "--depth is never worse than rounding exact palettes by hand, if that breaks no rule" (
+  seed: u64,
+) {
+  set_time_limit(120s)
+  var rng = random.new(seed)
+  (art, bits) = (recolored(edit rng), 1 + rng.below(7))
+  job = art.job(edit rng)
+  palettes = converted(job).layout.palettes
+  if palettes.all(colors => goes_dark_to_light(colors.map(shade => by_hand(shade, bits)))) {
+    expect penalty(Job { ..job, depth: bits })
+      <= penalty_if_drawn(job, repainted(art.pictures, shade => by_hand(shade, bits)))
+  }
+}
+
+// The art's colors are each less than a level from those of a hidden answer, so rounding them often
+// repeats a color or changes their order.
+test "if rounding would break a rule, each shade of a coloring still gets a near color" (
+  seed: u64,
+) {
+  set_time_limit(120s)
+  var rng = random.new(seed), answers = Map<Color, Color>(), colorings = List<List<Color>>()
+  bits = 2 + rng.below(4)
+  reach = 255 / (2.pow(bits) - 1) * 3 / 4
+  while colorings.size < 3 {
+    base = List.filled_by(3, _ => rng.below(256 - 3 * reach))
+    answer = List
+      .filled_by(4, _ => {
+        near = base.map(value => u8(value + rng.below(3 * reach)))
+        by_hand(color.rgb(near[0], near[1], near[2]), bits)
+      })
+      .sorted_by(lightness)
+    own = answer.map(shade => each_channel(shade, value => {
+      u8((value + rng.between(-reach, reach)).clamp(0, 255))
+    }))
+
+    if goes_dark_to_light(answer)
+        and goes_dark_to_light(own)
+        and not own.any(shade => answers.has(shade)) {
+      for i, shade in own { answers[shade] = answer[i] }
+      colorings.push(own)
+    }
+  }
+
+  // Each column has a drawing of all four shades, and each row a coloring.
+  shades =
+    List.filled_by(5 * size * size, i => if i % (size * size) < 4 { i % 4 } else { rng.below(4) })
+  art = Picture.drawn(5 * size, 3 * size, (x, y) => {
+    colorings[y / size][shades[(x / size * size + y % size) * size + x % size]]
+  })
+
+  job = shared(samples.job_of(size, [art], 8, 16, seam_weight: 0), 5)
+  expect penalty(Job { ..job, depth: bits })
+    <= penalty_if_drawn(job, repainted([art], shade => answers[shade]))
 }
