@@ -20,6 +20,8 @@ None.
 10. With `--share`, places that I drew alike in a picture come out alike.
 11. However tiles are shared, transparency and locked colors come back exactly.
 12. Every color in my palettes and previews is one that my display can show, by `--depth`.
+13. If my art is exact at 8 bits, `--depth` is never worse than rounding those palettes by hand, so
+    long as that rounding breaks no rule. A value that's halfway between two levels rounds up.
 
 ## Other rules
 - A lock is a color, such as `ff0044`, and not a slot: every opaque pixel of just that color comes
@@ -37,8 +39,11 @@ None.
   also has to line up the palettes of its drawings.
 - Art that would be exact but for a few stray pixels is drawn as if it had none, unless the search
   finds a lower penalty. A pixel of a locked color is never taken for a stray.
-- Below `--depth 8`, the first layout is the rounded result of a search at 8 bits, even with
+- Below `--depth 8`, the usual first layout is the rounded result of a search at 8 bits, even with
   `--rounds 0`. The summary doesn't count that search's rounds.
+- If rounding would repeat or swap two colors of a palette that shares tiles, one may go to another
+  level nearby.
+- A pixel with two equally near colors in its palette may get either.
 - A palette's colors go from dark to light, and none is there twice. One that no tile uses holds
   only black.
 - With `--max-tiles`, a palette may have colors that no pixel is drawn in, to give its others the

@@ -37,4 +37,14 @@ pub fn Album.of(job: Job, shared: Sharing, picture: Size) -> Album {
   Album { colors, drawings: List.filled_by(tiles.size, motif => [Size(motif)]), spare_tiles: 0 }
 }
 
+// Whether the palettes have entries enough for the art's colors, and each picture tiles enough for
+// its drawings. If not, no layout keeps the art exactly.
+pub fn could_be_exact(job: Job) -> Bool {
+  if not job.has_few_colors() { return false }
+  shared = job.sharing else return true
+  every picture in 0..job.sheet.frames.size {
+    Album.of(job, shared, picture).drawings.size <= shared.max_tiles
+  }
+}
+
 pub fn Album.is_recolored(self) -> Bool { @drawings.size < @colors.size }

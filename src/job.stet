@@ -45,12 +45,13 @@ pub spec fn Job.is_shape_of(self, layout: Layout) -> Bool {
 }
 
 // Whether each tile's palette has that tile's locked colors, and no stand-in changes them.
-// Without --share there are no stand-ins, so every pixel has its nearest color.
+// Without --share, a stand-in can only break a tie, so every pixel has a nearest color.
 pub spec fn Job.is_met_by(self, layout: Layout) -> Bool {
   @is_shape_of(layout)
     and @locks.are_held(layout.palettes, layout.choices)
-    and (@sharing is not none or layout.stand_ins.is_empty())
-    and every at, colors in layout.stand_ins { @keeps_locks(at, colors) }
+    and every at, colors in layout.stand_ins {
+      @keeps_locks(at, colors) and (@sharing is not none or layout.has_nearest_stand_in(@sheet, at))
+    }
 }
 
 pub spec fn Job.keeps_locks(self, at: Int, stand_in: [Color]) -> Bool {

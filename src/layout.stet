@@ -16,7 +16,8 @@ pub type SeamWeight = Int where 0 <= it <= 100
 // `choices` has the number of each tile's palette.
 //
 // A tile that has to share its indices with different ones has a *stand-in*: a color for each of
-// its pixels, which is painted in that pixel's place. `stand_ins` has an empty list for any other
+// its pixels, which is painted in that pixel's place. So does one with a pixel that needs the
+// lighter of two equally near colors. `stand_ins` has an empty list for any other
 // tile, and is itself empty if they all would be.
 pub data Layout { palettes: List<Palette>, choices: List<u8>, stand_ins: List<List<Color>> = [] }
 
@@ -65,6 +66,18 @@ pub spec fn Layout.wanted(self, sheet: Sheet, at: Int, i: Int) -> Pixel {
 // How one of a tile's pixels looks.
 pub spec fn Layout.shown(self, sheet: Sheet, at: Int, i: Int) -> Pixel {
   palette.shown(@palette_of(at), @wanted(sheet, at, i))
+}
+
+// Whether each color of a tile's stand-in is in its palette, and none there is nearer to the pixel.
+pub spec fn Layout.has_nearest_stand_in(self, sheet: Sheet, at: Int) -> Bool {
+  opaque
+
+  every i, shade in @stand_in(at) {
+    own = sheet.pixel(at, i)
+    own == color.transparent
+      or (@palette_of(at).has(shade)
+        and every other in @palette_of(at) { color.apart(own, shade) <= color.apart(own, other) })
+  }
 }
 
 // Adds up each of a tile's pixels' distance from its original. A transparent one's is 0.

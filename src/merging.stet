@@ -30,6 +30,23 @@ pub fn merge(job: Job, sharing: Sharing, take layout: Layout) -> Layout {
   Layout { palettes: layout.palettes, choices, stand_ins }
 }
 
+// Returns stand-ins that would hold a layout's places to the tiles that they share now, in the
+// pictures that need to share them. The layout's choices have to be tied.
+pub fn shared_looks(job: Job, layout: Layout) -> List<List<Color>> {
+  sharing = job.sharing else return List.filled(layout.choices.size, [])
+  kit = Kit(job, layout)
+  parallel
+    .filled_by(job.sheet.frames.size, picture => {
+      motifs = sharing.pictures[picture].motifs
+      if motifs.count() <= sharing.max_tiles {
+        return List.filled(motifs.entries.size, List<Color>())
+      }
+
+      Mosaic(job, sharing, layout, kit, picture).stand_ins()
+    })
+    .join([])
+}
+
 // A picture's part of a layout.
 data Part { choices: List<u8>, stand_ins: List<List<Color>> }
 

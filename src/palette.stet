@@ -108,6 +108,8 @@ pub fn dark_to_light(colors: [Color]) -> List<Color> {
   colors.sorted_by(shade => (brightness(shade), shade))
 }
 
+pub fn is_darker(a: Color, b: Color) -> Bool { (brightness(a), a) < (brightness(b), b) }
+
 fn brightness(shade: Color) -> Int {
   299 * Int(color.red(shade)) + 587 * Int(color.green(shade)) + 114 * Int(color.blue(shade))
 }

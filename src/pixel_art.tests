@@ -232,3 +232,19 @@ test "if rounding would break a rule, each shade of a coloring still gets a near
   expect penalty(Job { ..job, depth: bits })
     <= penalty_if_drawn(job, repainted([art], shade => answers[shade]))
 }
+
+// At 5 bits, 4 is halfway between the levels 0 and 8.
+test "a shade that's halfway between two levels isn't lost in the darker one" {
+  art = Picture.drawn(2 * size, size, (x, y) => if x >= size {
+    0x0d0d0d
+  } else if y == 0 {
+    0
+  } else {
+    0x040404
+  })
+
+  unshared = samples.job_of(size, [art], 1, 3)
+  job = each(unshared, shared(unshared, 2))
+  expect penalty(Job { ..job, depth: 5 })
+    <= penalty_if_drawn(job, repainted([art], shade => by_hand(shade, 5)))
+}

@@ -207,8 +207,7 @@ fn alternate(job: Job, take layout: Layout, bits: Depth) -> Layout {
   claim if job.is_met_by(layout) { job.is_met_by(result) }
 
   assigned = assigning.reassign(job, layout)
-  var moved = layout
-  moved.choices = take assigned.choices
+  var moved = Layout { palettes: take layout.palettes, choices: take assigned.choices }
   var pulls = take assigned.pulls
   if job.sharing is some(sharing) {
     tied = tying.tie(job, sharing, moved.choices)

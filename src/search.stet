@@ -1,11 +1,14 @@
 // The whole search. Rounds only make small changes, so they can't find the way from the usual start
 // to what some sorts of pixel art need. This gives those sorts starts of their own.
 import parallel
+import ./depth
+import ./drawings
 import ./job { Job }
 import ./layout { Layout }
 import ./recoloring
 import ./refine { Refined, penalty_of, true_penalty }
 import ./rounding
+import ./settling
 import ./start
 import ./strays
 
@@ -18,7 +21,7 @@ pub fn best_layout(job: Job, first: Layout, max_rounds: Size) -> Refined {
 
   usual = rounding.starting_layout(job, first, max_rounds)
   to_beat = penalty_of(job, usual)
-  others = if to_beat == 0 { [] } else { other_starts(job) }
+  others = if to_beat == 0 { [] } else { other_starts(job, first, max_rounds) }
   if others.first_where(other => penalty_of(job, other) == 0) is some(exact) {
     return refine.refine(job, exact, max_rounds)
   }
@@ -27,17 +30,42 @@ pub fn best_layout(job: Job, first: Layout, max_rounds: Size) -> Refined {
   for other in others {
     if penalty_of(job, other) >= to_beat { continue }
     refined = refine.refine(job, other, max_rounds)
-    if refined.penalty() < best.penalty() { best = refined }
+    if rank_of(refined) < rank_of(best) { best = refined }
   }
 
   best
 }
 
-fn other_starts(job: Job) -> List<Layout> {
+// Of two exact results, the sooner wins. So more rounds never change one, nor how it rounds.
+fn rank_of(refined: Refined) -> (Int, Int) {
+  (refined.penalty(), if refined.penalty() == 0 { refined.rounds_tried } else { 0 })
+}
+
+fn other_starts(job: Job, first: Layout, max_rounds: Size) -> List<Layout> {
   proved require job.locks.can_be_shown(job.depth)
   claim every other in result { other.suits(job.depth) and job.is_met_by(other) }
 
-  drafts(job).map(draft => rounding.rounded(job, draft))
+  var all = drafts(job)
+  if job.depth < depth.full and drawings.could_be_exact(job) {
+    // This is just the run that the artist would round by hand.
+    at_full_depth = best_layout(Job { ..job, depth: depth.full }, first, max_rounds)
+    if at_full_depth.penalty() == 0 { all.push(at_full_depth.layout) }
+  }
+
+  var starts = List<Layout>()
+  for draft in all { _ = starts.push_unique(start_from(job, draft)) }
+  starts
+}
+
+// Makes a draft follow every rule, in the better of two ways.
+fn start_from(job: Job, draft: Layout) -> Layout {
+  proved require job.locks.can_be_shown(job.depth)
+  claim result.suits(job.depth) and job.is_met_by(result)
+
+  plain = settling.checked(job, rounding.rounded(job, draft))
+  if job.depth == depth.full { return plain }
+  spaced = settling.settle_and_round(job, draft) else return plain
+  if penalty_of(job, spaced) < penalty_of(job, plain) { spaced } else { plain }
 }
 
 // Returns layouts that would keep the art exactly at 8 bits, or would but for its stray pixels.

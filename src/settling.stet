@@ -3,9 +3,11 @@ import ./color { Color }
 import ./job { Job }
 import ./layout { Layout }
 import ./merging
+import ./palette
 import ./refitting
 import ./scoring
 import ./sharing { Sharing }
+import ./spacing
 import ./survey
 import ./tying
 
@@ -16,23 +18,60 @@ pub fn settle(job: Job, layout: Layout) -> Layout {
   claim if job.is_met_by(layout) { job.is_met_by(result) }
 
   sharing = job.sharing else return layout
-  choices = tying.tie(job, sharing, layout.choices)
-  merged = merging.merge(job, sharing, Layout { palettes: layout.palettes, choices })
-  settled = without_unused(polished(job, sharing, merged))
-  if not meets_locks(job, settled) { panic("sharing lost a locked color") }
-  settled
+  checked(job, without_unused(polished(job, sharing, within_limit(job, sharing, layout))))
 }
 
-// Merging is only tested, so each of its layouts is checked.
+// The same for a layout at 8 bits, whose tiles are chosen before it's brought to the display's
+// colors. It returns none if they can't keep their indices.
+pub fn settle_and_round(job: Job, layout: Layout) -> Layout? {
+  claim if result is some(own) { own.suits(job.depth) and job.is_met_by(own) }
+
+  merged = if job.sharing is some(sharing) { within_limit(job, sharing, layout) } else { layout }
+  checked(job, try spacing.respaced(job, without_unused(merged)))
+}
+
+fn within_limit(job: Job, sharing: Sharing, layout: Layout) -> Layout {
+  claim result.palettes == layout.palettes
+
+  choices = tying.tie(job, sharing, layout.choices)
+  merging.merge(job, sharing, Layout { palettes: layout.palettes, choices })
+}
+
+// Merging and the starts for pixel art are only tested, so each of their layouts is checked.
+pub fn checked(job: Job, take layout: Layout) -> Layout {
+  claim result == layout and job.is_met_by(result)
+
+  if not meets_locks(job, layout) {
+    panic("a layout lost a locked color, or missed a nearest one")
+  }
+
+  layout
+}
+
 fn meets_locks(job: Job, layout: Layout) -> Bool {
-  claim if result and job.sharing is not none { job.is_met_by(layout) }
+  claim if result { job.is_met_by(layout) }
 
   layout.palettes.size == job.palette_count
     and layout.choices.size == job.locks.set_of_tile.size
     and (every at, choice in layout.choices {
       job.locks.needs(at).all(shade => layout.palettes[choice].has(shade))
     })
-    and every at, colors in layout.stand_ins { keeps_locks(job, at, colors) }
+    and every at, colors in layout.stand_ins {
+      keeps_locks(job, at, colors) and (job.sharing is not none or are_nearest(job, layout, at))
+    }
+}
+
+fn are_nearest(job: Job, layout: Layout, at: Size) -> Bool {
+  claim if result { layout.has_nearest_stand_in(job.sheet, at) }
+
+  (pixels, colors) = (job.sheet.pixels(at), layout.palettes[layout.choices[at]])
+  for i, shade in layout.stand_in(at) {
+    if pixels[i] == color.transparent { continue }
+    least = color.distance(pixels[i], colors[palette.nearest(colors, pixels[i])])
+    if not colors.has(shade) or color.distance(pixels[i], shade) > least { return false }
+  }
+
+  true
 }
 
 fn keeps_locks(job: Job, at: Size, stand_in: [Color]) -> Bool {
