@@ -877,3 +877,16 @@ test "--depth keeps the shapes that rounding by hand keeps" with scenarios {
 fn printed_penalty(result: CommandResult) -> Int {
   result.stdout.lines()[2].words().get(1)?.to_int() else panic("the third line has the penalty")
 }
+
+test "two tiles with the same mean color get a palette each" with scenarios {
+  with_tool(() => {
+    art = Picture.drawn(16, 8, (x, y) => {
+      v = 4 * (8 * y + x % 8) + 2
+      color.rgb(u8(if x < 8 { v } else { 256 - v }), u8(v), u8(v))
+    })
+
+    write_file("r.png", png.encode(art))
+    expect printed_penalty(run_command("r.png -o out")) <= 36864
+    expect Set.of(saved("out/r.map")).size == 2
+  })
+}
