@@ -248,3 +248,53 @@ test "a shade that's halfway between two levels isn't lost in the darker one" {
   expect penalty(Job { ..job, depth: 5 })
     <= penalty_if_drawn(job, repainted([art], shade => by_hand(shade, 5)))
 }
+
+// Each pixel has its opposite, so the tile's mean is the same gray whatever its hue.
+fn balanced_tile(edit rng: random.Rng, hue: [Int]) -> List<Pixel> {
+  List.filled_by(size * size / 2, _ => rng.below(101)).flat_map(reach => {
+    List.filled_by(2, side => {
+      channels = hue.map(lean => u8(128 + (2 * side - 1) * lean * reach / 100))
+      Pixel(color.rgb(channels[0], channels[1], channels[2]))
+    })
+  })
+}
+
+fn random_hue(edit rng: random.Rng) -> List<Int> { List.filled_by(3, _ => rng.between(-127, 127)) }
+
+fn side_by_side(tiles: [List<Pixel>]) -> Picture {
+  Picture.drawn(size * tiles.size, size, (x, y) => tiles[x / size][y * size + x % size])
+}
+
+test "with a palette for each different tile, art is no worse than converting each by itself" (
+  seed: u64,
+) {
+  set_time_limit(120s)
+  var rng = random.new(seed)
+  (entries, bits) = (2 + rng.below(6), [8, 8, 4][rng.below(3)])
+  tiles = List.filled_by(1 + rng.below(5), _ => {
+    if rng.below(3) == 0 {
+      List.filled_by(size * size, _ => Pixel(u32(rng.below(1 << 24))))
+    } else {
+      balanced_tile(edit rng, random_hue(edit rng))
+    }
+  })
+
+  alone = tiles.map(tile => {
+    job = samples.at_depth(samples.job_of(size, [side_by_side([copy tile])], 8, entries), bits)
+    layout = converted(job).layout
+    layout.slots(job.sheet).map(slot => Pixel(layout.palettes[layout.choices[0]][slot]))
+  })
+
+  places = List.filled_by(2 + rng.below(10), _ => rng.below(tiles.size))
+  art = side_by_side(places.map(tile => tiles[tile]))
+  job = samples.at_depth(samples.job_of(size, [art], tiles.size + rng.below(4), entries), bits)
+  expect penalty(job) <= penalty_if_drawn(job, [side_by_side(places.map(tile => alone[tile]))])
+}
+
+test "more tiles than palettes leave none unused, even if they all have the same mean" (seed: u64) {
+  set_time_limit(120s)
+  var rng = random.new(seed)
+  tiles = List.filled_by(12 + rng.below(12), _ => balanced_tile(edit rng, random_hue(edit rng)))
+  job = samples.job_of(size, [side_by_side(tiles)], 2 + rng.below(4), 4)
+  expect Set.of(converted(job).layout.choices).size == job.palette_count
+}
