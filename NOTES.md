@@ -39,6 +39,8 @@ None.
   also has to line up the palettes of its drawings.
 - Art that would be exact but for a few stray pixels is drawn as if it had none, unless the search
   finds a lower penalty. A pixel of a locked color is never taken for a stray.
+- With a palette for each different tile, a run is no worse than converting each tile by itself at the
+  default `--rounds`, with the same entries for colors, unless `--max-tiles` makes it merge them.
 - Below `--depth 8`, the usual first layout is the rounded result of a search at 8 bits, even with
   `--rounds 0`. The summary doesn't count that search's rounds.
 - If rounding would repeat or swap two colors of a palette that shares tiles, one may go to another

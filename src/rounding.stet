@@ -6,9 +6,9 @@ import ./palette
 import ./refine
 import ./settling
 
-// This is the default for --rounds. It doesn't follow that option, since a start that changed with
-// it could let more rounds give a worse result.
-const rounds_at_full_depth = 100
+// This is the default for --rounds, and how many go into making a start. That doesn't follow the
+// option, since a start that changed with it could let more rounds give a worse result.
+pub const default_rounds = 100
 
 // Returns the layout that refinement starts from. No picture may have more kinds than the limit.
 //
@@ -25,7 +25,7 @@ pub fn starting_layout(job: Job, first: Layout, max_rounds: Size) -> Layout {
 
   // Merging tiles in these rounds would more than double the time, and gain about 1%.
   unshared = Job { ..job, depth: depth.full, sharing: none }
-  rounded(job, refine.refine(unshared, first, rounds_at_full_depth).layout)
+  rounded(job, refine.refine(unshared, first, default_rounds).layout)
 }
 
 // Some art is only made exact by the rounds, as when each of its few tiles has to serve several

@@ -11,6 +11,7 @@ import ./rounding
 import ./settling
 import ./start
 import ./strays
+import ./tailoring
 
 // Refines the usual start, and each other one that's better. It returns the best result, so another
 // start can't make a run worse. No picture may have more kinds than the limit.
@@ -46,6 +47,7 @@ fn other_starts(job: Job, first: Layout, max_rounds: Size) -> List<Layout> {
   claim every other in result { other.suits(job.depth) and job.is_met_by(other) }
 
   var all = drafts(job)
+  if tailoring.layout_for(job, first) is some(draft) { all.push(draft) }
   if job.depth < depth.full and drawings.could_be_exact(job) {
     // This is just the run that the artist would round by hand.
     at_full_depth = best_layout(Job { ..job, depth: depth.full }, first, max_rounds)
