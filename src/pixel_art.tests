@@ -42,10 +42,10 @@ fn goes_dark_to_light(colors: [Color]) -> Bool {
 const size = 4
 
 // Each place of a picture is one of its drawings, plain or mirrored, in one of the colorings.
-data Recolored { pictures: List<Picture>, drawing_count: Int, colorings: List<List<Color>> }
+pub data Recolored { pictures: List<Picture>, drawing_count: Int, colorings: List<List<Color>> }
 
 // The colorings may share their black. A drawing has any of the shades, and may have a hole.
-fn recolored(edit rng: random.Rng) -> Recolored {
+pub fn recolored(edit rng: random.Rng) -> Recolored {
   (shade_count, drawing_count) = (2 + rng.below(5), 1 + rng.below(8))
   (has_black, has_holes) = (rng.below(2) == 0, rng.below(3) == 0)
   colorings =
@@ -113,7 +113,7 @@ fn penalty_if_drawn(job: Job, pictures: [Picture]) -> Int {
 }
 
 // Moves one channel of up to ten pixels by up to three.
-fn with_strays(edit rng: random.Rng, pictures: [Picture]) -> List<Picture> {
+pub fn with_strays(edit rng: random.Rng, pictures: [Picture]) -> List<Picture> {
   var changed = copy pictures
   for _ in 0..1 + rng.below(10) {
     number = rng.below(changed.size)
@@ -163,7 +163,7 @@ fn each_channel(shade: Color, change: fn(u8) -> u8) -> Color {
   color.rgb(change(color.red(shade)), change(color.green(shade)), change(color.blue(shade)))
 }
 
-fn by_hand(shade: Color, bits: Int) -> Color {
+pub fn by_hand(shade: Color, bits: Int) -> Color {
   each_channel(shade, value => plain.nearest_level(bits, F64(value)))
 }
 

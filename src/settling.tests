@@ -5,6 +5,7 @@ import ./color { Color, Pixel }
 import ./depth { Depth }
 import ./output
 import ./picture { Picture }
+import ./pixel_art
 import ./plain
 import ./refine
 import ./samples
@@ -135,7 +136,8 @@ fn check_picture(job: Job, made: [output.File], number: Int) -> Int {
         expect pixel == place[i]
       } else if not is_merged or Set.of(motifs).size <= max_tiles {
         opaque = entries.filter_map(entry => Color.of(entry))
-        expect pixel == opaque.min_by(shade => color.distance(shade, place[i]))
+        darkest = opaque.min_by(shade => color.distance(shade, place[i]))
+        expect pixel == darkest or pixel == pixel_art.by_hand(place[i], job.depth)
       }
     }
   }
@@ -180,6 +182,19 @@ test "the files follow every rule for sharing, and more rounds are never worse" 
 test "so they do for a display with fewer bits, which can show every color" (seed: u64) {
   set_time_limit(120s)
   check_rounds(any_shared_job(seed, 1 + Int(seed % 7)))
+}
+
+test "so they do for recolored art with stray pixels" (seed: u64) {
+  set_time_limit(120s)
+  var rng = random.new(seed)
+  art = pixel_art.recolored(edit rng)
+
+  pictures = pixel_art.with_strays(edit rng, [art.pictures[0], art.pictures[art.pictures.size - 1]])
+  (palette_count, entries) = (1 + rng.below(8), [7, 8, 16][rng.below(3)])
+  at_8 = samples.job_of(4, pictures, palette_count, entries, locked: [0])
+  job = samples.at_depth(at_8, [8, 8, 2, 3, 5, 7][rng.below(6)])
+  max_tiles = max(max(kind_count(job, 0, true), kind_count(job, 1, true)), art.drawing_count)
+  check_rounds(Job { ..job, sharing: Sharing(job.sheet, job.locks, true, max_tiles) })
 }
 
 fn check_rounds(job: Job) {
