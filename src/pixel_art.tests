@@ -291,10 +291,14 @@ test "with a palette for each different tile, art is no worse than converting ea
   expect penalty(job) <= penalty_if_drawn(job, [side_by_side(places.map(tile => alone[tile]))])
 }
 
-test "more tiles than palettes leave none unused, even if they all have the same mean" (seed: u64) {
+test "more tiles than palettes start in all of them, even if they all have the same mean" (
+  seed: u64,
+) {
   set_time_limit(120s)
   var rng = random.new(seed)
   tiles = List.filled_by(12 + rng.below(12), _ => balanced_tile(edit rng, random_hue(edit rng)))
   job = samples.job_of(size, [side_by_side(tiles)], 2 + rng.below(4), 4)
-  expect Set.of(converted(job).layout.choices).size == job.palette_count
+  unrefined = search.best_layout(job, start.first_layout(job), 0)
+  expect Set.of(unrefined.layout.choices).size == job.palette_count
+  expect penalty(job) < penalty(Job { ..job, palette_count: 1 })
 }
