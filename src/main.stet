@@ -8,7 +8,7 @@ import ./color { Color }
 import ./depth { Depth }
 import ./display { EntryCount, Format }
 import ./job { Job }
-import ./layout { PaletteCount, SeamWeight }
+import ./layout { Layout, PaletteCount, SeamWeight }
 import ./locks { Locks, Unshowable }
 import ./output
 import ./packing { Unplaced }
@@ -384,11 +384,21 @@ fn warn(message: Str) {
   Log.line("tilepal: warning: {system.unquoted_line(message)}")
 }
 
+// The search calls itself for smaller jobs, so `run` needs this to name the outermost call.
+fn run_search(job: Job, first: Layout, max_rounds: Size) -> Refined {
+  proved require job.locks.can_be_shown(job.depth), job.is_met_by(first)
+  claim result.layout.suits(job.depth) and job.is_met_by(result.layout)
+  claim result.penalties.size > 0 and result.penalty() == refine.true_penalty(job, result.layout)
+  claim every i in 1..result.penalties.size { result.penalties[i] < result.penalties[i - 1] }
+
+  search.best_layout(job, first, max_rounds)
+}
+
 fn run(options: Options) {
   // What's saved is the files of the refined layout, for the job that was read.
   claim before output.files(job, layout, _, _) {
     (last read_job returned given and identical(given, job))
-      and (last search.best_layout returned refined and refined.layout == layout)
+      and (last run_search returned refined and refined.layout == layout)
   }
 
   claim before save(_, _, _, saved) { last output.files returned made and made == saved }
@@ -415,7 +425,7 @@ fn run(options: Options) {
     }
   }
 
-  refined = search.best_layout(job, first, options.rounds)
+  refined = run_search(job, first, options.rounds)
   files = output.files(job, refined.layout, names, options.worst)
   save(options.pictures, options.out, names, files) catch io.Error(e) {
     fail Failure.write_failed("the output is incomplete: {e.unquoted()}")

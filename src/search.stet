@@ -20,6 +20,10 @@ pub fn best_layout(job: Job, first: Layout, max_rounds: Size) -> Refined {
   claim result.layout.suits(job.depth)
   claim if job.is_met_by(first) { job.is_met_by(result.layout) }
 
+  // The result's penalty is the last of a list in which each is lower than the one before.
+  claim result.penalties.size > 0 and result.penalty() == true_penalty(job, result.layout)
+  claim every i in 1..result.penalties.size { result.penalties[i] < result.penalties[i - 1] }
+
   usual = rounding.starting_layout(job, first, max_rounds)
   to_beat = penalty_of(job, usual)
   others = if to_beat == 0 { [] } else { other_starts(job, first, max_rounds) }

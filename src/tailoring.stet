@@ -12,7 +12,6 @@ import ./rounding
 import ./search
 import ./shaking
 import ./sheet { Sheet, Tiled }
-import ./start
 
 // It returns none if there are more different tiles than palettes, and enough different means.
 pub fn layout_for(job: Job, first: Layout) -> Layout? {
@@ -35,7 +34,7 @@ fn one_for_each(job: Job) -> Layout? {
     choices[at] = u8(number)
   }
 
-  var palettes = parallel.map(numbers.keys(), pixels => converted_alone(job, pixels))
+  var palettes = numbers.keys().map(pixels => converted_alone(job, pixels))
   palettes.grow_to(job.palette_count, [0])
   Layout { palettes, choices }
 }
@@ -57,7 +56,8 @@ fn converted_alone(job: Job, pixels: [Pixel]) -> Palette {
   }
 
   alone.locks.refuse_unshowable(alone.depth) catch _ { panic("the whole job's locks can be shown") }
-  first = start.first_layout(alone) catch _ { panic("the whole job's locks were met") }
+  var first = Layout { palettes: [fitting.fit_tiles(alone, [0])], choices: [0] }
+  first.palettes.grow_to(alone.palette_count, [0])
   layout = search.best_layout(alone, first, rounding.default_rounds).layout
   layout.palettes[layout.choices[0]]
 }
