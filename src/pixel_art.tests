@@ -6,6 +6,7 @@ import ./job { Job }
 import ./picture { Picture }
 import ./plain
 import ./refine
+import ./rounding
 import ./samples
 import ./search
 import ./sharing { Sharing }
@@ -301,4 +302,26 @@ test "more tiles than palettes start in all of them, even if they all have the s
   unrefined = search.best_layout(job, start.first_layout(job), 0)
   expect Set.of(unrefined.layout.choices).size == job.palette_count
   expect penalty(job) < penalty(Job { ..job, palette_count: 1 })
+}
+
+test "with any room or none, no run is worse than the usual start's, or than fewer rounds" (
+  seed: u64,
+) {
+  set_time_limit(120s)
+  var rng = random.new(seed)
+  art = recolored(edit rng)
+  pictures = if rng.below(2) == 0 { art.pictures } else { with_strays(edit rng, art.pictures) }
+  at_8 =
+    shared(samples.job_of(size, pictures, 1 + rng.below(6), 3 + rng.below(6)), 1 + rng.below(12))
+  job = Job { ..at_8, depth: [8, 8, 3, 5][rng.below(4)] }
+  first = start.first_layout(job)
+  var penalties = List<Int>()
+  for rounds in [0, 2, 12] {
+    usual = refine.refine(job, rounding.starting_layout(job, first, rounds), rounds)
+    found = search.best_layout(job, first, rounds).penalty()
+    expect found <= usual.penalty()
+    penalties.push(found)
+  }
+
+  expect penalties.reversed().is_sorted()
 }
