@@ -47,12 +47,49 @@ minutes. Fewer `--rounds` shorten that.
 Below `--depth 8`, a run takes up to about four times as long, so that game takes 5 to 8 seconds. It
 begins with 100 rounds at 8 bits, in which no tiles are merged, and `--rounds` doesn't shorten those.
 
+Pixel art that gets extra starts, as described below, takes up to about three times as long. So does a
+run with a palette for each different tile.
+
+## What art is safe
+The search begins from one usual start, and from others for the sorts of art below. It refines each
+promising one for up to `--rounds`, and keeps the best result, whose rounds the summary counts. It never
+says whether it gave up on keeping the art exact, so look at the penalty.
+
+**Art whose colors fit the palettes** is kept exactly, if a short search can fit them. That may give up
+if there's no palette to spare and they have most of their colors in common, or if the art needs
+hundreds of them.
+
+**Recolored art** uses the same drawings in several colorings. With `--share`, it's kept exactly if
+there's a palette for each coloring, and `--max-tiles` allows a tile for each drawing. Larger palettes
+do no harm. A palette may get filler colors that no pixel uses, to put its others at the right indices.
+- Each coloring has to go from dark to light, as a palette does. **So a drawing and its negative need two
+  tiles,** and a tight `--max-tiles` can spoil one of them.
+- Colorings may share colors, such as a black outline. But the search can give up if many colors are a
+  dark shade in one coloring and a light one in another, above all if there's no palette to spare.
+- With more colorings than palettes, or far fewer tiles than drawings, the art can still be spoiled.
+
+**Stray pixels** that are a shade off cost only their own error, if the art would be exact without them.
+That holds for recolored art too. There may be up to about one in a hundred pixels, so long as their
+colors are far rarer than the art's own, or far nearer to a commoner one. It can fail for a stray that
+has a color which the art uses elsewhere, or with `--max-tiles` for one that's far off.
+
+**Art that's exact at 8 bits** is never worse with `--depth` than rounding those palettes by hand, with
+halves rounded up, so long as that breaks no rule. If it would repeat or swap two colors of a palette
+that shares tiles, one goes to another level nearby, so that the shapes stay. A choice by hand can beat
+that one a little, and a display of 1 or 2 bits may have too few colors.
+
+**A few tiles** with a palette for each different one are no worse than converting each by itself and
+putting them side by side, unless `--max-tiles` makes it merge them. More tiles are spread over the
+palettes even if they have the same mean color, but a palette may still end up unused.
+
+Other art gets a low penalty, which may not be the lowest. A preview may not convert back to itself.
+
 ## What it writes
 Tiles go row by row from the top left, and so do the pixels in a tile.
 
 | File | Contents |
 |-|-|
-| palettes.bin | Every palette in turn. Each of its `--colors` entries is 4 bytes: red, green, blue and alpha. A transparent or unused entry is all zeros |
+| palettes.bin | Every palette in turn. Each of its `--colors` entries is 4 bytes: red, green, blue and alpha. A transparent or spare entry is all zeros |
 | NAME.map | A byte for each tile of NAME.png, which is the number of its palette. With `--share`, see below |
 | NAME.tiles | Each tile's indices, in the fewest bits that can number the entries, so 4 for 16. Each byte is filled from its lowest bit, and each tile starts a new byte |
 | NAME.preview.png | The picture, as drawn from those three files |
@@ -138,16 +175,18 @@ plus the seam error times `--seam-weight`. The search lowers it, but may not fin
 ## How far it's checked
 The proofs start from the pixels that the PNG reader returns, and end at the bytes that are passed to
 be saved. They're about runs that finish, so they don't rule out a crash. A *layout* is the palettes,
-and the choice of one for each tile. The rounds start from a first layout, and try to improve it.
+and the choice of one for each tile. The rounds start from a first layout, and try to improve it. A run
+may try several first layouts, and what follows is about the one whose result it keeps.
 
 **Proved**
 - Read as above, palettes.bin, NAME.map and NAME.tiles draw each opaque pixel of a picture, in its own
-  place, in a color of the palette that the map names. Without `--share` that's the nearest color, so
-  a pixel keeps its own if that palette has it.
+  place, in a color of the palette that the map names. Without `--share` none there is nearer, so
+  a pixel keeps its own if that palette has it. For an extra start, this rests on a check that's listed
+  below.
 - Transparent pixels stay transparent, and no others become so, however tiles are shared.
 - In the first layout, and after every round, each tile's palette has that tile's locked colors. So
-  they come back exactly. If no first layout is found, nothing is saved. With `--share`, this rests on
-  a check that's listed below.
+  they come back exactly. If no first layout is found, nothing is saved. With `--share`, and for an
+  extra start, this rests on a check that's listed below.
 - The display can show every color in palettes.bin and in the previews, at the `--depth` that was
   given. No palette has a color twice.
 - With `--share`, the map has four bytes for each place, and names only tiles that are stored. With
@@ -170,6 +209,8 @@ and the choice of one for each tile. The rounds start from a first layout, and t
   color has to have come back exactly.
 - With `--share`, the first layout and each round's have to keep every locked pixel, and no picture
   may store more than `--max-tiles`. It's proved that no files are made unless both hold.
+- An extra start has to keep every locked pixel too, and without `--share` to give each pixel one of
+  its palette's nearest colors.
 - With `--share`, places that were drawn alike have to have the same palette and indices, plain or
   mirrored. Finding those places is only tested.
 - No palette has more colors than `--colors` allows.
@@ -182,13 +223,14 @@ and the choice of one for each tile. The rounds start from a first layout, and t
 **Only tested**
 - Reading the options and the PNG files, naming each picture's files after it, the messages,
   palettes.png and the list of worst tiles.
-- That the search finds good layouts. It's compared with the plain one in src/plain.tests, on generated
-  pictures. slow/timed_run.py checks that large runs write the same files as the untuned program did.
+- That the search finds good layouts. The usual start and the rounds are compared with the plain ones
+  in src/plain.tests, on generated pictures. slow/timed_run.py checks that large runs write the same files as the untuned program did.
   Its own quick sums can pass over a good round, but can't keep a bad one.
 - That art stays exact below 8 bits, if the display can show its colors.
 - That `--depth` beats rounding an 8-bit run's palettes by hand, on two painted pictures without
-  `--share`. Where rounding costs very little, it can end slightly worse. With `--max-tiles` it can end
-  far worse, on art that uses one drawing in several colorings. REVIEWS.md has an example.
+  `--share`. Where rounding costs very little, it can end slightly worse.
+- All of "What art is safe", and that an extra start never makes a run worse. src/pixel_art.tests draws
+  art of each sort from a hidden answer, and the search has to do as well.
 - That the search for room for locked colors finds it. It's compared with brute force on small
   cases, and has to find hidden palettes in larger ones. It may give up on locks that could be met,
   and then says so. That's likeliest if there's no palette to spare, or if the palettes that the tiles
@@ -202,5 +244,5 @@ and the choice of one for each tile. The rounds start from a first layout, and t
 - That a folder with a palettes.bin only has maps and tiles that were made for it. The tests try
   generated series of runs, two runs at once, and a kill or a failing disk at each file operation.
 - test/real_size.py checks the built program's files with a separate reader, on over 4,000 tiles.
-  It runs `--share` on 40 backdrops and on 7,000 places, and `--depth` on 11,200 tiles. It also stops
-  the program with signals as it saves.
+  It runs `--share` on 40 backdrops and on 7,000 places, `--depth` on 11,200 tiles, and whole levels
+  that are recolored or have strays. It also stops the program with signals as it saves.
