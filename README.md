@@ -47,7 +47,7 @@ minutes. Fewer `--rounds` shorten that.
 Below `--depth 8`, a run takes up to about four times as long, so that game takes 5 to 8 seconds. It
 begins with 100 rounds at 8 bits, in which no tiles are merged, and `--rounds` doesn't shorten those.
 
-Pixel art that gets extra starts, as described below, takes up to about three times as long. So does a
+Pixel art that gets extra starts, as described below, can take three or four times as long. So can a
 run with a palette for each different tile.
 
 ## What art is safe
@@ -224,8 +224,9 @@ may try several first layouts, and what follows is about the one whose result it
 - Reading the options and the PNG files, naming each picture's files after it, the messages,
   palettes.png and the list of worst tiles.
 - That the search finds good layouts. The usual start and the rounds are compared with the plain ones
-  in src/plain.tests, on generated pictures. slow/timed_run.py checks that large runs write the same files as the untuned program did.
-  Its own quick sums can pass over a good round, but can't keep a bad one.
+  in src/plain.tests, on generated pictures. slow/timed_run.py checks that large runs write the same
+  files as the untuned program did. Its own quick sums can pass over a good round, but can't keep a bad
+  one.
 - That art stays exact below 8 bits, if the display can show its colors.
 - That `--depth` beats rounding an 8-bit run's palettes by hand, on two painted pictures without
   `--share`. Where rounding costs very little, it can end slightly worse.
