@@ -45,19 +45,20 @@ with 100,000 different places takes 20 seconds to a minute, and several times th
 minutes. Fewer `--rounds` shorten that.
 
 Below `--depth 8`, a run takes up to about four times as long, so that game takes 5 to 8 seconds. It
-begins with 100 rounds at 8 bits, in which no tiles are merged, and `--rounds` doesn't shorten those.
+begins with 100 rounds at 8 bits, in which no tiles are merged, and rounds their result. `--rounds`
+doesn't shorten those, even at 0, and the summary doesn't count them.
 
 Pixel art that gets extra starts, as described below, can take three or four times as long. So can a
 run with a palette for each different tile.
 
 ## What art is safe
 The search begins from one usual start, and from others for the sorts of art below. It refines each
-promising one for up to `--rounds`, and keeps the best result, whose rounds the summary counts. It never
-says whether it gave up on keeping the art exact, so look at the penalty.
+promising one for up to `--rounds`, and keeps the best result, whose rounds and starting penalty the
+summary gives. It never says whether it gave up on keeping the art exact, so look at the penalty.
 
 **Art whose colors fit the palettes** is kept exactly, if a short search can fit them. That may give up
 if there's no palette to spare and they have most of their colors in common, or if the art needs
-hundreds of them.
+hundreds of them. If a picture has to be brought within `--max-tiles`, see recolored art.
 
 **Recolored art** uses the same drawings in several colorings. With `--share`, it's kept exactly if
 there's a palette for each coloring, and `--max-tiles` allows a tile for each drawing. Larger palettes
@@ -78,9 +79,10 @@ halves rounded up, so long as that breaks no rule. If it would repeat or swap tw
 that shares tiles, one goes to another level nearby, so that the shapes stay. A choice by hand can beat
 that one a little, and a display of 1 or 2 bits may have too few colors.
 
-**A few tiles** with a palette for each different one are no worse than converting each by itself and
-putting them side by side, unless `--max-tiles` makes it merge them. More tiles are spread over the
-palettes even if they have the same mean color, but a palette may still end up unused.
+**A few tiles** with a palette for each different one are no worse than converting each by itself, at the
+default `--rounds` and with as many entries for colors, and putting them side by side. That's unless
+`--max-tiles` makes it merge them. More tiles are spread over the palettes
+even if they have the same mean color, but a palette may still end up unused.
 
 Other art gets a low penalty, which may not be the lowest. A preview may not convert back to itself.
 
