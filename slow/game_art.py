@@ -1,5 +1,6 @@
 """Paints a game's art into a folder: 40 backdrops, a level and a sheet of sprites, in about 54,000
-tiles. Run it as `python3 slow/game_art.py FOLDER [SEED]`. The same seed gives the same pictures."""
+tiles. Some pixel art that's recolored or has strays goes in FOLDER/pixel. Run it as
+`python3 slow/game_art.py FOLDER [SEED]`. The same seed gives the same pictures."""
 import colorsys
 import math
 import random
@@ -110,13 +111,56 @@ def sprites(rng, width=512, height=256):
     return picture
 
 
+def recolored(rng, colorings, width=320, height=224):
+    """Each tile is one of 30 drawings of up to four shades, and each band of columns has its own coloring."""
+    colorings = [[tuple(bytes.fromhex(word)) for word in line.split()] for line in colorings]
+    drawings = [rng.choices(rng.sample(range(4), rng.randint(2, 4)), k=64) for _ in range(30)]
+    tiles = [rng.choices(drawings, k=width // 8) for _ in range(height // 8)]
+    return [
+        [colorings[x * len(colorings) // width][tiles[y // 8][x // 8][y % 8 * 8 + x % 8]] for x in range(width)]
+        for y in range(height)
+    ]
+
+
+def with_strays(rng, picture):
+    """Ten pixels have their red off by 1."""
+    flawed = [list(row) for row in picture]
+    for _ in range(10):
+        row, x = rng.choice(flawed), rng.randrange(len(flawed[0]))
+        row[x] = (row[x][0] ^ 1, *row[x][1:])
+    return flawed
+
+
+def balanced(rng, tile_count):
+    """A row of tiles that each have their own hue, but all have the same gray for their mean."""
+    picture = [[] for _ in range(8)]
+    for _ in range(tile_count):
+        hue = [rng.uniform(-127, 127) for _ in range(3)]
+        for row in picture:
+            for _ in range(4):
+                reach = rng.random()
+                row += [tuple(128 + side * int(lean * reach) for lean in hue) for side in (1, -1)]
+    return picture
+
+
+def paint_pixel_art(rng, folder):
+    """The colors of `hues` can all be shown with 2 or 4 bits. With 3, two of `dusk` round to one."""
+    hues = recolored(rng, ["000000 550000 aa0000 ff0000", "000000 005500 00aa00 00ff00", "000000 555500 aaaa00 ffff00"])
+    dusk = recolored(rng, ["273121 4f6243 769365 9ec487", "1b1215 36252b 513841 6c4b57"])
+    write_png(f"{folder}/hues.png", hues)
+    write_png(f"{folder}/dusk.png", dusk)
+    write_png(f"{folder}/strays.png", with_strays(rng, hues))
+    write_png(f"{folder}/balanced.png", balanced(rng, 24))
+
+
 def paint(folder, seed=1):
     rng = random.Random(seed)
-    Path(folder).mkdir(parents=True, exist_ok=True)
+    Path(folder, "pixel").mkdir(parents=True, exist_ok=True)
     for number in range(40):
         write_png(f"{folder}/backdrop{number:02}.png", backdrop(rng))
     write_png(f"{folder}/level.png", level(rng))
     write_png(f"{folder}/sprites.png", sprites(rng))
+    paint_pixel_art(rng, f"{folder}/pixel")
 
 
 if __name__ == "__main__":
