@@ -37,10 +37,9 @@ pub fn Album.of(job: Job, shared: Sharing, picture: Size) -> Album {
   Album { colors, drawings: List.filled_by(tiles.size, motif => [Size(motif)]), spare_tiles: 0 }
 }
 
-// Whether the palettes have entries enough for the art's colors, and each picture tiles enough for
-// its drawings. If not, no layout keeps the art exactly.
-pub fn could_be_exact(job: Job) -> Bool {
-  if not job.has_few_colors() { return false }
+// Whether each picture may store a tile for each of its drawings. If not, no layout keeps the art
+// exactly. No tile may have more colors than a palette holds.
+pub fn are_within_limit(job: Job) -> Bool {
   shared = job.sharing else return true
   every picture in 0..job.sheet.frames.size {
     Album.of(job, shared, picture).drawings.size <= shared.max_tiles

@@ -39,6 +39,14 @@ pub fn Job.has_few_colors(self) -> Bool {
   true
 }
 
+// Whether a palette could hold each tile's colors, and the display can show them all.
+pub fn Job.tiles_fit_display(self) -> Bool {
+  every at in 0..@sheet.tile_count() {
+    colors = @sheet.colors_where(at, _ => true)
+    colors.size <= @capacity() and colors.all(shade => depth.nearest(@depth, shade) == shade)
+  }
+}
+
 // Whether the layout has the job's count of palettes, and a choice for each tile.
 pub spec fn Job.is_shape_of(self, layout: Layout) -> Bool {
   layout.palettes.size == @palette_count and layout.choices.size == @locks.set_of_tile.size

@@ -18,24 +18,24 @@ import ./scoring
 import ./search
 import ./sharing { Crowded, Sharing, TileLimit }
 import ./sheet { Sheet, TileSize }
-import ./start
+import ./planning
 
 // Reduces PNG pictures to a few shared palettes, with one palette for each tile.
 data Options {
   pictures: Pictures,
-  out: cli.File,                // the folder to write to
-  tile: TileSize = 8,           // a tile's width and height, in pixels
-  palettes: PaletteCount = 8,   // how many palettes there are
-  colors: EntryCount = 16,      // the entries in each palette, counting a transparent one
-  depth: Depth = 8,             // the display's bits for each of red, green and blue
-  lock: List<Text>,             // colors that must come back exactly, as in ff0044,000000
-  reserve_zero: Bool,           // keep index 0 for transparency even if no pixel needs it
+  out: cli.File,  // the folder to write to
+  tile: TileSize = 8,  // a tile's width and height, in pixels
+  palettes: PaletteCount = 8,  // how many palettes there are
+  colors: EntryCount = 16,  // the entries in each palette, counting a transparent one
+  depth: Depth = 8,  // the display's bits for each of red, green and blue
+  lock: List<Text>,  // colors that must come back exactly, as in ff0044,000000
+  reserve_zero: Bool,  // keep index 0 for transparency even if no pixel needs it
   seam_weight: SeamWeight = 2,  // how much a step across a tile's edge counts
-  rounds: Size = 100,           // the most refinement rounds to try
-  worst: Size = 20,             // how many tiles to list in worst.tsv
-  share: Bool,                  // store each of a picture's tiles once, and mirror them in its map
-  no_flips: Bool,               // with --share, never mirror a tile
-  max_tiles: TileLimit?,        // with --share, the most tiles that each picture may store
+  rounds: Size = search.default_rounds,  // the most refinement rounds to try
+  worst: Size = 20,  // how many tiles to list in worst.tsv
+  share: Bool,  // store each of a picture's tiles once, and mirror them in its map
+  no_flips: Bool,  // with --share, never mirror a tile
+  max_tiles: TileLimit?,  // with --share, the most tiles that each picture may store
 }
 
 type Pictures = List<cli.File> where it.size > 0
@@ -404,7 +404,7 @@ fn run(options: Options) {
   claim before save(_, _, _, saved) { last output.files returned made and made == saved }
 
   // Nothing is written if a tile's locks weren't met.
-  claim before save(_, _, _, _) { start.first_layout returned _ }
+  claim before save(_, _, _, _) { planning.first_plan returned _ }
   claim if succeeds { save returned _ }
 
   refuse_stray_options(options)
@@ -415,7 +415,7 @@ fn run(options: Options) {
     fail Failure.unsatisfied(explain_unshowable(unshowable, job, options.pictures))
   }
 
-  first = start.first_layout(job) catch unplaced {
+  first = planning.first_plan(job) catch unplaced {
     fail Failure.unsatisfied(explain(unplaced, job, options.pictures))
   }
 

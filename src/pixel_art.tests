@@ -6,14 +6,13 @@ import ./job { Job }
 import ./picture { Picture }
 import ./plain
 import ./refine
-import ./rounding
 import ./samples
 import ./search
 import ./sharing { Sharing }
 import ./sheet { Edge }
-import ./start
+import ./planning
 
-fn converted(job: Job) -> refine.Refined { search.best_layout(job, start.first_layout(job), 100) }
+fn converted(job: Job) -> refine.Refined { search.best_layout(job, planning.first_plan(job), 100) }
 
 fn penalty(job: Job) -> Int { refine.penalty_of(job, converted(job).layout) }
 
@@ -299,7 +298,7 @@ test "more tiles than palettes start in all of them, even if they all have the s
   var rng = random.new(seed)
   tiles = List.filled_by(12 + rng.below(12), _ => balanced_tile(edit rng, random_hue(edit rng)))
   job = samples.job_of(size, [side_by_side(tiles)], 2 + rng.below(4), 4)
-  unrefined = search.best_layout(job, start.first_layout(job), 0)
+  unrefined = search.best_layout(job, planning.first_plan(job), 0)
   expect Set.of(unrefined.layout.choices).size == job.palette_count
   expect penalty(job) < penalty(Job { ..job, palette_count: 1 })
 }
@@ -314,10 +313,10 @@ test "with any room or none, no run is worse than the usual start's, or than few
   at_8 =
     shared(samples.job_of(size, pictures, 1 + rng.below(6), 3 + rng.below(6)), 1 + rng.below(12))
   job = Job { ..at_8, depth: [8, 8, 3, 5][rng.below(4)] }
-  first = start.first_layout(job)
+  first = planning.first_plan(job)
   var penalties = List<Int>()
   for rounds in [0, 2, 12] {
-    usual = refine.refine(job, rounding.starting_layout(job, first, rounds), rounds)
+    usual = refine.refine(job, search.usual_start(job, first, rounds), rounds)
     found = search.best_layout(job, first, rounds).penalty()
     expect found <= usual.penalty()
     penalties.push(found)

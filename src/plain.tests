@@ -333,7 +333,7 @@ pub fn split(job: Job, layout: Layout, strained_rank: Size, spare_rank: Size) ->
   regroup(job, changed, [strained, spare])
 }
 
-pub fn first_layout(job: Job) -> Layout fails Unplaced {
+pub fn first_plan(job: Job) -> Layout fails Unplaced {
   (tiles, numbers) = (upto(job.sheet.tile_count()), upto(job.palette_count))
   if exact_choices(job) is some(choices) {
     palettes = numbers.map(n => palette.tidied(Set.of(colors_of(job, members(choices, n))).keys()))
@@ -343,8 +343,8 @@ pub fn first_layout(job: Job) -> Layout fails Unplaced {
   needs = tiles.map(at => pins_of(job, [at]))
   choices = packing.pack(needs, job.palette_count, job.capacity(), 1_000_000_000)
   groups = group_by_color(job, tiles, job.palette_count)
-  drafts = numbers.map(number => fit_tiles(job, members(groups, number), []))
-  regroup(job, Layout { palettes: drafts, choices }, numbers)
+  fitted = numbers.map(number => fit_tiles(job, members(groups, number), []))
+  regroup(job, Layout { palettes: fitted, choices }, numbers)
 }
 
 fn exact_choices(job: Job) -> List<u8>? {

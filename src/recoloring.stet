@@ -11,14 +11,14 @@ import ./layout { Layout, PaletteCount }
 import ./palette { ColorCount }
 import ./ramps { Look, Pool, Ramps, Seat }
 
-// As in start.stet, the limits are counts. Work counts the colors that are looked up or copied.
+// As in planning.stet, the limits are counts. Work counts the colors that are looked up or copied.
 const attempts_at_first = 256
 const work_at_first = 20_000_000
 const most_work = 400_000_000
 
 // No tile may have more colors than a palette holds. It returns none if no picture is recolored, or
 // if the search gives up. A picture may still have more drawings than it may store.
-pub fn layout_for(job: Job) -> Layout? {
+pub fn plan_for(job: Job) -> Layout? {
   shared = try job.sharing
   if not shared.is_over_limit() { return none }
   albums = parallel.filled_by(job.sheet.frames.size, picture => Album.of(job, shared, picture))

@@ -3,12 +3,12 @@ import ./layout { SeamWeight }
 import ./palette
 import ./plain
 import ./samples
-import ./start { first_layout }
+import ./planning { first_plan }
 import ./packing
 
 fn refined_gradient(seam_weight: SeamWeight) -> Refined {
   job = samples.job_of(4, [samples.gradient(24, 24)], 4, 4, seam_weight)
-  refine(job, first_layout(job), 20)
+  refine(job, first_plan(job), 20)
 }
 
 test "weighing the seams makes them smaller" {
@@ -25,7 +25,7 @@ test "more rounds never give a worse result" (
   rounds: u8,
 ) {
   job = samples.job_of(2, [samples.speckled(seed, inks)], 3, 3, weight)
-  start = first_layout(job)
+  start = first_plan(job)
   (fewer, more) = (refine(job, start, rounds % 8), refine(job, start, rounds % 8 + 1))
   expect more.penalties.first_items(fewer.penalties.size) == fewer.penalties
   expect penalty_of(job, more.layout) <= penalty_of(job, fewer.layout)
@@ -53,7 +53,7 @@ test "after any tactics, each tile's palette has its locked colors" (
   locked = inks[..locked_count]
   job = samples.job_of(2, [picture], palette_count, capacity + 1, locked: locked)
   tactics = tactics_for(job)
-  var layout = first_layout(job) catch unplaced {
+  var layout = first_plan(job) catch unplaced {
     expect unplaced.reason is not :gave_up and Set.of(locked).size > job.capacity()
     return
   }
@@ -74,20 +74,20 @@ test "after any tactics, each tile's palette has its locked colors" (
 test "the whole search gives the plain version's answers" (seed: u64) {
   set_time_limit(120s)
   job = samples.any_job(seed)
-  start = first_layout(job) catch unplaced {
-    expect plain.first_layout(job) fails packing.Unplaced { .. }
-    _ = plain.first_layout(job) catch expected { expect unplaced == expected }
+  start = first_plan(job) catch unplaced {
+    expect plain.first_plan(job) fails packing.Unplaced { .. }
+    _ = plain.first_plan(job) catch expected { expect unplaced == expected }
     return
   }
 
-  expect start == plain.first_layout(job)
+  expect start == plain.first_plan(job)
   expect refine(job, start, 9) == plain.refine(job, start, 9)
 }
 
 test "so it does for a display with fewer bits" (seed: u64) {
   set_time_limit(120s)
   job = samples.at_depth(samples.any_job(seed), 1 + Int(seed % 7))
-  first = first_layout(job) catch _ { return }
+  first = first_plan(job) catch _ { return }
   start = Layout { ..first, palettes: first.palettes.map(own => palette.rounded(own, job.depth)) }
   expect refine(job, start, 6) == plain.refine(job, start, 6)
 }
@@ -95,6 +95,6 @@ test "so it does for a display with fewer bits" (seed: u64) {
 test "rounds that are tried side by side are judged as if they came in turn" {
   set_time_limit(120s)
   job = samples.job_of(2, [samples.painting(each(u64(1), 2, 3), 12, 10, [])], 5, 3)
-  start = first_layout(job)
+  start = first_plan(job)
   expect refine(job, start, 100) == plain.refine(job, start, 100)
 }

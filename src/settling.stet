@@ -21,12 +21,22 @@ pub fn settle(job: Job, layout: Layout) -> Layout {
   checked(job, without_unused(polished(job, sharing, within_limit(job, sharing, layout))))
 }
 
-// The same for a layout at 8 bits, whose tiles are chosen before it's brought to the display's
-// colors. It returns none if they can't keep their indices.
-pub fn settle_and_round(job: Job, layout: Layout) -> Layout? {
+// Moves each of a plan's colors to the nearest that the display can show, and then settles it.
+pub fn round_then_settle(job: Job, plan: Layout) -> Layout {
+  proved require job.locks.can_be_shown(job.depth)
+  claim result.suits(job.depth)
+  claim if job.is_met_by(plan) { job.is_met_by(result) }
+
+  palettes = plan.palettes.map(colors => palette.rounded(colors, job.depth))
+  settle(job, Layout { palettes, choices: plan.choices })
+}
+
+// Chooses the stored tiles at 8 bits, and then brings the palettes to the display's colors. It
+// returns none if the tiles can't keep their indices.
+pub fn settle_then_round(job: Job, plan: Layout) -> Layout? {
   claim if result is some(own) { own.suits(job.depth) and job.is_met_by(own) }
 
-  merged = if job.sharing is some(sharing) { within_limit(job, sharing, layout) } else { layout }
+  merged = if job.sharing is some(sharing) { within_limit(job, sharing, plan) } else { plan }
   checked(job, try spacing.respaced(job, without_unused(merged)))
 }
 

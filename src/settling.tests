@@ -11,7 +11,7 @@ import ./refine
 import ./samples
 import ./search
 import ./sharing { Sharing }
-import ./start
+import ./planning
 import ./png
 
 fn mirrored(square: [u32], size: Int, flips: Int) -> List<u32> {
@@ -198,7 +198,7 @@ test "so they do for recolored art with stray pixels" (seed: u64) {
 }
 
 fn check_rounds(job: Job) {
-  first = start.first_layout(job)
+  first = planning.first_plan(job)
   var penalties = List<Int>()
   for rounds in [0, 1, 4] {
     refined = search.best_layout(job, first, rounds)
@@ -218,7 +218,7 @@ fn check_rounds(job: Job) {
 fn settled_penalty(picture: Picture, palette_count: Int, max_tiles: Int) -> Int {
   plain = samples.job_of(4, [picture], palette_count, 16)
   job = Job { ..plain, sharing: Sharing(plain.sheet, plain.locks, true, max_tiles) }
-  refine.penalty_of(job, settle(job, start.first_layout(job)))
+  refine.penalty_of(job, settle(job, planning.first_plan(job)))
 }
 
 test "more tiles give a lower penalty" {

@@ -1,5 +1,5 @@
-// Starts from palettes that are each made for one tile. The usual start and the rounds tell tiles
-// apart by their mean colors, so they leave palettes unused if there are too few different means.
+// Plans whose palettes are each made for one tile. The first plan and the rounds tell tiles apart
+// by their mean colors, so they leave palettes unused if there are too few different means.
 import parallel
 import ./brush { Brushes }
 import ./color { Pixel }
@@ -8,24 +8,13 @@ import ./job { Job }
 import ./layout { Layout }
 import ./locks { Locks }
 import ./palette { Palette }
-import ./rounding
-import ./search
 import ./shaking
 import ./sheet { Sheet, Tiled }
 
-// It returns none if there are more different tiles than palettes, and enough different means.
-pub fn layout_for(job: Job, first: Layout) -> Layout? {
-  if job.sheet.tile_count() == 1 { return none }
-  if one_for_each(job) is some(layout) { return layout }
-  if Set.of(job.sheet.outlines.filter_map(own => own.total().mean())).size >= job.palette_count {
-    return none
-  }
-
-  shaking.regroup_all(job, Layout { palettes: far_apart(job), choices: first.choices })
-}
-
-// Tiles with the same pixels, in any order, count as one. A clear tile needs no palette.
-fn one_for_each(job: Job) -> Layout? {
+// Gives each different tile the palette that `search` finds for it alone, from a first plan. It
+// returns none if there are too few palettes. Tiles with the same pixels, in any order, count as
+// one, and a clear tile needs no palette.
+pub fn one_for_each(job: Job, search: fn(Job, Layout) -> Layout) -> Layout? {
   var numbers = Map<List<Pixel>, Size>(), choices = List.filled(job.sheet.tile_count(), u8(0))
   for at, outline in job.sheet.outlines {
     if outline.is_clear() { continue }
@@ -34,7 +23,7 @@ fn one_for_each(job: Job) -> Layout? {
     choices[at] = u8(number)
   }
 
-  var palettes = numbers.keys().map(pixels => converted_alone(job, pixels))
+  var palettes = numbers.keys().map(pixels => converted_alone(job, pixels, search))
   palettes.grow_to(job.palette_count, [0])
   Layout { palettes, choices }
 }
@@ -43,7 +32,7 @@ fn one_for_each(job: Job) -> Layout? {
 const palettes_for_one_tile = 4
 
 // Returns the palette that a run on just this tile would give it.
-fn converted_alone(job: Job, pixels: [Pixel]) -> Palette {
+fn converted_alone(job: Job, pixels: [Pixel], search: fn(Job, Layout) -> Layout) -> Palette {
   size = job.sheet.tile_size
   sheet = Sheet(size, [Tiled { width: size, height: size, pixels: copy pixels }])
   alone = Job {
@@ -55,15 +44,24 @@ fn converted_alone(job: Job, pixels: [Pixel]) -> Palette {
     depth: job.depth,
   }
 
-  alone.locks.refuse_unshowable(alone.depth) catch _ { panic("the whole job's locks can be shown") }
   var first = Layout { palettes: [fitting.fit_tiles(alone, [0])], choices: [0] }
   first.palettes.grow_to(alone.palette_count, [0])
-  layout = search.best_layout(alone, first, rounding.default_rounds).layout
+  layout = search(alone, first)
   layout.palettes[layout.choices[0]]
 }
 
+// Whether the tiles have fewer different mean colors than there are palettes.
+pub fn has_few_means(job: Job) -> Bool {
+  Set.of(job.sheet.outlines.filter_map(own => own.total().mean())).size < job.palette_count
+}
+
+// Moves the first plan's tiles to palettes that are far apart, as far as their locks allow.
+pub fn far_apart(job: Job, first: Layout) -> Layout {
+  shaking.regroup_all(job, Layout { palettes: palettes_far_apart(job), choices: first.choices })
+}
+
 // Fits each palette to the tile that the earlier ones suit the worst.
-fn far_apart(job: Job) -> List<Palette> {
+fn palettes_far_apart(job: Job) -> List<Palette> {
   sheet = job.sheet
   var errors = sheet.outlines.map(outline => if outline.is_clear() { 0 } else { Int.max_value() })
   List.filled_by(job.palette_count, _ => {

@@ -1,4 +1,5 @@
-// Makes the first layout, in which every tile's palette already has its locked colors.
+// Makes the first plan, in which every tile's palette already has its locked colors. search.stet
+// says what becomes of it.
 import parallel
 import ./color { Color }
 import ./fitting
@@ -35,7 +36,7 @@ proof fn layout_is_a_packing(job: Job, layout: Layout) {
 }
 
 // If it fails, the failure's `set` is the number of a tile.
-pub fn first_layout(job: Job) -> Layout fails Unplaced {
+pub fn first_plan(job: Job) -> Layout fails Unplaced {
   proved require job.locks.are_for(job.sheet)
   claim if succeeds { job.is_met_by(result) }
 
@@ -49,7 +50,7 @@ pub fn first_layout(job: Job) -> Layout fails Unplaced {
     job.locks.needs_of(unplaced.set).size > job.capacity()
   }
 
-  if exact_layout(job) is some(exact) { return exact }
+  if with_every_color(job) is some(exact) { return exact }
   locks = job.locks
   bins = packing.pack(locks.sets, job.palette_count, job.capacity(), lock_search_work) catch e {
     prove if e.reason is not :gave_up {
@@ -65,19 +66,20 @@ pub fn first_layout(job: Job) -> Layout fails Unplaced {
 
   safe_choices = locks.set_of_tile.map(set => bins[set])
 
-  // The packing knows nothing of how the tiles look. So draft a palette for each group of similar
+  // The packing knows nothing of how the tiles look. So fit a palette for each group of similar
   // tiles, and let the tiles move to those as far as their locks allow.
   tiles = List.filled_by(job.sheet.tile_count(), at => Size(at))
   groups = fitting.group_by_color(job, tiles, job.palette_count)
-  drafts = parallel.filled_by(job.palette_count, number => {
+  palettes = parallel.filled_by(job.palette_count, number => {
     quantize.fit(fitting.swatches_of(job, fitting.members(groups, number)), job.capacity())
   })
 
-  shaking.regroup_all(job, Layout { palettes: drafts, choices: safe_choices })
+  shaking.regroup_all(job, Layout { palettes, choices: safe_choices })
 }
 
-// Art that was drawn with a few palettes can often be kept exactly, which is to lock every color.
-pub fn exact_layout(job: Job) -> Layout? {
+// Art that was drawn with a few palettes can often be kept exactly, by packing each tile's
+// colors as if they were all locked.
+pub fn with_every_color(job: Job) -> Layout? {
   proved require job.locks.are_for(job.sheet)
   claim if result is some(layout) { job.is_met_by(layout) }
 

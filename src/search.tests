@@ -4,8 +4,7 @@ import ./picture { Picture }
 import ./sharing { Sharing }
 import ./plain
 import ./samples
-import ./search
-import ./start
+import ./planning
 
 fn is_shown(bits: Int, shade: Color) -> Bool {
   [color.red(shade), color.green(shade), color.blue(shade)].all(
@@ -14,13 +13,13 @@ fn is_shown(bits: Int, shade: Color) -> Bool {
 }
 
 fn refined(job: Job, first: Layout, rounds: Size) -> Layout {
-  search.best_layout(job, first, rounds).layout
+  best_layout(job, first, rounds).layout
 }
 
 test "at any round, the palettes have different colors that the display can show" (seed: u64) {
   set_time_limit(120s)
   job = samples.at_depth(samples.any_job(seed), 1 + Int(seed % 7))
-  first = start.first_layout(job) catch _ { return }
+  first = planning.first_plan(job) catch _ { return }
   for colors in refined(job, first, each(0, 1, 5)).palettes {
     expect Set.of(colors).size == colors.size and colors.all(shade => is_shown(job.depth, shade))
   }
@@ -29,7 +28,7 @@ test "at any round, the palettes have different colors that the display can show
 test "art that would be exact at 8 bits starts with each pixel's nearest color" {
   pixels: List<Pixel> = [0, 100, 40, 60, 100, 0, 60, 40, 50, 50]
   job = samples.at_depth(samples.job_of(2, [samples.row_of(pixels)], 3, 3), 3)
-  expect starting_layout(job, start.first_layout(job), 0).palettes.sorted()
+  expect usual_start(job, planning.first_plan(job), 0).palettes.sorted()
     == [[0, 109], [36], [36, 73]]
 }
 
@@ -55,7 +54,7 @@ fn recolored_job(seed: u64) -> Job {
 test "art that's exact at 8 bits is exact on a display that can show it" (seed: u64) {
   set_time_limit(120s)
   job = recolored_job(seed)
-  (full, first, rounds) = (Job { ..job, depth: 8 }, start.first_layout(job), each(0, 3, 100))
+  (full, first, rounds) = (Job { ..job, depth: 8 }, planning.first_plan(job), each(0, 3, 100))
   if refine.penalty_of(full, refined(full, first, rounds)) == 0 {
     expect refine.penalty_of(job, refined(job, first, rounds)) == 0
   }
@@ -72,7 +71,7 @@ test "the usual start is exact at a display's depth if rounds at 8 bits make it 
 
   unshared = samples.job_of(2, [art], 4, 6)
   job = Job { ..unshared, depth: 1, sharing: Sharing(unshared.sheet, unshared.locks, true, 1) }
-  first = start.first_layout(job)
-  expect refine.penalty_of(job, starting_layout(job, first, 0)) > 0
-  expect refine.penalty_of(job, starting_layout(job, first, 100)) == 0
+  first = planning.first_plan(job)
+  expect refine.penalty_of(job, usual_start(job, first, 0)) > 0
+  expect refine.penalty_of(job, usual_start(job, first, 100)) == 0
 }
