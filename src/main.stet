@@ -388,6 +388,7 @@ fn warn(message: Str) {
 fn run_search(job: Job, first: Layout, max_rounds: Size) -> Refined {
   proved require job.locks.can_be_shown(job.depth), job.is_met_by(first)
   claim result.layout.suits(job.depth) and job.is_met_by(result.layout)
+  claim search.is_refined_from_a_start(job, max_rounds, result)
   claim result.penalties.size > 0 and result.penalty() == refine.true_penalty(job, result.layout)
   claim every i in 1..result.penalties.size { result.penalties[i] < result.penalties[i - 1] }
 
@@ -395,10 +396,19 @@ fn run_search(job: Job, first: Layout, max_rounds: Size) -> Refined {
 }
 
 fn run(options: Options) {
-  // What's saved is the files of the refined layout, for the job that was read.
+  // What's saved is the files of the search's result, for the job that was read. That came from
+  // `refine`, so it's no worse than its start.
   claim before output.files(job, layout, _, _) {
     (last read_job returned given and identical(given, job))
-      and (last run_search returned refined and refined.layout == layout)
+      and (last run_search returned refined
+        and refined.layout == layout
+        and search.is_refined_from_a_start(job, options.rounds, refined))
+  }
+
+  // The summary is of that same job and result, so it prints the true penalty of its start.
+  claim before summary(job, refined, _, _) {
+    (last read_job returned given and identical(given, job))
+      and (last run_search returned found and found == refined)
   }
 
   claim before save(_, _, _, saved) { last output.files returned made and made == saved }

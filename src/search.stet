@@ -20,6 +20,17 @@ import ./tailoring
 // option, since a start that changed with it could let more rounds give a worse result.
 pub const default_rounds = 100
 
+// Whether `refine` returned this result, for this job and this many rounds. Then its first penalty
+// is the true one of the start that `refine` was given, and its layout is better than that start,
+// or is that start.
+pub spec fn is_refined_from_a_start(job: Job, max_rounds: Size, outcome: Refined) -> Bool {
+  any refine.refine(own, start, rounds) returned refined {
+    (identical(own, job) and rounds == max_rounds and refined == outcome)
+      and outcome.penalties.first() == true_penalty(job, start)
+      and (true_penalty(job, outcome.layout) < true_penalty(job, start) or outcome.layout == start)
+  }
+}
+
 // Refines the usual start, and each extra one that's better. It returns the best result, so an
 // extra start can't make a run worse. `first` is the job's first plan, and no picture may have more
 // kinds than the limit.
@@ -27,6 +38,7 @@ pub fn best_layout(job: Job, first: Layout, max_rounds: Size) -> Refined {
   proved require job.locks.can_be_shown(job.depth)
   claim result.layout.suits(job.depth)
   claim if job.is_met_by(first) { job.is_met_by(result.layout) }
+  claim is_refined_from_a_start(job, max_rounds, result)
 
   // The result's penalty is the last of a list in which each is lower than the one before.
   claim result.penalties.size > 0 and result.penalty() == true_penalty(job, result.layout)
