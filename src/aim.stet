@@ -22,8 +22,8 @@ pub const blank = Spot { target: [0.0; 4], weight: 0.0 }
 pub inline fn Spot.pull(edit self, other: Spot) {
   if other.weight == 0.0 { return }
   @weight += other.weight
-  share = other.weight / @weight
-  for c in 0..4 { @target[c] += share * (other.target[c] - @target[c]) }
+  fraction = other.weight / @weight
+  for c in 0..4 { @target[c] += fraction * (other.target[c] - @target[c]) }
 }
 
 inline fn Spot.add_squares(self, shown: Point, edit sums: Point) {

@@ -19,8 +19,8 @@ pub fn reassign(job: Job, layout: Layout) -> Assigned {
 
   paints = layout.paints(job.sheet)
   parts = parallel.map(
-    job.sheet.shares,
-    share => reassign_share(job, layout, paints, job.sheet.bands[share.0..share.1]),
+    job.sheet.batches,
+    batch => reassign_batch(job, layout, paints, job.sheet.bands[batch.0..batch.1]),
   )
 
   var choices = copy layout.choices, pulls = Pulls(layout.palettes)
@@ -52,7 +52,7 @@ pub data Assigned { choices: List<u8>, pulls: Pulls }
 data Part { runs: List<Run>, pulls: Pulls }
 data Run { first: Size, choices: List<u8> }
 
-fn reassign_share(job: Job, layout: Layout, paints: Paints, bands: [Band]) -> Part {
+fn reassign_batch(job: Job, layout: Layout, paints: Paints, bands: [Band]) -> Part {
   claim every run in result.runs { are_allowed(job, layout, run.first, run.choices) }
 
   var runs = List<Run>(), pulls = Pulls(layout.palettes)

@@ -24,7 +24,7 @@ type Base = i32 where 0 <= it < 1 << 24
 pub data Well {
   // The colors, as rim.stet wants them.
   blue_red: Row,
-  green_place: Row,
+  green_address: Row,
   // A color's key is its base plus the dot products of these with a pixel's pairs.
   base: [Base; lanes],
   by_blue_red: Row,
@@ -39,13 +39,13 @@ pub data Well {
 // A bit for each of a well's colors that may be the nearest to some pixel.
 pub type Contenders = u16
 
-// A slot's place is its palette's number times 256, plus the slot.
-fn Well.of(colors: [Color], first_place: Int) -> Well {
+// A slot's *address* is its palette's number times 256, plus the slot.
+fn Well.of(colors: [Color], first_address: Int) -> Well {
   require 1 <= colors.size <= lanes
 
   var well = Well {
     blue_red: [0; lanes],
-    green_place: [0; lanes],
+    green_address: [0; lanes],
     base: [0; lanes],
     by_blue_red: [0; lanes],
     by_green: [0; lanes],
@@ -58,7 +58,7 @@ fn Well.of(colors: [Color], first_place: Int) -> Well {
     green = -2 * color.green_weight * Int(color.green(shade))
     blue = -2 * color.blue_weight * Int(color.blue(shade))
     well.blue_red[k] = rows.blue_red(shade)
-    well.green_place[k] = pair(512 + 2 * Int(color.green(shade)), first_place + k)
+    well.green_address[k] = pair(512 + 2 * Int(color.green(shade)), first_address + k)
     well.base[k] = i32(lanes * color.distance(0, shade) + k)
     well.by_blue_red[k] = pair(lanes * blue, lanes * red)
     well.by_green[k] = pair(lanes * green, 0)

@@ -39,7 +39,7 @@ data Scratch { weights: List<u32>, touched: List<u16>, touched_count: Size = 0 }
 // edges from its darkest corner to its lightest, starting with the channel that's furthest along.
 simd fn Scratch.weigh(edit self, pixels: [Pixel]) {
   (red_step, green_step, blue_step) = (u32(side * side), u32(side), u32(1))
-  var count = 0, corners = [[u32(0); patch_size]; 4], shares = [[u32(0); patch_size]; 4]
+  var count = 0, corners = [[u32(0); patch_size]; 4], portions = [[u32(0); patch_size]; 4]
   edit weights = @weights[..corner_count]
   edit touched = @touched[..]
   for at in 0..pixels.size by patch_size {
@@ -59,17 +59,17 @@ simd fn Scratch.weigh(edit self, pixels: [Pixel]) {
         corners[2][i] = lightest
           - if b == least { blue_step } else if g == least { green_step } else { red_step }
         corners[3][i] = lightest
-        shares[0][i] = if pixel == color.transparent { 0 } else { spacing - most }
-        (shares[1][i], shares[2][i], shares[3][i]) = (most - middle, middle - least, least)
+        portions[0][i] = if pixel == color.transparent { 0 } else { spacing - most }
+        (portions[1][i], portions[2][i], portions[3][i]) = (most - middle, middle - least, least)
       }
     }
 
     for i in 0..min(patch_size, pixels.size - at) {
       for n in 0..4 {
-        (corner, share) = (corners[n][i], shares[n][i])
+        (corner, portion) = (corners[n][i], portions[n][i])
         touched[count] = u16(corner)
-        count += Int((weights[corner] == 0) & (share != 0))
-        weights[corner] += share
+        count += Int((weights[corner] == 0) & (portion != 0))
+        weights[corner] += portion
       }
     }
   }
@@ -101,7 +101,7 @@ pub fn Stencils.of(pixels: [Pixel], area: Size, outlines: [Outline]) -> Stencils
     for i, corner in scratch.touched[..scratch.touched_count] {
       weight = replace(edit scratch.weights[corner], 0)
       if is_noise { continue }
-      squares += weight * place_of(corner).strength()
+      squares += weight * point_of(corner).strength()
       stencils.terms[start + i / 4][i % 4] = (F32(weight).bits() & ~corner_bits) | corner
     }
 
@@ -118,7 +118,7 @@ pub fn Stencils.of(pixels: [Pixel], area: Size, outlines: [Outline]) -> Stencils
   stencils
 }
 
-inline fn place_of(corner: Size) -> color.Shift {
+inline fn point_of(corner: Size) -> color.Shift {
   color.Shift {
     red: corner / (side * side) * spacing,
     green: corner / side % side * spacing,
@@ -128,7 +128,7 @@ inline fn place_of(corner: Size) -> color.Shift {
 
 // The corners that some stencils use, which are often few of the lattice's.
 pub type Corners {
-  places: List<[F32; 3]> = [],
+  points: List<[F32; 3]> = [],
   numbers: List<u16?> = List.filled(corner_count, none),
 }
 
@@ -148,8 +148,8 @@ pub fn Corners.adopt(edit self, edit stencils: Stencils) {
 }
 
 fn Corners.add(edit self, corner: Size) -> u16 {
-  (number, place) = (u16(@places.size), place_of(corner))
-  @places.push([F32(place.red), F32(place.green), F32(place.blue)])
+  (number, point) = (u16(@points.size), point_of(corner))
+  @points.push([F32(point.red), F32(point.green), F32(point.blue)])
   @numbers[corner] = number
   number
 }
@@ -183,9 +183,9 @@ const corners_in_a_part = 512
 pub fn Floors.new(corners: Corners, palettes: [Palette]) -> Floors {
   distances = parallel.map(palettes.chunks(lanes).list(), group => {
     slots = slots_of(group)
-    var found = List.filled(corners.places.size, [F32(0); lanes])
+    var found = List.filled(corners.points.size, [F32(0); lanes])
     found.parallel_chunks(corners_in_a_part, (start, edit part) => {
-      measure(corners.places[start..][..part.size], slots, edit part)
+      measure(corners.points[start..][..part.size], slots, edit part)
     })
 
     found
@@ -195,15 +195,15 @@ pub fn Floors.new(corners: Corners, palettes: [Palette]) -> Floors {
 }
 
 // It takes two corners at a time, so that neither waits for its own last minimum.
-simd fn measure(places: [[F32; 3]], slots: [Slot], edit distances: [[F32; lanes]]) {
-  require distances.size == places.size
+simd fn measure(points: [[F32; 3]], slots: [Slot], edit distances: [[F32; lanes]]) {
+  require distances.size == points.size
 
-  for first in 0..places.size by 2 {
-    pair = [first, min(first + 1, places.size - 1)]
+  for first in 0..points.size by 2 {
+    pair = [first, min(first + 1, points.size - 1)]
     var lowest = [[F32.infinity(); lanes]; 2]
     for slot in slots {
       for j in 0..2 {
-        [r, g, b] = places[pair[j]]
+        [r, g, b] = points[pair[j]]
         for k in 0..lanes {
           part = slot.slopes[0][k].mul_add(
             r,
@@ -215,7 +215,7 @@ simd fn measure(places: [[F32; 3]], slots: [Slot], edit distances: [[F32; lanes]
     }
 
     for j in 0..2 {
-      [r, g, b] = places[pair[j]]
+      [r, g, b] = points[pair[j]]
       own = F32(color.red_weight) * r * r
         + F32(color.green_weight) * g * g
         + F32(color.blue_weight) * b * b

@@ -16,7 +16,7 @@ pub type SeamWeight = Int where 0 <= it <= 100
 // `choices` has the number of each tile's palette.
 //
 // A tile that has to share its indices with different ones has a *stand-in*: a color for each of
-// its pixels, which is painted in that pixel's place. So does one with a pixel that needs the
+// its pixels, which is painted instead of that pixel. So does one with a pixel that needs the
 // lighter of two equally near colors. `stand_ins` has an empty list for any other
 // tile, and is itself empty if they all would be.
 pub data Layout { palettes: List<Palette>, choices: List<u8>, stand_ins: List<List<Color>> = [] }

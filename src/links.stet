@@ -1,8 +1,8 @@
 // Counts the pairs of pixels that touch across seams, by the slots that the two are shown in.
 import ./total { Total }
 
-// `key` has the two slots' places, with the lower one in its low half. A place is a palette's
-// number times 256, plus the slot. `gaps` counts the pairs, and adds up the lower place's misses
+// `key` has the two slots' addresses, with the lower one in its low half. An address is a palette's
+// number times 256, plus the slot. `gaps` counts the pairs, and adds up the lower address's misses
 // minus the other's, with green doubled.
 pub data Link { key: u32, gaps: Total }
 

@@ -34,10 +34,11 @@ pub simd fn Outline.of(pixels: [Pixel]) -> Outline {
         pixel = patch[j][k]
         (r, g, b) = (i32((pixel >> 16) & 255), i32((pixel >> 8) & 255), i32(pixel & 255))
         for axis in 0..3 {
-          place = if axis == 0 { g } else if axis == 1 { r - g } else { b - g }
-          lows[axis][k] = min(lows[axis][k], if pixel == color.transparent { 255 } else { place })
+          coordinate = if axis == 0 { g } else if axis == 1 { r - g } else { b - g }
+          lows[axis][k] =
+            min(lows[axis][k], if pixel == color.transparent { 255 } else { coordinate })
           highs[axis][k] =
-            max(highs[axis][k], if pixel == color.transparent { -255 } else { place })
+            max(highs[axis][k], if pixel == color.transparent { -255 } else { coordinate })
         }
       }
     }

@@ -13,7 +13,7 @@ import ./locks { are_needs }
 import ./painter { Painter }
 import ./picture { Picture }
 import ./png
-import ./sheet { Frame, is_from, place_at }
+import ./sheet { Frame, is_from, position_at }
 import ./storage { Stored, cell_at, index_at, packed_size }
 import ./survey
 
@@ -69,7 +69,7 @@ pub spec fn look(job: Job, layout: Layout, frame: Frame) -> [Pixel] {
 
 pub spec fn look_at(job: Job, layout: Layout, frame: Frame, x: Int, y: Int) -> Pixel {
   size = job.sheet.tile_size
-  layout.shown(job.sheet, frame.first_tile + frame.tile_at(size, x, y), place_at(size, x, y))
+  layout.shown(job.sheet, frame.first_tile + frame.tile_at(size, x, y), position_at(size, x, y))
 }
 
 // Whether these are a picture's three files.
@@ -128,7 +128,7 @@ spec fn comes_back(job: Job, made: [File], number: Int, picture: Picture, x: Int
   (size, original) = (job.sheet.tile_size, picture.at(x, y))
   tile = y / size * picture.width.ceil_div(size) + x / size
   (palettes, tiles, map) = (made[0].bytes, made[3 * number + 3].bytes, made[3 * number + 4].bytes)
-  bytes = drawn(job, palettes, map, tiles, tile, place_at(size, x, y))
+  bytes = drawn(job, palettes, map, tiles, tile, position_at(size, x, y))
   if original == color.transparent { return bytes == [0, 0, 0, 0] }
   bytes.size == 4
     and bytes[3] == 255
@@ -163,8 +163,8 @@ pub fn files(job: Job, layout: Layout, names: [Text], worst_count: Size) -> List
   // The display can show all that's in palettes.bin and the previews.
   claim are_levels(job, result[0].bytes) and can_show_previews(job, layout)
 
-  // Whatever the layout, the artist's transparent pixels and locked colors come back in their
-  // places.
+  // Whatever the layout, the artist's transparent pixels and locked colors come back where they
+  // were.
   claim every number in 0..names.size {
     every picture: Picture {
       if job.sheet.has_picture(number, picture) { is_faithful(job, result, number, picture) }

@@ -76,7 +76,7 @@ pub fn pack(
   search.item_of_set.map(item => search.bin_of(item, bin_count))
 }
 
-// One of the distinct sets. Its colors are numbered from 0.
+// One of the distinct sets. Its colors are given by their ids, which count from 0.
 data Item {
   first_set: Size,
   colors: List<Size>,
@@ -101,7 +101,7 @@ type Search {
     and @bins.size > 0
   claim are_holders(@items_with, @puzzle.items) and @items_with.size == @puzzle.names.size
   claim @copies.size == @items_with.size
-    and every shade, count in @copies { count == copies_of(shade, @bins) }
+    and every id, count in @copies { count == copies_of(id, @bins) }
   claim @items.size == @puzzle.items.size and every i, item in @items {
     item.colors == @puzzle.items[i]
       and item.missing.size == @bins.size
@@ -110,9 +110,9 @@ type Search {
 
 // Whether each color's list has just the items with that color, and each of those once.
 spec fn are_holders(items_with: [List<Size>], items: [List<Size>]) -> Bool {
-  every shade, holders in items_with {
+  every id, holders in items_with {
     is_distinct(holders)
-      and every i: Size { holders.has(i) == (i < items.size and items[i].has(shade)) }
+      and every i: Size { holders.has(i) == (i < items.size and items[i].has(id)) }
   }
 }
 
@@ -133,8 +133,8 @@ fn Search.new(
   for first_set, set in sets {
     invariant item_of_set.size == first_set and is_numbering(color_numbers, names)
     invariant every item in items { item.is_of(sets, names) and item.is_new(bin_count) }
-    invariant every shade in 0..names.size {
-      any item in items { item.colors.has(shade) }
+    invariant every id in 0..names.size {
+      any item in items { item.colors.has(id) }
     }
 
     number = item_numbers.get_or_insert(set.sorted(), items.size)
@@ -212,7 +212,7 @@ fn holders_of(items: [List<Size>], color_count: Size) -> List<List<Size>> {
 
   var items_with = List.filled(color_count, List<Size>())
   for number, colors in items {
-    for done, shade in colors {
+    for done, id in colors {
       invariant items_with.size == color_count and every other, holders in items_with {
         is_distinct(holders) and every i: Size {
           holders.has(i)
@@ -220,7 +220,7 @@ fn holders_of(items: [List<Size>], color_count: Size) -> List<List<Size>> {
         }
       }
 
-      items_with[shade].push(number)
+      items_with[id].push(number)
     }
   }
 
@@ -348,7 +348,7 @@ fn Search.options(self, item: Size, trials: ProofOnly<List<Trial>>) -> List<Size
   bins
 }
 
-// Every color that isn't in a bin yet needs a place of its own.
+// Every color that isn't in a bin yet needs room of its own.
 fn Search.has_room_for_the_rest(self) -> Bool {
   @copies.count(copies => copies == 0) <= @bins.sum(bin => @capacity - bin.size)
 }
@@ -407,45 +407,45 @@ fn Search.most_urgent(edit self) -> Size? {
 fn Search.put_in(edit self, item: Size, bin: Size) -> List<Size> {
   require item < @items.size, bin < @bins.size
   claim differ_by(old @bins, @bins, bin, result) and is_distinct(result)
-  claim item < @puzzle.items.size and every shade in result { @puzzle.items[item].has(shade) }
+  claim item < @puzzle.items.size and every id in result { @puzzle.items[item].has(id) }
 
-  added = @items[item].colors.filter(shade => not @bins[bin].has(shade))
+  added = @items[item].colors.filter(id => not @bins[bin].has(id))
   prove is_distinct(added)
-  for done, shade in added {
+  for done, id in added {
     invariant differ_by(old @bins, @bins, bin, added[..done])
 
-    @add_color(shade, bin)
+    @add_color(id, bin)
   }
 
   added
 }
 
-fn Search.add_color(edit self, shade: Size, bin: Size) {
-  proved require bin < @bins.size and not @bins[bin].has(shade)
-  claim differ_by(old @bins, @bins, bin, [shade])
+fn Search.add_color(edit self, id: Size, bin: Size) {
+  proved require bin < @bins.size and not @bins[bin].has(id)
+  claim differ_by(old @bins, @bins, bin, [id])
 
-  _ = @bins[bin].add(shade)
-  proof counts_change(@puzzle, old @bins, @bins, bin, shade)
-  @copies[shade] += 1
-  count_missing(edit @items, @items_with[shade], bin, -1)
+  _ = @bins[bin].add(id)
+  proof counts_change(@puzzle, old @bins, @bins, bin, id)
+  @copies[id] += 1
+  count_missing(edit @items, @items_with[id], bin, -1)
 }
 
 fn Search.take_out(edit self, trial: Trial) {
   proved require trial.bin < @bins.size and is_distinct(trial.added)
-  proved require every shade in trial.added { @bins[trial.bin].has(shade) }
+  proved require every id in trial.added { @bins[trial.bin].has(id) }
   claim differ_by(@bins, old @bins, trial.bin, trial.added)
 
-  for shade in trial.added { @remove_color(shade, trial.bin) }
+  for id in trial.added { @remove_color(id, trial.bin) }
 }
 
-fn Search.remove_color(edit self, shade: Size, bin: Size) {
-  proved require bin < @bins.size and @bins[bin].has(shade)
-  claim differ_by(@bins, old @bins, bin, [shade])
+fn Search.remove_color(edit self, id: Size, bin: Size) {
+  proved require bin < @bins.size and @bins[bin].has(id)
+  claim differ_by(@bins, old @bins, bin, [id])
 
-  _ = @bins[bin].swap_remove(shade)
-  proof counts_change(@puzzle, @bins, old @bins, bin, shade)
-  @copies[shade] -= 1
-  count_missing(edit @items, @items_with[shade], bin, 1)
+  _ = @bins[bin].swap_remove(id)
+  proof counts_change(@puzzle, @bins, old @bins, bin, id)
+  @copies[id] -= 1
+  count_missing(edit @items, @items_with[id], bin, 1)
 }
 
 // Changes how many colors a bin lacks, for each of the items `holders`.

@@ -16,7 +16,9 @@ pub fn Pulls.new(palettes: [Palette]) -> Pulls {
   Pulls { first_slots, totals: List.filled(count, Total {}), links: Links() }
 }
 
-pub inline fn Pulls.slot_at(self, place: u16) -> Size { @first_slots[place >> 8] + (place & 255) }
+pub inline fn Pulls.slot_at(self, address: u16) -> Size {
+  @first_slots[address >> 8] + (address & 255)
+}
 
 pub fn Pulls.negate_totals(edit self, number: u8) {
   for edit total in @totals[@first_slots[number]..@first_slots[Int(number) + 1]] { total.negate() }

@@ -5,10 +5,10 @@ import ./color { Color }
 import ./palette { ColorCount, Palette }
 
 // The colors that the palettes may have, from dark to light.
-pub type Pool { colors: List<Color>, shades: Map<Color, Shade> }
+pub type Pool { colors: List<Color>, ids: Map<Color, ColorId> }
 
-// A color's place in the pool.
-pub type Shade = Size
+// A color's number in the pool, so a darker color has a lower one.
+pub type ColorId = Size
 
 // Each channel of a filler has one of about this many values.
 const filler_values = 16
@@ -28,18 +28,18 @@ pub fn Pool.new(take art: Set<Color>) -> Pool {
   }
 
   colors = palette.dark_to_light(all.keys())
-  Pool { shades: Map.of_pairs(List.filled_by(colors.size, i => (colors[i], Shade(i)))), colors }
+  Pool { ids: Map.of_pairs(List.filled_by(colors.size, i => (colors[i], ColorId(i)))), colors }
 }
 
-pub fn Pool.shade_of(self, own: Color) -> Shade { @shades[own] }
+pub fn Pool.id_of(self, shade: Color) -> ColorId { @ids[shade] }
 
 // A motif's colors, from dark to light.
-pub type Look = List<Shade>
+pub type Look = List<ColorId>
 
 // A look, and a ramp that has its colors.
 pub data Seat { look: Look, ramp: Size }
 
-data Step { shade: Shade, rung: Size }
+data Step { id: ColorId, rung: Size }
 
 // `indices` has the lowest index that each rung can have.
 pub type Ramps { capacity: ColorCount, all: List<List<Step>> = [], indices: List<Int> = [] }
@@ -50,22 +50,20 @@ pub fn Ramps.count(self) -> Size { @all.size }
 
 pub fn Ramps.step_count(self) -> Int { @all.sum(steps => steps.size) }
 
-fn Ramps.rung_of(self, ramp: Size, shade: Shade) -> Size? {
+fn Ramps.rung_of(self, ramp: Size, id: ColorId) -> Size? {
   steps = @all[ramp]
-  step = try steps.get(steps.partition_point(step => step.shade < shade))
-  if step.shade == shade { step.rung } else { none }
+  step = try steps.get(steps.partition_point(step => step.id < id))
+  if step.id == id { step.rung } else { none }
 }
 
 // How many of a look's colors a ramp has.
-pub fn Ramps.overlap(self, ramp: Size, look: [Shade]) -> Size {
-  look.count(shade => @rung_of(ramp, shade) is not none)
+pub fn Ramps.overlap(self, ramp: Size, look: [ColorId]) -> Size {
+  look.count(id => @rung_of(ramp, id) is not none)
 }
 
 // Whether a ramp has a look's colors on the same rungs as the leader's.
-pub fn Ramps.lines_up(self, ramp: Size, look: [Shade], leader: Seat) -> Bool {
-  every i, shade in look {
-    @rung_of(ramp, shade) == @rung_of(leader.ramp, leader.look[i])
-  }
+pub fn Ramps.lines_up(self, ramp: Size, look: [ColorId], leader: Seat) -> Bool {
+  every i, id in look { @rung_of(ramp, id) == @rung_of(leader.ramp, leader.look[i]) }
 }
 
 // Gives a seat's ramp its colors, on the same rungs as any leader's. The ramp may be the next new
@@ -73,8 +71,8 @@ pub fn Ramps.lines_up(self, ramp: Size, look: [Shade], leader: Seat) -> Bool {
 pub fn Ramps.seated(self, seat: Seat, leader: Seat?) -> Ramps? {
   var ramps = copy self
   if seat.ramp == @count() { ramps.all.push([]) }
-  for i, shade in seat.look {
-    rung = ramps.rung_of(seat.ramp, shade) else ramps.add(seat.ramp, shade)
+  for i, id in seat.look {
+    rung = ramps.rung_of(seat.ramp, id) else ramps.add(seat.ramp, id)
     if leader is some(other) {
       wanted = ramps.rung_of(other.ramp, other.look[i]) else panic("a leader is seated")
       if not ramps.join(rung, wanted) { return none }
@@ -85,9 +83,9 @@ pub fn Ramps.seated(self, seat: Seat, leader: Seat?) -> Ramps? {
 }
 
 // Returns the color's new rung.
-fn Ramps.add(edit self, ramp: Size, shade: Shade) -> Size {
+fn Ramps.add(edit self, ramp: Size, id: ColorId) -> Size {
   rung = @indices.size
-  @all[ramp].insert(@all[ramp].partition_point(step => step.shade < shade), Step { shade, rung })
+  @all[ramp].insert(@all[ramp].partition_point(step => step.id < id), Step { id, rung })
   @indices.push(0)
   rung
 }
@@ -114,11 +112,10 @@ fn Ramps.lift(edit self) -> Bool {
       for i in 1..steps.size {
         (dark, light) = (steps[i - 1], steps[i])
         @indices[light.rung] = max(@indices[light.rung], @indices[dark.rung] + 1)
-        @indices[dark.rung] =
-          max(@indices[dark.rung], @indices[light.rung] - (light.shade - dark.shade))
+        @indices[dark.rung] = max(@indices[dark.rung], @indices[light.rung] - (light.id - dark.id))
       }
 
-      if steps.any(step => @indices[step.rung] > min(step.shade, @capacity - 1)) { return false }
+      if steps.any(step => @indices[step.rung] > min(step.id, @capacity - 1)) { return false }
     }
 
     if @indices.sum() == before { return true }
@@ -131,10 +128,10 @@ pub fn Ramps.palette_of(self, ramp: Size, pool: Pool) -> Palette {
   for step in @all[ramp] {
     count = @indices[step.rung] + 1 - colors.size
     for i in 1..=count {
-      colors.push(pool.colors[last + (step.shade - last) * i / count])
+      colors.push(pool.colors[last + (step.id - last) * i / count])
     }
 
-    last = step.shade
+    last = step.id
   }
 
   palette.tidied(colors)

@@ -1,7 +1,7 @@
 const pool_colors: List<Color> = [0x000000, 0x202020, 0x404040, 0x606060, 0x808080, 0xffffff]
 
 fn seat_of(pool: Pool, ramp: Size, colors: [Color]) -> Seat {
-  Seat { look: colors.map(own => pool.shade_of(own)), ramp }
+  Seat { look: colors.map(shade => pool.id_of(shade)), ramp }
 }
 
 fn seated_in_turn(pool: Pool, capacity: ColorCount, follower: [Color]) -> Ramps? {

@@ -29,7 +29,7 @@ pub fn plan_for(job: Job) -> Layout? {
   var sources = albums.map(album => List.filled(album.colors.size, (Size(0), Size(0))))
   for picture, album in albums {
     for motifs in album.drawings {
-      own = motifs.map(motif => album.colors[motif].map(shade => pool.shade_of(shade)))
+      own = motifs.map(motif => album.colors[motif].map(shade => pool.id_of(shade)))
       looks = Set.of(own).keys().sorted()
 
       // A drawing with one look needs no spare tiles, so it's the same puzzle in any picture.

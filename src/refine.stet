@@ -189,7 +189,7 @@ fn propose(job: Job, layout: Layout, tactic: Tactic, study: Study) -> Layout {
       shaking.split(job, layout, strained_rank, spare_rank, study)
   }
 
-  // A color can't creep toward a better place if it has to go a whole level at a time. So a gamble
+  // A color can't creep toward a better value if it has to go a whole level at a time. So a gamble
   // settles at 8 bits first.
   if job.depth < depth.full and tactic.is_gamble() {
     for _ in 0..steps_after_a_shake { shaken = alternate(job, shaken, depth.full) }

@@ -1,6 +1,6 @@
 // Moves the palettes' colors to where the penalty is lowest, while each pixel keeps its slot.
 //
-// The penalty is then a sum of squares, so each color's best place is a weighted mean. Every pixel
+// The penalty is then a sum of squares, so each color's best point is a weighted mean. Every pixel
 // in the slot pulls it toward that pixel's original color. Every seam pulls it toward the color on
 // the other side, plus the step that the original has there. Those pulls tie the palettes together,
 // so the colors are moved in turn, several times over (the Gauss-Seidel method).
@@ -26,7 +26,7 @@ type Point = [F64; 4]
 // Some pairs of pixels across seams have the slot `other` on their other side.
 data Spring { other: Size, pull: F64 }
 
-// A slot's best place is its `own` sum plus what its springs add, over its `weight`.
+// A slot's best point is its `own` sum plus what its springs add, over its `weight`.
 data Slot { own: Point, weight: F64, first_spring: Size, end_spring: Size, is_free: Bool }
 
 // The slots of all the palettes, numbered as in Pulls.
@@ -92,7 +92,7 @@ fn System.of(
   System { slots, springs }
 }
 
-// Moves each slot to its best place, given where the others are.
+// Moves each slot to its best point, given where the others are.
 simd fn System.settle(self, colors: [Color], bits: Depth) -> List<Point> {
   var points = colors.map(to_point)
   for _ in 0..sweeps {

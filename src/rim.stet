@@ -14,11 +14,12 @@ const run = lanes / 2
 // A strip holds 8 pixels of each edge. Its first row has the left and top edges, and its second the
 // right and bottom, so that the lanes line up with the other row of the neighbors' strips.
 //
-// `green_place` pairs twice the green miss with the slot's place. The miss has 512 added, so that
-// it never borrows from the place. It's odd for a transparent pixel, and past the end of an edge.
-pub data Strip { blue_red: [Row; 2], green_place: [Row; 2] }
+// `green_address` pairs twice the green miss with the slot's address. The miss has 512 added, so
+// that it never borrows from the address. It's odd for a transparent pixel, and past the end of an
+// edge.
+pub data Strip { blue_red: [Row; 2], green_address: [Row; 2] }
 
-pub const blank = Strip { blue_red: [[0; lanes]; 2], green_place: [[1; lanes]; 2] }
+pub const blank = Strip { blue_red: [[0; lanes]; 2], green_address: [[1; lanes]; 2] }
 
 pub inline fn strip_count(size: TileSize) -> Size { size.ceil_div(run) }
 
@@ -56,14 +57,14 @@ pub inline fn Strip.of(edges: [Row; 2], slots: [Row; 2], brush: Brush) -> Strip 
   var reds = [[u32(0); lanes]; 2], greens = [[u32(0); lanes]; 2]
   for j in 0..2 {
     shown_reds = brush.look_up(slots[j], (well, slot) => well.blue_red[slot])
-    shown_greens = brush.look_up(slots[j], (well, slot) => well.green_place[slot])
+    shown_greens = brush.look_up(slots[j], (well, slot) => well.green_address[slot])
     for k in 0..lanes { reds[j][k] = minus(shown_reds[k], blue_red(edges[j][k])) }
     for k in 0..lanes {
       greens[j][k] = shown_greens[k] -% (((edges[j][k] >> 7) & 0x1fe) | (edges[j][k] >> 24))
     }
   }
 
-  Strip { blue_red: reds, green_place: greens }
+  Strip { blue_red: reds, green_address: greens }
 }
 
 // Paints one of a tile's strips.
@@ -85,7 +86,11 @@ pub inline fn Strip.across(beside: Strip, stacked: Strip, j: Size) -> (Row, Row)
   var reds = [u32(0); lanes], greens = [u32(0); lanes]
   for k in 0..lanes {
     reds[k] = if k < run { beside.blue_red[1 - j][k] } else { stacked.blue_red[1 - j][k] }
-    greens[k] = if k < run { beside.green_place[1 - j][k] } else { stacked.green_place[1 - j][k] }
+    greens[k] = if k < run {
+      beside.green_address[1 - j][k]
+    } else {
+      stacked.green_address[1 - j][k]
+    }
   }
 
   (reds, greens)
@@ -97,14 +102,14 @@ pub inline fn Strip.errors(self, j: Size, beside: Strip, stacked: Strip) -> [i32
   var gaps = [u32(0); lanes], others = [u32(0); lanes], errors = [i32(0); lanes]
   for k in 0..lanes { gaps[k] = minus(@blue_red[j][k], reds[k]) }
   for k in 0..lanes {
-    others[k] = ((@green_place[j][k] -% greens[k]) & 0xffff) | (gaps[k] & 0xffff_0000)
+    others[k] = ((@green_address[j][k] -% greens[k]) & 0xffff) | (gaps[k] & 0xffff_0000)
   }
 
   // 2 (blue² + red²) + ((2 green)² + red²) has the weights of `color.distance`. No half is beyond
   // 1,020, so nothing here wraps.
   for k in 0..lanes {
     error = 2 *% rows.squares(gaps[k]) +% rows.squares(others[k])
-    errors[k] = if (@green_place[j][k] | greens[k]) & 1 == 0 { error } else { 0 }
+    errors[k] = if (@green_address[j][k] | greens[k]) & 1 == 0 { error } else { 0 }
   }
 
   errors
@@ -117,13 +122,13 @@ pub data Pairs { are_links: u16, keys: Row, gaps: [i16; 4 * lanes] }
 pub inline fn Strip.pairs(self, beside: Strip, stacked: Strip) -> Pairs {
   (reds, greens) = Strip.across(beside, stacked, 0)
   are_links = masks.bitmask_x16(k => {
-    (own, other) = (@green_place[0][k], greens[k])
+    (own, other) = (@green_address[0][k], greens[k])
     ((own | other) & 1 == 0) & ((own ^ other) > 0xffff)
   })
 
   var keys = [u32(0); lanes], red_gaps = [u32(0); lanes], green_gaps = [u32(0); lanes]
   for k in 0..lanes {
-    (own, other) = (@green_place[0][k], greens[k])
+    (own, other) = (@green_address[0][k], greens[k])
     (lower, upper) = (min(own, other), max(own, other))
     keys[k] = (lower >> 16) | (upper & 0xffff_0000)
     red_gaps[k] = if own < other {

@@ -21,19 +21,19 @@ pub table Edge | x_step: Int | y_step: Int {
 // picture's border are transparent.
 pub data Tiled { width: Side, height: Side, pixels: List<Pixel> }
 
-// The pixel that belongs at `place`, once the picture has been cut.
-spec fn tiled_pixel(picture: Picture, size: TileSize, place: Int) -> Pixel {
+// The pixel that belongs at `position`, once the picture has been cut.
+spec fn tiled_pixel(picture: Picture, size: TileSize, position: Int) -> Pixel {
   opaque
 
-  (line, columns) = (place / size, picture.width.ceil_div(size))
+  (line, columns) = (position / size, picture.width.ceil_div(size))
   tile = line / size
-  picture.at(tile % columns * size + place % size, tile / columns * size + line % size)
+  picture.at(tile % columns * size + position % size, tile / columns * size + line % size)
 }
 
 pub spec fn Tiled.is_cut_from(self, picture: Picture, size: TileSize) -> Bool {
   (@width, @height) == (picture.width, picture.height)
     and @pixels.size == @height.ceil_div(size) * (@width.ceil_div(size) * size * size)
-    and every place, pixel in @pixels { pixel == tiled_pixel(picture, size, place) }
+    and every position, pixel in @pixels { pixel == tiled_pixel(picture, size, position) }
 }
 
 // The pixels are moved within their own list, a row of tiles at a time. It starts from the bottom,
@@ -96,7 +96,7 @@ simd fn cut_row(
       prove every i in before..before + size {
         tiles[i] == tiled_pixel(original, size, row * stride + i)
       } by {
-        place_in_tile(original, size, row, column, y, i - before)
+        position_in_tile(original, size, row, column, y, i - before)
       }
     }
   }
@@ -116,7 +116,7 @@ pub spec fn Frame.tile_at(self, size: TileSize, x: Int, y: Int) -> Int {
 }
 
 // Where that pixel is in its tile.
-pub spec fn place_at(size: TileSize, x: Int, y: Int) -> Int { y % size * size + x % size }
+pub spec fn position_at(size: TileSize, x: Int, y: Int) -> Int { y % size * size + x % size }
 
 // Some whole rows of a picture's tiles, which one core works through. It's from row `top` up to row
 // `bottom`. A tile's choice depends on its neighbors', so the stencils reach a little further.
@@ -127,7 +127,7 @@ pub fn Band.has_row(self, row: Int) -> Bool { @top <= row < @bottom }
 pub const stencils_above = 2
 pub const stencils_below = 1
 
-const most_shares = 32
+const most_batches = 32
 
 pub type Sheet {
   pub readonly tile_size: TileSize,
@@ -136,7 +136,7 @@ pub type Sheet {
   pub readonly bands: List<Band> = [],
   pub readonly corners: Corners = Corners(),
   // ranges of bands, with about as many tiles in each
-  pub readonly shares: List<(Size, Size)> = [],
+  pub readonly batches: List<(Size, Size)> = [],
   pictures: List<List<Pixel>> = [],
   picture_of_tile: List<u32> = [],
 }
@@ -154,7 +154,7 @@ pub spec fn Sheet.has_tiles(self, number: Int, tiled: Tiled) -> Bool {
     }
 }
 
-// Whether the picture with this number is that one, with each pixel in its place in its tile.
+// Whether the picture with this number is that one, with each pixel at its position in its tile.
 pub spec fn Sheet.has_picture(self, number: Int, picture: Picture) -> Bool {
   opaque
 
@@ -165,7 +165,7 @@ pub spec fn Sheet.has_picture(self, number: Int, picture: Picture) -> Bool {
     and every y in 0..frame.height {
       every x in 0..frame.width {
         at = frame.first_tile + frame.tile_at(@tile_size, x, y)
-        @frame_of(at) == frame and @pixel(at, place_at(@tile_size, x, y)) == picture.at(x, y)
+        @frame_of(at) == frame and @pixel(at, position_at(@tile_size, x, y)) == picture.at(x, y)
       }
     }
 }
@@ -207,12 +207,12 @@ pub fn Sheet.new(
   sheet.bands = parallel.map(spans, ((picture, top, bottom)) => sheet.band(picture, top, bottom))
   for edit band in sheet.bands { sheet.corners.adopt(edit band.stencils) }
 
-  // Each share has totals of its own, which take time to merge, so small bands go together.
+  // Each batch has totals of its own, which take time to merge, so small bands go together.
   var first: Size = 0
   for i, band in sheet.bands {
     tile_count = sheet.span(band).1 - sheet.span(sheet.bands[first]).0
-    if i + 1 == sheet.bands.size or tile_count * most_shares >= sheet.tile_count() {
-      sheet.shares.push((first, i + 1))
+    if i + 1 == sheet.bands.size or tile_count * most_batches >= sheet.tile_count() {
+      sheet.batches.push((first, i + 1))
       first = i + 1
     }
   }
@@ -247,8 +247,8 @@ pub fn Sheet.tile_count(self) -> Size { @picture_of_tile.size }
 
 pub fn Sheet.tile(self, at: Size) -> Tile {
   picture = @picture_of_tile[at]
-  (place, columns) = (at - @frames[picture].first_tile, @frames[picture].columns)
-  Tile { picture, column: place % columns, row: place / columns }
+  (own, columns) = (at - @frames[picture].first_tile, @frames[picture].columns)
+  Tile { picture, column: own % columns, row: own / columns }
 }
 
 // Where the picture that a tile belongs to is.

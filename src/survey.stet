@@ -12,7 +12,7 @@ pub fn pulls_of(job: Job, layout: Layout) -> Pulls {
   (sheet, slots) = (job.sheet, layout.slots(job.sheet))
   parallel.fold(
     sheet.bands.size,
-    sheet.shares.size,
+    sheet.batches.size,
     Pulls(layout.palettes),
     (edit pulls, i) => {
       (first, end) = sheet.span(sheet.bands[i])
@@ -50,7 +50,7 @@ pub fn tile_score(job: Job, layout: Layout, slots: [u8], at: Size) -> Score {
 }
 
 // Visits each pair of opaque pixels that touch across some of a tile's edges. It passes their
-// slots' places, as in a Link, and then this tile's miss minus the other's.
+// slots' addresses, as in a Link, and then this tile's miss minus the other's.
 inline fn each_gap(
   job: Job,
   layout: Layout,

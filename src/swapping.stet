@@ -50,18 +50,18 @@ fn Search.force_in(edit self, item: Size, bin: Size, weights: [Int]) {
   _ = @put_in(item, bin)
   excess = @bins[bin].size - @capacity
   if excess <= 0 { return }
-  @work_left -= @bins[bin].keys().sum(shade => @items_with[shade].size)
+  @work_left -= @bins[bin].keys().sum(id => @items_with[id].size)
   others = @bins[bin].difference(Set.of(@items[item].colors)).keys()
-  losses = others.map(shade => (@loss_without(shade, bin, weights), shade))
-  for (_, shade) in losses.sorted()[..excess] {
-    if not @bins[bin].has(shade) { panic("each of the bin's colors is listed once") }
-    @remove_color(shade, bin)
+  losses = others.map(id => (@loss_without(id, bin, weights), id))
+  for (_, id) in losses.sorted()[..excess] {
+    if not @bins[bin].has(id) { panic("each of the bin's colors is listed once") }
+    @remove_color(id, bin)
   }
 }
 
 // Adds up the weights of the items that would be homeless if a bin dropped a color.
-fn Search.loss_without(self, shade: Size, bin: Size, weights: [Int]) -> Int {
-  @items_with[shade].sum(holder => {
+fn Search.loss_without(self, id: Size, bin: Size, weights: [Int]) -> Int {
+  @items_with[id].sum(holder => {
     if @items[holder].homes == 1 and @items[holder].missing[bin] == 0 { weights[holder] } else { 0 }
   })
 }

@@ -35,7 +35,7 @@ proof fn pixel_comes_back(
   claim comes_back(job, made, number, picture, x, y)
 
   (frame, size) = (job.sheet.frames[number], job.sheet.tile_size)
-  (tile, i) = (frame.tile_at(size, x, y), place_at(size, x, y))
+  (tile, i) = (frame.tile_at(size, x, y), position_at(size, x, y))
   at = frame.first_tile + tile
   (tiles, map, preview) = (made[3 * number + 3], made[3 * number + 4], made[3 * number + 5])
   prove x / size < frame.columns and y / size < frame.rows

@@ -15,23 +15,21 @@ spec fn Puzzle.is_valid(self) -> Bool {
   @names.size <= 1 << 48
     and color.has_no_repeats(@names)
     and (every item in @items {
-      is_distinct(item) and every shade in item { shade < @names.size }
+      is_distinct(item) and every id in item { id < @names.size }
     })
-    and every shade in 0..@names.size {
-      any item in @items { item.has(shade) }
+    and every id in 0..@names.size {
+      any item in @items { item.has(id) }
     }
 }
 
 spec data Solution { palettes: List<Palette> }
 
-spec fn Solution.has(self, puzzle: Puzzle, bin: Int, shade: Int) -> Bool {
-  0 <= bin < @palettes.size
-    and 0 <= shade < puzzle.names.size
-    and @palettes[bin].has(puzzle.names[shade])
+spec fn Solution.has(self, puzzle: Puzzle, bin: Int, id: Int) -> Bool {
+  0 <= bin < @palettes.size and 0 <= id < puzzle.names.size and @palettes[bin].has(puzzle.names[id])
 }
 
 spec fn Solution.takes(self, puzzle: Puzzle, bin: Int, colors: [Size]) -> Bool {
-  every shade in colors { @has(puzzle, bin, shade) }
+  every id in colors { @has(puzzle, bin, id) }
 }
 
 spec fn Solution.solves(self, puzzle: Puzzle) -> Bool {
@@ -72,8 +70,8 @@ spec fn has_way_back(puzzle: Puzzle, trials: [Trial]) -> Bool {
   can_place(puzzle, earlier, last.item, last.untried) or has_way_back(puzzle, earlier)
 }
 
-spec fn is_added(trials: [Trial], bin: Int, shade: Size) -> Bool {
-  any trial in trials { trial.bin == bin and trial.added.has(shade) }
+spec fn is_added(trials: [Trial], bin: Int, id: Size) -> Bool {
+  any trial in trials { trial.bin == bin and trial.added.has(id) }
 }
 
 // Whether the bins have just what the trials added, and no trial added a color that was there.
@@ -81,11 +79,11 @@ spec fn are_filled_by(bins: [Set<Size>], trials: [Trial]) -> Bool {
   opaque
 
   (every bin, held in bins {
-    every shade: Size { held.has(shade) == is_added(trials, bin, shade) }
+    every id: Size { held.has(id) == is_added(trials, bin, id) }
   })
     and every k, trial in trials {
       trial.bin < bins.size and is_distinct(trial.added) and every j in 0..k {
-        trials[j].bin != trial.bin or every shade in trial.added { not trials[j].added.has(shade) }
+        trials[j].bin != trial.bin or every id in trial.added { not trials[j].added.has(id) }
       }
     }
 }
@@ -94,19 +92,17 @@ spec fn are_filled_by(bins: [Set<Size>], trials: [Trial]) -> Bool {
 spec fn differ_by(fewer: [Set<Size>], more: [Set<Size>], bin: Int, added: [Size]) -> Bool {
   more.size == fewer.size
     and 0 <= bin < fewer.size
-    and (every shade in added { not fewer[bin].has(shade) })
+    and (every id in added { not fewer[bin].has(id) })
     and every other, held in more {
-      every shade: Size {
-        held.has(shade) == (fewer[other].has(shade) or (other == bin and added.has(shade)))
+      every id: Size {
+        held.has(id) == (fewer[other].has(id) or (other == bin and added.has(id)))
       }
     }
 }
 
-spec fn lacking(colors: [Size], held: Set<Size>) -> Int {
-  colors.count(shade => not held.has(shade))
-}
+spec fn lacking(colors: [Size], held: Set<Size>) -> Int { colors.count(id => not held.has(id)) }
 
-spec fn copies_of(shade: Size, bins: [Set<Size>]) -> Int { bins.count(held => held.has(shade)) }
+spec fn copies_of(id: Size, bins: [Set<Size>]) -> Int { bins.count(held => held.has(id)) }
 
 proof fn lacks_one_less(
   colors: [Size],
@@ -116,8 +112,8 @@ proof fn lacks_one_less(
   is_changed: Bool,
 ) {
   require is_distinct(colors), not (is_changed and fewer.has(new))
-  require every shade: Size {
-    more.has(shade) == (fewer.has(shade) or (is_changed and shade == new))
+  require every id: Size {
+    more.has(id) == (fewer.has(id) or (is_changed and id == new))
   }
 
   claim lacking(colors, fewer) == lacking(colors, more) + Int(is_changed and colors.has(new))
@@ -130,9 +126,7 @@ proof fn lacks_one_less(
 // How adding one color to a bin changes what the search counts.
 proof fn counts_change(puzzle: Puzzle, fewer: [Set<Size>], more: [Set<Size>], bin: Int, new: Size) {
   require puzzle.is_valid(), differ_by(fewer, more, bin, [new])
-  claim every shade: Size {
-    copies_of(shade, more) == copies_of(shade, fewer) + Int(shade == new)
-  }
+  claim every id: Size { copies_of(id, more) == copies_of(id, fewer) + Int(id == new) }
 
   claim every item in puzzle.items {
     every other in 0..fewer.size {
@@ -147,7 +141,7 @@ proof fn counts_change(puzzle: Puzzle, fewer: [Set<Size>], more: [Set<Size>], bi
 // A solution that follows the trials has what's in the bins.
 spec fn Solution.covers(self, puzzle: Puzzle, bins: [Set<Size>]) -> Bool {
   every bin, held in bins {
-    every shade: Size { not held.has(shade) or @has(puzzle, bin, shade) }
+    every id: Size { not held.has(id) or @has(puzzle, bin, id) }
   }
 }
 
@@ -160,17 +154,16 @@ proof fn follows_is_covers(solution: Solution, puzzle: Puzzle, bins: [Set<Size>]
 proof fn has_room(solution: Solution, puzzle: Puzzle, bins: [Set<Size>], bin: Int, colors: [Size]) {
   require puzzle.is_valid(), solution.solves(puzzle), solution.covers(puzzle, bins)
   require bins.size == puzzle.bin_count, 0 <= bin < bins.size, is_distinct(colors)
-  claim bins[bin].size
-      + colors.count(shade => not bins[bin].has(shade) and solution.has(puzzle, bin, shade))
+  claim bins[bin].size + colors.count(id => not bins[bin].has(id) and solution.has(puzzle, bin, id))
     <= puzzle.capacity
 
-  more = colors.filter(shade => not bins[bin].has(shade) and solution.has(puzzle, bin, shade))
+  more = colors.filter(id => not bins[bin].has(id) and solution.has(puzzle, bin, id))
   all = bins[bin].keys() + more
-  pigeonhole(all, shade => puzzle.names.get(shade) else 0, solution.palettes[bin])
+  pigeonhole(all, id => puzzle.names.get(id) else 0, solution.palettes[bin])
 }
 
-spec fn Solution.has_before(self, puzzle: Puzzle, end: Int, shade: Int) -> Bool {
-  any bin in 0..end { @has(puzzle, bin, shade) }
+spec fn Solution.has_before(self, puzzle: Puzzle, end: Int, id: Int) -> Bool {
+  any bin in 0..end { @has(puzzle, bin, id) }
 }
 
 // The first `end` bins have room for whichever of these colors the solution puts there.
@@ -183,11 +176,11 @@ proof fn have_room(
 ) {
   require puzzle.is_valid(), solution.solves(puzzle), solution.covers(puzzle, bins)
   require bins.size == puzzle.bin_count, 0 <= end <= bins.size, is_distinct(colors)
-  require every shade in colors {
-    every held in bins { not held.has(shade) }
+  require every id in colors {
+    every held in bins { not held.has(id) }
   }
 
-  claim colors.count(shade => solution.has_before(puzzle, end, shade))
+  claim colors.count(id => solution.has_before(puzzle, end, id))
     <= bins[..end].sum(held => puzzle.capacity - held.size)
 
   if end > 0 {
@@ -200,7 +193,7 @@ proof fn have_room(
 spec fn unplaced(copies: [Int], end: Size) -> [Size] {
   require end <= copies.size
   claim is_distinct(result) and result.size == copies[..end].count(count => count == 0)
-  claim every shade in result { shade < end and copies[shade] == 0 }
+  claim every id in result { id < end and copies[id] == 0 }
 
   if end == 0 { return [] }
   earlier = unplaced(copies, end - 1)
@@ -214,7 +207,7 @@ proof fn rest_has_room(search: Search, solution: Solution, trials: [Trial]) {
 
   colors = unplaced(search.copies, search.copies.size)
   have_room(solution, search.puzzle, search.bins, search.bins.size, colors)
-  prove every shade in colors { solution.has_before(search.puzzle, search.bins.size, shade) }
+  prove every id in colors { solution.has_before(search.puzzle, search.bins.size, id) }
 }
 
 spec fn Solution.swapped(self, a: Int, b: Int) -> Solution {

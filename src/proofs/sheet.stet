@@ -1,7 +1,7 @@
-// Why each of a picture's pixels has its own place in a tile.
+// Why each of a picture's pixels has its own position in a tile.
 part of sheet
 
-proof fn place_in_tile(picture: Picture, size: TileSize, row: Int, column: Int, y: Int, x: Int) {
+proof fn position_in_tile(picture: Picture, size: TileSize, row: Int, column: Int, y: Int, x: Int) {
   spec columns = picture.width.ceil_div(size)
 
   require row >= 0, 0 <= column < columns, 0 <= y < size, 0 <= x < size
@@ -22,7 +22,7 @@ pub proof fn keeps_the_picture(sheet: Sheet, number: Int, tiled: Tiled, picture:
   prove every y in 0..frame.height {
     every x in 0..frame.width {
       at = frame.first_tile + frame.tile_at(size, x, y)
-      sheet.frame_of(at) == frame and sheet.pixel(at, place_at(size, x, y)) == picture.at(x, y)
+      sheet.frame_of(at) == frame and sheet.pixel(at, position_at(size, x, y)) == picture.at(x, y)
     }
   } by {
     keeps_the_pixel(sheet, number, tiled, picture, x, y)
@@ -43,18 +43,18 @@ proof fn keeps_the_pixel(
   require sheet.has_tiles(number, tiled), tiled.is_cut_from(picture, sheet.tile_size)
   require 0 <= x < picture.width, 0 <= y < picture.height
 
-  claim sheet.frame_of(at) == frame and sheet.pixel(at, place_at(size, x, y)) == picture.at(x, y)
+  claim sheet.frame_of(at) == frame and sheet.pixel(at, position_at(size, x, y)) == picture.at(x, y)
 
   prove x / size < frame.columns and y / size < frame.rows
   grid.is_inside(
     frame.tile_at(size, x, y),
     frame.rows * frame.columns,
     size * size,
-    place_at(size, x, y),
+    position_at(size, x, y),
   )
-  place = frame.tile_at(size, x, y) * (size * size) + place_at(size, x, y)
-  prove place
+  position = frame.tile_at(size, x, y) * (size * size) + position_at(size, x, y)
+  prove position
     == y / size * (frame.columns * size * size) + ((x / size * size + y % size) * size + x % size)
-  place_in_tile(picture, size, y / size, x / size, y % size, x % size)
+  position_in_tile(picture, size, y / size, x / size, y % size, x % size)
   prove sheet.frame_of(at) == frame
 }
