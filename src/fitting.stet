@@ -3,7 +3,7 @@ import masks
 import parallel
 import ./brush { Brushes }
 import ./color { Pixel }
-import ./depth { Depth }
+import ./gamut { Depth }
 import ./job { Job }
 import ./outline
 import ./palette { Palette }
@@ -66,10 +66,10 @@ fn collect(job: Job, tiles: [Size]) -> List<Swatch> {
 }
 
 // Makes a new palette for some tiles, whose locked colors have to fit in one.
-pub fn fit_tiles(job: Job, tiles: [Size], bits: Depth = depth.full) -> Palette {
+pub fn fit_tiles(job: Job, tiles: [Size], depth: Depth = gamut.full_depth) -> Palette {
   claim every at in tiles { job.locks.are_met(at, result) }
 
-  quantize.fit(swatches_of(job, tiles), job.capacity(), job.locks.pins_of(tiles).colors(), bits)
+  quantize.fit(swatches_of(job, tiles), job.capacity(), job.locks.pins_of(tiles).colors(), depth)
 }
 
 // Whether these colors have the locked ones of each tile that chose the palette with this number.

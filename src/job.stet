@@ -1,6 +1,6 @@
 // What the artist asked for.
 import ./color { Color }
-import ./depth { Depth }
+import ./gamut { Depth }
 import ./display { Format }
 import ./layout { Layout, PaletteCount, SeamWeight }
 import ./locks { Locks }
@@ -14,7 +14,7 @@ pub data Job {
   seam_weight: SeamWeight,
   locks: Locks,
   sharing: Sharing? = none,
-  depth: Depth = depth.full,
+  depth: Depth = gamut.full_depth,
 }
 
 pub fn Job.capacity(self) -> Int {
@@ -43,7 +43,7 @@ pub fn Job.has_few_colors(self) -> Bool {
 pub fn Job.tiles_fit_display(self) -> Bool {
   every at in 0..@sheet.tile_count() {
     colors = @sheet.colors_where(at, _ => true)
-    colors.size <= @capacity() and colors.all(shade => depth.nearest(@depth, shade) == shade)
+    colors.size <= @capacity() and colors.all(shade => gamut.nearest(@depth, shade) == shade)
   }
 }
 

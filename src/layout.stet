@@ -1,7 +1,7 @@
 // A set of palettes with a choice of one for each tile.
 import parallel
 import ./brush { Brushes }
-import ./depth { Depth }
+import ./gamut { Depth }
 import ./floors { Floors }
 import ./painter { Painter }
 import ./palette { Palette }
@@ -44,8 +44,8 @@ pub spec fn are_for(painters: [Painter], palettes: [Palette]) -> Bool {
   painters.size == palettes.size and every i, own in painters { own.colors == palettes[i] }
 }
 
-pub spec fn Layout.suits(self, bits: Depth) -> Bool {
-  every colors in @palettes { palette.suits(colors, bits) }
+pub spec fn Layout.suits(self, depth: Depth) -> Bool {
+  every colors in @palettes { palette.suits(colors, depth) }
 }
 
 // Whether the tile has a choice, and that's one of the palettes.

@@ -2,7 +2,7 @@
 // colors that a palette's tiles need are its pins.
 import parallel
 import ./color { Color, Pixel }
-import ./depth { Depth }
+import ./gamut { Depth }
 import ./palette { ColorCount, Palette }
 import ./sheet { Sheet }
 
@@ -137,11 +137,11 @@ pub fn Locks.needs(self, at: Size) -> [Color] {
 pub fn Locks.unused(self) -> List<Color> { @colors.difference(Set.of(@sets.join([]))).keys() }
 
 // Whether a display of this depth can show every locked color that some tile has.
-pub spec fn Locks.can_be_shown(self, bits: Depth) -> Bool {
-  claim bits != depth.full or result by { depth.full_shows_all() }
+pub spec fn Locks.can_be_shown(self, depth: Depth) -> Bool {
+  claim depth != gamut.full_depth or result by { gamut.full_depth_shows_all() }
 
   every at in 0..@set_of_tile.size {
-    every shade in @needs_of(at) { depth.can_show(bits, shade) }
+    every shade in @needs_of(at) { gamut.can_show(depth, shade) }
   }
 }
 
@@ -149,20 +149,20 @@ pub spec fn Locks.can_be_shown(self, bits: Depth) -> Bool {
 pub data Unshowable { tile: Size, shade: Color }
 
 // It fails for the first such tile. A locked color that no pixel has does no harm.
-pub fn Locks.refuse_unshowable(self, bits: Depth) fails Unshowable {
-  claim succeeds == @can_be_shown(bits)
+pub fn Locks.refuse_unshowable(self, depth: Depth) fails Unshowable {
+  claim succeeds == @can_be_shown(depth)
   claim if fails unshowable {
-    @needs_of(unshowable.tile).has(unshowable.shade) and not depth.can_show(bits, unshowable.shade)
+    @needs_of(unshowable.tile).has(unshowable.shade) and not gamut.can_show(depth, unshowable.shade)
   }
 
-  if bits == depth.full { return }
+  if depth == gamut.full_depth { return }
   for done, tile in @needy_tiles {
     invariant every earlier in @needy_tiles[..done] {
-      every shade in @needs_of(earlier) { depth.can_show(bits, shade) }
+      every shade in @needs_of(earlier) { gamut.can_show(depth, shade) }
     }
 
     for shade in @needs(tile) {
-      if depth.nearest(bits, shade) != shade { fail Unshowable { tile, shade } }
+      if gamut.nearest(depth, shade) != shade { fail Unshowable { tile, shade } }
     }
   }
 }

@@ -5,7 +5,7 @@ import parallel
 import printf
 import system
 import ./color { Color }
-import ./depth { Depth }
+import ./gamut { Depth }
 import ./display { EntryCount, Format }
 import ./job { Job }
 import ./layout { Layout, PaletteCount, SeamWeight }
@@ -348,7 +348,7 @@ fn summary(job: Job, refined: Refined, names: [Text], files: [output.File]) -> T
   text.add("{job.palette_count.with_noun("palette", "palettes")} of {job.format.entries}, ")
   text.add("{job.format.index_bits()}-bit indices")
   if job.format.has_clear_entry { text.add(", index 0 is transparent") }
-  if job.depth < depth.full {
+  if job.depth < gamut.full_depth {
     text.add(", {job.depth.with_noun("bit", "bits")} per channel")
   }
 

@@ -706,13 +706,13 @@ test "the depth is from 1 to 8, and is checked before any picture is read" with 
 test "a flat picture gets the display's nearest color" with scenarios {
   with_tool(() => {
     write_file("g.png", png.encode(square(8, 0x646464)))
-    (bits, words, shade, penalty) = each(
+    (depth, words, shade, penalty) = each(
       (3, "3 bits", Pixel(0x6d6d6d), 46656),
       (5, "5 bits", Pixel(0x636363), 576),
       (1, "1 bit", Pixel(0x000000), 5760000),
     )
 
-    lines = run_command("g.png -o out -p 1 -c 2 --depth {bits}").stdout.lines()
+    lines = run_command("g.png -o out -p 1 -c 2 --depth {depth}").stdout.lines()
     expect lines[0] == "1 tile of 8x8, 1 palette of 2, 1-bit indices, {words} per channel"
     expect lines[2] == "penalty {penalty} = color error {penalty} + 2 x seam error 0"
     expect preview_of("g") == square(8, shade)

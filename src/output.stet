@@ -5,7 +5,7 @@ import parallel
 import printf
 import ./catalog
 import ./color { Pixel }
-import ./depth
+import ./gamut
 import ./grid
 import ./job { Job }
 import ./layout { Layout, Score, are_for }
@@ -139,7 +139,7 @@ spec fn comes_back(job: Job, made: [File], number: Int, picture: Picture, x: Int
 pub spec fn are_levels(job: Job, palettes: [u8]) -> Bool {
   opaque
 
-  every byte in palettes { depth.is_level(job.depth, byte) }
+  every byte in palettes { gamut.is_level(job.depth, byte) }
 }
 
 pub spec fn can_show_previews(job: Job, layout: Layout) -> Bool {
@@ -151,7 +151,7 @@ pub spec fn can_show_previews(job: Job, layout: Layout) -> Bool {
 }
 
 spec fn can_show(job: Job, pixel: Pixel) -> Bool {
-  pixel == color.transparent or depth.can_show(job.depth, pixel)
+  pixel == color.transparent or gamut.can_show(job.depth, pixel)
 }
 
 // `names` has a name for each picture.

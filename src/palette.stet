@@ -1,6 +1,6 @@
 // A palette of opaque colors.
 import ./color { Color, Pixel }
-import ./depth { Depth }
+import ./gamut { Depth }
 
 // An index has to fit in a byte.
 pub type ColorCount = Int where 1 <= it <= 256
@@ -75,10 +75,10 @@ pub fn nearest(palette: Palette, wanted: Color) -> u8 {
 }
 
 // Whether a display of this depth can show each of the colors, and none is there twice.
-pub spec fn suits(colors: [Color], bits: Depth) -> Bool {
+pub spec fn suits(colors: [Color], depth: Depth) -> Bool {
   opaque
 
-  color.has_no_repeats(colors) and every shade in colors { depth.can_show(bits, shade) }
+  color.has_no_repeats(colors) and every shade in colors { gamut.can_show(depth, shade) }
 }
 
 // Sorts the colors from dark to light, and drops repeats. With no colors, the palette is black.
@@ -95,12 +95,12 @@ pub fn tidied(take colors: List<Color>) -> Palette {
 }
 
 // The same, once each color has been moved to the nearest that the display can show.
-pub fn rounded(colors: [Color], bits: Depth) -> Palette {
+pub fn rounded(colors: [Color], depth: Depth) -> Palette {
   require colors.size <= 256
-  claim suits(result, bits)
-  claim every shade in colors { not depth.can_show(bits, shade) or result.has(shade) }
+  claim suits(result, depth)
+  claim every shade in colors { not gamut.can_show(depth, shade) or result.has(shade) }
 
-  tidied(colors.map(shade => depth.nearest(bits, shade)))
+  tidied(colors.map(shade => gamut.nearest(depth, shade)))
 }
 
 // The order is that of a palette.

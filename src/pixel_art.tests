@@ -163,8 +163,8 @@ fn each_channel(shade: Color, change: fn(u8) -> u8) -> Color {
   color.rgb(change(color.red(shade)), change(color.green(shade)), change(color.blue(shade)))
 }
 
-pub fn by_hand(shade: Color, bits: Int) -> Color {
-  each_channel(shade, value => plain.nearest_level(bits, F64(value)))
+pub fn by_hand(shade: Color, depth: Int) -> Color {
+  each_channel(shade, value => plain.nearest_level(depth, F64(value)))
 }
 
 fn repainted(pictures: [Picture], change: fn(Color) -> Color) -> List<Picture> {
@@ -183,12 +183,12 @@ test "--depth is never worse than rounding exact palettes by hand, if that break
 ) {
   set_time_limit(120s)
   var rng = random.new(seed)
-  (art, bits) = (recolored(edit rng), 1 + rng.below(7))
+  (art, depth) = (recolored(edit rng), 1 + rng.below(7))
   job = art.job(edit rng)
   palettes = converted(job).layout.palettes
-  if palettes.all(colors => goes_dark_to_light(colors.map(shade => by_hand(shade, bits)))) {
-    expect penalty(Job { ..job, depth: bits })
-      <= penalty_if_drawn(job, repainted(art.pictures, shade => by_hand(shade, bits)))
+  if palettes.all(colors => goes_dark_to_light(colors.map(shade => by_hand(shade, depth)))) {
+    expect penalty(Job { ..job, depth })
+      <= penalty_if_drawn(job, repainted(art.pictures, shade => by_hand(shade, depth)))
   }
 }
 
@@ -199,14 +199,14 @@ test "if rounding would break a rule, each shade of a coloring still gets a near
 ) {
   set_time_limit(120s)
   var rng = random.new(seed), answers = Map<Color, Color>(), colorings = List<List<Color>>()
-  bits = 2 + rng.below(4)
-  reach = 255 / (2.pow(bits) - 1) * 3 / 4
+  depth = 2 + rng.below(4)
+  reach = 255 / (2.pow(depth) - 1) * 3 / 4
   while colorings.size < 3 {
     base = List.filled_by(3, _ => rng.below(256 - 3 * reach))
     answer = List
       .filled_by(4, _ => {
         near = base.map(value => u8(value + rng.below(3 * reach)))
-        by_hand(color.rgb(near[0], near[1], near[2]), bits)
+        by_hand(color.rgb(near[0], near[1], near[2]), depth)
       })
       .sorted_by(lightness)
     own = answer.map(shade => each_channel(shade, value => {
@@ -229,7 +229,7 @@ test "if rounding would break a rule, each shade of a coloring still gets a near
   })
 
   job = shared(samples.job_of(size, [art], 8, 16, seam_weight: 0), 5)
-  expect penalty(Job { ..job, depth: bits })
+  expect penalty(Job { ..job, depth })
     <= penalty_if_drawn(job, repainted([art], shade => answers[shade]))
 }
 
@@ -270,7 +270,7 @@ test "with a palette for each different tile, art is no worse than converting ea
 ) {
   set_time_limit(120s)
   var rng = random.new(seed)
-  (entries, bits) = (2 + rng.below(6), [8, 8, 4][rng.below(3)])
+  (entries, depth) = (2 + rng.below(6), [8, 8, 4][rng.below(3)])
   tiles = List.filled_by(1 + rng.below(5), _ => {
     if rng.below(3) == 0 {
       List.filled_by(size * size, _ => Pixel(u32(rng.below(1 << 24))))
@@ -280,14 +280,14 @@ test "with a palette for each different tile, art is no worse than converting ea
   })
 
   alone = tiles.map(tile => {
-    job = samples.at_depth(samples.job_of(size, [side_by_side([copy tile])], 8, entries), bits)
+    job = samples.at_depth(samples.job_of(size, [side_by_side([copy tile])], 8, entries), depth)
     layout = converted(job).layout
     layout.slots(job.sheet).map(slot => Pixel(layout.palettes[layout.choices[0]][slot]))
   })
 
   places = List.filled_by(2 + rng.below(10), _ => rng.below(tiles.size))
   art = side_by_side(places.map(tile => tiles[tile]))
-  job = samples.at_depth(samples.job_of(size, [art], tiles.size + rng.below(4), entries), bits)
+  job = samples.at_depth(samples.job_of(size, [art], tiles.size + rng.below(4), entries), depth)
   expect penalty(job) <= penalty_if_drawn(job, [side_by_side(places.map(tile => alone[tile]))])
 }
 

@@ -30,8 +30,8 @@ fn members(choices: [u8], number: Int) -> List<Size> {
 fn channels(shade: Pixel) -> [Int; 3] { [color.red(shade), color.green(shade), color.blue(shade)] }
 
 // Tries each of a display's levels, from the highest.
-pub fn nearest_level(bits: Int, wanted: F64) -> u8 {
-  top = 2.pow(bits) - 1
+pub fn nearest_level(depth: Int, wanted: F64) -> u8 {
+  top = 2.pow(depth) - 1
   shown = upto(top + 1).map(level => (F64(level) * 255.0 / F64(top)).round()).reversed()
   nearest = shown.min_by(value => (value - wanted).abs()) else panic("there are levels")
   u8(nearest.to_int() else panic("it's a number"))
@@ -51,12 +51,12 @@ fn Total.of(colors: [Color]) -> Total {
   total
 }
 
-fn Total.mean(self, bits: Int = 8) -> Color? {
+fn Total.mean(self, depth: Int = 8) -> Color? {
   if @count == 0 { return none }
-  rounded = @sums.map(sum => if bits == 8 {
+  rounded = @sums.map(sum => if depth == 8 {
     u8((sum + @count / 2) / @count)
   } else {
-    nearest_level(bits, F64(sum) / F64(@count))
+    nearest_level(depth, F64(sum) / F64(@count))
   })
 
   color.rgb(rounded[0], rounded[1], rounded[2])
@@ -65,7 +65,7 @@ fn Total.mean(self, bits: Int = 8) -> Color? {
 // The colors whose channel is at most `level` go below the cut.
 data Cut { channel: Int, level: Int, gain: F64 }
 
-fn best_cut(colors: [Color], bits: Int) -> Cut? {
+fn best_cut(colors: [Color], depth: Int) -> Cut? {
   var best: Cut? = none
   all = Total.of(colors)
   for channel in reverse 0..3 {
@@ -75,7 +75,10 @@ fn best_cut(colors: [Color], bits: Int) -> Cut? {
       below.add(sorted[i - 1])
       (level, next) = (channels(sorted[i - 1])[channel], channels(sorted[i])[channel])
       if level == next { continue }
-      if bits < 8 and nearest_level(bits, F64(level)) == nearest_level(bits, F64(next)) { continue }
+      if depth < 8 and nearest_level(depth, F64(level)) == nearest_level(depth, F64(next)) {
+        continue
+      }
+
       (in_a, in_b) = (F64(below.count), F64(all.count - below.count))
       gap = List.filled_by(
         3,
@@ -90,38 +93,39 @@ fn best_cut(colors: [Color], bits: Int) -> Cut? {
   best
 }
 
-fn quantize(colors: [Color], count: Size, bits: Int) -> List<Color> {
+fn quantize(colors: [Color], count: Size, depth: Int) -> List<Color> {
   if count == 0 { return [] }
-  var groups: List<List<Color>> = [copy colors], cuts: List<Cut?> = [best_cut(colors, bits)]
+  var groups: List<List<Color>> = [copy colors], cuts: List<Cut?> = [best_cut(colors, depth)]
   while groups.size < count {
     at = cuts.find_max_by(cut => cut?.gain else 0.0) else break
     cut = cuts[at] else break
     above = groups[at].filter(shade => channels(shade)[cut.channel] > cut.level)
     groups[at].retain(shade => channels(shade)[cut.channel] <= cut.level)
-    cuts[at] = best_cut(groups[at], bits)
-    cuts.push(best_cut(above, bits))
+    cuts[at] = best_cut(groups[at], depth)
+    cuts.push(best_cut(above, depth))
     groups.push(above)
   }
 
-  groups.filter_map(group => Total.of(group).mean(bits))
+  groups.filter_map(group => Total.of(group).mean(depth))
 }
 
-pub fn fit(all: [Pixel], count: Size, pins: [Color] = [], bits: Int = 8) -> Palette {
+pub fn fit(all: [Pixel], count: Size, pins: [Color] = [], depth: Int = 8) -> Palette {
   colors = opaque(all)
-  first = copy pins + quantize(colors.filter(shade => not pins.has(shade)), count - pins.size, bits)
+  first =
+    copy pins + quantize(colors.filter(shade => not pins.has(shade)), count - pins.size, depth)
   if first.is_empty() { return [0] }
   var fitted: Palette = first
   for _ in 0..3 {
     var totals = List.filled(fitted.size, Total {})
     for shade in colors { totals[palette.nearest(fitted, shade)].add(shade) }
-    for slot in pins.size..fitted.size { fitted[slot] = totals[slot].mean(bits) else fitted[slot] }
+    for slot in pins.size..fitted.size { fitted[slot] = totals[slot].mean(depth) else fitted[slot] }
   }
 
   palette.tidied(fitted)
 }
 
-fn fit_tiles(job: Job, tiles: [Size], pins: [Color], bits: Int = 8) -> Palette {
-  fit(tiles.flat_map(at => copy pixels(job, at)), job.capacity(), pins, bits)
+fn fit_tiles(job: Job, tiles: [Size], pins: [Color], depth: Int = 8) -> Palette {
+  fit(tiles.flat_map(at => copy pixels(job, at)), job.capacity(), pins, depth)
 }
 
 fn fit_with_pins(job: Job, tiles: [Size]) -> Palette { fit_tiles(job, tiles, pins_of(job, tiles)) }
@@ -218,7 +222,7 @@ pub fn reassign(job: Job, layout: Layout) -> List<u8> {
 // `links` counts the pairs with each palette and slot on their other side.
 data Pulls { pixels: Total = Total {}, steps: [Int; 3] = [0; 3], links: Map<(u8, u8), Int> = Map() }
 
-pub fn refit(job: Job, layout: Layout, bits: Int) -> Layout {
+pub fn refit(job: Job, layout: Layout, depth: Int) -> Layout {
   (coats, choices) = (coats_of(job, layout), layout.choices)
   var pulls = layout.palettes.map(colors => List.filled(colors.size, Pulls {}))
   for at, coat in coats {
@@ -250,7 +254,7 @@ pub fn refit(job: Job, layout: Layout, bits: Int) -> Layout {
           }
 
           mean = (sum / weight).clamp(0.0, 255.0)
-          points[number][slot][c] = if bits == 8 { mean } else { F64(nearest_level(bits, mean)) }
+          points[number][slot][c] = if depth == 8 { mean } else { F64(nearest_level(depth, mean)) }
         }
       }
     }
@@ -352,8 +356,8 @@ fn exact_choices(job: Job) -> List<u8>? {
   packing.pack(colors, job.palette_count, job.capacity(), 100_000_000) catch _ { return none }
 }
 
-fn alternate(job: Job, layout: Layout, bits: Int) -> Layout {
-  refit(job, Layout { palettes: layout.palettes, choices: reassign(job, layout) }, bits)
+fn alternate(job: Job, layout: Layout, depth: Int) -> Layout {
+  refit(job, Layout { palettes: layout.palettes, choices: reassign(job, layout) }, depth)
 }
 
 pub fn refine(job: Job, start: Layout, max_rounds: Size) -> Refined {
@@ -371,7 +375,7 @@ pub fn refine(job: Job, start: Layout, max_rounds: Size) -> Refined {
     }
 
     if turn >= 2 and job.depth < 8 {
-      for bits in [8, 8, 8, 8, job.depth] { proposed = alternate(job, proposed, bits) }
+      for depth in [8, 8, 8, 8, job.depth] { proposed = alternate(job, proposed, depth) }
       proposed = rebuild(job, proposed)
     }
 

@@ -3,7 +3,7 @@ import masks
 import parallel
 import ./brush { Brush, Brushes }
 import ./color { Color }
-import ./depth { Depth }
+import ./gamut { Depth }
 import ./levels { Levels }
 import ./outline
 import ./palette { ColorCount, Palette }
@@ -36,14 +36,14 @@ data Cut { channel: Channel, level: u8, gain: F64 }
 // groups round to different colors, and no slot is wasted.
 data Group { start: Size, end: Size, by_level: Levels, total: Total, cut: Cut? }
 
-simd fn Group.of(start: Size, end: Size, take by_level: Levels, bits: Depth) -> Group {
+simd fn Group.of(start: Size, end: Size, take by_level: Levels, depth: Depth) -> Group {
   var total = Total {}, best = Cut { channel: 0, level: 0, gain: 0.0 }
   for part in by_level[..256] { total.add(part) }
   for channel in 0..3 {
     var below = Total {}, above = copy total, last_shown: u8 = 0
     for level, part in by_level[256 * channel..][..256] {
       if part.count() == 0 { continue }
-      shown = depth.nearest_level(bits, 2 * level)
+      shown = gamut.nearest_level(depth, 2 * level)
       if below.count() > 0 and shown != last_shown {
         gain = gain_apart(below, above)
         if gain > best.gain {
@@ -93,7 +93,7 @@ simd fn partition(edit colors: [Swatch], cut: Cut) -> Size {
 }
 
 // Only the smaller part's colors are read again. The larger's levels are whatever is left.
-simd fn Group.halves(take self, edit colors: [Swatch], cut: Cut, bits: Depth) -> (Group, Group) {
+simd fn Group.halves(take self, edit colors: [Swatch], cut: Cut, depth: Depth) -> (Group, Group) {
   (start, end) = (@start, @end)
   middle = start + partition(edit colors[start..end], cut)
   is_first_smaller = middle - start <= end - middle
@@ -101,26 +101,28 @@ simd fn Group.halves(take self, edit colors: [Swatch], cut: Cut, bits: Depth) ->
   var larger = take @by_level
   for i, part in smaller { larger[i].remove(part) }
   if is_first_smaller {
-    (Group.of(start, middle, smaller, bits), Group.of(middle, end, larger, bits))
+    (Group.of(start, middle, smaller, depth), Group.of(middle, end, larger, depth))
   } else {
-    (Group.of(start, middle, larger, bits), Group.of(middle, end, smaller, bits))
+    (Group.of(start, middle, larger, depth), Group.of(middle, end, smaller, depth))
   }
 }
 
 // A range of the colors, with their total.
 data Cluster { start: Size, end: Size, total: Total }
 
-fn Cluster.mean(self, bits: Depth) -> Color { @total.mean(bits) else panic("a cluster has pixels") }
+fn Cluster.mean(self, depth: Depth) -> Color {
+  @total.mean(depth) else panic("a cluster has pixels")
+}
 
 // Sorts the colors into at most `count` clusters, by making whichever cut removes the most error
 // until there are enough. If they round to no more than `count` colors, each of those has its own.
-fn quantize(edit colors: [Swatch], count: Size, bits: Depth) -> List<Cluster> {
-  var groups: List<Group> = [Group.of(0, colors.size, levels.of(colors), bits)]
+fn quantize(edit colors: [Swatch], count: Size, depth: Depth) -> List<Cluster> {
+  var groups: List<Group> = [Group.of(0, colors.size, levels.of(colors), depth)]
   if groups[0].total.count() == 0 or count == 0 { return [] }
   while groups.size < count {
     at = groups.find_max_by(group => group.cut?.gain else 0.0) else break
     cut = groups[at].cut else break
-    (below, above) = groups.remove(at).halves(edit colors, cut, bits)
+    (below, above) = groups.remove(at).halves(edit colors, cut, depth)
     groups.insert(at, below)
     groups.push(above)
   }
@@ -173,15 +175,15 @@ pub fn fit(
   take colors: List<Swatch>,
   count: ColorCount,
   pins: Set<Color> = Set(),
-  bits: Depth = depth.full,
+  depth: Depth = gamut.full_depth,
 ) -> Palette {
   require pins.size <= count
   claim every pin in pins { result.has(pin) }
 
   var others = colors
   for pin in pins { discount(edit others, pin) }
-  clusters = quantize(edit others, count - pins.size, bits)
-  first_colors = pins.keys() + clusters.map(cluster => cluster.mean(bits))
+  clusters = quantize(edit others, count - pins.size, depth)
+  first_colors = pins.keys() + clusters.map(cluster => cluster.mean(depth))
   if first_colors.is_empty() { return [0] }
   spec first = first_colors
   var fitted: Palette = first_colors
@@ -200,7 +202,7 @@ pub fn fit(
       },
     )
 
-    for slot in pins.size..fitted.size { fitted[slot] = totals[slot].mean(bits) else fitted[slot] }
+    for slot in pins.size..fitted.size { fitted[slot] = totals[slot].mean(depth) else fitted[slot] }
   }
 
   palette.tidied(fitted)

@@ -3,9 +3,9 @@ import ./outline { Outline }
 import ./plain
 import ./samples
 
-fn quantized(pixels: [Pixel], count: Size, bits: Depth = 8) -> List<Color> {
+fn quantized(pixels: [Pixel], count: Size, depth: Depth = 8) -> List<Color> {
   var colors = swatches.of(pixels)
-  quantize(edit colors, count, bits).map(cluster => cluster.mean(bits))
+  quantize(edit colors, count, depth).map(cluster => cluster.mean(depth))
 }
 
 fn fit_pixels(pixels: [Pixel], count: ColorCount, pins: Set<Color> = Set()) -> Palette {
@@ -50,20 +50,26 @@ test "a painting gets the plain version's palette" (seed: u64, spare: u8, pin_co
   expect fit_pixels(pixels, count, Set.of(pins)) == plain.fit(pixels, count, pins)
 }
 
-test "so it does for a display with fewer bits" (seed: u64, spare: u8, has_pin: Bool, bits: Depth) {
+test "so it does for a display with fewer bits" (
+  seed: u64,
+  spare: u8,
+  has_pin: Bool,
+  depth: Depth,
+) {
   pins: List<Color> = if has_pin { [0] } else { [] }
   (pixels, count) = (samples.painting(seed, 40, 30, pins).pixels, 2 + spare % 40)
-  expect fit(swatches.of(pixels), count, Set.of(pins), bits) == plain.fit(pixels, count, pins, bits)
+  expect fit(swatches.of(pixels), count, Set.of(pins), depth)
+    == plain.fit(pixels, count, pins, depth)
 }
 
 test "no two clusters round to the same color, and none goes spare" (
   colors: List<Color>,
   spare: u8,
-  bits: Depth,
+  depth: Depth,
 ) {
   count = 1 + spare % 16
-  means = quantized(colors.map(shade => Pixel(shade)), count, bits)
-  nearest = Set.of(colors.map(shade => depth.nearest(bits, shade)))
+  means = quantized(colors.map(shade => Pixel(shade)), count, depth)
+  nearest = Set.of(colors.map(shade => gamut.nearest(depth, shade)))
   expect Set.of(means).size == means.size == min(count, nearest.size)
   if nearest.size <= count { expect Set.of(means) == nearest }
 }

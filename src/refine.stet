@@ -1,7 +1,7 @@
 // Improves a layout in rounds, and keeps only the rounds that lower its penalty.
 import parallel
 import ./assigning
-import ./depth { Depth }
+import ./gamut { Depth }
 import ./job { Job }
 import ./layout { Layout }
 import ./refitting
@@ -191,8 +191,8 @@ fn propose(job: Job, layout: Layout, tactic: Tactic, study: Study) -> Layout {
 
   // A color can't creep toward a better value if it has to go a whole level at a time. So a gamble
   // settles at 8 bits first.
-  if job.depth < depth.full and tactic.is_gamble() {
-    for _ in 0..steps_after_a_shake { shaken = alternate(job, shaken, depth.full) }
+  if job.depth < gamut.full_depth and tactic.is_gamble() {
+    for _ in 0..steps_after_a_shake { shaken = alternate(job, shaken, gamut.full_depth) }
     shaken = shaking.rebuild(job, alternate(job, shaken, job.depth))
   }
 
@@ -201,9 +201,9 @@ fn propose(job: Job, layout: Layout, tactic: Tactic, study: Study) -> Layout {
 }
 
 // Assigns the tiles to the palettes, and then refits the palettes to their tiles.
-fn alternate(job: Job, take layout: Layout, bits: Depth) -> Layout {
-  proved require job.locks.can_be_shown(bits)
-  claim result.suits(bits)
+fn alternate(job: Job, take layout: Layout, depth: Depth) -> Layout {
+  proved require job.locks.can_be_shown(depth)
+  claim result.suits(depth)
   claim if job.is_met_by(layout) { job.is_met_by(result) }
 
   assigned = assigning.reassign(job, layout)
@@ -217,6 +217,6 @@ fn alternate(job: Job, take layout: Layout, bits: Depth) -> Layout {
     }
   }
 
-  moved.palettes = refitting.refit(job, moved, pulls, bits)
+  moved.palettes = refitting.refit(job, moved, pulls, depth)
   moved
 }

@@ -9,7 +9,7 @@
 // is the nearest. Below 8 bits, each move goes there at once, so that the next ones allow for it.
 import parallel
 import ./color { Color }
-import ./depth { Depth }
+import ./gamut { Depth }
 import ./fitting
 import ./job { Job }
 import ./layout { Layout }
@@ -93,7 +93,7 @@ fn System.of(
 }
 
 // Moves each slot to its best point, given where the others are.
-simd fn System.settle(self, colors: [Color], bits: Depth) -> List<Point> {
+simd fn System.settle(self, colors: [Color], depth: Depth) -> List<Point> {
   var points = colors.map(to_point)
   for _ in 0..sweeps {
     for at, slot in @slots {
@@ -105,7 +105,7 @@ simd fn System.settle(self, colors: [Color], bits: Depth) -> List<Point> {
 
       // A color can't leave the range that a display shows.
       for c in 0..4 { points[at][c] = (sum[c] / slot.weight).clamp(0.0, 255.0) }
-      if bits < depth.full { points[at] = to_point(to_color(points[at], bits)) }
+      if depth < gamut.full_depth { points[at] = to_point(to_color(points[at], depth)) }
     }
   }
 
@@ -169,19 +169,19 @@ fn to_point(shade: Color) -> Point {
   [F64(color.blue(shade)), F64(color.red(shade)), F64(color.green(shade)), 0.0]
 }
 
-fn to_byte(channel: F64, bits: Depth) -> u8 {
+fn to_byte(channel: F64, depth: Depth) -> u8 {
   halves = (2.0 * channel).floor().to_int(0, 510) else panic("a channel is in range")
-  depth.nearest_level(bits, halves)
+  gamut.nearest_level(depth, halves)
 }
 
-fn to_color(point: Point, bits: Depth) -> Color {
-  color.rgb(to_byte(point[1], bits), to_byte(point[2], bits), to_byte(point[0], bits))
+fn to_color(point: Point, depth: Depth) -> Color {
+  color.rgb(to_byte(point[1], depth), to_byte(point[2], depth), to_byte(point[0], depth))
 }
 
 // A pinned color stays where it is, and a color that no pixel uses is dropped.
-pub fn refit(job: Job, layout: Layout, pulls: Pulls, bits: Depth) -> List<Palette> {
-  proved require job.locks.can_be_shown(bits)
-  claim every colors in result { palette.suits(colors, bits) }
+pub fn refit(job: Job, layout: Layout, pulls: Pulls, depth: Depth) -> List<Palette> {
+  proved require job.locks.can_be_shown(depth)
+  claim every colors in result { palette.suits(colors, depth) }
   claim if job.is_met_by(layout) {
     job.is_met_by(Layout { palettes: result, choices: layout.choices })
   }
@@ -189,15 +189,15 @@ pub fn refit(job: Job, layout: Layout, pulls: Pulls, bits: Depth) -> List<Palett
   pinned = job.locks.all_pinned(layout.choices, layout.palettes.size)
   colors = layout.palettes.flat_map(own => copy own[..])
   var system = System.of(job, layout, colors, pinned, pulls)
-  var points = system.settle(colors, bits)
+  var points = system.settle(colors, depth)
   if system.could_depend_on_order(points) {
     system.put_in_order(job, layout, pulls)
-    points = system.settle(colors, bits)
+    points = system.settle(colors, depth)
   }
 
   List.filled_by(layout.palettes.size, number => {
     first = pulls.first_slots[number]
-    moved(layout.palettes[number], pinned[number], points[first..], pulls.totals[first..], bits)
+    moved(layout.palettes[number], pinned[number], points[first..], pulls.totals[first..], depth)
   })
 }
 
@@ -207,11 +207,11 @@ fn moved(
   pins: Set<Color>,
   points: [Point],
   totals: [Total],
-  bits: Depth,
+  depth: Depth,
 ) -> Palette {
-  claim palette.suits(result, bits)
+  claim palette.suits(result, depth)
   claim every shade in colors {
-    if pins.has(shade) and depth.can_show(bits, shade) { result.has(shade) }
+    if pins.has(shade) and gamut.can_show(depth, shade) { result.has(shade) }
   }
 
   var used = List<Color>()
@@ -221,9 +221,9 @@ fn moved(
     if pins.has(shade) {
       used.push(shade)
     } else if totals[slot].count() > 0 {
-      used.push(to_color(points[slot], bits))
+      used.push(to_color(points[slot], depth))
     }
   }
 
-  palette.rounded(used, bits)
+  palette.rounded(used, depth)
 }

@@ -1,7 +1,7 @@
 // Pictures for other tests.
 import random
 import ./color { Color, Pixel }
-import ./depth { Depth }
+import ./gamut { Depth }
 import ./display { EntryCount, Format }
 import ./job { Job }
 import ./layout { Layout, PaletteCount, SeamWeight }
@@ -28,9 +28,9 @@ pub fn job_of(
 }
 
 // The same job for a display of this depth, with just the locks that it can show.
-pub fn at_depth(job: Job, bits: Depth) -> Job {
-  locked = job.locks.colors.filter(shade => depth.nearest(bits, shade) == shade)
-  Job { ..job, depth: bits, locks: Locks(job.sheet, locked) }
+pub fn at_depth(job: Job, depth: Depth) -> Job {
+  locked = job.locks.colors.filter(shade => gamut.nearest(depth, shade) == shade)
+  Job { ..job, depth, locks: Locks(job.sheet, locked) }
 }
 
 pub fn row_of(take pixels: List<Pixel>) -> Picture {

@@ -5,7 +5,7 @@
 // the usual start. Rounds only make small changes, so they can't find the way from there to what
 // some sorts of pixel art need, and those sorts get extra starts.
 import parallel
-import ./depth
+import ./gamut
 import ./drawings
 import ./job { Job }
 import ./layout { Layout }
@@ -72,14 +72,14 @@ pub fn usual_start(job: Job, first: Layout, max_rounds: Size) -> Layout {
   claim if job.is_met_by(first) { job.is_met_by(result) }
 
   // At 8 bits it's just the first plan, since rounding changes nothing.
-  if job.depth == depth.full { return settling.round_then_settle(job, first) }
+  if job.depth == gamut.full_depth { return settling.round_then_settle(job, first) }
 
   // Art in the display's own colors may only be made exact by rounds, which have to run at 8 bits
   // since they may pass through other colors. The last of the extra plans also searches at 8 bits,
   // but this is the short way: it refines just the first plan, and if that's exact then no other
   // plan is made. Where the two find different exact layouts, this is the one that's saved.
   if job.tiles_fit_display() {
-    full = Job { ..job, depth: depth.full }
+    full = Job { ..job, depth: gamut.full_depth }
     refined = refine.refine(full, settling.settle(full, first), max_rounds)
     rounded = settling.round_then_settle(job, refined.layout)
     if penalty_of(job, rounded) == 0 { return rounded }
@@ -88,7 +88,7 @@ pub fn usual_start(job: Job, first: Layout, max_rounds: Size) -> Layout {
   // Below 8 bits, rounds stall early, since a color only moves if it gains from a whole level's
   // step. So they start from what the artist would get by rounding an 8-bit run's palettes. Merging
   // tiles in that run would more than double the time, and gain about 1%.
-  unshared = Job { ..job, depth: depth.full, sharing: none }
+  unshared = Job { ..job, depth: gamut.full_depth, sharing: none }
   settling.round_then_settle(job, refine.refine(unshared, first, default_rounds).layout)
 }
 
@@ -129,8 +129,8 @@ fn extra_plans(job: Job, first: Layout, max_rounds: Size) -> List<Layout> {
   // Art that's exact at 8 bits gets that result, which is what the artist would round by hand. The
   // usual start's rounds at 8 bits don't cover this, since the art may need rounding, or may only
   // be exact from one of the plans above. So this is the whole search.
-  if job.depth < depth.full and job.has_few_colors() and drawings.are_within_limit(job) {
-    at_full_depth = best_layout(Job { ..job, depth: depth.full }, first, max_rounds)
+  if job.depth < gamut.full_depth and job.has_few_colors() and drawings.are_within_limit(job) {
+    at_full_depth = best_layout(Job { ..job, depth: gamut.full_depth }, first, max_rounds)
     if at_full_depth.penalty() == 0 { plans.push(at_full_depth.layout) }
   }
 
@@ -155,7 +155,7 @@ fn start_from(job: Job, plan: Layout) -> Layout {
   claim result.suits(job.depth) and job.is_met_by(result)
 
   plain = settling.checked(job, settling.round_then_settle(job, plan))
-  if job.depth == depth.full { return plain }
+  if job.depth == gamut.full_depth { return plain }
   spaced = settling.settle_then_round(job, plan) else return plain
   if penalty_of(job, spaced) < penalty_of(job, plain) { spaced } else { plain }
 }

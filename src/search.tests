@@ -6,9 +6,9 @@ import ./plain
 import ./samples
 import ./planning
 
-fn is_shown(bits: Int, shade: Color) -> Bool {
+fn is_shown(depth: Int, shade: Color) -> Bool {
   [color.red(shade), color.green(shade), color.blue(shade)].all(
-    value => plain.nearest_level(bits, F64(value)) == value
+    value => plain.nearest_level(depth, F64(value)) == value
   )
 }
 
@@ -35,9 +35,9 @@ test "art that would be exact at 8 bits starts with each pixel's nearest color" 
 // A row of places, which are drawn from one or two tiles in a few palettes of the display's colors.
 fn recolored_job(seed: u64) -> Job {
   var rng = random.new(seed)
-  (bits, max_tiles, entries) = (1 + rng.below(3), 1 + rng.below(2), 2 + rng.below(3))
+  (depth, max_tiles, entries) = (1 + rng.below(3), 1 + rng.below(2), 2 + rng.below(3))
   palettes = List.filled_by(3, _ => {
-    List.filled_by(entries, _ => depth.nearest(bits, u32(rng.below(1 << 24))))
+    List.filled_by(entries, _ => gamut.nearest(depth, u32(rng.below(1 << 24))))
   })
 
   tiles = List.filled_by(max_tiles, _ => List.filled_by(4, _ => rng.below(entries)))
@@ -48,7 +48,7 @@ fn recolored_job(seed: u64) -> Job {
   })
 
   job = samples.job_of(2, [picture], 2 + rng.below(5), entries + rng.below(5))
-  Job { ..job, depth: bits, sharing: Sharing(job.sheet, job.locks, true, max_tiles) }
+  Job { ..job, depth, sharing: Sharing(job.sheet, job.locks, true, max_tiles) }
 }
 
 test "art that's exact at 8 bits is exact on a display that can show it" (seed: u64) {

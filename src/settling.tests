@@ -2,7 +2,7 @@
 // tiles.
 import random
 import ./color { Color, Pixel }
-import ./depth { Depth }
+import ./gamut { Depth }
 import ./output
 import ./picture { Picture }
 import ./pixel_art
@@ -69,7 +69,7 @@ fn patchwork(edit rng: random.Rng, size: Int, inks: [Pixel]) -> Picture {
 }
 
 // The limit is often just the count of kinds.
-fn any_shared_job(seed: u64, bits: Depth = 8) -> Job {
+fn any_shared_job(seed: u64, depth: Depth = 8) -> Job {
   var rng = random.new(seed)
   size = [1, 2, 2, 3, 4, 8][rng.below(6)]
   inks: List<Pixel> = [0, 0xff0044, 0xffffff, 0x010101, 0x808080, color.transparent]
@@ -79,7 +79,7 @@ fn any_shared_job(seed: u64, bits: Depth = 8) -> Job {
   (palette_count, entries) = ([1, 2, 3, 8][rng.below(4)], [3, 3, 4, 6, 16, 40][rng.below(6)])
   weight = [0, 2, 2, 100][rng.below(4)]
   at_8 = samples.job_of(size, pictures, palette_count, entries, weight, locked[..rng.below(3)])
-  job = samples.at_depth(at_8, bits)
+  job = samples.at_depth(at_8, depth)
   has_flips = rng.below(3) > 0
   max_tiles = max(kind_count(job, 0, has_flips), kind_count(job, 1, has_flips))
     + [0, 0, 1, 5, 12][rng.below(5)]
@@ -87,11 +87,14 @@ fn any_shared_job(seed: u64, bits: Depth = 8) -> Job {
 }
 
 fn tiles_in(job: Job, bytes: [u8]) -> List<List<u32>> {
-  bits = job.format.index_bits()
-  bytes.chunks((job.area() * bits + 7) / 8).map(tile => List.filled_by(job.area(), i => {
+  index_bits = job.format.index_bits()
+  bytes.chunks((job.area() * index_bits + 7) / 8).map(tile => List.filled_by(job.area(), i => {
     u32(
       List
-        .filled_by(bits, k => ((Int(tile[(i * bits + k) / 8]) >> ((i * bits + k) % 8)) & 1) << k)
+        .filled_by(
+          index_bits,
+          k => ((Int(tile[(i * index_bits + k) / 8]) >> ((i * index_bits + k) % 8)) & 1) << k,
+        )
         .sum()
     )
   }))

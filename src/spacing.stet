@@ -4,7 +4,7 @@
 // nearby.
 import parallel
 import ./color { Color }
-import ./depth { Depth }
+import ./gamut { Depth }
 import ./job { Job }
 import ./layout { Layout }
 import ./merging
@@ -54,8 +54,8 @@ fn ties_rounded_up(job: Job, at: Size, colors: Palette) -> List<Color> {
   job.sheet.pixels(at).map(pixel => rounded_or_nearest(Color.of(pixel) else 0, colors, job.depth))
 }
 
-fn rounded_or_nearest(shade: Color, colors: Palette, bits: Depth) -> Color {
-  rounded = depth.nearest(bits, shade)
+fn rounded_or_nearest(shade: Color, colors: Palette, depth: Depth) -> Color {
+  rounded = gamut.nearest(depth, shade)
   if colors.has(rounded) { rounded } else { colors[palette.nearest(colors, shade)] }
 }
 
@@ -67,7 +67,7 @@ data Beginning { colors: List<Color>, cost: (Int, Int) }
 fn spaced(job: Job, colors: Palette, counts: [Int]) -> Palette? {
   var best: List<Beginning> = [Beginning { colors: [], cost: (0, 0) }]
   for slot, shade in colors {
-    plain = depth.nearest(job.depth, shade)
+    plain = gamut.nearest(job.depth, shade)
     options: List<Color> = if job.locks.colors.has(shade) {
       [plain]
     } else {
@@ -90,12 +90,12 @@ fn spaced(job: Job, colors: Palette, counts: [Int]) -> Palette? {
 }
 
 // Returns those that are within a level in each channel, of a color that the display can show.
-fn colors_around(shade: Color, bits: Depth) -> List<Color> {
-  step = 255 / ((1 << bits) - 1)
+fn colors_around(shade: Color, depth: Depth) -> List<Color> {
+  step = 255 / ((1 << depth) - 1)
   [reds, greens, blues] = [color.red(shade), color.green(shade), color.blue(shade)].map(value => {
     [Int(value), value - step, value + step]
       .filter(near => 0 <= near <= 255)
-      .map(near => depth.nearest_level(bits, 2 * near))
+      .map(near => gamut.nearest_level(depth, 2 * near))
   }) else panic("there are three channels")
 
   reds.flat_map(red => greens.flat_map(green => blues.map(blue => color.rgb(red, green, blue))))

@@ -14,8 +14,8 @@ pub type Collector { recent: List<u32>, shift: HashShift, found: List<Swatch> = 
 type HashShift = Int where 19 <= it <= 28
 
 pub fn Collector.new(pixel_count: Size) -> Collector {
-  bits = (pixel_count.bit_width() - 1).clamp(4, 13)
-  Collector { recent: List.filled(1 << bits, 0), shift: 32 - bits }
+  hash_bits = (pixel_count.bit_width() - 1).clamp(4, 13)
+  Collector { recent: List.filled(1 << hash_bits, 0), shift: 32 - hash_bits }
 }
 
 pub simd fn Collector.add(edit self, pixels: [Pixel]) {

@@ -1,6 +1,6 @@
 // Adds up colors, to find their mean.
 import ./color { Color }
-import ./depth { Depth }
+import ./gamut { Depth }
 
 // The order is that of the halves in a pixel's two pairs (see rows.stet).
 pub data Total { sums: [Int; 4] = [0; 4] }
@@ -30,12 +30,12 @@ pub inline fn Total.of(shade: Color, count: u32 = 1) -> Total {
 }
 
 // Returns the color that's nearest to the mean, of those that a display of this depth can show.
-pub fn Total.mean(self, bits: Depth = depth.full) -> Color? {
+pub fn Total.mean(self, depth: Depth = gamut.full_depth) -> Color? {
   count = @count()
   if count == 0 { return none }
   color.rgb(
-    depth.nearest_level(bits, 2 * @red() / count),
-    depth.nearest_level(bits, 2 * @green() / count),
-    depth.nearest_level(bits, 2 * @blue() / count),
+    gamut.nearest_level(depth, 2 * @red() / count),
+    gamut.nearest_level(depth, 2 * @green() / count),
+    gamut.nearest_level(depth, 2 * @blue() / count),
   )
 }

@@ -12,9 +12,9 @@ import ./rows { Patch, lanes, patch_size }
 import ./sheet { TileSize, Tiles }
 import ./total { Total }
 
-// Row y is kept at y % depth. After those comes a blank row, which stands for any that's outside
-// the picture, and each row has a blank tile at both ends.
-const depth = 4
+// Row y is kept at y % kept_rows. After those comes a blank row, which stands for any that's
+// outside the picture, and each row has a blank tile at both ends.
+const kept_rows = 4
 
 // The code is built twice. With n = `usual` it's for tiles of that size and palettes of up to 16
 // colors, and its loops over a tile's parts fold away. With n = `unusual` it's for anything.
@@ -44,7 +44,7 @@ pub type Window<n> {
 data Mix { tile: u32, start: u16, used: u16 }
 
 pub fn Window.new<n>(tiles: Tiles, brushes: Brushes) -> Window<n> {
-  cell_count = (depth + 1) * (tiles.columns + 2)
+  cell_count = (kept_rows + 1) * (tiles.columns + 2)
   patch_count = tiles.columns * (tiles.size * tiles.size).ceil_div(patch_size)
   Window {
     tiles,
@@ -64,7 +64,7 @@ inline fn Window.size<n>(self) -> TileSize {
 
 // Returns where a row's first tile is kept.
 inline fn Window.cell<n>(self, row: Int) -> Size {
-  1 + (@tiles.columns + 2) * if 0 <= row < @tiles.rows { row % depth } else { depth }
+  1 + (@tiles.columns + 2) * if 0 <= row < @tiles.rows { row % kept_rows } else { kept_rows }
 }
 
 // Paints some of a row's tiles in the palettes `choices`, starting from the column `first`.

@@ -112,12 +112,12 @@ proof fn palettes_can_be_shown(job: Job, layout: Layout, tables: [List<Pixel>], 
     has_tables(job, palettes, tables)
   claim are_levels(job, palettes)
 
-  depth.ends_are_levels(job.depth)
+  gamut.ends_are_levels(job.depth)
 }
 
 proof fn previews_can_be_shown(job: Job, layout: Layout) {
   require layout.suits(job.depth)
   claim can_show_previews(job, layout)
 
-  depth.ends_are_levels(job.depth)
+  gamut.ends_are_levels(job.depth)
 }

@@ -4,7 +4,7 @@ import ./color { Color }
 pub type Depth = Int where 1 <= it <= 8
 
 // At this depth, a display shows every color.
-pub const full = 8
+pub const full_depth = 8
 
 // Level k shows as k × 255 / T, rounded, where T is the highest level.
 spec fn shows_as(depth: Depth, level: Int, value: Int) -> Bool {
@@ -36,8 +36,8 @@ pub fn nearest_level(depth: Depth, wanted: Halves) -> u8 {
     if is_level(depth, value) { (2 * result - wanted).abs() <= (2 * value - wanted).abs() }
   }
 
-  proof level_shows_as(full, (wanted + 1) / 2, (wanted + 1) / 2)
-  if depth == full { return u8((wanted + 1) / 2) }
+  proof level_shows_as(full_depth, (wanted + 1) / 2, (wanted + 1) / 2)
+  if depth == full_depth { return u8((wanted + 1) / 2) }
   top = (1 << depth) - 1
   level = min(wanted * top / 510, top - 1)
   (below, above) = ((level * 255 + top / 2) / top, ((level + 1) * 255 + top / 2) / top)
@@ -49,7 +49,7 @@ pub fn nearest_level(depth: Depth, wanted: Halves) -> u8 {
 // Returns the nearest color that the display can show.
 pub fn nearest(depth: Depth, shade: Color) -> Color {
   claim can_show(depth, result) and (result == shade) == can_show(depth, shade)
-  claim depth != full or result == shade
+  claim depth != full_depth or result == shade
 
   color.rgb(
     nearest_level(depth, 2 * Int(color.red(shade))),
@@ -67,8 +67,8 @@ pub proof fn ends_are_levels(depth: Depth) {
   claim is_level(depth, 0) and is_level(depth, 255) and can_show(depth, 0)
 }
 
-pub proof fn full_shows_all() {
-  claim every shade: Color { can_show(full, shade) }
+pub proof fn full_depth_shows_all() {
+  claim every shade: Color { can_show(full_depth, shade) }
 
-  prove every value in 0..256 { is_level(full, value) }
+  prove every value in 0..256 { is_level(full_depth, value) }
 }
