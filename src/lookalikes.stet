@@ -1,5 +1,5 @@
-// Finds the motifs that each one could best share a tile with. That doesn't depend on the palettes,
-// so it's done once.
+// Finds the motifs that each one could best share a stored tile with. That doesn't depend on the
+// palettes, so it's done once.
 import parallel
 import ./catalog { Catalog, Entry, Flips }
 import ./color { Pixel }
@@ -15,8 +15,8 @@ pub data Gallery {
   kinds: read Catalog,
 }
 
-// A motif's closest few may all share its tile already. So it also gets the closest among a quarter
-// of its kind, among a quarter of those, and so on.
+// A motif's closest few may all share its stored tile already. So it also gets the closest among a
+// quarter of its kind, among a quarter of those, and so on.
 const closest_of_all = 8
 const closest_of_a_sample = 2
 
@@ -27,7 +27,7 @@ const full_comparisons_for_each_found = 6
 
 // Returns some others of its kind for each motif, each with the flips that make it most like that
 // motif and line up their marks. One motif of each kind is among the lookalikes of all the rest, so
-// a kind can always be brought down to one tile.
+// a kind can always be brought down to one stored tile.
 pub fn find(gallery: Gallery) -> List<List<Entry>> {
   sketches = parallel.filled_by(gallery.pixels.size, motif => Sketch.of(gallery, motif))
   var of_kinds = List.filled(gallery.kinds.count(), List<Sketch>())

@@ -361,9 +361,9 @@ fn summary(job: Job, refined: Refined, names: [Text], files: [output.File]) -> T
   text.add("+ {job.seam_weight} x seam error {score.seam_error}")
   if job.sharing is none { return text }
   for number, frame in job.sheet.frames {
-    tiles = output.stored_count(job, files, number).with_noun("tile")
-    places = (frame.columns * frame.rows).with_noun("place")
-    text.add("\n{printf.replace_control_chars(names[number])}: {tiles} stored for {places}")
+    stored = output.stored_count(job, files, number).with_noun("tile")
+    tiles = (frame.columns * frame.rows).with_noun("place")
+    text.add("\n{printf.replace_control_chars(names[number])}: {stored} stored for {tiles}")
   }
 
   text

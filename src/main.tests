@@ -512,7 +512,7 @@ test "so does one whose palettes are the same as the old ones" with scenarios {
 }
 
 // A picture of K for black, W for white, R for red, N for navy and a dot for transparent. Spaces
-// only set its places apart.
+// only set its tiles apart.
 fn lettered(rows: [Str]) -> Picture {
   inks: List<Pixel> = [0x000000, 0xffffff, 0xff0000, 0x000080, color.transparent]
   pixels = rows.join("").bytes.filter_map(letter => some(inks[try "KWRN.".find(letter)]))
@@ -601,8 +601,8 @@ test "each of a level's tiles has one palette, wherever it's used" with scenario
     // A tile is known by its pixels, in any order.
     map = saved("out/level.map")
     var uses = Map<List<Pixel>, List<u8>>()
-    for place, pixels in sheet.cut(level, 8).pixels.chunks(64).list() {
-      use = map[4 * place..][..3]
+    for tile, pixels in sheet.cut(level, 8).pixels.chunks(64).list() {
+      use = map[4 * tile..][..3]
       expect uses.get_or_insert(pixels.sorted(), copy use) == use
     }
   })
@@ -623,15 +623,15 @@ test "the limit on tiles is from 1 to 65536" with scenarios {
   })
 }
 
-fn crowding(place: Str, kind_count: Int) -> CommandResult {
+fn crowding(tile: Str, kind_count: Int) -> CommandResult {
   refusal(
     1,
-    "h.png: can't satisfy the tile at {place}: "
+    "h.png: can't satisfy the tile at {tile}: "
       + "this picture's transparent and locked pixels need --max-tiles {kind_count}",
   )
 }
 
-test "a picture with too many kinds of place is refused, and nothing is written" with scenarios {
+test "a picture with too many kinds of tile is refused, and nothing is written" with scenarios {
   with_lettered_pictures(() => {
     command = "h.png -o out -t 2 --share -l ff0000"
     expect run_command("{command} --max-tiles 2") == crowding("column 3, row 0 (pixel 6,0)", 3)
@@ -656,7 +656,7 @@ test "that comes after a refusal of a tile's locks, and before one about the fol
   })
 }
 
-test "places of one kind share a tile, and keep their transparent pixels" with scenarios {
+test "tiles of one kind share a stored tile, and keep their transparent pixels" with scenarios {
   with_lettered_pictures(() => {
     expect run_command("h.png -o out -t 2 --share --max-tiles 2").stdout
       .ends_with("h: 2 tiles stored for 4 places\n")
@@ -668,7 +668,7 @@ test "places of one kind share a tile, and keep their transparent pixels" with s
   })
 }
 
-test "the most similar places are the ones that share a tile" with scenarios {
+test "the most similar tiles are the ones that share a stored tile" with scenarios {
   with_tool(() => {
     flats: List<Pixel> = [0x646464, 0xffffff, 0x666666]
     write_file("g.png", png.encode(Picture.drawn(24, 8, (x, _) => flats[x / 8])))
@@ -810,11 +810,11 @@ test "one tile in two colorings is exact at its display's depth too" with scenar
   })
 }
 
-// What a place looks like: a square on a ground, or four rows of one color over four of another.
-type Place = boxed(Pixel, Pixel) | halved(Pixel, Pixel)
+// What a tile looks like: a square on a ground, or four rows of one color over four of another.
+type Pattern = boxed(Pixel, Pixel) | halved(Pixel, Pixel)
 
-fn row_of_places(places: [Place]) -> Picture {
-  Picture.drawn(8 * places.size, 8, (x, y) => match places[x / 8] {
+fn row_of_tiles(patterns: [Pattern]) -> Picture {
+  Picture.drawn(8 * patterns.size, 8, (x, y) => match patterns[x / 8] {
     :boxed(inside, ground) => if 2 <= x % 8 <= 5 and 2 <= y <= 5 { inside } else { ground }
     :halved(upper, lower) => if y < 4 { upper } else { lower }
   })
@@ -822,7 +822,7 @@ fn row_of_places(places: [Place]) -> Picture {
 
 test "recolored art is exact, however large its palettes are" with scenarios {
   with_tool(() => {
-    art = row_of_places([
+    art = row_of_tiles([
       :boxed(0x800000, 0x000000),
       :halved(0xff0000, 0x800000),
       :boxed(0x008000, 0x000000),
@@ -849,7 +849,7 @@ test "a palette has from 2 to 256 colors" with scenarios {
 
 test "a stray pixel costs only its own error" with scenarios {
   with_tool(() => {
-    art = row_of_places([:halved(0x000000, 0x00ffff), :halved(0x0000ff, 0x00ff00)])
+    art = row_of_tiles([:halved(0x000000, 0x00ffff), :halved(0x0000ff, 0x00ff00)])
     write_file("u.png", png.encode(Picture { ..art, pixels: [Pixel(0x010000)] + art.pixels[1..] }))
     expect run_command("u.png -o out -c 2 {each("", "--share")}").stdout.lines()[2]
       == "penalty 3 = color error 3 + 2 x seam error 0"
@@ -859,7 +859,7 @@ test "a stray pixel costs only its own error" with scenarios {
 
 test "--depth keeps the shapes that rounding by hand keeps" with scenarios {
   with_tool(() => {
-    art = row_of_places([
+    art = row_of_tiles([
       :boxed(0xa2a22d, 0xd8d83c),
       :boxed(0x902d51, 0xc03c6c),
       :boxed(0x902d51, 0x300f1b),
@@ -870,7 +870,7 @@ test "--depth keeps the shapes that rounding by hand keeps" with scenarios {
     write_file("s.png", png.encode(art))
     expect printed_penalty(run_command(command)) <= 11232
     shown = preview_of("s")
-    expect every place in 0..3 { shown.row(3)[8 * place] != shown.row(3)[8 * place + 3] }
+    expect every tile in 0..3 { shown.row(3)[8 * tile] != shown.row(3)[8 * tile + 3] }
   })
 }
 

@@ -35,7 +35,7 @@ pub fn Kit.new(job: Job, layout: Layout) -> Kit {
 }
 
 // How a motif is drawn.
-pub data Use { tile: Size, flips: Flips, palette: u8 }
+pub data Use { stored_tile: Size, flips: Flips, palette: u8 }
 
 // Every motif's use shows its transparent and locked pixels exactly.
 pub type Mosaic {
@@ -43,21 +43,21 @@ pub type Mosaic {
   kit: read Kit,
   frame: Frame,
   pub readonly repeats: read Repeats,
-  places: List<List<Size>>,  // those of each motif
-  tiles: List<List<u8>>,
+  tiles: List<List<Size>>,  // those of each motif
+  stored_tiles: List<List<u8>>,
   pub readonly uses: List<Use>,          // by motif
-  pub readonly users: List<List<Size>>,  // the motifs of each tile
-  pub readonly stored_count: Size,       // how many tiles have any
-  ranks: List<Size>,                     // where each motif is among its tile's users
+  pub readonly users: List<List<Size>>,  // the motifs of each stored tile
+  pub readonly stored_count: Size,       // how many stored tiles have any
+  ranks: List<Size>,                     // where each motif is among its stored tile's users
 }
 
-// It starts with just the tiles that the layout draws. The layout's choices have to be tied.
+// It starts with just the stored tiles that the layout needs. The layout's choices have to be tied.
 pub fn Mosaic.new(job: Job, shared: Sharing, layout: Layout, kit: Kit, picture: Size) -> Mosaic {
   proved require kit.is_for(layout)
 
   (frame, repeats) = (job.sheet.frames[picture], shared.pictures[picture])
-  squares = repeats.motifs.firsts.map(place => {
-    at = frame.first_tile + place
+  squares = repeats.motifs.firsts.map(tile => {
+    at = frame.first_tile + tile
     var slots = List.filled(job.area(), u8(0))
     _ = layout.paint_tile(job.sheet, kit.painters, at, edit slots)
     indices_of(job, job.sheet.pixels(at), slots)
@@ -65,7 +65,7 @@ pub fn Mosaic.new(job: Job, shared: Sharing, layout: Layout, kit: Kit, picture: 
 
   stored = Catalog.of(squares, job.sheet.tile_size, shared.has_flips)
   uses = List.filled_by(squares.size, motif => Use {
-    tile: stored.entries[motif].number,
+    stored_tile: stored.entries[motif].number,
     flips: stored.entries[motif].flips,
     palette: layout.choices[frame.first_tile + repeats.motifs.firsts[motif]],
   })
@@ -81,8 +81,8 @@ pub fn Mosaic.new(job: Job, shared: Sharing, layout: Layout, kit: Kit, picture: 
     kit,
     frame,
     repeats,
-    places: repeats.motifs.groups(),
-    tiles: stored.firsts.map(motif => squares[motif]),
+    tiles: repeats.motifs.groups(),
+    stored_tiles: stored.firsts.map(motif => squares[motif]),
     uses,
     users,
     ranks,
@@ -103,29 +103,29 @@ fn Mosaic.pixels(self, motif: Size) -> [Pixel] {
   @job.sheet.pixels(@frame.first_tile + @repeats.motifs.firsts[motif])
 }
 
-// Returns what a motif ought to look like, for all of its places. It leaves out the seams between
+// Returns what a motif ought to look like, for all of its tiles. It leaves out the seams between
 // two of those, since both of their sides would change.
 pub simd fn Mosaic.aim_of(self, motif: Size) -> List<Spot> {
-  (sheet, entries, count) = (@job.sheet, @repeats.motifs.entries[..], F32(@places[motif].size))
+  (sheet, entries, count) = (@job.sheet, @repeats.motifs.entries[..], F32(@tiles[motif].size))
   var spots = @pixels(motif).map(pixel => Spot {
     target: aim.point_of(pixel),
     weight: if pixel == color.transparent { 0.0 } else { count },
   })
 
   if @job.seam_weight == 0 { return spots }
-  for place in @places[motif] {
-    at = @frame.first_tile + place
-    (pixels, order) = (sheet.pixels(at), @kit.orders[entries[place].flips])
+  for tile in @tiles[motif] {
+    at = @frame.first_tile + tile
+    (pixels, order) = (sheet.pixels(at), @kit.orders[entries[tile].flips])
     for edge in Edge.all {
       other = sheet.neighbor(at, edge) else continue
       entry = entries[other - @frame.first_tile]
       if entry.number == motif { continue }
       (use, other_pixels) = (@uses[entry.number], sheet.pixels(other))
-      (tile, points) = (@tiles[use.tile], @kit.points[use.palette])
+      (indices, points) = (@stored_tiles[use.stored_tile], @kit.points[use.palette])
       other_order = @kit.orders[use.flips ^ entry.flips]
       sheet.each_pair(edge, (here, there) => {
         if pixels[here] == color.transparent or other_pixels[there] == color.transparent { return }
-        (shown, original) = (points[tile[other_order[there]]], aim.point_of(other_pixels[there]))
+        (shown, original) = (points[indices[other_order[there]]], aim.point_of(other_pixels[there]))
         var target = aim.point_of(pixels[here])
         for c in 0..4 { target[c] += shown[c] - original[c] }
         spots[order[here]].pull(Spot { target, weight: F32(@job.seam_weight) })
@@ -137,15 +137,16 @@ pub simd fn Mosaic.aim_of(self, motif: Size) -> List<Spot> {
 }
 
 pub inline fn Mosaic.cost(self, spots: [Spot], use: Use) -> F32 {
-  aim.cost(spots, @tiles[use.tile], @kit.orders[use.flips], @kit.points[use.palette])
+  aim.cost(spots, @stored_tiles[use.stored_tile], @kit.orders[use.flips], @kit.points[use.palette])
 }
 
 // Whether a use shows just the motif's transparent pixels as transparent, and keeps its locked
 // ones.
 pub fn Mosaic.is_exact(self, motif: Size, use: Use) -> Bool {
-  (tile, order, entries) = (@tiles[use.tile], @kit.orders[use.flips], @kit.tables[use.palette])
+  (indices, order, entries) =
+    (@stored_tiles[use.stored_tile], @kit.orders[use.flips], @kit.tables[use.palette])
   for i, mark in @repeats.marks[motif] {
-    index = tile[order[i]]
+    index = indices[order[i]]
     is_kept = match mark {
       // An unused entry is transparent too, but isn't what's saved for a transparent pixel.
       color.transparent => index == 0
@@ -161,22 +162,22 @@ pub fn Mosaic.is_exact(self, motif: Size, use: Use) -> Bool {
 
 // The use has to be exact.
 pub fn Mosaic.move(edit self, motif: Size, use: Use) {
-  left = replace(edit @uses[motif], use).tile
-  if left == use.tile { return }
+  left = replace(edit @uses[motif], use).stored_tile
+  if left == use.stored_tile { return }
   _ = @users[left].swap_remove(@ranks[motif])
   if @users[left].get(@ranks[motif]) is some(swapped) { @ranks[swapped] = @ranks[motif] }
-  @ranks[motif] = @users[use.tile].size
-  if @users[use.tile].is_empty() { @stored_count += 1 }
-  @users[use.tile].push(motif)
+  @ranks[motif] = @users[use.stored_tile].size
+  if @users[use.stored_tile].is_empty() { @stored_count += 1 }
+  @users[use.stored_tile].push(motif)
   if @users[left].is_empty() { @stored_count -= 1 }
 }
 
-// Chooses a tile's indices again. A motif that has one to itself gets its nearest colors.
-pub fn Mosaic.redraw(edit self, tile: Size) {
-  match @users[tile][..] {
+// Chooses a stored tile's indices again. A motif that has one to itself gets its nearest colors.
+pub fn Mosaic.redraw(edit self, stored_tile: Size) {
+  match @users[stored_tile][..] {
     [] => {}
-    [motif] => (@tiles[tile], @uses[motif].flips) = (@nearest(motif), 0)
-    else => @tiles[tile] = @compromise(tile)
+    [motif] => (@stored_tiles[stored_tile], @uses[motif].flips) = (@nearest(motif), 0)
+    else => @stored_tiles[stored_tile] = @compromise(stored_tile)
   }
 }
 
@@ -186,28 +187,28 @@ fn Mosaic.nearest(self, motif: Size) -> List<u8> {
   indices_of(@job, @pixels(motif), slots)
 }
 
-// How much less a motif would cost with a tile to itself.
+// How much less a motif would cost with a stored tile to itself.
 pub fn Mosaic.gain_apart(self, motif: Size) -> F32 {
   use = @uses[motif]
-  if @users[use.tile].size == 1 { return 0.0 }
+  if @users[use.stored_tile].size == 1 { return 0.0 }
   spots = @aim_of(motif)
   @cost(spots, use) - aim.cost(spots, @nearest(motif), @kit.orders[0], @kit.points[use.palette])
 }
 
 pub fn Mosaic.set_apart(edit self, motif: Size) {
-  @tiles.push(@nearest(motif))
+  @stored_tiles.push(@nearest(motif))
   @users.push([])
-  @move(motif, Use { tile: @tiles.size - 1, flips: 0, palette: @uses[motif].palette })
+  @move(motif, Use { stored_tile: @stored_tiles.size - 1, flips: 0, palette: @uses[motif].palette })
 }
 
-// What the motifs that use a tile in one palette ought to look like, lined up with the tile.
+// What the motifs that use a stored tile in one palette ought to look like, lined up with it.
 data Wish { palette: u8, spots: List<Spot> }
 
-// Returns the indices that cost a tile's users the least. One that shows a transparent or locked
-// pixel stays as it is.
-simd fn Mosaic.compromise(self, tile: Size) -> List<u8> {
+// Returns the indices that cost a stored tile's users the least. One that shows a transparent or
+// locked pixel stays as it is.
+simd fn Mosaic.compromise(self, stored_tile: Size) -> List<u8> {
   var wishes = List<Wish>(), is_fixed = List.filled(@job.area(), false)
-  for motif in @users[tile] {
+  for motif in @users[stored_tile] {
     (palette, order) = (@uses[motif].palette, @kit.orders[@uses[motif].flips])
     at = wishes.find_where(wish => wish.palette == palette) else wishes.size
     if at == wishes.size {
@@ -224,7 +225,7 @@ simd fn Mosaic.compromise(self, tile: Size) -> List<u8> {
   first = Int(@job.format.has_clear_entry)
   count =
     wishes.map(wish => @kit.painters[wish.palette].colors.size).min() else panic("it has users")
-  var indices = copy @tiles[tile], costs = List.filled(count, F32(0))
+  var indices = copy @stored_tiles[stored_tile], costs = List.filled(count, F32(0))
   for i in 0..indices.size {
     if is_fixed[i] { continue }
     costs.fill(0.0)
@@ -239,19 +240,19 @@ simd fn Mosaic.compromise(self, tile: Size) -> List<u8> {
   indices
 }
 
-// Returns each place's palette.
+// Returns each tile's palette.
 pub fn Mosaic.choices(self) -> List<u8> {
   @repeats.motifs.entries.map(entry => @uses[entry.number].palette)
 }
 
-// Returns each place's stand-in, which is empty if its motif has a tile to itself.
+// Returns each tile's stand-in, which is empty if its motif has a stored tile to itself.
 pub fn Mosaic.stand_ins(self) -> List<List<Color>> {
   @repeats.motifs.entries.map(entry => {
     use = @uses[entry.number]
-    if @users[use.tile].size == 1 { return [] }
-    (tile, entries) = (@tiles[use.tile], @kit.tables[use.palette])
+    if @users[use.stored_tile].size == 1 { return [] }
+    (indices, entries) = (@stored_tiles[use.stored_tile], @kit.tables[use.palette])
 
     // A transparent pixel's stand-in is never shown.
-    @kit.orders[use.flips ^ entry.flips].map(i => Color.of(entries[tile[i]]) else 0)
+    @kit.orders[use.flips ^ entry.flips].map(i => Color.of(entries[indices[i]]) else 0)
   })
 }

@@ -21,14 +21,21 @@ pub data File { name: Text, bytes: List<u8> }
 
 const swatch_size = 16
 
-// The red, green, blue and alpha that a display draws for pixel `i` of a picture's place `tile`, by
+// The red, green, blue and alpha that a display draws for pixel `i` of a picture's tile, by
 // README.md's account of the three files. It's empty if they lack something that it needs.
-pub spec fn drawn(job: Job, palettes: [u8], map: [u8], tiles: [u8], tile: Int, i: Int) -> [u8] {
+pub spec fn drawn(
+  job: Job,
+  palettes: [u8],
+  map: [u8],
+  stored_tiles: [u8],
+  tile: Int,
+  i: Int,
+) -> [u8] {
   opaque
 
   cell = cell_at(job, map, tile) else return []
   source = catalog.source(job.sheet.tile_size, cell.flips, i)
-  index = index_at(job, tiles, cell.tile, source) else return []
+  index = index_at(job, stored_tiles, cell.stored_tile, source) else return []
   at = 4 * (cell.palette * job.format.entries + index)
   if index >= job.format.entries or at < 0 or at + 4 > palettes.size { return [] }
   palettes[at..at + 4]
@@ -41,17 +48,17 @@ pub spec fn draw_layout(
   frame: Frame,
   palettes: [u8],
   map: [u8],
-  tiles: [u8],
+  stored_tiles: [u8],
 ) -> Bool {
   opaque
 
-  storage.are_sound(job, map, tiles, frame.columns * frame.rows)
+  storage.are_sound(job, map, stored_tiles, frame.columns * frame.rows)
     and every tile in 0..frame.columns * frame.rows {
       cell_at(job, map, tile) is some(cell)
         and layout.choices.get(frame.first_tile + tile) is some(choice)
         and choice == cell.palette
         and every i in 0..job.area() {
-          drawn(job, palettes, map, tiles, tile, i)
+          drawn(job, palettes, map, stored_tiles, tile, i)
             == color.bytes_of(layout.shown(job.sheet, frame.first_tile + tile, i))
         }
     }
@@ -79,16 +86,16 @@ pub spec fn are_picture_files(
   frame: Frame,
   name: Str,
   palettes: [u8],
-  tiles: File,
+  stored_tiles: File,
   map: File,
   preview: File,
 ) -> Bool {
   opaque
 
-  tiles.name == "{name}.tiles"
+  stored_tiles.name == "{name}.tiles"
     and map.name == "{name}.map"
     and preview.name == "{name}.preview.png"
-    and draw_layout(job, layout, frame, palettes, map.bytes, tiles.bytes)
+    and draw_layout(job, layout, frame, palettes, map.bytes, stored_tiles.bytes)
     and png.holds(preview.bytes, frame.width, frame.height, look(job, layout, frame))
 }
 
@@ -127,8 +134,9 @@ spec fn comes_back(job: Job, made: [File], number: Int, picture: Picture, x: Int
   if not (0 <= number and 3 * number + 4 < made.size) { return false }
   (size, original) = (job.sheet.tile_size, picture.at(x, y))
   tile = y / size * picture.width.ceil_div(size) + x / size
-  (palettes, tiles, map) = (made[0].bytes, made[3 * number + 3].bytes, made[3 * number + 4].bytes)
-  bytes = drawn(job, palettes, map, tiles, tile, position_at(size, x, y))
+  (palettes, stored_tiles, map) =
+    (made[0].bytes, made[3 * number + 3].bytes, made[3 * number + 4].bytes)
+  bytes = drawn(job, palettes, map, stored_tiles, tile, position_at(size, x, y))
   if original == color.transparent { return bytes == [0, 0, 0, 0] }
   bytes.size == 4
     and bytes[3] == 255
@@ -186,12 +194,12 @@ pub fn files(job: Job, layout: Layout, names: [Text], worst_count: Size) -> List
     picture_files(job, layout, painters, tables, saved, n, names[n])
   })
 
-  for done, (tiles, map, preview) in take for_pictures {
+  for done, (stored_tiles, map, preview) in take for_pictures {
     invariant made.size == 3 + 3 * done
       and made[0].name == "palettes.bin"
       and made[0].bytes == palettes
 
-    made.append([tiles, map, preview])
+    made.append([stored_tiles, map, preview])
   }
 
   prove every number in 0..names.size {
@@ -207,7 +215,7 @@ pub fn files(job: Job, layout: Layout, names: [Text], worst_count: Size) -> List
   made
 }
 
-// Counts the tiles that a picture has in these files.
+// Counts the stored tiles that a picture has in these files.
 pub fn stored_count(job: Job, made: [File], number: Size) -> Int {
   made[3 * number + 3].bytes.size / job.format.packed_size(job.area())
 }
@@ -317,7 +325,7 @@ fn pack_tiles(
   grid.joined(tiles, job.format.packed_size(job.area()))
 }
 
-// Returns the tiles, the map and the preview.
+// Returns the stored tiles, the map and the preview.
 fn picture_files(
   job: Job,
   layout: Layout,
@@ -346,27 +354,27 @@ fn picture_files(
   packed = pack_tiles(job, layout, painters, proof_only(tables), frame)
   preview = preview_of(job, layout, tables, frame, packed)
   spec unshared = packed
-  Stored { tiles, map } = storage.store(job, number, choices, packed)
+  Stored { stored_tiles, map } = storage.store(job, number, choices, packed)
   prove every tile in 0..frame.columns * frame.rows {
     cell_at(job, map, tile) is some(cell)
       and layout.choices.get(frame.first_tile + tile) is some(choice)
       and choice == cell.palette
       and every i in 0..job.area() {
-        drawn(job, palettes, map, tiles, tile, i)
+        drawn(job, palettes, map, stored_tiles, tile, i)
           == color.bytes_of(layout.shown(job.sheet, frame.first_tile + tile, i))
       }
   } by {
-    place_is_drawn(job, layout, tables, frame, palettes, map, tiles, unshared, tile)
+    tile_is_drawn(job, layout, tables, frame, palettes, map, stored_tiles, unshared, tile)
   }
 
   (
-    File { name: "{name}.tiles", bytes: tiles },
+    File { name: "{name}.tiles", bytes: stored_tiles },
     File { name: "{name}.map", bytes: map },
     File { name: "{name}.preview.png", bytes: preview },
   )
 }
 
-// The preview is drawn from each place's packed indices, which the saved files are proved to hold.
+// The preview is drawn from each tile's packed indices, which the saved files are proved to hold.
 fn preview_of(
   job: Job,
   layout: Layout,

@@ -90,7 +90,7 @@ test "a stand-in is drawn in place of a tile's opaque pixels" {
   expect made["worst.tsv"].utf8() == heading + "a\t0\t0\t0\t200\t200\t0\n"
 }
 
-test "a layout that has too many tiles, or draws alike places differently, gives no files" {
+test "a layout that has too many tiles, or draws alike tiles differently, gives no files" {
   base = samples.job_of(1, [samples.row_of([7, 7, 9])], 2, 2)
   job = Job { ..base, sharing: Sharing(base.sheet, base.locks, true, 1) }
   good = Layout { palettes: [[7, 8], [9, 10]], choices: [0, 0, 1] }

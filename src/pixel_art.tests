@@ -41,7 +41,7 @@ fn goes_dark_to_light(colors: [Color]) -> Bool {
 
 const size = 4
 
-// Each place of a picture is one of its drawings, plain or mirrored, in one of the colorings.
+// Each tile of a picture is one of its drawings, plain or mirrored, in one of the colorings.
 pub data Recolored { pictures: List<Picture>, drawing_count: Int, colorings: List<List<Color>> }
 
 // The colorings may share their black. A drawing has any of the shades, and may have a hole.
@@ -52,23 +52,23 @@ pub fn recolored(edit rng: random.Rng) -> Recolored {
     List.filled_by(2 + rng.below(4), _ => random_coloring(edit rng, shade_count, has_black))
   pictures = List.filled_by(1 + rng.below(2), _ => {
     drawings = List.filled_by(drawing_count, _ => {
-      shades = rng.sample(List.filled_by(shade_count, i => i), 1 + rng.below(shade_count))
+      ranks = rng.sample(List.filled_by(shade_count, i => i), 1 + rng.below(shade_count))
       List.filled_by(size * size, i => if has_holes and i == 5 {
         -1
       } else {
-        shades[rng.below(shades.size)]
+        ranks[rng.below(ranks.size)]
       })
     })
 
     (columns, rows) = (2 + rng.below(9), 1 + rng.below(6))
-    places = List.filled_by(columns * rows, _ => {
+    tiles = List.filled_by(columns * rows, _ => {
       (rng.below(drawing_count), rng.below(colorings.size), rng.below(2) * (size - 1))
     })
 
     Picture.drawn(size * columns, size * rows, (x, y) => {
-      (drawing, coloring, mirror) = places[y / size * columns + x / size]
-      shade = drawings[drawing][y % size * size + ((x % size) ^ mirror)]
-      if shade < 0 { color.transparent } else { colorings[coloring][shade] }
+      (drawing, coloring, mirror) = tiles[y / size * columns + x / size]
+      rank = drawings[drawing][y % size * size + ((x % size) ^ mirror)]
+      if rank < 0 { color.transparent } else { colorings[coloring][rank] }
     })
   })
 
@@ -222,10 +222,10 @@ test "if rounding would break a rule, each shade of a coloring still gets a near
   }
 
   // Each column has a drawing of all four shades, and each row a coloring.
-  shades =
+  ranks =
     List.filled_by(5 * size * size, i => if i % (size * size) < 4 { i % 4 } else { rng.below(4) })
   art = Picture.drawn(5 * size, 3 * size, (x, y) => {
-    colorings[y / size][shades[(x / size * size + y % size) * size + x % size]]
+    colorings[y / size][ranks[(x / size * size + y % size) * size + x % size]]
   })
 
   job = shared(samples.job_of(size, [art], 8, 16, seam_weight: 0), 5)
@@ -285,10 +285,10 @@ test "with a palette for each different tile, art is no worse than converting ea
     layout.slots(job.sheet).map(slot => Pixel(layout.palettes[layout.choices[0]][slot]))
   })
 
-  places = List.filled_by(2 + rng.below(10), _ => rng.below(tiles.size))
-  art = side_by_side(places.map(tile => tiles[tile]))
+  picks = List.filled_by(2 + rng.below(10), _ => rng.below(tiles.size))
+  art = side_by_side(picks.map(tile => tiles[tile]))
   job = samples.at_depth(samples.job_of(size, [art], tiles.size + rng.below(4), entries), depth)
-  expect penalty(job) <= penalty_if_drawn(job, [side_by_side(places.map(tile => alone[tile]))])
+  expect penalty(job) <= penalty_if_drawn(job, [side_by_side(picks.map(tile => alone[tile]))])
 }
 
 test "more tiles than palettes start in all of them, even if they all have the same mean" (

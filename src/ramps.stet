@@ -1,4 +1,4 @@
-// Palettes that are being lined up, so that the colors of a shared tile have the same indices in
+// Palettes that are being lined up, so that the colors of a stored tile have the same indices in
 // each. A *ramp* is the colors that a palette has been given, and each of those is on a *rung*. The
 // colors on one rung have one index. Where a ramp skips an index, its palette gets a filler.
 import ./color { Color }

@@ -1,4 +1,4 @@
-// Looks for palettes that keep recolored art exactly, with one tile for each drawing.
+// Looks for palettes that keep recolored art exactly, with one stored tile for each drawing.
 //
 // An attempt seats the drawings in turn, starting with those whose colors show most plainly which
 // ramps they belong to. It never takes a choice back. If it's stuck, the next attempt gets to that
@@ -32,7 +32,8 @@ pub fn plan_for(job: Job) -> Layout? {
       own = motifs.map(motif => album.colors[motif].map(shade => pool.id_of(shade)))
       looks = Set.of(own).keys().sorted()
 
-      // A drawing with one look needs no spare tiles, so it's the same puzzle in any picture.
+      // A drawing with one look needs no spare stored tiles, so it's the same puzzle in any
+      // picture.
       number = numbers.get_or_insert((if looks.size == 1 { 0 } else { picture }, looks), items.size)
       for i, motif in motifs {
         sources[picture][motif] = (number, looks.partition_point(look => look < own[i]))
@@ -43,8 +44,8 @@ pub fn plan_for(job: Job) -> Layout? {
     }
   }
 
-  spare_tiles = albums.map(album => album.spare_tiles)
-  puzzle = Puzzle { items, spare_tiles, palette_count: job.palette_count }
+  spare_stored = albums.map(album => album.spare_stored)
+  puzzle = Puzzle { items, spare_stored, palette_count: job.palette_count }
   found = try puzzle.solve(job.capacity())
   Layout {
     palettes: List.filled_by(job.palette_count, ramp => {
@@ -64,7 +65,7 @@ pub fn plan_for(job: Job) -> Layout? {
 // Some of a picture's drawings, which all have the same looks.
 data Item { picture: Size, looks: List<Look>, count: Size }
 
-data Puzzle { items: List<Item>, spare_tiles: List<Size>, palette_count: PaletteCount }
+data Puzzle { items: List<Item>, spare_stored: List<Size>, palette_count: PaletteCount }
 
 // Short ramps leave the least room for mistakes, so it starts with those, and tries less hard as
 // they grow. So whatever it finds for small palettes, it finds for any larger ones too.
@@ -91,25 +92,25 @@ fn Puzzle.solve(self, capacity: ColorCount) -> Attempt? {
 type Attempt {
   ramps: Ramps,
   choices: List<List<Size>>,
-  spare_tiles: List<Size>,
+  spare_stored: List<Size>,
   work_left: Int,
   rng: random.Rng,
   habits: Habits,
 }
 
 // These are in quarters of the cost of adding a color to a ramp.
-data Habits { new_ramp_discount: Int, new_tile_cost: Int, width_bonus: Int, noise: Int }
+data Habits { new_ramp_discount: Int, storing_cost: Int, width_bonus: Int, noise: Int }
 
 fn Attempt.new(puzzle: Puzzle, length: ColorCount, turn: Size, work_left: Int) -> Attempt {
   Attempt {
     ramps: Ramps(length),
     choices: List.filled(puzzle.items.size, []),
-    spare_tiles: puzzle.spare_tiles,
+    spare_stored: puzzle.spare_stored,
     work_left,
     rng: random.stream(length, turn),
     habits: Habits {
       new_ramp_discount: [6, 2, 1024][turn % 3],
-      new_tile_cost: [4096, 3][turn % 2],
+      storing_cost: [4096, 3][turn % 2],
       width_bonus: [256, 256, 0, 0][turn % 4],
       noise: [1, 1, 2, 6, 12][min(turn / 6, 4)],
     },
@@ -165,7 +166,7 @@ fn Attempt.ramp_beside(self, look: Look, leader: Seat) -> Size? {
   none
 }
 
-// Returns a ramp for each look, if they already line up for one tile.
+// Returns a ramp for each look, if they already line up for one stored tile.
 fn Attempt.choices_as_they_are(self, looks: [Look]) -> List<Size>? {
   for ramp in 0..@ramps.count() {
     if @ramps.overlap(ramp, looks[0]) < looks[0].size { continue }
@@ -177,25 +178,25 @@ fn Attempt.choices_as_they_are(self, looks: [Look]) -> List<Size>? {
   none
 }
 
-// Returns a ramp for each of the item's looks. Each tile that it takes has a leader, which is the
-// first seat to use that tile.
+// Returns a ramp for each of the item's looks. Each stored tile that it takes has a leader, which
+// is the first seat to use it.
 fn Attempt.seat_item(edit self, puzzle: Puzzle, item: Item) -> List<Size>? {
   var order = List.filled_by(item.looks.size, i => Size(i))
   @rng.shuffle(edit order)
   var choices = List.filled(order.size, Size(0)), leaders = List<Seat>()
   for i in order.sorted_by(i => -@certainty(item.looks[i])) {
-    can_lead = leaders.is_empty() or @spare_tiles[item.picture] >= item.count
+    can_lead = leaders.is_empty() or @spare_stored[item.picture] >= item.count
     option = try @seat(puzzle, item.looks[i], leaders, can_lead)
     choices[i] = option.ramp
     if option.leader < leaders.size { continue }
-    if not leaders.is_empty() { @spare_tiles[item.picture] -= item.count }
+    if not leaders.is_empty() { @spare_stored[item.picture] -= item.count }
     leaders.push(Seat { look: item.looks[i], ramp: option.ramp })
   }
 
   choices
 }
 
-// A `leader` past the last one means a new tile.
+// A `leader` past the last one means a new stored tile.
 data Option { ramp: Size, leader: Size, cost: Int }
 
 // Takes the cheapest option that the ramps allow.
@@ -214,7 +215,7 @@ fn Attempt.seat(edit self, puzzle: Puzzle, look: Look, leaders: [Seat], can_lead
     }
 
     for leader in 0..leaders.size + Int(can_lead) {
-      extra = if leader == leaders.size { @habits.new_tile_cost } else { 0 }
+      extra = if leader == leaders.size { @habits.storing_cost } else { 0 }
       options.push(Option { ramp, leader, cost: cost + extra + @noise() })
     }
   }

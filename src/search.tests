@@ -32,7 +32,8 @@ test "art that would be exact at 8 bits starts with each pixel's nearest color" 
     == [[0, 109], [36], [36, 73]]
 }
 
-// A row of places, which are drawn from one or two tiles in a few palettes of the display's colors.
+// A row of tiles, which are drawn from one or two drawings in a few palettes of the display's
+// colors.
 fn recolored_job(seed: u64) -> Job {
   var rng = random.new(seed)
   (depth, max_tiles, entries) = (1 + rng.below(3), 1 + rng.below(2), 2 + rng.below(3))
@@ -40,11 +41,11 @@ fn recolored_job(seed: u64) -> Job {
     List.filled_by(entries, _ => gamut.nearest(depth, u32(rng.below(1 << 24))))
   })
 
-  tiles = List.filled_by(max_tiles, _ => List.filled_by(4, _ => rng.below(entries)))
-  places = List.filled_by(2 + rng.below(6), _ => (rng.below(max_tiles), rng.below(3)))
-  picture = Picture.drawn(2 * places.size, 2, (x, y) => {
-    (tile, number) = places[x / 2]
-    palettes[number][tiles[tile][2 * y + x % 2]]
+  drawings = List.filled_by(max_tiles, _ => List.filled_by(4, _ => rng.below(entries)))
+  tiles = List.filled_by(2 + rng.below(6), _ => (rng.below(max_tiles), rng.below(3)))
+  picture = Picture.drawn(2 * tiles.size, 2, (x, y) => {
+    (drawing, number) = tiles[x / 2]
+    palettes[number][drawings[drawing][2 * y + x % 2]]
   })
 
   job = samples.job_of(2, [picture], 2 + rng.below(5), entries + rng.below(5))

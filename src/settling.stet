@@ -99,7 +99,7 @@ fn keeps_locks(job: Job, at: Size, stand_in: [Color]) -> Bool {
 }
 
 // The palettes were fitted to pixels that could all have their nearest colors. This fits them to
-// the shared tiles, and those to them, for as long as that gains half a percent.
+// the stored tiles, and those to them, for as long as that gains half a percent.
 fn polished(job: Job, sharing: Sharing, take layout: Layout) -> Layout {
   proved require job.locks.can_be_shown(job.depth)
   claim if layout.suits(job.depth) { result.suits(job.depth) }

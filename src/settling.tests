@@ -29,7 +29,7 @@ fn class_of(square: [u32], size: Int, has_flips: Bool) -> List<List<u32>> {
   forms(square, size, has_flips).sorted()
 }
 
-fn places_of(job: Job, picture: Int) -> List<List<u32>> {
+fn tiles_of(job: Job, picture: Int) -> List<List<u32>> {
   frame = job.sheet.frames[picture]
   List.filled_by(
     frame.columns * frame.rows,
@@ -38,8 +38,8 @@ fn places_of(job: Job, picture: Int) -> List<List<u32>> {
 }
 
 fn kind_count(job: Job, picture: Int, has_flips: Bool) -> Int {
-  Set.of(places_of(job, picture).map(place => {
-    exact = place.map(pixel => if is_exact(job, pixel) { pixel } else { u32.max_value() })
+  Set.of(tiles_of(job, picture).map(tile => {
+    exact = tile.map(pixel => if is_exact(job, pixel) { pixel } else { u32.max_value() })
     class_of(exact, job.sheet.tile_size, has_flips)
   })).size
 }
@@ -48,23 +48,23 @@ fn is_exact(job: Job, pixel: u32) -> Bool {
   pixel == color.transparent or job.locks.colors.has(pixel)
 }
 
-// Its places are often copies of earlier ones: exact, mirrored, or with one pixel changed.
+// Its tiles are often copies of earlier ones: exact, mirrored, or with one pixel changed.
 fn patchwork(edit rng: random.Rng, size: Int, inks: [Pixel]) -> Picture {
   (columns, rows) = (1 + rng.below(7), 1 + rng.below(5))
-  var places = List<List<u32>>()
+  var tiles = List<List<u32>>()
   for _ in 0..columns * rows {
-    var place = if places.is_empty() or rng.below(3) == 0 {
+    var tile = if tiles.is_empty() or rng.below(3) == 0 {
       List.filled_by(size * size, _ => u32(rng.below(1 << 24)))
     } else {
-      mirrored(places[rng.below(places.size)], size, rng.below(4))
+      mirrored(tiles[rng.below(tiles.size)], size, rng.below(4))
     }
 
-    if rng.below(2) == 0 { place[rng.below(place.size)] = inks[rng.below(inks.size)] }
-    places.push(place)
+    if rng.below(2) == 0 { tile[rng.below(tile.size)] = inks[rng.below(inks.size)] }
+    tiles.push(tile)
   }
 
   Picture.drawn(columns * size - rng.below(size), rows * size, (x, y) => {
-    places[y / size * columns + x / size][y % size * size + x % size]
+    tiles[y / size * columns + x / size][y % size * size + x % size]
   })
 }
 
@@ -86,18 +86,20 @@ fn any_shared_job(seed: u64, depth: Depth = 8) -> Job {
   Job { ..job, sharing: Sharing(job.sheet, job.locks, has_flips, max_tiles) }
 }
 
-fn tiles_in(job: Job, bytes: [u8]) -> List<List<u32>> {
+fn stored_tiles_in(job: Job, bytes: [u8]) -> List<List<u32>> {
   index_bits = job.format.index_bits()
-  bytes.chunks((job.area() * index_bits + 7) / 8).map(tile => List.filled_by(job.area(), i => {
-    u32(
-      List
-        .filled_by(
-          index_bits,
-          k => ((Int(tile[(i * index_bits + k) / 8]) >> ((i * index_bits + k) % 8)) & 1) << k,
-        )
-        .sum()
-    )
-  }))
+  bytes.chunks((job.area() * index_bits + 7) / 8)
+    .map(stored_tile => List.filled_by(job.area(), i => {
+      u32(
+        List
+          .filled_by(
+            index_bits,
+            k => ((Int(stored_tile[(i * index_bits + k) / 8]) >> ((i * index_bits + k) % 8)) & 1)
+              << k,
+          )
+          .sum()
+      )
+    }))
 }
 
 fn entries_in(job: Job, bytes: [u8], palette: Int) -> List<Pixel> {
@@ -109,25 +111,26 @@ fn entries_in(job: Job, bytes: [u8], palette: Int) -> List<Pixel> {
 // Checks one picture's files, and returns its penalty.
 fn check_picture(job: Job, made: [output.File], number: Int) -> Int {
   Sharing { has_flips, max_tiles, .. } = job.sharing else panic("it's shared")
-  (size, frame, places) = (job.sheet.tile_size, job.sheet.frames[number], places_of(job, number))
-  (tiles, map) =
-    (tiles_in(job, made[3 * number + 3].bytes), made[3 * number + 4].bytes.chunks(4).list())
-  expect map.size == places.size and tiles.size <= max_tiles
-  expect Set.of(tiles.map(tile => class_of(tile, size, has_flips))).size == tiles.size
+  (size, frame, tiles) = (job.sheet.tile_size, job.sheet.frames[number], tiles_of(job, number))
+  (stored_tiles, map) =
+    (stored_tiles_in(job, made[3 * number + 3].bytes), made[3 * number + 4].bytes.chunks(4).list())
+  expect map.size == tiles.size and stored_tiles.size <= max_tiles
+  expect Set.of(stored_tiles.map(stored_tile => class_of(stored_tile, size, has_flips))).size
+    == stored_tiles.size
 
-  motifs = places.map(place => class_of(place, size, has_flips))
-  var drawn = List<List<Pixel>>(), next_tile = 0
-  for at, place in places {
-    [low, high, palette, flips] = map[at] else panic("a place has four bytes")
-    tile = low + 256 * Int(high)
-    expect tile < next_tile or (tile == next_tile and flips == 0)
-    next_tile = max(next_tile, tile + 1)
-    shown = forms(tiles[tile], size, has_flips)
+  motifs = tiles.map(tile => class_of(tile, size, has_flips))
+  var drawn = List<List<Pixel>>(), next_stored = 0
+  for at, tile in tiles {
+    [low, high, palette, flips] = map[at] else panic("a tile has four bytes")
+    stored_tile = low + 256 * Int(high)
+    expect stored_tile < next_stored or (stored_tile == next_stored and flips == 0)
+    next_stored = max(next_stored, stored_tile + 1)
+    shown = forms(stored_tiles[stored_tile], size, has_flips)
     expect shown.find(shown[flips]) == Int(flips)
 
     var is_merged = false
     for other, bytes in map {
-      if places[other] == place { expect bytes == map[at] }
+      if tiles[other] == tile { expect bytes == map[at] }
       if motifs[other] == motifs[at] { expect bytes[..3] == map[at][..3] }
       if motifs[other] != motifs[at] and bytes[..2] == map[at][..2] { is_merged = true }
     }
@@ -135,17 +138,17 @@ fn check_picture(job: Job, made: [output.File], number: Int) -> Int {
     entries = entries_in(job, made[0].bytes, palette)
     drawn.push(shown[flips].map(index => entries[index]))
     for i, pixel in drawn[at] {
-      if pixel == color.transparent or is_exact(job, place[i]) {
-        expect pixel == place[i]
+      if pixel == color.transparent or is_exact(job, tile[i]) {
+        expect pixel == tile[i]
       } else if not is_merged or Set.of(motifs).size <= max_tiles {
         opaque = entries.filter_map(entry => Color.of(entry))
-        darkest = opaque.min_by(shade => color.distance(shade, place[i]))
-        expect pixel == darkest or pixel == pixel_art.by_hand(place[i], job.depth)
+        darkest = opaque.min_by(shade => color.distance(shade, tile[i]))
+        expect pixel == darkest or pixel == pixel_art.by_hand(tile[i], job.depth)
       }
     }
   }
 
-  expect next_tile == tiles.size
+  expect next_stored == stored_tiles.size
   preview = Picture.drawn(frame.width, frame.height, (x, y) => {
     drawn[y / size * frame.columns + x / size][y % size * size + x % size]
   })
@@ -154,7 +157,7 @@ fn check_picture(job: Job, made: [output.File], number: Int) -> Int {
   penalty_of(
     job,
     preview,
-    (x, y) => places[y / size * frame.columns + x / size][y % size * size + x % size],
+    (x, y) => tiles[y / size * frame.columns + x / size][y % size * size + x % size],
   )
 }
 
@@ -233,16 +236,16 @@ test "more tiles give a lower penalty" {
 test "copies of a tile are merged, though each is mirrored and has its own flaw" (seed: u64) {
   var rng = random.new(seed)
   inks: List<u32> = [0x202020, 0xc04040, 0x40c040, 0xe0e0e0]
-  tiles = List.filled_by(12, _ => List.filled_by(16, _ => inks[rng.below(4)]))
-  places = List.filled_by(100, _ => {
-    var place = mirrored(tiles[rng.below(12)], 4, rng.below(4))
-    place[rng.below(16)] += 1
-    place
+  originals = List.filled_by(12, _ => List.filled_by(16, _ => inks[rng.below(4)]))
+  tiles = List.filled_by(100, _ => {
+    var tile = mirrored(originals[rng.below(12)], 4, rng.below(4))
+    tile[rng.below(16)] += 1
+    tile
   })
 
-  // Drawn from the 12 tiles, a place would be one level of blue out in one pixel, which has at most
-  // two seams.
-  picture = Picture.drawn(40, 40, (x, y) => places[y / 4 * 10 + x / 4][y % 4 * 4 + x % 4])
+  // Drawn from the 12 originals, a tile would be one level of blue out in one pixel, which has at
+  // most two seams.
+  picture = Picture.drawn(40, 40, (x, y) => tiles[y / 4 * 10 + x / 4][y % 4 * 4 + x % 4])
   expect settled_penalty(picture, 1, 12) <= 100 * (2 + 2 * 2 * 2)
 }
 

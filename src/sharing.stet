@@ -1,5 +1,5 @@
-// What --share asks for. A *place* is one of the sheet's tiles, and a *stored tile* is a square of
-// indices that any number of a picture's places are drawn from. A picture's places have the same
+// What --share asks for. A *tile* is always a square of a picture, and a *stored tile* is a square
+// of indices that any number of a picture's tiles are drawn from. A picture's tiles have the same
 // *motif* if the artist drew them alike, plain or mirrored.
 import parallel
 import ./catalog { Catalog, Entry }
@@ -8,7 +8,7 @@ import ./locks { Locks }
 import ./lookalikes { Gallery }
 import ./sheet { Frame, Sheet }
 
-// A tile's number has to fit in two bytes.
+// A stored tile's number has to fit in two bytes.
 pub const most_tiles = 65_536
 pub type TileLimit = Int where 1 <= it <= most_tiles
 
@@ -18,9 +18,9 @@ pub data Sharing { has_flips: Bool, max_tiles: TileLimit, pictures: List<Repeats
 pub type Mark = u32
 pub const free = color.transparent + 1
 
-// How a picture's places repeat. A motif is taken as its first place shows it.
+// How a picture's tiles repeat. A motif is taken as its first tile shows it.
 pub data Repeats {
-  motifs: Catalog,                // of the places
+  motifs: Catalog,                // of the tiles
   marks: List<List<Mark>>,        // for each motif
   kinds: Catalog,                 // of the motifs' marks
   lookalikes: List<List<Entry>>,  // for each motif, but only if there are more than may be stored
@@ -46,15 +46,15 @@ fn Repeats.of(
   has_flips: Bool,
   max_tiles: TileLimit,
 ) -> Repeats {
-  places = List.filled_by(frame.columns * frame.rows, i => copy sheet.pixels(frame.first_tile + i))
-  motifs = Catalog.of(places, sheet.tile_size, has_flips)
-  marks = motifs.firsts.map(i => marks_of(places[i], locks.needs(frame.first_tile + i)))
+  tiles = List.filled_by(frame.columns * frame.rows, i => copy sheet.pixels(frame.first_tile + i))
+  motifs = Catalog.of(tiles, sheet.tile_size, has_flips)
+  marks = motifs.firsts.map(i => marks_of(tiles[i], locks.needs(frame.first_tile + i)))
   kinds = Catalog.of(marks, sheet.tile_size, has_flips)
   if not (kinds.count() <= max_tiles < motifs.count()) {
     return Repeats { motifs, marks, kinds, lookalikes: [] }
   }
 
-  pixels = motifs.firsts.map(i => places[i])
+  pixels = motifs.firsts.map(i => tiles[i])
   found = lookalikes.find(Gallery { size: sheet.tile_size, has_flips, pixels, marks, kinds })
   Repeats { motifs, marks, kinds, lookalikes: found }
 }
@@ -67,8 +67,8 @@ fn marks_of(pixels: [Pixel], locked: [Color]) -> List<Mark> {
   })
 }
 
-// A picture has more kinds of place than it may store tiles. `tile` is the sheet's number for the
-// first place of the first kind that's over the limit.
+// A picture has more kinds of tile than it may store. `tile` is the sheet's number for the first
+// tile of the first kind that's over the limit.
 pub data Crowded { tile: Size, kind_count: Size }
 
 // It fails for the first such picture.

@@ -1,6 +1,6 @@
 // Brings a layout to the display's colors while its tiles keep their indices. Rounding each color
 // by itself can make two of a palette's the same, or swap them. That would shift the indices of
-// every tile that the palette shares with others, so here such a color goes to another level
+// every stored tile that the palette shares with others, so here such a color goes to another level
 // nearby.
 import parallel
 import ./color { Color }

@@ -1,10 +1,10 @@
-// Gives all of a motif's places the same palette.
+// Gives all of a motif's tiles the same palette.
 import ./catalog { Catalog }
 import ./job { Job }
 import ./palette { Palette }
 import ./sharing { Sharing }
 
-// Each motif gets the palette that most of its places chose. They all have the same locked colors,
+// Each motif gets the palette that most of its tiles chose. They all have the same locked colors,
 // so a palette that suits one suits the rest.
 pub fn tie(job: Job, sharing: Sharing, choices: [u8]) -> List<u8> {
   claim every palettes: List<Palette> {
@@ -20,19 +20,19 @@ pub fn tie(job: Job, sharing: Sharing, choices: [u8]) -> List<u8> {
 
   sets = job.locks.set_of_tile[..]
   List.filled_by(choices.size, at => {
-    if sets[leaders[at]] != sets[at] { panic("a motif's places have the same locked colors") }
+    if sets[leaders[at]] != sets[at] { panic("a motif's tiles have the same locked colors") }
     choices[leaders[at]]
   })
 }
 
-// Returns a place for each motif, whose choice is the commonest among that motif's.
+// Returns a tile for each motif, whose choice is the commonest among that motif's.
 fn leaders_of(motifs: Catalog, choices: [u8]) -> List<Size> {
   var leaders = copy motifs.firsts, most = List.filled(motifs.count(), 0)
   var votes = Map<(Size, u8), Int>()
-  for place, entry in motifs.entries {
-    edit count = votes.get_or_insert((entry.number, choices[place]), 0)
+  for tile, entry in motifs.entries {
+    edit count = votes.get_or_insert((entry.number, choices[tile]), 0)
     count += 1
-    if count > most[entry.number] { (leaders[entry.number], most[entry.number]) = (place, count) }
+    if count > most[entry.number] { (leaders[entry.number], most[entry.number]) = (tile, count) }
   }
 
   leaders

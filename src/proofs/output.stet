@@ -37,11 +37,11 @@ proof fn pixel_comes_back(
   (frame, size) = (job.sheet.frames[number], job.sheet.tile_size)
   (tile, i) = (frame.tile_at(size, x, y), position_at(size, x, y))
   at = frame.first_tile + tile
-  (tiles, map, preview) = (made[3 * number + 3], made[3 * number + 4], made[3 * number + 5])
+  (stored_tiles, map, preview) = (made[3 * number + 3], made[3 * number + 4], made[3 * number + 5])
   prove x / size < frame.columns and y / size < frame.rows
-  prove draw_layout(job, layout, frame, made[0].bytes, map.bytes, tiles.bytes)
+  prove draw_layout(job, layout, frame, made[0].bytes, map.bytes, stored_tiles.bytes)
 
-  prove drawn(job, made[0].bytes, map.bytes, tiles.bytes, tile, i)
+  prove drawn(job, made[0].bytes, map.bytes, stored_tiles.bytes, tile, i)
     == color.bytes_of(layout.shown(job.sheet, at, i))
 
   lock_is_shown(job, layout, at, i)
@@ -63,14 +63,14 @@ proof fn lock_is_shown(job: Job, layout: Layout, at: Int, i: Int) {
   }
 }
 
-proof fn place_is_drawn(
+proof fn tile_is_drawn(
   job: Job,
   layout: Layout,
   tables: [List<Pixel>],
   frame: Frame,
   palettes: [u8],
   map: [u8],
-  tiles: [u8],
+  stored_tiles: [u8],
   packed: [u8],
   tile: Int,
 ) {
@@ -80,18 +80,20 @@ proof fn place_is_drawn(
     has_tables(job, palettes, tables),
     are_packed(job, layout, tables, frame, packed)
   require 0 <= tile < frame.columns * frame.rows, at < layout.choices.size
-  require storage.holds_place(job, map, tiles, tile, layout.choices[at], packed)
+  require storage.holds_tile(job, map, stored_tiles, tile, layout.choices[at], packed)
 
   claim cell_at(job, map, tile) is some(cell) and cell.palette == layout.choices[at]
   claim every i in 0..job.area() {
-    drawn(job, palettes, map, tiles, tile, i) == color.bytes_of(layout.shown(job.sheet, at, i))
+    drawn(job, palettes, map, stored_tiles, tile, i)
+      == color.bytes_of(layout.shown(job.sheet, at, i))
   }
 
   own = packed[tile * packed_size(job)..(tile + 1) * packed_size(job)]
   prove is_packed(job, layout, tables, at, own)
   unfold is_packed(job, layout, tables, at, own)
   prove every i in 0..job.area() {
-    drawn(job, palettes, map, tiles, tile, i) == color.bytes_of(layout.shown(job.sheet, at, i))
+    drawn(job, palettes, map, stored_tiles, tile, i)
+      == color.bytes_of(layout.shown(job.sheet, at, i))
   } by {
     prove index_at(job, packed, tile, i) == job.format.index_in(own, i)
     index = job.format.index_in(own, i) else 0
