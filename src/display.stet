@@ -57,6 +57,15 @@ pub inline fn Format.index_of(self, colors: Palette, pixel: Pixel, slot: u8) -> 
 }
 
 // `slots` has the slot of the palette that was chosen for each pixel.
+pub simd fn Format.indices_of(self, colors: Palette, pixels: [Pixel], slots: [u8]) -> List<u8> {
+  require colors.size <= @capacity(), @has_clear_entry or not pixels.has(color.transparent)
+  require slots.size == pixels.size, every slot in slots { slot < colors.size }
+  claim result.size == pixels.size
+  claim every i in 0..pixels.size { result[i] == @index_of(colors, pixels[i], slots[i]) }
+
+  List.filled_by(pixels.size, i => @index_of(colors, pixels[i], slots[i]))
+}
+
 pub simd fn Format.pack_tile(self, colors: Palette, pixels: [Pixel], slots: [u8]) -> List<u8> {
   require colors.size <= @capacity(), @has_clear_entry or not pixels.has(color.transparent)
   require slots.size == pixels.size, every slot in slots { slot < colors.size }
@@ -65,10 +74,7 @@ pub simd fn Format.pack_tile(self, colors: Palette, pixels: [Pixel], slots: [u8]
     fields.get(result, i * @index_bits(), @index_bits()) == @index_of(colors, pixels[i], slots[i])
   }
 
-  fields.pack(
-    List.filled_by(pixels.size, i => @index_of(colors, pixels[i], slots[i])),
-    @index_bits(),
-  )
+  fields.pack(@indices_of(colors, pixels, slots), @index_bits())
 }
 
 // Draws a packed tile, as a display would.

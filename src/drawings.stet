@@ -21,7 +21,7 @@ pub fn Album.of(job: Job, shared: Sharing, picture: Size) -> Album {
     Size(job.sheet.frames[picture].first_tile + tile)
   })
 
-  colors = parallel.map(firsts, at => palette.dark_to_light(job.sheet.colors_where(at, _ => true)))
+  colors = parallel.map(firsts, at => palette.dark_to_light(job.sheet.colors(at)))
   if firsts.size > shared.max_tiles {
     ranks = parallel.filled_by(firsts.size, motif => {
       job.sheet.pixels(firsts[motif])

@@ -51,13 +51,13 @@ pub simd fn members(choices: [u8], number: Int) -> List<Size> {
 // Joining parts takes a second copy of their swatches, so it's only worth it for a great many
 // pixels.
 pub fn swatches_of(job: Job, tiles: [Size], pixels_in_a_part: Size = 1 << 20) -> List<Swatch> {
-  tiles_in_a_part = pixels_in_a_part.ceil_div(job.sheet.tile_size * job.sheet.tile_size)
+  tiles_in_a_part = pixels_in_a_part.ceil_div(job.area())
   if tiles.size <= tiles_in_a_part { return collect(job, tiles) }
   parallel.map(tiles.chunks(tiles_in_a_part).list(), part => collect(job, part)).join([])
 }
 
 fn collect(job: Job, tiles: [Size]) -> List<Swatch> {
-  var collector = Collector(tiles.size * job.sheet.tile_size * job.sheet.tile_size)
+  var collector = Collector(tiles.size * job.area())
   job.sheet.each_tile(tiles, at => {
     if not job.sheet.outlines[at].is_clear() { collector.add(job.sheet.pixels(at)) }
   })

@@ -23,15 +23,14 @@ pub fn Job.capacity(self) -> Int {
   @format.capacity()
 }
 
-// The pixels in a tile.
-pub fn Job.area(self) -> Size { @sheet.tile_size * @sheet.tile_size }
+pub fn Job.area(self) -> Size { @sheet.area() }
 
 // Whether a palette could hold each tile's colors, and the palettes all of the art's. Painted art
 // is ruled out by one of its first tiles.
 pub fn Job.has_few_colors(self) -> Bool {
   var all = Set<Color>()
   for at in 0..@sheet.tile_count() {
-    colors = @sheet.colors_where(at, _ => true)
+    colors = @sheet.colors(at)
     all.extend(colors)
     if colors.size > @capacity() or all.size > @palette_count * @capacity() { return false }
   }
@@ -42,7 +41,7 @@ pub fn Job.has_few_colors(self) -> Bool {
 // Whether a palette could hold each tile's colors, and the display can show them all.
 pub fn Job.tiles_fit_display(self) -> Bool {
   every at in 0..@sheet.tile_count() {
-    colors = @sheet.colors_where(at, _ => true)
+    colors = @sheet.colors(at)
     colors.size <= @capacity() and colors.all(shade => gamut.nearest(@depth, shade) == shade)
   }
 }

@@ -97,7 +97,7 @@ pub fn Layout.paint_tile(
   edit slots: [u8],
 ) -> Int {
   proved require are_for(painters, @palettes)
-  claim @has_palette_for(at) and slots.size == sheet.tile_size * sheet.tile_size
+  claim @has_palette_for(at) and slots.size == sheet.area()
 
   // An opaque pixel is shown in the color of its tile's palette that's nearest to it, or to its
   // stand-in.
@@ -125,7 +125,7 @@ simd fn Layout.paint_stand_in(
   edit slots: [u8],
 ) -> Int {
   proved require are_for(painters, @palettes)
-  claim @has_palette_for(at) and slots.size == sheet.tile_size * sheet.tile_size
+  claim @has_palette_for(at) and slots.size == sheet.area()
   claim every i, slot in slots {
     slot == palette.slot_of(@palette_of(at), @wanted(sheet, at, i))
   }
@@ -148,7 +148,7 @@ simd fn Layout.paint_stand_in(
 
 // Returns every pixel's slot, tile by tile.
 pub fn Layout.slots(self, sheet: Sheet) -> List<u8> {
-  (painters, area) = (@painters(), sheet.tile_size * sheet.tile_size)
+  (painters, area) = (@painters(), sheet.area())
   var slots = List.filled(sheet.tile_count() * area, u8(0))
   slots.parallel_chunks(area, (start, edit own) => {
     _ = @paint_tile(sheet, painters, start / area, edit own)

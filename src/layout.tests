@@ -101,7 +101,7 @@ test "the largest steps are exact, at each size of tile" {
 
 test "each pixel's slot is the nearest in its tile's palette" (seed: u64) {
   job = samples.any_job(seed)
-  (layout, area) = (samples.any_layout(job, seed), job.sheet.tile_size * job.sheet.tile_size)
+  (layout, area) = (samples.any_layout(job, seed), job.area())
   for i, slot in layout.slots(job.sheet) {
     (pixel, colors) =
       (job.sheet.pixels(i / area)[i % area], layout.palettes[layout.choices[i / area]])

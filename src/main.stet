@@ -389,7 +389,7 @@ fn run_search(job: Job, first: Layout, max_rounds: Size) -> Refined {
   proved require job.locks.can_be_shown(job.depth), job.is_met_by(first)
   claim result.layout.suits(job.depth) and job.is_met_by(result.layout)
   claim search.is_refined_from_a_start(job, max_rounds, result)
-  claim result.penalties.size > 0 and result.penalty() == refine.true_penalty(job, result.layout)
+  claim result.penalties.size > 0 and result.penalty() == scoring.true_penalty(job, result.layout)
   claim every i in 1..result.penalties.size { result.penalties[i] < result.penalties[i - 1] }
 
   search.best_layout(job, first, max_rounds)

@@ -60,7 +60,7 @@ pub fn Mosaic.new(job: Job, shared: Sharing, layout: Layout, kit: Kit, picture: 
     at = frame.first_tile + tile
     var slots = List.filled(job.area(), u8(0))
     _ = layout.paint_tile(job.sheet, kit.painters, at, edit slots)
-    indices_of(job, job.sheet.pixels(at), slots)
+    job.format.indices_of(layout.palettes[layout.choices[at]], job.sheet.pixels(at), slots)
   })
 
   stored = Catalog.of(squares, job.sheet.tile_size, shared.has_flips)
@@ -88,15 +88,6 @@ pub fn Mosaic.new(job: Job, shared: Sharing, layout: Layout, kit: Kit, picture: 
     ranks,
     stored_count: stored.count(),
   }
-}
-
-simd fn indices_of(job: Job, pixels: [Pixel], slots: [u8]) -> List<u8> {
-  first = u8(Int(job.format.has_clear_entry))
-  List.filled_by(pixels.size, i => if pixels[i] == color.transparent {
-    0
-  } else {
-    slots[i] + first
-  })
 }
 
 fn Mosaic.pixels(self, motif: Size) -> [Pixel] {
@@ -183,8 +174,9 @@ pub fn Mosaic.redraw(edit self, stored_tile: Size) {
 
 fn Mosaic.nearest(self, motif: Size) -> List<u8> {
   var slots = List.filled(@job.area(), u8(0))
-  _ = @kit.painters[@uses[motif].palette].paint(@pixels(motif), edit slots)
-  indices_of(@job, @pixels(motif), slots)
+  painter = @kit.painters[@uses[motif].palette]
+  _ = painter.paint(@pixels(motif), edit slots)
+  @job.format.indices_of(painter.colors, @pixels(motif), slots)
 }
 
 // How much less a motif would cost with a stored tile to itself.

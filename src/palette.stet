@@ -89,7 +89,7 @@ pub fn tidied(take colors: List<Color>) -> Palette {
 
   if colors.is_empty() { return [0] }
   var sorted = colors
-  sorted.sort_by(shade => (brightness(shade), shade))
+  sorted.sort_by(order_of)
   sorted.dedup()
   sorted
 }
@@ -103,12 +103,12 @@ pub fn rounded(colors: [Color], depth: Depth) -> Palette {
   tidied(colors.map(shade => gamut.nearest(depth, shade)))
 }
 
-// The order is that of a palette.
-pub fn dark_to_light(colors: [Color]) -> List<Color> {
-  colors.sorted_by(shade => (brightness(shade), shade))
-}
+pub fn dark_to_light(colors: [Color]) -> List<Color> { colors.sorted_by(order_of) }
 
-pub fn is_darker(a: Color, b: Color) -> Bool { (brightness(a), a) < (brightness(b), b) }
+pub fn is_darker(a: Color, b: Color) -> Bool { order_of(a) < order_of(b) }
+
+// A palette goes from dark to light, and colors that are equally bright go by their values.
+fn order_of(shade: Color) -> (Int, Color) { (brightness(shade), shade) }
 
 fn brightness(shade: Color) -> Int {
   299 * Int(color.red(shade)) + 587 * Int(color.green(shade)) + 114 * Int(color.blue(shade))

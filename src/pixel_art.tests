@@ -7,6 +7,7 @@ import ./picture { Picture }
 import ./plain
 import ./refine
 import ./samples
+import ./scoring
 import ./search
 import ./sharing { Sharing }
 import ./sheet { Edge }
@@ -14,7 +15,7 @@ import ./planning
 
 fn converted(job: Job) -> refine.Refined { search.best_layout(job, planning.first_plan(job), 100) }
 
-fn penalty(job: Job) -> Int { refine.penalty_of(job, converted(job).layout) }
+fn penalty(job: Job) -> Int { scoring.penalty_of(job, converted(job).layout) }
 
 fn shared(job: Job, max_tiles: Int) -> Job {
   Job { ..job, sharing: Sharing(job.sheet, job.locks, true, max_tiles) }

@@ -106,7 +106,7 @@ fn few_colors(job: Job, at: Size) -> List<Color> fails Unplaced {
     job.locks.are_met(at, result) and color.has_no_repeats(result)
   }
 
-  found = job.sheet.colors_where(at, _ => true)
+  found = job.sheet.colors(at)
   if found.size > job.capacity() { fail Unplaced { set: at, reason: :too_many_colors } }
   found
 }

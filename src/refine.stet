@@ -5,7 +5,7 @@ import ./gamut { Depth }
 import ./job { Job }
 import ./layout { Layout }
 import ./refitting
-import ./scoring
+import ./scoring { penalty_of, true_penalty }
 import ./settling
 import ./shaking { Study }
 import ./survey
@@ -15,19 +15,6 @@ import ./tying
 pub data Refined { layout: Layout, penalties: List<Int>, rounds_tried: Size }
 
 pub fn Refined.penalty(self) -> Int { @penalties[@penalties.size - 1] }
-
-pub fn penalty_of(job: Job, layout: Layout) -> Int {
-  claim result == true_penalty(job, layout)
-
-  scoring.score(job.sheet, layout, job.seam_weight).penalty
-}
-
-// The penalty as README.md defines it.
-pub spec fn true_penalty(job: Job, layout: Layout) -> Int {
-  opaque
-
-  scoring.penalty(job.sheet, layout, job.seam_weight)
-}
 
 pub fn refine(job: Job, start: Layout, max_rounds: Size) -> Refined {
   proved require job.locks.can_be_shown(job.depth)

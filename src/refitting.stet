@@ -130,7 +130,7 @@ fn System.could_depend_on_order(self, points: [Point]) -> Bool {
 // Puts each slot's springs in the order in which they're met, going tile by tile and edge by edge.
 fn System.put_in_order(edit self, job: Job, layout: Layout, pulls: Pulls) {
   (sheet, choices, slots) = (job.sheet, layout.choices[..], layout.slots(job.sheet))
-  area = sheet.tile_size * sheet.tile_size
+  area = job.area()
   met = parallel.filled_by(layout.palettes.size, number => {
     var pairs = Set<(Size, Size)>()
     for at in fitting.members(choices, number) {

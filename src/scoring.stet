@@ -3,11 +3,18 @@
 // worse.
 import parallel
 import ./color { Color, Pixel }
+import ./job { Job }
 import ./layout { Layout, Score, SeamWeight, are_for }
 import ./painter { Painter }
 import ./grid
 import ./palette
 import ./sheet { Sheet }
+
+pub spec fn true_penalty(job: Job, layout: Layout) -> Int {
+  opaque
+
+  penalty(job.sheet, layout, job.seam_weight)
+}
 
 pub spec fn penalty(sheet: Sheet, layout: Layout, seam_weight: Int) -> Int {
   tiles = range_list(0, sheet.tile_count())
@@ -69,6 +76,12 @@ spec fn step_error(from: Pixel, to: Pixel, shown_from: Pixel, shown_to: Pixel) -
   )
 }
 
+pub fn penalty_of(job: Job, layout: Layout) -> Int {
+  claim result == true_penalty(job, layout)
+
+  score(job.sheet, layout, job.seam_weight).penalty
+}
+
 // There should be enough runs of tiles to keep the cores busy, but each repaints the row above it.
 const most_runs = 32
 const fewest_pixels_in_a_run = 16_384
@@ -81,7 +94,7 @@ pub fn score(sheet: Sheet, layout: Layout, seam_weight: SeamWeight, run_size: Si
   claim result.penalty == penalty(sheet, layout, seam_weight)
 
   (painters, count) = (layout.painters(), sheet.tile_count())
-  fewest = fewest_pixels_in_a_run / (sheet.tile_size * sheet.tile_size)
+  fewest = fewest_pixels_in_a_run / sheet.area()
   size = if run_size > 0 { run_size } else { max(count / most_runs, fewest) + 1 }
   runs = parallel.filled_by(count.ceil_div(size), run => {
     errors_of(sheet, layout, painters, run * size, min((run + 1) * size, count))
@@ -104,7 +117,7 @@ pub fn score(sheet: Sheet, layout: Layout, seam_weight: SeamWeight, run_size: Si
 data Coat { pixels: [Pixel], slots: [u8], colors: [Color] }
 
 spec fn Coat.is_of(self, sheet: Sheet, layout: Layout, at: Int) -> Bool {
-  @pixels.size == sheet.tile_size * sheet.tile_size
+  @pixels.size == sheet.area()
     and @slots.size == @pixels.size
     and @colors == layout.palette_of(at)
     and (every i in 0..@pixels.size { @pixels[i] == sheet.pixel(at, i) })
@@ -115,7 +128,7 @@ spec fn Coat.is_of(self, sheet: Sheet, layout: Layout, at: Int) -> Bool {
 
 // Whether `slots` has those of the tiles from `from` up to `end`.
 spec fn are_painted(slots: [u8], sheet: Sheet, layout: Layout, from: Int, end: Int) -> Bool {
-  area = sheet.tile_size * sheet.tile_size
+  area = sheet.area()
   every j in 0..(end - from) * area {
     slots.get(j) is some(slot)
       and slot == palette.slot_of(
@@ -138,7 +151,7 @@ fn errors_of(
   claim result.0 == range_list(first, end).sum(at => layout.color_error(sheet, at))
   claim result.1 == range_list(first, end).sum(at => seam_error(sheet, layout, at))
 
-  area = sheet.tile_size * sheet.tile_size
+  area = sheet.area()
   from = Size(min(max(first - sheet.frame(first).columns, sheet.frame(first).first_tile), first))
   var slots = List<u8>(), own = List.filled(area, u8(0)), colors = 0, seams = 0
   slots.reserve((end - from) * area)
@@ -185,7 +198,7 @@ inline fn coat_of(sheet: Sheet, layout: Layout, slots: [u8], from: Size, at: Siz
   require from <= at
   claim result.is_of(sheet, layout, at)
 
-  area = sheet.tile_size * sheet.tile_size
+  area = sheet.area()
 
   Coat {
     pixels: sheet.pixels(at),

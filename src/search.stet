@@ -11,7 +11,8 @@ import ./job { Job }
 import ./layout { Layout }
 import ./planning
 import ./recoloring
-import ./refine { Refined, penalty_of, true_penalty }
+import ./refine { Refined }
+import ./scoring { penalty_of, true_penalty }
 import ./settling
 import ./strays { Guess }
 import ./tailoring

@@ -56,8 +56,8 @@ test "art that's exact at 8 bits is exact on a display that can show it" (seed: 
   set_time_limit(120s)
   job = recolored_job(seed)
   (full, first, rounds) = (Job { ..job, depth: 8 }, planning.first_plan(job), each(0, 3, 100))
-  if refine.penalty_of(full, refined(full, first, rounds)) == 0 {
-    expect refine.penalty_of(job, refined(job, first, rounds)) == 0
+  if penalty_of(full, refined(full, first, rounds)) == 0 {
+    expect penalty_of(job, refined(job, first, rounds)) == 0
   }
 }
 
@@ -73,6 +73,6 @@ test "the usual start is exact at a display's depth if rounds at 8 bits make it 
   unshared = samples.job_of(2, [art], 4, 6)
   job = Job { ..unshared, depth: 1, sharing: Sharing(unshared.sheet, unshared.locks, true, 1) }
   first = planning.first_plan(job)
-  expect refine.penalty_of(job, usual_start(job, first, 0)) > 0
-  expect refine.penalty_of(job, usual_start(job, first, 100)) == 0
+  expect penalty_of(job, usual_start(job, first, 0)) > 0
+  expect penalty_of(job, usual_start(job, first, 100)) == 0
 }

@@ -5,7 +5,7 @@ import ./layout { Layout }
 import ./merging
 import ./palette
 import ./refitting
-import ./scoring
+import ./scoring { penalty_of }
 import ./sharing { Sharing }
 import ./spacing
 import ./survey
@@ -105,11 +105,11 @@ fn polished(job: Job, sharing: Sharing, take layout: Layout) -> Layout {
   claim if layout.suits(job.depth) { result.suits(job.depth) }
 
   if layout.stand_ins.is_empty() { return layout }
-  var best = layout, lowest = scoring.score(job.sheet, best, job.seam_weight).penalty
+  var best = layout, lowest = penalty_of(job, best)
   loop {
     palettes = refitting.refit(job, best, survey.pulls_of(job, best), job.depth)
     proposed = merging.merge(job, sharing, Layout { ..best, palettes })
-    penalty = scoring.score(job.sheet, proposed, job.seam_weight).penalty
+    penalty = penalty_of(job, proposed)
     if penalty >= lowest { return best }
     if penalty >= lowest - lowest / 200 { return proposed }
     (best, lowest) = (proposed, penalty)

@@ -7,7 +7,6 @@ import ./output
 import ./picture { Picture }
 import ./pixel_art
 import ./plain
-import ./refine
 import ./samples
 import ./search
 import ./sharing { Sharing }
@@ -154,14 +153,14 @@ fn check_picture(job: Job, made: [output.File], number: Int) -> Int {
   })
 
   expect png.decode(made[3 * number + 5].bytes) == preview
-  penalty_of(
+  penalty_of_preview(
     job,
     preview,
     (x, y) => tiles[y / size * frame.columns + x / size][y % size * size + x % size],
   )
 }
 
-fn penalty_of(job: Job, preview: Picture, original_at: fn(Int, Int) -> Pixel) -> Int {
+fn penalty_of_preview(job: Job, preview: Picture, original_at: fn(Int, Int) -> Pixel) -> Int {
   var misses = Map<(Int, Int), color.Shift>(), penalty = 0
   for i, pixel in preview.pixels {
     if pixel == color.transparent { continue }
@@ -224,7 +223,7 @@ fn check_rounds(job: Job) {
 fn settled_penalty(picture: Picture, palette_count: Int, max_tiles: Int) -> Int {
   plain = samples.job_of(4, [picture], palette_count, 16)
   job = Job { ..plain, sharing: Sharing(plain.sheet, plain.locks, true, max_tiles) }
-  refine.penalty_of(job, settle(job, planning.first_plan(job)))
+  penalty_of(job, settle(job, planning.first_plan(job)))
 }
 
 test "more tiles give a lower penalty" {

@@ -223,13 +223,12 @@ pub fn Sheet.new(
 // There should be enough bands to keep the cores busy, but each repeats a few of its neighbors'
 // rows.
 fn Sheet.rows_for_a_band(self, frame: Frame) -> Side {
-  area = @tile_size * @tile_size
-  pixels = (@tile_count() * area / 32).clamp(16_384, 131_072)
-  max(pixels / (frame.columns * area), 8)
+  pixels = (@tile_count() * @area() / 32).clamp(16_384, 131_072)
+  max(pixels / (frame.columns * @area()), 8)
 }
 
 fn Sheet.band(self, picture: Size, top: Size, bottom: Size) -> Band {
-  (frame, area) = (@frames[picture], @tile_size * @tile_size)
+  (frame, area) = (@frames[picture], @area())
   start = max(top - stencils_above, 0) * frame.columns
   end = min(bottom + stencils_below, frame.rows) * frame.columns
   outlines = @outlines[frame.first_tile + start..frame.first_tile + end]
@@ -242,6 +241,10 @@ pub fn Sheet.span(self, band: Band) -> (Size, Size) {
   frame = @frames[band.picture]
   (frame.first_tile + band.top * frame.columns, frame.first_tile + band.bottom * frame.columns)
 }
+
+// The pixels in a tile. The specs of its pixels and their error keep their own product, so that a
+// slip here can't change them too.
+pub inline fn Sheet.area(self) -> Size { @tile_size * @tile_size }
 
 pub fn Sheet.tile_count(self) -> Size { @picture_of_tile.size }
 
@@ -287,7 +290,7 @@ pub inline fn Sheet.pixels(self, at: Size) -> [Pixel] {
   claim every i in 0..result.size { result[i] == @pixel(at, i) }
   claim every shade: Color { result.has(shade) == @has_color(at, shade) }
 
-  (picture, area) = (@picture_of_tile[at], @tile_size * @tile_size)
+  (picture, area) = (@picture_of_tile[at], @area())
   start = (at - @frames[picture].first_tile) * area
   @pictures[picture][start..start + area]
 }
@@ -332,7 +335,15 @@ pub fn Sheet.tiles_of(self, picture: Size) -> Tiles {
   }
 }
 
-// Returns some of a tile's colors, in order and with no repeats.
+// Returns a tile's colors, in order and with no repeats.
+pub fn Sheet.colors(self, at: Size) -> List<Color> {
+  claim color.has_no_repeats(result)
+  claim every shade: Color { result.has(shade) == @has_color(at, shade) }
+
+  @colors_where(at, _ => true)
+}
+
+// The same, for just the colors that are wanted.
 pub fn Sheet.colors_where(self, at: Size, is_wanted: fn(Color) -> Bool) -> List<Color> {
   claim color.has_no_repeats(result)
   claim every shade: Color {

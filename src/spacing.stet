@@ -44,7 +44,7 @@ pub fn respaced(job: Job, layout: Layout) -> Layout? {
 // painted in the darker, and lost in another shade. This returns a stand-in if that's so for a
 // tile.
 fn ties_rounded_up(job: Job, at: Size, colors: Palette) -> List<Color> {
-  is_misled = job.sheet.colors_where(at, _ => true).any(shade => {
+  is_misled = job.sheet.colors(at).any(shade => {
     rounded_or_nearest(shade, colors, job.depth) != colors[palette.nearest(colors, shade)]
   })
 

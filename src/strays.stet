@@ -136,7 +136,7 @@ fn guess(job: Job, parents: Map<Color, Color>, stays_in_tile: Bool) -> Guess? {
   var changes = Guess(), changed = 0
   for at in 0..job.sheet.tile_count() {
     own = job.sheet.pixels(at)
-    colors = job.sheet.colors_where(at, _ => true)
+    colors = job.sheet.colors(at)
     kept = colors.filter(shade => not parents.has(shade))
     if kept.size == colors.size <= job.capacity() { continue }
     pixels = try trimmed(job, recolored(own, shade => {

@@ -62,6 +62,8 @@ inline fn Window.size<n>(self) -> TileSize {
   if n == usual { usual } else { @tiles.size }
 }
 
+inline fn Window.area<n>(self) -> Size { @size() * @size() }
+
 // Returns where a row's first tile is kept.
 inline fn Window.cell<n>(self, row: Int) -> Size {
   1 + (@tiles.columns + 2) * if 0 <= row < @tiles.rows { row % kept_rows } else { kept_rows }
@@ -70,7 +72,7 @@ inline fn Window.cell<n>(self, row: Int) -> Size {
 // Paints some of a row's tiles in the palettes `choices`, starting from the column `first`.
 pub simd fn Window.paint<n>(edit self, row: Size, choices: [u8], first: Size = 0) {
   (size, tile, cell) = (@size(), row * @tiles.columns + first, @cell(row) + first)
-  (area, count) = (size * size, rim.strip_count(size))
+  (area, count) = (@area(), rim.strip_count(size))
   outlines = @tiles.outlines[tile..][..choices.size]
   all_pixels = @tiles.all_pixels[tile * area..]
   edit all_contenders = @contenders[..choices.size]
@@ -125,7 +127,7 @@ pub simd fn Window.paint<n>(edit self, row: Size, choices: [u8], first: Size = 0
 // Adds the pixels that were painted last to their slots' totals. It takes the same arguments. A
 // tile's main slot gets all of its pixels, and then gives up those that are in other slots.
 pub simd fn Window.tally<n>(self, row: Size, choices: [u8], edit pulls: Pulls, first: Size = 0) {
-  (tile, area) = (row * @tiles.columns + first, @size() * @size())
+  (tile, area) = (row * @tiles.columns + first, @area())
   (outlines, main_slots) = (@tiles.outlines[tile..][..choices.size], @main_slots[..choices.size])
   (first_slots, all_pixels) = (pulls.first_slots[..], @tiles.all_pixels[tile * area..])
   edit totals = pulls.totals[..]
@@ -211,7 +213,7 @@ pub data Trial { column: u32, number: u8, contenders: Contenders, floor: F32 }
 // Visits each trial, with the seam error that the tile would have.
 pub inline fn Window.each_seam_error<n>(self, row: Size, trials: [Trial], visit: fn(Trial, Int)) {
   (line, size, tile) = (@line(row), @size(), row * @tiles.columns)
-  (area, count) = (size * size, rim.strip_count(size))
+  (area, count) = (@area(), rim.strip_count(size))
   (all_pixels, outlines) =
     (@tiles.all_pixels[tile * area..], @tiles.outlines[tile..][..@tiles.columns])
   for trial in trials {
