@@ -11,14 +11,13 @@ import ./job { Job }
 import ./layout { Layout, PaletteCount, SeamWeight }
 import ./locks { Locks, Unshowable }
 import ./output
-import ./packing { Unplaced }
 import ./png
 import ./refine { Refined }
 import ./scoring
 import ./search
 import ./sharing { Crowded, Sharing, TileLimit }
 import ./sheet { Sheet, TileSize }
-import ./planning
+import ./planning { Unsatisfied }
 
 // Reduces PNG pictures to a few shared palettes, with one palette for each tile.
 data Options {
@@ -110,14 +109,14 @@ fn name_with_locks(at: Size, job: Job, pictures: [cli.File]) -> Text {
   "{name_unsatisfied(at, job, pictures)}, which locks {needs}"
 }
 
-fn explain(unplaced: Unplaced, job: Job, pictures: [cli.File]) -> Text {
-  why = match unplaced.reason {
+fn explain(unsatisfied: Unsatisfied, job: Job, pictures: [cli.File]) -> Text {
+  why = match unsatisfied.reason {
     :too_many_colors => "a palette holds only {job.capacity().with_noun("color", "colors")}"
     :no_room => "the palettes can't hold these as well as the other tiles' locked colors"
     :gave_up => "the search gave up on fitting these beside the other tiles' locked colors"
   }
 
-  "{name_with_locks(unplaced.set, job, pictures)}: {why}"
+  "{name_with_locks(unsatisfied.tile, job, pictures)}: {why}"
 }
 
 fn explain_unshowable(unshowable: Unshowable, job: Job, pictures: [cli.File]) -> Text {
@@ -425,8 +424,8 @@ fn run(options: Options) {
     fail Failure.unsatisfied(explain_unshowable(unshowable, job, options.pictures))
   }
 
-  first = planning.first_plan(job) catch unplaced {
-    fail Failure.unsatisfied(explain(unplaced, job, options.pictures))
+  first = planning.first_plan(job) catch unsatisfied {
+    fail Failure.unsatisfied(explain(unsatisfied, job, options.pictures))
   }
 
   if job.sharing is some(shared) {

@@ -49,7 +49,8 @@ pub spec fn shown(colors: Palette, pixel: Pixel) -> Pixel {
   if pixel == color.transparent { pixel } else { colors[slot_of(colors, pixel)] }
 }
 
-// Returns the first slot whose color is nearest. It's the plain version that tests compare with.
+// Returns the first slot whose color is nearest. It's simple and proved, and takes one color at a
+// time. painter.stet and brush.stet are quicker for whole tiles, and are tested against it.
 pub fn nearest(palette: Palette, wanted: Color) -> u8 {
   claim result < palette.size
   claim every other in palette {

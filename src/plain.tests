@@ -3,8 +3,9 @@
 import ./color { Color, Pixel }
 import ./job { Job }
 import ./layout { Layout, Score }
-import ./packing { Unplaced }
+import ./packing
 import ./palette { Palette }
+import ./planning { Unsatisfied }
 import ./refine { Refined }
 import ./sheet { Edge }
 
@@ -337,7 +338,7 @@ pub fn split(job: Job, layout: Layout, strained_rank: Size, spare_rank: Size) ->
   regroup(job, changed, [strained, spare])
 }
 
-pub fn first_plan(job: Job) -> Layout fails Unplaced {
+pub fn first_plan(job: Job) -> Layout fails Unsatisfied {
   (tiles, numbers) = (upto(job.sheet.tile_count()), upto(job.palette_count))
   if exact_choices(job) is some(choices) {
     palettes = numbers.map(n => palette.tidied(Set.of(colors_of(job, members(choices, n))).keys()))
@@ -345,7 +346,12 @@ pub fn first_plan(job: Job) -> Layout fails Unplaced {
   }
 
   needs = tiles.map(at => pins_of(job, [at]))
-  choices = packing.pack(needs, job.palette_count, job.capacity(), 1_000_000_000)
+
+  // Here each tile has a set of its own.
+  choices = packing.pack(needs, job.palette_count, job.capacity(), 1_000_000_000) catch e {
+    fail Unsatisfied { tile: e.set, reason: e.reason }
+  }
+
   groups = group_by_color(job, tiles, job.palette_count)
   fitted = numbers.map(number => fit_tiles(job, members(groups, number), []))
   regroup(job, Layout { palettes: fitted, choices }, numbers)

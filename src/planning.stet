@@ -6,7 +6,7 @@ import ./fitting
 import ./job { Job }
 import ./layout { Layout }
 import ./locks { are_needs }
-import ./packing { Unplaced }
+import ./packing { Reason }
 import ./palette { Palette }
 import ./quantize
 import ./shaking
@@ -35,19 +35,21 @@ proof fn layout_is_a_packing(job: Job, layout: Layout) {
   }
 }
 
-// If it fails, the failure's `set` is the number of a tile.
-pub fn first_plan(job: Job) -> Layout fails Unplaced {
+// A tile whose locked colors found no room in a palette.
+pub data Unsatisfied { tile: Size, reason: Reason }
+
+pub fn first_plan(job: Job) -> Layout fails Unsatisfied {
   proved require job.locks.are_for(job.sheet)
   claim if succeeds { job.is_met_by(result) }
 
   // Unless the search says that it gave up, no layout at all could have met the locks.
-  claim if fails unplaced and unplaced.reason is not :gave_up {
+  claim if fails unsatisfied and unsatisfied.reason is not :gave_up {
     every layout: Layout { not (job.is_met_by(layout) and fits(job, layout)) }
   }
 
   // A tile that's said to have too many locked colors does.
-  claim if fails unplaced and unplaced.reason is :too_many_colors {
-    job.locks.needs_of(unplaced.set).size > job.capacity()
+  claim if fails unsatisfied and unsatisfied.reason is :too_many_colors {
+    job.locks.needs_of(unsatisfied.tile).size > job.capacity()
   }
 
   if with_every_color(job) is some(exact) { return exact }
@@ -61,7 +63,8 @@ pub fn first_plan(job: Job) -> Layout fails Unplaced {
       }
     }
 
-    fail Unplaced { ..e, set: locks.set_of_tile.find(u32(e.set)) else panic("a set has a tile") }
+    tile = locks.set_of_tile.find(u32(e.set)) else panic("a set has a tile")
+    fail Unsatisfied { tile, reason: e.reason }
   }
 
   safe_choices = locks.set_of_tile.map(set => bins[set])
@@ -100,14 +103,14 @@ pub fn with_every_color(job: Job) -> Layout? {
 }
 
 // Returns a tile's colors. Painted art is ruled out by one of its first tiles, which has too many.
-fn few_colors(job: Job, at: Size) -> List<Color> fails Unplaced {
+fn few_colors(job: Job, at: Size) -> List<Color> fails Unsatisfied {
   proved require job.locks.are_for(job.sheet)
   claim if succeeds {
     job.locks.are_met(at, result) and color.has_no_repeats(result)
   }
 
   found = job.sheet.colors(at)
-  if found.size > job.capacity() { fail Unplaced { set: at, reason: :too_many_colors } }
+  if found.size > job.capacity() { fail Unsatisfied { tile: at, reason: :too_many_colors } }
   found
 }
 

@@ -54,9 +54,9 @@ test "a small job is refused just when its locks can't be met, and names a tile 
   locked: List<Color> = [0, 1, 2, 3, 4]
   sets = pixels.chunks(2).map(tile => locked.filter(shade => tile.has(shade)))
   job = samples.job_of(2, [samples.row_of(pixels)], palette_count, capacity + 1, locked: locked)
-  _ = first_plan(job) catch unplaced {
-    expect not can_be_met(sets, palette_count, capacity) and not sets[unplaced.set].is_empty()
-    expect unplaced.reason
+  _ = first_plan(job) catch unsatisfied {
+    expect not can_be_met(sets, palette_count, capacity) and not sets[unsatisfied.tile].is_empty()
+    expect unsatisfied.reason
       == if sets.any(set => set.size > capacity) { :too_many_colors } else { :no_room }
     return
   }

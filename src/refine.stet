@@ -46,9 +46,7 @@ pub fn refine(job: Job, start: Layout, max_rounds: Size) -> Refined {
     invariant every round in ahead { round.is_judged(job, lowest) }
     invariant every round in ahead { round.layout.suits(job.depth) }
     invariant if job.is_met_by(start) {
-      job.is_met_by(best)
-        and job.is_met_by(draft)
-        and every round in ahead { round.meets_locks(job) }
+      job.is_met_by(best) and job.is_met_by(draft) and every round in ahead { round.meets_job(job) }
     }
 
     // A round that's rejected leaves the next to start from the same layout. So the more gambles
@@ -109,9 +107,7 @@ spec fn Round.is_judged(self, job: Job, to_beat: Int) -> Bool {
   @penalty >= to_beat or @penalty == true_penalty(job, @layout)
 }
 
-spec fn Round.meets_locks(self, job: Job) -> Bool {
-  job.is_met_by(@layout) and job.is_met_by(@draft)
-}
+spec fn Round.meets_job(self, job: Job) -> Bool { job.is_met_by(@layout) and job.is_met_by(@draft) }
 
 // Returns what each tactic makes of the same draft. `is_merged` says that the layout to beat has
 // stand-ins.
@@ -130,7 +126,7 @@ fn try_together(
   }
 
   claim if job.is_met_by(layout) {
-    every round in result { round.meets_locks(job) }
+    every round in result { round.meets_job(job) }
   }
 
   study.prepare(job, layout, tactics.filter_map(tactic => if tactic is :split(rank, _) {

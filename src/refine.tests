@@ -3,8 +3,7 @@ import ./layout { SeamWeight }
 import ./palette
 import ./plain
 import ./samples
-import ./planning { first_plan }
-import ./packing
+import ./planning { Unsatisfied, first_plan }
 
 fn refined_gradient(seam_weight: SeamWeight) -> Refined {
   job = samples.job_of(4, [samples.gradient(24, 24)], 4, 4, seam_weight)
@@ -53,8 +52,8 @@ test "after any tactics, each tile's palette has its locked colors" (
   locked = inks[..locked_count]
   job = samples.job_of(2, [picture], palette_count, capacity + 1, locked: locked)
   tactics = tactics_for(job)
-  var layout = first_plan(job) catch unplaced {
-    expect unplaced.reason is not :gave_up and Set.of(locked).size > job.capacity()
+  var layout = first_plan(job) catch unsatisfied {
+    expect unsatisfied.reason is not :gave_up and Set.of(locked).size > job.capacity()
     return
   }
 
@@ -74,9 +73,9 @@ test "after any tactics, each tile's palette has its locked colors" (
 test "the whole search gives the plain version's answers" (seed: u64) {
   set_time_limit(120s)
   job = samples.any_job(seed)
-  start = first_plan(job) catch unplaced {
-    expect plain.first_plan(job) fails packing.Unplaced { .. }
-    _ = plain.first_plan(job) catch expected { expect unplaced == expected }
+  start = first_plan(job) catch unsatisfied {
+    expect plain.first_plan(job) fails Unsatisfied { .. }
+    _ = plain.first_plan(job) catch expected { expect unsatisfied == expected }
     return
   }
 

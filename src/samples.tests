@@ -122,6 +122,25 @@ pub fn any_layout(job: Job, seed: u64) -> Layout {
   layout
 }
 
+// Like `any_layout`, but half of the time some tiles have stand-ins, of colors from other tiles.
+// Like any stand-in, they keep the locked pixels.
+pub fn any_layout_with_stand_ins(job: Job, seed: u64) -> Layout {
+  var rng = random.new(seed +% 3), layout = any_layout(job, seed)
+  if rng.below(2) == 0 { return layout }
+  for at in 0..job.sheet.tile_count() {
+    (own, other) = (job.sheet.pixels(at), job.sheet.pixels(rng.below(job.sheet.tile_count())))
+    colors = List.filled_by(own.size, i => {
+      Color(
+        (if job.locks.needs(at).has(own[i] & 0xff_ffff) { own[i] } else { other[i] }) & 0xff_ffff
+      )
+    })
+
+    layout.stand_ins.push(if rng.below(2) == 0 { [] } else { colors })
+  }
+
+  layout
+}
+
 // A picture of 8 by 8 tiles, which are drawn from a few and often mirrored, under an empty sky.
 pub fn level(seed: u64, columns: Int, rows: Int, tile_count: Int) -> Picture {
   var rng = random.new(seed), tiles = List<List<Pixel>>()
@@ -138,23 +157,4 @@ pub fn level(seed: u64, columns: Int, rows: Int, tile_count: Int) -> Picture {
     (across, down) = ((x % 8) ^ (flips % 2 * 7), (y % 8) ^ (flips / 2 * 7))
     if y < 16 { color.transparent } else { tiles[tile][8 * down + across] }
   })
-}
-
-// The same, but half of the time some tiles have stand-ins, of colors from other tiles. Like any
-// stand-in, they keep the locked pixels.
-pub fn any_layout_with_stand_ins(job: Job, seed: u64) -> Layout {
-  var rng = random.new(seed +% 3), layout = any_layout(job, seed)
-  if rng.below(2) == 0 { return layout }
-  for at in 0..job.sheet.tile_count() {
-    (own, other) = (job.sheet.pixels(at), job.sheet.pixels(rng.below(job.sheet.tile_count())))
-    colors = List.filled_by(own.size, i => {
-      Color(
-        (if job.locks.needs(at).has(own[i] & 0xff_ffff) { own[i] } else { other[i] }) & 0xff_ffff
-      )
-    })
-
-    layout.stand_ins.push(if rng.below(2) == 0 { [] } else { colors })
-  }
-
-  layout
 }

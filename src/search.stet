@@ -7,6 +7,7 @@
 import parallel
 import ./gamut
 import ./drawings
+import ./inspection
 import ./job { Job }
 import ./layout { Layout }
 import ./planning
@@ -155,7 +156,7 @@ fn start_from(job: Job, plan: Layout) -> Layout {
   proved require job.locks.can_be_shown(job.depth)
   claim result.suits(job.depth) and job.is_met_by(result)
 
-  plain = settling.checked(job, settling.round_then_settle(job, plan))
+  plain = inspection.checked(job, settling.round_then_settle(job, plan))
   if job.depth == gamut.full_depth { return plain }
   spaced = settling.settle_then_round(job, plan) else return plain
   if penalty_of(job, spaced) < penalty_of(job, plain) { spaced } else { plain }

@@ -1,5 +1,5 @@
-// These read the files of whole runs by the ticket's rules, with none of the code that shares
-// tiles.
+// These read the files of whole runs by README.md's "Sharing tiles", with none of the code that
+// shares them.
 import random
 import ./color { Color, Pixel }
 import ./gamut { Depth }
@@ -246,20 +246,4 @@ test "copies of a tile are merged, though each is mirrored and has its own flaw"
   // most two seams.
   picture = Picture.drawn(40, 40, (x, y) => tiles[y / 4 * 10 + x / 4][y % 4 * 4 + x % 4])
   expect settled_penalty(picture, 1, 12) <= 100 * (2 + 2 * 2 * 2)
-}
-
-test "a layout fails the check if a palette lacks a locked color, or a stand-in changes one" {
-  unshared = samples.job_of(1, [samples.row_of([7, 9])], 1, 2, locked: [7])
-  job = Job { ..unshared, sharing: Sharing(unshared.sheet, unshared.locks, true, 2) }
-  good = Layout { palettes: [[7, 8]], choices: [0, 0], stand_ins: [[7], [7]] }
-  expect meets_locks(job, good)
-  expect not meets_locks(job, Layout { ..good, palettes: [[8]] })
-  expect not meets_locks(job, Layout { ..good, stand_ins: [[8], []] })
-}
-
-test "without --share, it also fails if a stand-in does more than break a tie" {
-  job = samples.job_of(1, [samples.row_of([8])], 1, 3)
-  good = Layout { palettes: [[7, 9, 10]], choices: [0], stand_ins: [[9]] }
-  expect meets_locks(job, good)
-  expect not meets_locks(job, Layout { ..good, stand_ins: [[each(Color(8), 10)]] })
 }
