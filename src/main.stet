@@ -4,6 +4,7 @@ import io
 import parallel
 import printf
 import system
+import ./bundle { Bundle, File }
 import ./color { Color }
 import ./gamut { Depth }
 import ./display { EntryCount, Format }
@@ -253,16 +254,18 @@ fn read_job(options: Options) -> Job {
   }
 }
 
-fn path_in(folder: Path, file: output.File) -> Path { "{folder}/{file.name}" }
+fn path_in(folder: Path, file: File) -> Path { "{folder}/{file.name}" }
 
 // Compares files by their identity, since one file can go by many paths.
-fn refuse_overwriting(pictures: [cli.File], folder: Path, files: [output.File]) {
+fn refuse_overwriting(pictures: [cli.File], folder: Path, files: Bundle) {
   var inputs = Map<(Int, Int), Text>()
   for picture in pictures {
     if io.stat(picture.path()) is some(stat) { inputs[(stat.device, stat.inode)] = picture.text() }
   }
 
-  for file in files {
+  var outputs = files.all_but_palettes()
+  outputs.insert(0, files.palettes)
+  for file in outputs {
     stat = io.stat(path_in(folder, file)) else continue
     if inputs.get((stat.device, stat.inode)) is some(input) {
       fail Failure.bad_input("{input} would be overwritten by the output {file.name}")
@@ -284,7 +287,7 @@ fn other_pictures(folder: Path, names: [Text]) -> List<Text> {
   others.sorted_by(name => system.raw_name_bytes(name))
 }
 
-fn is_already_saved(folder: Path, file: output.File) -> Bool {
+fn is_already_saved(folder: Path, file: File) -> Bool {
   path = path_in(folder, file)
   io.stat(path) is some(stat)
     and stat.kind is :file
@@ -292,7 +295,7 @@ fn is_already_saved(folder: Path, file: output.File) -> Bool {
     and io.read(path) == file.bytes
 }
 
-fn refuse_spoiling(out: cli.File, names: [Text], palettes: output.File) {
+fn refuse_spoiling(out: cli.File, names: [Text], palettes: File) {
   if is_already_saved(out.path(), palettes) { return }
   others = other_pictures(out.path(), names)
   if others.is_empty() { return }
@@ -304,31 +307,33 @@ fn refuse_spoiling(out: cli.File, names: [Text], palettes: output.File) {
 
 // A build takes a folder with a palettes.bin to be complete. So the old one goes before any other
 // file changes, even if the new one is the same, and the new one only appears after all the rest.
-fn replace_files(folder: Path, palettes: output.File, rest: [output.File]) {
+fn replace_files(folder: Path, files: Bundle) {
   claim never uses files except [io.save_with, io.remove, io.save]
-  claim before io.save_with(begun, _, _) { begun == path_in(folder, palettes) }
-  claim before io.remove(removed, _) { removed == path_in(folder, palettes) }
+  claim before io.save_with(begun, _, _) { begun == path_in(folder, files.palettes) }
+  claim before io.remove(removed, _) { removed == path_in(folder, files.palettes) }
   claim before io.save(_, _, _) { io.remove returned _ }
 
   // Its save begins first, so that it keeps the old file's permissions, and so that nothing is
   // removed if it can't be replaced, as when it's read-only or a link.
-  io.save_with(path_in(folder, palettes), durable: false, add => {
-    add(palettes.bytes)
-    io.remove(path_in(folder, palettes), durable: false)
-    for file in rest { io.save(path_in(folder, file), file.bytes, durable: false) }
+  io.save_with(path_in(folder, files.palettes), durable: false, add => {
+    add(files.palettes.bytes)
+    io.remove(path_in(folder, files.palettes), durable: false)
+    for file in files.all_but_palettes() {
+      io.save(path_in(folder, file), file.bytes, durable: false)
+    }
   })
 }
 
-fn save(pictures: [cli.File], out: cli.File, names: [Text], files: [output.File]) {
-  proved require files.size > 0 and files[0].name == "palettes.bin"
+fn save(pictures: [cli.File], out: cli.File, names: [Text], files: Bundle) {
+  proved require files.palettes.name == "palettes.bin"
 
   // No file is written or removed until all of them have been checked against the pictures, and the
   // palettes against the folder's other pictures.
   claim never uses files except [files.read, io.make_folders, io.lock, replace_files]
-  claim before replace_files(folder, palettes, rest) {
-    (folder == out.path() and palettes == files[0] and rest == files[1..])
+  claim before replace_files(folder, saved) {
+    (folder == out.path() and saved == files)
       and refuse_overwriting(pictures, folder, files) returned _
-      and refuse_spoiling(out, names, palettes) returned _
+      and refuse_spoiling(out, names, files.palettes) returned _
   }
 
   folder = out.path()
@@ -337,11 +342,11 @@ fn save(pictures: [cli.File], out: cli.File, names: [Text], files: [output.File]
   // Two runs take turns, or one's tiles could end up beside the other's palettes.
   _lock = io.lock("{folder}/")
   refuse_overwriting(pictures, folder, files)
-  refuse_spoiling(out, names, files[0])
-  replace_files(folder, files[0], files[1..])
+  refuse_spoiling(out, names, files.palettes)
+  replace_files(folder, files)
 }
 
-fn summary(job: Job, refined: Refined, names: [Text], files: [output.File]) -> Text {
+fn summary(job: Job, refined: Refined, names: [Text], files: Bundle) -> Text {
   size = job.sheet.tile_size
   var text = "{job.sheet.tile_count().with_noun("tile", "tiles")} of {size}x{size}, "
   text.add("{job.palette_count.with_noun("palette", "palettes")} of {job.format.entries}, ")
@@ -360,7 +365,8 @@ fn summary(job: Job, refined: Refined, names: [Text], files: [output.File]) -> T
   text.add("+ {job.seam_weight} x seam error {score.seam_error}")
   if job.sharing is none { return text }
   for number, frame in job.sheet.frames {
-    stored = output.stored_count(job, files, number).with_noun("tile")
+    bytes = files.pictures[number].stored_tiles.bytes.size
+    stored = (bytes / job.format.packed_size(job.area())).with_noun("tile")
     tiles = (frame.columns * frame.rows).with_noun("place")
     text.add("\n{printf.replace_control_chars(names[number])}: {stored} stored for {tiles}")
   }

@@ -1,175 +1,34 @@
-// Turns a layout into the files that the command writes. README.md describes them.
+// Makes a layout's files, which are proved to say what output_spec.stet asks.
 part proofs/output
 
 import parallel
-import printf
-import ./catalog
+import ./bundle { Bundle, File, PictureFiles }
+import ./chart
 import ./color { Pixel }
 import ./gamut
 import ./grid
 import ./job { Job }
-import ./layout { Layout, Score, are_for }
+import ./layout { Layout, are_for }
 import ./locks { are_needs }
+import ./output_spec {
+  are_files, are_levels, are_picture_files, can_show_previews, comes_back, draw_layout, drawn,
+  is_faithful, look, look_at,
+}
 import ./painter { Painter }
 import ./picture { Picture }
 import ./png
 import ./sheet { Frame, is_from, position_at }
 import ./storage { Stored, cell_at, index_at, packed_size }
-import ./survey
-
-pub data File { name: Text, bytes: List<u8> }
-
-const swatch_size = 16
-
-// The red, green, blue and alpha that a display draws for pixel `i` of a picture's tile, by
-// README.md's account of the three files. It's empty if they lack something that it needs.
-pub spec fn drawn(
-  job: Job,
-  palettes: [u8],
-  map: [u8],
-  stored_tiles: [u8],
-  tile: Int,
-  i: Int,
-) -> [u8] {
-  opaque
-
-  cell = cell_at(job, map, tile) else return []
-  source = catalog.source(job.sheet.tile_size, cell.flips, i)
-  index = index_at(job, stored_tiles, cell.stored_tile, source) else return []
-  at = 4 * (cell.palette * job.format.entries + index)
-  if index >= job.format.entries or at < 0 or at + 4 > palettes.size { return [] }
-  palettes[at..at + 4]
-}
-
-// Whether the map names each tile's palette, and the files draw each pixel as it looks in that.
-pub spec fn draw_layout(
-  job: Job,
-  layout: Layout,
-  frame: Frame,
-  palettes: [u8],
-  map: [u8],
-  stored_tiles: [u8],
-) -> Bool {
-  opaque
-
-  storage.are_sound(job, map, stored_tiles, frame.columns * frame.rows)
-    and every tile in 0..frame.columns * frame.rows {
-      cell_at(job, map, tile) is some(cell)
-        and layout.choices.get(frame.first_tile + tile) is some(choice)
-        and choice == cell.palette
-        and every i in 0..job.area() {
-          drawn(job, palettes, map, stored_tiles, tile, i)
-            == color.bytes_of(layout.shown(job.sheet, frame.first_tile + tile, i))
-        }
-    }
-}
-
-// How a picture looks, row by row.
-pub spec fn look(job: Job, layout: Layout, frame: Frame) -> [Pixel] {
-  opaque
-
-  claim result.size == frame.width * frame.height
-
-  range_list(0, frame.width * frame.height)
-    .map(i => look_at(job, layout, frame, i % frame.width, i / frame.width))
-}
-
-pub spec fn look_at(job: Job, layout: Layout, frame: Frame, x: Int, y: Int) -> Pixel {
-  size = job.sheet.tile_size
-  layout.shown(job.sheet, frame.first_tile + frame.tile_at(size, x, y), position_at(size, x, y))
-}
-
-// Whether these are a picture's three files.
-pub spec fn are_picture_files(
-  job: Job,
-  layout: Layout,
-  frame: Frame,
-  name: Str,
-  palettes: [u8],
-  stored_tiles: File,
-  map: File,
-  preview: File,
-) -> Bool {
-  opaque
-
-  stored_tiles.name == "{name}.tiles"
-    and map.name == "{name}.map"
-    and preview.name == "{name}.preview.png"
-    and draw_layout(job, layout, frame, palettes, map.bytes, stored_tiles.bytes)
-    and png.holds(preview.bytes, frame.width, frame.height, look(job, layout, frame))
-}
-
-// The first three files are shared, and then each picture has three.
-pub spec fn are_files(job: Job, layout: Layout, names: [Text], made: [File]) -> Bool {
-  names.size == job.sheet.frames.size
-    and made.size == 3 + 3 * names.size
-    and made[0].name == "palettes.bin"
-    and every n, frame in job.sheet.frames {
-      are_picture_files(
-        job,
-        layout,
-        frame,
-        names[n],
-        made[0].bytes,
-        made[3 * n + 3],
-        made[3 * n + 4],
-        made[3 * n + 5],
-      )
-    }
-}
-
-// Whether the files draw a picture with just its own transparent pixels, and with its locked colors
-// unchanged.
-pub spec fn is_faithful(job: Job, made: [File], number: Int, picture: Picture) -> Bool {
-  opaque
-
-  every y in 0..picture.height {
-    every x in 0..picture.width { comes_back(job, made, number, picture, x, y) }
-  }
-}
-
-spec fn comes_back(job: Job, made: [File], number: Int, picture: Picture, x: Int, y: Int) -> Bool {
-  opaque
-
-  if not (0 <= number and 3 * number + 4 < made.size) { return false }
-  (size, original) = (job.sheet.tile_size, picture.at(x, y))
-  tile = y / size * picture.width.ceil_div(size) + x / size
-  (palettes, stored_tiles, map) =
-    (made[0].bytes, made[3 * number + 3].bytes, made[3 * number + 4].bytes)
-  bytes = drawn(job, palettes, map, stored_tiles, tile, position_at(size, x, y))
-  if original == color.transparent { return bytes == [0, 0, 0, 0] }
-  bytes.size == 4
-    and bytes[3] == 255
-    and (not job.locks.colors.has(original) or bytes == color.bytes_of(original))
-}
-
-// An entry's alpha is 0 or 255, which are levels at any depth.
-pub spec fn are_levels(job: Job, palettes: [u8]) -> Bool {
-  opaque
-
-  every byte in palettes { gamut.is_level(job.depth, byte) }
-}
-
-pub spec fn can_show_previews(job: Job, layout: Layout) -> Bool {
-  opaque
-
-  every frame in job.sheet.frames {
-    every pixel in look(job, layout, frame) { can_show(job, pixel) }
-  }
-}
-
-spec fn can_show(job: Job, pixel: Pixel) -> Bool {
-  pixel == color.transparent or gamut.can_show(job.depth, pixel)
-}
+import ./worst
 
 // `names` has a name for each picture.
-pub fn files(job: Job, layout: Layout, names: [Text], worst_count: Size) -> List<File> {
+pub fn files(job: Job, layout: Layout, names: [Text], worst_count: Size) -> Bundle {
   require names.size == job.sheet.frames.size
   proved require job.locks.are_for(job.sheet), job.is_met_by(layout), layout.suits(job.depth)
   claim are_files(job, layout, names, result)
 
   // The display can show all that's in palettes.bin and the previews.
-  claim are_levels(job, result[0].bytes) and can_show_previews(job, layout)
+  claim are_levels(job, result.palettes.bytes) and can_show_previews(job, layout)
 
   // Whatever the layout, the artist's transparent pixels and locked colors come back where they
   // were.
@@ -183,23 +42,18 @@ pub fn files(job: Job, layout: Layout, names: [Text], worst_count: Size) -> List
   palettes = palette_bytes(job, tables)
   proof palettes_can_be_shown(job, layout, tables, palettes)
   proof previews_can_be_shown(job, layout)
-  var made: List<File> = [
-    File { name: "palettes.bin", bytes: copy palettes },
-    File { name: "palettes.png", bytes: swatches(job, tables) },
-    File { name: "worst.tsv", bytes: worst_tiles(job, layout, names, worst_count).into_bytes() },
-  ]
-
+  chart_png = chart.of(job.format, tables)
+  worst_tsv = worst.table_of(job, layout, names, worst_count).into_bytes()
   saved: ProofOnly<List<u8>> = proof_only(palettes)
-  for_pictures = parallel.filled_by(names.size, n => {
+  pictures = parallel.filled_by(names.size, n => {
     picture_files(job, layout, painters, tables, saved, n, names[n])
   })
 
-  for done, (stored_tiles, map, preview) in take for_pictures {
-    invariant made.size == 3 + 3 * done
-      and made[0].name == "palettes.bin"
-      and made[0].bytes == palettes
-
-    made.append([stored_tiles, map, preview])
+  made = Bundle {
+    palettes: File { name: "palettes.bin", bytes: palettes },
+    chart: File { name: "palettes.png", bytes: chart_png },
+    worst: File { name: "worst.tsv", bytes: worst_tsv },
+    pictures,
   }
 
   prove every number in 0..names.size {
@@ -213,11 +67,6 @@ pub fn files(job: Job, layout: Layout, names: [Text], worst_count: Size) -> List
   }
 
   made
-}
-
-// Counts the stored tiles that a picture has in these files.
-pub fn stored_count(job: Job, made: [File], number: Size) -> Int {
-  made[3 * number + 3].bytes.size / job.format.packed_size(job.area())
 }
 
 spec fn are_tables(job: Job, layout: Layout, tables: [List<Pixel>]) -> Bool {
@@ -325,7 +174,6 @@ fn pack_tiles(
   grid.joined(tiles, job.format.packed_size(job.area()))
 }
 
-// Returns the stored tiles, the map and the preview.
 fn picture_files(
   job: Job,
   layout: Layout,
@@ -334,20 +182,11 @@ fn picture_files(
   palettes: ProofOnly<List<u8>>,
   number: Size,
   name: Str,
-) -> (File, File, File) {
+) -> PictureFiles {
   require number < job.sheet.frames.size
   proved require are_for(painters, layout.palettes), are_tables(job, layout, tables)
   proved require has_tables(job, palettes, tables)
-  claim are_picture_files(
-    job,
-    layout,
-    job.sheet.frames[number],
-    name,
-    palettes,
-    result.0,
-    result.1,
-    result.2,
-  )
+  claim are_picture_files(job, layout, job.sheet.frames[number], name, palettes, result)
 
   frame = job.sheet.frames[number]
   choices = copy layout.choices[frame.first_tile..frame.end_tile()]
@@ -367,11 +206,11 @@ fn picture_files(
     tile_is_drawn(job, layout, tables, frame, palettes, map, stored_tiles, unshared, tile)
   }
 
-  (
-    File { name: "{name}.tiles", bytes: stored_tiles },
-    File { name: "{name}.map", bytes: map },
-    File { name: "{name}.preview.png", bytes: preview },
-  )
+  PictureFiles {
+    stored_tiles: File { name: "{name}.tiles", bytes: stored_tiles },
+    map: File { name: "{name}.map", bytes: map },
+    preview: File { name: "{name}.preview.png", bytes: preview },
+  }
 }
 
 // The preview is drawn from each tile's packed indices, which the saved files are proved to hold.
@@ -466,49 +305,4 @@ fn draw_tile(
   // The claims on `files` don't rest on this check. It's for a build whose proofs haven't been run.
   if not job.locks.are_kept(job.sheet.pixels(at), pixels) { panic("a locked color was lost") }
   pixels
-}
-
-// Each palette is a row of squares.
-fn swatches(job: Job, tables: [List<Pixel>]) -> List<u8> {
-  width = job.format.entries * swatch_size
-  png.encode_in_parts(width, tables.size * swatch_size, swatch_size, number => {
-    List.filled_by(width * swatch_size, i => tables[number][i % width / swatch_size])
-  })
-}
-
-// Keeps the tiles with the highest penalties, and the first of those that are tied.
-fn worst_of(take tiles: List<(Int, Score)>, count: Size) -> List<(Int, Score)> {
-  var sorted = tiles
-  sorted.sort_by_int(((_, score)) => -score.penalty)
-  copy sorted.first_items(count)
-}
-
-// Lists the tiles with the highest penalties. A perfect tile is never listed.
-fn worst_tiles(job: Job, layout: Layout, names: [Text], count: Size) -> Text {
-  brushes = layout.brushes()
-  slots: List<u8>? = if layout.stand_ins.is_empty() { none } else { layout.slots(job.sheet) }
-  of_bands = parallel.map(job.sheet.bands, band => {
-    (first, end) = job.sheet.span(band)
-    scores = if slots is some(painted) {
-      List.filled_by(end - first, i => survey.tile_score(job, layout, painted, first + i))
-    } else {
-      layout.tile_scores(job.sheet, band, brushes, job.seam_weight)
-    }
-
-    var flawed = List<(Int, Score)>()
-    for i, score in scores {
-      if score.penalty > 0 { flawed.push((first + i, score)) }
-    }
-
-    worst_of(flawed, count)
-  })
-
-  var text = "picture\tcolumn\trow\tpalette\tpenalty\tcolor_error\tseam_error\n"
-  for (at, score) in worst_of(of_bands.join([]), count) {
-    tile = job.sheet.tile(at)
-    text.add("{printf.replace_control_chars(names[tile.picture])}\t{tile.column}\t{tile.row}\t")
-    text.add("{layout.choices[at]}\t{score.penalty}\t{score.color_error}\t{score.seam_error}\n")
-  }
-
-  text
 }

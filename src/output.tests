@@ -3,11 +3,16 @@ import tasks
 import ./locks { Locks }
 import ./palette
 import ./picture { Picture }
-import ./plain
 import ./samples
 import ./sharing { Sharing }
 
 const heading = "picture\tcolumn\trow\tpalette\tpenalty\tcolor_error\tseam_error\n"
+
+fn by_name(made: Bundle) -> Map<Text, List<u8>> {
+  var found = Map.of(made.all_but_palettes(), file => (file.name, file.bytes))
+  found[made.palettes.name] = made.palettes.bytes
+  found
+}
 
 test "every file, worked by hand" {
   clear = Pixel(color.transparent)
@@ -16,10 +21,7 @@ test "every file, worked by hand" {
     samples.row_of([20]),
   ]
   layout = Layout { palettes: [[10, 20], [90]], choices: [0, 1, 0] }
-  made = Map.of(
-    files(samples.job_of(2, pictures, 2, 3), layout, ["a", "b"], 9),
-    file => (file.name, file.bytes),
-  )
+  made = by_name(files(samples.job_of(2, pictures, 2, 3), layout, ["a", "b"], 9))
 
   expect made.size == 9
   expect made["palettes.bin"]
@@ -33,28 +35,21 @@ test "every file, worked by hand" {
   expect made["worst.tsv"].utf8() == heading + "a\t1\t0\t1\t18\t18\t0\n"
 }
 
-test "the worst tiles come first, and a name can't break the table" {
-  job = samples.job_of(1, [samples.row_of([1, 0, 0, 3])], 1, 2)
-  layout = Layout { palettes: [[0]], choices: [0, 0, 0, 0] }
-  expect worst_tiles(job, layout, ["a\tb"], 3)
-    == heading
-      + "a\u{fffd}b\t3\t0\t0\t54\t18\t18\na\u{fffd}b\t2\t0\t0\t36\t0\t18\na\u{fffd}b\t0\t0\t0\t6\t2\t2\n"
-  expect worst_tiles(job, layout, ["a"], 0) == heading
-}
-
 test "a layout that loses a locked color gives no files" {
   job = samples.job_of(1, [samples.row_of([7])], 1, 2, locked: [7])
-  expect files(job, Layout { palettes: [[7]], choices: [0] }, ["a"], 0).size == 6
+  expect by_name(files(job, Layout { palettes: [[7]], choices: [0] }, ["a"], 0)).size == 6
   sim.allow_panics(1)
   wrong = Layout { palettes: [[8]], choices: [0] }
-  expect tasks.isolated(() => files(job, wrong, ["a"], 0).size) fails tasks.StopReport { .. }
+  expect tasks.isolated(() => by_name(files(job, wrong, ["a"], 0)).size) fails tasks.StopReport {
+    ..,
+  }
 }
 
 test "each preview shows the nearest colors of its tiles' palettes" (seed: u64) {
   base = samples.any_job(seed)
   job = Job { ..base, locks: Locks(base.sheet, Set()) }
   (layout, size) = (samples.any_layout(job, seed), job.sheet.tile_size)
-  made = Map.of(files(job, layout, ["0", "1"], 0), file => (file.name, file.bytes))
+  made = by_name(files(job, layout, ["0", "1"], 0))
   for number, frame in job.sheet.frames {
     expect png.decode(made["{number}.preview.png"])
       == Picture.drawn(frame.width, frame.height, (x, y) => {
@@ -66,26 +61,11 @@ test "each preview shows the nearest colors of its tiles' palettes" (seed: u64) 
   }
 }
 
-test "the worst tiles are those of the whole sheet, whatever its bands" (seed: u64, count: u8) {
-  job = samples.any_job(seed)
-  layout = samples.any_layout_with_stand_ins(job, seed)
-  scores = plain.tile_scores(job, layout)
-  flawed = List.filled_by(scores.size, at => at).filter(at => scores[at].penalty > 0)
-  expected = flawed.sorted_by(at => -scores[at].penalty).first_items(count % 20).map(at => {
-    tile = job.sheet.tile(at)
-    "{tile.picture}\t{tile.column}\t{tile.row}\t"
-  })
-
-  lines = worst_tiles(job, layout, ["0", "1"], count % 20).lines()[1..]
-  expect lines.size == expected.size
-  for i, line in lines { expect line.starts_with(expected[i]) }
-}
-
 test "a stand-in is drawn in place of a tile's opaque pixels" {
   clear = Pixel(color.transparent)
   job = samples.job_of(2, [samples.row_of([10, clear, 10, 20])], 1, 3)
   layout = Layout { palettes: [[10, 20]], choices: [0, 0], stand_ins: [[19, 10, 10, 10], []] }
-  made = Map.of(files(job, layout, ["a"], 9), file => (file.name, file.bytes))
+  made = by_name(files(job, layout, ["a"], 9))
   expect png.decode(made["a.preview.png"]).pixels == [20, clear, 10, 20]
   expect made["worst.tsv"].utf8() == heading + "a\t0\t0\t0\t200\t200\t0\n"
 }
@@ -94,8 +74,10 @@ test "a layout that has too many tiles, or draws alike tiles differently, gives 
   base = samples.job_of(1, [samples.row_of([7, 7, 9])], 2, 2)
   job = Job { ..base, sharing: Sharing(base.sheet, base.locks, true, 1) }
   good = Layout { palettes: [[7, 8], [9, 10]], choices: [0, 0, 1] }
-  expect files(job, good, ["a"], 0).size == 6
+  expect by_name(files(job, good, ["a"], 0)).size == 6
   sim.allow_panics(1)
   wrong = Layout { ..good, choices: each([0, 0, 0], [0, 1, 1]) }
-  expect tasks.isolated(() => files(job, wrong, ["a"], 0).size) fails tasks.StopReport { .. }
+  expect tasks.isolated(() => by_name(files(job, wrong, ["a"], 0)).size) fails tasks.StopReport {
+    ..,
+  }
 }

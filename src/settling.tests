@@ -1,6 +1,7 @@
 // These read the files of whole runs by README.md's "Sharing tiles", with none of the code that
 // shares them.
 import random
+import ./bundle { Bundle }
 import ./color { Color, Pixel }
 import ./gamut { Depth }
 import ./output
@@ -108,11 +109,13 @@ fn entries_in(job: Job, bytes: [u8], palette: Int) -> List<Pixel> {
 }
 
 // Checks one picture's files, and returns its penalty.
-fn check_picture(job: Job, made: [output.File], number: Int) -> Int {
+fn check_picture(job: Job, made: Bundle, number: Int) -> Int {
   Sharing { has_flips, max_tiles, .. } = job.sharing else panic("it's shared")
   (size, frame, tiles) = (job.sheet.tile_size, job.sheet.frames[number], tiles_of(job, number))
-  (stored_tiles, map) =
-    (stored_tiles_in(job, made[3 * number + 3].bytes), made[3 * number + 4].bytes.chunks(4).list())
+  (stored_tiles, map) = (
+    stored_tiles_in(job, made.pictures[number].stored_tiles.bytes),
+    made.pictures[number].map.bytes.chunks(4).list(),
+  )
   expect map.size == tiles.size and stored_tiles.size <= max_tiles
   expect Set.of(stored_tiles.map(stored_tile => class_of(stored_tile, size, has_flips))).size
     == stored_tiles.size
@@ -134,7 +137,7 @@ fn check_picture(job: Job, made: [output.File], number: Int) -> Int {
       if motifs[other] != motifs[at] and bytes[..2] == map[at][..2] { is_merged = true }
     }
 
-    entries = entries_in(job, made[0].bytes, palette)
+    entries = entries_in(job, made.palettes.bytes, palette)
     drawn.push(shown[flips].map(index => entries[index]))
     for i, pixel in drawn[at] {
       if pixel == color.transparent or is_exact(job, tile[i]) {
@@ -152,7 +155,7 @@ fn check_picture(job: Job, made: [output.File], number: Int) -> Int {
     drawn[y / size * frame.columns + x / size][y % size * size + x % size]
   })
 
-  expect png.decode(made[3 * number + 5].bytes) == preview
+  expect png.decode(made.pictures[number].preview.bytes) == preview
   penalty_of_preview(
     job,
     preview,
@@ -210,7 +213,10 @@ fn check_rounds(job: Job) {
     made = output.files(job, refined.layout, ["a", "b"], 0)
     penalties.push(check_picture(job, made, 0) + check_picture(job, made, 1))
     expect refined.penalties.last() == penalties.last()
-    for byte in Set.of(made[0].bytes) { expect plain.nearest_level(job.depth, F64(byte)) == byte }
+    for byte in Set.of(made.palettes.bytes) {
+      expect plain.nearest_level(job.depth, F64(byte)) == byte
+    }
+
     for number, colors in refined.layout.palettes {
       expect colors == palette.tidied(colors)
       expect colors == [0] or refined.layout.choices.has(u8(number))

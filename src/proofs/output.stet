@@ -5,7 +5,7 @@ proof fn picture_is_faithful(
   job: Job,
   layout: Layout,
   names: [Text],
-  made: [File],
+  made: Bundle,
   number: Int,
   picture: Picture,
 ) {
@@ -24,7 +24,7 @@ proof fn pixel_comes_back(
   job: Job,
   layout: Layout,
   names: [Text],
-  made: [File],
+  made: Bundle,
   number: Int,
   picture: Picture,
   x: Int,
@@ -37,11 +37,11 @@ proof fn pixel_comes_back(
   (frame, size) = (job.sheet.frames[number], job.sheet.tile_size)
   (tile, i) = (frame.tile_at(size, x, y), position_at(size, x, y))
   at = frame.first_tile + tile
-  (stored_tiles, map, preview) = (made[3 * number + 3], made[3 * number + 4], made[3 * number + 5])
+  (map, stored_tiles) = (made.pictures[number].map, made.pictures[number].stored_tiles)
   prove x / size < frame.columns and y / size < frame.rows
-  prove draw_layout(job, layout, frame, made[0].bytes, map.bytes, stored_tiles.bytes)
+  prove draw_layout(job, layout, frame, made.palettes.bytes, map.bytes, stored_tiles.bytes)
 
-  prove drawn(job, made[0].bytes, map.bytes, stored_tiles.bytes, tile, i)
+  prove drawn(job, made.palettes.bytes, map.bytes, stored_tiles.bytes, tile, i)
     == color.bytes_of(layout.shown(job.sheet, at, i))
 
   lock_is_shown(job, layout, at, i)
