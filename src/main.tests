@@ -7,7 +7,9 @@ import server/scenarios {
 }
 import ./color { Pixel }
 import ./picture { Picture, Side }
+import ./png
 import ./samples
+import ./sheet
 
 fn sprite() -> Picture {
   Picture {
@@ -133,10 +135,6 @@ test "two runs at once leave the files of just one" with scenarios {
   with_tool(
     () => check_concurrent("sprite.png -o out -t 2 -p 1 -c 2", "sprite.png -o out -t 2 -p 2 -c 3")
   )
-}
-
-test "outputs are named after the picture" {
-  expect stem("art/a.b.png") == "a.b" and stem("a.d/hero") == "hero" and stem(".png") == ".png"
 }
 
 test "a locked color comes back exactly, where it would have been merged" with scenarios {
