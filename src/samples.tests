@@ -37,6 +37,13 @@ pub fn row_of(take pixels: List<Pixel>) -> Picture {
   Picture { width: pixels.size, height: 1, pixels }
 }
 
+// Three tiles of 2 by 2, which one stored tile can only draw exactly by serving two palettes.
+pub fn two_colorings() -> Picture {
+  (magenta, yellow, green) = (Pixel(0xff00ff), Pixel(0xffff00), Pixel(0x00ff00))
+  top: List<Pixel> = [magenta, yellow, green, magenta, magenta, yellow]
+  Picture { width: 6, height: 2, pixels: top + [yellow, magenta, magenta, green, yellow, magenta] }
+}
+
 // A smooth field of many colors, whose seams are easy to see.
 pub fn gradient(width: Int, height: Int) -> Picture {
   Picture.drawn(width, height, (x, y) => {

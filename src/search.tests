@@ -62,15 +62,7 @@ test "art that's exact at 8 bits is exact on a display that can show it" (seed: 
 }
 
 test "the usual start is exact at a display's depth if rounds at 8 bits make it so" {
-  (magenta, yellow, green) = (Pixel(0xff00ff), Pixel(0xffff00), Pixel(0x00ff00))
-  top: List<Pixel> = [magenta, yellow, green, magenta, magenta, yellow]
-  art = Picture {
-    width: 6,
-    height: 2,
-    pixels: top + [yellow, magenta, magenta, green, yellow, magenta],
-  }
-
-  unshared = samples.job_of(2, [art], 4, 6)
+  unshared = samples.job_of(2, [samples.two_colorings()], 4, 6)
   job = Job { ..unshared, depth: 1, sharing: Sharing(unshared.sheet, unshared.locks, true, 1) }
   first = planning.first_plan(job)
   expect penalty_of(job, usual_start(job, first, 0)) > 0
