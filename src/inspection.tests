@@ -1,9 +1,7 @@
 import ./samples
-import ./sharing { Sharing }
 
 test "a layout fails the check if a palette lacks a locked color, or a stand-in changes one" {
-  unshared = samples.job_of(1, [samples.row_of([7, 9])], 1, 2, locked: [7])
-  job = Job { ..unshared, sharing: Sharing(unshared.sheet, unshared.locks, true, 2) }
+  job = samples.shared(samples.job_of(1, [samples.row_of([7, 9])], 1, 2, locked: [7]), 2)
   good = Layout { palettes: [[7, 8]], choices: [0, 0], stand_ins: [[7], [7]] }
   expect meets_job(job, good)
   expect not meets_job(job, Layout { ..good, palettes: [[8]] })

@@ -4,7 +4,6 @@ import ./locks { Locks }
 import ./palette
 import ./picture { Picture }
 import ./samples
-import ./sharing { Sharing }
 
 const heading = "picture\tcolumn\trow\tpalette\tpenalty\tcolor_error\tseam_error\n"
 
@@ -71,8 +70,7 @@ test "a stand-in is drawn in place of a tile's opaque pixels" {
 }
 
 test "a layout that has too many tiles, or draws alike tiles differently, gives no files" {
-  base = samples.job_of(1, [samples.row_of([7, 7, 9])], 2, 2)
-  job = Job { ..base, sharing: Sharing(base.sheet, base.locks, true, 1) }
+  job = samples.shared(samples.job_of(1, [samples.row_of([7, 7, 9])], 2, 2), 1)
   good = Layout { palettes: [[7, 8], [9, 10]], choices: [0, 0, 1] }
   expect by_name(files(job, good, ["a"], 0)).size == 6
   sim.allow_panics(1)

@@ -1,15 +1,17 @@
 // Each of these draws art from hidden palettes and tiles, so it knows of a good answer. The search
 // has to do as well.
 import random
+import ./generated {
+  Recolored, by_hand, each_channel, goes_dark_to_light, lightness, random_coloring, recolored, size,
+  with_strays,
+}
 import ./color { Color, Pixel }
 import ./job { Job }
 import ./picture { Picture }
-import ./plain
 import ./refine
 import ./samples
 import ./scoring
 import ./search
-import ./sharing { Sharing }
 import ./sheet { Edge }
 import ./planning
 
@@ -17,79 +19,11 @@ fn converted(job: Job) -> refine.Refined { search.best_layout(job, planning.firs
 
 fn penalty(job: Job) -> Int { scoring.penalty_of(job, converted(job).layout) }
 
-fn shared(job: Job, max_tiles: Int) -> Job {
-  Job { ..job, sharing: Sharing(job.sheet, job.locks, true, max_tiles) }
-}
-
-// From dark to light.
-fn random_coloring(edit rng: random.Rng, shade_count: Int, has_black: Bool) -> List<Color> {
-  var colors = Set<Color>()
-  if has_black { _ = colors.add(0) }
-  while colors.size < shade_count { _ = colors.add(u32(rng.below(1 << 24))) }
-  colors.keys().sorted_by(lightness)
-}
-
-fn lightness(shade: Color) -> (Int, Color) {
-  (
-    299 * Int(color.red(shade)) + 587 * Int(color.green(shade)) + 114 * Int(color.blue(shade)),
-    shade,
-  )
-}
-
-fn goes_dark_to_light(colors: [Color]) -> Bool {
-  every i in 1..colors.size { lightness(colors[i - 1]) < lightness(colors[i]) }
-}
-
-const size = 4
-
-// Each tile of a picture is one of its drawings, plain or mirrored, in one of the colorings.
-pub data Recolored { pictures: List<Picture>, drawing_count: Int, colorings: List<List<Color>> }
-
-// The colorings may share their black. A drawing has any of the shades, and may have a hole.
-pub fn recolored(edit rng: random.Rng) -> Recolored {
-  (shade_count, drawing_count) = (2 + rng.below(5), 1 + rng.below(8))
-  (has_black, has_holes) = (rng.below(2) == 0, rng.below(3) == 0)
-  colorings =
-    List.filled_by(2 + rng.below(4), _ => random_coloring(edit rng, shade_count, has_black))
-  pictures = List.filled_by(1 + rng.below(2), _ => {
-    drawings = List.filled_by(drawing_count, _ => {
-      ranks = rng.sample(List.filled_by(shade_count, i => i), 1 + rng.below(shade_count))
-      List.filled_by(size * size, i => if has_holes and i == 5 {
-        -1
-      } else {
-        ranks[rng.below(ranks.size)]
-      })
-    })
-
-    (columns, rows) = (2 + rng.below(9), 1 + rng.below(6))
-    tiles = List.filled_by(columns * rows, _ => {
-      (rng.below(drawing_count), rng.below(colorings.size), rng.below(2) * (size - 1))
-    })
-
-    Picture.drawn(size * columns, size * rows, (x, y) => {
-      (drawing, coloring, mirror) = tiles[y / size * columns + x / size]
-      rank = drawings[drawing][y % size * size + ((x % size) ^ mirror)]
-      if rank < 0 { color.transparent } else { colorings[coloring][rank] }
-    })
-  })
-
-  Recolored { pictures, drawing_count, colorings }
-}
-
 // It has a palette for each coloring and a tile for each drawing, and often more room than that.
-fn Recolored.job(self, edit rng: random.Rng) -> Job {
-  palette_count = @colorings.size + [0, 1, 4][rng.below(3)]
-  entries = @colorings[0].size + 1 + [0, 1, 9, 200][rng.below(4)]
-  shared(samples.job_of(size, @pictures, palette_count, entries), @drawing_count)
-}
-
-test "recolored art is exact if there's a palette for each coloring and a tile for each drawing" (
-  seed: u64,
-) {
-  set_time_limit(120s)
-  var rng = random.new(seed)
-  art = recolored(edit rng)
-  expect penalty(art.job(edit rng)) == 0
+fn job_for(art: Recolored, edit rng: random.Rng) -> Job {
+  palette_count = art.colorings.size + [0, 1, 4][rng.below(3)]
+  entries = art.colorings[0].size + 1 + [0, 1, 9, 200][rng.below(4)]
+  samples.shared(samples.job_of(size, art.pictures, palette_count, entries), art.drawing_count)
 }
 
 // The penalty, by README.md, of drawing the job's pictures as these.
@@ -113,20 +47,6 @@ fn penalty_if_drawn(job: Job, pictures: [Picture]) -> Int {
   sum
 }
 
-// Moves one channel of up to ten pixels by up to three.
-pub fn with_strays(edit rng: random.Rng, pictures: [Picture]) -> List<Picture> {
-  var changed = copy pictures
-  for _ in 0..1 + rng.below(10) {
-    number = rng.below(changed.size)
-    at = rng.below(changed[number].pixels.size)
-    pixel = pictures[number].pixels[at]
-    if pixel == color.transparent { continue }
-    changed[number].pixels[at] = pixel ^ u32((1 + rng.below(3)) << (8 * rng.below(3)))
-  }
-
-  changed
-}
-
 // Each tile has some colors of one of a few palettes, which overlap and are full.
 fn full_palettes(edit rng: random.Rng, palette_count: Int, entries: Int) -> Picture {
   inks = random_coloring(edit rng, entries * (2 + rng.below(4)), false)
@@ -142,32 +62,6 @@ fn full_palettes(edit rng: random.Rng, palette_count: Int, entries: Int) -> Pict
   })
 }
 
-test "stray pixels cost no more than drawing the art without them" (seed: u64) {
-  set_time_limit(120s)
-  var rng = random.new(seed)
-  (palette_count, entries) = (1 + rng.below(5), 2 + rng.below(5))
-  art = full_palettes(edit rng, palette_count, entries)
-  locked = List.filled_by(rng.below(3), i => Color(art.pixels[i]))
-  job = samples.job_of(size, with_strays(edit rng, [art]), palette_count, entries, locked: locked)
-  expect penalty(job) <= penalty_if_drawn(job, [art])
-}
-
-test "so they do in recolored art, with a tile for each drawing" (seed: u64) {
-  set_time_limit(120s)
-  var rng = random.new(seed)
-  art = recolored(edit rng)
-  job = Recolored { ..art, pictures: with_strays(edit rng, art.pictures) }.job(edit rng)
-  expect penalty(job) <= penalty_if_drawn(job, art.pictures)
-}
-
-fn each_channel(shade: Color, change: fn(u8) -> u8) -> Color {
-  color.rgb(change(color.red(shade)), change(color.green(shade)), change(color.blue(shade)))
-}
-
-pub fn by_hand(shade: Color, depth: Int) -> Color {
-  each_channel(shade, value => plain.nearest_level(depth, F64(value)))
-}
-
 fn repainted(pictures: [Picture], change: fn(Color) -> Color) -> List<Picture> {
   pictures.map(picture => Picture {
     ..picture,
@@ -179,13 +73,56 @@ fn repainted(pictures: [Picture], change: fn(Color) -> Color) -> List<Picture> {
   })
 }
 
+// Each pixel has its opposite, so the tile's mean is the same gray whatever its hue.
+fn balanced_tile(edit rng: random.Rng, hue: [Int]) -> List<Pixel> {
+  List.filled_by(size * size / 2, _ => rng.below(101)).flat_map(reach => {
+    List.filled_by(2, side => {
+      channels = hue.map(lean => u8(128 + (2 * side - 1) * lean * reach / 100))
+      Pixel(color.rgb(channels[0], channels[1], channels[2]))
+    })
+  })
+}
+
+fn random_hue(edit rng: random.Rng) -> List<Int> { List.filled_by(3, _ => rng.between(-127, 127)) }
+
+fn side_by_side(tiles: [List<Pixel>]) -> Picture {
+  Picture.drawn(size * tiles.size, size, (x, y) => tiles[x / size][y * size + x % size])
+}
+
+test "recolored art is exact if there's a palette for each coloring and a tile for each drawing" (
+  seed: u64,
+) {
+  set_time_limit(120s)
+  var rng = random.new(seed)
+  art = recolored(edit rng)
+  expect penalty(job_for(art, edit rng)) == 0
+}
+
+test "stray pixels cost no more than drawing the art without them" (seed: u64) {
+  set_time_limit(120s)
+  var rng = random.new(seed)
+  (palette_count, entries) = (1 + rng.below(5), 2 + rng.below(5))
+  art = full_palettes(edit rng, palette_count, entries)
+  locked = List.filled_by(rng.below(3), i => Color(art.pixels[i]))
+  job = samples.job_of(size, with_strays(edit rng, [art]), palette_count, entries, locked: locked)
+  expect penalty(job) <= penalty_if_drawn(job, [art])
+}
+
+test "stray pixels cost no more in recolored art, with a tile for each drawing" (seed: u64) {
+  set_time_limit(120s)
+  var rng = random.new(seed)
+  art = recolored(edit rng)
+  job = job_for(Recolored { ..art, pictures: with_strays(edit rng, art.pictures) }, edit rng)
+  expect penalty(job) <= penalty_if_drawn(job, art.pictures)
+}
+
 test "--depth is never worse than rounding exact palettes by hand, if that breaks no rule" (
   seed: u64,
 ) {
   set_time_limit(120s)
   var rng = random.new(seed)
   (art, depth) = (recolored(edit rng), 1 + rng.below(7))
-  job = art.job(edit rng)
+  job = job_for(art, edit rng)
   palettes = converted(job).layout.palettes
   if palettes.all(colors => goes_dark_to_light(colors.map(shade => by_hand(shade, depth)))) {
     expect penalty(Job { ..job, depth })
@@ -229,7 +166,7 @@ test "if rounding would break a rule, each shade of a coloring still gets a near
     colorings[y / size][ranks[(x / size * size + y % size) * size + x % size]]
   })
 
-  job = shared(samples.job_of(size, [art], 8, 16, seam_weight: 0), 5)
+  job = samples.shared(samples.job_of(size, [art], 8, 16, seam_weight: 0), 5)
   expect penalty(Job { ..job, depth })
     <= penalty_if_drawn(job, repainted([art], shade => answers[shade]))
 }
@@ -245,25 +182,9 @@ test "a shade that's halfway between two levels isn't lost in the darker one" {
   })
 
   unshared = samples.job_of(size, [art], 1, 3)
-  job = each(unshared, shared(unshared, 2))
+  job = each(unshared, samples.shared(unshared, 2))
   expect penalty(Job { ..job, depth: 5 })
     <= penalty_if_drawn(job, repainted([art], shade => by_hand(shade, 5)))
-}
-
-// Each pixel has its opposite, so the tile's mean is the same gray whatever its hue.
-fn balanced_tile(edit rng: random.Rng, hue: [Int]) -> List<Pixel> {
-  List.filled_by(size * size / 2, _ => rng.below(101)).flat_map(reach => {
-    List.filled_by(2, side => {
-      channels = hue.map(lean => u8(128 + (2 * side - 1) * lean * reach / 100))
-      Pixel(color.rgb(channels[0], channels[1], channels[2]))
-    })
-  })
-}
-
-fn random_hue(edit rng: random.Rng) -> List<Int> { List.filled_by(3, _ => rng.between(-127, 127)) }
-
-fn side_by_side(tiles: [List<Pixel>]) -> Picture {
-  Picture.drawn(size * tiles.size, size, (x, y) => tiles[x / size][y * size + x % size])
 }
 
 test "with a palette for each different tile, art is no worse than converting each by itself" (
@@ -311,8 +232,10 @@ test "with any room or none, no run is worse than the usual start's, or than few
   var rng = random.new(seed)
   art = recolored(edit rng)
   pictures = if rng.below(2) == 0 { art.pictures } else { with_strays(edit rng, art.pictures) }
-  at_8 =
-    shared(samples.job_of(size, pictures, 1 + rng.below(6), 3 + rng.below(6)), 1 + rng.below(12))
+  at_8 = samples.shared(
+    samples.job_of(size, pictures, 1 + rng.below(6), 3 + rng.below(6)),
+    1 + rng.below(12),
+  )
   job = Job { ..at_8, depth: [8, 8, 3, 5][rng.below(4)] }
   first = planning.first_plan(job)
   var penalties = List<Int>()

@@ -7,6 +7,7 @@ import ./job { Job }
 import ./layout { Layout, PaletteCount, SeamWeight }
 import ./locks { Locks }
 import ./picture { Picture, Side }
+import ./sharing { Sharing, TileLimit }
 import ./sheet { Sheet, TileSize }
 
 pub fn sheet_of(tile_size: TileSize, pictures: [Picture], band_rows: Side? = none) -> Sheet {
@@ -31,6 +32,11 @@ pub fn job_of(
 pub fn at_depth(job: Job, depth: Depth) -> Job {
   locked = job.locks.colors.filter(shade => gamut.nearest(depth, shade) == shade)
   Job { ..job, depth, locks: Locks(job.sheet, locked) }
+}
+
+// The same job with --share.
+pub fn shared(job: Job, max_tiles: TileLimit, has_flips: Bool = true) -> Job {
+  Job { ..job, sharing: Sharing(job.sheet, job.locks, has_flips, max_tiles) }
 }
 
 pub fn row_of(take pixels: List<Pixel>) -> Picture {

@@ -1,7 +1,6 @@
 import random
 import ./color { Color, Pixel }
-import ./picture { Picture }
-import ./sharing { Sharing }
+import ./generated
 import ./plain
 import ./samples
 import ./planning
@@ -14,6 +13,22 @@ fn is_shown(depth: Int, shade: Color) -> Bool {
 
 fn refined(job: Job, first: Layout, rounds: Size) -> Layout {
   best_layout(job, first, rounds).layout
+}
+
+// A row of tiles, from one or two drawings in three colorings. Those have the display's colors, in
+// any order.
+fn recolored_job(seed: u64) -> Job {
+  var rng = random.new(seed)
+  (depth, max_tiles, entries) = (1 + rng.below(3), 1 + rng.below(2), 2 + rng.below(3))
+  colorings = List.filled_by(3, _ => {
+    List.filled_by(entries, _ => gamut.nearest(depth, u32(rng.below(1 << 24))))
+  })
+
+  drawings = List.filled_by(max_tiles, _ => List.filled_by(4, _ => rng.below(entries)))
+  picture =
+    generated.picture_of(edit rng, drawings, colorings, 2 + rng.below(6), 1, has_mirrors: false)
+  job = samples.job_of(2, [picture], 2 + rng.below(5), entries + rng.below(5))
+  samples.shared(Job { ..job, depth }, max_tiles)
 }
 
 test "at any round, the palettes have different colors that the display can show" (seed: u64) {
@@ -32,26 +47,6 @@ test "art that would be exact at 8 bits starts with each pixel's nearest color" 
     == [[0, 109], [36], [36, 73]]
 }
 
-// A row of tiles, which are drawn from one or two drawings in a few palettes of the display's
-// colors.
-fn recolored_job(seed: u64) -> Job {
-  var rng = random.new(seed)
-  (depth, max_tiles, entries) = (1 + rng.below(3), 1 + rng.below(2), 2 + rng.below(3))
-  palettes = List.filled_by(3, _ => {
-    List.filled_by(entries, _ => gamut.nearest(depth, u32(rng.below(1 << 24))))
-  })
-
-  drawings = List.filled_by(max_tiles, _ => List.filled_by(4, _ => rng.below(entries)))
-  tiles = List.filled_by(2 + rng.below(6), _ => (rng.below(max_tiles), rng.below(3)))
-  picture = Picture.drawn(2 * tiles.size, 2, (x, y) => {
-    (drawing, number) = tiles[x / 2]
-    palettes[number][drawings[drawing][2 * y + x % 2]]
-  })
-
-  job = samples.job_of(2, [picture], 2 + rng.below(5), entries + rng.below(5))
-  Job { ..job, depth, sharing: Sharing(job.sheet, job.locks, true, max_tiles) }
-}
-
 test "art that's exact at 8 bits is exact on a display that can show it" (seed: u64) {
   set_time_limit(120s)
   job = recolored_job(seed)
@@ -62,8 +57,7 @@ test "art that's exact at 8 bits is exact on a display that can show it" (seed: 
 }
 
 test "the usual start is exact at a display's depth if rounds at 8 bits make it so" {
-  unshared = samples.job_of(2, [samples.two_colorings()], 4, 6)
-  job = Job { ..unshared, depth: 1, sharing: Sharing(unshared.sheet, unshared.locks, true, 1) }
+  job = samples.shared(samples.at_depth(samples.job_of(2, [samples.two_colorings()], 4, 6), 1), 1)
   first = planning.first_plan(job)
   expect penalty_of(job, usual_start(job, first, 0)) > 0
   expect penalty_of(job, usual_start(job, first, 100)) == 0
