@@ -74,3 +74,20 @@ test "the depth is from 1 to 8, and is checked before any picture is read" with 
     expect contents_of("out").is_empty()
   })
 }
+
+test "the first thing that's wrong is the one that's named" with scenarios {
+  with_tool(() => {
+    for path in ["a.png", "old/A.png"] { write_file(path, "hello") }
+    (arguments, message) = each(
+      ("a.png old/A.png -o out", "a.png and old/A.png would have the same output files"),
+      ("a.png missing.png -o out", "a.png: it isn't a PNG file"),
+      ("a.png -o out --no-flips --max-tiles 4", "--max-tiles needs --share"),
+      ("a.png -o out -t 257", "--tile must be 1 to 256 (see --help)"),
+      ("a.png -o out -s 101", "--seam-weight must be 0 to 100 (see --help)"),
+      ("a.png", "--out is needed (see --help)"),
+    )
+
+    expect run_command(arguments) == refusal(2, message)
+    expect contents_of("out").is_empty()
+  })
+}

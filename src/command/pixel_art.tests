@@ -45,3 +45,27 @@ test "two tiles with the same mean color get a palette each" with scenarios {
     expect Set.of(saved("out/r.map")).size == 2
   })
 }
+
+test "a drawing and its negative need two stored tiles" with scenarios {
+  with_tool(() => {
+    art = row_of_tiles([:boxed(0xffffff, 0x000000), :boxed(0x000000, 0xffffff)])
+    write_file("n.png", png.encode(art))
+    (max_tiles, stored, is_exact) = each((2, "2 tiles", true), (1, "1 tile", false))
+    result = run_command("n.png -o out --share --max-tiles {max_tiles}")
+    expect result.exit_code == 0 and result.stderr == ""
+    expect result.stdout.ends_with("\nn: {stored} stored for 2 places\n")
+    expect saved("out/n.tiles").size == 32 * max_tiles
+    expect (printed_penalty(result) == 0) == is_exact
+  })
+}
+
+test "a locked pixel is never taken for a stray, so the commoner color gives way" with scenarios {
+  with_tool(() => {
+    art = row_of_tiles([:halved(0x000000, 0x00ffff), :halved(0x0000ff, 0x00ff00)])
+    write_file("u.png", png.encode(Picture { ..art, pixels: [Pixel(0x010000)] + art.pixels[1..] }))
+    expect run_command("u.png -o out -c 2 -l 010000").stdout
+      .ends_with("\npenalty 117 = color error 93 + 2 x seam error 12\n")
+    expect preview_of("u")
+      == row_of_tiles([:halved(0x010000, 0x00ffff), :halved(0x0000ff, 0x00ff00)])
+  })
+}
