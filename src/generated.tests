@@ -1,6 +1,6 @@
 // Generates pixel art from hidden drawings and colorings, for other tests.
 import random
-import ./color { Color, Pixel }
+import ./color { Color }
 import ./picture { Picture }
 import ./plain
 

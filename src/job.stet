@@ -1,7 +1,7 @@
 // What the artist asked for.
 import ./color { Color }
-import ./gamut { Depth }
 import ./display { Format }
+import ./gamut { Depth }
 import ./layout { Layout, PaletteCount, SeamWeight }
 import ./locks { Locks }
 import ./sharing { Sharing }

@@ -1,13 +1,13 @@
 // A set of palettes with a choice of one for each tile.
 import parallel
 import ./brush { Brushes }
-import ./gamut { Depth }
+import ./color { Color, Pixel }
 import ./floors { Floors }
+import ./gamut { Depth }
 import ./painter { Painter }
 import ./palette { Palette }
 import ./sheet { Band, Sheet }
 import ./window { Window, is_usual, unusual, usual }
-import ./color { Color, Pixel }
 
 // A palette's number has to fit in a byte.
 pub type PaletteCount = Int where 1 <= it <= 256

@@ -1,8 +1,8 @@
 // One whole run. The rest of the command's tests are in command/, with a file for each topic.
 import server/scenarios { CommandResult, run_command }
-import ./png
 import ./command/machine { saved, with_tool }
 import ./command/pictures { sprite }
+import ./png
 
 test "a sprite is reduced, and its files are saved" with scenarios {
   with_tool(() => {

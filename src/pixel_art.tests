@@ -1,19 +1,19 @@
 // Each of these draws art from hidden palettes and tiles, so it knows of a good answer. The search
 // has to do as well.
 import random
+import ./color { Color, Pixel }
 import ./generated {
   Recolored, by_hand, each_channel, goes_dark_to_light, lightness, random_coloring, recolored, size,
   with_strays,
 }
-import ./color { Color, Pixel }
 import ./job { Job }
 import ./picture { Picture }
+import ./planning
 import ./refine
 import ./samples
 import ./scoring
 import ./search
 import ./sheet { Edge }
-import ./planning
 
 fn converted(job: Job) -> refine.Refined { search.best_layout(job, planning.first_plan(job), 100) }
 

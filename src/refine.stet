@@ -11,7 +11,7 @@ import ./shaking { Study }
 import ./survey
 import ./tying
 
-// `penalties` has the penalty of the first layout, and then of each round that was kept.
+// `penalties` has the penalty of the start, and then of each round that was kept.
 pub data Refined { layout: Layout, penalties: List<Int>, rounds_tried: Size }
 
 pub fn Refined.penalty(self) -> Int { @penalties[@penalties.size - 1] }

@@ -2,8 +2,8 @@ import ./color { Color, Pixel }
 import ./layout { SeamWeight }
 import ./palette
 import ./plain
-import ./samples
 import ./planning { Unsatisfied, first_plan }
+import ./samples
 
 fn refined_gradient(seam_weight: SeamWeight) -> Refined {
   job = samples.job_of(4, [samples.gradient(24, 24)], 4, 4, seam_weight)

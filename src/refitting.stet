@@ -9,8 +9,8 @@
 // is the nearest. Below 8 bits, each move goes there at once, so that the next ones allow for it.
 import parallel
 import ./color { Color }
-import ./gamut { Depth }
 import ./fitting
+import ./gamut { Depth }
 import ./job { Job }
 import ./layout { Layout }
 import ./palette { Palette }

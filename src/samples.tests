@@ -1,8 +1,8 @@
 // Pictures for other tests.
 import random
 import ./color { Color, Pixel }
-import ./gamut { Depth }
 import ./display { EntryCount, Format }
+import ./gamut { Depth }
 import ./job { Job }
 import ./layout { Layout, PaletteCount, SeamWeight }
 import ./locks { Locks }

@@ -3,10 +3,10 @@
 // worse.
 import parallel
 import ./color { Color, Pixel }
+import ./grid
 import ./job { Job }
 import ./layout { Layout, Score, SeamWeight, are_for }
 import ./painter { Painter }
-import ./grid
 import ./palette
 import ./sheet { Sheet }
 

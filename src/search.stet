@@ -5,8 +5,8 @@
 // the usual start. Rounds only make small changes, so they can't find the way from there to what
 // some sorts of pixel art need, and those sorts get extra starts.
 import parallel
-import ./gamut
 import ./drawings
+import ./gamut
 import ./inspection
 import ./job { Job }
 import ./layout { Layout }

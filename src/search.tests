@@ -2,8 +2,8 @@ import random
 import ./color { Color, Pixel }
 import ./generated
 import ./plain
-import ./samples
 import ./planning
+import ./samples
 
 fn is_shown(depth: Int, shade: Color) -> Bool {
   [color.red(shade), color.green(shade), color.blue(shade)].all(
